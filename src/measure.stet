@@ -1,0 +1,126 @@
+// Exact measures. Nothing is rounded, so "1 lb" equals "453.59237 g" and no other mass.
+import big { Integer }
+import json { Json }
+
+pub table Dimension | base_unit: Str {
+  number            | ""
+  length            | "mm"
+  mass              | "g"
+  volume            | "ml"
+}
+
+pub Dimension is Json
+
+// A unit is `factor` / 10^`places` of its dimension's base unit. Fluid ounces, pints and gallons
+// are left out, since their sizes depend on the country.
+table Unit   | dimension: Dimension | factor: Int    | places: Size | spellings: Str {
+  count      | :number              | 1              | 0            | ""
+  millimeter | :length              | 1              | 0            | "mm millimeter millimeters millimetre millimetres"
+  centimeter | :length              | 10             | 0            | "cm centimeter centimeters centimetre centimetres"
+  meter      | :length              | 1000           | 0            | "m meter meters metre metres"
+  inch       | :length              | 254            | 1            | "in inch inches \""
+  foot       | :length              | 3048           | 1            | "ft foot feet"
+  yard       | :length              | 9144           | 1            | "yd yard yards"
+  milligram  | :mass                | 1              | 3            | "mg milligram milligrams"
+  gram       | :mass                | 1              | 0            | "g gram grams"
+  kilogram   | :mass                | 1000           | 0            | "kg kilogram kilograms"
+  ounce      | :mass                | 28_349_523_125 | 9            | "oz ounce ounces"
+  pound      | :mass                | 45_359_237     | 5            | "lb lbs pound pounds"
+  milliliter | :volume              | 1              | 0            | "ml milliliter milliliters millilitre millilitres"
+  centiliter | :volume              | 10             | 0            | "cl centiliter centiliters centilitre centilitres"
+  liter      | :volume              | 1000           | 0            | "l liter liters litre litres"
+}
+
+// This is `digits` / 10^`places` base units. It has no spare zeros, so `==` compares amounts.
+pub type Measure { pub readonly dimension: Dimension, digits: Integer, places: Size }
+
+fn reduced(dimension: Dimension, take digits: Integer, places: Size) -> Measure {
+  var measure = Measure { dimension, digits, places }
+  while measure.places > 0 {
+    tenth = measure.digits.div_rem_truncated(Integer.from_int(10)) else panic("10 isn't zero")
+    if not tenth.remainder.is_zero() { break }
+    measure = Measure { dimension, digits: tenth.quotient, places: measure.places - 1 }
+  }
+
+  measure
+}
+
+pub fn Measure.zero(dimension: Dimension) -> Measure { reduced(dimension, Integer.from_int(0), 0) }
+
+const number_bytes = ascii_set("0123456789.,")
+
+// Returns a number's digits, and how many of them follow its decimal point or comma.
+fn read_decimal(text: Str) -> (Integer, Size)? {
+  has_comma = text.contains(",")
+  (whole, rest) = if has_comma { text.cut(',') } else { text.cut('.') }
+  fraction = rest else ""
+
+  // "1,500" is a thousand times larger in some countries than in others.
+  if has_comma and fraction.size == 3 and whole != "0" { return none }
+
+  (try Integer.parse_decimal("{whole}{fraction}"), fraction.size)
+}
+
+// Reads lower-case text such as "1.5 kg", "1,5kg" or "-10". Only a plain number may be negative.
+pub fn Measure.read(text: Str) -> Measure? {
+  unsigned = text.trim_prefix("-")
+  number_end = unsigned.skip(0, number_bytes)
+  (digits, places) = try read_decimal(unsigned[..number_end])
+  spelling = unsigned[number_end..].trim()
+  unit = try Unit.all.first_where(known => known.spellings.split(' ').has(spelling))
+  is_negative = text.starts_with("-")
+  if is_negative and unit.dimension != :number { return none }
+
+  factor = if is_negative { -unit.factor } else { unit.factor }
+  reduced(unit.dimension, digits.mul_int(factor), places + unit.places)
+}
+
+// Returns the amount in units of 10^-`places`.
+fn Measure.scaled(self, places: Size) -> Integer {
+  require places >= @places
+
+  @digits.mul(Integer.from_int(10).pow(places - @places))
+}
+
+pub fn Measure.is_at_most(self, other: Measure) -> Bool {
+  places = max(@places, other.places)
+  @dimension == other.dimension and @scaled(places).compare(other.scaled(places)) <= 0
+}
+
+// Adds `steps` / 10^`places` base units.
+pub fn Measure.nudged(self, steps: Int, places: Size) -> Measure {
+  step = Measure { dimension: @dimension, digits: Integer.from_int(steps), places }
+  finest = max(@places, places)
+  reduced(@dimension, @scaled(finest).add(step.scaled(finest)), finest)
+}
+
+// Each amount has just one text, which is in its base unit.
+pub Measure is Shown {
+  fn text(self) -> Text {
+    var text = @digits.abs().decimal().pad_start(@places + 1, '0')
+    if @places > 0 { text.insert(text.size - @places, ".") }
+    if @digits.negative { text.insert(0, "-") }
+    if @dimension != :number { text.add(" {@dimension.base_unit}") }
+    text
+  }
+}
+
+// The measures of one dimension from `min` to `max`, including both.
+pub data Range { dimension: Dimension, min: Measure? = none, max: Measure? = none }
+
+pub fn Range.has(self, measure: Measure) -> Bool {
+  if @min is some(low) and not low.is_at_most(measure) { return false }
+  if @max is some(high) and not measure.is_at_most(high) { return false }
+  measure.dimension == @dimension
+}
+
+// Returns the measures that are in both ranges, or none if there aren't any.
+pub fn Range.overlap(self, other: Range) -> Range? {
+  if @dimension != other.dimension { return none }
+
+  var both = copy self
+  if other.min is some(low) and (@min else low).is_at_most(low) { both.min = low }
+  if other.max is some(high) and high.is_at_most(@max else high) { both.max = high }
+  if both.min is some(low) and not both.has(low) { return none }
+  both
+}
