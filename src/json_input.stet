@@ -36,3 +36,7 @@ pub fn read_optional_value(node: json.Node) -> Value? {
     else => fail node.error("must be text, a number, true or false")
   }
 }
+
+pub fn read_value(node: json.Node) -> Value {
+  read_optional_value(node) else fail node.error("needs a value")
+}

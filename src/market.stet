@@ -1,0 +1,78 @@
+// A country's marketplace, with what each of its categories inherits worked out.
+import ./family { Attribute, MarketCode }
+import ./language { Language }
+import ./requirement { Refinement, Requirement }
+import ./value { Value }
+
+// A category as its market publishes it.
+pub data CategoryTree {
+  id: Value,
+  requirements: Map<Attribute, Refinement> = Map(),
+  varies_by: List<Attribute>? = none,
+  children: List<CategoryTree> = [],
+}
+
+// A category that products can be listed in, with all that it inherits.
+pub data Category {
+  id: Value,
+  requirements: Map<Attribute, Requirement>,
+  // The choices that a listing may offer, or none if it may offer any.
+  varies_by: List<Attribute>?,
+}
+
+pub type Languages = List<Language> where it.size > 0
+
+pub type Market {
+  pub readonly code: MarketCode,
+  pub readonly languages: Languages,
+  pub readonly categories: Map<Text, Category>,  // The tree's leaves, by the key of their id.
+}
+
+pub data DuplicateCategory { market: MarketCode, id: Text }
+
+pub DuplicateCategory is Shown {
+  fn text(self) -> LogLine { "market {@market} has two categories named {@id}" }
+}
+
+pub fn Market.new(
+  take code: MarketCode,
+  take languages: Languages,
+  roots: [CategoryTree],
+) -> Market {
+  var market = Market { code, languages, categories: Map() }
+  for root in roots { market.add_leaves(root, Map(), none) }
+  market
+}
+
+fn Market.add_leaves(
+  edit self,
+  tree: CategoryTree,
+  take requirements: Map<Attribute, Requirement>,
+  inherited_choices: List<Attribute>?,
+) {
+  for attribute, own in tree.requirements {
+    edit requirement = requirements.get_or_insert(attribute, Requirement {})
+    requirement = requirement.refined(own)
+  }
+
+  varies_by = tree.varies_by else inherited_choices
+  for child in tree.children { @add_leaves(child, requirements, varies_by) }
+  if not tree.children.is_empty() { return }
+
+  if @categories.has(tree.id.key) { fail DuplicateCategory { market: @code, id: tree.id.text } }
+  @categories[tree.id.key] = Category { id: tree.id, requirements, varies_by }
+}
+
+// Returns what's asked of an attribute in a family that offers these choices.
+pub fn Category.requirement(self, attribute: Str, choices: [Attribute]) -> Requirement {
+  var requirement = @requirements.get(attribute) else Requirement {}
+  if choices.has(attribute) {
+    requirement.need = :required
+    requirement.conditions = []
+    if @varies_by is some(allowed) and not allowed.has(attribute) {
+      requirement.consistency = :same
+    }
+  }
+
+  requirement
+}

@@ -1,0 +1,69 @@
+fn market_with(categories: Str) -> Market {
+  read_markets(`{"DE": {"languages": ["de"], "categories": [` + categories + `]}}`)[0]
+}
+
+const clothing = `
+  {
+    "id": "clothing",
+    "varies_by": ["size"],
+    "requirements": {
+      "title": {"need": "required", "max_length": 80, "translation": "required"},
+      "care": {"need": "required", "when": [{"attribute": "material", "is": ["wool"]}]}
+    },
+    "children": [
+      {
+        "id": "outerwear",
+        "requirements": {"title": {"max_length": 60}},
+        "children": [
+          {"id": "Jackets", "varies_by": ["color"], "requirements": {"care": {"need": "recommended"}}}
+        ]
+      },
+      {"id": "socks", "requirements": {"care": {"max_length": 9}}}
+    ]
+  }
+  `
+
+test "a category inherits each part that it doesn't state, and nothing from its siblings" {
+  categories = market_with(clothing).categories
+  expect categories.keys() == ["jackets", "socks"]
+  (jackets, socks) = (categories["jackets"].requirements, categories["socks"].requirements)
+  expect jackets["title"]
+    == requirement.Requirement { need: :required, max_length: 60, translation: :required }
+  expect jackets["care"] == requirement.Requirement { need: :recommended }
+  expect socks["title"].max_length == 80
+  expect socks["care"].need == :required and socks["care"].conditions.size == 1
+}
+
+test "a choice is always required, and can't vary unless the category allows it" {
+  categories = market_with(clothing).categories
+  expect categories["jackets"].requirement("color", ["color"])
+    == requirement.Requirement { need: :required }
+  expect categories["socks"].requirement("color", ["color"]).consistency == :same
+  expect categories["socks"].requirement("care", ["care"]).conditions == []
+}
+
+test "two leaves can't share an id" {
+  expect market_with(`{"id": "hats"}, {"id": "HATS"}`) fails market.DuplicateCategory { .. }
+}
+
+test "a requirement that's misspelled or can't be met is refused" {
+  requirement = each(
+    `{"ned": "required"}`,
+    `{"need": "always"}`,
+    `{"when": [{"attribute": "b"}]}`,
+    `{"need": "required", "when": [{"attribute": "b", "is": []}]}`,
+    `{"max_length": 0}`,
+    `{"format": "date"}`,
+    `{"format": {"options": []}}`,
+    `{"format": {"options": [[]]}}`,
+    `{"format": {"options": [["S", "small"], ["XS", "Small"]]}}`,
+    `{"format": {"measure": "mass", "min": "1 cm"}}`,
+    `{"format": {"measure": "mass", "min": "1 lb", "max": "453 g"}}`,
+  )
+
+  expect market_with(
+    `{"id": "hats", "requirements": {"a": ` + requirement + `}}`
+  ) fails json.Error { .. }
+}
+
+expect read_markets(`{}`) fails json.Error { .. }

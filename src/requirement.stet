@@ -1,0 +1,66 @@
+// What a category asks of one attribute.
+import json { Json }
+import ./family { Attribute }
+import ./measure { Range }
+import ./value { Value }
+
+pub type Need = optional | recommended | required
+
+// How an attribute's values have to relate across the variants of a listing.
+pub type Consistency = free | same | distinct
+
+pub Need is Json
+pub Consistency is Json
+
+pub data Spelling { written: Value, option: Value }
+
+pub type Format =
+  | text
+  | options(Frozen<Map<Text, Spelling>>)  // The options and their aliases, by key.
+  | measure(Range)
+
+// Returns the key that the value is compared by, or none if it doesn't have this format.
+pub fn Format.normalize(self, value: Value) -> Text? {
+  match self {
+    :text => value.key
+    :options(spellings) => spellings.get(value.key)?.option.key
+    :measure(range) => if value.measure is some(amount) and range.has(amount) {
+      amount.text()
+    } else {
+      none
+    }
+  }
+}
+
+// This holds if the attribute has one of the values, or has any value if none are listed.
+pub data Condition { attribute: Attribute, values: List<Value> }
+
+pub data Requirement {
+  need: Need = :optional,
+  conditions: List<Condition> = [],  // Unless all of these hold, the attribute is optional.
+  format: Format = :text,
+  max_length: Int? = none,
+  translation: Need = :optional,
+  consistency: Consistency = :free,
+}
+
+// The parts of a requirement that a category states for itself. It inherits the rest.
+pub data Refinement {
+  need: Need? = none,
+  conditions: List<Condition> = [],  // These qualify `need`, and are inherited only along with it.
+  format: Format? = none,
+  max_length: Int? = none,
+  translation: Need? = none,
+  consistency: Consistency? = none,
+}
+
+pub fn Requirement.refined(self, own: Refinement) -> Requirement {
+  Requirement {
+    need: own.need else @need,
+    conditions: if own.need is none { @conditions } else { own.conditions },
+    format: own.format else @format,
+    max_length: own.max_length else @max_length,
+    translation: own.translation else @translation,
+    consistency: own.consistency else @consistency,
+  }
+}
