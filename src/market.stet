@@ -47,9 +47,10 @@ pub fn Market.new(
 fn Market.add_leaves(
   edit self,
   tree: CategoryTree,
-  take requirements: Map<Attribute, Requirement>,
+  inherited: Map<Attribute, Requirement>,
   inherited_choices: List<Attribute>?,
 ) {
+  var requirements = copy inherited
   for attribute, own in tree.requirements {
     edit requirement = requirements.get_or_insert(attribute, Requirement {})
     requirement = requirement.refined(own)

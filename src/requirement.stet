@@ -54,7 +54,7 @@ pub data Refinement {
   consistency: Consistency? = none,
 }
 
-pub fn Requirement.refined(self, own: Refinement) -> Requirement {
+pub fn Requirement.refined(take self, own: Refinement) -> Requirement {
   Requirement {
     need: own.need else @need,
     conditions: if own.need is none { @conditions } else { own.conditions },

@@ -1,0 +1,131 @@
+// Checks one variant, by itself, against its category in one market.
+import ./family { Attribute, Family, category_attribute }
+import ./finding { Flaw, Gap }
+import ./market { Category, Market }
+import ./requirement { Condition, Need, Requirement }
+import ./value { Value }
+
+// A variant as it's offered in a market where it has a category.
+pub type Offer { family: read Family, sku: Str, market: read Market, category: read Category }
+
+pub fn Offer.find(family: Family, sku: Str, market: Market) -> Offer? {
+  id = try family.value(sku, market.code, category_attribute)
+  Offer { family, sku, market, category: try market.categories.get(id.key) }
+}
+
+pub fn Offer.value(self, attribute: Str) -> Value? { @family.value(@sku, @market.code, attribute) }
+
+pub fn Offer.requirement(self, attribute: Str) -> Requirement {
+  @category.requirement(attribute, @family.choices)
+}
+
+fn Offer.attributes(self) -> List<Attribute> {
+  claim every name: Attribute {
+    result.has(name) == (@family.choices.has(name) or @category.requirements.has(name))
+  }
+
+  @family.choices + @category.requirements.keys().filter(name => not @family.choices.has(name))
+}
+
+fn Offer.meets(self, condition: Condition) -> Bool {
+  value = @value(condition.attribute) else return false
+  format = @requirement(condition.attribute).format
+
+  // An invalid value counts as it's written, so it can't be used to escape a condition.
+  key = format.normalize(value) else value.key
+  condition.values.is_empty()
+    or condition.values.any(named => key == (format.normalize(named) else named.key))
+}
+
+fn Offer.need(self, requirement: Requirement) -> Need {
+  if requirement.conditions.all(condition => @meets(condition)) {
+    requirement.need
+  } else {
+    :optional
+  }
+}
+
+// Checks the text that's shown in each of the market's languages.
+fn Offer.wording_gaps(self, attribute: Str, value: Value, requirement: Requirement) -> List<Gap> {
+  var gaps = List<Gap>()
+  for language in @market.languages {
+    var shown = value
+    if requirement.translation != :optional {
+      if @family.translate(attribute, value, language) is some(translated) {
+        shown = translated
+      } else {
+        flaw: Flaw = :untranslated(value.text, language)
+        gaps.push(Gap { attribute, flaw, blocks: requirement.translation == :required })
+      }
+    }
+
+    if requirement.max_length is some(limit) and shown.length() > limit {
+      flaw: Flaw = :too_long(limit, if shown == value { none } else { language })
+      _ = gaps.push_unique(Gap { attribute, flaw, blocks: @need(requirement) == :required })
+    }
+  }
+
+  gaps
+}
+
+fn Offer.gaps(self, attribute: Str) -> List<Gap> {
+  claim if @lacks(attribute) { result.any(gap => gap.blocks) }
+
+  requirement = @requirement(attribute)
+  need = @need(requirement)
+  blocks = need == :required
+  value = @value(attribute) else {
+    return if need == :optional { [] } else { [Gap { attribute, flaw: :missing, blocks }] }
+  }
+
+  if requirement.format.normalize(value) is none {
+    return [Gap { attribute, flaw: :invalid(value.text), blocks }]
+  }
+
+  @wording_gaps(attribute, value, requirement)
+}
+
+// Returns the normalized value, or none if it's missing or invalid.
+pub fn Offer.key(self, attribute: Str) -> Text? {
+  @requirement(attribute).format.normalize(try @value(attribute))
+}
+
+// Whether the attribute is a choice or is required, and has no valid value.
+pub spec fn Offer.lacks(self, attribute: Str) -> Bool {
+  is_required = @category.requirements.get(attribute) is some(stated)
+    and stated.need == :required
+    and stated.conditions.all(condition => @meets(condition))
+
+  (is_required or @family.choices.has(attribute)) and @key(attribute) is none
+}
+
+fn Offer.all_gaps(self) -> List<Gap> {
+  claim result.any(gap => gap.blocks) or every attribute: Attribute { not @lacks(attribute) }
+
+  attributes = @attributes()
+  var gaps = List<Gap>()
+  for done, attribute in attributes {
+    invariant gaps.any(gap => gap.blocks) or every i in 0..done { not @lacks(attributes[i]) }
+
+    gaps.append(@gaps(attribute))
+  }
+
+  gaps
+}
+
+pub fn find_gaps(family: Family, sku: Str, market: Market) -> List<Gap> {
+  claim result.any(gap => gap.blocks) or is_complete(family, sku, market)
+
+  offer = Offer.find(family, sku, market) else {
+    id = family.value(sku, market.code, category_attribute)
+    flaw: Flaw = if id is some(unknown) { :invalid(unknown.text) } else { :missing }
+    return [Gap { attribute: category_attribute, flaw, blocks: true }]
+  }
+
+  offer.all_gaps()
+}
+
+pub spec fn is_complete(family: Family, sku: Str, market: Market) -> Bool {
+  Offer.find(family, sku, market) is some(offer)
+    and every attribute: Attribute { not offer.lacks(attribute) }
+}

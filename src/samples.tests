@@ -1,0 +1,41 @@
+// Small families and markets for the tests.
+import ./family { Family }
+import ./family_json { read_family }
+import ./market { Market }
+import ./market_json { read_markets }
+
+// Returns an English family of jackets that vary by size. Each of `variants` is the inside of a
+// variant's JSON details, and their SKUs are A, B, C and so on. `more` is further JSON fields.
+pub fn jackets(shared: Str, variants: [Str], more: Str = "", choices: Str = `"size"`) -> Family {
+  var listed = List<Text>()
+  for index, details in variants {
+    listed.push("\{\"sku\": \"{Char(u8(65 + index))}\", \"details\": \{{details}\}\}")
+  }
+
+  read_family("""
+    \{
+      "name": "Jacket", "language": "en", "choices": [{choices}], {with_comma(more)}
+      "details": \{{with_comma(shared)} "category": "jackets"\},
+      "variants": [{listed.join(", ")}]
+    \}
+    """)
+}
+
+fn with_comma(fields: Str) -> Text {
+  if fields.is_empty() { "" } else { "{fields}," }
+}
+
+// Returns a market whose categories, jackets and vests, both inherit these JSON requirements.
+pub fn shop(requirements: Str, code: Str = "DE", languages: Str = `"de"`) -> Market {
+  markets = read_markets("""
+    \{"{code}": \{
+      "languages": [{languages}],
+      "categories": [\{
+        "id": "clothing", "varies_by": ["size", "color"], "requirements": \{{requirements}\},
+        "children": [\{"id": "jackets"\}, \{"id": "vests"\}]
+      \}]
+    \}\}
+    """)
+
+  markets[0]
+}
