@@ -6,7 +6,7 @@ import ./requirement { Condition, Need, Requirement }
 import ./value { Value }
 
 // A variant as it's offered in a market where it has a category.
-pub type Offer { family: read Family, sku: Str, market: read Market, category: read Category }
+pub data Offer { family: read Family, sku: Str, market: read Market, category: read Category }
 
 pub fn Offer.find(family: Family, sku: Str, market: Market) -> Offer? {
   id = try family.value(sku, market.code, category_attribute)
@@ -19,7 +19,7 @@ pub fn Offer.requirement(self, attribute: Str) -> Requirement {
   @category.requirement(attribute, @family.choices)
 }
 
-fn Offer.attributes(self) -> List<Attribute> {
+pub fn Offer.attributes(self) -> List<Attribute> {
   claim every name: Attribute {
     result.has(name) == (@family.choices.has(name) or @category.requirements.has(name))
   }

@@ -1,13 +1,15 @@
 // Decides whether each variant is ready, limited or blocked in each market.
+import ./compare { find_conflicts }
 import ./family { Family, MarketCode, Sku }
-import ./finding { Gap, Status }
+import ./finding { Conflict, Gap, Status }
 import ./inspect { find_gaps }
 import ./market { Market }
+import ./profile { Profile }
 
-pub data Verdict { sku: Sku, gaps: List<Gap> }
+pub data Verdict { sku: Sku, gaps: List<Gap>, conflicts: List<Conflict> }
 
 pub fn Verdict.status(self) -> Status {
-  if @gaps.any(gap => gap.blocks) { return :blocked }
+  if @gaps.any(gap => gap.blocks) or not @conflicts.is_empty() { return :blocked }
   if @gaps.is_empty() { :ready } else { :limited }
 }
 
@@ -15,8 +17,18 @@ pub fn Verdict.status(self) -> Status {
 pub data Judgment { market: MarketCode, verdicts: List<Verdict> }
 
 pub fn judge_in(family: Family, market: Market) -> Judgment {
-  verdicts =
-    family.variants.keys().map(sku => Verdict { sku, gaps: find_gaps(family, sku, market) })
+  skus = family.variants.keys()
+  profiles = skus.map(sku => Profile.find(family, sku, market))
+  conflicts = find_conflicts(profiles, market.languages)
+  var verdicts = List<Verdict>()
+  for index, sku in skus {
+    verdicts.push(Verdict {
+      sku,
+      gaps: find_gaps(family, sku, market),
+      conflicts: conflicts[index],
+    })
+  }
+
   Judgment { market: market.code, verdicts }
 }
 

@@ -1,0 +1,66 @@
+import ./samples { jackets, shop }
+
+fn statuses(family: Family, market: Market) -> Text {
+  judge_in(family, market).verdicts.map(verdict => "{verdict.status()}").join(" ")
+}
+
+test "variants are ready, limited or blocked by their worst gap" {
+  family = jackets("", [`"size": "S", "a": 1, "b": 1`, `"size": "M", "a": 1`, `"size": "L"`])
+  market = shop(`"a": {"need": "required"}, "b": {"need": "recommended"}`)
+  expect statuses(family, market) == "ready limited blocked"
+  expect statuses(family, shop("")) == "ready ready ready"
+}
+
+test "all variants with the same normalized choices are blocked" {
+  family =
+    jackets("", [`"size": "12 in"`, `"size": "30 cm"`, `"size": "1FT"`, `"size": "30,48 cm"`])
+  expect statuses(family, shop("")) == "blocked ready blocked blocked"
+  verdicts = judge_in(family, shop("")).verdicts
+  expect verdicts[0].conflicts == [:twin("C", none)] and verdicts[3].conflicts == [:twin("A", none)]
+}
+
+test "an alias makes twins only in the market that has it" {
+  family = jackets("", [`"size": "S"`, `"size": "Small"`])
+  expect statuses(family, shop(`"size": {"format": {"options": [["S", "small"]]}}`))
+    == "blocked blocked"
+  expect statuses(family, shop("")) == "ready ready"
+}
+
+test "a family with no choices can have only one variant" {
+  expect statuses(jackets("", [""], choices: ""), shop("")) == "ready"
+  expect statuses(jackets("", ["", ""], choices: ""), shop("")) == "blocked blocked"
+}
+
+test "two choices with one translation are twins where it's shown" {
+  german = `"translations": {"de": {"color": {"Navy": "Blau", "Royal": "blau", "Red": "Rot"}}}`
+  family = jackets("", [`"color": "Navy"`, `"color": "Royal"`, `"color": "Red"`], german, `"color"`)
+  requirements = `"color": {"translation": "required"}`
+  expect statuses(family, shop(requirements)) == "blocked blocked ready"
+  expect statuses(family, shop(requirements, "US", `"en"`)) == "ready ready ready"
+}
+
+test "another category or brand belongs in a separate listing, and blocks nothing in this one" {
+  family = jackets(`"brand": "Acme"`, [
+    `"size": "S", "category": "vests"`,
+    `"size": "S"`,
+    `"size": "M", "brand": "Bolt"`,
+    `"size": "M", "brand": "ACME"`,
+    `"size": "L", "brand": null`,
+  ])
+
+  market = shop(`"brand": {"consistency": "same"}`)
+  expect statuses(family, market) == "blocked ready blocked ready ready"
+  expect judge_in(family, market).verdicts[2].conflicts == [:outsider("brand", "Bolt", "Acme")]
+}
+
+test "a choice that the category doesn't offer splits the family, and a tie goes to the first" {
+  family = jackets("", [`"fill": "wool"`, `"fill": "down"`], choices: `"fill"`)
+  expect statuses(family, shop("")) == "ready blocked"
+}
+
+test "an identifier can't be shared" {
+  family =
+    jackets("", [`"size": "S", "ean": 1`, `"size": "M", "ean": "1"`, `"size": "L"`, `"size": "XL"`])
+  expect statuses(family, shop(`"ean": {"consistency": "distinct"}`))
+    == "blocked blocked ready ready"
+}
