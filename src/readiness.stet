@@ -1,0 +1,29 @@
+// The library's entry points. None of them uses a port.
+import ./family { Family, MarketCode, Sku }
+import ./judge { Judgment }
+import ./market { Market }
+
+pub data Report {
+  family: Text,
+  skus: List<Sku>,
+  judgments: List<Judgment>,
+  // The family has details for these markets, but they weren't judged. They may be misspelled.
+  unknown_markets: List<MarketCode>,
+}
+
+fn unknown_markets(family: Family, markets: [Market]) -> List<MarketCode> {
+  var named = Set.of(family.shared.by_market.keys())
+  for _, variant in family.variants { named.extend(variant.by_market.keys()) }
+  named.keys().filter(code => not markets.any(market => market.code == code))
+}
+
+pub fn assess(family: Family, markets: [Market]) -> Report {
+  require Set.of(markets.map(market => market.code)).size == markets.size
+
+  Report {
+    family: family.name,
+    skus: family.variants.keys(),
+    judgments: judge.judge(family, markets),
+    unknown_markets: unknown_markets(family, markets),
+  }
+}
