@@ -47,6 +47,7 @@ fn Offer.need(self, requirement: Requirement) -> Need {
 
 // Checks the text that's shown in each of the market's languages.
 fn Offer.wording_gaps(self, attribute: Str, value: Value, requirement: Requirement) -> List<Gap> {
+  is_required = @need(requirement) == :required
   var gaps = List<Gap>()
   for language in @market.languages {
     var shown = value
@@ -55,13 +56,14 @@ fn Offer.wording_gaps(self, attribute: Str, value: Value, requirement: Requireme
         shown = translated
       } else {
         flaw: Flaw = :untranslated(value.text, language)
-        gaps.push(Gap { attribute, flaw, blocks: requirement.translation == :required })
+        blocks = is_required and requirement.translation == :required
+        gaps.push(Gap { attribute, flaw, blocks })
       }
     }
 
     if requirement.max_length is some(limit) and shown.length() > limit {
       flaw: Flaw = :too_long(limit, if shown == value { none } else { language })
-      _ = gaps.push_unique(Gap { attribute, flaw, blocks: @need(requirement) == :required })
+      _ = gaps.push_unique(Gap { attribute, flaw, blocks: is_required })
     }
   }
 

@@ -56,14 +56,14 @@ test "a conditional attribute is needed only when all of its conditions hold" {
 
 test "each of a market's languages needs the variant's own text translated" {
   market = shop(
-    `"title": {"translation": "required"}, "care": {"translation": "recommended"}`,
+    `"title": {"need": "required", "translation": "required"}, "care": {"translation": "required"}`,
     languages: `"en", "de", "fr"`,
   )
 
   german = `"translations": {"de": {"title": {"Jacket": "Jacke"}}}`
   expect gaps_of(`"title": "Jacket"`, market, german) == "title lacks fr!"
   expect gaps_of(`"title": "Parka"`, market, german) == "title lacks de!, title lacks fr!"
-  expect gaps_of(`"care": "Wash"`, market) == "care lacks de, care lacks fr"
+  expect gaps_of(`"care": "Wash"`, market) == "title missing!, care lacks de, care lacks fr"
 }
 
 test "a length limit applies to the text that's shown" {
