@@ -87,3 +87,15 @@ pub fn Family.translate(self, attribute: Str, value: Value, language: Language) 
 
   if @language.serves(language) { value } else { none }
 }
+
+// Returns a family with the same shared details, and just these of the variants.
+pub fn Family.only(self, skus: [Sku]) -> Family {
+  Family {
+    name: @name,
+    language: @language,
+    choices: @choices,
+    shared: @shared,
+    variants: Map.of(skus, sku => (sku, @variants[sku])),
+    glossaries: @glossaries,
+  }
+}

@@ -3,6 +3,9 @@ import ./family { Family }
 import ./family_json { read_family }
 import ./market { Market }
 import ./market_json { read_markets }
+import ./value { Value }
+
+pub fn value(text: Str) -> Value { Value.read(text) else panic("the test's value isn't blank") }
 
 // Returns an English family of jackets that vary by size. Each of `variants` is the inside of a
 // variant's JSON details, and their SKUs are A, B, C and so on. `more` is further JSON fields.

@@ -1,0 +1,75 @@
+// What a change does to each variant in each market.
+import ./change { Change, apply }
+import ./family { Family, MarketCode, Sku }
+import ./finding { Conflict, Gap }
+import ./judge { Verdict, judge_in }
+import ./market { Market }
+
+pub table Effect | verb: Str {
+  cleared        | "clears"    // It becomes ready.
+  unblocked      | "unblocks"  // It goes from blocked to limited.
+  helped         | "helps"     // It loses a finding, but keeps its status.
+  lowered        | "lowers"    // Its status drops, or it could be listed and is removed.
+}
+
+pub data Impact { market: MarketCode, sku: Sku, effect: Effect }
+
+// This is ordered by market and then by variant, and leaves out the variants that aren't affected.
+pub type Outcome = List<Impact>
+
+// Swapping one invalid or untranslated text for another isn't progress, so texts aren't compared.
+fn is_same_gap(before: Gap, after: Gap) -> Bool {
+  before.attribute == after.attribute and match (before.flaw, after.flaw) {
+    (:invalid(_), :invalid(_)) => true
+    (:untranslated(_, first), :untranslated(_, second)) => first == second
+    else => before.flaw == after.flaw
+  }
+}
+
+// Nor is clashing with a different variant.
+fn is_same_conflict(before: Conflict, after: Conflict) -> Bool {
+  match (before, after) {
+    (:outsider(first, _, _), :outsider(second, _, _)) => first == second
+    (:twin(_, first), :twin(_, second)) => first == second
+    (:repeated(first, _), :repeated(second, _)) => first == second
+    else => false
+  }
+}
+
+fn loses_a_finding(before: Verdict, after: Verdict) -> Bool {
+  before.gaps.any(gap => not after.gaps.any(kept => is_same_gap(gap, kept)))
+    or before.conflicts.any(
+      conflict => not after.conflicts.any(kept => is_same_conflict(conflict, kept))
+    )
+}
+
+// `after` is none if the variant was removed.
+pub fn effect_on(before: Verdict, after: read Verdict?) -> Effect? {
+  claim (result == :cleared) == (before.status() != :ready and after?.status() == :ready)
+  claim (result == :unblocked) == (before.status() == :blocked and after?.status() == :limited)
+  claim (result == :lowered) == (Int(after?.status() else :blocked) < Int(before.status()))
+
+  verdict = after else return if before.status() == :blocked { none } else { :lowered }
+  match (before.status(), verdict.status()) {
+    (:blocked | :limited, :ready) => :cleared
+    (:blocked, :limited) => :unblocked
+    (:ready | :limited, :blocked) | (:ready, :limited) => :lowered
+    else => if loses_a_finding(before, verdict) { :helped } else { none }
+  }
+}
+
+// Says what any change would do, by making it to a copy and judging that afresh.
+pub fn preview(family: Family, markets: [Market], change: Change) -> Outcome {
+  families = apply(family, change)
+  var outcome: Outcome = []
+  for market in markets {
+    verdicts = families.flat_map(changed => judge_in(changed, market).verdicts)
+    after = Map.of(verdicts, verdict => (verdict.sku, verdict))
+    for before in judge_in(family, market).verdicts {
+      effect = effect_on(before, after.get(before.sku)) else continue
+      outcome.push(Impact { market: market.code, sku: before.sku, effect })
+    }
+  }
+
+  outcome
+}
