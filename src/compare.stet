@@ -1,5 +1,5 @@
 // Compares a family's variants with one another, in one market.
-import ./family { Attribute }
+import ./family { Attribute, category_attribute }
 import ./finding { Conflict }
 import ./language { Language }
 import ./profile { Combination, Profile, Reading }
@@ -48,7 +48,7 @@ fn find_outsiders(profiles: [Profile]) -> List<Conflict?> {
   }
 
   var outsiders = List<Conflict?>.filled(profiles.size, none)
-  for attribute in attributes {
+  for attribute in attributes.keys().sorted_by(name => (name != category_attribute, name[..])) {
     listed = commonest(profiles, outsiders, attribute) else continue
     for index, profile in profiles {
       own = profile.identity.get(attribute) else continue

@@ -1,4 +1,6 @@
+import ./model { Model }
 import ./samples { jackets, shop }
+import ./worlds { World }
 
 fn statuses(family: Family, market: Market) -> Text {
   judge_in(family, market).verdicts.map(verdict => "{verdict.status()}").join(" ")
@@ -39,6 +41,17 @@ test "two choices with one translation are twins where it's shown" {
   expect statuses(family, shop(requirements, "US", `"en"`)) == "ready ready ready"
 }
 
+test "an untranslated alias doesn't hide twins that a translation makes" {
+  german = `"translations": {"de": {"color": {"Navy": "Blau", "Royal": "Blau"}}}`
+  variants = [`"size": "Small", "color": "Navy"`, `"size": "S", "color": "Royal"`]
+  market = shop(`
+    "size": {"format": {"options": [["S", "small"]]}, "translation": "recommended"},
+    "color": {"translation": "required"}
+    `)
+
+  expect statuses(jackets("", variants, german, `"size", "color"`), market) == "blocked blocked"
+}
+
 test "another category or brand belongs in a separate listing, and blocks nothing in this one" {
   family = jackets(`"brand": "Acme"`, [
     `"size": "S", "category": "vests"`,
@@ -58,9 +71,24 @@ test "a choice that the category doesn't offer splits the family, and a tie goes
   expect statuses(family, shop("")) == "ready blocked"
 }
 
+test "a variant with an unknown category has no say in which items belong together" {
+  family =
+    jackets("", [`"size": 1, "brand": "Bolt", "category": "hats"`, `"size": 2, "brand": "Acme"`])
+  expect statuses(family, shop(`"brand": {"consistency": "same"}`)) == "blocked ready"
+}
+
 test "an identifier can't be shared" {
   family =
     jackets("", [`"size": "S", "ean": 1`, `"size": "M", "ean": "1"`, `"size": "L"`, `"size": "XL"`])
   expect statuses(family, shop(`"ean": {"consistency": "distinct"}`))
     == "blocked blocked ready ready"
+}
+
+test "every status agrees with a plain model that sees one country at a time" (seed: u64) {
+  world = World.draw(seed)
+  for index, judgment in judge(world.family(), world.markets()) {
+    plain = Model { world, country: world.countries[index] }
+    expect judgment.verdicts.map(verdict => "{verdict.sku} {verdict.status()}")
+      == world.skus.map(sku => "{sku} {plain.status(sku)}")
+  }
 }

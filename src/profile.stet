@@ -36,7 +36,7 @@ fn translated_combination(offer: Offer, language: Language) -> Combination? {
   for index, choice in offer.family.choices {
     if offer.requirement(choice).translation == :optional { continue }
     value = try offer.value(choice)
-    keys[index] = (offer.family.translate(choice, value, language) else value).key
+    keys[index] = offer.family.translate(choice, value, language)?.key else continue
   }
 
   keys
