@@ -1,6 +1,7 @@
 // The edits that a seller can make to a family.
 import ./family { Attribute, Family, Layer, MarketCode, Origin, Sku, Translation }
 import ./language { Language }
+import ./market { Market }
 import ./value { Value }
 
 pub data Detail {
@@ -22,6 +23,14 @@ pub data Phrase { attribute: Attribute, original: Value, language: Language }
 
 // A place where a value can be entered.
 pub type Slot = detail(Detail) | translation(Phrase)
+
+pub fn Slot.applies_in(self, market: Market) -> Bool {
+  match self {
+    :detail(detail) => detail.market is none or detail.market == market.code
+    :translation(phrase) =>
+      market.languages.any(language => language.fallbacks().has(phrase.language))
+  }
+}
 
 pub type Change =
   | set(Slot, Value)
