@@ -24,6 +24,13 @@ pub data Phrase { attribute: Attribute, original: Value, language: Language }
 // A place where a value can be entered.
 pub type Slot = detail(Detail) | translation(Phrase)
 
+pub fn Slot.attribute(self) -> Str {
+  match self {
+    :detail(detail) => detail.attribute
+    :translation(phrase) => phrase.attribute
+  }
+}
+
 pub fn Slot.applies_in(self, market: Market) -> Bool {
   match self {
     :detail(detail) => detail.market is none or detail.market == market.code

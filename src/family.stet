@@ -88,6 +88,15 @@ pub fn Family.translate(self, attribute: Str, value: Value, language: Language) 
   if @language.serves(language) { value } else { none }
 }
 
+pub fn Family.translations_of(self, attribute: Str) -> List<Translation> {
+  var translations = List<Translation>()
+  for (_, translated), glossary in @glossaries {
+    if translated == attribute { translations.append(glossary.values()) }
+  }
+
+  translations
+}
+
 // Returns a family with the same shared details, and just these of the variants.
 pub fn Family.only(self, skus: [Sku]) -> Family {
   Family {

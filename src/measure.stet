@@ -124,3 +124,9 @@ pub fn Range.overlap(self, other: Range) -> Range? {
   if both.min is some(low) and not both.has(low) { return none }
   both
 }
+
+// Returns the range's amount if it has just one. Only a plain number can be below zero.
+pub fn Range.only_amount(self) -> Measure? {
+  lowest = if @dimension == :number { try @min } else { @min else Measure.zero(@dimension) }
+  if @max == lowest { lowest } else { none }
+}

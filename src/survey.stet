@@ -3,7 +3,7 @@
 import ./change { Change, Slot, filled }
 import ./compare { find_conflicts }
 import ./family { Family, Sku }
-import ./inspect { find_gaps }
+import ./inspect { Offer, find_gaps }
 import ./judge { Verdict, judge_in }
 import ./market { Market }
 import ./outcome { Impact, Outcome, effect_on }
@@ -36,6 +36,18 @@ pub fn Survey.new(family: Family, markets: [Market]) -> Survey {
   }
 
   survey
+}
+
+// Returns the positions of the variants that don't belong in a separate listing.
+pub fn Standing.members(self) -> List<Size> {
+  var positions = List<Size>()
+  for position, verdict in @verdicts {
+    if not verdict.conflicts.any(conflict => conflict is :outsider(_, _, _)) {
+      positions.push(position)
+    }
+  }
+
+  positions
 }
 
 fn Standing.impact(self, position: Size, after: read Verdict?) -> Impact? {
@@ -85,7 +97,7 @@ fn Standing.revised(self, changed: Family, positions: [Size]) -> Outcome {
 }
 
 // Returns the variants that a slot is meant for.
-pub fn Survey.skus_of(self, slot: Slot) -> List<Sku> {
+fn Survey.skus_of(self, slot: Slot) -> List<Sku> {
   if slot is :detail(detail) and detail.skus is some(skus) { skus } else { @positions.keys() }
 }
 
@@ -96,6 +108,32 @@ fn Survey.positions_of(self, skus: [Sku]) -> List<Size> {
 fn Survey.positions_without(self, skus: [Sku]) -> List<Size> {
   left_out = Set.of(skus)
   @positions.filter_map((sku, position) => if left_out.has(sku) { none } else { position })
+}
+
+// Returns the positions of the variants that would take their value from the slot in one market.
+pub fn Survey.positions_reached(self, standing: Standing, slot: Slot) -> List<Size> {
+  if not slot.applies_in(standing.market) { return [] }
+
+  @positions_of(@skus_of(slot)).filter(position => {
+    sku = standing.verdicts[position].sku
+    match slot {
+      :detail(detail) => {
+        origin = @family.origin(sku, standing.market.code, detail.attribute) else return true
+        Int(origin) <= Int(detail.origin())
+      }
+      :translation(phrase) =>
+        @family.value(sku, standing.market.code, phrase.attribute)?.key == phrase.original.key
+    }
+  })
+}
+
+pub fn Survey.offers_reached(self, standing: Standing, slot: Slot) -> List<Offer> {
+  var offers = List<Offer>()
+  for position in @positions_reached(standing, slot) {
+    offers.push(Offer.find(@family, standing.verdicts[position].sku, standing.market) else continue)
+  }
+
+  offers
 }
 
 // The change's variants have to be in the family.

@@ -1,0 +1,213 @@
+// Works out which values could go in a slot.
+//
+// A value affects a judgment only by its format, its length, and whether it equals one that the
+// family or a market names. So the named values are tried one by one, and a single sample can stand
+// for all the rest. A new kind of requirement has to keep that true.
+import ./change { Slot }
+import ./family { Attribute, category_attribute }
+import ./inspect { Offer }
+import ./measure { Measure, Range }
+import ./requirement { Requirement }
+import ./survey { Standing, Survey }
+import ./value { Value }
+
+// Describes values that all have the same outcome, for when only the seller knows the right one.
+pub data OpenValue {
+  range: Range? = none,  // With none, it's any text.
+  max_length: Int? = none,
+  must_be_new: Bool = false,  // No variant has it for this attribute, and no translation gives it.
+  except: List<Value> = [],
+}
+
+pub data Candidates { named: List<Value> = [], open: (OpenValue, Value)? = none }
+
+// What one category of one market asks of the slot's value.
+data Demand {
+  requirement: Requirement,
+  triggers: List<Value>,  // Conditions name these.
+  taken: Set<Text>,       // These keys would make twins, or repeat an identifier.
+}
+
+fn Demand.accepts(self, value: Value) -> Bool {
+  key = @requirement.format.normalize(value) else return false
+  is_shown = @requirement.translation == :optional
+  not @taken.has(key)
+    and not (is_shown and @requirement.max_length is some(limit) and value.length() > limit)
+}
+
+fn taken_keys(
+  standing: Standing,
+  offers: [Offer],
+  choices: [Attribute],
+  attribute: Str,
+) -> Set<Text> {
+  members = standing.members()
+  var taken = Set.of(members.filter_map(at => standing.profiles[at].identifiers.get(attribute)))
+  index = choices.find(attribute) else return taken
+
+  other_choices = choices.filter(choice => choice != attribute)
+  rows = Set.of(offers.map(offer => other_choices.filter_map(choice => offer.key(choice))))
+  for position in members {
+    keys = standing.profiles[position].choices else continue
+    if rows.has(keys[..index] + keys[index + 1..]) { taken.add(keys[index]) }
+  }
+
+  taken
+}
+
+fn demands_in(survey: Survey, standing: Standing, slot: Slot) -> List<Demand> {
+  (attribute, offers) = (slot.attribute(), survey.offers_reached(standing, slot))
+  var demands = Map<Text, Demand>()
+  for offer in offers {
+    if demands.has(offer.category.id.key) { continue }
+    requirement = offer.requirement(attribute)
+    conditions = offer.category.requirements.values().flat_map(other => other.conditions)
+    triggers = conditions
+      .filter(condition => condition.attribute == attribute)
+      .flat_map(condition => condition.values)
+    can_clash = requirement.consistency == :distinct or survey.family.choices.has(attribute)
+    taken = if can_clash {
+      taken_keys(standing, offers, survey.family.choices, attribute)
+    } else {
+      Set<Text>()
+    }
+
+    demands[offer.category.id.key] = Demand { requirement, triggers, taken }
+  }
+
+  demands.values()
+}
+
+// Returns the value that the rest of the listing has, if the attribute has to be the same in it.
+fn listed_value(survey: Survey, standing: Standing, slot: Slot) -> Value? {
+  reached = Set.of(survey.positions_reached(standing, slot))
+  if reached.is_empty() { return none }
+
+  for position in standing.members() {
+    reading = standing.profiles[position].identity.get(slot.attribute()) else continue
+    if not reached.has(position) { return Value.read(reading.text) }
+  }
+
+  none
+}
+
+fn values_in_use(survey: Survey, slot: Slot) -> List<Value> {
+  var values = Map<Text, Value>()
+  for standing in survey.standings {
+    if not slot.applies_in(standing.market) { continue }
+    for verdict in standing.verdicts {
+      value = survey.family.value(verdict.sku, standing.market.code, slot.attribute()) else continue
+      if not values.has(value.key) { values[value.key] = value }
+    }
+  }
+
+  values.values()
+}
+
+fn options_of(demand: Demand) -> List<Value> {
+  :options(spellings) = demand.requirement.format else return []
+  spellings.map((_, spelling) => spelling.written)
+}
+
+// Keeps the first spelling of each value that every demand accepts.
+fn accepted(values: [Value], demands: [Demand]) -> List<Value> {
+  var by_meaning = Map<List<Text>, Value>()
+  for value in values {
+    if not demands.all(demand => demand.accepts(value)) { continue }
+    meaning = demands.filter_map(demand => demand.requirement.format.normalize(value))
+    if not by_meaning.has(meaning) { by_meaning[meaning] = value }
+  }
+
+  by_meaning.values()
+}
+
+fn as_value(text: Str) -> Value { Value.read(text) else panic("a sample isn't blank") }
+
+// Returns a single private-use character, which is short enough for any length limit.
+fn sample_text(avoided: [Value]) -> Value? {
+  keys = Set.of(avoided.map(value => value.key))
+  for code in 0xF0000..0xFFFFE {
+    sample = as_value("{Char.of(u32(code)) else panic("these are all characters")}")
+    if not keys.has(sample.key) { return sample }
+  }
+
+  none
+}
+
+// Takes ever smaller steps from an end of the range, which has to hold more than one amount.
+fn sample_measure(range: Range, avoided: [Value]) -> Value {
+  start = range.min else range.max else Measure.zero(range.dimension)
+  direction = if range.min is none and range.max is not none { -1 } else { 1 }
+  var places: Size = 0
+  loop {
+    sample = as_value(start.nudged(direction, places).text())
+    is_in_range = sample.measure is some(amount) and range.has(amount)
+    if is_in_range and not avoided.any(value => value.measure == sample.measure) { return sample }
+    places += 1
+  }
+}
+
+// Adds what every demand's format asks to `open`, and finds a sample that isn't among `avoided`.
+fn open_candidates(take open: OpenValue, demands: [Demand], avoided: [Value]) -> Candidates {
+  for demand in demands {
+    match demand.requirement.format {
+      :text => {}
+      :options(_) => return Candidates {}
+      :measure(range) => open.range = (open.range else range).overlap(range)
+        else return Candidates {}
+    }
+  }
+
+  range = open.range
+    else return Candidates { open: sample_text(avoided).map(sample => (open, sample)) }
+  if range.only_amount() is some(amount) { return Candidates { named: [as_value(amount.text())] } }
+
+  sample = sample_measure(range, avoided)
+  if open.max_length is some(limit) and sample.length() > limit { return Candidates {} }
+  Candidates { open: (open, sample) }
+}
+
+fn categories_for(survey: Survey, slot: Slot) -> List<Value> {
+  var common: List<Value>? = none
+  for standing in survey.standings {
+    if survey.positions_reached(standing, slot).is_empty() { continue }
+    ids = common else standing.market.categories.map((_, category) => category.id)
+    common = ids.filter(id => standing.market.categories.has(id.key))
+  }
+
+  common else []
+}
+
+pub fn find_candidates(survey: Survey, slot: Slot) -> Candidates {
+  attribute = slot.attribute()
+  demands = survey.standings.flat_map(standing => demands_in(survey, standing, slot))
+  max_length = demands.filter_map(demand => demand.requirement.max_length).min()
+  translations = survey.family.translations_of(attribute)
+  is_choice = survey.family.choices.has(attribute)
+  is_compared = is_choice or demands.any(demand => demand.requirement.consistency != :free)
+  in_use: List<Value> = if is_compared { values_in_use(survey, slot) } else { [] }
+  not_new = in_use + translations.map(translation => translation.translated)
+  if slot is :translation(_) {
+    open = OpenValue { max_length, must_be_new: is_choice }
+    return Candidates { open: sample_text(not_new).map(sample => (open, sample)) }
+  }
+
+  listed = survey.standings.filter_map(standing => listed_value(survey, standing, slot))
+  if not listed.is_empty() { return Candidates { named: accepted(listed, demands) } }
+  if attribute == category_attribute { return Candidates { named: categories_for(survey, slot) } }
+
+  var special = demands.flat_map(demand => demand.triggers)
+  if demands.any(demand => demand.requirement.translation != :optional) {
+    special = translations.map(translation => translation.original) + special
+  }
+
+  used_keys = Set.of(in_use.map(value => value.key))
+  except = Map
+    .of(special, value => (value.key, value))
+    .values()
+    .filter(value => not used_keys.has(value.key))
+  open = OpenValue { max_length, must_be_new: not in_use.is_empty(), except }
+  others = open_candidates(open, demands, not_new + special)
+  named = in_use + special + demands.flat_map(options_of) + others.named
+  Candidates { named: accepted(named, demands), open: others.open }
+}
