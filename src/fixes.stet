@@ -1,0 +1,104 @@
+// Proposes edits, each with the outcome that it was found to have when it was tried.
+import ./candidates { OpenValue, find_candidates }
+import ./causes { Cause, Remedy, find_causes }
+import ./change { Detail, Slot }
+import ./family { MarketCode, Sku, category_attribute }
+import ./outcome { Effect, Outcome }
+import ./survey { Survey }
+import ./value { Value }
+
+pub type Action =
+  | choose(Slot, List<Value>)  // Set the slot to any one of these.
+  | enter(Slot, OpenValue)     // Set it to any value that fits the description.
+  | split(List<Sku>)
+  | remove(List<Sku>)
+
+pub type Proposal { pub readonly action: Action, pub readonly outcome: Outcome }
+  // Nothing is proposed that was found to be useless, or to harm a variant anywhere.
+  claim not @outcome.is_empty() and @outcome.all(impact => impact.effect != :lowered)
+
+fn Proposal.of(take action: Action, take outcome: Outcome) -> Proposal? {
+  if outcome.is_empty() or outcome.any(impact => impact.effect == :lowered) { return none }
+  Proposal { action, outcome }
+}
+
+// The ways to mend one cause, with the one that clears most first.
+pub data Fix { alternatives: List<Proposal> } where alternatives.size > 0
+
+// Lower is better.
+fn Proposal.rank(self) -> List<Int> {
+  [Effect.cleared, Effect.unblocked, Effect.helped].map(
+    effect => -@outcome.count(impact => impact.effect == effect)
+  )
+}
+
+fn ways_to_fill(survey: Survey, slot: Slot) -> List<Proposal> {
+  candidates = find_candidates(survey, slot)
+  by_outcome = candidates.named.group_by(value => survey.outcome(:set(slot, value)))
+  var proposals =
+    by_outcome.filter_map((outcome, values) => Proposal.of(:choose(slot, values), outcome))
+  if candidates.open is some((open, sample)) {
+    outcome = survey.outcome(:set(slot, sample))
+    if Proposal.of(:enter(slot, open), outcome) is some(proposal) { proposals.push(proposal) }
+  }
+
+  proposals
+}
+
+// Whether the slot holds a value that's asked for and accepted in a market apart from these.
+fn is_accepted_elsewhere(survey: Survey, slot: Slot, markets: [MarketCode]) -> Bool {
+  :detail(Detail { attribute, .. }) = slot else return false
+  survey.standings.any(standing => {
+    not markets.has(standing.market.code) and survey.offers_reached(standing, slot).any(offer => {
+      attribute == category_attribute
+        or (offer.attributes().has(attribute) and offer.key(attribute) is not none)
+    })
+  })
+}
+
+// `markets` are those in which the remedy is needed.
+fn try_remedy(survey: Survey, remedy: Remedy, markets: [MarketCode]) -> List<Proposal> {
+  proposal = match remedy {
+    :fill(slot) if is_accepted_elsewhere(survey, slot, markets) => return []
+    :fill(slot) => return ways_to_fill(survey, slot)
+    :split(skus) => Proposal.of(:split(skus), survey.outcome(:split(skus)))
+    :remove(skus) => Proposal.of(:remove(skus), survey.outcome(:remove(skus)))
+  }
+
+  [proposal else return []]
+}
+
+// Tries one edit for all the markets, and falls back on an override for each.
+fn fixes_for(survey: Survey, cause: Cause, markets: [MarketCode]) -> List<Fix> {
+  var by_markets = Map<List<MarketCode>, List<Proposal>>()
+  for remedy in cause {
+    proposals = try_remedy(survey, remedy, markets)
+    if proposals.is_empty() and remedy is :fill(:detail(detail)) and detail.market is none {
+      for market in markets {
+        overrides = ways_to_fill(survey, :detail(Detail { ..detail, market }))
+        by_markets.get_or_insert([market], []).append(overrides)
+      }
+    } else {
+      by_markets.get_or_insert(markets, []).append(proposals)
+    }
+  }
+
+  by_markets.retain((_, proposals) => not proposals.is_empty())
+  by_markets.map((_, proposals) => Fix {
+    alternatives: proposals.sorted_by(proposal => proposal.rank()),
+  })
+}
+
+// Returns the fixes that clear most first. Each outcome is that of making just that one edit.
+pub fn propose_fixes(survey: Survey) -> List<Fix> {
+  var causes = Map<Cause, List<MarketCode>>(), fixes = List<Fix>()
+  for standing in survey.standings {
+    for cause in find_causes(survey.family, standing) {
+      causes.get_or_insert(cause, []).push(standing.market.code)
+    }
+  }
+
+  for cause, markets in causes { fixes.append(fixes_for(survey, cause, markets)) }
+  fixes.sort_by(fix => fix.alternatives[0].rank())
+  fixes
+}
