@@ -4,8 +4,90 @@ import ./finding { Status }
 import ./judge { judge }
 import ./market { Market }
 import ./outcome { preview }
-import ./samples { value }
+import ./samples { jackets, shop, value }
+import ./wording { instruction }
 import ./worlds { Word, World }
+
+// Returns each alternative of each fix, with the variants that it clears.
+fn advice(family: Family, markets: [Market]) -> List<Text> {
+  var lines = List<Text>()
+  for fix in propose_fixes(Survey.new(family, markets)) {
+    for index, proposal in fix.alternatives {
+      var line = "{if index == 0 { "" } else { "or " }}{instruction(proposal.action)}:"
+      for impact in proposal.outcome {
+        if impact.effect == :cleared { line += " {impact.market}/{impact.sku}" }
+      }
+
+      lines.push(line)
+    }
+  }
+
+  lines
+}
+
+test "one shared edit clears every variant in every market" {
+  markets = [
+    shop(`"weight": {"need": "required", "format": {"measure": "mass", "min": "1 oz"}}`),
+    shop(`"weight": {"need": "required", "format": {"measure": "mass", "max": "2 kg"}}`, "US"),
+  ]
+
+  expect advice(jackets(each("", `"weight": 800`), [`"size": 1`, `"size": 2`]), markets)
+    == ["Set the shared weight to a mass from 28.349523125 g to 2000 g: DE/A DE/B US/A US/B"]
+  expect advice(jackets(`"weight": "800 g"`, [`"size": 1`]), markets) == []
+}
+
+test "an attribute that goes by color is asked for once for each color, with the largest fix first" {
+  family = jackets(
+    "",
+    [
+      `"size": 1, "color": "tan", "image": "tan.jpg"`,
+      `"size": 1, "color": "ash", "image": "ash.jpg"`,
+      `"size": 1, "color": "sky"`,
+      `"size": 1, "color": "red"`,
+      `"size": 2, "color": "Red"`,
+    ],
+    choices: `"size", "color"`,
+  )
+
+  expect advice(family, [shop(`"image": {"need": "recommended"}`)])
+    == ["Set image on D, E to any text: DE/D DE/E", "Set image on C to any text: DE/C"]
+}
+
+test "an option that brings another requirement isn't said to clear anything" {
+  market = shop(`
+    "fill": {"need": "required", "format": {"options": ["down", "wool", "kapok"]}},
+    "source": {"need": "required", "when": [{"attribute": "fill", "is": ["down"]}]}
+    `)
+
+  expect advice(jackets("", [`"size": 1`]), [market])
+    == [`Set the shared fill to "wool" or "kapok": DE/A`, `or Set the shared fill to "down":`]
+}
+
+test "a fix stays in its own market if it would block another, or replace a value that's accepted" {
+  family = jackets("", [`"size": "M"`])
+  us = shop(`"warning": {"need": "required", "when": [{"attribute": "hood"}]}`, "US")
+  expect advice(family, [shop(`"hood": {"need": "required"}`), us])
+    == ["Set the shared hood for DE to any text: DE/A"]
+  expect advice(family, [shop(`"size": {"format": {"options": [38]}}`), us])
+    == [`Set size on A for DE to "38": DE/A`]
+}
+
+test "one translation serves every market that can use it" {
+  french = `"translations": {"fr": {"care": {"Wash": "Laver"}}}`
+  markets = [
+    shop(`"title": {"translation": "required", "max_length": 20}`, "FR", `"fr"`),
+    shop(`"title": {"translation": "required", "max_length": 10}`, "CA", `"en", "fr-CA"`),
+  ]
+
+  expect advice(jackets(`"title": "Coat"`, [`"size": 1`], french), markets)
+    == [`Translate title "Coat" into fr as any text, up to 10 characters: FR/A CA/A`]
+}
+
+test "a category is chosen from the market's leaves" {
+  family = jackets("", [`"size": 1`], `"markets": {"DE": {"category": "hats"}}`)
+  expect advice(family, [shop("")])
+    == [`Set the shared category for DE to "jackets" or "vests": DE/A`]
+}
 
 fn is_in_use(family: Family, markets: [Market], attribute: Str, entered: Value) -> Bool {
   var used = family.translations_of(attribute).map(translation => translation.translated)

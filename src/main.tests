@@ -43,6 +43,10 @@ test "the report, and exit code 1 only if a variant is blocked" with scenarios {
     - brand is missing
         blocks in US: every variant
 
+    Fixes
+    1. Set the shared brand to any text
+        clears in US: every variant
+
     """
 
   with_tool(() => {
@@ -58,6 +62,11 @@ test "the report as JSON" with scenarios {
     expect variant.at("sku").text() == "CAP-M" and variant.at("status").text() == "limited"
     expect variant.at("findings").json()
       == `[{"kind":"missing","attribute":"brand","blocks":false,"message":"brand is missing"}]`
+
+    fix = report.at("fixes").item(0).at("alternatives").item(0)
+    expect fix.at("change").json()
+      == `{"kind":"set","attribute":"brand","any_value":{"must_be_new":false,"except":[]}}`
+    expect fix.at("outcome").item(1).json() == `{"market":"US","sku":"CAP-M","effect":"cleared"}`
   })
 }
 

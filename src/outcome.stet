@@ -1,4 +1,5 @@
 // What a change does to each variant in each market.
+import json { Json }
 import ./change { Change, apply }
 import ./family { Family, MarketCode, Sku }
 import ./finding { Conflict, Gap }
@@ -13,6 +14,8 @@ pub table Effect | verb: Str {
 }
 
 pub data Impact { market: MarketCode, sku: Sku, effect: Effect }
+
+pub Impact is Json
 
 // This is ordered by market and then by variant, and leaves out the variants that aren't affected.
 pub type Outcome = List<Impact>

@@ -1,12 +1,15 @@
 // The library's entry points. None of them uses a port.
 import ./family { Family, MarketCode, Sku }
+import ./fixes { Fix, propose_fixes }
 import ./judge { Judgment }
 import ./market { Market }
+import ./survey { Survey }
 
 pub data Report {
   family: Text,
   skus: List<Sku>,
   judgments: List<Judgment>,
+  fixes: List<Fix>,
   // The family has details for these markets, but they weren't judged. They may be misspelled.
   unknown_markets: List<MarketCode>,
 }
@@ -24,6 +27,7 @@ pub fn assess(family: Family, markets: [Market]) -> Report {
     family: family.name,
     skus: family.variants.keys(),
     judgments: judge.judge(family, markets),
+    fixes: propose_fixes(Survey.new(family, markets)),
     unknown_markets: unknown_markets(family, markets),
   }
 }

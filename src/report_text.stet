@@ -3,8 +3,9 @@ import printf
 import unicode
 import ./family { MarketCode, Sku }
 import ./finding { Status }
+import ./outcome { Effect }
 import ./readiness { Report }
-import ./wording { Remark, remarks }
+import ./wording { Remark, instruction, remarks }
 
 fn status_table(report: Report) -> Text {
   var rows = List<List<Text>>()
@@ -61,6 +62,24 @@ fn finding_lines(report: Report) -> List<Text> {
   lines
 }
 
+fn fix_lines(report: Report) -> List<Text> {
+  var lines = List<Text>()
+  for index, fix in report.fixes {
+    for alternative, proposal in fix.alternatives {
+      label: Text = if alternative == 0 { "{index + 1}." } else { "or" }
+      lines.push("{label} {instruction(proposal.action)}")
+      for effect in Effect.all {
+        impacts = proposal.outcome.filter(impact => impact.effect == effect)
+        for phrase in name_variants(report, impacts.map(impact => (impact.market, impact.sku))) {
+          lines.push("    {effect.verb} {phrase}")
+        }
+      }
+    }
+  }
+
+  lines
+}
+
 // The lines hold text from the input, which mustn't be able to control a terminal.
 fn paragraph(heading: Str, lines: [Text]) -> Text {
   var text = "{printf.replace_control_chars(heading)}\n"
@@ -72,5 +91,6 @@ pub fn render(report: Report) -> Text {
   var paragraphs: List<Text> = [paragraph(report.family, total_lines(report)), status_table(report)]
   findings = finding_lines(report)
   if not findings.is_empty() { paragraphs.push(paragraph("Findings", findings)) }
+  if not report.fixes.is_empty() { paragraphs.push(paragraph("Fixes", fix_lines(report))) }
   paragraphs.join("\n")
 }

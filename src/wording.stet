@@ -1,7 +1,12 @@
-// Puts findings into words for the seller.
+// Puts findings and fixes into words for the seller.
 import json { quote }
+import ./candidates { OpenValue }
+import ./change { Slot }
 import ./finding { Conflict, Gap }
+import ./fixes { Action }
 import ./judge { Verdict }
+import ./measure { Range }
+import ./value { Value }
 
 pub data Remark { kind: Text, attribute: Text?, blocks: Bool, message: Text }
 
@@ -44,4 +49,52 @@ fn conflict_remark(conflict: Conflict) -> Remark {
 
 pub fn remarks(verdict: Verdict) -> List<Remark> {
   verdict.gaps.map(gap_remark) + verdict.conflicts.map(conflict_remark)
+}
+
+fn quote_all(values: [Value]) -> Text { values.map(value => quote(value.text)).join(" or ") }
+
+fn describe_range(range: Range) -> Text {
+  match (range.min, range.max) {
+    (some(low), some(high)) => "a {range.dimension} from {low} to {high}"
+    (some(low), none) => "a {range.dimension} of at least {low}"
+    (none, some(high)) => "a {range.dimension} of at most {high}"
+    (none, none) => "a {range.dimension}"
+  }
+}
+
+fn describe_open(open: OpenValue) -> Text {
+  var text: Text = if open.range is some(range) { describe_range(range) } else { "any text" }
+  if open.max_length is some(limit) {
+    text.add(", up to {limit.with_noun("character", "characters")}")
+  }
+
+  if open.must_be_new { text.add(", not already in use") }
+  if not open.except.is_empty() { text.add(", other than {quote_all(open.except)}") }
+  text
+}
+
+fn describe_filling(slot: Slot, value: Str) -> Text {
+  match slot {
+    :translation(phrase) =>
+      "Translate {phrase.attribute} {quote(phrase.original.text)} into {phrase.language} as {value}"
+    :detail(detail) => {
+      var place = if detail.skus is some(skus) {
+        "{detail.attribute} on {skus.join(", ")}"
+      } else {
+        "the shared {detail.attribute}"
+      }
+
+      if detail.market is some(market) { place.add(" for {market}") }
+      "Set {place} to {value}"
+    }
+  }
+}
+
+pub fn instruction(action: Action) -> Text {
+  match action {
+    :choose(slot, values) => describe_filling(slot, quote_all(values))
+    :enter(slot, open) => describe_filling(slot, describe_open(open))
+    :split(skus) => "Move {skus.join(", ")} to a separate listing"
+    :remove(skus) => "Remove {skus.join(", ")}"
+  }
 }
