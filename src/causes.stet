@@ -3,7 +3,9 @@ import ./change { Detail, Phrase, Slot }
 import ./family { Attribute, Family, Origin, Sku, category_attribute }
 import ./inspect { Offer }
 import ./language { Language }
+import ./profile { Combination }
 import ./survey { Standing }
+import ./value { Value }
 
 // A change whose value hasn't been chosen yet.
 pub type Remedy = fill(Slot) | split(List<Sku>) | remove(List<Sku>)
@@ -45,14 +47,22 @@ fn Finder.fills(self, attribute: Str, skus: [Sku]) -> List<Remedy> {
   })
 }
 
+// Returns the family's first spelling of a variant's value, so that all spellings share one fix.
+fn Finder.first_spelling(self, sku: Str, attribute: Str) -> Value {
+  key = @key(sku, attribute)
+  for other, _ in @family.variants {
+    value = @family.value(other, @standing.market.code, attribute) else continue
+    if value.key == key { return value }
+  }
+
+  panic("the variant has a value")
+}
+
 // Prefers a language that the seller already translates into, such as fr for fr-CA.
 fn Finder.translation(self, sku: Str, attribute: Str, wanted: Language) -> Remedy {
-  original = @family.value(sku, @standing.market.code, attribute)
-    else panic("only a value can need a translation")
-  language = wanted.fallbacks()
-      .first_where(fallback => @family.glossaries.any((key, _) => key.0 == fallback))
-    else wanted
-  :fill(:translation(Phrase { attribute, original, language }))
+  known = @family.glossaries.map((key, _) => key.0)
+  language = wanted.fallbacks().first_where(fallback => known.has(fallback)) else wanted
+  :fill(:translation(Phrase { attribute, original: @first_spelling(sku, attribute), language }))
 }
 
 // Whether the variants that have the attribute agree on it whenever they agree on the choice. With
@@ -105,9 +115,63 @@ fn Finder.gap_remedies(self) -> List<Remedy> {
   remedies
 }
 
+// Any of the twins may be mislabeled, or the later ones may be copies of the first.
+fn Finder.twin_cause(self, skus: [Sku]) -> Cause {
+  var cause: Cause = []
+  for sku in reverse skus {
+    for choice in @family.choices { cause.append(@fills(choice, [sku])) }
+  }
+
+  cause.push(:remove(skus[1..]))
+  cause
+}
+
+// These are twins only in translation. The texts are sorted, so that every pair of variants that
+// they confuse has the same cause.
+fn Finder.translation_cause(self, first: Str, second: Str, language: Language) -> Cause {
+  var cause: Cause = []
+  for choice in @family.choices {
+    if @key(first, choice) == @key(second, choice) { continue }
+    for sku in [first, second].sorted_by(
+      twin => @key(twin, choice) else panic("twins have every choice")
+    ) {
+      cause.push(@translation(sku, choice, language))
+    }
+  }
+
+  cause
+}
+
+fn Finder.conflict_causes(self) -> List<Cause> {
+  var causes = List<Cause>()
+  var twins = Map<Combination?, List<Sku>>(), outsiders = Map<(Attribute, Text), List<Sku>>()
+  for position, profile in @standing.profiles {
+    for conflict in @standing.verdicts[position].conflicts {
+      match conflict {
+        :twin(_, none) => twins.get_or_insert(profile.choices, []).push(profile.sku)
+        :twin(other, some(language)) =>
+          causes.push(@translation_cause(profile.sku, other, language))
+        :repeated(attribute, _) => causes.push(@fills(attribute, [profile.sku]))
+        :outsider(attribute, _, _) => {
+          outsiders.get_or_insert((attribute, profile.identity[attribute].key), [])
+            .push(profile.sku)
+        }
+      }
+    }
+  }
+
+  for _, skus in twins { causes.push(@twin_cause(skus)) }
+  for (attribute, _), skus in outsiders {
+    causes.push([Remedy.split(skus)] + @fills(attribute, skus))
+  }
+
+  causes
+}
+
 pub fn find_causes(family: Family, standing: Standing) -> Set<Cause> {
   finder = Finder { family, standing }
   var causes = Set<Cause>()
   for remedy in finder.gap_remedies() { causes.add([remedy]) }
+  causes.extend(finder.conflict_causes())
   causes
 }

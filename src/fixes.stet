@@ -34,7 +34,7 @@ fn Proposal.rank(self) -> List<Int> {
 
 fn ways_to_fill(survey: Survey, slot: Slot) -> List<Proposal> {
   candidates = find_candidates(survey, slot)
-  by_outcome = candidates.named.group_by(value => survey.outcome(:set(slot, value)))
+  by_outcome = candidates.named.group_by(value => survey.outcome(:set(copy slot, value)))
   var proposals =
     by_outcome.filter_map((outcome, values) => Proposal.of(:choose(slot, values), outcome))
   if candidates.open is some((open, sample)) {

@@ -89,6 +89,52 @@ test "a category is chosen from the market's leaves" {
     == [`Set the shared category for DE to "jackets" or "vests": DE/A`]
 }
 
+test "either twin can be relabeled, or the later one removed" {
+  market = shop(`"size": {"format": {"options": [["S", "small"], "M", "L"]}}`)
+  expect advice(jackets("", [`"size": "S"`, `"size": "small"`, `"size": "L"`]), [market]) == [
+    `Set size on B to "M": DE/A DE/B`,
+    `or Set size on A to "M": DE/A DE/B`,
+    "or Remove B: DE/A",
+  ]
+}
+
+test "a twin that another market lists isn't removed" {
+  markets = [shop(`"size": {"format": {"options": [["S", "small"]]}}`), shop("", "US")]
+  expect advice(jackets("", [`"size": "S"`, `"size": "small"`]), markets) == []
+}
+
+test "one new translation tells every pair of twins apart" {
+  german = `"translations": {"de": {"color": {"Navy": "Blau", "Royal": "Blau"}}}`
+  variants = [
+    `"size": 1, "color": "Navy"`,
+    `"size": 1, "color": "Royal"`,
+    `"size": 2, "color": "Royal"`,
+    `"size": 2, "color": "NAVY"`,
+  ]
+
+  family = jackets("", variants, german, `"size", "color"`)
+  expect advice(family, [shop(`"color": {"translation": "required"}`)]) == [
+    `Translate color "Navy" into de as any text, not already in use: DE/A DE/B DE/C DE/D`,
+    `or Translate color "Royal" into de as any text, not already in use: DE/A DE/B DE/C DE/D`,
+  ]
+}
+
+test "outsiders move together, and one that would still be blocked isn't said to be cleared" {
+  family =
+    jackets("", [`"size": 1`, `"size": 2`, `"size": 3, "category": "vests"`, `"category": "vests"`])
+
+  expect advice(family, [shop("")])[..2]
+    == ["Move C, D to a separate listing: DE/C", `or Set category on C, D to "jackets": DE/C`]
+}
+
+test "an identifier is asked for one variant at a time" {
+  market = shop(`"ean": {"need": "required", "consistency": "distinct"}`)
+  expect advice(jackets("", [`"size": 1`, `"size": 2`]), [market])
+    == ["Set ean on A to any text: DE/A", "Set ean on B to any text: DE/B"]
+  expect advice(jackets(`"ean": 7`, [`"size": 1`, `"size": 2`]), [market])[0]
+    == "Set ean on A to any text, not already in use: DE/A DE/B"
+}
+
 fn is_in_use(family: Family, markets: [Market], attribute: Str, entered: Value) -> Bool {
   var used = family.translations_of(attribute).map(translation => translation.translated)
   for market in markets {
