@@ -58,7 +58,8 @@ fn read_decimal(text: Str) -> (Integer, Size)? {
   // "1,500" is a thousand times larger in some countries than in others.
   if has_comma and fraction.size == 3 and whole != "0" { return none }
 
-  (try Integer.parse_decimal("{whole}{fraction}"), fraction.size)
+  digits = "{whole}{fraction}"
+  (try Integer.parse_decimal(digits, max_digits: digits.size), fraction.size)
 }
 
 // Reads lower-case text such as "1.5 kg", "1,5kg" or "-10". Only a plain number may be negative.

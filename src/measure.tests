@@ -31,6 +31,11 @@ test "a measure's text reads back" (whole: u32, fraction: u16, unit: Unit) {
   expect measure(original.text()) == original
 }
 
+test "a very long measure's text reads back" {
+  original = measure("{"7".repeat(4999)} oz")
+  expect measure(original.text()) == original
+}
+
 test "measures compare as their amounts do" (inches: u16, millimeters: u16) {
   expect measure("{inches} in").is_at_most(measure("{millimeters} mm"))
     == (Int(inches) * 254 <= Int(millimeters) * 10)
