@@ -42,7 +42,8 @@ fn taken_keys(
   attribute: Str,
 ) -> Set<Text> {
   members = standing.members()
-  var taken = Set.of(members.filter_map(at => standing.profiles[at].identifiers.get(attribute)))
+  var taken =
+    Set.of(members.filter_map(at => standing.profiles[at].identifiers.get(attribute)?.key))
   index = choices.find(attribute) else return taken
 
   other_choices = choices.filter(choice => choice != attribute)

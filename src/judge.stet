@@ -1,8 +1,8 @@
 // Decides whether each variant is ready, limited or blocked in each market.
 import ./compare { find_conflicts }
-import ./family { Family, MarketCode, Sku }
+import ./family { Family, MarketCode, Sku, category_attribute }
 import ./finding { Conflict, Gap, Status }
-import ./inspect { find_gaps }
+import ./inspect { Offer, find_gaps, is_complete }
 import ./market { Market }
 import ./profile { Profile }
 
@@ -16,7 +16,43 @@ pub fn Verdict.status(self) -> Status {
 // The verdicts are in the order of the family's variants.
 pub data Judgment { market: MarketCode, verdicts: List<Verdict> }
 
+spec fn differ_in_a_choice(first: Offer, second: Offer) -> Bool {
+  any choice in first.family.choices { first.key(choice) != second.key(choice) }
+}
+
+spec fn belong_together(first: Offer, second: Offer) -> Bool {
+  first.category.id.key == second.category.id.key
+    and every attribute, stated in first.category.requirements {
+      if attribute != category_attribute
+          and stated.consistency == :same
+          and second.category.requirements.get(attribute)?.consistency == :same
+          and first.key(attribute) is some(one)
+          and second.key(attribute) is some(other) {
+        one == other
+      }
+    }
+}
+
 pub fn judge_in(family: Family, market: Market) -> Judgment {
+  claim result.verdicts.map(verdict => verdict.sku) == family.variants.keys()
+
+  // A variant that can be listed has a category, and all that it requires.
+  claim every verdict in result.verdicts {
+    verdict.status() == :blocked or is_complete(family, verdict.sku, market)
+  }
+
+  // Any two that can be listed are the same product, and a buyer can tell them apart.
+  claim every i, later in result.verdicts {
+    every j in 0..i {
+      if later.status() != :blocked
+          and result.verdicts[j].status() != :blocked
+          and Offer.find(family, later.sku, market) is some(first)
+          and Offer.find(family, result.verdicts[j].sku, market) is some(second) {
+        differ_in_a_choice(first, second) and belong_together(first, second)
+      }
+    }
+  }
+
   skus = family.variants.keys()
   profiles = skus.map(sku => Profile.find(family, sku, market))
   conflicts = find_conflicts(profiles, market.languages)
@@ -33,6 +69,9 @@ pub fn judge_in(family: Family, market: Market) -> Judgment {
 }
 
 pub fn judge(family: Family, markets: [Market]) -> List<Judgment> {
+  claim result.size == markets.size
+  claim every i in 0..markets.size { result[i] == judge_in(family, markets[i]) }
+
   markets.map(market => judge_in(family, market))
 }
 
@@ -46,5 +85,7 @@ pub proof fn markets_are_independent(
 ) {
   require i < first.size, j < second.size, identical(first[i], second[j])
 
-  claim judge(family, first)[i] == judge(family, second)[j]
+  claim if judge(family, first) returns one {
+    if judge(family, second) returns other { one[i] == other[j] }
+  }
 }

@@ -3,6 +3,7 @@ import ./family { Attribute, Family, Sku, category_attribute }
 import ./inspect { Offer }
 import ./language { Language }
 import ./market { Market }
+import ./requirement { Consistency }
 
 // The keys of a variant's choices, in the family's order.
 pub type Combination = List<Text>
@@ -14,17 +15,19 @@ pub data Profile {
   sku: Sku,
   choices: Combination? = none,
   translated_choices: Map<Language, Combination> = Map(),
-  identity: Map<Attribute, Reading> = Map(),  // These have to be the same throughout a listing.
-  identifiers: Map<Attribute, Text> = Map(),  // These have to be distinct within one.
+  identity: Map<Attribute, Reading> = Map(),     // These have to be the same throughout a listing.
+  identifiers: Map<Attribute, Reading> = Map(),  // These have to be distinct within one.
+}
+
+pub spec fn lists_choices(listed: Combination?, offer: Offer) -> Bool {
+  choices = offer.family.choices
+  keys = listed else return any choice in choices { offer.key(choice) is none }
+  keys.size == choices.size and every i in 0..keys.size { offer.key(choices[i]) == keys[i] }
 }
 
 // Returns none unless every choice has a valid value.
-pub fn combination(offer: Offer) -> Combination? {
-  claim (result is none) == offer.family.choices.any(choice => offer.key(choice) is none)
-  claim if result is some(keys) {
-    keys.size == offer.family.choices.size
-      and every i, key in keys { offer.key(offer.family.choices[i]) == key }
-  }
+fn combination(offer: Offer) -> Combination? {
+  claim lists_choices(result, offer)
 
   var keys = List<Text>()
   for choice in offer.family.choices { keys.push(try offer.key(choice)) }
@@ -42,31 +45,63 @@ fn translated_combination(offer: Offer, language: Language) -> Combination? {
   keys
 }
 
-pub fn Profile.find(family: Family, sku: Str, market: Market) -> Profile {
-  claim result.sku == sku
-  claim if Offer.find(family, sku, market) is some(found) { result.choices == combination(found) }
-
-  offer = Offer.find(family, sku, market) else return Profile { sku }
-  var profile = Profile { sku, choices: combination(offer) }
-  for language in market.languages {
-    profile.translated_choices[language] = translated_combination(offer, language) else continue
+// Returns the valid values of the attributes that are held to this kind of consistency.
+fn readings(offer: Offer, consistency: Consistency) -> Map<Attribute, Reading> {
+  claim every attribute in offer.attributes() {
+    if offer.requirement(attribute).consistency == consistency
+        and offer.key(attribute) is some(key) {
+      result.get(attribute)?.key == key
+    }
   }
 
-  profile.identity[category_attribute] = Reading {
+  var found = Map<Attribute, Reading>()
+  for attribute in offer.attributes() {
+    if offer.requirement(attribute).consistency != consistency { continue }
+    if offer.value(attribute) is some(value) and offer.key(attribute) is some(key) {
+      found[attribute] = Reading { text: value.text, key }
+    }
+  }
+
+  found
+}
+
+fn Profile.of(offer: Offer) -> Profile {
+  claim describes(result, offer)
+
+  var translated_choices = Map<Language, Combination>()
+  for language in offer.market.languages {
+    translated_choices[language] = translated_combination(offer, language) else continue
+  }
+
+  var identity = readings(offer, :same)
+  identity[category_attribute] = Reading {
     text: offer.category.id.text,
     key: offer.category.id.key,
   }
 
-  for attribute in offer.attributes() {
-    value = offer.value(attribute) else continue
-    requirement = offer.requirement(attribute)
-    key = requirement.format.normalize(value) else continue
-    match requirement.consistency {
-      :free => {}
-      :same => profile.identity[attribute] = Reading { text: value.text, key }
-      :distinct => profile.identifiers[attribute] = key
-    }
+  Profile {
+    sku: offer.sku,
+    choices: combination(offer),
+    translated_choices,
+    identity,
+    identifiers: readings(offer, :distinct),
   }
+}
 
-  profile
+pub spec fn describes(profile: Profile, offer: Offer) -> Bool {
+  lists_choices(profile.choices, offer)
+    and profile.identity.get(category_attribute)?.key == offer.category.id.key
+    and every attribute, stated in offer.category.requirements {
+      if attribute != category_attribute
+          and stated.consistency == :same
+          and offer.key(attribute) is some(key) {
+        profile.identity.get(attribute)?.key == key
+      }
+    }
+}
+
+pub fn Profile.find(family: Family, sku: Str, market: Market) -> Profile {
+  claim if Offer.find(family, sku, market) is some(found) { describes(result, found) }
+
+  if Offer.find(family, sku, market) is some(offer) { Profile.of(offer) } else { Profile { sku } }
 }
