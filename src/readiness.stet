@@ -1,4 +1,4 @@
-// The library's entry points. None of them uses a port.
+// The library's main entry point, which judges a family and proposes fixes.
 import ./family { Family, MarketCode, Sku }
 import ./fixes { Fix, propose_fixes }
 import ./judge { Judgment }
