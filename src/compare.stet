@@ -15,7 +15,6 @@ fn find_matches<K: Key + Copy>(keys: [K?]) -> List<Size?> {
 
   var matches = List<Size?>.filled(keys.size, none), firsts = Map<K, Size>()
   for index, entry in keys {
-    invariant every key, first in firsts { first < index and keys[first] == key }
     invariant every i in 0..index {
       if keys[i] is some(seen) {
         firsts.get(seen) is some(first)
@@ -119,7 +118,6 @@ fn find_outsiders(profiles: [Profile]) -> List<Conflict?> {
   attributes = voting_order(profiles)
   var outsiders = List<Conflict?>.filled(profiles.size, none)
   for done, attribute in attributes {
-    invariant outsiders.size == profiles.size
     invariant every k in 0..done { members_agree(profiles, outsiders, attributes[k]) }
 
     exclude_minority(profiles, edit outsiders, attribute)

@@ -104,14 +104,8 @@ pub spec fn Offer.lacks(self, attribute: Str) -> Bool {
 fn Offer.all_gaps(self) -> List<Gap> {
   claim result.any(gap => gap.blocks) or every attribute: Attribute { not @lacks(attribute) }
 
-  attributes = @attributes()
   var gaps = List<Gap>()
-  for done, attribute in attributes {
-    invariant gaps.any(gap => gap.blocks) or every i in 0..done { not @lacks(attributes[i]) }
-
-    gaps.append(@gaps(attribute))
-  }
-
+  for attribute in @attributes() { gaps.append(@gaps(attribute)) }
   gaps
 }
 
