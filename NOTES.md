@@ -22,3 +22,26 @@
    invalid.
 6. Items that belong in separate listings are never listed together.
 7. The most specific value that I gave is the one that's judged.
+
+## Other rules
+- An attribute that isn't required only limits a variant when it's invalid, too long or untranslated.
+- A choice is always required. One that's outside the category's `varies_by` has to be the same
+  throughout the listing.
+- Variants are also indistinguishable if all their choices translate alike in one of the market's
+  languages. A variant that's blocked for a gap of its own still counts as another's twin.
+- The commonest category stays in the listing, and then the commonest value of each `same` attribute,
+  in order of name. The earliest variant wins a tie. The others are blocked as belonging elsewhere,
+  and clash with nothing that stays.
+- Accents count when values are compared. So do the digits of a number that has no unit, unless its
+  format is a number: dress sizes 0 and 00 differ.
+- A decimal comma is accepted, but "1,500 g" is invalid, since it's ambiguous. Fluid ounces, pints
+  and gallons aren't units, for the same reason.
+- SKUs, attribute names and market codes are compared exactly. Overrides for an unknown market are
+  reported as not judged.
+- A translation into fr serves fr-CA, and text in en serves en-GB, but en-US doesn't serve en-GB.
+- A fix is one edit for all markets, unless that would lower a variant, replace a value that another
+  market accepts, or need a value that can't suit them all. Then it's an override for each market.
+- A finding has no fix if no single edit can mend it without lowering a variant.
+- Variants that lack an attribute share one fix if the rest of the family has one value for it, or one
+  for each value of a choice. A missing choice or identifier is asked for one variant at a time.
+- Two variants with one SKU, two leaf categories with one id, and unknown JSON fields are refused.
