@@ -2,37 +2,8 @@
 import ./family { Attribute, category_attribute }
 import ./finding { Conflict }
 import ./language { Language }
-import ./profile { Combination, Profile, Reading }
-
-// For each key, finds the first other position that has the same key.
-fn find_matches<K: Key + Copy>(keys: [K?]) -> List<Size?> {
-  claim result.size == keys.size
-  claim every i in 0..keys.size {
-    every j in 0..keys.size {
-      if i != j and keys[i] is not none and keys[i] == keys[j] { result[i] is not none }
-    }
-  }
-
-  var matches = List<Size?>.filled(keys.size, none), firsts = Map<K, Size>()
-  for index, entry in keys {
-    invariant every i in 0..index {
-      if keys[i] is some(seen) {
-        firsts.get(seen) is some(first)
-          and (first == i or (matches[i] is not none and matches[first] is not none))
-      }
-    }
-
-    key = entry else continue
-    if firsts.get(key) is some(first) {
-      matches[index] = first
-      if matches[first] is none { matches[first] = index }
-    } else {
-      firsts[key] = index
-    }
-  }
-
-  matches
-}
+import ./matches { Look, find_lookalikes, find_matches }
+import ./profile { Profile, Reading }
 
 // Returns the commonest value among the variants that aren't outsiders. The earliest wins a tie.
 fn commonest(profiles: [Profile], outsiders: [Conflict?], attribute: Str) -> Reading? {
@@ -136,11 +107,26 @@ fn Listing.clashes<K: Key + Copy>(self, key: pure fn(Profile) -> K?) -> List<Siz
   }))
 }
 
+fn Listing.lookalikes(self, language: Language) -> List<Size?> {
+  var rows = List<[Look]?>()
+  for index, profile in @profiles {
+    rows.push(
+      if @outsiders[index] is none and profile.looks.get(language) is some(looks) {
+        looks[..]
+      } else {
+        none
+      }
+    )
+  }
+
+  find_lookalikes(rows)
+}
+
 // Returns each variant's twins in translation, and its repeated identifiers.
 fn Listing.other_conflicts(self, twins: [Size?], languages: [Language]) -> List<List<Conflict>> {
   var conflicts = List.filled(@profiles.size, List<Conflict>())
   for language in languages {
-    for index, clash in @clashes(profile => profile.translated_choices.get(language)) {
+    for index, clash in @lookalikes(language) {
       if clash is some(other) and twins[index] is none {
         conflicts[index].push(:twin(@profiles[other].sku, language))
       }

@@ -52,6 +52,35 @@ test "an untranslated alias doesn't hide twins that a translation makes" {
   expect statuses(jackets("", variants, german, `"size", "color"`), market) == "blocked blocked"
 }
 
+test "twins can match in one choice as aliases, and in another only once it's translated" {
+  german = `
+    "translations": {"de": {
+      "size": {"S": "S", "Small": "Klein", "M": "Klein"},
+      "color": {"Navy": "Blau", "Royal": "Blau", "Red": "Rot"}
+    }}
+    `
+
+  market = shop(`
+    "size": {"format": {"options": [["S", "small"], "M"]}, "translation": "required"},
+    "color": {"translation": "required"}
+    `)
+
+  for (variants, expected) in [
+    ([`"size": "S", "color": "Navy"`, `"size": "Small", "color": "Royal"`], "blocked blocked"),
+    ([`"size": "S", "color": "Navy"`, `"size": "Small", "color": "Red"`], "ready ready"),
+  ] {
+    expect statuses(jackets("", variants, german, `"size", "color"`), market) == expected
+  }
+
+  // S is like Small, and Small reads like M, but a buyer can still tell S from M.
+  chain = [
+    `"size": "S", "color": "Navy"`,
+    `"size": "Small", "color": "Red"`,
+    `"size": "M", "color": "Navy"`,
+  ]
+  expect statuses(jackets("", chain, german, `"size", "color"`), market) == "ready ready ready"
+}
+
 test "another category or brand belongs in a separate listing, and blocks nothing in this one" {
   family = jackets(`"brand": "Acme"`, [
     `"size": "S", "category": "vests"`,

@@ -104,8 +104,10 @@ fn agree(first: Str, second: Str) -> Bool {
 
 fn Model.clash(self, first: Str, second: Str) -> Bool {
   choices = [Field.size, Field.color]
-  choices.all(field => agree(@meaning(first, field), @meaning(second, field)))
-    or choices.all(field => agree(@shown(first, field), @shown(second, field)))
+  choices.all(field => {
+    agree(@meaning(first, field), @meaning(second, field))
+      or agree(@shown(first, field), @shown(second, field))
+  })
     or (@rule(:barcode).is_compared
       and agree(@meaning(first, :barcode), @meaning(second, :barcode)))
 }

@@ -3,6 +3,7 @@ import ./family { Attribute, Family, Sku, category_attribute }
 import ./inspect { Offer }
 import ./language { Language }
 import ./market { Market }
+import ./matches { Look }
 import ./requirement { Consistency }
 
 // The keys of a variant's choices, in the family's order.
@@ -14,7 +15,7 @@ pub data Reading { text: Text, key: Text }
 pub data Profile {
   sku: Sku,
   choices: Combination? = none,
-  translated_choices: Map<Language, Combination> = Map(),
+  looks: Map<Language, List<Look>> = Map(),      // The choices in each of the market's languages.
   identity: Map<Attribute, Reading> = Map(),     // These have to be the same throughout a listing.
   identifiers: Map<Attribute, Reading> = Map(),  // These have to be distinct within one.
 }
@@ -34,15 +35,21 @@ fn combination(offer: Offer) -> Combination? {
   keys
 }
 
-fn translated_combination(offer: Offer, language: Language) -> Combination? {
-  var keys = try combination(offer)
-  for index, choice in offer.family.choices {
-    if offer.requirement(choice).translation == :optional { continue }
-    value = try offer.value(choice)
-    keys[index] = offer.family.translate(choice, value, language)?.key else continue
+// Returns none if the choice has no valid value.
+fn look_of(offer: Offer, choice: Str, language: Language) -> Look? {
+  key = try offer.key(choice)
+  if offer.requirement(choice).translation != :optional
+      and offer.family.translate(choice, try offer.value(choice), language) is some(translated) {
+    return Look { key, shown: translated.key }
   }
 
-  keys
+  Look { key, shown: key }
+}
+
+fn looks_in(offer: Offer, language: Language) -> List<Look>? {
+  var looks = List<Look>()
+  for choice in offer.family.choices { looks.push(try look_of(offer, choice, language)) }
+  looks
 }
 
 // Returns the valid values of the attributes that are held to this kind of consistency.
@@ -68,9 +75,9 @@ fn readings(offer: Offer, consistency: Consistency) -> Map<Attribute, Reading> {
 fn Profile.of(offer: Offer) -> Profile {
   claim describes(result, offer)
 
-  var translated_choices = Map<Language, Combination>()
+  var looks = Map<Language, List<Look>>()
   for language in offer.market.languages {
-    translated_choices[language] = translated_combination(offer, language) else continue
+    looks[language] = looks_in(offer, language) else continue
   }
 
   var identity = readings(offer, :same)
@@ -82,7 +89,7 @@ fn Profile.of(offer: Offer) -> Profile {
   Profile {
     sku: offer.sku,
     choices: combination(offer),
-    translated_choices,
+    looks,
     identity,
     identifiers: readings(offer, :distinct),
   }
