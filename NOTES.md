@@ -28,8 +28,8 @@
 - A choice is always required. One that's outside the category's `varies_by` has to be the same
   throughout the listing.
 - Variants are also indistinguishable if, in one of the market's languages, each of their choices
-  either is the same or translates alike. A variant that's blocked for a gap of its own still counts
-  as another's twin.
+  either is the same or translates alike. A translation that's an option's name counts as that
+  option. A variant that's blocked for a gap of its own still counts as another's twin.
 - The commonest category stays in the listing, and then the commonest value of each `same` attribute,
   in order of name. The earliest variant wins a tie. The others are blocked as belonging elsewhere,
   and clash with nothing that stays.

@@ -110,6 +110,23 @@ fn options_of(demand: Demand) -> List<Value> {
   spellings.map((_, spelling) => spelling.written)
 }
 
+// Returns the other names that the options among these values have.
+fn aliases_of(values: [Value], demands: [Demand]) -> List<Value> {
+  written = Set.of(values.map(value => value.key))
+  var aliases = Map<Text, Value>()
+  for demand in demands {
+    format = demand.requirement.format
+    meanings = Set.of(values.map(value => format.meaning(value)))
+    for name in options_of(demand) {
+      if meanings.has(format.meaning(name)) and not written.has(name.key) {
+        aliases[name.key] = name
+      }
+    }
+  }
+
+  aliases.values()
+}
+
 // Keeps the first spelling of each value that every demand accepts.
 fn accepted(values: [Value], demands: [Demand]) -> List<Value> {
   var by_meaning = Map<List<Text>, Value>()
@@ -189,8 +206,9 @@ pub fn find_candidates(survey: Survey, slot: Slot) -> Candidates {
   in_use: List<Value> = if is_compared { values_in_use(survey, slot) } else { [] }
   not_new = in_use + translations.map(translation => translation.translated)
   if slot is :translation(_) {
-    open = OpenValue { max_length, must_be_new: is_choice }
-    return Candidates { open: sample_text(not_new).map(sample => (open, sample)) }
+    except: List<Value> = if is_choice { aliases_of(not_new, demands) } else { [] }
+    open = OpenValue { max_length, must_be_new: is_choice, except }
+    return Candidates { open: sample_text(not_new + except).map(sample => (open, sample)) }
   }
 
   listed = survey.standings.filter_map(standing => listed_value(survey, standing, slot))

@@ -119,6 +119,15 @@ test "one new translation tells every pair of twins apart" {
   ]
 }
 
+test "a new translation can't be another name for an option that's in use" {
+  market = shop(`
+    "size": {"format": {"options": [["S", "small"], "M", "L"]}, "translation": "recommended"}
+    `)
+
+  expect advice(jackets("", [`"size": "Small"`, `"size": "M"`]), [market])[1]
+    == `Translate size "M" into de as any text, not already in use, other than "S": DE/B`
+}
+
 test "outsiders move together, and one that would still be blocked isn't said to be cleared" {
   family =
     jackets("", [`"size": 1`, `"size": 2`, `"size": 3, "category": "vests"`, `"category": "vests"`])

@@ -31,10 +31,9 @@ fn Offer.meets(self, condition: Condition) -> Bool {
   value = @value(condition.attribute) else return false
   format = @requirement(condition.attribute).format
 
-  // An invalid value counts as it's written, so it can't be used to escape a condition.
-  key = format.normalize(value) else value.key
-  condition.values.is_empty()
-    or condition.values.any(named => key == (format.normalize(named) else named.key))
+  // An invalid value counts too, so it can't be used to escape a condition.
+  meaning = format.meaning(value)
+  condition.values.is_empty() or condition.values.any(named => format.meaning(named) == meaning)
 }
 
 fn Offer.need(self, requirement: Requirement) -> Need {

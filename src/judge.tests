@@ -52,6 +52,16 @@ test "an untranslated alias doesn't hide twins that a translation makes" {
   expect statuses(jackets("", variants, german, `"size", "color"`), market) == "blocked blocked"
 }
 
+test "a translation that's any name of another variant's option makes twins" {
+  german = `"translations": {"de": {"size": {"M": "` + each("S", "Small", "petite") + `"}}}`
+  market = shop(`
+    "size": {"format": {"options": [["S", "small", "petite"], "M"]}, "translation": "recommended"}
+    `)
+
+  expect statuses(jackets("", [`"size": "Small"`, `"size": "M"`], german), market)
+    == "blocked blocked"
+}
+
 test "twins can match in one choice as aliases, and in another only once it's translated" {
   german = `
     "translations": {"de": {

@@ -38,9 +38,10 @@ fn combination(offer: Offer) -> Combination? {
 // Returns none if the choice has no valid value.
 fn look_of(offer: Offer, choice: Str, language: Language) -> Look? {
   key = try offer.key(choice)
-  if offer.requirement(choice).translation != :optional
+  requirement = offer.requirement(choice)
+  if requirement.translation != :optional
       and offer.family.translate(choice, try offer.value(choice), language) is some(translated) {
-    return Look { key, shown: translated.key }
+    return Look { key, shown: requirement.format.meaning(translated) }
   }
 
   Look { key, shown: key }

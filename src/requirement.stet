@@ -32,6 +32,9 @@ pub fn Format.normalize(self, value: Value) -> Text? {
   }
 }
 
+// Returns the key that any value is compared by. One that's invalid counts as it's written.
+pub fn Format.meaning(self, value: Value) -> Text { @normalize(value) else value.key }
+
 // This holds if the attribute has one of the values, or has any value if none are listed.
 pub data Condition { attribute: Attribute, values: List<Value> }
 
