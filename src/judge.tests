@@ -123,6 +123,11 @@ test "an identifier can't be shared" {
     == "blocked blocked ready ready"
 }
 
+test "an identifier can't be shared even as a choice that the category doesn't offer" {
+  family = jackets(`"ean": 1`, [`"size": "S"`, `"size": "M"`], choices: `"size", "ean"`)
+  expect statuses(family, shop(`"ean": {"consistency": "distinct"}`)) == "blocked blocked"
+}
+
 test "every status agrees with a plain model that sees one country at a time" (seed: u64) {
   world = World.draw(seed)
   for index, judgment in judge(world.family(), world.markets()) {

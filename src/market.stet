@@ -1,7 +1,7 @@
 // A country's marketplace, with what each of its categories inherits worked out.
 import ./family { Attribute, MarketCode }
 import ./language { Language }
-import ./requirement { Refinement, Requirement }
+import ./requirement { Consistency, Refinement, Requirement }
 import ./value { Value }
 
 // A category as its market publishes it.
@@ -70,10 +70,22 @@ pub fn Category.requirement(self, attribute: Str, choices: [Attribute]) -> Requi
   if choices.has(attribute) {
     requirement.need = :required
     requirement.conditions = []
-    if @varies_by is some(allowed) and not allowed.has(attribute) {
-      requirement.consistency = :same
-    }
   }
 
   requirement
+}
+
+// Whether the attribute is held to this kind of consistency in a family that offers these choices.
+// A choice that a listing may not offer has to be the same in it, as well as what's stated for it.
+pub fn Category.demands(
+  self,
+  consistency: Consistency,
+  attribute: Str,
+  choices: [Attribute],
+) -> Bool {
+  if @requirements.get(attribute)?.consistency == consistency { return true }
+  consistency == :same
+    and choices.has(attribute)
+    and @varies_by is some(allowed)
+    and not allowed.has(attribute)
 }

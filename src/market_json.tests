@@ -38,7 +38,8 @@ test "a choice is always required, and can't vary unless the category allows it"
   categories = market_with(clothing).categories
   expect categories["jackets"].requirement("color", ["color"])
     == requirement.Requirement { need: :required }
-  expect categories["socks"].requirement("color", ["color"]).consistency == :same
+  expect categories["socks"].demands(:same, "color", ["color"])
+  expect not categories["jackets"].demands(:same, "color", ["color"])
   expect categories["socks"].requirement("care", ["care"]).conditions == []
 }
 

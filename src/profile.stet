@@ -56,7 +56,7 @@ fn looks_in(offer: Offer, language: Language) -> List<Look>? {
 // Returns the valid values of the attributes that are held to this kind of consistency.
 fn readings(offer: Offer, consistency: Consistency) -> Map<Attribute, Reading> {
   claim every attribute in offer.attributes() {
-    if offer.requirement(attribute).consistency == consistency
+    if offer.category.demands(consistency, attribute, offer.family.choices)
         and offer.key(attribute) is some(key) {
       result.get(attribute)?.key == key
     }
@@ -64,7 +64,7 @@ fn readings(offer: Offer, consistency: Consistency) -> Map<Attribute, Reading> {
 
   var found = Map<Attribute, Reading>()
   for attribute in offer.attributes() {
-    if offer.requirement(attribute).consistency != consistency { continue }
+    if not offer.category.demands(consistency, attribute, offer.family.choices) { continue }
     if offer.value(attribute) is some(value) and offer.key(attribute) is some(key) {
       found[attribute] = Reading { text: value.text, key }
     }
