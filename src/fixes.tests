@@ -164,10 +164,10 @@ fn ways_to_follow(action: Action, family: Family, markets: [Market]) -> List<Cha
     :remove(skus) => [:remove(skus)]
     :choose(slot, values) => values.map(chosen => Change.set(slot, chosen))
     :enter(slot, open) => {
-      var texts: List<Text> = ["new", "something new", "7", "-3.5", "3 oz", "1 kg"]
+      var texts: List<Text> = ["new", "something new", "7", "-3.5", "3 oz", "1 kg", "alike"]
       var changes = List<Change>()
       for word in Word.all.filter(known => known.field.name == slot.attribute()) {
-        texts += [word.text, word.german]
+        texts.push(word.text)
       }
 
       for entered in texts.map(text => value(text)) {

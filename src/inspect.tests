@@ -1,21 +1,9 @@
-import ./samples { jackets, shop }
+import ./samples { gap_name, jackets, shop }
 
 // Returns the gaps of a size M jacket with these details, with a "!" after each one that blocks.
 fn gaps_of(details: Str, market: Market, more: Str = "") -> Text {
   gaps = find_gaps(jackets(`"size": "M"`, [details], more), "A", market)
-  gaps
-    .map(gap => "{gap.attribute} {flaw_name(gap.flaw)}{if gap.blocks { "!" } else { "" }}")
-    .join(", ")
-}
-
-fn flaw_name(flaw: Flaw) -> Text {
-  match flaw {
-    :missing => "missing"
-    :invalid(_) => "invalid"
-    :untranslated(_, language) => "lacks {language}"
-    :too_long(_, some(language)) => "long in {language}"
-    :too_long(_, none) => "long"
-  }
+  gaps.map(gap_name).join(", ")
 }
 
 test "only what's required blocks, but any invalid value is reported" {

@@ -1,5 +1,5 @@
-import ./model { Model }
-import ./samples { jackets, shop }
+import ./model { plain_findings, plain_status }
+import ./samples { gap_name, jackets, shop }
 import ./worlds { World }
 
 fn statuses(family: Family, market: Market) -> Text {
@@ -128,11 +128,40 @@ test "an identifier can't be shared even as a choice that the category doesn't o
   expect statuses(family, shop(`"ean": {"consistency": "distinct"}`)) == "blocked blocked"
 }
 
-test "every status agrees with a plain model that sees one country at a time" (seed: u64) {
+fn finding_names(verdict: Verdict) -> List<Text> {
+  conflicts = verdict.conflicts.map(conflict => match conflict {
+    :outsider(attribute, _, _) => "{attribute} outsider!"
+    :twin(_, none) => "twin!"
+    :twin(_, some(language)) => "twin in {language}!"
+    :repeated(attribute, _) => "{attribute} repeated!"
+  })
+
+  (verdict.gaps.map(gap_name) + conflicts).sorted()
+}
+
+test "every finding agrees with a plain model that sees one country at a time" (seed: u64) {
   world = World.draw(seed)
   for index, judgment in judge(world.family(), world.markets()) {
-    plain = Model { world, country: world.countries[index] }
-    expect judgment.verdicts.map(verdict => "{verdict.sku} {verdict.status()}")
-      == world.skus.map(sku => "{sku} {plain.status(sku)}")
+    expected = plain_findings(world, world.countries[index])
+    expect judgment.verdicts.map(verdict => verdict.sku) == world.skus
+    expect judgment.verdicts.map(finding_names) == expected
+    expect judgment.verdicts.map(verdict => "{verdict.status()}")
+      == expected.map(findings => plain_status(findings))
   }
+}
+
+test "the random worlds often have each status and each kind of finding" {
+  var seen = List<Text>()
+  for seed in 0..100 {
+    world = World.draw(u64(seed))
+    for verdict in judge(world.family(), world.markets()).flat_map(judgment => judgment.verdicts) {
+      seen += ["{verdict.status()}"] + finding_names(verdict)
+    }
+  }
+
+  kinds = [
+    "ready", "limited", "blocked", "missing", "invalid", "lacks", "long!", "long in", "outsider",
+    "twin!", "twin in", "repeated",
+  ]
+  expect kinds.filter(kind => seen.count(name => name.contains(kind)) < 15) == []
 }

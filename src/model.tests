@@ -1,27 +1,17 @@
 // A slow, plain judge, which shares no code with the library.
-import ./worlds { Country, Field, Level, Rule, Word, World }
+import ./worlds { Country, Field, Level, Node, Rule, Shape, When, Word, World }
 
-const no_rule = Rule {
-  need: :optional,
-  only_if_down: false,
-  need_for_vests: none,
-  is_strict: false,
-  is_short: false,
-  translation: :optional,
-  is_compared: false,
-}
+// One variant in one country.
+data Item { world: read World, country: read Country, sku: Str }
 
-pub data Model { world: World, country: Country }
-
-fn Model.rule(self, field: Field) -> Rule { @country.rules.get(field) else no_rule }
-
-fn Model.word(self, sku: Str, field: Field) -> Word? {
+fn Item.word(self, field: Field) -> Word? {
   var best_rank = -1, word: Word? = none
   for entry in @world.entries {
-    applies = (entry.sku is none or entry.sku == sku)
+    applies = entry.field == field
+      and (entry.sku is none or entry.sku == @sku)
       and (entry.country is none or entry.country == @country.code)
     rank = (if entry.sku is none { 0 } else { 2 }) + (if entry.country is none { 0 } else { 1 })
-    if entry.field == field and applies and rank >= best_rank {
+    if applies and rank >= best_rank {
       best_rank = rank
       word = entry.word
     }
@@ -30,92 +20,185 @@ fn Model.word(self, sku: Str, field: Field) -> Word? {
   word
 }
 
-// Returns "" if the field is missing or invalid.
-fn Model.meaning(self, sku: Str, field: Field) -> Text {
-  word = @word(sku, field) else return ""
-  if field == :category or @rule(field).is_strict { word.strict_meaning } else { word.meaning }
+// Returns what the variant's category says, or else the nearest one above it that says anything.
+fn Item.inherited<T>(self, part: fn(Node) -> T?) -> T? {
+  if @word(:category) == :vests { return part(@country.vests) else part(@country.clothing) }
+  part(@country.jackets) else part(@country.outerwear) else part(@country.clothing)
 }
 
-fn Model.need(self, sku: Str, field: Field) -> Level {
-  rule = @rule(field)
-  if field is :category | :size | :color { return :required }
-  if @word(sku, :category) == :vests and rule.need_for_vests is some(need) { return need }
-  if rule.only_if_down and @word(sku, :fill) != :down { :optional } else { rule.need }
+fn Item.stated<T>(self, field: Field, part: fn(Rule) -> T?) -> T? {
+  @inherited(node => part(try node.rules.get(field)))
 }
 
-fn Model.wants_german(self, field: Field) -> Bool {
-  @country.is_german and @rule(field).translation != :optional
+// Returns "" if the word is invalid.
+fn Item.valid_meaning(self, word: Word) -> Str {
+  match @stated(word.field, rule => rule.shape) else Shape.text {
+    :text => word.meaning
+    :usual => word.usual
+    :other => word.other
+  }
 }
 
-fn Model.german(self, word: Word) -> Text? {
-  if @wants_german(word.field) and not @world.untranslated.has(word.meaning) {
-    word.german
+fn Item.any_meaning(self, word: Word) -> Text {
+  if @valid_meaning(word) == "" { "invalid {word.meaning}" } else { @valid_meaning(word) }
+}
+
+// Returns none if the field is missing or invalid.
+fn Item.meaning(self, field: Field) -> Text? {
+  meaning = @valid_meaning(try @word(field))
+  if meaning == "" { none } else { meaning }
+}
+
+fn Item.meets(self, condition: When) -> Bool {
+  own = @word(condition.field) else return false
+  condition.words.is_empty() or condition.words.any(word => @any_meaning(word) == @any_meaning(own))
+}
+
+fn Item.need(self, field: Field) -> Level {
+  if @world.choices.has(field) { return :required }
+  (need, conditions) = @stated(field, rule => rule.need) else return :optional
+  if conditions.all(condition => @meets(condition)) { need } else { :optional }
+}
+
+fn Item.translation_need(self, field: Field) -> Level {
+  @stated(field, rule => rule.translation) else :optional
+}
+
+// Returns what a reader of the language is shown, or none if a translation is wanted and missing.
+fn Item.shown(self, word: Word, language: Str) -> Text? {
+  if @translation_need(word.field) == :optional { return word.text }
+  for wanted in [language, language.cut('-').0] {
+    gloss = @world.glosses.last_where(
+      gloss => gloss.language == wanted
+        and gloss.original.field == word.field
+        and gloss.original.meaning == word.meaning
+    ) else continue
+    return gloss.text
+  }
+
+  if language.starts_with(@world.language) or @world.language.starts_with(language) {
+    word.text
   } else {
     none
   }
 }
 
-// Returns the level of what the variant fails to meet, which is :optional if it meets everything.
-fn Model.shortfall(self, sku: Str, field: Field) -> Level {
-  need = @need(sku, field)
-  word = @word(sku, field) else return need
-  is_long = @rule(field).is_short and (@german(word) else word.text).size > 5
-  if @meaning(sku, field) == "" or is_long {
-    return if need == :required { need } else { :recommended }
+fn gap(field: Field, complaint: Str, blocks: Bool) -> Text {
+  "{field} {complaint}{if blocks { "!" } else { "" }}"
+}
+
+fn Item.gaps(self, field: Field) -> List<Text> {
+  is_required = @need(field) == :required
+  word = @word(field) else {
+    return if @need(field) == :optional { [] } else { [gap(field, "missing", is_required)] }
   }
 
-  if not @wants_german(field) or @german(word) is not none { return :optional }
-  if need == :required { @rule(field).translation } else { :recommended }
+  if @meaning(field) is none { return [gap(field, "invalid", is_required)] }
+
+  var gaps = List<Text>()
+  for language in @country.languages {
+    if @shown(word, language) is none {
+      gaps.push(
+        gap(field, "lacks {language}", is_required and @translation_need(field) == :required)
+      )
+    }
+
+    text = @shown(word, language) else word.text
+    if @stated(field, rule => rule.max_length) is some(limit) and text.size > limit {
+      gaps.push_unique(
+        gap(field, if text == word.text { "long" } else { "long in {language}" }, is_required)
+      )
+    }
+  }
+
+  gaps
 }
 
-fn Model.must_be_same(self, field: Field) -> Bool {
-  field == :category
-    or (field == :color and not @country.varies_by_color)
-    or (field is :brand | :weight and @rule(field).is_compared)
+// Returns the field's meaning, if the field is held to this kind of consistency.
+fn Item.held_to(self, consistency: Str, field: Field) -> Text? {
+  cannot_vary = field == :category
+    or (@world.choices.has(field)
+      and @inherited(node => node.varies_by) is some(allowed)
+      and not allowed.has(field))
+  is_held = @stated(field, rule => rule.consistency) == consistency
+    or (consistency == "same" and cannot_vary)
+  if is_held { @meaning(field) } else { none }
 }
 
-fn Model.listing(self) -> List<Text> {
-  var skus = @world.skus.filter(sku => @meaning(sku, :category) != "")
-  for field in [Field.category, Field.brand, Field.color, Field.weight] {
-    if not @must_be_same(field) { continue }
-    meanings = skus.map(sku => @meaning(sku, field)).filter(meaning => meaning != "")
+// Returns what a reader of the language takes a valid field to be.
+fn Item.understood(self, field: Field, language: Str) -> Text {
+  word = @word(field) else panic("the field is valid")
+  text = @shown(word, language) else word.text
+  field.words().first_where(known => known.text == text).map(known => @any_meaning(known)) else text
+}
+
+// With no language, this compares just what the seller wrote.
+fn Item.is_twin_of(self, other: Item, language: Str?) -> Bool {
+  @world.choices.all(field => {
+    (own, theirs) = (@meaning(field) else return false, other.meaning(field) else return false)
+    own == theirs
+      or (language is some(read_in)
+        and @understood(field, read_in) == other.understood(field, read_in))
+  })
+}
+
+// `others` are the rest of the listing.
+fn Item.clashes(self, others: [Item]) -> List<Text> {
+  var clashes: List<Text> = if others.any(other => @is_twin_of(other, none)) {
+    ["twin!"]
+  } else {
+    @country.languages
+      .filter(language => others.any(other => @is_twin_of(other, language)))
+      .map(language => "twin in {language}!")
+  }
+
+  for field in Field.all {
+    own = @held_to("distinct", field) else continue
+    if others.any(other => other.meaning(field) == own) { clashes.push("{field} repeated!") }
+  }
+
+  clashes
+}
+
+// Returns each variant's findings in alphabetical order, with a "!" after each one that blocks.
+pub fn plain_findings(world: World, country: Country) -> List<List<Text>> {
+  var found = Map<Text, List<Text>>(), listing = List<Item>()
+  for sku in world.skus {
+    item = Item { world, country, sku }
+    found[sku] = match item.word(:category) {
+      none => ["category missing!"]
+      some(:hats) => ["category invalid!"]
+      else => {
+        listing.push(item)
+        Field.all.flat_map(field => item.gaps(field))
+      }
+    }
+  }
+
+  for field in Field.all.sorted_by(field => (field != :category, field.name)) {
+    votes = listing.filter_map(item => item.held_to("same", field))
     var winner = ""
-    for meaning in meanings {
-      if meanings.count(vote => vote == meaning) > meanings.count(vote => vote == winner) {
+    for meaning in votes {
+      if votes.count(vote => vote == meaning) > votes.count(vote => vote == winner) {
         winner = meaning
       }
     }
 
-    skus.retain(sku => @meaning(sku, field) == "" or @meaning(sku, field) == winner)
+    listing.retain(item => {
+      stays = (item.held_to("same", field) else winner) == winner
+      if not stays { found[item.sku].push("{field} outsider!") }
+      stays
+    })
   }
 
-  skus
+  for item in listing {
+    found[item.sku] += item.clashes(listing.filter(other => other.sku != item.sku))
+  }
+
+  found.map((_, findings) => findings.sorted())
 }
 
-// Returns what a buyer reads, or "" if the field is missing or invalid.
-fn Model.shown(self, sku: Str, field: Field) -> Text {
-  meaning = @meaning(sku, field)
-  if meaning != "" and @word(sku, field) is some(word) { @german(word) else meaning } else { "" }
-}
-
-fn agree(first: Str, second: Str) -> Bool {
-  first != "" and first.lower_ascii() == second.lower_ascii()
-}
-
-fn Model.clash(self, first: Str, second: Str) -> Bool {
-  choices = [Field.size, Field.color]
-  choices.all(field => {
-    agree(@meaning(first, field), @meaning(second, field))
-      or agree(@shown(first, field), @shown(second, field))
-  })
-    or (@rule(:barcode).is_compared
-      and agree(@meaning(first, :barcode), @meaning(second, :barcode)))
-}
-
-pub fn Model.status(self, sku: Str) -> Text {
-  listing = @listing()
-  shortfalls = Field.all.map(field => @shortfall(sku, field))
-  clashes = listing.any(other => other != sku and @clash(sku, other))
-  if not listing.has(sku) or clashes or shortfalls.has(:required) { return "blocked" }
-  if shortfalls.has(:recommended) { "limited" } else { "ready" }
+pub fn plain_status(findings: [Text]) -> Text {
+  if findings.any(finding => finding.ends_with("!")) { return "blocked" }
+  if findings.is_empty() { "ready" } else { "limited" }
 }

@@ -1,6 +1,7 @@
 // Small families and markets for the tests.
 import ./family { Family }
 import ./family_json { read_family }
+import ./finding { Gap }
 import ./market { Market }
 import ./market_json { read_markets }
 import ./value { Value }
@@ -41,4 +42,17 @@ pub fn shop(requirements: Str, code: Str = "DE", languages: Str = `"de"`) -> Mar
     """)
 
   markets[0]
+}
+
+// Names a gap briefly, with a "!" after it if it blocks.
+pub fn gap_name(gap: Gap) -> Text {
+  flaw: Text = match gap.flaw {
+    :missing => "missing"
+    :invalid(_) => "invalid"
+    :untranslated(_, language) => "lacks {language}"
+    :too_long(_, some(language)) => "long in {language}"
+    :too_long(_, none) => "long"
+  }
+
+  "{gap.attribute} {flaw}{if gap.blocks { "!" } else { "" }}"
 }

@@ -1,7 +1,7 @@
 import ./change { Detail, Phrase }
 import ./outcome { preview }
 import ./samples { value }
-import ./worlds { Word, World }
+import ./worlds { Word, World, language_tags, tag }
 
 test "a survey's shortcuts give the outcome that judging afresh does" (
   seed: u64,
@@ -24,11 +24,9 @@ test "a survey's shortcuts give the outcome that judging afresh does" (
     changes.push(:set(:detail(detail), value(word.text)))
   }
 
-  for language in markets[1].languages[0].fallbacks() {
-    phrase = Phrase { attribute, original: value(word.text), language }
-    changes.push(
-      :set(:translation(phrase), value(if other.german == "" { "Blau" } else { other.german }))
-    )
+  for language in language_tags {
+    phrase = Phrase { attribute, original: value(word.text), language: tag(language) }
+    for text in [other.text, "alike"] { changes.push(:set(:translation(phrase), value(text))) }
   }
 
   for change in changes {

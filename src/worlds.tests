@@ -7,126 +7,259 @@ import ./market { Market }
 import ./market_json { read_markets }
 import ./samples { value }
 
-pub table Field | format: Str                       | consistency: Str {
-  category      | ""                                | ""
-  size          | `{"options": [["S", "small"], "M", "L", "XL"]}` | "free"
-  color         | `{"options": ["Navy", "Royal", "Red", "Teal"]}` | "free"
-  brand         | `"text"`                          | "same"
-  weight        | `{"measure": "mass", "min": "1 g", "max": "1 kg"}` | "same"
-  fill          | `{"options": ["down", "wool"]}`   | "free"
-  source        | `"text"`                          | "free"
-  barcode       | `{"measure": "number", "max": 9}` | "distinct"
+// Each field has two formats, so that markets and categories can disagree about its values.
+pub table Field | usual_format: Str                 | other_format: Str                 | consistency: Str {
+  category      | ""                                | ""                                | ""
+  size          | `{"options": [["S", "small", "klein"], ["M", "medium"], "L", "XL"]}` | `{"options": [["small", "S"], ["L", "M"], "1 ft"]}` | "free"
+  color         | `{"options": [["Navy", "marine"], "Royal", "Red", "Teal"]}` | `{"options": [["Blau", "Navy", "Royal"], "Red"]}` | "free"
+  brand         | `"text"`                          | `{"options": ["Acme"]}`           | "same"
+  weight        | `{"measure": "mass", "min": "1 g", "max": "1 kg"}` | `{"measure": "mass", "min": "1 lb"}` | "same"
+  fill          | `{"options": ["down", "wool"]}`   | `{"options": [["Daune", "down"], "straw"]}` | "free"
+  source        | `"text"`                          | `"text"`                          | "free"
+  barcode       | `{"measure": "number", "max": 9}` | `{"measure": "number", "min": 2}` | "distinct"
 }
 
-// `meaning` is what a word means as free text, and `strict_meaning` what it means under its field's
-// format, where it's empty if the word is invalid.
-pub table Word | field: Field | text: Str | meaning: Str | strict_meaning: Str | german: Str {
-  jackets      | :category    | "Jackets" | "jackets"    | "jackets"           | ""
-  vests        | :category    | "vests"   | "vests"      | "vests"             | ""
-  hats         | :category    | "hats"    | "hats"       | ""                  | ""
-  s            | :size        | "S"       | "s"          | "s"                 | "S"
-  small        | :size        | "Small"   | "small"      | "s"                 | "Klein"
-  m            | :size        | "m"       | "m"          | "m"                 | "M"
-  l            | :size        | "L"       | "l"          | "l"                 | "L"
-  inches       | :size        | "12 in"   | "a foot"     | ""                  | "Fuss"
-  centimeters  | :size        | "30.48cm" | "a foot"     | ""                  | "Fuss"
-  navy         | :color       | "Navy"    | "navy"       | "navy"              | "Blau"
-  loud_navy    | :color       | "NAVY"    | "navy"       | "navy"              | "Blau"
-  royal        | :color       | "Royal"   | "royal"      | "royal"             | "Blau"
-  red          | :color       | "Red"     | "red"        | "red"               | "Feuerrot"
-  acme         | :brand       | "Acme"    | "acme"       | "acme"              | "Acme"
-  bolt         | :brand       | "Bolt"    | "bolt"       | "bolt"              | "Bolt"
-  pound        | :weight      | "1 lb"    | "a pound"    | "a pound"           | "Pfund"
-  ounces       | :weight      | "16 oz"   | "a pound"    | "a pound"           | "Pfund"
-  light        | :weight      | "9 g"     | "light"      | "light"             | "9 g"
-  heavy        | :weight      | "2 kg"    | "heavy"      | ""                  | "2 kg"
-  down         | :fill        | "Down"    | "down"       | "down"              | "Daune"
-  wool         | :fill        | "wool"    | "wool"       | "wool"              | "Wolle"
-  straw        | :fill        | "straw"   | "straw"      | ""                  | "Stroh"
-  farm         | :source      | "farm"    | "farm"       | "farm"              | "Hof"
-  hungary      | :source      | "Hungary" | "hungary"    | "hungary"           | "HU"
-  one          | :barcode     | "1"       | "1"          | "one"               | "1"
-  padded_one   | :barcode     | "01"      | "01"         | "one"               | "01"
-  two          | :barcode     | "2"       | "2"          | "two"               | "2"
-  nine         | :barcode     | "9"       | "9"          | "nine"              | "9"
+// `meaning` is what a word means as free text. `usual` and `other` are what it means under its
+// field's two formats, where they're empty if the word is invalid.
+pub table Word | field: Field | text: Str | meaning: Str | usual: Str | other: Str {
+  jackets      | :category    | "Jackets" | "jackets"    | ""         | ""
+  vests        | :category    | "vests"   | "vests"      | ""         | ""
+  hats         | :category    | "hats"    | "hats"       | ""         | ""
+  s            | :size        | "S"       | "s"          | "s"        | "s"
+  small        | :size        | "Small"   | "small"      | "s"        | "s"
+  klein        | :size        | "Klein"   | "klein"      | "s"        | ""
+  m            | :size        | "m"       | "m"          | "m"        | "l"
+  medium       | :size        | "Medium"  | "medium"     | "m"        | ""
+  l            | :size        | "L"       | "l"          | "l"        | "l"
+  xl           | :size        | "XL"      | "xl"         | "xl"       | ""
+  inches       | :size        | "12 in"   | "a foot"     | ""         | "a foot"
+  centimeters  | :size        | "30.48cm" | "a foot"     | ""         | "a foot"
+  navy         | :color       | "Navy"    | "navy"       | "navy"     | "blau"
+  loud_navy    | :color       | "NAVY"    | "navy"       | "navy"     | "blau"
+  marine       | :color       | "Marine"  | "marine"     | "navy"     | ""
+  royal        | :color       | "Royal"   | "royal"      | "royal"    | "blau"
+  red          | :color       | "Red"     | "red"        | "red"      | "red"
+  teal         | :color       | "Teal"    | "teal"       | "teal"     | ""
+  acme         | :brand       | "Acme"    | "acme"       | "acme"     | "acme"
+  bolt         | :brand       | "Bolt"    | "bolt"       | "bolt"     | ""
+  pound        | :weight      | "1 lb"    | "a pound"    | "a pound"  | "a pound"
+  ounces       | :weight      | "16 oz"   | "a pound"    | "a pound"  | "a pound"
+  light        | :weight      | "9 g"     | "light"      | "light"    | ""
+  heavy        | :weight      | "2 kg"    | "heavy"      | ""         | "heavy"
+  down         | :fill        | "Down"    | "down"       | "down"     | "down"
+  daune        | :fill        | "Daune"   | "daune"      | ""         | "down"
+  wool         | :fill        | "wool"    | "wool"       | "wool"     | ""
+  straw        | :fill        | "straw"   | "straw"      | ""         | "straw"
+  farm         | :source      | "farm"    | "farm"       | "farm"     | "farm"
+  hungary      | :source      | "Hungary" | "hungary"    | "hungary"  | "hungary"
+  one          | :barcode     | "1"       | "1"          | "1"        | ""
+  two          | :barcode     | "2"       | "2"          | "2"        | "2"
+  padded_two   | :barcode     | "02"      | "02"         | "2"        | "2"
+  five         | :barcode     | "5"       | "5"          | "5"        | "5"
+  nine         | :barcode     | "9"       | "9"          | "9"        | "9"
+  ten          | :barcode     | "10"      | "10"         | ""         | "10"
 }
+
+pub fn Field.words(self) -> List<Word> { Word.all.filter(word => word.field == self) }
 
 pub type Level = optional | recommended | required
+pub type Shape = text | usual | other
 
+// This holds if the field has one of the words, or any word if none are listed.
+pub data When { field: Field, words: List<Word> }
+
+// What one category states about one field.
 pub data Rule {
-  need: Level,
-  only_if_down: Bool,
-  need_for_vests: Level?,
-  is_strict: Bool,
-  is_short: Bool,  // It may have at most five characters.
-  translation: Level,
-  is_compared: Bool,
+  need: (Level, List<When>)?,
+  shape: Shape?,
+  max_length: Int?,
+  translation: Level?,
+  consistency: Text?,
 }
 
-pub data Country { code: Text, is_german: Bool, varies_by_color: Bool, rules: Map<Field, Rule> }
+pub data Node { rules: Map<Field, Rule>, varies_by: List<Field>? }
+
+// Clothing has outerwear and vests under it, and outerwear has jackets.
+pub data Country {
+  code: Text,
+  languages: List<Text>,
+  clothing: Node,
+  outerwear: Node,
+  jackets: Node,
+  vests: Node,
+}
+
 pub data Entry { sku: Text?, country: Text?, field: Field, word: Word? }
 
+// A translation. Its text is another of the field's words, or else means nothing in any format.
+pub data Gloss { language: Text, original: Word, text: Text }
+
 pub data World {
+  language: Text,
+  choices: List<Field>,
   skus: List<Text>,
-  entries: List<Entry>,
-  untranslated: List<Text>,  // These meanings have no German.
+  entries: List<Entry>,  // Of two for one place, the later counts. So it does with glosses.
+  glosses: List<Gloss>,
   countries: List<Country>,
 }
 
-fn pick<T: Copy>(edit rng: random.Rng, items: [T]) -> T { items[rng.below(items.size)] }
+pub const language_tags: List<Text> = ["en", "en-us", "en-gb", "de", "de-at", "fr", "fr-ca"]
 
-fn one_in(edit rng: random.Rng, chances: Int) -> Bool { rng.below(chances) == 0 }
+type Dice { rng: random.Rng }
 
-fn Field.words(self) -> List<Word> { Word.all.filter(word => word.field == self) }
+fn Dice.pick<T: Copy>(edit self, items: [T]) -> T { items[@rng.below(items.size)] }
 
-fn draw_country(edit rng: random.Rng, code: Str) -> Country {
-  var rules = Map<Field, Rule>()
-  for field in Field.all {
-    if field == :category or one_in(edit rng, 2) { continue }
-    rules[field] = Rule {
-      need: pick(edit rng, Level.all),
-      only_if_down: one_in(edit rng, 3),
-      need_for_vests: if one_in(edit rng, 3) { pick(edit rng, Level.all) } else { none },
-      is_strict: one_in(edit rng, 2),
-      is_short: one_in(edit rng, 4),
-      translation: pick(edit rng, Level.all),
-      is_compared: not one_in(edit rng, 3),
-    }
-  }
+fn Dice.one_in(edit self, chances: Int) -> Bool { @rng.below(chances) == 0 }
 
-  Country { code, is_german: code != "US", varies_by_color: not one_in(edit rng, 6), rules }
+// Picks an item, but just one time in `chances`.
+fn Dice.maybe<T: Copy>(edit self, chances: Int, items: [T]) -> T? {
+  if @one_in(chances) { @pick(items) } else { none }
 }
 
-pub fn World.draw(seed: u64) -> World {
-  var rng = random.new(seed), entries = List<Entry>()
-  skus = List.filled_by(1 + rng.below(5), index => "V{index}")
-  countries = ["US", "DE", "AT"].map(code => draw_country(edit rng, code))
+fn Dice.several<T: Copy>(edit self, items: [T], count: Int) -> List<T> {
+  var shuffled = copy items
+  @rng.shuffle(edit shuffled)
+  shuffled[..min(count, shuffled.size)]
+}
+
+fn Dice.condition(edit self) -> When {
+  field = @pick(Field.all)
+  count = @rng.below(3)
+  When { field, words: @several(field.words(), count) }
+}
+
+fn Dice.rule(edit self, field: Field) -> Rule {
+  count = @pick([0, 0, 1, 1, 2])
+  conditions = List.filled_by(count, _ => @condition())
+  consistencies: List<Text> = if @one_in(6) {
+    ["free", "same", "distinct"]
+  } else {
+    [field.consistency]
+  }
+
+  Rule {
+    need: @maybe(2, Level.all).map(need => (need, conditions)),
+    shape: @maybe(2, [Shape.text, Shape.usual, Shape.usual, Shape.other]),
+    max_length: @maybe(6, [1, 5, 5, 9]),
+    translation: @maybe(if field is :size | :color { 1 } else { 3 }, Level.all),
+    consistency: if @one_in(3) { none } else { @pick(consistencies) },
+  }
+}
+
+// The node has a rule for about one field in `rarity`, and more often for the usual choices.
+fn Dice.node(edit self, rarity: Int) -> Node {
+  var rules = Map<Field, Rule>()
   for field in Field.all {
-    if field is :size | :color | :barcode {
-      for sku in skus {
-        if one_in(edit rng, 12) { continue }
-        entries.push(Entry { sku, country: none, field, word: pick(edit rng, field.words()) })
+    chances = if field is :size | :color { rarity - 1 } else { rarity }
+    if field != :category and @one_in(chances) { rules[field] = @rule(field) }
+  }
+
+  count = @rng.below(Field.all.size)
+  Node { rules, varies_by: if @one_in(3 * rarity) { @several(Field.all, count) } else { none } }
+}
+
+fn Dice.country(edit self, code: Str) -> Country {
+  count = @pick([1, 1, 2, 3])
+  Country {
+    code,
+    languages: @several(language_tags, count),
+    clothing: @node(2),
+    outerwear: @node(8),
+    jackets: @node(8),
+    vests: @node(4),
+  }
+}
+
+fn Dice.choices(edit self) -> List<Field> {
+  if @one_in(2) { return @several([Field.size, Field.color], 2) }
+  count = @pick([0, 1, 1, 2, 3, 4])
+  if @one_in(2) {
+    @several([Field.size, Field.color, Field.fill], count)
+  } else {
+    @several(Field.all, count)
+  }
+}
+
+fn Dice.entries(edit self, skus: [Text], choices: [Field], countries: [Country]) -> List<Entry> {
+  var entries = List<Entry>(), stride = 1
+  for field in Field.all {
+    if field != :category and choices.has(field) {
+      // The variants mostly fill a grid, so that many pairs differ in just one choice.
+      count = if choices.size == 1 { skus.size } else { 2 + @rng.below(1 + skus.size / 3) }
+      words = @several(field.words(), count)
+      for index, sku in skus {
+        word = @maybe(10, field.words()) else words[index / stride % words.size]
+        if not @one_in(16) { entries.push(Entry { sku, country: none, field, word }) }
       }
-    } else if not one_in(edit rng, if field == :category { 12 } else { 3 }) {
+
+      stride *= words.size
+    } else if field == :barcode {
+      for sku in skus {
+        if not @one_in(4) {
+          entries.push(Entry { sku, country: none, field, word: @pick(field.words()) })
+        }
+      }
+    } else if not @one_in(if field == :category { 24 } else { 3 }) {
       entries.push(Entry { sku: none, country: none, field, word: field.words()[0] })
     }
   }
 
-  for _ in 0..rng.below(8) {
-    word = pick(edit rng, Word.all)
+  for _ in 0..@rng.below(4 + 2 * skus.size) {
+    field = @pick(Field.all)
     entries.push(Entry {
-      sku: if one_in(edit rng, 4) { none } else { pick(edit rng, skus) },
-      country: if one_in(edit rng, 3) { pick(edit rng, countries).code } else { none },
-      field: word.field,
-      word: if one_in(edit rng, 6) { none } else { word },
+      sku: if @one_in(5) { none } else { @pick(skus) },
+      country: @maybe(3, countries)?.code,
+      field,
+      word: if @one_in(6) { none } else { @pick(field.words()) },
     })
   }
 
-  untranslated = List.filled_by(rng.below(4), _ => "{pick(edit rng, Word.all).meaning}")
-  World { skus, entries, untranslated, countries }
+  entries
 }
 
-fn tag(text: Str) -> Language { Language.read(text) else panic("the test gives a tag") }
+// A regional glossary has fewer entries, so that some words fall back on the broader one.
+fn Dice.glossary(edit self, language: Str) -> List<Gloss> {
+  var glosses = List<Gloss>()
+  spread = @pick([5, 12])  // With the smaller one, most of the texts clash.
+  for original in Word.all {
+    if @one_in(if language.contains("-") { 2 } else { 5 }) { continue }
+    text: Text = match @rng.below(spread) {
+      0 | 1 => @pick(original.field.words()).text
+      2 | 3 => "alike"
+      4 => "{original} in {language}"
+      else => "#{Int(original)}"
+    }
+
+    glosses.push(Gloss { language, original, text })
+  }
+
+  glosses
+}
+
+pub fn World.draw(seed: u64) -> World {
+  var dice = Dice { rng: random.new(seed) }, glosses = List<Gloss>()
+  most = if dice.one_in(6) { 16 } else { 6 }
+  skus = List.filled_by(1 + dice.rng.below(most), index => "V{index}")
+  choices = dice.choices()
+  countries = ["US", "DE", "AT"].map(code => dice.country(code))
+  for language in language_tags {
+    if dice.one_in(if language is "de" | "fr" { 1 } else { 3 }) {
+      glosses += dice.glossary(language)
+    }
+  }
+
+  entries = dice.entries(skus, choices, countries)
+  World {
+    language: dice.pick(["en", "en", "en-us", "de"]),
+    choices,
+    skus,
+    entries,
+    glosses,
+    countries,
+  }
+}
+
+pub fn tag(text: Str) -> Language { Language.read(text) else panic("the test gives a tag") }
 
 fn World.layer(self, sku: Text?) -> Layer {
   var layer = Layer {}
@@ -144,46 +277,71 @@ fn World.layer(self, sku: Text?) -> Layer {
 
 pub fn World.family(self) -> Family {
   var glossaries = Map<(Language, Text), Glossary>()
-  for word in Word.all {
-    if word.german.is_empty() or @untranslated.has(word.meaning) { continue }
-    original = value(word.text)
-    edit glossary = glossaries.get_or_insert((tag("de"), word.field.name), Map())
-    glossary[original.key] = Translation { original, translated: value(word.german) }
+  for gloss in @glosses {
+    original = value(gloss.original.text)
+    edit glossary =
+      glossaries.get_or_insert((tag(gloss.language), gloss.original.field.name), Map())
+    glossary[original.key] = Translation { original, translated: value(gloss.text) }
   }
 
   Family {
     name: "Jacket",
-    language: tag("en"),
-    choices: ["size", "color"],
+    language: tag(@language),
+    choices: @choices.map(field => "{field}"),
     shared: @layer(none),
     variants: Map.of(@skus, sku => (sku, @layer(sku))),
     glossaries: Frozen.of(glossaries),
   }
 }
 
+fn json_list<T>(items: [T], text: fn(T) -> Text) -> Text {
+  "[{items.map(item => "\"{text(item)}\"").join(", ")}]"
+}
+
+fn When.json(self) -> Text {
+  values: Text = if @words.is_empty() { "null" } else { json_list(@words, word => word.text) }
+  "\{\"attribute\": \"{@field}\", \"is\": {values}\}"
+}
+
 fn Rule.json(self, field: Field) -> Text {
-  var parts = "\"need\": \"{@need}\", \"translation\": \"{@translation}\""
-  if @only_if_down { parts += `, "when": [{"attribute": "fill", "is": ["down"]}]` }
-  if @is_strict { parts += ", \"format\": {field.format}" }
-  if @is_short { parts += `, "max_length": 5` }
-  if @is_compared { parts += ", \"consistency\": \"{field.consistency}\"" }
-  "\"{field}\": \{{parts}\}"
+  var parts = List<Text>()
+  if @need is some((need, conditions)) {
+    parts.push("\"need\": \"{need}\", \"when\": [{conditions.map(when => when.json()).join(", ")}]")
+  }
+
+  if @shape is some(shape) {
+    format = match shape {
+      :text => `"text"`
+      :usual => field.usual_format
+      :other => field.other_format
+    }
+
+    parts.push("\"format\": {format}")
+  }
+
+  if @max_length is some(limit) { parts.push("\"max_length\": {limit}") }
+  if @translation is some(need) { parts.push("\"translation\": \"{need}\"") }
+  if @consistency is some(kind) { parts.push("\"consistency\": \"{kind}\"") }
+  "\"{field}\": \{{parts.join(", ")}\}"
+}
+
+fn Node.json(self, id: Str, children: Str = "") -> Text {
+  """
+    \{
+      "id": "{id}",
+      "varies_by": {@varies_by.map(fields => json_list(fields, field => field.name)) else "null"},
+      "requirements": \{{@rules.map((field, rule) => rule.json(field)).join(", ")}\},
+      "children": [{children}]
+    \}
+    """
 }
 
 fn Country.json(self) -> Text {
-  for_vests = @rules.filter_map((field, rule) => {
-    rule.need_for_vests.map(need => "\"{field}\": \{\"need\": \"{need}\"\}")
-  })
-
+  children = "{@outerwear.json("outerwear", @jackets.json("jackets"))}, {@vests.json("vests")}"
   """
     "{@code}": \{
-      "languages": ["{if @is_german { "de-{@code}" } else { "en" }}"],
-      "categories": [\{
-        "id": "clothing",
-        "varies_by": [{if @varies_by_color { `"size", "color"` } else { `"size"` }}],
-        "requirements": \{{@rules.map((field, rule) => rule.json(field)).join(", ")}\},
-        "children": [\{"id": "jackets"\}, \{"id": "vests", "requirements": \{{for_vests.join(", ")}\}\}]
-      \}]
+      "languages": {json_list(@languages, language => language)},
+      "categories": [{@clothing.json("clothing", children)}]
     \}
     """
 }
