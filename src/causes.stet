@@ -1,5 +1,6 @@
 // Groups one market's findings by their cause, so that one edit can mend many variants.
 import ./change { Detail, Phrase, Slot }
+import ./excerpt { Excerpt }
 import ./family { Attribute, Family, Origin, Sku, category_attribute }
 import ./inspect { Offer }
 import ./language { Language }
@@ -24,7 +25,7 @@ fn Finder.origin(self, sku: Str, attribute: Str) -> Origin? {
 }
 
 fn Finder.must_be_distinct(self, sku: Str, attribute: Str) -> Bool {
-  offer = Offer.find(@family, sku, @standing.market) else return false
+  offer = Offer.find(Excerpt.of(@family, sku, @standing.market)) else return false
   offer.requirement(attribute).consistency == :distinct
 }
 
@@ -60,8 +61,8 @@ fn Finder.first_spelling(self, sku: Str, attribute: Str) -> Value {
 
 // Prefers a language that the seller already translates into, such as fr for fr-CA.
 fn Finder.translation(self, sku: Str, attribute: Str, wanted: Language) -> Remedy {
-  known = @family.glossaries.map((key, _) => key.0)
-  language = wanted.fallbacks().first_where(fallback => known.has(fallback)) else wanted
+  language =
+    wanted.fallbacks().first_where(fallback => @family.phrasebooks.has(fallback)) else wanted
   :fill(:translation(Phrase { attribute, original: @first_spelling(sku, attribute), language }))
 }
 

@@ -34,8 +34,7 @@ pub fn Slot.attribute(self) -> Str {
 pub fn Slot.applies_in(self, market: Market) -> Bool {
   match self {
     :detail(detail) => detail.market is none or detail.market == market.code
-    :translation(phrase) =>
-      market.languages.any(language => language.fallbacks().has(phrase.language))
+    :translation(phrase) => market.readable.has(phrase.language)
   }
 }
 
@@ -70,8 +69,9 @@ pub fn filled(take family: Family, slot: Slot, value: Value) -> Family {
     } else {
       set_detail(edit family.shared, detail, value)
     }
-    :translation(phrase) => family.glossaries.edit_value(glossaries => {
-      edit glossary = glossaries.get_or_insert((phrase.language, phrase.attribute), Map())
+    :translation(phrase) => family.phrasebooks.edit_value(phrasebooks => {
+      edit phrasebook = phrasebooks.get_or_insert(phrase.language, Map())
+      edit glossary = phrasebook.get_or_insert(phrase.attribute, Map())
       glossary[phrase.original.key] = Translation { original: phrase.original, translated: value }
     })
   }

@@ -29,28 +29,52 @@ pub data Translation { original: Value, translated: Value }
 // that's translated, a variant that overrides a text never inherits the old one's translation.
 pub type Glossary = Map<Text, Translation>
 
+// One language's glossaries.
+pub type Phrasebook = Map<Attribute, Glossary>
+
 pub data Family {
   name: Text,
   language: Language,
   choices: List<Attribute>,  // A buyer picks a variant by these.
   shared: Layer = Layer {},
   variants: Map<Sku, Layer>,
-  glossaries: Frozen<Map<(Language, Attribute), Glossary>> = Frozen.of(Map()),
+  phrasebooks: Frozen<Map<Language, Phrasebook>> = Frozen.of(Map()),
 }
 
-fn Layer.has_local(self, market: Str, attribute: Str) -> Bool {
-  @by_market.get(market) is some(details) and details.has(attribute)
+// The places that one variant can get its details from, in one market.
+pub data Sources {
+  family: read Details,
+  family_in_market: read Details?,
+  variant: read Details,
+  variant_in_market: read Details?,
 }
 
-// Returns the most specific place that mentions the attribute.
+pub fn Family.sources(self, sku: Str, market: Str) -> Sources {
+  require @variants.has(sku)
+
+  own = @variants[sku]
+  Sources {
+    family: @shared.everywhere,
+    family_in_market: @shared.by_market.get(market),
+    variant: own.everywhere,
+    variant_in_market: own.by_market.get(market),
+  }
+}
+
+// Returns the most specific place that mentions the attribute, and what it says.
+fn Sources.entry(self, attribute: Str) -> (Origin, Value?)? {
+  if @variant_in_market?.get(attribute) is some(entry) { return (:variant_in_market, entry) }
+  if @variant.get(attribute) is some(entry) { return (:variant, entry) }
+  if @family_in_market?.get(attribute) is some(entry) { return (:family_in_market, entry) }
+  (:family, try @family.get(attribute))
+}
+
+pub fn Sources.value(self, attribute: Str) -> Value? { (try @entry(attribute)).1 }
+
 pub fn Family.origin(self, sku: Str, market: Str, attribute: Str) -> Origin? {
   require @variants.has(sku)
 
-  if @variants[sku].has_local(market, attribute) { return :variant_in_market }
-  if @variants[sku].everywhere.has(attribute) { return :variant }
-  if @shared.has_local(market, attribute) { return :family_in_market }
-  if @shared.everywhere.has(attribute) { return :family }
-  none
+  (try @sources(sku, market).entry(attribute)).0
 }
 
 pub fn Family.value(self, sku: Str, market: Str, attribute: Str) -> Value? {
@@ -70,28 +94,13 @@ pub fn Family.value(self, sku: Str, market: Str, attribute: Str) -> Value? {
       none
     }
 
-  match try @origin(sku, market, attribute) {
-    :variant_in_market => @variants[sku].by_market[market][attribute]
-    :variant => @variants[sku].everywhere[attribute]
-    :family_in_market => @shared.by_market[market][attribute]
-    :family => @shared.everywhere[attribute]
-  }
-}
-
-// Returns the value as a reader of the language should see it, or none if it isn't translated.
-pub fn Family.translate(self, attribute: Str, value: Value, language: Language) -> Value? {
-  for fallback in language.fallbacks() {
-    glossary = @glossaries.get((fallback, attribute)) else continue
-    if glossary.get(value.key) is some(translation) { return translation.translated }
-  }
-
-  if @language.serves(language) { value } else { none }
+  @sources(sku, market).value(attribute)
 }
 
 pub fn Family.translations_of(self, attribute: Str) -> List<Translation> {
   var translations = List<Translation>()
-  for (_, translated), glossary in @glossaries {
-    if translated == attribute { translations.append(glossary.values()) }
+  for _, phrasebook in @phrasebooks {
+    if phrasebook.get(attribute) is some(glossary) { translations.append(glossary.values()) }
   }
 
   translations
@@ -105,6 +114,6 @@ pub fn Family.only(self, skus: [Sku]) -> Family {
     choices: @choices,
     shared: @shared,
     variants: Map.of(skus, sku => (sku, @variants[sku])),
-    glossaries: @glossaries,
+    phrasebooks: @phrasebooks,
   }
 }

@@ -1,6 +1,6 @@
 // Reads a family from JSON. Poor values are accepted, since finding them is the judge's job.
 import json
-import ./family { Attribute, Details, Family, Glossary, Layer, Sku, Translation }
+import ./family { Details, Family, Glossary, Layer, Phrasebook, Sku, Translation }
 import ./json_input { members, read_language, read_name, read_names, read_optional_value }
 import ./language { Language }
 import ./value { Value }
@@ -51,21 +51,21 @@ fn read_glossary(node: json.Node) -> Glossary {
   glossary
 }
 
-fn read_glossaries(node: json.Node) -> Map<(Language, Attribute), Glossary> {
-  var glossaries = Map<(Language, Attribute), Glossary>()
+fn read_phrasebooks(node: json.Node) -> Map<Language, Phrasebook> {
+  var phrasebooks = Map<Language, Phrasebook>()
   for section in members(node) {
     language = Language.read(section.name) else fail section.value.error("isn't a language tag")
     for attribute in members(section.value) {
-      key: (Language, Attribute) = (language, attribute.name)
-      if glossaries.has(key) {
+      edit phrasebook = phrasebooks.get_or_insert(language, Map())
+      if phrasebook.has(attribute.name) {
         fail attribute.value.error("is given twice for this language")
       }
 
-      glossaries[key] = read_glossary(attribute.value)
+      phrasebook[attribute.name] = read_glossary(attribute.value)
     }
   }
 
-  glossaries
+  phrasebooks
 }
 
 pub fn read_family(source: [u8]) -> Family {
@@ -80,6 +80,6 @@ pub fn read_family(source: [u8]) -> Family {
     choices: read_names(root.at("choices")),
     shared: read_layer(root),
     variants: read_variants(root.at("variants")),
-    glossaries: Frozen.of(read_glossaries(root.at("translations"))),
+    phrasebooks: Frozen.of(read_phrasebooks(root.at("translations"))),
   }
 }

@@ -1,3 +1,6 @@
+import ./excerpt { Excerpt }
+import ./samples { shop }
+
 fn family_with(fields: Str) -> Family {
   read_family(`{"name": "Jacket", "language": "en", "choices": ["size"], ` + fields + `}`)
 }
@@ -21,7 +24,9 @@ test "the most specific detail wins, and a null or a blank withdraws one" {
 }
 
 fn translated(family: Family, attribute: Str, text: Str, tag: Str) -> Text? {
-  family.translate(attribute, try Value.read(text), try Language.read(tag))?.text
+  market = shop("", languages: "\"{tag}\"")
+  Excerpt.of(family, "A", market)
+    .translate(attribute, try Value.read(text), try Language.read(tag))?.text
 }
 
 test "a translation is found by attribute, normalized text and the closest language" {

@@ -1,30 +1,32 @@
 // Checks one variant, by itself, against its category in one market.
-import ./family { Attribute, Family, category_attribute }
+import ./excerpt { Excerpt }
+import ./family { Attribute, category_attribute }
 import ./finding { Flaw, Gap }
-import ./market { Category, Market }
+import ./market { Category }
 import ./requirement { Condition, Need, Requirement }
 import ./value { Value }
 
 // A variant as it's offered in a market where it has a category.
-pub data Offer { family: read Family, sku: Str, market: read Market, category: read Category }
+pub data Offer { excerpt: Excerpt, category: read Category }
 
-pub fn Offer.find(family: Family, sku: Str, market: Market) -> Offer? {
-  id = try family.value(sku, market.code, category_attribute)
-  Offer { family, sku, market, category: try market.categories.get(id.key) }
+pub fn Offer.find(take excerpt: Excerpt) -> Offer? {
+  id = try excerpt.sources.value(category_attribute)
+  market = excerpt.market
+  Offer { excerpt, category: try market.categories.get(id.key) }
 }
 
-pub fn Offer.value(self, attribute: Str) -> Value? { @family.value(@sku, @market.code, attribute) }
+pub fn Offer.value(self, attribute: Str) -> Value? { @excerpt.sources.value(attribute) }
 
 pub fn Offer.requirement(self, attribute: Str) -> Requirement {
-  @category.requirement(attribute, @family.choices)
+  @category.requirement(attribute, @excerpt.choices)
 }
 
 pub fn Offer.attributes(self) -> List<Attribute> {
   claim every name: Attribute {
-    result.has(name) == (@family.choices.has(name) or @category.requirements.has(name))
+    result.has(name) == (@excerpt.choices.has(name) or @category.requirements.has(name))
   }
 
-  @family.choices + @category.requirements.keys().filter(name => not @family.choices.has(name))
+  @excerpt.choices + @category.requirements.keys().filter(name => not @excerpt.choices.has(name))
 }
 
 fn Offer.meets(self, condition: Condition) -> Bool {
@@ -48,10 +50,10 @@ fn Offer.need(self, requirement: Requirement) -> Need {
 fn Offer.wording_gaps(self, attribute: Str, value: Value, requirement: Requirement) -> List<Gap> {
   is_required = @need(requirement) == :required
   var gaps = List<Gap>()
-  for language in @market.languages {
+  for language in @excerpt.market.languages {
     var shown = value
     if requirement.translation != :optional {
-      if @family.translate(attribute, value, language) is some(translated) {
+      if @excerpt.translate(attribute, value, language) is some(translated) {
         shown = translated
       } else {
         flaw: Flaw = :untranslated(value.text, language)
@@ -97,7 +99,7 @@ pub spec fn Offer.lacks(self, attribute: Str) -> Bool {
     and stated.need == :required
     and stated.conditions.all(condition => @meets(condition))
 
-  (is_required or @family.choices.has(attribute)) and @key(attribute) is none
+  (is_required or @excerpt.choices.has(attribute)) and @key(attribute) is none
 }
 
 fn Offer.all_gaps(self) -> List<Gap> {
@@ -108,11 +110,11 @@ fn Offer.all_gaps(self) -> List<Gap> {
   gaps
 }
 
-pub fn find_gaps(family: Family, sku: Str, market: Market) -> List<Gap> {
-  claim result.any(gap => gap.blocks) or is_complete(family, sku, market)
+pub fn find_gaps(excerpt: Excerpt) -> List<Gap> {
+  claim result.any(gap => gap.blocks) or is_complete(excerpt)
 
-  offer = Offer.find(family, sku, market) else {
-    id = family.value(sku, market.code, category_attribute)
+  offer = Offer.find(excerpt) else {
+    id = excerpt.sources.value(category_attribute)
     flaw: Flaw = if id is some(unknown) { :invalid(unknown.text) } else { :missing }
     return [Gap { attribute: category_attribute, flaw, blocks: true }]
   }
@@ -120,7 +122,6 @@ pub fn find_gaps(family: Family, sku: Str, market: Market) -> List<Gap> {
   offer.all_gaps()
 }
 
-pub spec fn is_complete(family: Family, sku: Str, market: Market) -> Bool {
-  Offer.find(family, sku, market) is some(offer)
-    and every attribute: Attribute { not offer.lacks(attribute) }
+pub spec fn is_complete(excerpt: Excerpt) -> Bool {
+  Offer.find(excerpt) is some(offer) and every attribute: Attribute { not offer.lacks(attribute) }
 }

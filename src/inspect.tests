@@ -1,9 +1,10 @@
+import ./market { Market }
 import ./samples { gap_name, jackets, shop }
 
 // Returns the gaps of a size M jacket with these details, with a "!" after each one that blocks.
 fn gaps_of(details: Str, market: Market, more: Str = "") -> Text {
-  gaps = find_gaps(jackets(`"size": "M"`, [details], more), "A", market)
-  gaps.map(gap_name).join(", ")
+  family = jackets(`"size": "M"`, [details], more)
+  find_gaps(Excerpt.of(family, "A", market)).map(gap_name).join(", ")
 }
 
 test "only what's required blocks, but any invalid value is reported" {

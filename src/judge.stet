@@ -1,5 +1,6 @@
 // Decides whether each variant is ready, limited or blocked in each market.
 import ./compare { find_conflicts }
+import ./excerpt { Excerpt }
 import ./family { Family, MarketCode, Sku, category_attribute }
 import ./finding { Conflict, Gap, Status }
 import ./inspect { Offer, find_gaps, is_complete }
@@ -17,7 +18,7 @@ pub fn Verdict.status(self) -> Status {
 pub data Judgment { market: MarketCode, verdicts: List<Verdict> }
 
 spec fn differ_in_a_choice(first: Offer, second: Offer) -> Bool {
-  any choice in first.family.choices { first.key(choice) != second.key(choice) }
+  any choice in first.excerpt.choices { first.key(choice) != second.key(choice) }
 }
 
 spec fn belong_together(first: Offer, second: Offer) -> Bool {
@@ -38,7 +39,7 @@ pub fn judge_in(family: Family, market: Market) -> Judgment {
 
   // A variant that can be listed has a category, and all that it requires.
   claim every verdict in result.verdicts {
-    verdict.status() == :blocked or is_complete(family, verdict.sku, market)
+    verdict.status() == :blocked or is_complete(Excerpt.of(family, verdict.sku, market))
   }
 
   // Any two that can be listed are the same product, and a buyer can tell them apart.
@@ -46,21 +47,21 @@ pub fn judge_in(family: Family, market: Market) -> Judgment {
     every j in 0..i {
       if later.status() != :blocked
           and result.verdicts[j].status() != :blocked
-          and Offer.find(family, later.sku, market) is some(first)
-          and Offer.find(family, result.verdicts[j].sku, market) is some(second) {
+          and Offer.find(Excerpt.of(family, later.sku, market)) is some(first)
+          and Offer.find(Excerpt.of(family, result.verdicts[j].sku, market)) is some(second) {
         differ_in_a_choice(first, second) and belong_together(first, second)
       }
     }
   }
 
   skus = family.variants.keys()
-  profiles = skus.map(sku => Profile.find(family, sku, market))
+  profiles = skus.map(sku => Profile.find(Excerpt.of(family, sku, market)))
   conflicts = find_conflicts(profiles, market.languages)
   var verdicts = List<Verdict>()
   for index, sku in skus {
     verdicts.push(Verdict {
       sku,
-      gaps: find_gaps(family, sku, market),
+      gaps: find_gaps(Excerpt.of(family, sku, market)),
       conflicts: conflicts[index],
     })
   }

@@ -25,6 +25,8 @@ pub type Languages = List<Language> where it.size > 0
 pub type Market {
   pub readonly code: MarketCode,
   pub readonly languages: Languages,
+  // These are the languages, and those that stand in for them.
+  pub readonly readable: List<Language>,
   pub readonly categories: Map<Text, Category>,  // The tree's leaves, by the key of their id.
 }
 
@@ -39,7 +41,8 @@ pub fn Market.new(
   take languages: Languages,
   roots: [CategoryTree],
 ) -> Market {
-  var market = Market { code, languages, categories: Map() }
+  readable = Set.of(languages.flat_map(language => language.fallbacks())).keys()
+  var market = Market { code, languages, readable, categories: Map() }
   for root in roots { market.add_leaves(root, Map(), none) }
   market
 }

@@ -1,8 +1,8 @@
 // The normalized facts by which a variant is compared with the rest of its family in one market.
-import ./family { Attribute, Family, Sku, category_attribute }
+import ./excerpt { Excerpt }
+import ./family { Attribute, Sku, category_attribute }
 import ./inspect { Offer }
 import ./language { Language }
-import ./market { Market }
 import ./matches { Look }
 import ./requirement { Consistency }
 
@@ -21,7 +21,7 @@ pub data Profile {
 }
 
 pub spec fn lists_choices(listed: Combination?, offer: Offer) -> Bool {
-  choices = offer.family.choices
+  choices = offer.excerpt.choices
   keys = listed else return any choice in choices { offer.key(choice) is none }
   keys.size == choices.size and every i in 0..keys.size { offer.key(choices[i]) == keys[i] }
 }
@@ -31,7 +31,7 @@ fn combination(offer: Offer) -> Combination? {
   claim lists_choices(result, offer)
 
   var keys = List<Text>()
-  for choice in offer.family.choices { keys.push(try offer.key(choice)) }
+  for choice in offer.excerpt.choices { keys.push(try offer.key(choice)) }
   keys
 }
 
@@ -40,7 +40,7 @@ fn look_of(offer: Offer, choice: Str, language: Language) -> Look? {
   key = try offer.key(choice)
   requirement = offer.requirement(choice)
   if requirement.translation != :optional
-      and offer.family.translate(choice, try offer.value(choice), language) is some(translated) {
+      and offer.excerpt.translate(choice, try offer.value(choice), language) is some(translated) {
     return Look { key, shown: requirement.format.meaning(translated) }
   }
 
@@ -49,14 +49,14 @@ fn look_of(offer: Offer, choice: Str, language: Language) -> Look? {
 
 fn looks_in(offer: Offer, language: Language) -> List<Look>? {
   var looks = List<Look>()
-  for choice in offer.family.choices { looks.push(try look_of(offer, choice, language)) }
+  for choice in offer.excerpt.choices { looks.push(try look_of(offer, choice, language)) }
   looks
 }
 
 // Returns the valid values of the attributes that are held to this kind of consistency.
 fn readings(offer: Offer, consistency: Consistency) -> Map<Attribute, Reading> {
   claim every attribute in offer.attributes() {
-    if offer.category.demands(consistency, attribute, offer.family.choices)
+    if offer.category.demands(consistency, attribute, offer.excerpt.choices)
         and offer.key(attribute) is some(key) {
       result.get(attribute)?.key == key
     }
@@ -64,7 +64,7 @@ fn readings(offer: Offer, consistency: Consistency) -> Map<Attribute, Reading> {
 
   var found = Map<Attribute, Reading>()
   for attribute in offer.attributes() {
-    if not offer.category.demands(consistency, attribute, offer.family.choices) { continue }
+    if not offer.category.demands(consistency, attribute, offer.excerpt.choices) { continue }
     if offer.value(attribute) is some(value) and offer.key(attribute) is some(key) {
       found[attribute] = Reading { text: value.text, key }
     }
@@ -77,7 +77,7 @@ fn Profile.of(offer: Offer) -> Profile {
   claim describes(result, offer)
 
   var looks = Map<Language, List<Look>>()
-  for language in offer.market.languages {
+  for language in offer.excerpt.market.languages {
     looks[language] = looks_in(offer, language) else continue
   }
 
@@ -88,7 +88,7 @@ fn Profile.of(offer: Offer) -> Profile {
   }
 
   Profile {
-    sku: offer.sku,
+    sku: offer.excerpt.sku,
     choices: combination(offer),
     looks,
     identity,
@@ -108,8 +108,8 @@ pub spec fn describes(profile: Profile, offer: Offer) -> Bool {
     }
 }
 
-pub fn Profile.find(family: Family, sku: Str, market: Market) -> Profile {
-  claim if Offer.find(family, sku, market) is some(found) { describes(result, found) }
+pub fn Profile.find(excerpt: Excerpt) -> Profile {
+  claim if Offer.find(excerpt) is some(found) { describes(result, found) }
 
-  if Offer.find(family, sku, market) is some(offer) { Profile.of(offer) } else { Profile { sku } }
+  if Offer.find(excerpt) is some(offer) { Profile.of(offer) } else { Profile { sku: excerpt.sku } }
 }

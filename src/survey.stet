@@ -2,6 +2,7 @@
 // inspects again only the variants that a change can reach, since finding fixes tries many.
 import ./change { Change, Slot, filled }
 import ./compare { find_conflicts }
+import ./excerpt { Excerpt }
 import ./family { Family, Sku }
 import ./inspect { Offer, find_gaps }
 import ./judge { Verdict, judge_in }
@@ -27,7 +28,7 @@ pub fn Survey.new(family: Family, markets: [Market]) -> Survey {
   var survey = Survey { family, standings: [], positions: Map() }
   for position, sku in skus { survey.positions[sku] = position }
   for market in markets {
-    profiles = skus.map(sku => Profile.find(family, sku, market))
+    profiles = skus.map(sku => Profile.find(Excerpt.of(family, sku, market)))
     survey.standings.push(Standing {
       market,
       profiles,
@@ -75,8 +76,9 @@ fn Standing.revised(self, changed: Family, positions: [Size]) -> Outcome {
   var after = Map<Size, Verdict>(), new_profiles = Map<Size, Profile>()
   for position in positions {
     before = @verdicts[position]
-    after[position] = Verdict { ..before, gaps: find_gaps(changed, before.sku, @market) }
-    profile = Profile.find(changed, before.sku, @market)
+    excerpt = Excerpt.of(changed, before.sku, @market)
+    after[position] = Verdict { ..before, gaps: find_gaps(excerpt) }
+    profile = Profile.find(excerpt)
     if profile != @profiles[position] { new_profiles[position] = profile }
   }
 
@@ -130,7 +132,10 @@ pub fn Survey.positions_reached(self, standing: Standing, slot: Slot) -> List<Si
 pub fn Survey.offers_reached(self, standing: Standing, slot: Slot) -> List<Offer> {
   var offers = List<Offer>()
   for position in @positions_reached(standing, slot) {
-    offers.push(Offer.find(@family, standing.verdicts[position].sku, standing.market) else continue)
+    offers.push(
+      Offer.find(Excerpt.of(@family, standing.verdicts[position].sku, standing.market))
+        else continue
+    )
   }
 
   offers

@@ -1,7 +1,7 @@
 // Random families and markets, drawn from so few words that they often clash. A world is plain
 // data, which a model can judge without calling the library.
 import random
-import ./family { Family, Glossary, Layer, Translation }
+import ./family { Family, Layer, Phrasebook, Translation }
 import ./language { Language }
 import ./market { Market }
 import ./market_json { read_markets }
@@ -276,11 +276,11 @@ fn World.layer(self, sku: Text?) -> Layer {
 }
 
 pub fn World.family(self) -> Family {
-  var glossaries = Map<(Language, Text), Glossary>()
+  var phrasebooks = Map<Language, Phrasebook>()
   for gloss in @glosses {
     original = value(gloss.original.text)
-    edit glossary =
-      glossaries.get_or_insert((tag(gloss.language), gloss.original.field.name), Map())
+    edit phrasebook = phrasebooks.get_or_insert(tag(gloss.language), Map())
+    edit glossary = phrasebook.get_or_insert(gloss.original.field.name, Map())
     glossary[original.key] = Translation { original, translated: value(gloss.text) }
   }
 
@@ -290,7 +290,7 @@ pub fn World.family(self) -> Family {
     choices: @choices.map(field => "{field}"),
     shared: @layer(none),
     variants: Map.of(@skus, sku => (sku, @layer(sku))),
-    glossaries: Frozen.of(glossaries),
+    phrasebooks: Frozen.of(phrasebooks),
   }
 }
 

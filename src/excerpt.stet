@@ -1,0 +1,43 @@
+// All that a family says about one variant in one market. A variant is inspected from nothing else,
+// so an edit that leaves its excerpt alone can't change its gaps or its profile.
+import ./family { Attribute, Family, Phrasebook, Sources }
+import ./language { Language }
+import ./market { Market }
+import ./value { Value }
+
+pub data Excerpt {
+  sku: Str,
+  market: read Market,
+  choices: [Attribute],
+  sources: Sources,
+  language: read Language,
+  // There's one for each of the market's `readable` languages.
+  phrasebooks: List<read Phrasebook?>,
+}
+
+pub fn Excerpt.of(family: Family, sku: Str, market: Market) -> Excerpt {
+  require family.variants.has(sku)
+
+  var phrasebooks = List<read Phrasebook?>()
+  for language in market.readable { phrasebooks.push(family.phrasebooks.get(language)) }
+  Excerpt {
+    sku,
+    market,
+    choices: family.choices,
+    sources: family.sources(sku, market.code),
+    language: family.language,
+    phrasebooks,
+  }
+}
+
+// Returns the value as a reader of one of the market's languages should see it, or none if it isn't
+// translated.
+pub fn Excerpt.translate(self, attribute: Str, value: Value, language: Language) -> Value? {
+  for fallback in language.fallbacks() {
+    index = @market.readable.find(fallback) else panic("the language is one of the market's")
+    glossary = @phrasebooks[index]?.get(attribute) else continue
+    if glossary.get(value.key) is some(translation) { return translation.translated }
+  }
+
+  if @language.serves(language) { value } else { none }
+}
