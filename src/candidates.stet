@@ -7,6 +7,7 @@ import ./change { Slot }
 import ./family { Attribute, category_attribute }
 import ./inspect { Offer }
 import ./measure { Measure, Range }
+import ./profile { reading_of }
 import ./requirement { Requirement }
 import ./survey { Standing, Survey }
 import ./value { Value }
@@ -43,7 +44,7 @@ fn taken_keys(
 ) -> Set<Text> {
   members = standing.members()
   var taken =
-    Set.of(members.filter_map(at => standing.profiles[at].identifiers.get(attribute)?.key))
+    Set.of(members.filter_map(at => reading_of(standing.profiles[at].identifiers, attribute)?.key))
   index = choices.find(attribute) else return taken
 
   other_choices = choices.filter(choice => choice != attribute)
@@ -85,7 +86,7 @@ fn listed_value(survey: Survey, standing: Standing, slot: Slot) -> Value? {
   if reached.is_empty() { return none }
 
   for position in standing.members() {
-    reading = standing.profiles[position].identity.get(slot.attribute()) else continue
+    reading = reading_of(standing.profiles[position].identity, slot.attribute()) else continue
     if not reached.has(position) { return Value.read(reading.text) }
   }
 

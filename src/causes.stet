@@ -4,7 +4,7 @@ import ./excerpt { Excerpt }
 import ./family { Attribute, Family, Origin, Sku, category_attribute }
 import ./inspect { Offer }
 import ./language { Language }
-import ./profile { Combination }
+import ./profile { Combination, reading_of }
 import ./survey { Standing }
 import ./value { Value }
 
@@ -154,8 +154,8 @@ fn Finder.conflict_causes(self) -> List<Cause> {
           causes.push(@translation_cause(profile.sku, other, language))
         :repeated(attribute, _) => causes.push(@fills(attribute, [profile.sku]))
         :outsider(attribute, _, _) => {
-          outsiders.get_or_insert((attribute, profile.identity[attribute].key), [])
-            .push(profile.sku)
+          own = reading_of(profile.identity, attribute) else panic("an outsider has a value")
+          outsiders.get_or_insert((attribute, own.key), []).push(profile.sku)
         }
       }
     }

@@ -3,23 +3,23 @@ import ./family { Attribute, category_attribute }
 import ./finding { Conflict }
 import ./language { Language }
 import ./matches { Look, find_lookalikes, find_matches }
-import ./profile { Profile, Reading }
+import ./profile { Profile, Reading, reading_of }
 
 // Returns the commonest value among the variants that aren't outsiders. The earliest wins a tie.
 fn commonest(profiles: [Profile], outsiders: [Conflict?], attribute: Str) -> Reading? {
   claim if result is none {
     every i in 0..profiles.size {
-      outsiders.get(i) is some(some(_)) or not profiles[i].identity.has(attribute)
+      outsiders.get(i) is some(some(_)) or reading_of(profiles[i].identity, attribute) is none
     }
   }
 
   var tallies = Map<Text, (Reading, Int)>()
   for index, profile in profiles {
     invariant tallies.size > 0 or every i in 0..index {
-      outsiders.get(i) is some(some(_)) or not profiles[i].identity.has(attribute)
+      outsiders.get(i) is some(some(_)) or reading_of(profiles[i].identity, attribute) is none
     }
 
-    if outsiders[index] is none and profile.identity.get(attribute) is some(reading) {
+    if outsiders[index] is none and reading_of(profile.identity, attribute) is some(reading) {
       tallies.get_or_insert_by(reading.key, () => (reading, 0)).1 += 1
     }
   }
@@ -29,7 +29,8 @@ fn commonest(profiles: [Profile], outsiders: [Conflict?], attribute: Str) -> Rea
 
 // Whether two variants have the same value for an attribute of their identity, if both have one.
 pub spec fn agree_on(first: Profile, second: Profile, attribute: Str) -> Bool {
-  if first.identity.get(attribute) is some(one) and second.identity.get(attribute) is some(other) {
+  if reading_of(first.identity, attribute) is some(one)
+      and reading_of(second.identity, attribute) is some(other) {
     one.key == other.key
   } else {
     true
@@ -55,7 +56,7 @@ fn exclude_minority(profiles: [Profile], edit outsiders: List<Conflict?>, attrib
 
   listed = commonest(profiles, outsiders, attribute) else return
   for index, profile in profiles {
-    own = profile.identity.get(attribute) else continue
+    own = reading_of(profile.identity, attribute) else continue
     if outsiders[index] is none and own.key != listed.key {
       outsiders[index] = :outsider(attribute, own.text, listed.text)
     }
@@ -65,16 +66,16 @@ fn exclude_minority(profiles: [Profile], edit outsiders: List<Conflict?>, attrib
 // Returns the category, and then the other attributes that have to be the same, by name.
 fn voting_order(profiles: [Profile]) -> List<Attribute> {
   claim every profile in profiles {
-    every attribute, _ in profile.identity { result.has(attribute) }
+    every reading in profile.identity { result.has(reading.attribute) }
   }
 
   var attributes = Set<Attribute>()
   for done, profile in profiles {
     invariant every i in 0..done {
-      every attribute, _ in profiles[i].identity { attributes.has(attribute) }
+      every reading in profiles[i].identity { attributes.has(reading.attribute) }
     }
 
-    attributes.extend(profile.identity.keys())
+    attributes.extend(profile.identity.map(reading => reading.attribute))
   }
 
   attributes.keys().sorted_by(name => (name != category_attribute, name[..]))
@@ -107,11 +108,12 @@ fn Listing.clashes<K: Key + Copy>(self, key: pure fn(Profile) -> K?) -> List<Siz
   }))
 }
 
-fn Listing.lookalikes(self, language: Language) -> List<Size?> {
+// `language` is a position among the market's languages.
+fn Listing.lookalikes(self, language: Size) -> List<Size?> {
   var rows = List<[Look]?>()
   for index, profile in @profiles {
     rows.push(
-      if @outsiders[index] is none and profile.looks.get(language) is some(looks) {
+      if @outsiders[index] is none and profile.looks.get(language) is some(some(looks)) {
         looks[..]
       } else {
         none
@@ -125,16 +127,18 @@ fn Listing.lookalikes(self, language: Language) -> List<Size?> {
 // Returns each variant's twins in translation, and its repeated identifiers.
 fn Listing.other_conflicts(self, twins: [Size?], languages: [Language]) -> List<List<Conflict>> {
   var conflicts = List.filled(@profiles.size, List<Conflict>())
-  for language in languages {
-    for index, clash in @lookalikes(language) {
+  for position, language in languages {
+    for index, clash in @lookalikes(position) {
       if clash is some(other) and twins[index] is none {
         conflicts[index].push(:twin(@profiles[other].sku, language))
       }
     }
   }
 
-  for attribute in Set.of(@profiles.flat_map(profile => profile.identifiers.keys())) {
-    for index, clash in @clashes(profile => profile.identifiers.get(attribute)?.key) {
+  for attribute in Set.of(
+    @profiles.flat_map(profile => profile.identifiers.map(reading => reading.attribute))
+  ) {
+    for index, clash in @clashes(profile => reading_of(profile.identifiers, attribute)?.key) {
       if clash is some(other) {
         conflicts[index].push(:repeated(attribute, @profiles[other].sku))
       }

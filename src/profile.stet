@@ -9,15 +9,20 @@ import ./requirement { Consistency }
 // The keys of a variant's choices, in the family's order.
 pub type Combination = List<Text>
 
-pub data Reading { text: Text, key: Text }
+pub data Reading { attribute: Attribute, text: Text, key: Text }
 
-// Missing and invalid values are left out, since they're reported as gaps.
+// Missing and invalid values are left out, since they're reported as gaps. There are no Maps here,
+// because `==` ignores their order, and equal profiles have to give the very same conflicts.
 pub data Profile {
   sku: Sku,
   choices: Combination? = none,
-  looks: Map<Language, List<Look>> = Map(),      // The choices in each of the market's languages.
-  identity: Map<Attribute, Reading> = Map(),     // These have to be the same throughout a listing.
-  identifiers: Map<Attribute, Reading> = Map(),  // These have to be distinct within one.
+  looks: List<List<Look>?> = [],    // The choices, in each of the market's languages.
+  identity: List<Reading> = [],     // These have to be the same throughout a listing.
+  identifiers: List<Reading> = [],  // These have to be distinct within one.
+}
+
+pub fn reading_of(readings: [Reading], attribute: Str) -> read Reading? {
+  readings.first_where(reading => reading.attribute == attribute)
 }
 
 pub spec fn lists_choices(listed: Combination?, offer: Offer) -> Bool {
@@ -54,19 +59,19 @@ fn looks_in(offer: Offer, language: Language) -> List<Look>? {
 }
 
 // Returns the valid values of the attributes that are held to this kind of consistency.
-fn readings(offer: Offer, consistency: Consistency) -> Map<Attribute, Reading> {
+fn readings(offer: Offer, consistency: Consistency) -> List<Reading> {
   claim every attribute in offer.attributes() {
     if offer.category.demands(consistency, attribute, offer.excerpt.choices)
         and offer.key(attribute) is some(key) {
-      result.get(attribute)?.key == key
+      reading_of(result, attribute)?.key == key
     }
   }
 
-  var found = Map<Attribute, Reading>()
+  var found = List<Reading>()
   for attribute in offer.attributes() {
     if not offer.category.demands(consistency, attribute, offer.excerpt.choices) { continue }
     if offer.value(attribute) is some(value) and offer.key(attribute) is some(key) {
-      found[attribute] = Reading { text: value.text, key }
+      found.push(Reading { attribute, text: value.text, key })
     }
   }
 
@@ -76,34 +81,25 @@ fn readings(offer: Offer, consistency: Consistency) -> Map<Attribute, Reading> {
 fn Profile.of(offer: Offer) -> Profile {
   claim describes(result, offer)
 
-  var looks = Map<Language, List<Look>>()
-  for language in offer.excerpt.market.languages {
-    looks[language] = looks_in(offer, language) else continue
-  }
-
-  var identity = readings(offer, :same)
-  identity[category_attribute] = Reading {
-    text: offer.category.id.text,
-    key: offer.category.id.key,
-  }
-
+  id = offer.category.id
+  category = Reading { attribute: category_attribute, text: id.text, key: id.key }
   Profile {
     sku: offer.excerpt.sku,
     choices: combination(offer),
-    looks,
-    identity,
+    looks: offer.excerpt.market.languages.map(language => looks_in(offer, language)),
+    identity: [category] + readings(offer, :same),
     identifiers: readings(offer, :distinct),
   }
 }
 
 pub spec fn describes(profile: Profile, offer: Offer) -> Bool {
   lists_choices(profile.choices, offer)
-    and profile.identity.get(category_attribute)?.key == offer.category.id.key
+    and reading_of(profile.identity, category_attribute)?.key == offer.category.id.key
     and every attribute, stated in offer.category.requirements {
       if attribute != category_attribute
           and stated.consistency == :same
           and offer.key(attribute) is some(key) {
-        profile.identity.get(attribute)?.key == key
+        reading_of(profile.identity, attribute)?.key == key
       }
     }
 }
