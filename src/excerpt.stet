@@ -18,6 +18,11 @@ pub data Excerpt {
 pub fn Excerpt.of(family: Family, sku: Str, market: Market) -> Excerpt {
   require family.variants.has(sku)
 
+  // What's inspected is the most specific value that the family gives.
+  claim every attribute: Attribute {
+    identical(result.sources.value(attribute), family.value(sku, market.code, attribute))
+  }
+
   var phrasebooks = List<read Phrasebook?>()
   for language in market.readable { phrasebooks.push(family.phrasebooks.get(language)) }
   Excerpt {

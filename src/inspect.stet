@@ -2,6 +2,7 @@
 import ./excerpt { Excerpt }
 import ./family { Attribute, category_attribute }
 import ./finding { Flaw, Gap }
+import ./language { Language }
 import ./market { Category }
 import ./requirement { Condition, Need, Requirement }
 import ./value { Value }
@@ -47,10 +48,35 @@ fn Offer.need(self, requirement: Requirement) -> Need {
 }
 
 // Checks the text that's shown in each of the market's languages.
-fn Offer.wording_gaps(self, attribute: Str, value: Value, requirement: Requirement) -> List<Gap> {
-  is_required = @need(requirement) == :required
+fn Offer.wording_gaps(
+  self,
+  attribute: Str,
+  value: Value,
+  requirement: Requirement,
+  is_required: Bool,
+) -> List<Gap> {
+  spec languages = @excerpt.market.languages
+
+  claim result.is_empty() == every language in languages {
+    @reads_well(attribute, value, requirement, language, :optional)
+  }
+
+  claim result.any(gap => gap.blocks)
+    == (is_required and not every language in languages {
+      @reads_well(attribute, value, requirement, language, :recommended)
+    })
+
   var gaps = List<Gap>()
-  for language in @excerpt.market.languages {
+  for done, language in @excerpt.market.languages {
+    invariant gaps.is_empty() == every i in 0..done {
+      @reads_well(attribute, value, requirement, languages[i], :optional)
+    }
+
+    invariant gaps.any(gap => gap.blocks)
+      == (is_required and not every i in 0..done {
+        @reads_well(attribute, value, requirement, languages[i], :recommended)
+      })
+
     var shown = value
     if requirement.translation != :optional {
       if @excerpt.translate(attribute, value, language) is some(translated) {
@@ -72,7 +98,8 @@ fn Offer.wording_gaps(self, attribute: Str, value: Value, requirement: Requireme
 }
 
 fn Offer.gaps(self, attribute: Str) -> List<Gap> {
-  claim if @lacks(attribute) { result.any(gap => gap.blocks) }
+  claim result.any(gap => gap.blocks) == @lacks(attribute)
+  claim result.is_empty() == @is_faultless(attribute)
 
   requirement = @requirement(attribute)
   need = @need(requirement)
@@ -85,7 +112,7 @@ fn Offer.gaps(self, attribute: Str) -> List<Gap> {
     return [Gap { attribute, flaw: :invalid(value.text), blocks }]
   }
 
-  @wording_gaps(attribute, value, requirement)
+  @wording_gaps(attribute, value, requirement, is_required: blocks)
 }
 
 // Returns the normalized value, or none if it's missing or invalid.
@@ -93,25 +120,87 @@ pub fn Offer.key(self, attribute: Str) -> Text? {
   @requirement(attribute).format.normalize(try @value(attribute))
 }
 
-// Whether the attribute is a choice or is required, and has no valid value.
-pub spec fn Offer.lacks(self, attribute: Str) -> Bool {
-  is_required = @category.requirements.get(attribute) is some(stated)
-    and stated.need == :required
-    and stated.conditions.all(condition => @meets(condition))
+// What's asked of the attribute, given the variant's other details. A choice is always required.
+spec fn Offer.asked(self, attribute: Str) -> Need {
+  if @excerpt.choices.has(attribute) { return :required }
+  stated = @category.requirements.get(attribute) else return :optional
+  if stated.conditions.all(condition => @meets(condition)) { stated.need } else { :optional }
+}
 
-  (is_required or @excerpt.choices.has(attribute)) and @key(attribute) is none
+// Whether the value is translated if it's wanted to be, and is short enough as it's shown.
+// `excused` is a need for a translation that may go unmet.
+spec fn Offer.reads_well(
+  self,
+  attribute: Str,
+  value: Value,
+  stated: Requirement,
+  language: Language,
+  excused: Need,
+) -> Bool {
+  translated = if stated.translation == :optional {
+    value
+  } else {
+    @excerpt.translate(attribute, value, language)
+  }
+
+  (translated is not none or stated.translation == excused)
+    and not (stated.max_length is some(limit) and (translated else value).length() > limit)
+}
+
+spec fn Offer.has_good_value(self, attribute: Str, excused: Need) -> Bool {
+  value = @value(attribute) else return false
+  stated = @category.requirements.get(attribute) else return true
+  stated.format.normalize(value) is not none and every language in @excerpt.market.languages {
+    @reads_well(attribute, value, stated, language, excused)
+  }
+}
+
+spec fn Offer.lacks(self, attribute: Str) -> Bool {
+  @asked(attribute) == :required and not @has_good_value(attribute, :recommended)
+}
+
+spec fn Offer.is_faultless(self, attribute: Str) -> Bool {
+  @has_good_value(attribute, :optional)
+    or (@value(attribute) is none and @asked(attribute) == :optional)
+}
+
+// Whether each choice, and all else that's required, has a value that's valid, short enough, and
+// translated where that's required too.
+pub spec fn Offer.is_complete(self) -> Bool {
+  opaque
+  every attribute: Attribute { not @lacks(attribute) }
+}
+
+// Whether nothing that's asked for is missing, and nothing is invalid, too long or untranslated.
+pub spec fn Offer.is_perfect(self) -> Bool {
+  opaque
+  every attribute: Attribute {
+    if @excerpt.choices.has(attribute) or @category.requirements.has(attribute) {
+      @is_faultless(attribute)
+    }
+  }
 }
 
 fn Offer.all_gaps(self) -> List<Gap> {
-  claim result.any(gap => gap.blocks) or every attribute: Attribute { not @lacks(attribute) }
+  claim result.any(gap => gap.blocks) == not @is_complete()
+  claim result.is_empty() == @is_perfect()
 
+  attributes = @attributes()
   var gaps = List<Gap>()
-  for attribute in @attributes() { gaps.append(@gaps(attribute)) }
+  for done, attribute in attributes {
+    invariant gaps.any(gap => gap.blocks) == any i in 0..done { @lacks(attributes[i]) }
+    invariant gaps.is_empty() == every i in 0..done { @is_faultless(attributes[i]) }
+
+    gaps.append(@gaps(attribute))
+  }
+
   gaps
 }
 
 pub fn find_gaps(excerpt: Excerpt) -> List<Gap> {
-  claim result.any(gap => gap.blocks) or is_complete(excerpt)
+  claim result.any(gap => gap.blocks)
+    == not (Offer.find(excerpt) is some(found) and found.is_complete())
+  claim result.is_empty() == (Offer.find(excerpt) is some(found) and found.is_perfect())
 
   offer = Offer.find(excerpt) else {
     id = excerpt.sources.value(category_attribute)
@@ -120,8 +209,4 @@ pub fn find_gaps(excerpt: Excerpt) -> List<Gap> {
   }
 
   offer.all_gaps()
-}
-
-pub spec fn is_complete(excerpt: Excerpt) -> Bool {
-  Offer.find(excerpt) is some(offer) and every attribute: Attribute { not offer.lacks(attribute) }
 }

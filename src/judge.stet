@@ -3,7 +3,7 @@ import ./compare { find_conflicts }
 import ./excerpt { Excerpt }
 import ./family { Family, MarketCode, Sku, category_attribute }
 import ./finding { Conflict, Gap, Status }
-import ./inspect { Offer, find_gaps, is_complete }
+import ./inspect { Offer, find_gaps }
 import ./market { Market }
 import ./profile { Profile }
 
@@ -37,9 +37,13 @@ spec fn belong_together(first: Offer, second: Offer) -> Bool {
 pub fn judge_in(family: Family, market: Market) -> Judgment {
   claim result.verdicts.map(verdict => verdict.sku) == family.variants.keys()
 
-  // A variant that can be listed has a category, and all that it requires.
+  // A variant that can be listed has a category, and all that it requires. It's ready unless it has
+  // some lesser fault.
   claim every verdict in result.verdicts {
-    verdict.status() == :blocked or is_complete(Excerpt.of(family, verdict.sku, market))
+    verdict.status() == :blocked
+      or (Offer.find(Excerpt.of(family, verdict.sku, market)) is some(offer)
+        and offer.is_complete()
+        and (verdict.status() == :ready) == offer.is_perfect())
   }
 
   // Any two that can be listed are the same product, and a buyer can tell them apart.
