@@ -18,6 +18,8 @@ pub data Excerpt {
 pub fn Excerpt.of(family: Family, sku: Str, market: Market) -> Excerpt {
   require family.variants.has(sku)
 
+  claim result.sku == sku and identical(result.market, market) and result.choices == family.choices
+
   // What's inspected is the most specific value that the family gives.
   claim every attribute: Attribute {
     identical(result.sources.value(attribute), family.value(sku, market.code, attribute))

@@ -4,6 +4,7 @@ import ./family { Attribute, category_attribute }
 import ./finding { Flaw, Gap }
 import ./language { Language }
 import ./market { Category }
+import ./matches { Look }
 import ./requirement { Condition, Need, Requirement }
 import ./value { Value }
 
@@ -11,6 +12,14 @@ import ./value { Value }
 pub data Offer { excerpt: Excerpt, category: read Category }
 
 pub fn Offer.find(take excerpt: Excerpt) -> Offer? {
+  spec named = (old excerpt).sources.value(category_attribute)
+
+  claim (result is not none) == (named is some(id) and excerpt.market.categories.has(id.key))
+  claim if result is some(offer) and named is some(id) {
+    identical(offer.excerpt, excerpt)
+      and identical(excerpt.market.categories.get(id.key), offer.category)
+  }
+
   id = try excerpt.sources.value(category_attribute)
   market = excerpt.market
   Offer { excerpt, category: try market.categories.get(id.key) }
@@ -118,6 +127,18 @@ fn Offer.gaps(self, attribute: Str) -> List<Gap> {
 // Returns the normalized value, or none if it's missing or invalid.
 pub fn Offer.key(self, attribute: Str) -> Text? {
   @requirement(attribute).format.normalize(try @value(attribute))
+}
+
+// Returns a choice as a reader of the language meets it, or none if it has no valid value.
+pub fn Offer.look(self, choice: Str, language: Language) -> Look? {
+  (value, requirement) = (try @value(choice), @requirement(choice))
+  key = try requirement.format.normalize(value)
+  if requirement.translation != :optional
+      and @excerpt.translate(choice, value, language) is some(translated) {
+    return Look { key, shown: requirement.format.meaning(translated) }
+  }
+
+  Look { key, shown: key }
 }
 
 // What's asked of the attribute, given the variant's other details. A choice is always required.

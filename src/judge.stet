@@ -1,11 +1,20 @@
 // Decides whether each variant is ready, limited or blocked in each market.
-import ./compare { find_conflicts }
+part proofs/judge
+
+import ./compare {
+  are_compatible, are_one_product, find_conflicts, have_same_choices, have_same_identifier,
+  look_alike_in,
+}
 import ./excerpt { Excerpt }
-import ./family { Family, MarketCode, Sku, category_attribute }
+import ./family { Attribute, Family, MarketCode, Sku }
 import ./finding { Conflict, Gap, Status }
 import ./inspect { Offer, find_gaps }
 import ./market { Market }
-import ./profile { Profile }
+import ./profile { Profile, describes }
+import ./rules {
+  are_twins, are_twins_in, belong_together, blocks_only_for_cause, can_be_listed_together,
+  lists_only_compatible, lists_only_complete, offer_at, share_an_identifier,
+}
 
 pub data Verdict { sku: Sku, gaps: List<Gap>, conflicts: List<Conflict> }
 
@@ -17,58 +26,28 @@ pub fn Verdict.status(self) -> Status {
 // The verdicts are in the order of the family's variants.
 pub data Judgment { market: MarketCode, verdicts: List<Verdict> }
 
-spec fn differ_in_a_choice(first: Offer, second: Offer) -> Bool {
-  any choice in first.excerpt.choices { first.key(choice) != second.key(choice) }
-}
+pub fn find_profiles(family: Family, market: Market) -> List<Profile> {
+  claim result.size == family.variants.size
+  claim every i, profile in result { is_profile_at(profile, family, market, i) }
 
-spec fn belong_together(first: Offer, second: Offer) -> Bool {
-  first.category.id.key == second.category.id.key
-    and every attribute, stated in first.category.requirements {
-      if attribute != category_attribute
-          and stated.consistency == :same
-          and second.category.requirements.get(attribute)?.consistency == :same
-          and first.key(attribute) is some(one)
-          and second.key(attribute) is some(other) {
-        one == other
-      }
-    }
+  family.variants.keys().map(sku => Profile.find(Excerpt.of(family, sku, market)))
 }
 
 pub fn judge_in(family: Family, market: Market) -> Judgment {
-  claim result.verdicts.map(verdict => verdict.sku) == family.variants.keys()
-
-  // A variant that can be listed has a category, and all that it requires. It's ready unless it has
-  // some lesser fault.
-  claim every verdict in result.verdicts {
-    verdict.status() == :blocked
-      or (Offer.find(Excerpt.of(family, verdict.sku, market)) is some(offer)
-        and offer.is_complete()
-        and (verdict.status() == :ready) == offer.is_perfect())
-  }
-
-  // Any two that can be listed are the same product, and a buyer can tell them apart.
-  claim every i, later in result.verdicts {
-    every j in 0..i {
-      if later.status() != :blocked
-          and result.verdicts[j].status() != :blocked
-          and Offer.find(Excerpt.of(family, later.sku, market)) is some(first)
-          and Offer.find(Excerpt.of(family, result.verdicts[j].sku, market)) is some(second) {
-        differ_in_a_choice(first, second) and belong_together(first, second)
-      }
-    }
-  }
+  claim result.market == market.code
+  claim lists_only_complete(result.verdicts, family, market)
+  claim lists_only_compatible(result.verdicts, family, market)
+  claim blocks_only_for_cause(result.verdicts, family, market)
 
   skus = family.variants.keys()
-  profiles = skus.map(sku => Profile.find(Excerpt.of(family, sku, market)))
+  profiles = find_profiles(family, market)
   conflicts = find_conflicts(profiles, market.languages)
-  var verdicts = List<Verdict>()
-  for index, sku in skus {
-    verdicts.push(Verdict {
-      sku,
-      gaps: find_gaps(Excerpt.of(family, sku, market)),
-      conflicts: conflicts[index],
-    })
-  }
+  proof all_profiles_stand_for_offers(profiles, family, market)
+  verdicts = List.filled_by(skus.size, index => Verdict {
+    sku: skus[index],
+    gaps: find_gaps(Excerpt.of(family, skus[index], market)),
+    conflicts: conflicts[index],
+  })
 
   Judgment { market: market.code, verdicts }
 }

@@ -5,6 +5,7 @@ import ./inspect { Offer }
 import ./language { Language }
 import ./matches { Look }
 import ./requirement { Consistency }
+import ./rules { identifier, identity }
 
 // The keys of a variant's choices, in the family's order.
 pub type Combination = List<Text>
@@ -40,35 +41,47 @@ fn combination(offer: Offer) -> Combination? {
   keys
 }
 
-// Returns none if the choice has no valid value.
-fn look_of(offer: Offer, choice: Str, language: Language) -> Look? {
-  key = try offer.key(choice)
-  requirement = offer.requirement(choice)
-  if requirement.translation != :optional
-      and offer.excerpt.translate(choice, try offer.value(choice), language) is some(translated) {
-    return Look { key, shown: requirement.format.meaning(translated) }
-  }
-
-  Look { key, shown: key }
+pub spec fn lists_looks(listed: List<Look>?, offer: Offer, language: Language) -> Bool {
+  choices = offer.excerpt.choices
+  looks = listed else return any choice in choices { offer.look(choice, language) is none }
+  looks.size == choices.size
+    and every i in 0..looks.size { offer.look(choices[i], language) == looks[i] }
 }
 
 fn looks_in(offer: Offer, language: Language) -> List<Look>? {
+  claim lists_looks(result, offer, language)
+
   var looks = List<Look>()
-  for choice in offer.excerpt.choices { looks.push(try look_of(offer, choice, language)) }
+  for choice in offer.excerpt.choices { looks.push(try offer.look(choice, language)) }
   looks
 }
 
 // Returns the valid values of the attributes that are held to this kind of consistency.
 fn readings(offer: Offer, consistency: Consistency) -> List<Reading> {
-  claim every attribute in offer.attributes() {
-    if offer.category.demands(consistency, attribute, offer.excerpt.choices)
-        and offer.key(attribute) is some(key) {
-      reading_of(result, attribute)?.key == key
-    }
+  claim every attribute: Attribute {
+    reading_of(result, attribute)?.key
+      == if offer.category.demands(consistency, attribute, offer.excerpt.choices) {
+        offer.key(attribute)
+      } else {
+        none
+      }
   }
 
+  attributes = offer.attributes()
   var found = List<Reading>()
-  for attribute in offer.attributes() {
+  for done, attribute in attributes {
+    invariant every reading in found {
+      offer.category.demands(consistency, reading.attribute, offer.excerpt.choices)
+        and offer.key(reading.attribute) == reading.key
+    }
+
+    invariant every i in 0..done {
+      if offer.category.demands(consistency, attributes[i], offer.excerpt.choices)
+          and offer.key(attributes[i]) is not none {
+        any reading in found { reading.attribute == attributes[i] }
+      }
+    }
+
     if not offer.category.demands(consistency, attribute, offer.excerpt.choices) { continue }
     if offer.value(attribute) is some(value) and offer.key(attribute) is some(key) {
       found.push(Reading { attribute, text: value.text, key })
@@ -93,19 +106,25 @@ fn Profile.of(offer: Offer) -> Profile {
 }
 
 pub spec fn describes(profile: Profile, offer: Offer) -> Bool {
+  opaque
+  languages = offer.excerpt.market.languages
   lists_choices(profile.choices, offer)
-    and reading_of(profile.identity, category_attribute)?.key == offer.category.id.key
-    and every attribute, stated in offer.category.requirements {
-      if attribute != category_attribute
-          and stated.consistency == :same
-          and offer.key(attribute) is some(key) {
-        reading_of(profile.identity, attribute)?.key == key
-      }
+    and profile.looks.size == languages.size
+    and (every i in 0..languages.size { lists_looks(profile.looks[i], offer, languages[i]) })
+    and (every attribute: Attribute {
+      reading_of(profile.identity, attribute)?.key == identity(offer, attribute)
+    })
+    and every attribute: Attribute {
+      reading_of(profile.identifiers, attribute)?.key == identifier(offer, attribute)
     }
 }
 
 pub fn Profile.find(excerpt: Excerpt) -> Profile {
-  claim if Offer.find(excerpt) is some(found) { describes(result, found) }
+  claim if Offer.find(excerpt) is some(found) {
+    describes(result, found)
+  } else {
+    result == Profile { sku: excerpt.sku }
+  }
 
   if Offer.find(excerpt) is some(offer) { Profile.of(offer) } else { Profile { sku: excerpt.sku } }
 }
