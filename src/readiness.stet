@@ -1,8 +1,9 @@
 // The library's main entry point, which judges a family and proposes fixes.
 import ./family { Family, MarketCode, Sku }
 import ./fixes { Fix, propose_fixes }
-import ./judge { Judgment }
+import ./judge { Judgment, judge_in }
 import ./market { Market }
+import ./rules { blocks_only_for_cause, lists_only_compatible, lists_only_complete }
 import ./survey { Survey }
 
 pub data Report {
@@ -20,8 +21,22 @@ fn unknown_markets(family: Family, markets: [Market]) -> List<MarketCode> {
   named.keys().filter(code => not markets.any(market => market.code == code))
 }
 
+fn have_distinct_codes(markets: [Market]) -> Bool {
+  Set.of(markets.map(market => market.code)).size == markets.size
+}
+
 pub fn assess(family: Family, markets: [Market]) -> Report {
-  require Set.of(markets.map(market => market.code)).size == markets.size
+  require have_distinct_codes(markets)
+
+  claim result.skus == family.variants.keys() and result.judgments.size == markets.size
+  claim every i, judgment in result.judgments {
+    judgment.market == markets[i].code
+      and lists_only_complete(judgment.verdicts, family, markets[i])
+      and lists_only_compatible(judgment.verdicts, family, markets[i])
+      and blocks_only_for_cause(judgment.verdicts, family, markets[i])
+  }
+
+  claim every i, judgment in result.judgments { judgment == judge_in(family, markets[i]) }
 
   Report {
     family: family.name,
@@ -29,5 +44,22 @@ pub fn assess(family: Family, markets: [Market]) -> Report {
     judgments: judge.judge(family, markets),
     fixes: propose_fixes(Survey.new(family, markets)),
     unknown_markets: unknown_markets(family, markets),
+  }
+}
+
+// A market's part of a report is the same whichever other markets there are, and whatever they
+// require.
+pub proof fn reports_are_independent(
+  family: Family,
+  first: [Market],
+  second: [Market],
+  i: Size,
+  j: Size,
+) {
+  require i < first.size, j < second.size, identical(first[i], second[j])
+  require have_distinct_codes(first), have_distinct_codes(second)
+
+  claim if assess(family, first) returns one {
+    if assess(family, second) returns other { one.judgments[i] == other.judgments[j] }
   }
 }
