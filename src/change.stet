@@ -1,5 +1,5 @@
 // The edits that a seller can make to a family.
-import ./family { Attribute, Family, Layer, MarketCode, Origin, Sku, Translation }
+import ./family { Attribute, Family, Layer, MarketCode, Origin, Phrasebooks, Sku, Translation }
 import ./language { Language }
 import ./market { Market }
 import ./value { Value }
@@ -53,41 +53,129 @@ fn Change.skus(self) -> List<Sku> {
   }
 }
 
-fn set_detail(edit layer: Layer, detail: Detail, value: Value) {
+fn with_detail(take layer: Layer, detail: Detail, value: Value) -> Layer {
+  claim leaves_other_markets(result, old layer, detail)
+
   if detail.market is some(market) {
     layer.by_market.get_or_insert(market, Map())[detail.attribute] = value
   } else {
     layer.everywhere[detail.attribute] = value
   }
+
+  layer
 }
 
-// The slot's variants have to be in the family.
+fn with_translation(
+  take phrasebooks: Phrasebooks,
+  phrase: Phrase,
+  translated: Value,
+) -> Phrasebooks {
+  claim leaves_other_languages(result, old phrasebooks, phrase)
+
+  phrasebooks.edit_value(by_language => {
+    edit phrasebook = by_language.get_or_insert(phrase.language, Map())
+    edit glossary = phrasebook.get_or_insert(phrase.attribute, Map())
+    glossary[phrase.original.key] = Translation { original: phrase.original, translated }
+  })
+
+  phrasebooks
+}
+
+spec fn leaves_other_markets(after: Layer, before: Layer, detail: Detail) -> Bool {
+  market = detail.market else return true
+  identical(after.everywhere, before.everywhere) and every other: MarketCode {
+    other == market or identical(after.by_market.get(other), before.by_market.get(other))
+  }
+}
+
+spec fn leaves_other_languages(after: Phrasebooks, before: Phrasebooks, phrase: Phrase) -> Bool {
+  every other: Language {
+    other == phrase.language or identical(after.get(other), before.get(other))
+  }
+}
+
+// Whether the layer has had the value entered if it's the slot's, and is otherwise as it was.
+spec fn is_filled_layer(
+  after: Layer,
+  before: Layer,
+  is_slots: Bool,
+  slot: Slot,
+  value: Value,
+) -> Bool {
+  if is_slots and slot is :detail(detail) {
+    identical(after, with_detail(before, detail, value))
+      and leaves_other_markets(after, before, detail)
+  } else {
+    identical(after, before)
+  }
+}
+
+// Whether `after` is `before` with the value in the slot, and nothing else changed.
+pub spec fn is_filled(after: Family, before: Family, slot: Slot, value: Value) -> Bool {
+  opaque
+  skus = if slot is :detail(detail) { detail.skus } else { none }
+  after.language == before.language
+    and after.choices == before.choices
+    and after.variants.keys() == before.variants.keys()
+    and is_filled_layer(after.shared, before.shared, skus is none, slot, value)
+    and (every sku, layer in before.variants {
+      after.variants.get(sku) is some(changed)
+        and is_filled_layer(changed, layer, skus is some(named) and named.has(sku), slot, value)
+    })
+    and match slot {
+      :detail(_) => identical(after.phrasebooks, before.phrasebooks)
+      :translation(phrase) => identical(
+        after.phrasebooks,
+        with_translation(before.phrasebooks, phrase, value),
+      ) and leaves_other_languages(after.phrasebooks, before.phrasebooks, phrase)
+    }
+}
+
 pub fn filled(take family: Family, slot: Slot, value: Value) -> Family {
+  claim is_filled(result, old family, slot, value)
+
+  spec before = family
   match slot {
     :detail(detail) => if detail.skus is some(skus) {
-      for sku in skus { set_detail(edit family.variants[sku], detail, value) }
+      named = Set.of(skus)
+      for sku, edit layer in family.variants {
+        if named.has(sku) { layer = with_detail(layer, detail, value) }
+      }
     } else {
-      set_detail(edit family.shared, detail, value)
+      family.shared = with_detail(family.shared, detail, value)
     }
-    :translation(phrase) => family.phrasebooks.edit_value(phrasebooks => {
-      edit phrasebook = phrasebooks.get_or_insert(phrase.language, Map())
-      edit glossary = phrasebook.get_or_insert(phrase.attribute, Map())
-      glossary[phrase.original.key] = Translation { original: phrase.original, translated: value }
-    })
+    :translation(phrase) => family.phrasebooks = with_translation(family.phrasebooks, phrase, value)
   }
 
   family
 }
 
+// Whether `part` is the family with just these of its variants, in this order.
+pub spec fn has_just(part: Family, family: Family, skus: [Sku]) -> Bool {
+  part.is_part_of(family, skus) and part.variants.keys() == skus
+}
+
+pub spec fn is_applied(families: [Family], family: Family, change: Change) -> Bool {
+  keys = family.variants.keys()
+  match change {
+    :set(slot, value) => families.size == 1 and is_filled(families[0], family, slot, value)
+    :split(skus) => families.size == 2
+      and has_just(families[0], family, keys.filter(sku => not skus.has(sku)))
+      and has_just(families[1], family, keys.filter(sku => skus.has(sku)))
+    :remove(skus) =>
+      families.size == 1 and has_just(families[0], family, keys.filter(sku => not skus.has(sku)))
+  }
+}
+
 // Returns the changed family, followed by the new one if it was split.
 pub fn apply(take family: Family, change: Change) -> List<Family> {
-  named = Set.of(change.skus())
-  for sku in named {
+  claim if succeeds { is_applied(result, old family, change) }
+
+  for sku in change.skus() {
     if not family.variants.has(sku) { fail UnknownSku { sku } }
   }
 
-  chosen = family.variants.keys().filter(sku => named.has(sku))
-  others = family.variants.keys().filter(sku => not named.has(sku))
+  (others, chosen) = family.divide(change.skus())
   match change {
     :set(slot, value) => [filled(family, slot, value)]
     :split(_) => [family.only(others), family.only(chosen)]

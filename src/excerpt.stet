@@ -1,6 +1,6 @@
 // All that a family says about one variant in one market. A variant is inspected from nothing else,
 // so an edit that leaves its excerpt alone can't change its gaps or its profile.
-import ./family { Attribute, Family, Phrasebook, Sources }
+import ./family { Attribute, Family, Phrasebook, Sku, Sources }
 import ./language { Language }
 import ./market { Market }
 import ./value { Value }
@@ -19,6 +19,13 @@ pub fn Excerpt.of(family: Family, sku: Str, market: Market) -> Excerpt {
   require family.variants.has(sku)
 
   claim result.sku == sku and identical(result.market, market) and result.choices == family.choices
+
+  claim result.language == family.language
+    and identical(result.sources, family.sources(sku, market.code))
+  claim identical(
+    result.phrasebooks,
+    market.readable.map(language => family.phrasebooks.get(language)),
+  )
 
   // What's inspected is the most specific value that the family gives.
   claim every attribute: Attribute {
@@ -47,4 +54,21 @@ pub fn Excerpt.translate(self, attribute: Str, value: Value, language: Language)
   }
 
   if @language.serves(language) { value } else { none }
+}
+
+// Whether two families say the same about a variant in a market.
+pub spec fn say_the_same(one: Family, other: Family, sku: Sku, market: Market) -> Bool {
+  one.variants.has(sku)
+    and other.variants.has(sku)
+    and one.language == other.language
+    and one.choices == other.choices
+    and identical(one.sources(sku, market.code), other.sources(sku, market.code))
+    and every language in market.readable {
+      identical(one.phrasebooks.get(language), other.phrasebooks.get(language))
+    }
+}
+
+pub proof fn excerpts_are_identical(one: Family, other: Family, sku: Sku, market: Market) {
+  require say_the_same(one, other, sku, market)
+  claim identical(Excerpt.of(one, sku, market), Excerpt.of(other, sku, market))
 }

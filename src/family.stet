@@ -32,13 +32,15 @@ pub type Glossary = Map<Text, Translation>
 // One language's glossaries.
 pub type Phrasebook = Map<Attribute, Glossary>
 
+pub type Phrasebooks = Frozen<Map<Language, Phrasebook>>
+
 pub data Family {
   name: Text,
   language: Language,
   choices: List<Attribute>,  // A buyer picks a variant by these.
   shared: Layer = Layer {},
   variants: Map<Sku, Layer>,
-  phrasebooks: Frozen<Map<Language, Phrasebook>> = Frozen.of(Map()),
+  phrasebooks: Phrasebooks = Frozen.of(Map()),
 }
 
 // The places that one variant can get its details from, in one market.
@@ -106,8 +108,23 @@ pub fn Family.translations_of(self, attribute: Str) -> List<Translation> {
   translations
 }
 
+// Whether this has just these of the whole family's variants, and is otherwise the same.
+pub spec fn Family.is_part_of(self, whole: Family, skus: [Sku]) -> Bool {
+  @language == whole.language
+    and @choices == whole.choices
+    and identical(@shared, whole.shared)
+    and identical(@phrasebooks, whole.phrasebooks)
+    and every sku: Sku {
+      identical(@variants.get(sku), if skus.has(sku) { whole.variants.get(sku) } else { none })
+    }
+}
+
 // Returns a family with the same shared details, and just these of the variants.
 pub fn Family.only(self, skus: [Sku]) -> Family {
+  claim result.is_part_of(self, skus)
+  claim every sku in skus { @variants.has(sku) }
+  claim if skus.all_distinct(sku => sku) { result.variants.keys() == skus }
+
   Family {
     name: @name,
     language: @language,
@@ -116,4 +133,16 @@ pub fn Family.only(self, skus: [Sku]) -> Family {
     variants: Map.of(skus, sku => (sku, @variants[sku])),
     phrasebooks: @phrasebooks,
   }
+}
+
+// Returns the variants that aren't among these and those that are, both in the family's order.
+pub fn Family.divide(self, skus: [Sku]) -> (List<Sku>, List<Sku>) {
+  claim result.0 == @variants.keys().filter(sku => not skus.has(sku))
+  claim result.1 == @variants.keys().filter(sku => skus.has(sku))
+
+  named = Set.of(skus)
+  (
+    @variants.keys().filter(sku => not named.has(sku)),
+    @variants.keys().filter(sku => named.has(sku)),
+  )
 }
