@@ -26,15 +26,49 @@ pub fn Verdict.status(self) -> Status {
 // The verdicts are in the order of the family's variants.
 pub data Judgment { market: MarketCode, verdicts: List<Verdict> }
 
-pub fn find_profiles(family: Family, market: Market) -> List<Profile> {
+pub spec fn profile_of(family: Family, market: Market, sku: Sku) -> Profile {
+  if family.variants.has(sku) {
+    Profile.find(Excerpt.of(family, sku, market))
+  } else {
+    Profile { sku }
+  }
+}
+
+pub spec fn profiles_of(family: Family, market: Market) -> [Profile] {
   claim result.size == family.variants.size
+
+  family.variants.keys().map(sku => profile_of(family, market, sku))
+}
+
+// Returns the verdict that `judge_in` gives a variant, or none if it isn't in the family.
+pub spec fn verdict_on(family: Family, market: Market, sku: Sku) -> Verdict? {
+  opaque
+
+  claim if result is some(verdict) { verdict.sku == sku and family.variants.has(sku) }
+
+  position = try family.variants.keys().find(sku)
+  Verdict {
+    sku,
+    gaps: find_gaps(Excerpt.of(family, sku, market)),
+    conflicts: try find_conflicts(profiles_of(family, market), market.languages).get(position),
+  }
+}
+
+pub spec fn are_verdicts_on(verdicts: [Verdict], family: Family, market: Market) -> Bool {
+  skus = family.variants.keys()
+  verdicts.size == skus.size
+    and every i in 0..skus.size { verdict_on(family, market, skus[i]) == verdicts[i] }
+}
+
+pub fn find_profiles(family: Family, market: Market) -> List<Profile> {
+  claim result == profiles_of(family, market)
   claim every i, profile in result { is_profile_at(profile, family, market, i) }
 
   family.variants.keys().map(sku => Profile.find(Excerpt.of(family, sku, market)))
 }
 
 pub fn judge_in(family: Family, market: Market) -> Judgment {
-  claim result.market == market.code
+  claim result.market == market.code and are_verdicts_on(result.verdicts, family, market)
   claim lists_only_complete(result.verdicts, family, market)
   claim lists_only_compatible(result.verdicts, family, market)
   claim blocks_only_for_cause(result.verdicts, family, market)

@@ -3,7 +3,7 @@ import json { Json }
 import ./change { Change, apply }
 import ./family { Family, MarketCode, Sku }
 import ./finding { Conflict, Gap }
-import ./judge { Verdict, judge_in }
+import ./judge { Verdict, judge_in, verdict_on }
 import ./market { Market }
 
 pub table Effect | verb: Str {
@@ -51,6 +51,7 @@ pub fn effect_on(before: Verdict, after: read Verdict?) -> Effect? {
   claim (result == :cleared) == (before.status() != :ready and after?.status() == :ready)
   claim (result == :unblocked) == (before.status() == :blocked and after?.status() == :limited)
   claim (result == :lowered) == (Int(after?.status() else :blocked) < Int(before.status()))
+  claim if after == before { result is none }
 
   verdict = after else return if before.status() == :blocked { none } else { :lowered }
   match (before.status(), verdict.status()) {
@@ -58,6 +59,39 @@ pub fn effect_on(before: Verdict, after: read Verdict?) -> Effect? {
     (:blocked, :limited) => :unblocked
     (:ready | :limited, :blocked) | (:ready, :limited) => :lowered
     else => if loses_a_finding(before, verdict) { :helped } else { none }
+  }
+}
+
+// Returns what becomes of a variant in a market, if `families` are what a change made of `family`.
+pub spec fn effect_in(market: Market, family: Family, families: [Family], sku: Sku) -> Effect? {
+  before = try verdict_on(family, market, sku)
+  if families.get(0) is some(kept) and verdict_on(kept, market, sku) is some(after) {
+    return effect_on(before, after)
+  }
+
+  if families.get(1) is some(moved) and verdict_on(moved, market, sku) is some(after) {
+    return effect_on(before, after)
+  }
+
+  effect_on(before, none)
+}
+
+// Whether the outcome names all that happens if the change is made and the result is judged afresh,
+// and names nothing else.
+pub spec fn is_outcome_of(
+  change: Change,
+  outcome: Outcome,
+  family: Family,
+  markets: [Market],
+) -> Bool {
+  opaque
+  if apply(family, change) returns families {
+    every impact: Impact {
+      outcome.has(impact) == any market in markets {
+        market.code == impact.market
+          and effect_in(market, family, families, impact.sku) == impact.effect
+      }
+    }
   }
 }
 
