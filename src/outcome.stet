@@ -76,6 +76,20 @@ pub spec fn effect_in(market: Market, family: Family, families: [Family], sku: S
   effect_on(before, none)
 }
 
+pub spec fn is_outcome_across(
+  markets: [Market],
+  outcome: Outcome,
+  family: Family,
+  families: [Family],
+) -> Bool {
+  every impact: Impact {
+    outcome.has(impact) == any market in markets {
+      market.code == impact.market
+        and effect_in(market, family, families, impact.sku) == impact.effect
+    }
+  }
+}
+
 // Whether the outcome names all that happens if the change is made and the result is judged afresh,
 // and names nothing else.
 pub spec fn is_outcome_of(
@@ -86,12 +100,7 @@ pub spec fn is_outcome_of(
 ) -> Bool {
   opaque
   if apply(family, change) returns families {
-    every impact: Impact {
-      outcome.has(impact) == any market in markets {
-        market.code == impact.market
-          and effect_in(market, family, families, impact.sku) == impact.effect
-      }
-    }
+    is_outcome_across(markets, outcome, family, families)
   }
 }
 

@@ -1,14 +1,20 @@
 // A judged family that changes can be tried on. It gives the answers that `preview` does, but
 // inspects again only the variants that a change can reach, since finding fixes tries many.
-import ./change { Change, Slot, filled }
+part proofs/survey
+
+import ./change { Change, Slot, filled, has_just, is_applied, is_filled }
 import ./compare { find_conflicts }
-import ./excerpt { Excerpt }
+import ./excerpt { Excerpt, excerpts_are_identical, say_the_same }
 import ./family { Family, Sku }
+import ./finding { Conflict, Gap }
 import ./inspect { Offer, find_gaps }
-import ./judge { Verdict, judge_in }
+import ./judge {
+  Verdict, are_verdicts_on, find_profiles, judge_in, profile_of, profiles_of, verdict_on,
+}
 import ./market { Market }
-import ./outcome { Impact, Outcome, effect_on }
+import ./outcome { Effect, Impact, Outcome, effect_in, effect_on, is_outcome_across, is_outcome_of }
 import ./profile { Profile }
+import ./value { Value }
 
 // The family in one market. Both lists are in the order of its variants.
 pub type Standing {
@@ -17,26 +23,33 @@ pub type Standing {
   pub readonly verdicts: List<Verdict>,
 }
 
+spec fn Standing.is_of(self, family: Family) -> Bool {
+  @profiles == profiles_of(family, @market) and are_verdicts_on(@verdicts, family, @market)
+}
+
 pub type Survey {
   pub readonly family: read Family,
+  pub readonly markets: [Market],
   pub readonly standings: List<Standing>,
   positions: Map<Sku, Size>,
 }
-
-pub fn Survey.new(family: Family, markets: [Market]) -> Survey {
-  skus = family.variants.keys()
-  var survey = Survey { family, standings: [], positions: Map() }
-  for position, sku in skus { survey.positions[sku] = position }
-  for market in markets {
-    profiles = skus.map(sku => Profile.find(Excerpt.of(family, sku, market)))
-    survey.standings.push(Standing {
-      market,
-      profiles,
-      verdicts: judge_in(family, market).verdicts,
-    })
+  claim every sku, position in @positions { @family.variants.keys().get(position) == sku }
+  claim @standings.size == @markets.size
+  claim every i, standing in @standings {
+    identical(standing.market, @markets[i]) and standing.is_of(@family)
   }
 
-  survey
+pub fn Survey.new(family: Family, markets: [Market]) -> Survey {
+  claim identical(result.family, family) and identical(result.markets, markets)
+
+  var positions = Map<Sku, Size>(), standings = List<Standing>()
+  for position, sku in family.variants.keys() { positions[sku] = position }
+  for market in markets {
+    verdicts = judge_in(family, market).verdicts
+    standings.push(Standing { market, profiles: find_profiles(family, market), verdicts })
+  }
+
+  Survey { family, markets, standings, positions }
 }
 
 // Returns the positions of the variants that don't belong in a separate listing.
@@ -51,48 +64,139 @@ pub fn Standing.members(self) -> List<Size> {
   positions
 }
 
-fn Standing.impact(self, position: Size, after: read Verdict?) -> Impact? {
-  before = @verdicts[position]
-  Impact { market: @market.code, sku: before.sku, effect: try effect_on(before, after) }
+// Names the variants that are affected. `effects` is in the order of the variants.
+fn Standing.impacts(self, effects: [Effect?]) -> Outcome {
+  require effects.size == @verdicts.size
+  claim @names(result, effects)
+
+  var outcome: Outcome = []
+  for position, effect in effects {
+    invariant @names(outcome, effects[..position])
+
+    outcome.push(Impact {
+      market: @market.code,
+      sku: @verdicts[position].sku,
+      effect: effect else continue,
+    })
+  }
+
+  outcome
 }
 
-// Tries dividing the variants at these positions into families. Any others are removed.
-fn Standing.regrouped(self, families: [List<Size>]) -> Outcome {
-  var after = Map<Size, Verdict>()
-  for positions in families {
-    conflicts = find_conflicts(positions.map(position => @profiles[position]), @market.languages)
-    for index, position in positions {
-      after[position] = Verdict { ..@verdicts[position], conflicts: conflicts[index] }
+// Judges these variants as a family of their own.
+fn Survey.regrouped(self, standing: Standing, skus: [Sku]) -> Map<Sku, Verdict> {
+  proved require standing.is_of(@family)
+  claim every part: Family {
+    if has_just(part, @family, skus) {
+      every sku: Sku { result.get(sku) == verdict_on(part, standing.market, sku) }
     }
   }
 
-  List
-    .filled_by(@verdicts.size, position => @impact(position, after.get(position)))
-    .filter_map(impact => impact)
+  positions = skus.map(sku => @positions[sku])
+  profiles = positions.map(position => standing.profiles[position])
+  conflicts = find_conflicts(profiles, standing.market.languages)
+  verdicts = List.filled_by(skus.size, index => Verdict {
+    ..standing.verdicts[positions[index]],
+    conflicts: conflicts[index],
+  })
+
+  prove every part: Family {
+    if has_just(part, @family, skus) { are_verdicts_on(verdicts, part, standing.market) }
+  } by {
+    part_has_same_findings(part, @family, standing, positions)
+    prove profiles == profiles_of(part, standing.market)
+  }
+
+  Map.of(verdicts, verdict => (verdict.sku, verdict))
 }
 
-// Tries new details for the variants at these positions, which are in rising order.
-fn Standing.revised(self, changed: Family, positions: [Size]) -> Outcome {
-  var after = Map<Size, Verdict>(), new_profiles = Map<Size, Profile>()
-  for position in positions {
-    before = @verdicts[position]
-    excerpt = Excerpt.of(changed, before.sku, @market)
-    after[position] = Verdict { ..before, gaps: find_gaps(excerpt) }
+// Tries keeping some variants and moving some to a new family. Any others are removed.
+fn Survey.divided(self, standing: Standing, kept: [Sku], moved: [Sku]) -> Outcome {
+  proved require standing.is_of(@family)
+  claim every families: List<Family> {
+    if is_divided(families, @family, kept, moved) {
+      is_outcome_in(standing.market, result, @family, families)
+    }
+  }
+
+  (first, second) = (@regrouped(standing, kept), @regrouped(standing, moved))
+  effects = standing.verdicts.map(
+    before => effect_on(before, first.get(before.sku) else second.get(before.sku))
+  )
+  outcome = standing.impacts(effects)
+  prove every families: List<Family> {
+    if is_divided(families, @family, kept, moved) {
+      is_outcome_in(standing.market, outcome, @family, families)
+    }
+  } by {
+    effects_make_outcome(standing, effects, outcome, @family, families)
+  }
+
+  outcome
+}
+
+// The gaps and profiles of the variants that an edit reaches, by position.
+data Revision {
+  gaps: Map<Size, List<Gap>> = Map(),
+  profiles: Map<Size, Profile> = Map(),  // This has only those that changed.
+}
+
+fn Survey.revision(self, standing: Standing, changed: Family) -> Revision {
+  proved require standing.is_of(@family)
+  claim result.covers(changed.variants.keys(), changed, standing)
+
+  skus = changed.variants.keys()
+  var revision = Revision {}
+  for done, sku in skus {
+    invariant revision.covers(skus[..done], changed, standing)
+
+    (position, excerpt) = (@positions[sku], Excerpt.of(changed, sku, standing.market))
+    revision.gaps[position] = find_gaps(excerpt)
     profile = Profile.find(excerpt)
-    if profile != @profiles[position] { new_profiles[position] = profile }
+    if profile != standing.profiles[position] { revision.profiles[position] = profile }
   }
 
-  // Variants affect one another only through their profiles.
-  if new_profiles.is_empty() {
-    return after.filter_map((position, verdict) => @impact(position, verdict))
+  revision
+}
+
+// Returns each variant's new conflicts, or none if they can't have changed. Variants affect one
+// another only through their profiles.
+fn Standing.recompared(self, revision: Revision) -> List<List<Conflict>>? {
+  claim @is_recompared(result, revision)
+
+  if revision.profiles.is_empty() { return none }
+  profiles = List.filled_by(@profiles.size, at => revision.profiles.get(at) else @profiles[at])
+  prove profiles == revision.all_profiles(self)
+  find_conflicts(profiles, @market.languages)
+}
+
+// Tries new details. `changed` has just the variants that they were entered for.
+fn Survey.revised(self, standing: Standing, changed: Family) -> Outcome {
+  proved require standing.is_of(@family)
+  claim every whole: Family {
+    if is_patched(whole, @family, changed, standing.market) {
+      is_outcome_in(standing.market, result, @family, [whole])
+    }
   }
 
-  var profiles = copy @profiles, outcome: Outcome = []
-  for position, profile in new_profiles { profiles[position] = profile }
-  for position, conflicts in find_conflicts(profiles, @market.languages) {
-    if not after.has(position) and conflicts == @verdicts[position].conflicts { continue }
-    verdict = Verdict { ..(after.get(position) else @verdicts[position]), conflicts }
-    outcome.push(@impact(position, verdict) else continue)
+  revision = @revision(standing, changed)
+  recompared = standing.recompared(revision)
+  effects = List.filled_by(standing.verdicts.size, at => {
+    before = standing.verdicts[at]
+    gaps = revision.gaps.get(at) else before.gaps
+    conflicts = if recompared is some(all) { all[at] } else { before.conflicts }
+    if gaps == before.gaps and conflicts == before.conflicts { return none }
+    effect_on(before, Verdict { sku: before.sku, gaps, conflicts })
+  })
+
+  outcome = standing.impacts(effects)
+  prove every whole: Family {
+    if is_patched(whole, @family, changed, standing.market) {
+      is_outcome_in(standing.market, outcome, @family, [whole])
+    }
+  } by {
+    revision_gives_verdicts(revision, recompared, standing, whole, @family, changed)
+    effects_make_outcome(standing, effects, outcome, @family, [whole])
   }
 
   outcome
@@ -100,16 +204,11 @@ fn Standing.revised(self, changed: Family, positions: [Size]) -> Outcome {
 
 // Returns the variants that a slot is meant for.
 fn Survey.skus_of(self, slot: Slot) -> List<Sku> {
-  if slot is :detail(detail) and detail.skus is some(skus) { skus } else { @positions.keys() }
+  if slot is :detail(detail) and detail.skus is some(skus) { skus } else { @family.variants.keys() }
 }
 
 fn Survey.positions_of(self, skus: [Sku]) -> List<Size> {
   Set.of(skus.map(sku => @positions[sku])).keys().sorted()
-}
-
-fn Survey.positions_without(self, skus: [Sku]) -> List<Size> {
-  left_out = Set.of(skus)
-  @positions.filter_map((sku, position) => if left_out.has(sku) { none } else { position })
 }
 
 // Returns the positions of the variants that would take their value from the slot in one market.
@@ -141,20 +240,75 @@ pub fn Survey.offers_reached(self, standing: Standing, slot: Slot) -> List<Offer
   offers
 }
 
-// The change's variants have to be in the family.
-pub fn Survey.outcome(self, change: Change) -> Outcome {
+// A change in the form in which it's tried on each market.
+type Trial = revise(Slot, changed: Family) | divide(kept: List<Sku>, moved: List<Sku>)
+
+fn Survey.prepare(self, change: Change) -> Trial {
+  claim every families: List<Family> {
+    if is_applied(families, @family, change) { result.leads_to(families, @family) }
+  }
+
   match change {
     :set(slot, value) => {
-      skus = @skus_of(slot)
-      (changed, positions) = (filled(@family.only(skus), slot, value), @positions_of(skus))
-      @standings.flat_map(standing => {
-        if slot.applies_in(standing.market) { standing.revised(changed, positions) } else { [] }
-      })
+      part = @family.only(@skus_of(slot))
+      spec unfilled = part
+      changed = filled(part, slot, value)
+      prove every whole: Family {
+        if is_filled(whole, @family, slot, value) { is_revised(whole, @family, slot, changed) }
+      } by {
+        filling_a_part_is_enough(whole, @family, changed, unfilled, slot, value, @skus_of(slot))
+      }
+
+      :revise(slot, changed)
     }
     :split(skus) => {
-      families = [@positions_without(skus), @positions_of(skus)]
-      @standings.flat_map(standing => standing.regrouped(families))
+      (others, chosen) = @family.divide(skus)
+      :divide(others, chosen)
     }
-    :remove(skus) => @standings.flat_map(standing => standing.regrouped([@positions_without(skus)]))
+    :remove(skus) => :divide(@family.divide(skus).0, [])
   }
+}
+
+fn Survey.outcome_in(self, standing: Standing, trial: Trial) -> Outcome {
+  proved require standing.is_of(@family)
+  claim every families: List<Family> {
+    if trial.leads_to(families, @family) {
+      is_outcome_in(standing.market, result, @family, families)
+    }
+  }
+
+  match trial {
+    :divide(kept, moved) => @divided(standing, kept, moved)
+    :revise(slot, changed) if slot.applies_in(standing.market) => @revised(standing, changed)
+    :revise(_, _) => {
+      prove every whole: Family {
+        if is_untouched(whole, @family, standing.market) {
+          is_outcome_in(standing.market, [], @family, [whole])
+        }
+      } by {
+        untouched_market_has_no_outcome(whole, @family, standing)
+      }
+
+      []
+    }
+  }
+}
+
+// The change's variants have to be in the family.
+pub fn Survey.outcome(self, change: Change) -> Outcome {
+  claim is_outcome_of(change, result, @family, @markets)
+
+  trial = @prepare(change)
+  var outcome: Outcome = []
+  for done, standing in @standings {
+    invariant every families: List<Family> {
+      if trial.leads_to(families, @family) {
+        is_outcome_across(@markets[..done], outcome, @family, families)
+      }
+    }
+
+    outcome.append(@outcome_in(standing, trial))
+  }
+
+  outcome
 }

@@ -1,0 +1,301 @@
+// Why a survey's shortcuts give the outcome that judging afresh does.
+part of survey
+
+spec fn is_outcome_in(
+  market: Market,
+  outcome: Outcome,
+  family: Family,
+  families: [Family],
+) -> Bool {
+  every impact: Impact {
+    outcome.has(impact)
+      == (impact.market == market.code
+        and effect_in(market, family, families, impact.sku) == impact.effect)
+  }
+}
+
+// Whether the outcome has just these effects, on the first of the variants.
+spec fn Standing.names(self, outcome: Outcome, effects: [Effect?]) -> Bool {
+  effects.size <= @verdicts.size and every impact: Impact {
+    outcome.has(impact)
+      == (impact.market == @market.code and any i in 0..effects.size {
+        @verdicts[i].sku == impact.sku and effects[i] == impact.effect
+      })
+  }
+}
+
+proof fn effects_make_outcome(
+  standing: Standing,
+  effects: [Effect?],
+  outcome: Outcome,
+  family: Family,
+  families: [Family],
+) {
+  require standing.is_of(family),
+    effects.size == standing.verdicts.size,
+    standing.names(outcome, effects)
+  require every i, before in standing.verdicts {
+    effects[i] == effect_in(standing.market, family, families, before.sku)
+  }
+
+  claim is_outcome_in(standing.market, outcome, family, families)
+}
+
+// Whether the standing has the gaps and the profile that this family gives the variant at
+// `position`.
+spec fn has_findings(
+  family: Family,
+  market: Market,
+  sku: Sku,
+  gaps: List<Gap>,
+  profile: Profile,
+) -> Bool {
+  family.variants.has(sku)
+    and gaps == find_gaps(Excerpt.of(family, sku, market))
+    and profile == profile_of(family, market, sku)
+}
+
+proof fn findings_carry_over(
+  from: Family,
+  to: Family,
+  market: Market,
+  sku: Sku,
+  gaps: List<Gap>,
+  profile: Profile,
+) {
+  require say_the_same(to, from, sku, market), has_findings(from, market, sku, gaps, profile)
+  claim has_findings(to, market, sku, gaps, profile)
+
+  excerpts_are_identical(to, from, sku, market)
+}
+
+proof fn standing_has_findings(standing: Standing, family: Family) {
+  require standing.is_of(family)
+  claim every i, verdict in standing.verdicts {
+    verdict.sku == family.variants.keys()[i]
+      and has_findings(family, standing.market, verdict.sku, verdict.gaps, standing.profiles[i])
+      and find_conflicts(standing.profiles, standing.market.languages).get(i) == verdict.conflicts
+  }
+}
+
+spec fn is_divided(families: [Family], family: Family, kept: [Sku], moved: [Sku]) -> Bool {
+  families.get(0) is some(first)
+    and has_just(first, family, kept)
+    and if families.get(1) is some(second) {
+      has_just(second, family, moved)
+    } else {
+      moved.is_empty()
+    }
+}
+
+proof fn part_has_same_findings(
+  part: Family,
+  family: Family,
+  standing: Standing,
+  positions: [Size],
+) {
+  spec skus = part.variants.keys()
+
+  require standing.is_of(family), part.is_part_of(family, skus), positions.size == skus.size
+  require every i, position in positions { family.variants.keys().get(position) == skus[i] }
+
+  claim every i, position in positions {
+    standing.verdicts[position].sku == skus[i]
+      and has_findings(
+        part,
+        standing.market,
+        skus[i],
+        standing.verdicts[position].gaps,
+        standing.profiles[position],
+      )
+  } by {
+    standing_has_findings(standing, family)
+    findings_carry_over(
+      family,
+      part,
+      standing.market,
+      skus[i],
+      standing.verdicts[position].gaps,
+      standing.profiles[position],
+    )
+  }
+}
+
+// Whether this has what `changed` gives these variants, and nothing about any other.
+spec fn Revision.covers(self, skus: [Sku], changed: Family, standing: Standing) -> Bool {
+  standing.profiles.size == standing.verdicts.size and every at, before in standing.verdicts {
+    if skus.has(before.sku) {
+      @gaps.get(at) is some(gaps)
+        and has_findings(
+          changed,
+          standing.market,
+          before.sku,
+          gaps,
+          @profiles.get(at) else standing.profiles[at],
+        )
+    } else {
+      not @gaps.has(at) and not @profiles.has(at)
+    }
+  }
+}
+
+spec fn Revision.all_profiles(self, standing: Standing) -> [Profile] {
+  range_list(0, standing.profiles.size).map(at => @profiles.get(at) else standing.profiles[at])
+}
+
+// Whether `whole` says what `changed` does about its variants, and what `family` does about the
+// rest.
+spec fn is_patched(whole: Family, family: Family, changed: Family, market: Market) -> Bool {
+  whole.variants.keys() == family.variants.keys() and every sku in family.variants.keys() {
+    if changed.variants.has(sku) {
+      say_the_same(whole, changed, sku, market)
+    } else {
+      say_the_same(whole, family, sku, market)
+    }
+  }
+}
+
+proof fn revision_has_new_findings(
+  revision: Revision,
+  standing: Standing,
+  whole: Family,
+  family: Family,
+  changed: Family,
+) {
+  spec market = standing.market
+
+  require standing.is_of(family), is_patched(whole, family, changed, market)
+  require revision.covers(changed.variants.keys(), changed, standing)
+
+  claim revision.all_profiles(standing) == profiles_of(whole, market)
+  claim every at, before in standing.verdicts {
+    before.sku == whole.variants.keys()[at]
+      and has_findings(
+        whole,
+        market,
+        before.sku,
+        revision.gaps.get(at) else before.gaps,
+        revision.profiles.get(at) else standing.profiles[at],
+      )
+  }
+
+  standing_has_findings(standing, family)
+  prove every at, before in standing.verdicts {
+    has_findings(
+      whole,
+      market,
+      before.sku,
+      revision.gaps.get(at) else before.gaps,
+      revision.profiles.get(at) else standing.profiles[at],
+    )
+  } by {
+    (gaps, profile) =
+      (revision.gaps.get(at) else before.gaps, revision.profiles.get(at) else standing.profiles[at])
+    if changed.variants.has(before.sku) {
+      findings_carry_over(changed, whole, market, before.sku, gaps, profile)
+    } else {
+      findings_carry_over(family, whole, market, before.sku, gaps, profile)
+    }
+  }
+}
+
+spec fn Standing.is_recompared(
+  self,
+  recompared: List<List<Conflict>>?,
+  revision: Revision,
+) -> Bool {
+  conflicts = recompared else return revision.all_profiles(self) == @profiles
+  conflicts.size == @profiles.size
+    and conflicts == find_conflicts(revision.all_profiles(self), @market.languages)
+}
+
+proof fn revision_gives_verdicts(
+  revision: Revision,
+  recompared: List<List<Conflict>>?,
+  standing: Standing,
+  whole: Family,
+  family: Family,
+  changed: Family,
+) {
+  spec market = standing.market
+
+  require standing.is_of(family), is_patched(whole, family, changed, market)
+  require revision.covers(changed.variants.keys(), changed, standing),
+    standing.is_recompared(recompared, revision)
+
+  claim every at, before in standing.verdicts {
+    verdict_on(whole, market, before.sku) is some(after)
+      and after.gaps == (revision.gaps.get(at) else before.gaps)
+      and after.conflicts == if recompared is some(all) { all[at] } else { before.conflicts }
+  }
+
+  revision_has_new_findings(revision, standing, whole, family, changed)
+  standing_has_findings(standing, family)
+  prove every at, before in standing.verdicts {
+    find_conflicts(profiles_of(whole, market), market.languages).get(at)
+      == if recompared is some(all) { all[at] } else { before.conflicts }
+  }
+
+  prove every at, before in standing.verdicts { whole.variants.keys().find(before.sku) == at }
+}
+
+spec fn is_untouched(whole: Family, family: Family, market: Market) -> Bool {
+  whole.variants.keys() == family.variants.keys()
+    and every sku in family.variants.keys() { say_the_same(whole, family, sku, market) }
+}
+
+proof fn untouched_market_has_no_outcome(whole: Family, family: Family, standing: Standing) {
+  spec market = standing.market
+
+  require standing.is_of(family), is_untouched(whole, family, market)
+
+  claim is_outcome_in(market, [], family, [whole])
+
+  standing_has_findings(standing, family)
+  prove every at, before in standing.verdicts {
+    has_findings(whole, market, before.sku, before.gaps, standing.profiles[at])
+  } by {
+    findings_carry_over(family, whole, market, before.sku, before.gaps, standing.profiles[at])
+  }
+
+  prove profiles_of(whole, market) == standing.profiles
+  prove are_verdicts_on(standing.verdicts, whole, market)
+}
+
+spec fn is_revised(whole: Family, family: Family, slot: Slot, changed: Family) -> Bool {
+  every market: Market {
+    if slot.applies_in(market) {
+      is_patched(whole, family, changed, market)
+    } else {
+      is_untouched(whole, family, market)
+    }
+  }
+}
+
+proof fn filling_a_part_is_enough(
+  whole: Family,
+  family: Family,
+  changed: Family,
+  part: Family,
+  slot: Slot,
+  value: Value,
+  skus: [Sku],
+) {
+  require is_filled(whole, family, slot, value), is_filled(changed, part, slot, value)
+  require part.is_part_of(family, skus)
+  require skus
+    == if slot is :detail(detail) and detail.skus is some(named) {
+      named
+    } else {
+      family.variants.keys()
+    }
+
+  claim is_revised(whole, family, slot, changed)
+}
+
+spec fn Trial.leads_to(self, families: [Family], family: Family) -> Bool {
+  match self {
+    :revise(slot, changed) => families.size == 1 and is_revised(families[0], family, slot, changed)
+    :divide(kept, moved) => is_divided(families, family, kept, moved)
+  }
+}
