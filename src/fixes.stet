@@ -2,8 +2,9 @@
 import ./candidates { OpenValue, find_candidates }
 import ./causes { Cause, Remedy, find_causes }
 import ./change { Detail, Slot }
-import ./family { MarketCode, Sku, category_attribute }
-import ./outcome { Effect, Outcome }
+import ./family { Family, MarketCode, Sku, category_attribute }
+import ./market { Market }
+import ./outcome { Effect, Outcome, is_outcome_of }
 import ./survey { Survey }
 import ./value { Value }
 
@@ -18,8 +19,30 @@ pub type Proposal { pub readonly action: Action, pub readonly outcome: Outcome }
   claim not @outcome.is_empty() and @outcome.all(impact => impact.effect != :lowered)
 
 fn Proposal.of(take action: Action, take outcome: Outcome) -> Proposal? {
+  claim if result is some(made) {
+    identical(made.action, old action) and made.outcome == old outcome
+  }
+
   if outcome.is_empty() or outcome.any(impact => impact.effect == :lowered) { return none }
   Proposal { action, outcome }
+}
+
+// Whether following the proposal has just the outcome that it states. If the value is the seller's
+// to choose, this only says that some value has it.
+pub spec fn Proposal.is_exact(self, family: Family, markets: [Market]) -> Bool {
+  match @action {
+    :choose(slot, values) => values.size > 0
+      and every value in values { is_outcome_of(:set(slot, value), @outcome, family, markets) }
+    :enter(slot, _) => any value: Value {
+      is_outcome_of(:set(slot, value), @outcome, family, markets)
+    }
+    :split(skus) => is_outcome_of(:split(skus), @outcome, family, markets)
+    :remove(skus) => is_outcome_of(:remove(skus), @outcome, family, markets)
+  }
+}
+
+spec fn are_exact(proposals: [Proposal], survey: Survey) -> Bool {
+  every proposal in proposals { proposal.is_exact(survey.family, survey.markets) }
 }
 
 // The ways to mend one cause, with the one that clears most first.
@@ -32,11 +55,39 @@ fn Proposal.rank(self) -> List<Int> {
   )
 }
 
+// Offers the values that have one outcome together.
+fn ways_to_choose(survey: Survey, slot: Slot, values: [Value]) -> List<Proposal> {
+  claim are_exact(result, survey)
+
+  var by_outcome = Map<Outcome, List<Value>>(), proposals = List<Proposal>()
+  for value in values {
+    invariant are_grouped(by_outcome, slot, survey)
+
+    by_outcome.get_or_insert(survey.outcome(:set(copy slot, value)), []).push(value)
+  }
+
+  for outcome, group in by_outcome {
+    invariant are_exact(proposals, survey)
+
+    proposals.push(Proposal.of(:choose(copy slot, group), outcome) else continue)
+  }
+
+  proposals
+}
+
+spec fn are_grouped(by_outcome: Map<Outcome, List<Value>>, slot: Slot, survey: Survey) -> Bool {
+  every outcome, group in by_outcome {
+    group.size > 0 and every value in group {
+      is_outcome_of(:set(slot, value), outcome, survey.family, survey.markets)
+    }
+  }
+}
+
 fn ways_to_fill(survey: Survey, slot: Slot) -> List<Proposal> {
+  claim are_exact(result, survey)
+
   candidates = find_candidates(survey, slot)
-  by_outcome = candidates.named.group_by(value => survey.outcome(:set(copy slot, value)))
-  var proposals =
-    by_outcome.filter_map((outcome, values) => Proposal.of(:choose(slot, values), outcome))
+  var proposals = ways_to_choose(survey, slot, candidates.named)
   if candidates.open is some((open, sample)) {
     outcome = survey.outcome(:set(slot, sample))
     if Proposal.of(:enter(slot, open), outcome) is some(proposal) { proposals.push(proposal) }
@@ -58,6 +109,8 @@ fn is_accepted_elsewhere(survey: Survey, slot: Slot, markets: [MarketCode]) -> B
 
 // `markets` are those in which the remedy is needed.
 fn try_remedy(survey: Survey, remedy: Remedy, markets: [MarketCode]) -> List<Proposal> {
+  claim are_exact(result, survey)
+
   proposal = match remedy {
     :fill(slot) if is_accepted_elsewhere(survey, slot, markets) => return []
     :fill(slot) => return ways_to_fill(survey, slot)
@@ -70,11 +123,17 @@ fn try_remedy(survey: Survey, remedy: Remedy, markets: [MarketCode]) -> List<Pro
 
 // Tries one edit for all the markets, and falls back on an override for each.
 fn fixes_for(survey: Survey, cause: Cause, markets: [MarketCode]) -> List<Fix> {
+  claim every fix in result { are_exact(fix.alternatives, survey) }
+
   var by_markets = Map<List<MarketCode>, List<Proposal>>()
   for remedy in cause {
+    invariant every _, found in by_markets { are_exact(found, survey) }
+
     proposals = try_remedy(survey, remedy, markets)
     if proposals.is_empty() and remedy is :fill(:detail(detail)) and detail.market is none {
       for market in markets {
+        invariant every _, found in by_markets { are_exact(found, survey) }
+
         overrides = ways_to_fill(survey, :detail(Detail { ..detail, market }))
         by_markets.get_or_insert([market], []).append(overrides)
       }
@@ -91,6 +150,8 @@ fn fixes_for(survey: Survey, cause: Cause, markets: [MarketCode]) -> List<Fix> {
 
 // Returns the fixes that clear most first. Each outcome is that of making just that one edit.
 pub fn propose_fixes(survey: Survey) -> List<Fix> {
+  claim every fix in result { are_exact(fix.alternatives, survey) }
+
   var causes = Map<Cause, List<MarketCode>>(), fixes = List<Fix>()
   for standing in survey.standings {
     for cause in find_causes(survey.family, standing) {

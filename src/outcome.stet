@@ -62,18 +62,14 @@ pub fn effect_on(before: Verdict, after: read Verdict?) -> Effect? {
   }
 }
 
-// Returns what becomes of a variant in a market, if `families` are what a change made of `family`.
+// `families` are what a change made of a family, so there are at most two.
+pub spec fn verdict_among(families: [Family], market: Market, sku: Sku) -> Verdict? {
+  verdict_on(try families.get(0), market, sku) else verdict_on(try families.get(1), market, sku)
+}
+
+// Returns what the change that made these families does to a variant in a market.
 pub spec fn effect_in(market: Market, family: Family, families: [Family], sku: Sku) -> Effect? {
-  before = try verdict_on(family, market, sku)
-  if families.get(0) is some(kept) and verdict_on(kept, market, sku) is some(after) {
-    return effect_on(before, after)
-  }
-
-  if families.get(1) is some(moved) and verdict_on(moved, market, sku) is some(after) {
-    return effect_on(before, after)
-  }
-
-  effect_on(before, none)
+  effect_on(try verdict_on(family, market, sku), verdict_among(families, market, sku))
 }
 
 pub spec fn is_outcome_across(
@@ -101,6 +97,31 @@ pub spec fn is_outcome_of(
   opaque
   if apply(family, change) returns families {
     is_outcome_across(markets, outcome, family, families)
+  }
+}
+
+// An exact outcome clears a variant just when the change makes it ready, and lowers it just when
+// its status drops. One that's removed counts as blocked.
+pub proof fn outcomes_follow_statuses(
+  change: Change,
+  outcome: Outcome,
+  family: Family,
+  markets: [Market],
+  at: Size,
+  before: Verdict,
+) {
+  require at < markets.size,
+    every i in 0..markets.size { i == at or markets[i].code != markets[at].code }
+  require is_outcome_of(change, outcome, family, markets)
+  require verdict_on(family, markets[at], before.sku) == before
+
+  spec market = markets[at]
+  claim if apply(family, change) returns families {
+    status = verdict_among(families, market, before.sku)?.status() else :blocked
+    outcome.has(Impact { market: market.code, sku: before.sku, effect: :cleared })
+        == (before.status() != :ready and status == :ready)
+      and outcome.has(Impact { market: market.code, sku: before.sku, effect: :lowered })
+        == (Int(status) < Int(before.status()))
   }
 }
 

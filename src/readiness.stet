@@ -38,6 +38,14 @@ pub fn assess(family: Family, markets: [Market]) -> Report {
 
   claim every i, judgment in result.judgments { judgment == judge_in(family, markets[i]) }
 
+  // Each fix says just what it would do, and lowers no variant.
+  claim every fix in result.fixes {
+    every proposal in fix.alternatives {
+      proposal.is_exact(family, markets)
+        and proposal.outcome.all(impact => impact.effect != :lowered)
+    }
+  }
+
   Report {
     family: family.name,
     skus: family.variants.keys(),
