@@ -68,3 +68,8 @@ test "a requirement that's misspelled or can't be met is refused" {
 }
 
 expect read_markets(`{}`) fails json.Error { .. }
+
+test "two markets can't share a code" {
+  market = `"US": {"languages": ["en"], "categories": [{"id": "hats"}]}`
+  expect read_markets("\{{market}, {market}\}") fails json.Error { .. }
+}
