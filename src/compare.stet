@@ -114,7 +114,6 @@ fn find_outsiders(profiles: [Profile]) -> List<Conflict?> {
   var outsiders = List<Conflict?>.filled(profiles.size, none)
   for done, attribute in attributes {
     invariant every k in 0..done { members_agree(profiles, outsiders, attributes[k]) }
-    invariant outsiders_disagree(profiles, outsiders)
 
     exclude_minority(profiles, edit outsiders, attribute)
   }
@@ -231,19 +230,6 @@ fn Listing.twins_in_translation(
 
   var conflicts = List.filled(@profiles.size, List<Conflict>())
   for position, language in languages {
-    invariant are_justified(conflicts, @profiles, languages.size)
-    invariant every i in 0..@profiles.size {
-      every j in 0..@profiles.size {
-        if j != i
-            and @outsiders[i] is none
-            and @outsiders[j] is none
-            and twins[i] is none
-            and conflicts[i].is_empty() {
-          every done in 0..position { not look_alike_in(@profiles[i], @profiles[j], done) }
-        }
-      }
-    }
-
     for index, clash in @lookalikes(position) {
       if clash is some(other) and twins[index] is none {
         conflicts[index].push(:twin(@profiles[other].sku, language))

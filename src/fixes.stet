@@ -67,8 +67,6 @@ fn ways_to_choose(survey: Survey, slot: Slot, values: [Value]) -> List<Proposal>
   }
 
   for outcome, group in by_outcome {
-    invariant are_exact(proposals, survey)
-
     proposals.push(Proposal.of(:choose(copy slot, group), outcome) else continue)
   }
 

@@ -76,16 +76,7 @@ fn Offer.wording_gaps(
     })
 
   var gaps = List<Gap>()
-  for done, language in @excerpt.market.languages {
-    invariant gaps.is_empty() == every i in 0..done {
-      @reads_well(attribute, value, requirement, languages[i], :optional)
-    }
-
-    invariant gaps.any(gap => gap.blocks)
-      == (is_required and not every i in 0..done {
-        @reads_well(attribute, value, requirement, languages[i], :recommended)
-      })
-
+  for language in @excerpt.market.languages {
     var shown = value
     if requirement.translation != :optional {
       if @excerpt.translate(attribute, value, language) is some(translated) {

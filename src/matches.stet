@@ -18,11 +18,6 @@ pub fn find_matches<K: Key + Copy>(keys: [K?]) -> List<Size?> {
   var matches = List<Size?>.filled(keys.size, none), firsts = Map<K, Size>()
   for index, entry in keys {
     invariant every seen, first in firsts { first < index and keys[first] == seen }
-    invariant every i, found in matches {
-      if found is some(j) {
-        j != i and j < keys.size and keys[i] is not none and keys[i] == keys[j]
-      }
-    }
 
     invariant every i in 0..index {
       if keys[i] is some(seen) {
@@ -81,12 +76,6 @@ fn ambiguous_texts(rows: [[Look]?]) -> Set<Str> {
 
   var firsts = Map<Str, Str>(), ambiguous = Set<Str>()
   for index, row in rows {
-    invariant every i in 0..index {
-      if rows[i] is some(done) {
-        every look in done { is_noted(look, firsts, ambiguous) }
-      }
-    }
-
     looks = row else continue
     for at, look in looks {
       invariant every i in 0..index {

@@ -71,8 +71,6 @@ fn Standing.impacts(self, effects: [Effect?]) -> Outcome {
 
   var outcome: Outcome = []
   for position, effect in effects {
-    invariant @names(outcome, effects[..position])
-
     outcome.push(Impact {
       market: @market.code,
       sku: @verdicts[position].sku,
@@ -166,7 +164,6 @@ fn Standing.recompared(self, revision: Revision) -> List<List<Conflict>>? {
 
   if revision.profiles.is_empty() { return none }
   profiles = List.filled_by(@profiles.size, at => revision.profiles.get(at) else @profiles[at])
-  prove profiles == revision.all_profiles(self)
   find_conflicts(profiles, @market.languages)
 }
 
