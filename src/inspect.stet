@@ -122,6 +122,21 @@ pub fn Offer.key(self, attribute: Str) -> Text? {
 
 // Returns a choice as a reader of the language meets it, or none if it has no valid value.
 pub fn Offer.look(self, choice: Str, language: Language) -> Look? {
+  claim result?.key == @key(choice)
+
+  // Where the category wants a translation and there is one, that's what is compared.
+  claim if result is some(look)
+      and @value(choice) is some(written)
+      and @category.requirements.get(choice) is some(stated) {
+    look.shown
+      == if stated.translation != :optional
+          and @excerpt.translate(choice, written, language) is some(text) {
+            stated.format.meaning(text)
+          } else {
+            look.key
+          }
+  }
+
   (value, requirement) = (try @value(choice), @requirement(choice))
   key = try requirement.format.normalize(value)
   if requirement.translation != :optional

@@ -41,8 +41,7 @@ proof fn effects_make_outcome(
   claim is_outcome_in(standing.market, outcome, family, families)
 }
 
-// Whether the standing has the gaps and the profile that this family gives the variant at
-// `position`.
+// Whether these are the gaps and the profile that the family gives the variant.
 spec fn has_findings(
   family: Family,
   market: Market,
