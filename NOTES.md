@@ -5,6 +5,11 @@
   another size in another country, so one variant can be M in the US while a second is M in Japan.
 - **Which of two indistinguishable variants is blocked?** Both are, since nothing says which one is
   mislabeled.
+- **Are S in Navy and Small in Royal twins,** if S and Small are one option with different
+  translations, and both colors translate alike? They're taken to be, since a buyer sees one size
+  under two names, in one color.
+- **Does an invalid value count against `same` or `distinct`?** It doesn't. So a variant whose
+  optional brand isn't one that the market accepts is limited, and stays in the listing.
 - **What separates limited from blocked?** A variant that fails something required is blocked. One
   that only fails something recommended is limited: it can be listed, but its listing is poorer.
 - **What does it mean to clear a variant?** To make it ready in a market by that one edit alone. A
@@ -26,7 +31,7 @@
 ## Other rules
 - An attribute that isn't required only limits a variant when it's invalid, too long or untranslated.
 - A choice is always required. One that's outside the category's `varies_by` has to be the same
-  throughout the listing.
+  throughout the listing, and still can't be shared if it's `distinct`.
 - Variants are also indistinguishable if, in one of the market's languages, each of their choices
   either is the same or translates alike. A translation that's an option's name counts as that
   option. A variant that's blocked for a gap of its own still counts as another's twin.
@@ -42,6 +47,8 @@
 - A translation into fr serves fr-CA, and text in en serves en-GB, but en-US doesn't serve en-GB.
 - A fix is one edit for all markets, unless that would lower a variant, replace a value that another
   market accepts, or need a value that can't suit them all. Then it's an override for each market.
+- In a fix, "not already in use" rules out the attribute's values and their translations, and the
+  same number in other digits if its format is a number. Aliases to avoid are listed in the fix.
 - A finding has no fix if no single edit can mend it without lowering a variant.
 - Variants that lack an attribute share one fix if the rest of the family has one value for it, or one
   for each value of a choice. A missing choice or identifier is asked for one variant at a time.

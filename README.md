@@ -79,24 +79,44 @@ fn main() {
 `judge.judge` gives the verdicts without the fixes, `change.apply` makes an edit, and
 `outcome.preview` says what an edit of your own would do.
 
-Thirty variants take a few hundredths of a second. The time to find fixes grows with the square of
-the family: 1,000 variants in three markets took 2 seconds, and 25 when they were all identical.
+Thirty variants take about a hundredth of a second. The time to find fixes grows with the square of
+the family: 1,000 variants in three markets took 2 seconds, and 17 when they were all identical. It
+grows faster if most values of every choice have aliases that are translated differently, where
+1,000 variants in one market took 6 seconds.
 
 ## What's proved
-These hold for every call that returns.
-- Any two variants that can be listed in a market differ in a normalized choice. They also have the
-  same category, and don't disagree on any attribute that's marked `same`.
-- A variant that can be listed has a category, and a valid value for each choice and for all that the
-  category requires of it.
-- A market's verdicts are the same whichever other markets there are, and whatever they require.
-- An attribute resolves to its most specific value.
+These hold of every report that `assess` returns. That it does return is only tested. The claims are
+in [src/readiness.stet](src/readiness.stet), and most of their terms in
+[src/rules.stet](src/rules.stet).
+
+- **Nothing incomplete is listed.** A variant that can be listed has a category. Each choice, and
+  all else that's required, is valid, short enough, and translated where that's required. It's ready
+  exactly when it has no lesser fault either.
+- **No twins are listed.** Any two variants that can be listed in a market differ in a normalized
+  choice. For each of the market's languages, they also have a choice that differs both in its value
+  and in its translation.
+- **A listing is one product.** Its variants have one category. They don't disagree on an attribute
+  that's marked `same`, or on a choice that's outside `varies_by`, and don't share a `distinct` one.
+  Only valid values are compared.
+- **Nothing is blocked without cause.** A complete variant is blocked only if there's another that
+  it couldn't be listed with, by those two rules. Which of them stays is only tested.
+- **Markets are independent.** A market's verdicts are the same whichever other markets there are,
+  and whatever they require.
+- **A fix is exact.** It names just the variants that are cleared, unblocked or helped if the edit
+  is made by `change.apply` and the result is judged afresh, and it lowers none in any market. That
+  covers each value that a fix lists, and each split and removal. If the value is the seller's to
+  choose, as in "any text", it's proved only that some value has the stated outcome.
+- **The most specific value** of an attribute is the one that's judged.
 
 ## What's only tested
-- What those proofs build on: normalizing text and units, which values are valid, inheritance, and
-  whether a condition holds.
-- Translations, lengths, `distinct` attributes, `varies_by`, and that a good variant isn't held back.
-  Every status is compared with an independent model's on random families.
-- That a fix clears exactly the variants that it names, and lowers none. Each is tried at run time
-  before it's proposed, with a sample where the value is the seller's to choose. Tests then follow
-  the fixes for random families with other values, and judge the results afresh.
-- Reading JSON, the reports and the command.
+- What those proofs build on: normalizing text and units, which values are valid, counting
+  characters, inheritance, whether a condition holds, and finding a text's translation. So is the
+  vote on which variants stay in a listing, and the kind of each finding. Every finding is compared
+  with an independent model's on random families. Those have up to 16 variants and four choices,
+  markets with up to three languages, regional glossaries, and conditions on any attribute.
+- That *every* value which fits a fix's description has its outcome. Tests follow each fix for the
+  random families with each name that the family or a market knows, and with values at the edges of
+  the description, and judge the results afresh.
+- That a finding gets a fix at all, and how fixes are grouped and ordered.
+- That `change.apply` enters the value, what counts as helping a variant, and `outcome.preview`.
+- Reading JSON, printing the reports, and the command. Both reports are read back for random families.
