@@ -21,6 +21,16 @@ test "all variants with the same normalized choices are blocked" {
   expect verdicts[0].conflicts == [:twin("C", none)] and verdicts[3].conflicts == [:twin("A", none)]
 }
 
+test "a decimal comma, another inch mark or a control character doesn't hide a twin" {
+  (first, second) = each(
+    (`"size": 42.5`, `"size": "42,5"`),
+    (`"size": "12 in"`, `"size": "12”"`),
+    (`"size": "Tall"`, `"size": "Tall\u0000"`),
+  )
+
+  expect statuses(jackets("", [first, second]), shop("")) == "blocked blocked"
+}
+
 test "an alias makes twins only in the market that has it" {
   family = jackets("", [`"size": "S"`, `"size": "Small"`])
   expect statuses(family, shop(`"size": {"format": {"options": [["S", "small"]]}}`))
