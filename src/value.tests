@@ -7,6 +7,36 @@ test "case, spacing, width, invisible marks and units don't tell values apart" {
   expect key("12 IN") == key("30.48cm")
 }
 
+// Each list has ways to write one unit, and the first is for a number that has none.
+const unit_names: List<List<Text>> = [
+  [""],
+  ["in", " IN", " inches", "\"", "\u{ff02}", "”", "\u{2033}", "''"],
+  ["cm", " Centimetres", "㎝"],
+  ["kg", "\u{a0}KG", " kilograms"],
+  ["l", " L", "ℓ", " litres"],
+]
+
+test "an amount has one key, however its point and its unit are written" (whole: u16, part: u8) {
+  for names in unit_names {
+    for point in [".", ",", "．", "，"] {
+      written = names.map(name => key("{whole}{point}{part % 100}{name}"))
+      expect written.all(found => found == key("{whole}.{part % 100}{names[0]}"))
+    }
+  }
+}
+
+test "no character that can't be seen makes a value, or tells two apart" {
+  for code in 0..0x110000 {
+    unseen = Char.of(u32(code)) else continue
+    if not unicode.is_default_ignorable(unseen) and unicode.category(unseen) != :control {
+      continue
+    }
+
+    expect key("{unseen}") is none and key("{unseen}navy {unseen}blue{unseen}") == "navy blue"
+    expect key("navy{unseen}blue") == if unseen.is_space() { "navy blue" } else { "navyblue" }
+  }
+}
+
 test "accents and the digits of a label do" {
   expect key("rose") != key("rosé") and key("0") != key("00")
 }
