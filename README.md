@@ -38,8 +38,9 @@ See [examples/jacket.json](examples/jacket.json).
 A variant's value for a market overrides its own value, which overrides the family's value for that
 market, which overrides the family's. A null or a blank withdraws an inherited value.
 
-Values are compared without regard to case, extra spaces, Unicode form or unit. The units are mm,
-cm, m, in, ft, yd, mg, g, kg, oz, lb, ml, cl and l, which convert exactly.
+Values are compared without regard to case, extra spaces, invisible characters, Unicode form or
+unit. A measure is one decimal number, with a point or a comma, and one unit. The units are mm, cm,
+m, in (or an inch mark), ft, yd, mg, g, kg, oz, lb, ml, cl and l, which convert exactly.
 
 ## Markets
 See [examples/markets.json](examples/markets.json). Under each code are the market's `languages` and

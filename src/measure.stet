@@ -12,13 +12,14 @@ pub table Dimension | base_unit: Str {
 pub Dimension is Json
 
 // A unit is `factor` / 10^`places` of its dimension's base unit. Fluid ounces, pints and gallons
-// are left out, since their sizes depend on the country.
+// are left out, since their sizes depend on the country. Unicode's inch sign normalizes to two
+// primes.
 table Unit   | dimension: Dimension | factor: Int    | places: Size | spellings: Str {
   count      | :number              | 1              | 0            | ""
   millimeter | :length              | 1              | 0            | "mm millimeter millimeters millimetre millimetres"
   centimeter | :length              | 10             | 0            | "cm centimeter centimeters centimetre centimetres"
   meter      | :length              | 1000           | 0            | "m meter meters metre metres"
-  inch       | :length              | 254            | 1            | "in inch inches \""
+  inch       | :length              | 254            | 1            | "in inch inches \" ” '' \u{2032}\u{2032}"
   foot       | :length              | 3048           | 1            | "ft foot feet"
   yard       | :length              | 9144           | 1            | "yd yard yards"
   milligram  | :mass                | 1              | 3            | "mg milligram milligrams"

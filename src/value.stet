@@ -12,11 +12,17 @@ pub type Value {
 fn fold(text: Str) -> Text {
   var visible = ""
   for letter in text.chars {
-    if not unicode.is_default_ignorable(letter) { visible.push_char(letter) }
+    is_unseen = unicode.is_default_ignorable(letter) or unicode.category(letter) == :control
+    if letter.is_space() or not is_unseen { visible.push_char(letter) }
   }
 
   folded = unicode.nfkc(unicode.fold_full(unicode.nfkc(visible)))
   unicode.words(folded).join(" ")
+}
+
+// A number with no unit may be a label, so it keeps its digits: dress sizes 0 and 00 are different.
+fn amount_key(amount: Measure, written: Str) -> Text {
+  if amount.dimension == :number { written.replace(",", ".") } else { amount.text() }
 }
 
 // Returns none if the text is blank.
@@ -24,9 +30,8 @@ pub fn Value.read(text: Str) -> Value? {
   folded = fold(text)
   if folded.is_empty() { return none }
 
-  // A number with no unit may be a label: dress sizes 0 and 00 are different.
   measure = Measure.read(folded)
-  key = if measure is some(amount) and amount.dimension != :number { amount.text() } else { folded }
+  key = if measure is some(amount) { amount_key(amount, folded) } else { folded }
   Value { text: unicode.trim(text), key, measure }
 }
 
