@@ -31,6 +31,11 @@ test "a decimal comma, another inch mark or a control character doesn't hide a t
   expect statuses(jackets("", [first, second]), shop("")) == "blocked blocked"
 }
 
+test "gauges 0G and 00G are two sizes, and not the same mass" {
+  market = shop(each("", `"size": {"format": {"options": ["00G", "0G", "2G"]}}`))
+  expect statuses(jackets("", [`"size": "0G"`, `"size": "00G"`]), market) == "ready ready"
+}
+
 test "an alias makes twins only in the market that has it" {
   family = jackets("", [`"size": "S"`, `"size": "Small"`])
   expect statuses(family, shop(`"size": {"format": {"options": [["S", "small"]]}}`))
