@@ -25,6 +25,17 @@ test "an amount has one key, however its point and its unit are written" (whole:
   }
 }
 
+test "a run of zeros is a label, whatever follows it, but other padding means nothing" {
+  names = unit_names[each(0..unit_names.size)] + ["G", " mg", "P"]
+  (one, other) = ("0".repeat(each(1..5)), "0".repeat(each(1..5)))
+  for name in names {
+    expect (key("{one}{name}") == key("{other}{name}")) == (one == other)
+  }
+
+  expect key("{one}G") == key("{one} g") and key("{one}5 kg") == key("{other}5000 g")
+  expect key("{one}.5 kg") == key("500 g") and key("0mg") == key("0.0 g")
+}
+
 test "no character that can't be seen makes a value, or tells two apart" {
   for code in 0..0x110000 {
     unseen = Char.of(u32(code)) else continue
