@@ -39,7 +39,7 @@
   in order of name. The earliest variant wins a tie. The others are blocked as belonging elsewhere,
   and clash with nothing that stays.
 - Accents count when values are compared. So do the digits of a number that has no unit, unless its
-  format is a number: dress sizes 0 and 00 differ.
+  format is a number: dress sizes 0 and 00 differ. So do gauges 0G and 00G, unless it's a mass.
 - A decimal comma is accepted, but "1,500 g" is invalid, since it's ambiguous. Fluid ounces, pints
   and gallons aren't units, for the same reason.
 - SKUs, attribute names and market codes are compared exactly. Overrides for an unknown market are

@@ -20,9 +20,16 @@ fn fold(text: Str) -> Text {
   unicode.words(folded).join(" ")
 }
 
-// A number with no unit may be a label, so it keeps its digits: dress sizes 0 and 00 are different.
+// What reads as an amount may be a label. Dress sizes 0 and 00 are different, so a number with no
+// unit keeps its digits. So are gauges 0G and 00G, so an amount of nothing keeps its zeros.
 fn amount_key(amount: Measure, written: Str) -> Text {
-  if amount.dimension == :number { written.replace(",", ".") } else { amount.text() }
+  if amount.dimension == :number { return written.replace(",", ".") }
+  zeros = written.skip(0, "0")
+  if zeros > 1 and amount == Measure.zero(amount.dimension) {
+    return "{written[..zeros]} {amount.dimension.base_unit}"
+  }
+
+  amount.text()
 }
 
 // Returns none if the text is blank.
