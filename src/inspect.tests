@@ -1,5 +1,7 @@
+import ./family { Family }
 import ./market { Market }
 import ./samples { gap_name, jackets, shop }
+import ./worlds { tag }
 
 // Returns the gaps of a size M jacket with these details, with a "!" after each one that blocks.
 fn gaps_of(details: Str, market: Market, more: Str = "") -> Text {
@@ -53,6 +55,15 @@ test "each of a market's languages needs the variant's own text translated" {
   expect gaps_of(`"title": "Jacket"`, market, german) == "title lacks fr!"
   expect gaps_of(`"title": "Parka"`, market, german) == "title lacks de!, title lacks fr!"
   expect gaps_of(`"care": "Wash"`, market) == "title missing!, care lacks de, care lacks fr"
+}
+
+test "a family's own text isn't replaced by a translation into a broader language" {
+  french = `"translations": {"fr": {"title": {"Tuque": "Bonnet en laine"}}}`
+  family = Family { ..jackets(`"title": "Tuque"`, [`"size": "M"`], french), language: tag("fr-CA") }
+  title = `"title": {"need": "required", "translation": "required", "max_length": 10}`
+  expect find_gaps(Excerpt.of(family, "A", shop(title, "CA", `"fr-CA"`))) == []
+  expect find_gaps(Excerpt.of(family, "A", shop(title, "FR", `"fr-FR"`))).map(gap_name)
+    == ["title long in fr-fr!"]
 }
 
 test "a length limit applies to the text that's shown" {
