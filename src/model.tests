@@ -67,7 +67,10 @@ fn Item.translation_need(self, field: Field) -> Level {
 // Returns what a reader of the language is shown, or none if a translation is wanted and missing.
 fn Item.shown(self, word: Word, language: Str) -> Text? {
   if @translation_need(word.field) == :optional { return word.text }
-  for wanted in [language, language.cut('-').0] {
+
+  // A reader of the family's own language has no use for a broader one.
+  broadest = if language == @world.language { language } else { language.cut('-').0 }
+  for wanted in [language, broadest] {
     gloss = @world.glosses.last_where(
       gloss => gloss.language == wanted
         and gloss.original.field == word.field
