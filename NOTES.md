@@ -44,7 +44,8 @@
   and gallons aren't units, for the same reason.
 - SKUs, attribute names and market codes are compared exactly. Overrides for an unknown market are
   reported as not judged.
-- A translation into fr serves fr-CA, and text in en serves en-GB, but en-US doesn't serve en-GB.
+- A translation into fr serves fr-CA, and text in en serves en-GB, but en-US doesn't serve en-GB. The
+  closest text is judged, so a family that's written in fr-CA keeps its own words there.
 - A fix is one edit for all markets, unless that would lower a variant, replace a value that another
   market accepts, or need a value that can't suit them all. Then it's an override for each market.
 - In a fix, "not already in use" rules out the attribute's values and their translations, and the

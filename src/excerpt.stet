@@ -49,11 +49,14 @@ pub fn Excerpt.of(family: Family, sku: Str, market: Market) -> Excerpt {
 pub fn Excerpt.translate(self, attribute: Str, value: Value, language: Language) -> Value? {
   for fallback in language.fallbacks() {
     index = @market.readable.find(fallback) else panic("the language is one of the market's")
-    glossary = @phrasebooks[index]?.get(attribute) else continue
-    if glossary.get(value.key) is some(translation) { return translation.translated }
+    glossary = @phrasebooks[index]?.get(attribute)
+    if glossary?.get(value.key) is some(translation) { return translation.translated }
+
+    // The family's own text is closer than a translation into any broader language.
+    if @language.fallbacks().has(fallback) and @language.serves(language) { return value }
   }
 
-  if @language.serves(language) { value } else { none }
+  none
 }
 
 // Whether two families say the same about a variant in a market.
