@@ -78,6 +78,17 @@ test "one translation serves every market that can use it" {
     == [`Translate title "Coat" into fr as any text, up to 10 characters: FR/A CA/A`]
 }
 
+test "a translation that France accepts isn't replaced to suit Canada" {
+  french = `"translations": {"fr": {"title": {"Hat": "Bonnet en laine"}}}`
+  markets = [
+    shop(`"title": {"translation": "required", "max_length": 20}`, "FR", `"fr"`),
+    shop(`"title": {"translation": "required", "max_length": 10}`, "CA", `"en", "fr-CA"`),
+  ]
+
+  expect advice(jackets(`"title": "Hat"`, [`"size": 1`], french), markets)
+    == [`Translate title "Hat" into fr-ca as any text, up to 10 characters: CA/A`]
+}
+
 test "a category is chosen from the market's leaves" {
   family = jackets("", [`"size": 1`], `"markets": {"DE": {"category": "hats"}}`)
   expect advice(family, [shop("")])
