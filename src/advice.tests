@@ -1,0 +1,50 @@
+// A fix can be exact and still be poor advice. These tests ask for more, on random worlds.
+import ./change { Phrase, filled }
+import ./excerpt { Excerpt }
+import ./family { Family }
+import ./fixes { Proposal }
+import ./inspect { Offer }
+import ./market { Market }
+import ./readiness { Report, assess }
+import ./samples { value }
+import ./worlds { World }
+
+// The cases that matter are rare, so the same many worlds are tried every time.
+fn for_many_worlds(check: fn(Family, [Market], Report)) {
+  world = World.draw(u64(each(0..1000)))
+  (family, markets) = (world.family(), world.markets())
+  check(family, markets, assess(family, markets))
+}
+
+fn Report.proposals(self) -> List<Proposal> { @fixes.flat_map(fix => fix.alternatives) }
+
+// Whether a new translation of the phrase would take the place of one that the market shows.
+fn replaces_a_text(family: Family, market: Market, phrase: Phrase) -> Bool {
+  entry = family.phrasebooks.get(phrase.language)?.get(phrase.attribute)?.get(phrase.original.key)
+  changed = filled(family, :translation(phrase), value("new"))
+  entry is not none and family.variants.any((sku, _) => {
+    offer = Offer.find(Excerpt.of(changed, sku, market)) else return false
+    written = offer.value(phrase.attribute) else return false
+    offer.key(phrase.attribute) is not none
+      and offer.requirement(phrase.attribute).translation != :optional
+      and market.languages.any(
+        language => offer.excerpt.translate(phrase.attribute, written, language) == value("new")
+      )
+  })
+}
+
+test "a translation that suits one market is replaced only for another that reads that very language" {
+  set_time_limit(120s)
+  for_many_worlds((family, markets, report) => {
+    for proposal in report.proposals() {
+      :enter(:translation(phrase), _) = proposal.action else continue
+      (helped, others) = (
+        markets.filter(market => proposal.outcome.any(impact => impact.market == market.code)),
+        markets.filter(market => proposal.outcome.all(impact => impact.market != market.code)),
+      )
+
+      expect helped.any(market => market.languages.has(phrase.language))
+        or not others.any(market => replaces_a_text(family, market, phrase))
+    }
+  })
+}
