@@ -48,6 +48,7 @@
   closest text is judged, so a family that's written in fr-CA keeps its own words there.
 - A fix is one edit for all markets, unless that would lower a variant, replace a value that another
   market accepts, or need a value that can't suit them all. Then it's an override for each market.
+  A translation's override is in the market's own language, such as fr-CA, which others may read too.
 - In a fix, "not already in use" rules out the attribute's values and their translations, and the
   same number in other digits if its format is a number. Aliases to avoid are listed in the fix.
 - A finding has no fix if no single edit can mend it without lowering a variant.

@@ -38,6 +38,18 @@ pub fn Slot.applies_in(self, market: Market) -> Bool {
   }
 }
 
+// Returns the slots that come closest to doing this one's job in the market alone. Translations go
+// by language, so that's the slot itself where the market reads its very language.
+pub fn Slot.narrowed_to(self, market: Market) -> List<Slot> {
+  match self {
+    :detail(detail) if detail.market is none => [:detail(Detail { ..detail, market: market.code })]
+    :detail(_) => []
+    :translation(phrase) => market.languages
+      .filter(language => language.fallbacks().has(phrase.language))
+      .map(language => Slot.translation(Phrase { ..phrase, language }))
+  }
+}
+
 pub type Change =
   | set(Slot, Value)
   | split(List<Sku>)  // This moves the variants to a family of their own.

@@ -59,6 +59,15 @@ pub fn Excerpt.translate(self, attribute: Str, value: Value, language: Language)
   none
 }
 
+// Whether some reader in the market is shown what this language's glossary has for the value.
+pub fn Excerpt.shows(self, attribute: Str, value: Value, language: Language) -> Bool {
+  index = @market.readable.find(language) else return false
+  entry = @phrasebooks[index]?.get(attribute)?.get(value.key) else return false
+  @market.languages.any(
+    own => own.fallbacks().has(language) and @translate(attribute, value, own) == entry.translated
+  )
+}
+
 // Whether two families say the same about a variant in a market.
 pub spec fn say_the_same(one: Family, other: Family, sku: Sku, market: Market) -> Bool {
   one.variants.has(sku)

@@ -1,8 +1,9 @@
 // Proposes edits, each with the outcome that it was found to have when it was tried.
 import ./candidates { OpenValue, find_candidates }
 import ./causes { Cause, Remedy, find_causes }
-import ./change { Detail, Slot }
+import ./change { Slot }
 import ./family { Family, MarketCode, Sku, category_attribute }
+import ./inspect { Offer }
 import ./market { Market }
 import ./outcome { Effect, Outcome, is_outcome_of }
 import ./survey { Survey }
@@ -94,14 +95,23 @@ fn ways_to_fill(survey: Survey, slot: Slot) -> List<Proposal> {
   proposals
 }
 
+// Whether the offer has a use for what's now in the slot, and accepts it.
+fn relies_on(offer: Offer, slot: Slot) -> Bool {
+  attribute = slot.attribute()
+  is_accepted = offer.attributes().has(attribute) and offer.key(attribute) is not none
+  match slot {
+    :detail(_) => is_accepted or attribute == category_attribute
+    :translation(phrase) => is_accepted
+      and offer.requirement(attribute).translation != :optional
+      and offer.excerpt.shows(attribute, phrase.original, phrase.language)
+  }
+}
+
 // Whether the slot holds a value that's asked for and accepted in a market apart from these.
 fn is_accepted_elsewhere(survey: Survey, slot: Slot, markets: [MarketCode]) -> Bool {
-  :detail(Detail { attribute, .. }) = slot else return false
   survey.standings.any(standing => {
-    not markets.has(standing.market.code) and survey.offers_reached(standing, slot).any(offer => {
-      attribute == category_attribute
-        or (offer.attributes().has(attribute) and offer.key(attribute) is not none)
-    })
+    not markets.has(standing.market.code)
+      and survey.offers_reached(standing, slot).any(offer => relies_on(offer, slot))
   })
 }
 
@@ -119,6 +129,18 @@ fn try_remedy(survey: Survey, remedy: Remedy, markets: [MarketCode]) -> List<Pro
   [proposal else return []]
 }
 
+// Returns the slots that would override this one in these markets, and the markets that each is
+// for.
+fn overrides(survey: Survey, slot: Slot, markets: [MarketCode]) -> Map<Slot, List<MarketCode>> {
+  var found = Map<Slot, List<MarketCode>>()
+  for market in survey.markets {
+    if not markets.has(market.code) { continue }
+    for own in slot.narrowed_to(market) { found.get_or_insert(own, []).push(market.code) }
+  }
+
+  found
+}
+
 // Tries one edit for all the markets, and falls back on an override for each.
 fn fixes_for(survey: Survey, cause: Cause, markets: [MarketCode]) -> List<Fix> {
   claim every fix in result { are_exact(fix.alternatives, survey) }
@@ -128,12 +150,11 @@ fn fixes_for(survey: Survey, cause: Cause, markets: [MarketCode]) -> List<Fix> {
     invariant every _, found in by_markets { are_exact(found, survey) }
 
     proposals = try_remedy(survey, remedy, markets)
-    if proposals.is_empty() and remedy is :fill(:detail(detail)) and detail.market is none {
-      for market in markets {
+    if proposals.is_empty() and remedy is :fill(slot) {
+      for own, codes in overrides(survey, slot, markets) {
         invariant every _, found in by_markets { are_exact(found, survey) }
 
-        overrides = ways_to_fill(survey, :detail(Detail { ..detail, market }))
-        by_markets.get_or_insert([market], []).append(overrides)
+        by_markets.get_or_insert(codes, []).append(ways_to_fill(survey, own))
       }
     } else {
       by_markets.get_or_insert(markets, []).append(proposals)
