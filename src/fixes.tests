@@ -149,3 +149,16 @@ test "an identifier is asked for one variant at a time" {
   expect advice(jackets(`"ean": 7`, [`"size": 1`, `"size": 2`]), [market])[0]
     == "Set ean on A to any text, not already in use: DE/A DE/B"
 }
+
+test "one barcode isn't proposed for every variant where another market needs them to differ" {
+  markets = [
+    shop(`"ean": {"need": "required"}`, "US"),
+    shop(`"ean": {"need": "required", "consistency": "distinct"}`),
+  ]
+
+  expect advice(jackets("", [`"size": 1`, `"size": 2`]), markets) == [
+    "Set the shared ean for US to any text: US/A US/B",
+    "Set ean on A to any text: US/A DE/A",
+    "Set ean on B to any text: US/B DE/B",
+  ]
+}
