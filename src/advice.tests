@@ -1,8 +1,8 @@
 // A fix can be exact and still be poor advice. These tests ask for more, on random worlds.
-import ./change { Phrase, filled }
+import ./change { Phrase, Slot, filled }
 import ./excerpt { Excerpt }
 import ./family { Family }
-import ./fixes { Proposal }
+import ./fixes { Action, Proposal }
 import ./inspect { Offer }
 import ./market { Market }
 import ./readiness { Report, assess }
@@ -17,6 +17,13 @@ fn for_many_worlds(check: fn(Family, [Market], Report)) {
 }
 
 fn Report.proposals(self) -> List<Proposal> { @fixes.flat_map(fix => fix.alternatives) }
+
+fn Action.slot(self) -> Slot? {
+  match self {
+    :choose(slot, _) | :enter(slot, _) => slot
+    :split(_) | :remove(_) => none
+  }
+}
 
 // Whether a new translation of the phrase would take the place of one that the market shows.
 fn replaces_a_text(family: Family, market: Market, phrase: Phrase) -> Bool {
@@ -45,6 +52,26 @@ test "a translation that suits one market is replaced only for another that read
 
       expect helped.any(market => market.languages.has(phrase.language))
         or not others.any(market => replaces_a_text(family, market, phrase))
+    }
+  })
+}
+
+test "no fix gives one value to several variants of a category in which it has to be distinct" {
+  set_time_limit(120s)
+  for_many_worlds((family, markets, report) => {
+    for proposal in report.proposals() {
+      slot = proposal.action.slot() else continue
+      changed = filled(family, slot, value("new"))
+      for market in markets {
+        var categories = Set<Text>()
+        for sku, _ in changed.variants {
+          offer = Offer.find(Excerpt.of(changed, sku, market)) else continue
+          is_identifier = offer.requirement(slot.attribute()).consistency == :distinct
+          if is_identifier and offer.value(slot.attribute()) == value("new") {
+            expect categories.add(offer.category.id.key)
+          }
+        }
+      }
     }
   })
 }
