@@ -27,6 +27,7 @@ data Demand {
   requirement: Requirement,
   triggers: List<Value>,  // Conditions name these.
   taken: Set<Text>,       // These keys would make twins, or repeat an identifier.
+  variants: Int = 1,      // This many would get the value.
 }
 
 fn Demand.accepts(self, value: Value) -> Bool {
@@ -61,7 +62,11 @@ fn demands_in(survey: Survey, standing: Standing, slot: Slot) -> List<Demand> {
   (attribute, offers) = (slot.attribute(), survey.offers_reached(standing, slot))
   var demands = Map<Text, Demand>()
   for offer in offers {
-    if demands.has(offer.category.id.key) { continue }
+    if edit demands.get(offer.category.id.key) is some(demand) {
+      demand.variants += 1
+      continue
+    }
+
     requirement = offer.requirement(attribute)
     conditions = offer.category.requirements.values().flat_map(other => other.conditions)
     triggers = conditions
@@ -210,6 +215,11 @@ pub fn find_candidates(survey: Survey, slot: Slot) -> Candidates {
     except: List<Value> = if is_choice { aliases_of(not_new, demands) } else { [] }
     open = OpenValue { max_length, must_be_new: is_choice, except }
     return Candidates { open: sample_text(not_new + except).map(sample => (open, sample)) }
+  }
+
+  // No value suits several variants that each need their own.
+  if demands.any(demand => demand.requirement.consistency == :distinct and demand.variants > 1) {
+    return Candidates {}
   }
 
   listed = survey.standings.filter_map(standing => listed_value(survey, standing, slot))
