@@ -11,7 +11,7 @@ import ./worlds { World }
 
 // The cases that matter are rare, so the same many worlds are tried every time.
 fn for_many_worlds(check: fn(Family, [Market], Report)) {
-  world = World.draw(u64(each(0..1000)))
+  world = World.draw(u64(each(0..2500)))
   (family, markets) = (world.family(), world.markets())
   check(family, markets, assess(family, markets))
 }
@@ -45,13 +45,23 @@ test "a translation that suits one market is replaced only for another that read
   for_many_worlds((family, markets, report) => {
     for proposal in report.proposals() {
       :enter(:translation(phrase), _) = proposal.action else continue
-      (helped, others) = (
-        markets.filter(market => proposal.outcome.any(impact => impact.market == market.code)),
-        markets.filter(market => proposal.outcome.all(impact => impact.market != market.code)),
-      )
+      helped =
+        markets.filter(market => proposal.outcome.any(impact => impact.market == market.code))
+      if helped.any(market => market.languages.has(phrase.language)) { continue }
+      for index, market in markets {
+        if proposal.outcome.any(impact => impact.market == market.code) { continue }
 
-      expect helped.any(market => market.languages.has(phrase.language))
-        or not others.any(market => replaces_a_text(family, market, phrase))
+        // A text that makes twins there doesn't suit the market, even if a new one isn't enough.
+        expect not replaces_a_text(family, market, phrase)
+          or report.judgments[index].verdicts.any(verdict => {
+            verdict.conflicts.any(conflict => {
+              :twin(other, some(_)) = conflict else return false
+              [verdict.sku, other].any(
+                sku => family.value(sku, market.code, phrase.attribute)?.key == phrase.original.key
+              )
+            })
+          })
+      }
     }
   })
 }
