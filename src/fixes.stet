@@ -82,7 +82,8 @@ spec fn are_grouped(by_outcome: Map<Outcome, List<Value>>, slot: Slot, survey: S
   }
 }
 
-fn ways_to_fill(survey: Survey, slot: Slot) -> List<Proposal> {
+// A slot can reach other markets too, but is only worth filling if that helps one of these.
+fn ways_to_fill(survey: Survey, slot: Slot, markets: [MarketCode]) -> List<Proposal> {
   claim are_exact(result, survey)
 
   candidates = find_candidates(survey, slot)
@@ -92,7 +93,7 @@ fn ways_to_fill(survey: Survey, slot: Slot) -> List<Proposal> {
     if Proposal.of(:enter(slot, open), outcome) is some(proposal) { proposals.push(proposal) }
   }
 
-  proposals
+  proposals.filter(proposal => proposal.outcome.any(impact => markets.has(impact.market)))
 }
 
 // Whether the offer has a use for what's now in the slot, and accepts it.
@@ -121,7 +122,7 @@ fn try_remedy(survey: Survey, remedy: Remedy, markets: [MarketCode]) -> List<Pro
 
   proposal = match remedy {
     :fill(slot) if is_accepted_elsewhere(survey, slot, markets) => return []
-    :fill(slot) => return ways_to_fill(survey, slot)
+    :fill(slot) => return ways_to_fill(survey, slot, markets)
     :split(skus) => Proposal.of(:split(skus), survey.outcome(:split(skus)))
     :remove(skus) => Proposal.of(:remove(skus), survey.outcome(:remove(skus)))
   }
@@ -154,7 +155,7 @@ fn fixes_for(survey: Survey, cause: Cause, markets: [MarketCode]) -> List<Fix> {
       for own, codes in overrides(survey, slot, markets) {
         invariant every _, found in by_markets { are_exact(found, survey) }
 
-        by_markets.get_or_insert(codes, []).append(ways_to_fill(survey, own))
+        by_markets.get_or_insert(codes, []).append(ways_to_fill(survey, own, codes))
       }
     } else {
       by_markets.get_or_insert(markets, []).append(proposals)
