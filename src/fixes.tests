@@ -162,3 +162,32 @@ test "one barcode isn't proposed for every variant where another market needs th
     "Set ean on B to any text: US/B DE/B",
   ]
 }
+
+test "a variant gets a fix of its own if no one value suits its whole group" {
+  variants = [
+    `"size": "S", "color": "red"`,
+    `"size": "M", "color": "red"`,
+    `"size": "Sm", "color": "red"`,
+    `"size": "M", "color": "tan"`,
+    `"size": "Sm", "color": "tan"`,
+  ]
+
+  market = shop(`"size": {"format": {"options": ["S", "M"]}}`)
+  expect advice(jackets("", variants, choices: `"size", "color"`), [market])
+    == [`Set size on E to "S": DE/E`]
+}
+
+test "a measure that has to be short still gets a fix" {
+  market = shop(`
+    "weight": {"need": "required", "max_length": 6, "format": {"measure": "mass", "max": "30 kg"}}
+    `)
+
+  expect advice(jackets("", [`"size": 1`]), [market])
+    == ["Set the shared weight to a mass of at most 30000 g, up to 6 characters: DE/A"]
+}
+
+test "a size that's too long can keep its meaning under a shorter name" {
+  market = shop(`"size": {"format": {"options": [["M", "medium"], "L"]}, "max_length": 3}`)
+  expect advice(jackets("", [`"size": "medium"`, `"size": "L"`]), [market])
+    == [`Set size on A to "M": DE/A`]
+}
