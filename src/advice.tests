@@ -1,13 +1,14 @@
 // A fix can be exact and still be poor advice. These tests ask for more, on random worlds.
-import ./change { Phrase, Slot, filled }
+import ./change { Detail, Phrase, Slot, filled }
 import ./excerpt { Excerpt }
 import ./family { Family }
 import ./fixes { Action, Proposal }
 import ./inspect { Offer }
+import ./judge { judge_in }
 import ./market { Market }
 import ./readiness { Report, assess }
 import ./samples { value }
-import ./worlds { World }
+import ./worlds { Word, World }
 
 // The cases that matter are rare, so the same many worlds are tried every time.
 fn for_many_worlds(check: fn(Family, [Market], Report)) {
@@ -80,6 +81,41 @@ test "no fix gives one value to several variants of a category in which it has t
           if is_identifier and offer.value(slot.attribute()) == value("new") {
             expect categories.add(offer.category.id.key)
           }
+        }
+      }
+    }
+  })
+}
+
+// Whether some faultless value of its own, in just this market, would raise a variant's status
+// there without bringing any variant a new conflict.
+fn can_be_raised(family: Family, market: Market, sku: Str, attribute: Str) -> Bool {
+  slot: Slot = :detail(Detail { attribute, skus: [sku], market: market.code })
+  words = Word.all.filter(word => word.field.name == attribute).map(word => word.text)
+  before = judge_in(family, market).verdicts
+  position = family.variants.keys().find(sku) else panic("the variant is in the family")
+  (words + ["n", "3", "5g", "1kg"]).any(text => {
+    after = judge_in(filled(family, slot, value(text)), market).verdicts
+    Int(after[position].status()) > Int(before[position].status())
+      and after[position].gaps.all(gap => gap.attribute != attribute)
+      and every i in 0..after.size { after[i].conflicts.all(new => before[i].conflicts.has(new)) }
+  })
+}
+
+test "a gap gets a fix if one new value would raise the variant and harm no other" {
+  set_time_limit(120s)
+  for_many_worlds((family, markets, report) => {
+    for index, market in markets {
+      for verdict in report.judgments[index].verdicts {
+        for gap in verdict.gaps {
+          has_fix = report.proposals().any(proposal => {
+            proposal.action.slot()?.attribute() == gap.attribute
+              and proposal.outcome.any(
+                impact => impact.market == market.code and impact.sku == verdict.sku
+              )
+          })
+
+          expect has_fix or not can_be_raised(family, market, verdict.sku, gap.attribute)
         }
       }
     }
