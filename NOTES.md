@@ -51,7 +51,9 @@
   A translation's override is in the market's own language, such as fr-CA, which others may read too.
 - In a fix, "not already in use" rules out the attribute's values and their translations, and the
   same number in other digits if its format is a number. Aliases to avoid are listed in the fix.
-- A finding has no fix if no single edit can mend it without lowering a variant.
+- A finding has no fix if no single edit can mend it without lowering a variant. Nor does it if the
+  only way is to outvote the listing, or to write the same amount more briefly, as 12 in for 30.48cm.
 - Variants that lack an attribute share one fix if the rest of the family has one value for it, or one
-  for each value of a choice. A missing choice or identifier is asked for one variant at a time.
+  for each value of a choice. A missing choice or identifier is asked for one variant at a time,
+  and so is a value if none suits the whole group.
 - Two variants with one SKU, two leaf categories with one id, and unknown JSON fields are refused.

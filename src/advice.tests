@@ -2,7 +2,7 @@
 import ./change { Detail, Phrase, Slot, filled }
 import ./excerpt { Excerpt }
 import ./family { Family }
-import ./fixes { Action, Proposal }
+import ./fixes { Proposal }
 import ./inspect { Offer }
 import ./judge { judge_in }
 import ./market { Market }
@@ -18,13 +18,6 @@ fn for_many_worlds(check: fn(Family, [Market], Report)) {
 }
 
 fn Report.proposals(self) -> List<Proposal> { @fixes.flat_map(fix => fix.alternatives) }
-
-fn Action.slot(self) -> Slot? {
-  match self {
-    :choose(slot, _) | :enter(slot, _) => slot
-    :split(_) | :remove(_) => none
-  }
-}
 
 // Whether a new translation of the phrase would take the place of one that the market shows.
 fn replaces_a_text(family: Family, market: Market, phrase: Phrase) -> Bool {

@@ -43,7 +43,9 @@ fn taken_keys(
   choices: [Attribute],
   attribute: Str,
 ) -> Set<Text> {
-  members = standing.members()
+  // A variant can keep its own value, under a name that's shorter or translated.
+  reached = Set.of(offers.map(offer => offer.excerpt.sku))
+  members = standing.members().filter(at => not reached.has(standing.profiles[at].sku))
   var taken =
     Set.of(members.filter_map(at => reading_of(standing.profiles[at].identifiers, attribute)?.key))
   index = choices.find(attribute) else return taken
@@ -133,12 +135,19 @@ fn aliases_of(values: [Value], demands: [Demand]) -> List<Value> {
   aliases.values()
 }
 
-// Keeps the first spelling of each value that every demand accepts.
+// Keeps the first spelling of each value that every demand accepts. Translations go by spelling, so
+// where they're wanted, each spelling has to be tried.
 fn accepted(values: [Value], demands: [Demand]) -> List<Value> {
+  is_translated = demands.any(demand => demand.requirement.translation != :optional)
   var by_meaning = Map<List<Text>, Value>()
   for value in values {
     if not demands.all(demand => demand.accepts(value)) { continue }
-    meaning = demands.filter_map(demand => demand.requirement.format.normalize(value))
+    meaning: List<Text> = if is_translated {
+      [value.key]
+    } else {
+      demands.filter_map(demand => demand.requirement.format.normalize(value))
+    }
+
     if not by_meaning.has(meaning) { by_meaning[meaning] = value }
   }
 
@@ -158,6 +167,12 @@ fn sample_text(avoided: [Value]) -> Value? {
   none
 }
 
+fn is_unused_amount(sample: Value, range: Range, avoided: [Value]) -> Bool {
+  sample.measure is some(amount)
+    and range.has(amount)
+    and not avoided.any(value => value.measure == amount)
+}
+
 // Takes ever smaller steps from an end of the range, which has to hold more than one amount.
 fn sample_measure(range: Range, avoided: [Value]) -> Value {
   start = range.min else range.max else Measure.zero(range.dimension)
@@ -165,10 +180,24 @@ fn sample_measure(range: Range, avoided: [Value]) -> Value {
   var places: Size = 0
   loop {
     sample = as_value(start.nudged(direction, places).text())
-    is_in_range = sample.measure is some(amount) and range.has(amount)
-    if is_in_range and not avoided.any(value => value.measure == sample.measure) { return sample }
+    if is_unused_amount(sample, range, avoided) { return sample }
     places += 1
   }
+}
+
+// A sample that's too long may fit without its space, or as a small number of some other unit.
+fn short_measure(range: Range, avoided: [Value], limit: Int) -> Value? {
+  nearest = as_value(sample_measure(range, avoided).text.replace(" ", ""))
+  if nearest.length() <= limit { return nearest }
+
+  for count in 1..100 {
+    for symbol in range.dimension.symbols() {
+      sample = as_value("{count}{symbol}")
+      if sample.length() <= limit and is_unused_amount(sample, range, avoided) { return sample }
+    }
+  }
+
+  none
 }
 
 // Adds what every demand's format asks to `open`, and finds a sample that isn't among `avoided`.
@@ -186,8 +215,12 @@ fn open_candidates(take open: OpenValue, demands: [Demand], avoided: [Value]) ->
     else return Candidates { open: sample_text(avoided).map(sample => (open, sample)) }
   if range.only_amount() is some(amount) { return Candidates { named: [as_value(amount.text())] } }
 
-  sample = sample_measure(range, avoided)
-  if open.max_length is some(limit) and sample.length() > limit { return Candidates {} }
+  sample = if open.max_length is some(limit) {
+    short_measure(range, avoided, limit) else return Candidates {}
+  } else {
+    sample_measure(range, avoided)
+  }
+
   Candidates { open: (open, sample) }
 }
 
@@ -223,7 +256,10 @@ pub fn find_candidates(survey: Survey, slot: Slot) -> Candidates {
   }
 
   listed = survey.standings.filter_map(standing => listed_value(survey, standing, slot))
-  if not listed.is_empty() { return Candidates { named: accepted(listed, demands) } }
+  if not listed.is_empty() {
+    return Candidates { named: accepted(listed + aliases_of(listed, demands), demands) }
+  }
+
   if attribute == category_attribute { return Candidates { named: categories_for(survey, slot) } }
 
   var special = demands.flat_map(demand => demand.triggers)

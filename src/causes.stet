@@ -1,7 +1,7 @@
 // Groups one market's findings by their cause, so that one edit can mend many variants.
 import ./change { Detail, Phrase, Slot }
 import ./excerpt { Excerpt }
-import ./family { Attribute, Family, Origin, Sku, category_attribute }
+import ./family { Attribute, Family, MarketCode, Origin, Sku, category_attribute }
 import ./inspect { Offer }
 import ./language { Language }
 import ./profile { Combination, reading_of }
@@ -174,5 +174,24 @@ pub fn find_causes(family: Family, standing: Standing) -> Set<Cause> {
   var causes = Set<Cause>()
   for remedy in finder.gap_remedies() { causes.add([remedy]) }
   causes.extend(finder.conflict_causes())
+  causes
+}
+
+// Returns a cause for each of the variants' faulty values, except those that are `mended`.
+pub fn find_lone_causes(
+  family: Family,
+  standing: Standing,
+  mended: Set<(MarketCode, Sku, Attribute)>,
+) -> Set<Cause> {
+  finder = Finder { family, standing }
+  var causes = Set<Cause>()
+  for verdict in standing.verdicts {
+    for gap in verdict.gaps {
+      if not mended.has((standing.market.code, verdict.sku, gap.attribute)) {
+        causes.add(finder.fills(gap.attribute, [verdict.sku]))
+      }
+    }
+  }
+
   causes
 }

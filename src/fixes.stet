@@ -1,12 +1,12 @@
 // Proposes edits, each with the outcome that it was found to have when it was tried.
 import ./candidates { OpenValue, find_candidates }
-import ./causes { Cause, Remedy, find_causes }
+import ./causes { Cause, Remedy, find_causes, find_lone_causes }
 import ./change { Slot }
-import ./family { Family, MarketCode, Sku, category_attribute }
+import ./family { Attribute, Family, MarketCode, Sku, category_attribute }
 import ./inspect { Offer }
 import ./market { Market }
 import ./outcome { Effect, Outcome, is_outcome_of }
-import ./survey { Survey }
+import ./survey { Standing, Survey }
 import ./value { Value }
 
 pub type Action =
@@ -14,6 +14,13 @@ pub type Action =
   | enter(Slot, OpenValue)     // Set it to any value that fits the description.
   | split(List<Sku>)
   | remove(List<Sku>)
+
+pub fn Action.slot(self) -> Slot? {
+  match self {
+    :choose(slot, _) | :enter(slot, _) => slot
+    :split(_) | :remove(_) => none
+  }
+}
 
 pub type Proposal { pub readonly action: Action, pub readonly outcome: Outcome }
   // Nothing is proposed that was found to be useless, or to harm a variant anywhere.
@@ -168,18 +175,42 @@ fn fixes_for(survey: Survey, cause: Cause, markets: [MarketCode]) -> List<Fix> {
   })
 }
 
+// Returns the causes that `find` gives in any market, and the markets that have each.
+fn gather_causes(survey: Survey, find: fn(Standing) -> Set<Cause>) -> Map<Cause, List<MarketCode>> {
+  var causes = Map<Cause, List<MarketCode>>()
+  for standing in survey.standings {
+    for cause in find(standing) { causes.get_or_insert(cause, []).push(standing.market.code) }
+  }
+
+  causes
+}
+
+// Returns the attributes that the fixes do some good to, for each variant in each market.
+fn mended_by(fixes: [Fix]) -> Set<(MarketCode, Sku, Attribute)> {
+  var mended = Set<(MarketCode, Sku, Attribute)>()
+  for fix in fixes {
+    for proposal in fix.alternatives {
+      slot = proposal.action.slot() else continue
+      for impact in proposal.outcome { mended.add((impact.market, impact.sku, slot.attribute())) }
+    }
+  }
+
+  mended
+}
+
 // Returns the fixes that clear most first. Each outcome is that of making just that one edit.
 pub fn propose_fixes(survey: Survey) -> List<Fix> {
   claim every fix in result { are_exact(fix.alternatives, survey) }
 
-  var causes = Map<Cause, List<MarketCode>>(), fixes = List<Fix>()
-  for standing in survey.standings {
-    for cause in find_causes(survey.family, standing) {
-      causes.get_or_insert(cause, []).push(standing.market.code)
-    }
-  }
-
+  var fixes = List<Fix>()
+  causes = gather_causes(survey, standing => find_causes(survey.family, standing))
   for cause, markets in causes { fixes.append(fixes_for(survey, cause, markets)) }
+
+  // Where no one value suits a whole group, its variants may still be mended one at a time.
+  mended = mended_by(fixes)
+  lone = gather_causes(survey, standing => find_lone_causes(survey.family, standing, mended))
+  for cause, markets in lone { fixes.append(fixes_for(survey, cause, markets)) }
+
   fixes.sort_by(fix => fix.alternatives[0].rank())
   fixes
 }

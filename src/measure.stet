@@ -32,6 +32,11 @@ table Unit   | dimension: Dimension | factor: Int    | places: Size | spellings:
   liter      | :volume              | 1000           | 0            | "l liter liters litre litres"
 }
 
+// Returns the shortest name of each of the dimension's units.
+pub fn Dimension.symbols(self) -> List<Text> {
+  Unit.all.filter(unit => unit.dimension == self).map(unit => "{unit.spellings.cut(' ').0}")
+}
+
 // This is `digits` / 10^`places` base units. It has no spare zeros, so `==` compares amounts.
 pub type Measure { pub readonly dimension: Dimension, digits: Integer, places: Size }
 
