@@ -1,6 +1,22 @@
 # Notes
 
 ## Open questions
+- **Is "1.500 g" a gram and a half?** It's taken to be, even in a German family, so it passes a limit
+  of 1 kg. "1,500 g" is no measure at all: it's invalid where the format is one, and elsewhere it's
+  text, and no twin of "1500 g". The family's language could decide both, or both could be refused.
+- **Which other spellings are one value?** These pairs are taken to differ, so both can be ready:
+  "1/2 in" and "0.5 in" or "½ in", "1 000 g" and "1 kg", "10x20 cm" and "10 x 20 cm", "Men's" and
+  "Men’s", and the Turkish "KIRMIZI" and "kırmızı". A market's `options` would catch them.
+- **Is a translation shown where the category doesn't ask for one?** It's taken not to be. If it is,
+  Navy and Royal can both be ready there and both read "Blau".
+- **Can a category ask less than its parent?** It can, since its `need` and `when` replace the
+  parent's. "Required if it has a hood" under "required" leaves it optional without one. The
+  alternative is that both apply.
+- **Do incomplete variants vote on which stay in the listing?** They do, so two that can't be listed
+  can push out one that could.
+- **Should fixes stay proved for each value, on very long lists?** They do, since each option or
+  category is tried, which can take minutes (see README.md). Trying one for many would be fast, but
+  only tested.
 - **Is "no two ready variants" a rule within each market?** It's taken to be. A variant may have
   another size in another country, so one variant can be M in the US while a second is M in Japan.
 - **Which of two indistinguishable variants is blocked?** Both are, since nothing says which one is
@@ -9,7 +25,8 @@
   translations, and both colors translate alike? They're taken to be, since a buyer sees one size
   under two names, in one color.
 - **Does an invalid value count against `same` or `distinct`?** It doesn't. So a variant whose
-  optional brand isn't one that the market accepts is limited, and stays in the listing.
+  optional brand isn't one that the market accepts is limited, and stays in the listing, and so do
+  two that share an invalid optional barcode. Counting them would block a variant for a typo.
 - **What separates limited from blocked?** A variant that fails something required is blocked. One
   that only fails something recommended is limited: it can be listed, but its listing is poorer.
 - **What does it mean to clear a variant?** To make it ready in a market by that one edit alone. A
@@ -40,8 +57,7 @@
   and clash with nothing that stays.
 - Accents count when values are compared. So do the digits of a number that has no unit, unless its
   format is a number: dress sizes 0 and 00 differ. So do gauges 0G and 00G, unless it's a mass.
-- A decimal comma is accepted, but "1,500 g" is invalid, since it's ambiguous. Fluid ounces, pints
-  and gallons aren't units, for the same reason.
+- Fluid ounces, pints and gallons aren't units, since they're ambiguous.
 - SKUs, attribute names and market codes are compared exactly. Overrides for an unknown market are
   reported as not judged.
 - A translation into fr serves fr-CA, and text in en serves en-GB, but en-US doesn't serve en-GB. The

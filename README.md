@@ -85,6 +85,10 @@ the family: 1,000 variants in three markets took 2 seconds, and 17 when they wer
 grows faster if most values of every choice have aliases that are translated differently, where
 1,000 variants in one market took 6 seconds.
 
+Each value that a fix could list is tried, so long lists are slow. Thirty variants in three markets
+took about 10 seconds when they lacked one of 50,000 brands or 20,000 categories, and 300 took over a
+minute. So did 1,000 variants in 166 colors, when half of them lacked their color.
+
 ## What's proved
 These hold of every report that `assess` returns. That it does return is only tested. The claims are
 in [src/readiness.stet](src/readiness.stet), and most of their terms in
@@ -94,8 +98,8 @@ in [src/readiness.stet](src/readiness.stet), and most of their terms in
   all else that's required, is valid, short enough, and translated where that's required. It's ready
   exactly when it has no lesser fault either.
 - **No twins are listed.** Any two variants that can be listed in a market differ in a normalized
-  choice. For each of the market's languages, they also have a choice that differs both in its value
-  and in its translation.
+  choice. In each of the market's languages, they also have a choice that differs both in its value
+  and as it's shown. A translation counts as shown only if the category asks for one.
 - **A listing is one product.** Its variants have one category. They don't disagree on an attribute
   that's marked `same`, or on a choice that's outside `varies_by`, and don't share a `distinct` one.
   Only valid values are compared.
@@ -118,6 +122,8 @@ in [src/readiness.stet](src/readiness.stet), and most of their terms in
 - That *every* value which fits a fix's description has its outcome. Tests follow each fix for the
   random families with each name that the family or a market knows, and with values at the edges of
   the description, and judge the results afresh.
-- That a finding gets a fix at all, and how fixes are grouped and ordered.
+- That a finding gets a fix at all, and how fixes are grouped and ordered. On random families, tests
+  search for an edit that the fixes missed, and check that no fix gives several variants one
+  identifier, or needlessly replaces another market's translation.
 - That `change.apply` enters the value, what counts as helping a variant, and `outcome.preview`.
 - Reading JSON, printing the reports, and the command. Both reports are read back for random families.
