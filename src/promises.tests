@@ -35,6 +35,7 @@ fn Subject.values_in_use(self) -> List<Value> {
 // of the description.
 fn Subject.values_to_try(self, open: OpenValue) -> List<Value> {
   var texts: List<Text> = ["n", "something new", "\u{F0000}", "-3.5", "7", "02.0", "3 oz", "1000 G"]
+  texts += ["7g", "0.7kg"]  // These fit a short length limit.
   texts += Word.all
     .filter(word => word.field.name == @attribute)
     .map(word => word.text.upper_ascii())
@@ -112,6 +113,11 @@ fn check_promises(family: Family, markets: [Market]) {
 test "any way of following a fix clears just what it says, and harms nothing" (seed: u64) {
   set_time_limit(120s)
   world = World.draw(seed)
+  check_promises(world.family(), world.markets())
+}
+
+test "so it does for a mass that has to be written briefly" {
+  world = World.draw(54)
   check_promises(world.family(), world.markets())
 }
 
