@@ -143,6 +143,30 @@ test "an identifier can't be shared even as a choice that the category doesn't o
   expect statuses(family, shop(`"ean": {"consistency": "distinct"}`)) == "blocked blocked"
 }
 
+const fills_and_hoods: List<Str> = [
+  `"size": 1, "fill": "down"`,
+  `"size": 2, "fill": "wool", "hood": "fixed"`,
+  `"size": 3, "fill": "wool"`,
+  `"size": 4, "fill": "down", "hood": "fixed"`,
+]
+
+test "a child's conditional need doesn't cancel its parent's" {
+  market = shop(
+    `"warning": {"need": "required", "when": [{"attribute": "fill", "is": ["down"]}]}`,
+    for_jackets: `"warning": {"need": "required", "when": [{"attribute": "hood"}]}`,
+  )
+
+  expect statuses(jackets("", fills_and_hoods), market) == "blocked blocked ready blocked"
+}
+
+test "a child can ask less, but only of the variants that it speaks of" {
+  (family, always) = (jackets("", fills_and_hoods), `"warning": {"need": "required"}`)
+  if_hooded = `"warning": {"need": "recommended", "when": [{"attribute": "hood"}]}`
+  expect statuses(family, shop(always, for_jackets: if_hooded)) == "blocked limited blocked limited"
+  expect statuses(family, shop(always, for_jackets: `"warning": {"need": "optional"}`))
+    == "ready ready ready ready"
+}
+
 fn finding_names(verdict: Verdict) -> List<Text> {
   conflicts = verdict.conflicts.map(conflict => match conflict {
     :outsider(attribute, _, _) => "{attribute} outsider!"

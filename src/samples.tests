@@ -30,13 +30,19 @@ fn with_comma(fields: Str) -> Text {
 }
 
 // Returns a market whose categories, jackets and vests, both inherit these JSON requirements.
-pub fn shop(requirements: Str, code: Str = "DE", languages: Str = `"de"`) -> Market {
+// `for_jackets` are those that jackets state for themselves.
+pub fn shop(
+  requirements: Str,
+  code: Str = "DE",
+  languages: Str = `"de"`,
+  for_jackets: Str = "",
+) -> Market {
   markets = read_markets("""
     \{"{code}": \{
       "languages": [{languages}],
       "categories": [\{
         "id": "clothing", "varies_by": ["size", "color"], "requirements": \{{requirements}\},
-        "children": [\{"id": "jackets"\}, \{"id": "vests"\}]
+        "children": [\{"id": "jackets", "requirements": \{{for_jackets}\}\}, \{"id": "vests"\}]
       \}]
     \}\}
     """)
