@@ -1,5 +1,6 @@
 import ./family { Family }
 import ./market { Market }
+import ./market_json { read_markets }
 import ./samples { gap_name, jackets, shop }
 import ./worlds { tag }
 
@@ -72,4 +73,30 @@ test "a length limit applies to the text that's shown" {
   expect gaps_of(`"title": "Jacket"`, market, german) == ""
   expect gaps_of(`"title": "Coat"`, market, german) == "title long in de!"
   expect gaps_of(`"title": "Anorak"`, market, german) == "title lacks de, title long!"
+}
+
+test "a variant is asked for what the lowest category that speaks of it asks" {
+  var tree = "", expected: Need? = none
+  details = each("a", "b", "a b", "c").words().list()
+  for id in ["jackets", "outerwear", "clothing"] {
+    (need, when) = (each(none, Need.optional, :recommended, :required), each("", "a", "b"))
+    var stated = ""
+    if need is some(own) {
+      conditions: Text = if when == "" { "null" } else { `[{"attribute": "` + when + `"}]` }
+      stated = "\"need\": \"{own}\", \"when\": {conditions}"
+      if expected is none and (when == "" or details.has(when)) { expected = own }
+    }
+
+    tree = """
+      \{"id": "{id}", "requirements": \{"warning": \{{stated}\}\}, "children": [{tree}]\}
+      """
+  }
+
+  market = read_markets(`{"DE": {"languages": ["de"], "categories": [` + tree + `]}}`)[0]
+  expect gaps_of(details.map(name => "\"{name}\": 1").join(", "), market)
+    == match expected else :optional {
+      :optional => ""
+      :recommended => "warning missing"
+      :required => "warning missing!"
+    }
 }

@@ -56,8 +56,10 @@ fn Item.meets(self, condition: When) -> Bool {
 
 fn Item.need(self, field: Field) -> Level {
   if @world.choices.has(field) { return :required }
-  (need, conditions) = @stated(field, rule => rule.need) else return :optional
-  if conditions.all(condition => @meets(condition)) { need } else { :optional }
+  @stated(field, rule => {
+    (need, conditions) = try rule.need
+    if conditions.all(condition => @meets(condition)) { need } else { none }
+  }) else :optional
 }
 
 fn Item.translation_need(self, field: Field) -> Level {
