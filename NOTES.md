@@ -9,9 +9,6 @@
   "Men’s", and the Turkish "KIRMIZI" and "kırmızı". A market's `options` would catch them.
 - **Is a translation shown where the category doesn't ask for one?** It's taken not to be. If it is,
   Navy and Royal can both be ready there and both read "Blau".
-- **Can a category ask less than its parent?** It can, since its `need` and `when` replace the
-  parent's. "Required if it has a hood" under "required" leaves it optional without one. The
-  alternative is that both apply.
 - **Do incomplete variants vote on which stay in the listing?** They do, so two that can't be listed
   can push out one that could.
 - **Should fixes stay proved for each value, on very long lists?** They do, since each option or
@@ -41,7 +38,7 @@
 3. If I make a proposed edit, exactly the variants that it names are cleared.
 4. A proposed edit never lowers a variant's standing, in any market.
 5. A variant is never listed while something that its category requires, or inherits, is missing or
-   invalid.
+   invalid. It's let off what it inherits only if a lower category says so for that very variant.
 6. Items that belong in separate listings are never listed together.
 7. The most specific value that I gave is the one that's judged.
 

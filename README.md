@@ -50,7 +50,7 @@ listing may offer) and `requirements`, by attribute. It inherits each part that 
 | Part | Meaning |
 |-|-|
 | `need` | `required`, `recommended` or `optional`, which is the default |
-| `when` | Conditions that all have to hold for `need` to apply, such as `[{"attribute": "fill", "is": ["down"]}]`. Without `is`, any value counts. They're stated and inherited along with `need` |
+| `when` | Conditions that all have to hold for `need` to apply, such as `[{"attribute": "fill", "is": ["down"]}]`. Without `is`, any value counts. Where they don't hold, the inherited `need` applies, with its own conditions, and so on up the tree. A `need` without `when` replaces all that's above it |
 | `format` | `"text"`, `{"options": ["XS", ["S", "small"]]}` where "small" is an alias, or `{"measure": "mass", "min": "1 g", "max": "30 kg"}`. The other measures are `length`, `volume` and `number` |
 | `max_length` | The most characters that may be shown, in each language |
 | `translation` | `required` or `recommended`, for each of the market's languages |

@@ -70,8 +70,9 @@ fn demands_in(survey: Survey, standing: Standing, slot: Slot) -> List<Demand> {
     }
 
     requirement = offer.requirement(attribute)
-    conditions = offer.category.requirements.values().flat_map(other => other.conditions)
-    triggers = conditions
+    clauses = offer.category.requirements.values().flat_map(other => other.clauses)
+    triggers = clauses
+      .flat_map(clause => clause.conditions)
       .filter(condition => condition.attribute == attribute)
       .flat_map(condition => condition.values)
     can_clash = requirement.consistency == :distinct or survey.family.choices.has(attribute)

@@ -5,7 +5,7 @@ import ./finding { Flaw, Gap }
 import ./language { Language }
 import ./market { Category }
 import ./matches { Look }
-import ./requirement { Condition, Need, Requirement }
+import ./requirement { Clause, Condition, Need, Requirement }
 import ./value { Value }
 
 // A variant as it's offered in a market where it has a category.
@@ -48,12 +48,12 @@ fn Offer.meets(self, condition: Condition) -> Bool {
   condition.values.is_empty() or condition.values.any(named => format.meaning(named) == meaning)
 }
 
+fn Offer.is_under(self, clause: Clause) -> Bool {
+  clause.conditions.all(condition => @meets(condition))
+}
+
 fn Offer.need(self, requirement: Requirement) -> Need {
-  if requirement.conditions.all(condition => @meets(condition)) {
-    requirement.need
-  } else {
-    :optional
-  }
+  requirement.clauses.first_where(clause => @is_under(clause))?.need else :optional
 }
 
 // Checks the text that's shown in each of the market's languages.
@@ -151,7 +151,7 @@ pub fn Offer.look(self, choice: Str, language: Language) -> Look? {
 spec fn Offer.asked(self, attribute: Str) -> Need {
   if @excerpt.choices.has(attribute) { return :required }
   stated = @category.requirements.get(attribute) else return :optional
-  if stated.conditions.all(condition => @meets(condition)) { stated.need } else { :optional }
+  stated.clauses.first_where(clause => @is_under(clause))?.need else :optional
 }
 
 // Whether the value is translated if it's wanted to be, and is short enough as it's shown.

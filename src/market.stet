@@ -1,7 +1,7 @@
 // A country's marketplace, with what each of its categories inherits worked out.
 import ./family { Attribute, MarketCode }
 import ./language { Language }
-import ./requirement { Consistency, Refinement, Requirement }
+import ./requirement { Clause, Consistency, Refinement, Requirement }
 import ./value { Value }
 
 // A category as its market publishes it.
@@ -70,11 +70,7 @@ fn Market.add_leaves(
 // Returns what's asked of an attribute in a family that offers these choices.
 pub fn Category.requirement(self, attribute: Str, choices: [Attribute]) -> Requirement {
   var requirement = @requirements.get(attribute) else Requirement {}
-  if choices.has(attribute) {
-    requirement.need = :required
-    requirement.conditions = []
-  }
-
+  if choices.has(attribute) { requirement.clauses = [Clause { need: :required }] }
   requirement
 }
 

@@ -5,7 +5,7 @@ import ./json_input { members, read_language, read_name, read_names, read_value 
 import ./language { Language }
 import ./market { CategoryTree, Languages, Market }
 import ./measure { Dimension, Measure, Range }
-import ./requirement { Condition, Consistency, Format, Need, Refinement, Spelling }
+import ./requirement { Clause, Condition, Consistency, Format, Need, Refinement, Spelling }
 import ./value { Value }
 
 fn optional<T>(node: json.Node, reader: fn(json.Node) -> T fails json.Error) -> T? {
@@ -76,8 +76,10 @@ fn read_refinement(node: json.Node) -> Refinement {
   }
 
   Refinement {
-    need: optional(node.at("need"), need => need.decode<Need>()),
-    conditions: optional(node.at("when"), conditions => conditions.list(f: read_condition)) else [],
+    clause: optional(node.at("need"), need => Clause {
+      need: need.decode<Need>(),
+      conditions: optional(node.at("when"), when => when.list(f: read_condition)) else [],
+    }),
     format: optional(node.at("format"), read_format),
     max_length: node.at("max_length").opt_int(min: 1),
     translation: optional(node.at("translation"), need => need.decode<Need>()),

@@ -2,6 +2,8 @@ fn market_with(categories: Str) -> Market {
   read_markets(`{"DE": {"languages": ["de"], "categories": [` + categories + `]}}`)[0]
 }
 
+fn unconditional(need: Need) -> List<Clause> { [Clause { need }] }
+
 const clothing = `
   {
     "id": "clothing",
@@ -27,20 +29,24 @@ test "a category inherits each part that it doesn't state, and nothing from its 
   categories = market_with(clothing).categories
   expect categories.keys() == ["jackets", "socks"]
   (jackets, socks) = (categories["jackets"].requirements, categories["socks"].requirements)
-  expect jackets["title"]
-    == requirement.Requirement { need: :required, max_length: 60, translation: :required }
-  expect jackets["care"] == requirement.Requirement { need: :recommended }
+  expect jackets["title"] == requirement.Requirement {
+    clauses: unconditional(:required),
+    max_length: 60,
+    translation: :required,
+  }
+
+  expect jackets["care"] == requirement.Requirement { clauses: unconditional(:recommended) }
   expect socks["title"].max_length == 80
-  expect socks["care"].need == :required and socks["care"].conditions.size == 1
+  expect socks["care"].clauses is [care] and care.need == :required and care.conditions.size == 1
 }
 
 test "a choice is always required, and can't vary unless the category allows it" {
   categories = market_with(clothing).categories
   expect categories["jackets"].requirement("color", ["color"])
-    == requirement.Requirement { need: :required }
+    == requirement.Requirement { clauses: unconditional(:required) }
   expect categories["socks"].demands(:same, "color", ["color"])
   expect not categories["jackets"].demands(:same, "color", ["color"])
-  expect categories["socks"].requirement("care", ["care"]).conditions == []
+  expect categories["socks"].requirement("care", ["care"]).clauses == unconditional(:required)
 }
 
 test "two leaves can't share an id" {

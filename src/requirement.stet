@@ -38,9 +38,13 @@ pub fn Format.meaning(self, value: Value) -> Text { @normalize(value) else value
 // This holds if the attribute has one of the values, or has any value if none are listed.
 pub data Condition { attribute: Attribute, values: List<Value> }
 
+// A need that one category states, for the variants that meet all of its conditions.
+pub data Clause { need: Need, conditions: List<Condition> = [] }
+
 pub data Requirement {
-  need: Need = :optional,
-  conditions: List<Condition> = [],  // Unless all of these hold, the attribute is optional.
+  // The lowest category's is first, and the first that applies decides. If none does, the attribute
+  // is optional.
+  clauses: List<Clause> = [],
   format: Format = :text,
   max_length: Int? = none,
   translation: Need = :optional,
@@ -49,8 +53,7 @@ pub data Requirement {
 
 // The parts of a requirement that a category states for itself. It inherits the rest.
 pub data Refinement {
-  need: Need? = none,
-  conditions: List<Condition> = [],  // These qualify `need`, and are inherited only along with it.
+  clause: Clause? = none,
   format: Format? = none,
   max_length: Int? = none,
   translation: Need? = none,
@@ -59,8 +62,11 @@ pub data Refinement {
 
 pub fn Requirement.refined(take self, own: Refinement) -> Requirement {
   Requirement {
-    need: own.need else @need,
-    conditions: if own.need is none { @conditions } else { own.conditions },
+    clauses: match own.clause {
+      none => @clauses
+      some(clause) if clause.conditions.is_empty() => [clause]
+      some(clause) => [clause] + @clauses
+    },
     format: own.format else @format,
     max_length: own.max_length else @max_length,
     translation: own.translation else @translation,
