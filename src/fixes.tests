@@ -191,3 +191,12 @@ test "a size that's too long can keep its meaning under a shorter name" {
   expect advice(jackets("", [`"size": "medium"`, `"size": "L"`]), [market])
     == [`Set size on A to "M": DE/A`]
 }
+
+test "a fix writes an amount so that the family can read it in just one way" {
+  market =
+    shop(`"net": {"need": "required", "format": {"options": ["1.500 g", "2,500 g", "3.125 g"]}}`)
+  expect advice(jackets("", [`"size": 1`]), [market])
+    == [`Set the shared net to "1.500 g" or "3.125 g": DE/A`]
+  expect advice(jackets("", [`"size": 1`], language: "de"), [market])
+    == [`Set the shared net to "1.5 g" or "3.1250 g": DE/A`]
+}

@@ -1,5 +1,6 @@
 import ./model { plain_findings, plain_status }
 import ./samples { gap_name, jackets, shop }
+import ./wording { remarks }
 import ./worlds { World }
 
 fn statuses(family: Family, market: Market) -> Text {
@@ -165,6 +166,37 @@ test "a child can ask less, but only of the variants that it speaks of" {
   expect statuses(family, shop(always, for_jackets: if_hooded)) == "blocked limited blocked limited"
   expect statuses(family, shop(always, for_jackets: `"warning": {"need": "optional"}`))
     == "ready ready ready ready"
+}
+
+fn messages(family: Family, market: Market) -> List<Text> {
+  judge_in(family, market).verdicts.flat_map(remarks).map(each => "{each.kind}: {each.message}")
+}
+
+test "a weight that could be a thousand times more isn't guessed at" {
+  variants = [
+    `"size": 1, "weight": "1.500 g"`,
+    `"size": 2, "weight": "0.500 kg"`,
+    `"size": 3, "weight": "1,5 g"`,
+    `"size": 4, "weight": "1000 g"`,
+    `"size": 5, "weight": "1001 g"`,
+  ]
+
+  market = shop(`"weight": {"need": "required", "format": {"measure": "mass", "max": "1 kg"}}`)
+  german = jackets("", variants, language: "de")
+  expect statuses(german, market) == "blocked ready ready ready blocked"
+  expect messages(german, market) == [
+    `invalid: weight "1.500 g" can be read in two ways`,
+    `invalid: weight "1001 g" isn't accepted`,
+  ]
+
+  expect statuses(jackets("", variants, language: "en-US"), market)
+    == "ready ready ready ready blocked"
+}
+
+test "a size that could be a thousand times more is invalid" {
+  family = jackets("", [`"size": "1,500 g"`, `"size": "1500 g"`])
+  expect statuses(family, shop("")) == "blocked ready"
+  expect messages(family, shop("")) == [`invalid: size "1,500 g" can be read in two ways`]
 }
 
 fn finding_names(verdict: Verdict) -> List<Text> {

@@ -8,9 +8,15 @@ import ./value { Value }
 
 pub fn value(text: Str) -> Value { Value.read(text) else panic("the test's value isn't blank") }
 
-// Returns an English family of jackets that vary by size. Each of `variants` is the inside of a
+// Returns a family of jackets that vary by size. Each of `variants` is the inside of a
 // variant's JSON details, and their SKUs are A, B, C and so on. `more` is further JSON fields.
-pub fn jackets(shared: Str, variants: [Str], more: Str = "", choices: Str = `"size"`) -> Family {
+pub fn jackets(
+  shared: Str,
+  variants: [Str],
+  more: Str = "",
+  choices: Str = `"size"`,
+  language: Str = "en",
+) -> Family {
   var listed = List<Text>()
   for index, details in variants {
     listed.push("\{\"sku\": \"{Char(u8(65 + index))}\", \"details\": \{{details}\}\}")
@@ -18,7 +24,7 @@ pub fn jackets(shared: Str, variants: [Str], more: Str = "", choices: Str = `"si
 
   read_family("""
     \{
-      "name": "Jacket", "language": "en", "choices": [{choices}], {with_comma(more)}
+      "name": "Jacket", "language": "{language}", "choices": [{choices}], {with_comma(more)}
       "details": \{{with_comma(shared)} "category": "jackets"\},
       "variants": [{listed.join(", ")}]
     \}
