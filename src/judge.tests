@@ -199,6 +199,32 @@ test "a size that could be a thousand times more is invalid" {
   expect messages(family, shop("")) == [`invalid: size "1,500 g" can be read in two ways`]
 }
 
+test "an amount is read just as it's meant, or else it's said to have two readings" {
+  (whole, separator) = (each("", "0", "00", "012", "1", "12", "123", "1234"), each(".", ","))
+  (decimals, unit) = (each("5", "25", "125", "500", "1250"), each("g", " KG"))
+  language = each("en", "EN-gb", "de", "enm")
+  is_unclear = whole is "1" | "12" | "123"
+    and decimals.size == 3
+    and (separator == "," or language is "de" | "enm")
+
+  // With four more zeros, nobody could take the decimals for thousands.
+  (written, meant) = ("{whole}{separator}{decimals}{unit}", "{whole}.{decimals}0000{unit}")
+  family = jackets("", ["\"size\": \"{written}\"", "\"size\": \"{meant}\""], language: language)
+  market = shop(each("", `"size": {"format": {"measure": "mass"}}`))
+  expect statuses(family, market) == if is_unclear { "blocked ready" } else { "blocked blocked" }
+  expect messages(family, market)[0].ends_with("can be read in two ways") == is_unclear
+}
+
+test "elsewhere an unclear amount is accepted, but matches only what's spelled the same" {
+  (named, is_match) = each(("1.125 G", true), ("1125 mg", false), ("1125 g", false), ("1,125 g", false))
+  family = jackets(`"net": "1.125g"`, [`"size": 1`], language: "de")
+  options = `"net": {"format": {"options": ["` + named + `"]}}`
+  condition = `"note": {"need": "required", "when": [{"attribute": "net", "is": ["` + named + `"]}]}`
+  expect statuses(family, shop(`"net": {"need": "required"}`)) == "ready"
+  expect statuses(family, shop(options)) == if is_match { "ready" } else { "limited" }
+  expect statuses(family, shop(condition)) == if is_match { "blocked" } else { "ready" }
+}
+
 fn finding_names(verdict: Verdict) -> List<Text> {
   conflicts = verdict.conflicts.map(conflict => match conflict {
     :outsider(attribute, _, _) => "{attribute} outsider!"

@@ -1,5 +1,5 @@
 // A slow, plain judge, which shares no code with the library.
-import ./worlds { Country, Field, Level, Node, Rule, Shape, When, Word, World }
+import ./worlds { Country, Field, Level, Node, Rule, Shape, When, Word, World, has_two_readings }
 
 // One variant in one country.
 data Item { world: read World, country: read Country, sku: Str }
@@ -30,17 +30,36 @@ fn Item.stated<T>(self, field: Field, part: fn(Rule) -> T?) -> T? {
   @inherited(node => part(try node.rules.get(field)))
 }
 
-// Returns "" if the word is invalid.
-fn Item.valid_meaning(self, word: Word) -> Str {
-  match @stated(word.field, rule => rule.shape) else Shape.text {
+fn Item.shape(self, field: Field) -> Shape { @stated(field, rule => rule.shape) else Shape.text }
+
+// Returns what a word means in the markets' file, or "" if it's invalid.
+fn Item.market_meaning(self, word: Word) -> Str {
+  match @shape(word.field) {
     :text => word.meaning
     :usual => word.usual
     :other => word.other
   }
 }
 
+fn Item.is_unclear(self, word: Word) -> Bool { has_two_readings(word.text, @world.language) }
+
+// Returns what a word of the family's means as free text.
+fn Item.plain_meaning(self, word: Word) -> Str {
+  if @is_unclear(word) { word.text } else { word.meaning }
+}
+
+// Returns what a word of the family's means, or "" if it's invalid. No option is spelled unclearly.
+fn Item.valid_meaning(self, word: Word) -> Str {
+  if not @is_unclear(word) { return @market_meaning(word) }
+  if @shape(word.field) == :text and not @world.choices.has(word.field) { word.text } else { "" }
+}
+
+fn or_invalid(valid: Str, plain: Str) -> Text {
+  if valid == "" { "invalid {plain}" } else { valid }
+}
+
 fn Item.any_meaning(self, word: Word) -> Text {
-  if @valid_meaning(word) == "" { "invalid {word.meaning}" } else { @valid_meaning(word) }
+  or_invalid(@valid_meaning(word), @plain_meaning(word))
 }
 
 // Returns none if the field is missing or invalid.
@@ -51,7 +70,9 @@ fn Item.meaning(self, field: Field) -> Text? {
 
 fn Item.meets(self, condition: When) -> Bool {
   own = @word(condition.field) else return false
-  condition.words.is_empty() or condition.words.any(word => @any_meaning(word) == @any_meaning(own))
+  condition.words.is_empty() or condition.words.any(
+    word => word == own or or_invalid(@market_meaning(word), word.meaning) == @any_meaning(own)
+  )
 }
 
 fn Item.need(self, field: Field) -> Level {
@@ -76,7 +97,7 @@ fn Item.shown(self, word: Word, language: Str) -> Text? {
     gloss = @world.glosses.last_where(
       gloss => gloss.language == wanted
         and gloss.original.field == word.field
-        and gloss.original.meaning == word.meaning
+        and @plain_meaning(gloss.original) == @plain_meaning(word)
     ) else continue
     return gloss.text
   }

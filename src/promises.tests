@@ -11,7 +11,8 @@ import ./readiness { assess }
 import ./requirement { Format }
 import ./samples { jackets, shop }
 import ./value { Value }
-import ./worlds { Word, World }
+import ./wording { instruction }
+import ./worlds { Word, World, has_two_readings }
 
 // One attribute of a family, in all of its markets.
 data Subject { family: read Family, markets: [Market], attribute: Str }
@@ -117,8 +118,11 @@ test "any way of following a fix clears just what it says, and harms nothing" (s
 }
 
 test "so it does for a mass that has to be written briefly" {
-  world = World.draw(54)
-  check_promises(world.family(), world.markets())
+  market = shop(`
+    "weight": {"need": "required", "max_length": 5, "format": {"measure": "mass", "min": "1 lb"}}
+    `)
+
+  check_promises(jackets("", [`"size": 1`]), [market])
 }
 
 // Random worlds seldom line these up, so every combination is tried.
@@ -132,4 +136,32 @@ test "so it does for choices that are written as aliases, whether or not they're
   size =
     "\"size\": \{\"format\": {format}, \"translation\": \"{each("recommended", "required")}\"\}"
   check_promises(family, [shop(size), shop(size, "AT", `"de-AT", "en"`)])
+}
+
+test "so it does where a market's amounts have three decimals, and no fix writes one unclearly" {
+  (language, attribute) = (each("en", "de"), each("size", "weight"))
+  format = each(
+    `"text"`,
+    `{"options": ["1.500 g", "2,500 g", ["3.125 g", "0.003125 kg"], "7 g"]}`,
+    `{"measure": "mass", "min": "1.125 g", "max": "1.125 g"}`,
+    `{"measure": "mass", "min": "1.125 g", "max": "1.135 g"}`,
+    `{"measure": "mass", "min": "1 g", "max": "1.005 g"}`,
+  )
+
+  market = shop("""
+    "{attribute}": \{"need": "required", "format": {format}, "consistency": "{each("free", "same")}"\},
+    "note": \{"need": "required", "when": [\{"attribute": "{attribute}", "is": ["1.125 g", "2,500 g"]\}]\}
+    """)
+
+  other = "\"{attribute}\": \"{each("7 g", "1.500 g", "2,500 g")}\""
+  variants = if attribute == "size" { ["", other] } else { [`"size": 1`, "\"size\": 2, {other}"] }
+  family = jackets("", variants, language: language)
+  for proposal in assess(family, [market]).fixes.flat_map(fix => fix.alternatives) {
+    words = instruction(proposal.action).replace("\"", "").words().list()
+    for i in 1..words.size {
+      expect not has_two_readings("{words[i - 1]} {words[i].trim_suffix(",")}", language)
+    }
+  }
+
+  check_promises(family, [market])
 }

@@ -20,7 +20,7 @@ pub table Field | usual_format: Str                 | other_format: Str         
 }
 
 // `meaning` is what a word means as free text. `usual` and `other` are what it means under its
-// field's two formats, where they're empty if the word is invalid.
+// field's two formats, where they're empty if the word is invalid. That's as a market reads it.
 pub table Word | field: Field | text: Str | meaning: Str | usual: Str | other: Str {
   jackets      | :category    | "Jackets" | "jackets"    | ""         | ""
   vests        | :category    | "vests"   | "vests"      | ""         | ""
@@ -34,6 +34,7 @@ pub table Word | field: Field | text: Str | meaning: Str | usual: Str | other: S
   xl           | :size        | "XL"      | "xl"         | "xl"       | ""
   inches       | :size        | "12 in"   | "a foot"     | ""         | "a foot"
   centimeters  | :size        | "30.48cm" | "a foot"     | ""         | "a foot"
+  point_inches | :size        | "12.000 in" | "a foot"   | ""         | "a foot"
   navy         | :color       | "Navy"    | "navy"       | "navy"     | "blau"
   loud_navy    | :color       | "NAVY"    | "navy"       | "navy"     | "blau"
   marine       | :color       | "Marine"  | "marine"     | "navy"     | ""
@@ -46,6 +47,8 @@ pub table Word | field: Field | text: Str | meaning: Str | usual: Str | other: S
   ounces       | :weight      | "16 oz"   | "a pound"    | "a pound"  | "a pound"
   light        | :weight      | "9 g"     | "light"      | "light"    | ""
   heavy        | :weight      | "2 kg"    | "heavy"      | ""         | "heavy"
+  point_grams  | :weight      | "9.000 g" | "light"      | "light"    | ""
+  comma_grams  | :weight      | "9,000 g" | "9,000 g"    | ""         | ""
   down         | :fill        | "Down"    | "down"       | "down"     | "down"
   daune        | :fill        | "Daune"   | "daune"      | ""         | "down"
   wool         | :fill        | "wool"    | "wool"       | "wool"     | ""
@@ -61,6 +64,15 @@ pub table Word | field: Field | text: Str | meaning: Str | usual: Str | other: S
 }
 
 pub fn Field.words(self) -> List<Word> { Word.all.filter(word => word.field == self) }
+
+// Whether a family in this language can't tell the amount from one that's a thousand times more.
+pub fn has_two_readings(text: Str, language: Str) -> Bool {
+  pattern = text.chars.map(letter => if letter.is_digit() { "9" } else { "{letter}" }).join("")
+  separators = if language.cut('-').0 == "en" { "," } else { ".," }
+  not text.starts_with("0") and ["9", "99", "999"].any(whole => separators.chars.any(separator => {
+    pattern.strip_prefix("{whole}{separator}999")?.trim() is some("g" | "kg" | "in" | "mm")
+  }))
+}
 
 pub type Level = optional | recommended | required
 pub type Shape = text | usual | other
