@@ -1,9 +1,9 @@
 # Notes
 
 ## Open questions
-- **Is "1.500 g" a gram and a half?** It's taken to be, even in a German family, so it passes a limit
-  of 1 kg. "1,500 g" is no measure at all: it's invalid where the format is one, and elsewhere it's
-  text, and no twin of "1500 g". The family's language could decide both, or both could be refused.
+- **What does an unclear amount match, where it isn't invalid?** It's taken to match only what's
+  spelled with the same digits, separator and unit. So a German family's "1.500 g" is the option
+  "1.500 g", and meets a condition that names that, but it's neither "1.5 g" nor "1500 g".
 - **Which other spellings are one value?** These pairs are taken to differ, so both can be ready:
   "1/2 in" and "0.5 in" or "½ in", "1 000 g" and "1 kg", "10x20 cm" and "10 x 20 cm", "Men's" and
   "Men’s", and the Turkish "KIRMIZI" and "kırmızı". A market's `options` would catch them.
@@ -54,6 +54,9 @@
   and clash with nothing that stays.
 - Accents count when values are compared. So do the digits of a number that has no unit, unless its
   format is a number: dress sizes 0 and 00 differ. So do gauges 0G and 00G, unless it's a mass.
+- A number with no unit is never unclear. "1.500" is one and a half, and "1,500" is just text.
+- A fix rewrites a market's amount that would be unclear in the family, as "1.5 kg" for "1.500 kg" or
+  "1.1250 in" for "1.125 in". One that's unclear in the markets' file is never proposed.
 - Fluid ounces, pints and gallons aren't units, since they're ambiguous.
 - SKUs, attribute names and market codes are compared exactly. Overrides for an unknown market are
   reported as not judged.

@@ -42,6 +42,12 @@ Values are compared without regard to case, extra spaces, invisible characters, 
 unit. A measure is one decimal number, with a point or a comma, and one unit. The units are mm, cm,
 m, in (or an inch mark), ft, yd, mg, g, kg, oz, lb, ml, cl and l, which convert exactly.
 
+An amount with a unit is **unclear** if it has one to three digits, not beginning with 0, then a
+point or a comma, and then exactly three digits, since "1,500 g" may be 1.5 g or 1500 g. But a point
+is always decimal in the markets' file, and in a family that's written in English (en, en-US and so
+on). An unclear amount is invalid under a measure's format and as a free-text choice, so write
+"1,5 g" or "1500 g". A fix never proposes one, and its "any text" doesn't cover one.
+
 ## Markets
 See [examples/markets.json](examples/markets.json). Under each code are the market's `languages` and
 `categories`. A category has an `id`, and may have `children`, `varies_by` (the choices that a
@@ -78,7 +84,8 @@ fn main() {
 ```
 
 `judge.judge` gives the verdicts without the fixes, `change.apply` makes an edit, and
-`outcome.preview` says what an edit of your own would do.
+`outcome.preview` says what an edit of your own would do. Read its value with
+`Value.read(text, family.language.notation())`.
 
 Thirty variants take about a hundredth of a second. The time to find fixes grows with the square of
 the family: 1,000 variants in three markets took 2 seconds, and 17 when they were all identical. It

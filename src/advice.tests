@@ -88,7 +88,17 @@ fn can_be_raised(family: Family, market: Market, sku: Str, attribute: Str) -> Bo
   before = judge_in(family, market).verdicts
   position = family.variants.keys().find(sku) else panic("the variant is in the family")
   (words + ["n", "3", "5g", "1kg"]).any(text => {
-    after = judge_in(filled(family, slot, value(text)), market).verdicts
+    entered = value(text, family.language.notation())
+
+    // A fix never proposes an unclear amount, or writes one that's too long more briefly.
+    is_abridged = entered.measure is not none and before.any(verdict => {
+      family.value(verdict.sku, market.code, attribute)?.key == entered.key
+        and verdict.gaps.any(gap => gap.attribute == attribute and gap.flaw is :too_long(_, none))
+    })
+
+    if entered.is_unclear or is_abridged { return false }
+
+    after = judge_in(filled(family, slot, entered), market).verdicts
     Int(after[position].status()) > Int(before[position].status())
       and after[position].gaps.all(gap => gap.attribute != attribute)
       and every i in 0..after.size { after[i].conflicts.all(new => before[i].conflicts.has(new)) }

@@ -6,7 +6,7 @@
 import ./change { Slot }
 import ./family { Attribute, category_attribute }
 import ./inspect { Offer }
-import ./measure { Measure, Range }
+import ./measure { Measure, Notation, Range }
 import ./profile { reading_of }
 import ./requirement { Requirement }
 import ./survey { Standing, Survey }
@@ -18,6 +18,7 @@ pub data OpenValue {
   max_length: Int? = none,
   must_be_new: Bool = false,  // No variant has it for this attribute, and no translation gives it.
   except: List<Value> = [],
+  notation: Notation,  // This is the family's. No amount that's unclear in it is covered.
 }
 
 pub data Candidates { named: List<Value> = [], open: (OpenValue, Value)? = none }
@@ -95,7 +96,9 @@ fn listed_value(survey: Survey, standing: Standing, slot: Slot) -> Value? {
 
   for position in standing.members() {
     reading = reading_of(standing.profiles[position].identity, slot.attribute()) else continue
-    if not reached.has(position) { return Value.read(reading.text) }
+    if not reached.has(position) {
+      return Value.read(reading.text, survey.family.language.notation())
+    }
   }
 
   none
@@ -136,12 +139,17 @@ fn aliases_of(values: [Value], demands: [Demand]) -> List<Value> {
   aliases.values()
 }
 
+// Returns the values as the seller would have to write them, without any that are unclear.
+fn written_in(notation: Notation, values: [Value]) -> List<Value> {
+  values.filter_map(value => value.written_in(notation))
+}
+
 // Keeps the first spelling of each value that every demand accepts. Translations go by spelling, so
 // where they're wanted, each spelling has to be tried.
-fn accepted(values: [Value], demands: [Demand]) -> List<Value> {
+fn accepted(values: [Value], demands: [Demand], notation: Notation) -> List<Value> {
   is_translated = demands.any(demand => demand.requirement.translation != :optional)
   var by_meaning = Map<List<Text>, Value>()
-  for value in values {
+  for value in written_in(notation, values) {
     if not demands.all(demand => demand.accepts(value)) { continue }
     meaning: List<Text> = if is_translated {
       [value.key]
@@ -155,7 +163,9 @@ fn accepted(values: [Value], demands: [Demand]) -> List<Value> {
   by_meaning.values()
 }
 
-fn as_value(text: Str) -> Value { Value.read(text) else panic("a sample isn't blank") }
+fn as_value(text: Str) -> Value {
+  Value.read(text, :decimal_point) else panic("a sample isn't blank")
+}
 
 // Returns a single private-use character, which is short enough for any length limit.
 fn sample_text(avoided: [Value]) -> Value? {
@@ -175,20 +185,20 @@ fn is_unused_amount(sample: Value, range: Range, avoided: [Value]) -> Bool {
 }
 
 // Takes ever smaller steps from an end of the range, which has to hold more than one amount.
-fn sample_measure(range: Range, avoided: [Value]) -> Value {
+fn sample_measure(range: Range, avoided: [Value], notation: Notation) -> Value {
   start = range.min else range.max else Measure.zero(range.dimension)
   direction = if range.min is none and range.max is not none { -1 } else { 1 }
   var places: Size = 0
   loop {
-    sample = as_value(start.nudged(direction, places).text())
+    sample = as_value(start.nudged(direction, places).text_in(notation))
     if is_unused_amount(sample, range, avoided) { return sample }
     places += 1
   }
 }
 
 // A sample that's too long may fit without its space, or as a small number of some other unit.
-fn short_measure(range: Range, avoided: [Value], limit: Int) -> Value? {
-  nearest = as_value(sample_measure(range, avoided).text.replace(" ", ""))
+fn short_measure(range: Range, avoided: [Value], limit: Int, notation: Notation) -> Value? {
+  nearest = as_value(sample_measure(range, avoided, notation).text.replace(" ", ""))
   if nearest.length() <= limit { return nearest }
 
   for count in 1..100 {
@@ -205,7 +215,7 @@ fn short_measure(range: Range, avoided: [Value], limit: Int) -> Value? {
 fn open_candidates(take open: OpenValue, demands: [Demand], avoided: [Value]) -> Candidates {
   for demand in demands {
     match demand.requirement.format {
-      :text => {}
+      :text | :choice_text => {}
       :options(_) => return Candidates {}
       :measure(range) => open.range = (open.range else range).overlap(range)
         else return Candidates {}
@@ -217,9 +227,9 @@ fn open_candidates(take open: OpenValue, demands: [Demand], avoided: [Value]) ->
   if range.only_amount() is some(amount) { return Candidates { named: [as_value(amount.text())] } }
 
   sample = if open.max_length is some(limit) {
-    short_measure(range, avoided, limit) else return Candidates {}
+    short_measure(range, avoided, limit, open.notation) else return Candidates {}
   } else {
-    sample_measure(range, avoided)
+    sample_measure(range, avoided, open.notation)
   }
 
   Candidates { open: (open, sample) }
@@ -237,7 +247,7 @@ fn categories_for(survey: Survey, slot: Slot) -> List<Value> {
 }
 
 pub fn find_candidates(survey: Survey, slot: Slot) -> Candidates {
-  attribute = slot.attribute()
+  (attribute, notation) = (slot.attribute(), survey.family.language.notation())
   demands = survey.standings.flat_map(standing => demands_in(survey, standing, slot))
   max_length = demands.filter_map(demand => demand.requirement.max_length).min()
   translations = survey.family.translations_of(attribute)
@@ -246,8 +256,13 @@ pub fn find_candidates(survey: Survey, slot: Slot) -> Candidates {
   in_use: List<Value> = if is_compared { values_in_use(survey, slot) } else { [] }
   not_new = in_use + translations.map(translation => translation.translated)
   if slot is :translation(_) {
-    except: List<Value> = if is_choice { aliases_of(not_new, demands) } else { [] }
-    open = OpenValue { max_length, must_be_new: is_choice, except }
+    except: List<Value> = if is_choice {
+      written_in(notation, aliases_of(not_new, demands))
+    } else {
+      []
+    }
+
+    open = OpenValue { max_length, must_be_new: is_choice, except, notation }
     return Candidates { open: sample_text(not_new + except).map(sample => (open, sample)) }
   }
 
@@ -258,10 +273,12 @@ pub fn find_candidates(survey: Survey, slot: Slot) -> Candidates {
 
   listed = survey.standings.filter_map(standing => listed_value(survey, standing, slot))
   if not listed.is_empty() {
-    return Candidates { named: accepted(listed + aliases_of(listed, demands), demands) }
+    return Candidates { named: accepted(listed + aliases_of(listed, demands), demands, notation) }
   }
 
-  if attribute == category_attribute { return Candidates { named: categories_for(survey, slot) } }
+  if attribute == category_attribute {
+    return Candidates { named: written_in(notation, categories_for(survey, slot)) }
+  }
 
   var special = demands.flat_map(demand => demand.triggers)
   if demands.any(demand => demand.requirement.translation != :optional) {
@@ -270,11 +287,11 @@ pub fn find_candidates(survey: Survey, slot: Slot) -> Candidates {
 
   used_keys = Set.of(in_use.map(value => value.key))
   except = Map
-    .of(special, value => (value.key, value))
+    .of(written_in(notation, special), value => (value.key, value))
     .values()
     .filter(value => not used_keys.has(value.key))
-  open = OpenValue { max_length, must_be_new: not in_use.is_empty(), except }
+  open = OpenValue { max_length, must_be_new: not in_use.is_empty(), except, notation }
   others = open_candidates(open, demands, not_new + special)
   named = in_use + special + demands.flat_map(options_of) + others.named
-  Candidates { named: accepted(named, demands), open: others.open }
+  Candidates { named: accepted(named, demands, notation), open: others.open }
 }

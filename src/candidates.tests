@@ -36,7 +36,8 @@ test "a value that a condition names is set apart from the open ones" {
   market = shop(`"source": {"need": "required", "when": [{"attribute": "fill", "is": ["down"]}]}`)
   found = candidates_for(jackets("", [`"size": "M"`]), [market], Detail { attribute: "fill" })
   expect found.named == [value("down")]
-  expect found.open is some((open, _)) and open == OpenValue { except: [value("down")] }
+  expect found.open is some((open, _))
+    and open == OpenValue { except: [value("down")], notation: :decimal_point }
 }
 
 test "a choice can fill a hole in the grid or be new, but can't make a twin" {
@@ -49,7 +50,8 @@ test "a choice can fill a hole in the grid or be new, but can't make a twin" {
   family = jackets("", variants, choices: `"size", "color"`)
   found = candidates_for(family, [shop("")], Detail { attribute: "size", skus: ["D"] })
   expect found.named == [value("M")]
-  expect found.open is some((open, _)) and open == OpenValue { must_be_new: true }
+  expect found.open is some((open, _))
+    and open == OpenValue { must_be_new: true, notation: :decimal_point }
 }
 
 test "what has to be the same can only take the listing's value" {

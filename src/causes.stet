@@ -102,7 +102,7 @@ fn Finder.gap_remedies(self) -> List<Remedy> {
         _ if @must_be_distinct(sku, attribute) => remedies.append(@fills(attribute, [sku]))
         :missing if @family.choices.has(attribute) => remedies.append(@fills(attribute, [sku]))
         :missing => lacking.get_or_insert(attribute, []).push(sku)
-        :invalid(_) | :too_long(_, none) =>
+        :invalid(_, _) | :too_long(_, none) =>
           mistaken.get_or_insert((attribute, @key(sku, attribute)), []).push(sku)
       }
     }

@@ -3,24 +3,28 @@ import json
 import ./family { Details, Family, Glossary, Layer, Phrasebook, Sku, Translation }
 import ./json_input { members, read_language, read_name, read_names, read_optional_value }
 import ./language { Language }
+import ./measure { Notation }
 import ./value { Value }
 
-fn read_details(node: json.Node) -> Details {
+fn read_details(node: json.Node, notation: Notation) -> Details {
   var details: Details = Map()
-  for member in members(node) { details[member.name] = read_optional_value(member.value) }
+  for member in members(node) {
+    details[member.name] = read_optional_value(member.value, notation)
+  }
+
   details
 }
 
-fn read_layer(node: json.Node) -> Layer {
-  var layer = Layer { everywhere: read_details(node.at("details")) }
+fn read_layer(node: json.Node, notation: Notation) -> Layer {
+  var layer = Layer { everywhere: read_details(node.at("details"), notation) }
   for market in members(node.at("markets")) {
-    layer.by_market[market.name] = read_details(market.value)
+    layer.by_market[market.name] = read_details(market.value, notation)
   }
 
   layer
 }
 
-fn read_variants(node: json.Node) -> Map<Sku, Layer> {
+fn read_variants(node: json.Node, notation: Notation) -> Map<Sku, Layer> {
   var variants = Map<Sku, Layer>()
   for variant in node.items() {
     variant.deny_unknown_names(["sku", "details", "markets"])
@@ -29,18 +33,19 @@ fn read_variants(node: json.Node) -> Map<Sku, Layer> {
       fail variant.at("sku").error("is used by an earlier variant")
     }
 
-    variants[sku] = read_layer(variant)
+    variants[sku] = read_layer(variant, notation)
   }
 
   if variants.is_empty() { fail node.error("needs at least one variant") }
   variants
 }
 
-fn read_glossary(node: json.Node) -> Glossary {
+fn read_glossary(node: json.Node, notation: Notation) -> Glossary {
   var glossary: Glossary = Map()
   for entry in members(node) {
-    original = Value.read(entry.name) else fail entry.value.error("translates a blank text")
-    translated = read_optional_value(entry.value) else continue
+    original =
+      Value.read(entry.name, notation) else fail entry.value.error("translates a blank text")
+    translated = read_optional_value(entry.value, notation) else continue
     if glossary.get(original.key) is some(earlier) and earlier.translated.key != translated.key {
       fail entry.value.error("has another translation under a different spelling")
     }
@@ -51,7 +56,7 @@ fn read_glossary(node: json.Node) -> Glossary {
   glossary
 }
 
-fn read_phrasebooks(node: json.Node) -> Map<Language, Phrasebook> {
+fn read_phrasebooks(node: json.Node, notation: Notation) -> Map<Language, Phrasebook> {
   var phrasebooks = Map<Language, Phrasebook>()
   for section in members(node) {
     language = Language.read(section.name) else fail section.value.error("isn't a language tag")
@@ -61,7 +66,7 @@ fn read_phrasebooks(node: json.Node) -> Map<Language, Phrasebook> {
         fail attribute.value.error("is given twice for this language")
       }
 
-      phrasebook[attribute.name] = read_glossary(attribute.value)
+      phrasebook[attribute.name] = read_glossary(attribute.value, notation)
     }
   }
 
@@ -74,12 +79,14 @@ pub fn read_family(source: [u8]) -> Family {
   root.deny_unknown_names([
     "name", "language", "choices", "details", "markets", "translations", "variants",
   ])
+  (name, language) = (read_name(root.at("name")), read_language(root.at("language")))
+  notation = language.notation()
   Family {
-    name: read_name(root.at("name")),
-    language: read_language(root.at("language")),
+    name,
+    language,
     choices: read_names(root.at("choices")),
-    shared: read_layer(root),
-    variants: read_variants(root.at("variants")),
-    phrasebooks: Frozen.of(read_phrasebooks(root.at("translations"))),
+    shared: read_layer(root, notation),
+    variants: read_variants(root.at("variants"), notation),
+    phrasebooks: Frozen.of(read_phrasebooks(root.at("translations"), notation)),
   }
 }

@@ -26,7 +26,7 @@ test "the most specific detail wins, and a null or a blank withdraws one" {
 fn translated(family: Family, attribute: Str, text: Str, tag: Str) -> Text? {
   market = shop("", languages: "\"{tag}\"")
   Excerpt.of(family, "A", market)
-    .translate(attribute, try Value.read(text), try Language.read(tag))?.text
+    .translate(attribute, try Value.read(text, :decimal_point), try Language.read(tag))?.text
 }
 
 test "a translation is found by attribute, normalized text and the closest language" {

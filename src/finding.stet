@@ -10,7 +10,7 @@ pub Status is Json
 
 pub type Flaw =
   | missing
-  | invalid(text: Text)
+  | invalid(text: Text, is_unclear: Bool)
   | untranslated(text: Text, language: Language)
   | too_long(limit: Int, translation: Language?)
 

@@ -109,7 +109,7 @@ fn Offer.gaps(self, attribute: Str) -> List<Gap> {
   }
 
   if requirement.format.normalize(value) is none {
-    return [Gap { attribute, flaw: :invalid(value.text), blocks }]
+    return [Gap { attribute, flaw: :invalid(value.text, value.is_unclear), blocks }]
   }
 
   @wording_gaps(attribute, value, requirement, is_required: blocks)
@@ -176,7 +176,9 @@ spec fn Offer.reads_well(
 
 spec fn Offer.has_good_value(self, attribute: Str, excused: Need) -> Bool {
   value = @value(attribute) else return false
-  stated = @category.requirements.get(attribute) else return true
+  is_unclear_choice = value.is_unclear and @excerpt.choices.has(attribute)
+  stated = @category.requirements.get(attribute) else return not is_unclear_choice
+  if is_unclear_choice and stated.format is :text { return false }
   stated.format.normalize(value) is not none and every language in @excerpt.market.languages {
     @reads_well(attribute, value, stated, language, excused)
   }
@@ -231,7 +233,7 @@ pub fn find_gaps(excerpt: Excerpt) -> List<Gap> {
 
   offer = Offer.find(excerpt) else {
     id = excerpt.sources.value(category_attribute)
-    flaw: Flaw = if id is some(unknown) { :invalid(unknown.text) } else { :missing }
+    flaw: Flaw = if id is some(unknown) { :invalid(unknown.text, false) } else { :missing }
     return [Gap { attribute: category_attribute, flaw, blocks: true }]
   }
 

@@ -1,6 +1,7 @@
 // What the readers of families and markets have in common. Each fails with a path into the JSON.
 import json
 import ./language { Language }
+import ./measure { Notation }
 import ./value { Value }
 
 // Returns the members of an object that may be left out.
@@ -28,15 +29,11 @@ pub fn read_language(node: json.Node) -> Language {
 }
 
 // Returns none for null or blank text. Numbers, true and false are read as they're written.
-pub fn read_optional_value(node: json.Node) -> Value? {
+pub fn read_optional_value(node: json.Node, notation: Notation) -> Value? {
   match node.value() {
     :missing | :null => none
-    :text(text) | :number(text) => Value.read(text)
-    :bool(flag) => Value.read("{flag}")
+    :text(text) | :number(text) => Value.read(text, notation)
+    :bool(flag) => Value.read("{flag}", notation)
     else => fail node.error("must be text, a number, true or false")
   }
-}
-
-pub fn read_value(node: json.Node) -> Value {
-  read_optional_value(node) else fail node.error("needs a value")
 }

@@ -216,10 +216,12 @@ test "an amount is read just as it's meant, or else it's said to have two readin
 }
 
 test "elsewhere an unclear amount is accepted, but matches only what's spelled the same" {
-  (named, is_match) = each(("1.125 G", true), ("1125 mg", false), ("1125 g", false), ("1,125 g", false))
+  (named, is_match) =
+    each(("1.125 G", true), ("1125 mg", false), ("1125 g", false), ("1,125 g", false))
   family = jackets(`"net": "1.125g"`, [`"size": 1`], language: "de")
   options = `"net": {"format": {"options": ["` + named + `"]}}`
-  condition = `"note": {"need": "required", "when": [{"attribute": "net", "is": ["` + named + `"]}]}`
+  condition =
+    `"note": {"need": "required", "when": [{"attribute": "net", "is": ["` + named + `"]}]}`
   expect statuses(family, shop(`"net": {"need": "required"}`)) == "ready"
   expect statuses(family, shop(options)) == if is_match { "ready" } else { "limited" }
   expect statuses(family, shop(condition)) == if is_match { "blocked" } else { "ready" }

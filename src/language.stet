@@ -1,4 +1,5 @@
 // Language tags, such as "de" or "fr-CA". They're kept in lower case.
+import ./measure { Notation }
 
 pub type Language { tag: Text }
 
@@ -27,4 +28,9 @@ pub fn Language.fallbacks(self) -> List<Language> {
 // Whether text in this language needs no translation for readers of the other.
 pub fn Language.serves(self, other: Language) -> Bool {
   other.fallbacks().has(self) or @fallbacks().has(other)
+}
+
+// Only in English is a point always taken to be decimal.
+pub fn Language.notation(self) -> Notation {
+  if @tag.cut('-').0 == "en" { :decimal_point } else { :unknown }
 }

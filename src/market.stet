@@ -70,7 +70,11 @@ fn Market.add_leaves(
 // Returns what's asked of an attribute in a family that offers these choices.
 pub fn Category.requirement(self, attribute: Str, choices: [Attribute]) -> Requirement {
   var requirement = @requirements.get(attribute) else Requirement {}
-  if choices.has(attribute) { requirement.clauses = [Clause { need: :required }] }
+  if choices.has(attribute) {
+    requirement.clauses = [Clause { need: :required }]
+    if requirement.format is :text { requirement.format = :choice_text }
+  }
+
   requirement
 }
 

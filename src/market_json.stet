@@ -1,7 +1,7 @@
 // Reads markets from JSON. An unknown field is refused, since it's likely a misspelled requirement.
 import json
 import ./family { MarketCode, category_attribute }
-import ./json_input { members, read_language, read_name, read_names, read_value }
+import ./json_input { members, read_language, read_name, read_names, read_optional_value }
 import ./language { Language }
 import ./market { CategoryTree, Languages, Market }
 import ./measure { Dimension, Measure, Range }
@@ -10,6 +10,10 @@ import ./value { Value }
 
 fn optional<T>(node: json.Node, reader: fn(json.Node) -> T fails json.Error) -> T? {
   if node.has_value() { reader(node) } else { none }
+}
+
+fn read_value(node: json.Node) -> Value {
+  read_optional_value(node, :decimal_point) else fail node.error("needs a value")
 }
 
 fn read_bound(node: json.Node, dimension: Dimension) -> Measure {
@@ -40,7 +44,7 @@ fn read_options(node: json.Node) -> Map<Text, Spelling> {
       [read_value(item)]
     }
 
-    for written in names {
+    for written in names.flat_map(name => name.with_unclear_reading()) {
       spelling = spellings.get_or_insert(written.key, Spelling { written, option: names[0] })
       if spelling.option.key != names[0].key {
         fail item.error("shares a name with another option")
@@ -63,8 +67,11 @@ fn read_format(node: json.Node) -> Format {
 
 fn read_condition(node: json.Node) -> Condition {
   node.deny_unknown_names(["attribute", "is"])
-  values = optional(node.at("is"), listed => listed.list(min_items: 1, f: read_value))
-  Condition { attribute: read_name(node.at("attribute")), values: values else [] }
+  values = optional(node.at("is"), listed => listed.list(min_items: 1, f: read_value)) else []
+  Condition {
+    attribute: read_name(node.at("attribute")),
+    values: values.flat_map(value => value.with_unclear_reading()),
+  }
 }
 
 fn read_refinement(node: json.Node) -> Refinement {

@@ -43,7 +43,7 @@ test "a category inherits each part that it doesn't state, and nothing from its 
 test "a choice is always required, and can't vary unless the category allows it" {
   categories = market_with(clothing).categories
   expect categories["jackets"].requirement("color", ["color"])
-    == requirement.Requirement { clauses: unconditional(:required) }
+    == requirement.Requirement { clauses: unconditional(:required), format: :choice_text }
   expect categories["socks"].demands(:same, "color", ["color"])
   expect not categories["jackets"].demands(:same, "color", ["color"])
   expect categories["socks"].requirement("care", ["care"]).clauses == unconditional(:required)

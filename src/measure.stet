@@ -54,27 +54,64 @@ fn reduced(dimension: Dimension, take digits: Integer, places: Size) -> Measure 
 pub fn Measure.zero(dimension: Dimension) -> Measure { reduced(dimension, Integer.from_int(0), 0) }
 
 const number_bytes = ascii_set("0123456789.,")
+const separators = ascii_set(".,")
+
+// Splits text such as "1.5 kg" into what may be a number, and its unit.
+fn split_amount(text: Str) -> (Str, Unit)? {
+  number_end = text.skip(0, number_bytes)
+  spelling = text[number_end..].trim()
+  (text[..number_end], try Unit.all.first_where(known => known.spellings.split(' ').has(spelling)))
+}
+
+// Whether a writer's point is known to be decimal, or might separate thousands as a comma might.
+pub type Notation = decimal_point | unknown
+
+// Whether the amount is a thousand times larger to some readers than to others.
+fn has_two_readings(number: Str, unit: Unit, notation: Notation) -> Bool {
+  (whole, rest) = number.cut_in(separators)
+  unit != :count
+    and (notation == :unknown or number.has(','))
+    and 1 <= whole.size <= 3
+    and not whole.starts_with("0")
+    and rest is some(decimals)
+    and decimals.size == 3
+    and decimals.bytes.all(byte => byte.is_digit())
+}
+
+// Returns a key for lower-case text that's an unclear amount, or none for any other text. The unit
+// is written out, so that this is never a measure's text.
+pub fn unclear_key(text: Str, notation: Notation) -> Text? {
+  (number, unit) = try split_amount(text)
+  if has_two_readings(number, unit, notation) { "{number} {unit}" } else { none }
+}
+
+// Rewrites a measure that has a decimal point, if it would be unclear in this notation.
+pub fn clarified(text: Str, notation: Notation) -> Text {
+  (number, unit) = split_amount(text) else return text
+  if not has_two_readings(number, unit, notation) { return text }
+  digits = if number.ends_with("0") { number.without_trailing_zeros() } else { "{number}0" }
+  "{digits}{text[number.size..]}"
+}
 
 // Returns a number's digits, and how many of them follow its decimal point or comma.
-fn read_decimal(text: Str) -> (Integer, Size)? {
-  has_comma = text.contains(",")
-  (whole, rest) = if has_comma { text.cut(',') } else { text.cut('.') }
+fn read_decimal(number: Str, unit: Unit) -> (Integer, Size)? {
+  (whole, rest) = if number.has(',') { number.cut(',') } else { number.cut('.') }
   fraction = rest else ""
 
-  // "1,500" is a thousand times larger in some countries than in others.
-  if has_comma and fraction.size == 3 and whole != "0" { return none }
+  // A plain "1,500" isn't called unclear, since it may be a label, but nor is it a number.
+  if unit == :count and number.has(',') and fraction.size == 3 and whole != "0" { return none }
 
   digits = "{whole}{fraction}"
   (try Integer.parse_decimal(digits, max_digits: digits.size), fraction.size)
 }
 
-// Reads lower-case text such as "1.5 kg", "1,5kg" or "-10". Only a plain number may be negative.
+// Reads lower-case text such as "1.5 kg", "1,5kg" or "-10", in which a point is decimal. Only a
+// plain number may be negative.
 pub fn Measure.read(text: Str) -> Measure? {
-  unsigned = text.trim_prefix("-")
-  number_end = unsigned.skip(0, number_bytes)
-  (digits, places) = try read_decimal(unsigned[..number_end])
-  spelling = unsigned[number_end..].trim()
-  unit = try Unit.all.first_where(known => known.spellings.split(' ').has(spelling))
+  (number, unit) = try split_amount(text.trim_prefix("-"))
+  if has_two_readings(number, unit, :decimal_point) { return none }
+
+  (digits, places) = try read_decimal(number, unit)
   is_negative = text.starts_with("-")
   if is_negative and unit.dimension != :number { return none }
 
@@ -111,6 +148,8 @@ pub Measure is Shown {
     text
   }
 }
+
+pub fn Measure.text_in(self, notation: Notation) -> Text { clarified(@text(), notation) }
 
 // The measures of one dimension from `min` to `max`, including both.
 pub data Range { dimension: Dimension, min: Measure? = none, max: Measure? = none }

@@ -70,9 +70,10 @@ fn Item.meaning(self, field: Field) -> Text? {
 
 fn Item.meets(self, condition: When) -> Bool {
   own = @word(condition.field) else return false
-  condition.words.is_empty() or condition.words.any(
-    word => word == own or or_invalid(@market_meaning(word), word.meaning) == @any_meaning(own)
-  )
+  condition.words.is_empty()
+    or condition.words.any(
+      word => word == own or or_invalid(@market_meaning(word), word.meaning) == @any_meaning(own)
+    )
 }
 
 fn Item.need(self, field: Field) -> Level {

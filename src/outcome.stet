@@ -23,7 +23,7 @@ pub type Outcome = List<Impact>
 // Swapping one invalid or untranslated text for another isn't progress, so texts aren't compared.
 fn is_same_gap(before: Gap, after: Gap) -> Bool {
   before.attribute == after.attribute and match (before.flaw, after.flaw) {
-    (:invalid(_), :invalid(_)) => true
+    (:invalid(_, _), :invalid(_, _)) => true
     (:untranslated(_, first), :untranslated(_, second)) => first == second
     else => before.flaw == after.flaw
   }

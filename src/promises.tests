@@ -48,9 +48,15 @@ fn Subject.values_to_try(self, open: OpenValue) -> List<Value> {
   }
 
   if open.max_length is some(limit) { texts.push("e\u{301}".repeat(limit)) }
-  if open.range?.min is some(low) { texts += [low.text(), low.nudged(1, 3).text()] }
-  if open.range?.max is some(high) { texts += [high.text(), high.nudged(-1, 3).text()] }
-  Set.of(texts).map(text => samples.value(text))
+  if open.range?.min is some(low) {
+    texts += [low, low.nudged(1, 3)].map(edge => edge.text_in(open.notation))
+  }
+
+  if open.range?.max is some(high) {
+    texts += [high, high.nudged(-1, 3)].map(edge => edge.text_in(open.notation))
+  }
+
+  Set.of(texts).map(text => samples.value(text, @family.language.notation()))
 }
 
 // Reads the description as generously as a seller could. So an option's alias is a value of its
@@ -59,6 +65,7 @@ fn Subject.fitting(self, open: OpenValue, values: [Value]) -> List<Value> {
   avoided = if open.must_be_new { open.except + @values_in_use() } else { open.except }
   is_number = @formats().any(format => format is :measure(range) and range.dimension == :number)
   values.filter(entered => {
+    if entered.is_unclear { return false }
     if open.range is some(range) and not (entered.measure is some(amount) and range.has(amount)) {
       return false
     }
@@ -76,7 +83,8 @@ fn ways_to_follow(action: Action, family: Family, markets: [Market]) -> List<Cha
   match action {
     :split(skus) => [:split(skus)]
     :remove(skus) => [:remove(skus)]
-    :choose(slot, values) => values.map(chosen => Change.set(slot, samples.value(chosen.text)))
+    :choose(slot, values) =>
+      values.map(chosen => Change.set(slot, samples.value(chosen.text, family.language.notation())))
     :enter(slot, open) => {
       subject = Subject { family, markets, attribute: slot.attribute() }
       subject.fitting(open, subject.values_to_try(open)).map(entered => Change.set(slot, entered))

@@ -46,8 +46,8 @@ data ReportJson is Json {
 fn open_json(open: OpenValue) -> OpenJson {
   OpenJson {
     measure: open.range?.dimension,
-    min: open.range?.min?.text(),
-    max: open.range?.max?.text(),
+    min: open.range?.min?.text_in(open.notation),
+    max: open.range?.max?.text_in(open.notation),
     max_length: open.max_length,
     must_be_new: open.must_be_new,
     except: open.except.map(value => value.text),

@@ -46,8 +46,8 @@ fn check_change(change: json.Node, action: Action) {
       check_slot(change, slot)
       described = change.at("any_value")
       expect described.at("measure").as_text() == open.range?.dimension.name
-      expect described.at("min").as_text() == open.range?.min?.text()
-      expect described.at("max").as_text() == open.range?.max?.text()
+      expect described.at("min").as_text() == open.range?.min?.text_in(open.notation)
+      expect described.at("max").as_text() == open.range?.max?.text_in(open.notation)
       expect described.at("max_length").opt_int() == open.max_length
       expect described.at("must_be_new").json() == "{open.must_be_new}"
       expect texts(described.at("except")) == open.except.map(value => value.text)

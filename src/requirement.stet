@@ -16,6 +16,7 @@ pub data Spelling { written: Value, option: Value }
 
 pub type Format =
   | text
+  | choice_text  // Any text but an unclear amount, which could hide a twin.
   | options(Frozen<Map<Text, Spelling>>)  // The options and their aliases, by key.
   | measure(Range)
 
@@ -23,6 +24,7 @@ pub type Format =
 pub fn Format.normalize(self, value: Value) -> Text? {
   match self {
     :text => value.key
+    :choice_text => if value.is_unclear { none } else { value.key }
     :options(spellings) => spellings.get(value.key)?.option.key
     :measure(range) => if value.measure is some(amount) and range.has(amount) {
       amount.text()

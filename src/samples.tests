@@ -4,9 +4,12 @@ import ./family_json { read_family }
 import ./finding { Gap }
 import ./market { Market }
 import ./market_json { read_markets }
+import ./measure { Notation }
 import ./value { Value }
 
-pub fn value(text: Str) -> Value { Value.read(text) else panic("the test's value isn't blank") }
+pub fn value(text: Str, notation: Notation = :decimal_point) -> Value {
+  Value.read(text, notation) else panic("the test's value isn't blank")
+}
 
 // Returns a family of jackets that vary by size. Each of `variants` is the inside of a
 // variant's JSON details, and their SKUs are A, B, C and so on. `more` is further JSON fields.
@@ -60,7 +63,7 @@ pub fn shop(
 pub fn gap_name(gap: Gap) -> Text {
   flaw: Text = match gap.flaw {
     :missing => "missing"
-    :invalid(_) => "invalid"
+    :invalid(_, _) => "invalid"
     :untranslated(_, language) => "lacks {language}"
     :too_long(_, some(language)) => "long in {language}"
     :too_long(_, none) => "long"

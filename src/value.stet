@@ -1,11 +1,12 @@
 // An attribute's value as someone wrote it, with the normalized forms that it's compared by.
 import unicode
-import ./measure { Measure }
+import ./measure { Measure, Notation, clarified, unclear_key }
 
 pub type Value {
   pub readonly text: Text,  // This is trimmed, and never blank.
   pub readonly key: Text,   // Two spellings of one value have the same key.
   pub readonly measure: Measure?,
+  pub readonly is_unclear: Bool = false,  // It's an amount that can be read in two ways.
 }
 
 // Removes the differences that don't help a buyer to tell two texts apart.
@@ -33,13 +34,34 @@ fn amount_key(amount: Measure, written: Str) -> Text {
 }
 
 // Returns none if the text is blank.
-pub fn Value.read(text: Str) -> Value? {
+pub fn Value.read(text: Str, notation: Notation) -> Value? {
   folded = fold(text)
   if folded.is_empty() { return none }
+  if unclear_key(folded, notation) is some(key) {
+    return Value { text: unicode.trim(text), key, measure: none, is_unclear: true }
+  }
 
   measure = Measure.read(folded)
   key = if measure is some(amount) { amount_key(amount, folded) } else { folded }
   Value { text: unicode.trim(text), key, measure }
+}
+
+// Returns a market's value, and then what a family makes of the same text if it finds it unclear.
+pub fn Value.with_unclear_reading(self) -> List<Value> {
+  if @measure is not none and Value.read(@text, :unknown) is some(copied) and copied.is_unclear {
+    [self, copied]
+  } else {
+    [self]
+  }
+}
+
+// Returns the value in words that mean just that in this notation, or none if it's unclear itself.
+pub fn Value.written_in(self, notation: Notation) -> Value? {
+  if @is_unclear { return none }
+  if @measure is none { return self }
+  folded = fold(@text)
+  if unclear_key(folded, notation) is none { return self }
+  Value.read(clarified(folded, notation), notation)
 }
 
 // Counts the characters that a reader sees.

@@ -1,4 +1,4 @@
-fn key(text: Str) -> Text? { Value.read(text)?.key }
+fn key(text: Str) -> Text? { Value.read(text, :decimal_point)?.key }
 
 test "case, spacing, width, invisible marks and units don't tell values apart" {
   expect key(each("Navy Blue", " NAVY\u{a0} blue\n", "Ｎａｖｙ blue", "Na\u{200b}vy blue"))
@@ -53,11 +53,11 @@ test "accents and the digits of a label do" {
 }
 
 test "blank text is no value" {
-  expect Value.read(each("", " \t", "\u{3000}\u{200b}")) is none
+  expect Value.read(each("", " \t", "\u{3000}\u{200b}"), :unknown) is none
 }
 
-test "a value's text reads back" (text: Text) {
-  if Value.read(text) is some(value) { expect Value.read(value.text) == value }
+test "a value's text reads back" (text: Text, notation: Notation) {
+  if Value.read(text, notation) is some(value) { expect Value.read(value.text, notation) == value }
 }
 
-expect Value.read(" e\u{301}cru ")?.length() == 4
+expect Value.read(" e\u{301}cru ", :unknown)?.length() == 4

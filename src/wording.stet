@@ -5,7 +5,7 @@ import ./change { Slot }
 import ./finding { Conflict, Gap }
 import ./fixes { Action }
 import ./judge { Verdict }
-import ./measure { Range }
+import ./measure { Notation, Range }
 import ./value { Value }
 
 pub data Remark { kind: Text, attribute: Text?, blocks: Bool, message: Text }
@@ -15,7 +15,8 @@ pub Remark is json.Json
 fn gap_remark(gap: Gap) -> Remark {
   (kind, complaint): (Text, Text) = match gap.flaw {
     :missing => ("missing", "is missing")
-    :invalid(text) => ("invalid", "{quote(text)} isn't accepted")
+    :invalid(text, false) => ("invalid", "{quote(text)} isn't accepted")
+    :invalid(text, true) => ("invalid", "{quote(text)} can be read in two ways")
     :untranslated(text, language) => ("untranslated", "{quote(text)} has no {language} translation")
     :too_long(limit, none) => ("too_long", "is over {limit} characters")
     :too_long(limit, some(language)) => ("too_long", "is over {limit} characters in {language}")
@@ -53,8 +54,8 @@ pub fn remarks(verdict: Verdict) -> List<Remark> {
 
 fn quote_all(values: [Value]) -> Text { values.map(value => quote(value.text)).join(" or ") }
 
-fn describe_range(range: Range) -> Text {
-  match (range.min, range.max) {
+fn describe_range(range: Range, notation: Notation) -> Text {
+  match (range.min?.text_in(notation), range.max?.text_in(notation)) {
     (some(low), some(high)) => "a {range.dimension} from {low} to {high}"
     (some(low), none) => "a {range.dimension} of at least {low}"
     (none, some(high)) => "a {range.dimension} of at most {high}"
@@ -63,7 +64,12 @@ fn describe_range(range: Range) -> Text {
 }
 
 fn describe_open(open: OpenValue) -> Text {
-  var text: Text = if open.range is some(range) { describe_range(range) } else { "any text" }
+  var text: Text = if open.range is some(range) {
+    describe_range(range, open.notation)
+  } else {
+    "any text"
+  }
+
   if open.max_length is some(limit) {
     text.add(", up to {limit.with_noun("character", "characters")}")
   }

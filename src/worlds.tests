@@ -5,7 +5,8 @@ import ./family { Family, Layer, Phrasebook, Translation }
 import ./language { Language }
 import ./market { Market }
 import ./market_json { read_markets }
-import ./samples { value }
+import ./samples
+import ./value { Value }
 
 // Each field has two formats, so that markets and categories can disagree about its values.
 pub table Field | usual_format: Str                 | other_format: Str                 | consistency: Str {
@@ -21,46 +22,46 @@ pub table Field | usual_format: Str                 | other_format: Str         
 
 // `meaning` is what a word means as free text. `usual` and `other` are what it means under its
 // field's two formats, where they're empty if the word is invalid. That's as a market reads it.
-pub table Word | field: Field | text: Str | meaning: Str | usual: Str | other: Str {
-  jackets      | :category    | "Jackets" | "jackets"    | ""         | ""
-  vests        | :category    | "vests"   | "vests"      | ""         | ""
-  hats         | :category    | "hats"    | "hats"       | ""         | ""
-  s            | :size        | "S"       | "s"          | "s"        | "s"
-  small        | :size        | "Small"   | "small"      | "s"        | "s"
-  klein        | :size        | "Klein"   | "klein"      | "s"        | ""
-  m            | :size        | "m"       | "m"          | "m"        | "l"
-  medium       | :size        | "Medium"  | "medium"     | "m"        | ""
-  l            | :size        | "L"       | "l"          | "l"        | "l"
-  xl           | :size        | "XL"      | "xl"         | "xl"       | ""
-  inches       | :size        | "12 in"   | "a foot"     | ""         | "a foot"
-  centimeters  | :size        | "30.48cm" | "a foot"     | ""         | "a foot"
-  point_inches | :size        | "12.000 in" | "a foot"   | ""         | "a foot"
-  navy         | :color       | "Navy"    | "navy"       | "navy"     | "blau"
-  loud_navy    | :color       | "NAVY"    | "navy"       | "navy"     | "blau"
-  marine       | :color       | "Marine"  | "marine"     | "navy"     | ""
-  royal        | :color       | "Royal"   | "royal"      | "royal"    | "blau"
-  red          | :color       | "Red"     | "red"        | "red"      | "red"
-  teal         | :color       | "Teal"    | "teal"       | "teal"     | ""
-  acme         | :brand       | "Acme"    | "acme"       | "acme"     | "acme"
-  bolt         | :brand       | "Bolt"    | "bolt"       | "bolt"     | ""
-  pound        | :weight      | "1 lb"    | "a pound"    | "a pound"  | "a pound"
-  ounces       | :weight      | "16 oz"   | "a pound"    | "a pound"  | "a pound"
-  light        | :weight      | "9 g"     | "light"      | "light"    | ""
-  heavy        | :weight      | "2 kg"    | "heavy"      | ""         | "heavy"
-  point_grams  | :weight      | "9.000 g" | "light"      | "light"    | ""
-  comma_grams  | :weight      | "9,000 g" | "9,000 g"    | ""         | ""
-  down         | :fill        | "Down"    | "down"       | "down"     | "down"
-  daune        | :fill        | "Daune"   | "daune"      | ""         | "down"
-  wool         | :fill        | "wool"    | "wool"       | "wool"     | ""
-  straw        | :fill        | "straw"   | "straw"      | ""         | "straw"
-  farm         | :source      | "farm"    | "farm"       | "farm"     | "farm"
-  hungary      | :source      | "Hungary" | "hungary"    | "hungary"  | "hungary"
-  one          | :barcode     | "1"       | "1"          | "1"        | ""
-  two          | :barcode     | "2"       | "2"          | "2"        | "2"
-  padded_two   | :barcode     | "02"      | "02"         | "2"        | "2"
-  five         | :barcode     | "5"       | "5"          | "5"        | "5"
-  nine         | :barcode     | "9"       | "9"          | "9"        | "9"
-  ten          | :barcode     | "10"      | "10"         | ""         | "10"
+pub table Word | field: Field | text: Str   | meaning: Str | usual: Str | other: Str {
+  jackets      | :category    | "Jackets"   | "jackets"    | ""         | ""
+  vests        | :category    | "vests"     | "vests"      | ""         | ""
+  hats         | :category    | "hats"      | "hats"       | ""         | ""
+  s            | :size        | "S"         | "s"          | "s"        | "s"
+  small        | :size        | "Small"     | "small"      | "s"        | "s"
+  klein        | :size        | "Klein"     | "klein"      | "s"        | ""
+  m            | :size        | "m"         | "m"          | "m"        | "l"
+  medium       | :size        | "Medium"    | "medium"     | "m"        | ""
+  l            | :size        | "L"         | "l"          | "l"        | "l"
+  xl           | :size        | "XL"        | "xl"         | "xl"       | ""
+  inches       | :size        | "12 in"     | "a foot"     | ""         | "a foot"
+  centimeters  | :size        | "30.48cm"   | "a foot"     | ""         | "a foot"
+  point_inches | :size        | "12.000 in" | "a foot"     | ""         | "a foot"
+  navy         | :color       | "Navy"      | "navy"       | "navy"     | "blau"
+  loud_navy    | :color       | "NAVY"      | "navy"       | "navy"     | "blau"
+  marine       | :color       | "Marine"    | "marine"     | "navy"     | ""
+  royal        | :color       | "Royal"     | "royal"      | "royal"    | "blau"
+  red          | :color       | "Red"       | "red"        | "red"      | "red"
+  teal         | :color       | "Teal"      | "teal"       | "teal"     | ""
+  acme         | :brand       | "Acme"      | "acme"       | "acme"     | "acme"
+  bolt         | :brand       | "Bolt"      | "bolt"       | "bolt"     | ""
+  pound        | :weight      | "1 lb"      | "a pound"    | "a pound"  | "a pound"
+  ounces       | :weight      | "16 oz"     | "a pound"    | "a pound"  | "a pound"
+  light        | :weight      | "9 g"       | "light"      | "light"    | ""
+  heavy        | :weight      | "2 kg"      | "heavy"      | ""         | "heavy"
+  point_grams  | :weight      | "9.000 g"   | "light"      | "light"    | ""
+  comma_grams  | :weight      | "9,000 g"   | "9,000 g"    | ""         | ""
+  down         | :fill        | "Down"      | "down"       | "down"     | "down"
+  daune        | :fill        | "Daune"     | "daune"      | ""         | "down"
+  wool         | :fill        | "wool"      | "wool"       | "wool"     | ""
+  straw        | :fill        | "straw"     | "straw"      | ""         | "straw"
+  farm         | :source      | "farm"      | "farm"       | "farm"     | "farm"
+  hungary      | :source      | "Hungary"   | "hungary"    | "hungary"  | "hungary"
+  one          | :barcode     | "1"         | "1"          | "1"        | ""
+  two          | :barcode     | "2"         | "2"          | "2"        | "2"
+  padded_two   | :barcode     | "02"        | "02"         | "2"        | "2"
+  five         | :barcode     | "5"         | "5"          | "5"        | "5"
+  nine         | :barcode     | "9"         | "9"          | "9"        | "9"
+  ten          | :barcode     | "10"        | "10"         | ""         | "10"
 }
 
 pub fn Field.words(self) -> List<Word> { Word.all.filter(word => word.field == self) }
@@ -273,10 +274,12 @@ pub fn World.draw(seed: u64) -> World {
 
 pub fn tag(text: Str) -> Language { Language.read(text) else panic("the test gives a tag") }
 
+fn World.value(self, text: Str) -> Value { samples.value(text, tag(@language).notation()) }
+
 fn World.layer(self, sku: Text?) -> Layer {
   var layer = Layer {}
   for entry in @entries.filter(each_entry => each_entry.sku == sku) {
-    written = entry.word.map(word => value(word.text))
+    written = entry.word.map(word => @value(word.text))
     if entry.country is some(code) {
       layer.by_market.get_or_insert(code, Map())[entry.field.name] = written
     } else {
@@ -290,10 +293,10 @@ fn World.layer(self, sku: Text?) -> Layer {
 pub fn World.family(self) -> Family {
   var phrasebooks = Map<Language, Phrasebook>()
   for gloss in @glosses {
-    original = value(gloss.original.text)
+    original = @value(gloss.original.text)
     edit phrasebook = phrasebooks.get_or_insert(tag(gloss.language), Map())
     edit glossary = phrasebook.get_or_insert(gloss.original.field.name, Map())
-    glossary[original.key] = Translation { original, translated: value(gloss.text) }
+    glossary[original.key] = Translation { original, translated: @value(gloss.text) }
   }
 
   Family {
