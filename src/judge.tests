@@ -121,6 +121,27 @@ test "another category or brand belongs in a separate listing, and blocks nothin
   expect judge_in(family, market).verdicts[2].conflicts == [:outsider("brand", "Bolt", "Acme")]
 }
 
+fn branded(brands: [Str]) -> Family {
+  variants = List.filled_by(brands.size, at => "\"size\": {at}, \"brand\": \"{brands[at]}\"")
+  jackets("", variants.map(details => details[..]))
+}
+
+test "a brand that the market doesn't accept still can't share a listing with another" {
+  market = shop(`"brand": {"consistency": "same", "format": {"options": ["Acme"]}}`)
+  family = branded(["Acme", "Acme", "Bolt"])
+  expect statuses(family, market) == "ready ready blocked"
+  expect judge_in(family, market).verdicts[2].conflicts == [:outsider("brand", "Bolt", "Acme")]
+  expect statuses(branded(["Acme", "Bolt", "BOLT"]), market) == "blocked limited limited"
+}
+
+test "an invalid value has no vote if it's required, and is never a repeated identifier" {
+  (family, format) = (branded(["Acme", "Bolt", "BOLT"]), `"format": {"options": ["Acme"]}}`)
+  expect statuses(family, shop(`"brand": {"need": "required", "consistency": "same", ` + format))
+    == "ready blocked blocked"
+  expect statuses(family, shop(`"brand": {"consistency": "distinct", ` + format))
+    == "ready limited limited"
+}
+
 test "a choice that the category doesn't offer splits the family, and a tie goes to the first" {
   family = jackets("", [`"fill": "wool"`, `"fill": "down"`], choices: `"fill"`)
   expect statuses(family, shop("")) == "ready blocked"
