@@ -13,7 +13,7 @@ import ./market { Market }
 import ./profile { Profile, describes }
 import ./rules {
   are_twins, are_twins_in, belong_together, blocks_only_for_cause, can_be_listed_together,
-  lists_only_compatible, lists_only_complete, offer_at, share_an_identifier,
+  lists_no_disagreement, lists_only_compatible, lists_only_complete, offer_at, share_an_identifier,
 }
 
 pub data Verdict { sku: Sku, gaps: List<Gap>, conflicts: List<Conflict> }
@@ -71,6 +71,7 @@ pub fn judge_in(family: Family, market: Market) -> Judgment {
   claim result.market == market.code and are_verdicts_on(result.verdicts, family, market)
   claim lists_only_complete(result.verdicts, family, market)
   claim lists_only_compatible(result.verdicts, family, market)
+  claim lists_no_disagreement(result.verdicts, family, market)
   claim blocks_only_for_cause(result.verdicts, family, market)
 
   skus = family.variants.keys()

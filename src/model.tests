@@ -149,7 +149,9 @@ fn Item.held_to(self, consistency: Str, field: Field) -> Text? {
       and not allowed.has(field))
   is_held = @stated(field, rule => rule.consistency) == consistency
     or (consistency == "same" and cannot_vary)
-  if is_held { @meaning(field) } else { none }
+  if not is_held { return none }
+  if consistency == "same" and @need(field) != :required { return @any_meaning(try @word(field)) }
+  @meaning(field)
 }
 
 // Returns what a reader of the language takes a valid field to be.

@@ -3,7 +3,7 @@ import ./family { Family, MarketCode, Sku }
 import ./fixes { Fix, propose_fixes }
 import ./judge { Judgment, judge_in }
 import ./market { Market }
-import ./rules { blocks_only_for_cause, lists_only_compatible, lists_only_complete }
+import ./rules { blocks_only_for_cause, lists_no_disagreement, lists_only_compatible, lists_only_complete }
 import ./survey { Survey }
 
 pub data Report {
@@ -33,6 +33,7 @@ pub fn assess(family: Family, markets: [Market]) -> Report {
     judgment.market == markets[i].code
       and lists_only_complete(judgment.verdicts, family, markets[i])
       and lists_only_compatible(judgment.verdicts, family, markets[i])
+      and lists_no_disagreement(judgment.verdicts, family, markets[i])
       and blocks_only_for_cause(judgment.verdicts, family, markets[i])
   }
 

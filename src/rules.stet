@@ -96,6 +96,36 @@ pub spec fn lists_only_compatible(verdicts: [Verdict], family: Family, market: M
   }
 }
 
+// Returns whatever the seller gave for an attribute that has to be the same, accepted or not.
+pub spec fn given_identity(offer: Offer, attribute: Str) -> Text? {
+  if attribute == category_attribute { return offer.category.id.key }
+  if not offer.category.demands(:same, attribute, offer.excerpt.choices) { return none }
+  offer.requirement(attribute).format.meaning(try offer.value(attribute))
+}
+
+pub spec fn disagree(first: Offer, second: Offer) -> Bool {
+  opaque
+  any attribute: Attribute {
+    given_identity(first, attribute) is some(one)
+      and given_identity(second, attribute) is some(other)
+      and one != other
+  }
+}
+
+// No two variants that can be listed disagree on something that has to be the same.
+pub spec fn lists_no_disagreement(verdicts: [Verdict], family: Family, market: Market) -> Bool {
+  every i in 0..verdicts.size {
+    every j in 0..verdicts.size {
+      if verdicts[i].status() != :blocked
+          and verdicts[j].status() != :blocked
+          and offer_at(family, market, i) is some(first)
+          and offer_at(family, market, j) is some(second) {
+        i == j or not disagree(first, second)
+      }
+    }
+  }
+}
+
 // A variant that's complete is blocked only if there's another that it can't be listed with.
 pub spec fn blocks_only_for_cause(verdicts: [Verdict], family: Family, market: Market) -> Bool {
   every i, verdict in verdicts {
