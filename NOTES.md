@@ -21,9 +21,6 @@
 - **Are S in Navy and Small in Royal twins,** if S and Small are one option with different
   translations, and both colors translate alike? They're taken to be, since a buyer sees one size
   under two names, in one color.
-- **Does an invalid value count against `same` or `distinct`?** It doesn't. So a variant whose
-  optional brand isn't one that the market accepts is limited, and stays in the listing, and so do
-  two that share an invalid optional barcode. Counting them would block a variant for a typo.
 - **What separates limited from blocked?** A variant that fails something required is blocked. One
   that only fails something recommended is limited: it can be listed, but its listing is poorer.
 - **What does it mean to clear a variant?** To make it ready in a market by that one edit alone. A
@@ -39,7 +36,8 @@
 4. A proposed edit never lowers a variant's standing, in any market.
 5. A variant is never listed while something that its category requires, or inherits, is missing or
    invalid. It's let off what it inherits only if a lower category says so for that very variant.
-6. Items that belong in separate listings are never listed together.
+6. Items that belong in separate listings are never listed together. No two listed variants disagree
+   on something that has to be the same, even if the market doesn't accept the value.
 7. The most specific value that I gave is the one that's judged.
 
 ## Other rules
@@ -52,6 +50,8 @@
 - The commonest category stays in the listing, and then the commonest value of each `same` attribute,
   in order of name. The earliest variant wins a tie. The others are blocked as belonging elsewhere,
   and clash with nothing that stays.
+- An invalid value that only limits its variant counts under `same` as it's written, and votes like
+  any other. An invalid required value doesn't count, and no invalid value counts under `distinct`.
 - Accents count when values are compared. So do the digits of a number that has no unit, unless its
   format is a number: dress sizes 0 and 00 differ. So do gauges 0G and 00G, unless it's a mass.
 - A number with no unit is never unclear. "1.500" is one and a half, and "1,500" is just text.

@@ -108,8 +108,8 @@ in [src/readiness.stet](src/readiness.stet), and most of their terms in
   choice. In each of the market's languages, they also have a choice that differs both in its value
   and as it's shown. A translation counts as shown only if the category asks for one.
 - **A listing is one product.** Its variants have one category. They don't disagree on an attribute
-  that's marked `same`, or on a choice that's outside `varies_by`, and don't share a `distinct` one.
-  Only valid values are compared.
+  that's marked `same`, even if the market doesn't accept the value, or on a choice that's outside
+  `varies_by`. They don't share a valid value of a `distinct` one.
 - **Nothing is blocked without cause.** A complete variant is blocked only if there's another that
   it couldn't be listed with, by those two rules. Which of them stays is only tested.
 - **Markets are independent.** A market's verdicts are the same whichever other markets there are,

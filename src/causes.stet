@@ -29,6 +29,13 @@ fn Finder.must_be_distinct(self, sku: Str, attribute: Str) -> Bool {
   offer.requirement(attribute).consistency == :distinct
 }
 
+fn Finder.votes_with_invalid(self, sku: Str, attribute: Str) -> Bool {
+  offer = Offer.find(Excerpt.of(@family, sku, @standing.market)) else return false
+  offer.category.demands(:same, attribute, @family.choices)
+    and offer.key(attribute) is none
+    and offer.held_key(:same, attribute) is not none
+}
+
 // Whether a shared detail would reach just these variants, whose values all have this origin.
 fn Finder.can_share(self, attribute: Str, origin: Origin?, skus: [Sku]) -> Bool {
   place = origin else return skus.size == @family.variants.size
@@ -46,6 +53,19 @@ fn Finder.fills(self, attribute: Str, skus: [Sku]) -> List<Remedy> {
       market: if is_local { @standing.market.code } else { none },
     }))
   })
+}
+
+// Replaces a faulty value that these variants have. If it's an invalid one that has a vote, they
+// have to change together, or those that were left behind would belong in a separate listing.
+fn Finder.replacements(self, attribute: Str, skus: [Sku]) -> List<Remedy> {
+  remedies = @fills(attribute, skus)
+  if remedies.size == 1 or not skus.any(sku => @votes_with_invalid(sku, attribute)) {
+    return remedies
+  }
+
+  is_local = skus.any(sku => @origin(sku, attribute)?.is_local == true)
+  market: MarketCode? = if is_local { @standing.market.code } else { none }
+  [:fill(:detail(Detail { attribute, skus, market }))]
 }
 
 // Returns the family's first spelling of a variant's value, so that all spellings share one fix.
@@ -102,6 +122,11 @@ fn Finder.gap_remedies(self) -> List<Remedy> {
         _ if @must_be_distinct(sku, attribute) => remedies.append(@fills(attribute, [sku]))
         :missing if @family.choices.has(attribute) => remedies.append(@fills(attribute, [sku]))
         :missing => lacking.get_or_insert(attribute, []).push(sku)
+        // An outsider's own cause offers a new value.
+        :invalid(_, _)
+          if verdict.conflicts.any(
+            conflict => conflict is :outsider(name, _, _) and name == attribute
+          ) => {}
         :invalid(_, _) | :too_long(_, none) =>
           mistaken.get_or_insert((attribute, @key(sku, attribute)), []).push(sku)
       }
@@ -112,7 +137,7 @@ fn Finder.gap_remedies(self) -> List<Remedy> {
     for group in @groups_lacking(attribute, skus) { remedies.append(@fills(attribute, group)) }
   }
 
-  for (attribute, _), skus in mistaken { remedies.append(@fills(attribute, skus)) }
+  for (attribute, _), skus in mistaken { remedies.append(@replacements(attribute, skus)) }
   remedies
 }
 

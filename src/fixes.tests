@@ -200,3 +200,16 @@ test "a fix writes an amount so that the family can read it in just one way" {
   expect advice(jackets("", [`"size": 1`], language: "de"), [market])
     == [`Set the shared net to "1.5 g" or "3.1250 g": DE/A`]
 }
+
+const only_acme = `"brand": {"consistency": "same", "format": {"options": ["Acme"]}}`
+
+test "a brand that isn't accepted can be replaced or moved out, in one fix" {
+  family = jackets(`"brand": "Acme"`, [`"size": 1`, `"size": 2, "brand": "Bolt"`])
+  expect advice(family, [shop(only_acme)])
+    == [`Set brand on B to "Acme": DE/B`, "or Move B to a separate listing:"]
+}
+
+test "a listing's invalid brand is replaced all at once, wherever it was given" {
+  family = jackets(`"brand": "Bolt"`, [`"size": 1`, `"size": 2`, `"size": 3, "brand": "BOLT"`])
+  expect advice(family, [shop(only_acme)]) == [`Set brand on A, B, C to "Acme": DE/A DE/B DE/C`]
+}

@@ -5,7 +5,7 @@ import ./finding { Flaw, Gap }
 import ./language { Language }
 import ./market { Category }
 import ./matches { Look }
-import ./requirement { Clause, Condition, Need, Requirement }
+import ./requirement { Clause, Condition, Consistency, Need, Requirement }
 import ./value { Value }
 
 // A variant as it's offered in a market where it has a category.
@@ -120,6 +120,19 @@ pub fn Offer.key(self, attribute: Str) -> Text? {
   @requirement(attribute).format.normalize(try @value(attribute))
 }
 
+// Returns the key by which a value is held to a kind of consistency. An invalid one that isn't
+// required leaves its variant in the listing, so it has to be the same there, as it's written.
+pub fn Offer.held_key(self, consistency: Consistency, attribute: Str) -> Text? {
+  claim result == @counted_key(consistency, attribute)
+
+  requirement = @requirement(attribute)
+  if consistency == :same and @need(requirement) != :required {
+    requirement.format.meaning(try @value(attribute))
+  } else {
+    @key(attribute)
+  }
+}
+
 // Returns a choice as a reader of the language meets it, or none if it has no valid value.
 pub fn Offer.look(self, choice: Str, language: Language) -> Look? {
   claim result?.key == @key(choice)
@@ -152,6 +165,11 @@ spec fn Offer.asked(self, attribute: Str) -> Need {
   if @excerpt.choices.has(attribute) { return :required }
   stated = @category.requirements.get(attribute) else return :optional
   stated.clauses.first_where(clause => @is_under(clause))?.need else :optional
+}
+
+pub spec fn Offer.counted_key(self, consistency: Consistency, attribute: Str) -> Text? {
+  if consistency != :same or @asked(attribute) == :required { return @key(attribute) }
+  @requirement(attribute).format.meaning(try @value(attribute))
 }
 
 // Whether the value is translated if it's wanted to be, and is short enough as it's shown.

@@ -12,7 +12,7 @@ import ./inspect { Offer, find_gaps }
 import ./market { Market }
 import ./profile { Profile, describes }
 import ./rules {
-  are_twins, are_twins_in, belong_together, blocks_only_for_cause, can_be_listed_together,
+  are_twins, are_twins_in, belong_together, blocks_only_for_cause, can_be_listed_together, disagree,
   lists_no_disagreement, lists_only_compatible, lists_only_complete, offer_at, share_an_identifier,
 }
 
@@ -84,6 +84,7 @@ pub fn judge_in(family: Family, market: Market) -> Judgment {
     conflicts: conflicts[index],
   })
 
+  proof listed_variants_agree(verdicts, family, market)
   Judgment { market: market.code, verdicts }
 }
 

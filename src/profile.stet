@@ -12,8 +12,9 @@ pub type Combination = List<Text>
 
 pub data Reading { attribute: Attribute, text: Text, key: Text }
 
-// Missing and invalid values are left out, since they're reported as gaps. There are no Maps here,
-// because `==` ignores their order, and equal profiles have to give the very same conflicts.
+// Missing values are left out, and so are invalid ones, except in `identity` if they only limit the
+// variant. There are no Maps here, because `==` ignores their order, and equal profiles have to
+// give the very same conflicts.
 pub data Profile {
   sku: Sku,
   choices: Combination? = none,
@@ -56,12 +57,12 @@ fn looks_in(offer: Offer, language: Language) -> List<Look>? {
   looks
 }
 
-// Returns the valid values of the attributes that are held to this kind of consistency.
+// Returns the values of the attributes that are held to this kind of consistency.
 fn readings(offer: Offer, consistency: Consistency) -> List<Reading> {
   claim every attribute: Attribute {
     reading_of(result, attribute)?.key
       == if offer.category.demands(consistency, attribute, offer.excerpt.choices) {
-        offer.key(attribute)
+        offer.counted_key(consistency, attribute)
       } else {
         none
       }
@@ -72,18 +73,19 @@ fn readings(offer: Offer, consistency: Consistency) -> List<Reading> {
   for done, attribute in attributes {
     invariant every reading in found {
       offer.category.demands(consistency, reading.attribute, offer.excerpt.choices)
-        and offer.key(reading.attribute) == reading.key
+        and offer.counted_key(consistency, reading.attribute) == reading.key
     }
 
     invariant every i in 0..done {
       if offer.category.demands(consistency, attributes[i], offer.excerpt.choices)
-          and offer.key(attributes[i]) is not none {
+          and offer.counted_key(consistency, attributes[i]) is not none {
         any reading in found { reading.attribute == attributes[i] }
       }
     }
 
     if not offer.category.demands(consistency, attribute, offer.excerpt.choices) { continue }
-    if offer.value(attribute) is some(value) and offer.key(attribute) is some(key) {
+    if offer.value(attribute) is some(value)
+        and offer.held_key(consistency, attribute) is some(key) {
       found.push(Reading { attribute, text: value.text, key })
     }
   }

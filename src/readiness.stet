@@ -3,7 +3,9 @@ import ./family { Family, MarketCode, Sku }
 import ./fixes { Fix, propose_fixes }
 import ./judge { Judgment, judge_in }
 import ./market { Market }
-import ./rules { blocks_only_for_cause, lists_no_disagreement, lists_only_compatible, lists_only_complete }
+import ./rules {
+  blocks_only_for_cause, lists_no_disagreement, lists_only_compatible, lists_only_complete,
+}
 import ./survey { Survey }
 
 pub data Report {

@@ -6,14 +6,15 @@ import ./judge { Verdict }
 import ./language { Language }
 import ./market { Market }
 
-// Returns the valid value of an attribute that has to be the same throughout a listing.
+// Returns the value of an attribute that has to be the same throughout a listing, unless it's both
+// required and invalid.
 pub spec fn identity(offer: Offer, attribute: Str) -> Text? {
   if attribute == category_attribute { return offer.category.id.key }
   is_marked = offer.category.requirements.get(attribute)?.consistency == :same
   is_barred_choice = offer.excerpt.choices.has(attribute)
     and offer.category.varies_by is some(allowed)
     and not allowed.has(attribute)
-  if is_marked or is_barred_choice { offer.key(attribute) } else { none }
+  if is_marked or is_barred_choice { offer.counted_key(:same, attribute) } else { none }
 }
 
 // Returns the valid value of an attribute that has to be distinct within a listing.

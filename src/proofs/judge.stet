@@ -65,3 +65,32 @@ proof fn all_profiles_stand_for_offers(profiles: [Profile], family: Family, mark
     }
   }
 }
+
+// A complete variant has no invalid value that's required, so all of its values are compared.
+proof fn complete_offers_agree(first: Offer, second: Offer) {
+  claim if first.is_complete() and second.is_complete() and can_be_listed_together(first, second) {
+    not disagree(first, second)
+  }
+}
+
+proof fn listed_variants_agree(verdicts: [Verdict], family: Family, market: Market) {
+  require lists_only_complete(verdicts, family, market),
+    lists_only_compatible(verdicts, family, market)
+  claim lists_no_disagreement(verdicts, family, market)
+
+  prove every i in 0..verdicts.size {
+    every j in 0..verdicts.size {
+      if offer_at(family, market, i) is some(first)
+          and offer_at(family, market, j) is some(second)
+          and first.is_complete()
+          and second.is_complete()
+          and can_be_listed_together(first, second) {
+        not disagree(first, second)
+      }
+    }
+  } by {
+    if offer_at(family, market, i) is some(first) and offer_at(family, market, j) is some(second) {
+      complete_offers_agree(first, second)
+    }
+  }
+}
