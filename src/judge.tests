@@ -32,6 +32,34 @@ test "a decimal comma, another inch mark or a control character doesn't hide a t
   expect statuses(jackets("", [first, second]), shop("")) == "blocked blocked"
 }
 
+fn sized(sizes: [Str]) -> Family {
+  variants = sizes.map(size => "\"size\": \"{size}\"")
+  jackets("", variants.map(details => details[..]))
+}
+
+test "nor does a fraction, a space in a number or a typographer's mark" {
+  pair = each(
+    ["10½", "10.5"],
+    ["10 1/2", "10,5"],
+    ["⅜ in", "9.525 mm"],
+    ["1/2 in", "0.5 in"],
+    ["1 000 g", "1 kg"],
+    ["32 in.", "32 in"],
+    ["Men's", "Men’s"],
+    ["S-M", "S–M"],
+    ["10x20 cm", "10 × 20 cm"],
+  )
+
+  expect statuses(sized(pair), shop("")) == "blocked blocked"
+}
+
+test "other slashes are labels, and a market may still list two spellings of one size" {
+  pair = each(["3/4", "6/8"], ["32/34", "16/17"], ["10½", "101/2"], ["0", "00"])
+  expect statuses(sized(pair), shop("")) == "ready ready"
+  market = shop(`"size": {"format": {"options": [["10.5", "10½"], "11"]}}`)
+  expect statuses(sized(["10 1/2", "11"]), market) == "ready ready"
+}
+
 test "gauges 0G and 00G are two sizes, and not the same mass" {
   market = shop(each("", `"size": {"format": {"options": ["00G", "0G", "2G"]}}`))
   expect statuses(jackets("", [`"size": "0G"`, `"size": "00G"`]), market) == "ready ready"
@@ -198,8 +226,8 @@ test "a weight that could be a thousand times more isn't guessed at" {
     `"size": 1, "weight": "1.500 g"`,
     `"size": 2, "weight": "0.500 kg"`,
     `"size": 3, "weight": "1,5 g"`,
-    `"size": 4, "weight": "1000 g"`,
-    `"size": 5, "weight": "1001 g"`,
+    `"size": 4, "weight": "1 000 g"`,
+    `"size": 5, "weight": "1 001 g"`,
   ]
 
   market = shop(`"weight": {"need": "required", "format": {"measure": "mass", "max": "1 kg"}}`)
@@ -207,7 +235,7 @@ test "a weight that could be a thousand times more isn't guessed at" {
   expect statuses(german, market) == "blocked ready ready ready blocked"
   expect messages(german, market) == [
     `invalid: weight "1.500 g" can be read in two ways`,
-    `invalid: weight "1001 g" isn't accepted`,
+    `invalid: weight "1 001 g" isn't accepted`,
   ]
 
   expect statuses(jackets("", variants, language: "en-US"), market)
