@@ -25,6 +25,92 @@ test "an amount has one key, however its point and its unit are written" (whole:
   }
 }
 
+// Returns ways to write a fraction after a whole number, which may be empty.
+fn fraction_spellings(whole: Str, above: Int, below: Int) -> List<Text> {
+  raised = "{above}".chars.map(digit => "⁰¹²³⁴⁵⁶⁷⁸⁹".char_list()[Int(digit) - 48].text()).join("")
+  lowered = "{below}".chars.map(digit => "₀₁₂₃₄₅₆₇₈₉".char_list()[Int(digit) - 48].text()).join("")
+  var spellings: List<Text> = [
+    "{whole} {above}/{below}",
+    "{whole} {above}\u{2044}{below}",
+    "{whole}{raised}\u{2044}{lowered}",
+  ]
+  for single in "¼½¾⅐⅑⅒⅓⅔⅕⅖⅗⅘⅙⅚⅛⅜⅝⅞".chars {
+    if unicode.nfkc("{single}") == "{above}\u{2044}{below}" {
+      spellings += ["{whole}{single}", "{whole} {single}"]
+    }
+  }
+
+  spellings
+}
+
+test "a fraction is its decimal just if it's proper, in lowest terms, and of 2, 4, 8 or 16" {
+  (whole, notation) = (each("", "1", "10", "1 000"), each(Notation.all))
+  (before, after) = each(("", ""), ("", " in"), ("", "kg."), ("US ", " W"), ("7 x ", "x9"))
+  for below in 1..=32 {
+    for above in 0..=below + 1 {
+      is_decimal = below is 2 | 4 | 8 | 16 and above < below and above.gcd(below) == 1
+      decimal =
+        ((F64(whole.replace(" ", "").to_int() else 0) + F64(above) / F64(below))).to_fixed(4)
+      expected = key("{before}{decimal.without_trailing_zeros()}{after}")
+      for written in fraction_spellings(whole, above, below) {
+        expect (Value.read("{before}{written}{after}", notation)?.key == expected) == is_decimal
+      }
+    }
+  }
+}
+
+test "a slash among other digits is no fraction" {
+  (written, decimal) = each(
+    ("101/2", "100.5"),
+    ("1/2/3", "0.5/3"),
+    ("3/1/2", "3/0.5"),
+    ("1/2.5", "0.5.5"),
+    ("1.1/2", "1.0.5"),
+    ("01/2", "0.5"),
+    ("1⅙", "11\u{2044}6"),
+    ("1.5 1/2", "1.5.5"),
+  )
+
+  expect key(written) != key(decimal)
+}
+
+test "any space may separate thousands, and any unit may end in a point" (amount: u32) {
+  for names in unit_names {
+    for name in names {
+      for space in [" ", "\u{a0}", "\u{2009}", "\u{202f}"] {
+        grouped = Int(amount).with_commas().replace(",", space)
+        expect key("{grouped}{name}") == key("{amount}{name}")
+        expect key("{grouped},25{name}") == key("{amount}.25{name}")
+      }
+
+      if name == "" { continue }
+      expect key("{amount}{name}.") == key("{amount}{name}")
+      expect key("2x{amount}{name}. box") == key("2x{amount}{name} box")
+    }
+  }
+}
+
+test "no other space joins digits, and no other point is dropped" {
+  written = each("10 20", "1 0000", "1234 567", "0 500", "1.5 000")
+  expect key(written) != key(written.replace(" ", ""))
+  expect key("No. 5") != key("No 5") and key("5 pcs.") != key("5 pcs") and key("m.") != key("m")
+  expect Value.read("1,500 g.", :decimal_point)?.is_unclear == true
+}
+
+test "a typographer's mark is the plain one" {
+  (marks, plain) = each(("‘’‚‛", "'"), ("“”„\u{201f}", "\""), ("–—", "-"))
+  for mark in marks.chars {
+    expect key("a{mark}b") == key("a{plain}b") and key("12{mark}") == key("12{plain}")
+  }
+}
+
+test "x and × are alike between digits, however they're spaced, and nowhere else" {
+  times = "{each("", " ")}{each("x", "X", "×")}{each("", "  ")}"
+  expect key("1{times}2{times}30 cm") == key("1x2x30 cm")
+  expect key("8½{times}¾") == key("8.5x0.75")
+  expect key("2 x L") != key("2xL") and key("a×2") != key("ax2")
+}
+
 test "a run of zeros is a label, whatever follows it, but other padding means nothing" {
   names = unit_names[each(0..unit_names.size)] + ["G", " mg", "P"]
   (one, other) = ("0".repeat(each(1..5)), "0".repeat(each(1..5)))
