@@ -4,9 +4,6 @@
 - **What does an unclear amount match, where it isn't invalid?** It's taken to match only what's
   spelled with the same digits, separator and unit. So a German family's "1.500 g" is the option
   "1.500 g", and meets a condition that names that, but it's neither "1.5 g" nor "1500 g".
-- **Which other spellings are one value?** These pairs are taken to differ, so both can be ready:
-  "1/2 in" and "0.5 in" or "½ in", "1 000 g" and "1 kg", "10x20 cm" and "10 x 20 cm", "Men's" and
-  "Men’s", and the Turkish "KIRMIZI" and "kırmızı". A market's `options` would catch them.
 - **Is a translation shown where the category doesn't ask for one?** It's taken not to be. If it is,
   Navy and Royal can both be ready there and both read "Blau".
 - **Do incomplete variants vote on which stay in the listing?** They do, so two that can't be listed
@@ -57,6 +54,8 @@
 - A number with no unit is never unclear. "1.500" is one and a half, and "1,500" is just text.
 - A fix rewrites a market's amount that would be unclear in the family, as "1.5 kg" for "1.500 kg" or
   "1.1250 in" for "1.125 in". One that's unclear in the markets' file is never proposed.
+- Fractions, spaced thousands and a unit's point are also read inside longer text, so "US 10½ W" is
+  "US 10.5 W". A fraction is never unclear. With a hyphen, as in "10-1/2", it isn't added to the number.
 - Fluid ounces, pints and gallons aren't units, since they're ambiguous.
 - SKUs, attribute names and market codes are compared exactly. Overrides for an unknown market are
   reported as not judged.

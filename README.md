@@ -42,6 +42,16 @@ Values are compared without regard to case, extra spaces, invisible characters, 
 unit. A measure is one decimal number, with a point or a comma, and one unit. The units are mm, cm,
 m, in (or an inch mark), ft, yd, mg, g, kg, oz, lb, ml, cl and l, which convert exactly.
 
+Wherever values are compared or measured:
+- A half, quarter, eighth or sixteenth, below one and in lowest terms, is its decimal, so "10½",
+  "10 1/2" and "10.5" are one size. Other slashes, as in 6/8 and 32/34, are labels.
+- A space may separate thousands, as in "1 000 g", and a unit may end in a point.
+- Curly apostrophes and quotes are straight ones, and en and em dashes are hyphens.
+- Between digits, x and × are alike, with or without spaces.
+
+Normalizing stops there. Any other two spellings are different values, and can both be listed, such
+as "KIRMIZI" in Turkish capitals and "kırmızı". A market can make them aliases in its `options`.
+
 An amount with a unit is **unclear** if it has one to three digits, not beginning with 0, then a
 point or a comma, and then exactly three digits, since "1,500 g" may be 1.5 g or 1500 g. But a point
 is always decimal in the markets' file, and in a family that's written in English (en, en-US and so

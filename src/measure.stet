@@ -19,7 +19,7 @@ table Unit   | dimension: Dimension | factor: Int    | places: Size | spellings:
   millimeter | :length              | 1              | 0            | "mm millimeter millimeters millimetre millimetres"
   centimeter | :length              | 10             | 0            | "cm centimeter centimeters centimetre centimetres"
   meter      | :length              | 1000           | 0            | "m meter meters metre metres"
-  inch       | :length              | 254            | 1            | "in inch inches \" ” '' \u{2032}\u{2032}"
+  inch       | :length              | 254            | 1            | "in inch inches \" '' \u{2032}\u{2032}"
   foot       | :length              | 3048           | 1            | "ft foot feet"
   yard       | :length              | 9144           | 1            | "yd yard yards"
   milligram  | :mass                | 1              | 3            | "mg milligram milligrams"
@@ -30,6 +30,14 @@ table Unit   | dimension: Dimension | factor: Int    | places: Size | spellings:
   milliliter | :volume              | 1              | 0            | "ml milliliter milliliters millilitre millilitres"
   centiliter | :volume              | 10             | 0            | "cl centiliter centiliters centilitre centilitres"
   liter      | :volume              | 1000           | 0            | "l liter liters litre litres"
+}
+
+fn unit_named(spelling: Str) -> Unit? {
+  Unit.all.first_where(known => known.spellings.split(' ').has(spelling))
+}
+
+pub fn is_unit(spelling: Str) -> Bool {
+  not spelling.is_empty() and unit_named(spelling) is not none
 }
 
 // Returns the shortest name of each of the dimension's units.
@@ -59,8 +67,7 @@ const separators = ascii_set(".,")
 // Splits text such as "1.5 kg" into what may be a number, and its unit.
 fn split_amount(text: Str) -> (Str, Unit)? {
   number_end = text.skip(0, number_bytes)
-  spelling = text[number_end..].trim()
-  (text[..number_end], try Unit.all.first_where(known => known.spellings.split(' ').has(spelling)))
+  (text[..number_end], try unit_named(text[number_end..].trim()))
 }
 
 // Whether a writer's point is known to be decimal, or might separate thousands as a comma might.

@@ -1,5 +1,6 @@
 // An attribute's value as someone wrote it, with the normalized forms that it's compared by.
 import unicode
+import ./folding { fold, with_decimals }
 import ./measure { Measure, Notation, clarified, unclear_key }
 
 pub type Value {
@@ -7,18 +8,6 @@ pub type Value {
   pub readonly key: Text,   // Two spellings of one value have the same key.
   pub readonly measure: Measure?,
   pub readonly is_unclear: Bool = false,  // It's an amount that can be read in two ways.
-}
-
-// Removes the differences that don't help a buyer to tell two texts apart.
-fn fold(text: Str) -> Text {
-  var visible = ""
-  for letter in text.chars {
-    is_unseen = unicode.is_default_ignorable(letter) or unicode.category(letter) == :control
-    if letter.is_space() or not is_unseen { visible.push_char(letter) }
-  }
-
-  folded = unicode.nfkc(unicode.fold_full(unicode.nfkc(visible)))
-  unicode.words(folded).join(" ")
 }
 
 // What reads as an amount may be a label. Dress sizes 0 and 00 are different, so a number with no
@@ -41,8 +30,9 @@ pub fn Value.read(text: Str, notation: Notation) -> Value? {
     return Value { text: unicode.trim(text), key, measure: none, is_unclear: true }
   }
 
-  measure = Measure.read(folded)
-  key = if measure is some(amount) { amount_key(amount, folded) } else { folded }
+  plain = with_decimals(folded)
+  measure = Measure.read(plain)
+  key = if measure is some(amount) { amount_key(amount, plain) } else { plain }
   Value { text: unicode.trim(text), key, measure }
 }
 
