@@ -101,7 +101,7 @@ fn statuses(families: [Family], markets: [Market]) -> Map<(MarketCode, Sku), Sta
   found
 }
 
-fn check_promises(family: Family, markets: [Market]) {
+pub fn check_promises(family: Family, markets: [Market]) {
   before = statuses([family], markets)
   for proposal in assess(family, markets).fixes.flat_map(fix => fix.alternatives) {
     promised = proposal.outcome
