@@ -8,9 +8,6 @@
   Navy and Royal can both be ready there and both read "Blau".
 - **Do incomplete variants vote on which stay in the listing?** They do, so two that can't be listed
   can push out one that could.
-- **Should fixes stay proved for each value, on very long lists?** They do, since each option or
-  category is tried, which can take minutes (see README.md). Trying one for many would be fast, but
-  only tested.
 - **Is "no two ready variants" a rule within each market?** It's taken to be. A variant may have
   another size in another country, so one variant can be M in the US while a second is M in Japan.
 - **Which of two indistinguishable variants is blocked?** Both are, since nothing says which one is
@@ -71,4 +68,11 @@
 - Variants that lack an attribute share one fix if the rest of the family has one value for it, or one
   for each value of a choice. A missing choice or identifier is asked for one variant at a time,
   and so is a value if none suits the whole group.
+- Aliases don't count toward a list's 100 options. If a fix reaches several markets, one long list
+  is enough to cut it to 20.
+- From a long list, a fix tries the values that the family gives anywhere, or translates if that's
+  wanted. It tries enough of the nearest others to make 20, and at least five. For a missing value
+  those are the market's first. Where conditions name options, it also tries one for each
+  combination of them that an option meets, and one that meets none.
+- A value is nearer if it takes fewer characters added, dropped, replaced or swapped with a neighbor.
 - Two variants with one SKU, two leaf categories with one id, and unknown JSON fields are refused.

@@ -23,6 +23,14 @@ that loses a finding but keeps its status. That's the outcome of the one edit al
 after making one. The exit code is 0 if nothing is blocked, 1 if something is, 2 for bad input and 3
 if output was lost.
 
+Where a market offers more than 100 categories, or options for an attribute, each alternative lists
+at most 20, and says how many the market has. In the JSON report, that's the change's `offered`.
+
+    1. Set the shared category to "jackets" or "baskets" or … (from a list of 20,000 in US, DE)
+
+It tries the values that the family already uses, and those nearest in spelling to a rejected value,
+and lists the nearest first. It promises nothing for those that it doesn't list.
+
 ## A family
 See [examples/jacket.json](examples/jacket.json).
 
@@ -102,9 +110,10 @@ the family: 1,000 variants in three markets took 2 seconds, and 17 when they wer
 grows faster if most values of every choice have aliases that are translated differently, where
 1,000 variants in one market took 6 seconds.
 
-Each value that a fix could list is tried, so long lists are slow. Thirty variants in three markets
-took about 10 seconds when they lacked one of 50,000 brands or 20,000 categories, and 300 took over a
-minute. So did 1,000 variants in 166 colors, when half of them lacked their color.
+Each value that a fix could list is tried, so 1,000 variants in 166 colors took over a minute when
+half of them lacked their color. Of a market's long lists, only a few values are tried. With 20,000
+categories or 50,000 brands in three markets, a typo on 300 variants takes under half a second, and
+300 different typos take 6 to 11 seconds. So did a condition that named 10,000 of the brands.
 
 ## What's proved
 These hold of every report that `assess` returns. That it does return is only tested. The claims are
@@ -142,5 +151,7 @@ in [src/readiness.stet](src/readiness.stet), and most of their terms in
 - That a finding gets a fix at all, and how fixes are grouped and ordered. On random families, tests
   search for an edit that the fixes missed, and check that no fix gives several variants one
   identifier, or needlessly replaces another market's translation.
+- Which values of a long list are tried, their order, that at most 20 are listed, and the count that's
+  given. That a fix writes no unclear amount, so that what it prints is the value that was tried.
 - That `change.apply` enters the value, what counts as helping a variant, and `outcome.preview`.
 - Reading JSON, printing the reports, and the command. Both reports are read back for random families.

@@ -4,11 +4,12 @@
 // family or a market names. So the named values are tried one by one, and a single sample can stand
 // for all the rest. A new kind of requirement has to keep that true.
 import ./change { Slot }
-import ./family { Attribute, category_attribute }
+import ./family { Attribute, MarketCode, category_attribute }
 import ./inspect { Offer }
 import ./measure { Measure, Notation, Range }
 import ./profile { reading_of }
-import ./requirement { Requirement }
+import ./requirement { Condition, Format, Requirement }
+import ./shortlist { Hints, LongList, longest_full_list }
 import ./survey { Standing, Survey }
 import ./value { Value }
 
@@ -21,14 +22,19 @@ pub data OpenValue {
   notation: Notation,  // This is the family's. No amount that's unclear in it is covered.
 }
 
-pub data Candidates { named: List<Value> = [], open: (OpenValue, Value)? = none }
+pub data Candidates {
+  named: List<Value> = [],
+  long_lists: List<LongList> = [],  // If there are any, `named` is just a shortlist.
+  open: (OpenValue, Value)? = none,
+}
 
 // What one category of one market asks of the slot's value.
 data Demand {
+  market: MarketCode,
   requirement: Requirement,
-  triggers: List<Value>,  // Conditions name these.
-  taken: Set<Text>,       // These keys would make twins, or repeat an identifier.
-  variants: Int = 1,      // This many would get the value.
+  conditions: List<Condition>,  // These are the category's conditions on the value.
+  taken: Set<Text>,             // These keys would make twins, or repeat an identifier.
+  variants: Int = 1,            // This many would get the value.
 }
 
 fn Demand.accepts(self, value: Value) -> Bool {
@@ -72,10 +78,9 @@ fn demands_in(survey: Survey, standing: Standing, slot: Slot) -> List<Demand> {
 
     requirement = offer.requirement(attribute)
     clauses = offer.category.requirements.values().flat_map(other => other.clauses)
-    triggers = clauses
+    conditions = clauses
       .flat_map(clause => clause.conditions)
       .filter(condition => condition.attribute == attribute)
-      .flat_map(condition => condition.values)
     can_clash = requirement.consistency == :distinct or survey.family.choices.has(attribute)
     taken = if can_clash {
       taken_keys(standing, offers, survey.family.choices, attribute)
@@ -83,7 +88,12 @@ fn demands_in(survey: Survey, standing: Standing, slot: Slot) -> List<Demand> {
       Set<Text>()
     }
 
-    demands[offer.category.id.key] = Demand { requirement, triggers, taken }
+    demands[offer.category.id.key] = Demand {
+      market: standing.market.code,
+      requirement,
+      conditions,
+      taken,
+    }
   }
 
   demands.values()
@@ -122,17 +132,21 @@ fn options_of(demand: Demand) -> List<Value> {
   spellings.map((_, spelling) => spelling.written)
 }
 
+// What suits every demand is among the options of any one.
+fn any_options(demands: [Demand]) -> List<Value> {
+  options_of(demands.first_where(demand => demand.requirement.format is :options(_)) else return [])
+}
+
 // Returns the other names that the options among these values have.
 fn aliases_of(values: [Value], demands: [Demand]) -> List<Value> {
   written = Set.of(values.map(value => value.key))
   var aliases = Map<Text, Value>()
   for demand in demands {
     format = demand.requirement.format
+    :options(spellings) = format else continue
     meanings = Set.of(values.map(value => format.meaning(value)))
-    for name in options_of(demand) {
-      if meanings.has(format.meaning(name)) and not written.has(name.key) {
-        aliases[name.key] = name
-      }
+    for key, name in spellings {
+      if meanings.has(name.option.key) and not written.has(key) { aliases[key] = name.written }
     }
   }
 
@@ -144,19 +158,23 @@ fn written_in(notation: Notation, values: [Value]) -> List<Value> {
   values.filter_map(value => value.written_in(notation))
 }
 
-// Keeps the first spelling of each value that every demand accepts. Translations go by spelling, so
-// where they're wanted, each spelling has to be tried.
+fn wants_translation(demands: [Demand]) -> Bool {
+  demands.any(demand => demand.requirement.translation != :optional)
+}
+
+// Returns what a value means to the demands, or none unless they all accept it. Translations go by
+// spelling, so where they're wanted, each spelling has to be tried.
+fn meaning_to(demands: [Demand], value: Value) -> List<Text>? {
+  if not demands.all(demand => demand.accepts(value)) { return none }
+  if wants_translation(demands) { return [value.key] }
+  demands.filter_map(demand => demand.requirement.format.normalize(value))
+}
+
+// Keeps the first spelling of each value that every demand accepts.
 fn accepted(values: [Value], demands: [Demand], notation: Notation) -> List<Value> {
-  is_translated = demands.any(demand => demand.requirement.translation != :optional)
   var by_meaning = Map<List<Text>, Value>()
   for value in written_in(notation, values) {
-    if not demands.all(demand => demand.accepts(value)) { continue }
-    meaning: List<Text> = if is_translated {
-      [value.key]
-    } else {
-      demands.filter_map(demand => demand.requirement.format.normalize(value))
-    }
-
+    meaning = meaning_to(demands, value) else continue
     if not by_meaning.has(meaning) { by_meaning[meaning] = value }
   }
 
@@ -246,6 +264,71 @@ fn categories_for(survey: Survey, slot: Slot) -> List<Value> {
   common else []
 }
 
+// Returns the markets that the slot reaches in which there are too many values to try them all.
+fn long_lists_for(survey: Survey, slot: Slot, demands: [Demand]) -> List<LongList> {
+  survey.standings.filter_map(standing => {
+    market = standing.market
+    count = if slot.attribute() == category_attribute {
+      if survey.positions_reached(standing, slot).is_empty() { return none }
+      market.categories.size
+    } else {
+      own = demands.filter(demand => demand.market == market.code)
+      try own.filter_map(demand => demand.requirement.format.option_count()).max()
+    }
+
+    if count > longest_full_list { LongList { market: market.code, count } } else { none }
+  })
+}
+
+fn hints_for(survey: Survey, slot: Slot, demands: [Demand]) -> Hints {
+  attribute = slot.attribute()
+  var rejected = Map<Text, Value>()
+  for standing in survey.standings {
+    for position in survey.positions_reached(standing, slot) {
+      verdict = standing.verdicts[position]
+      value = survey.family.value(verdict.sku, standing.market.code, attribute) else continue
+      if verdict.gaps.any(gap => gap.attribute == attribute and gap.flaw is :invalid(_, _)) {
+        rejected[value.key] = value
+      }
+    }
+  }
+
+  var used = survey.family.values_of(attribute)
+  if wants_translation(demands) {
+    used += survey.family.translations_of(attribute).map(translation => translation.original)
+  }
+
+  Hints { rejected: rejected.values(), used: Set.of(used.map(value => value.key)) }
+}
+
+// Values are of one kind if the same conditions name them. Trying one of each kind finds a fix even
+// if all the nearest values would bring a requirement that the variant can't meet.
+fn shortlisted(survey: Survey, slot: Slot, demands: [Demand], offered: [Value]) -> List<Value> {
+  var triggers = List<(Format, Set<Text>)>()
+  for demand in demands {
+    format = demand.requirement.format
+    for condition in demand.conditions {
+      triggers.push((format, Set.of(condition.values.map(value => format.meaning(value)))))
+    }
+  }
+
+  notation = survey.family.language.notation()
+  picked = hints_for(survey, slot, demands).shortlist(
+    offered,
+    meaning_of: value => {
+      written = try value.written_in(notation)
+      if slot.attribute() == category_attribute {
+        [written.key]
+      } else {
+        meaning_to(demands, written)
+      }
+    },
+    kind_of: value => triggers.map(((format, named)) => named.has(format.meaning(value))),
+  )
+
+  written_in(notation, picked)
+}
+
 pub fn find_candidates(survey: Survey, slot: Slot) -> Candidates {
   (attribute, notation) = (slot.attribute(), survey.family.language.notation())
   demands = survey.standings.flat_map(standing => demands_in(survey, standing, slot))
@@ -272,6 +355,19 @@ pub fn find_candidates(survey: Survey, slot: Slot) -> Candidates {
   }
 
   listed = survey.standings.filter_map(standing => listed_value(survey, standing, slot))
+  long_lists = long_lists_for(survey, slot, demands)
+  if not long_lists.is_empty() {
+    offered = if not listed.is_empty() {
+      listed + aliases_of(listed, demands)
+    } else if attribute == category_attribute {
+      categories_for(survey, slot)
+    } else {
+      any_options(demands)
+    }
+
+    return Candidates { named: shortlisted(survey, slot, demands, offered), long_lists }
+  }
+
   if not listed.is_empty() {
     return Candidates { named: accepted(listed + aliases_of(listed, demands), demands, notation) }
   }
@@ -280,8 +376,9 @@ pub fn find_candidates(survey: Survey, slot: Slot) -> Candidates {
     return Candidates { named: written_in(notation, categories_for(survey, slot)) }
   }
 
-  var special = demands.flat_map(demand => demand.triggers)
-  if demands.any(demand => demand.requirement.translation != :optional) {
+  var special =
+    demands.flat_map(demand => demand.conditions).flat_map(condition => condition.values)
+  if wants_translation(demands) {
     special = translations.map(translation => translation.original) + special
   }
 

@@ -15,6 +15,12 @@ pub type Details = Map<Attribute, Value?>
 // The details of one variant, or those that all variants share.
 pub data Layer { everywhere: Details = Map(), by_market: Map<MarketCode, Details> = Map() }
 
+fn Layer.values_of(self, attribute: Str) -> List<Value> {
+  var values = @by_market.filter_map((_, details) => try details.get(attribute))
+  if @everywhere.get(attribute) is some(some(value)) { values.push(value) }
+  values
+}
+
 // Where a detail was given. Each place overrides the ones above it.
 pub table Origin    | is_shared: Bool | is_local: Bool {
   family            | true            | false
@@ -97,6 +103,13 @@ pub fn Family.value(self, sku: Str, market: Str, attribute: Str) -> Value? {
     }
 
   @sources(sku, market).value(attribute)
+}
+
+// Returns each value that's given for the attribute, in any place and for any market.
+pub fn Family.values_of(self, attribute: Str) -> List<Value> {
+  var values = @shared.values_of(attribute)
+  for _, layer in @variants { values.append(layer.values_of(attribute)) }
+  values
 }
 
 pub fn Family.translations_of(self, attribute: Str) -> List<Translation> {

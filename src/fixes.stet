@@ -1,23 +1,25 @@
 // Proposes edits, each with the outcome that it was found to have when it was tried.
-import ./candidates { OpenValue, find_candidates }
+import ./candidates { Candidates, OpenValue, find_candidates }
 import ./causes { Cause, Remedy, find_causes, find_lone_causes }
 import ./change { Slot }
 import ./family { Attribute, Family, MarketCode, Sku, category_attribute }
 import ./inspect { Offer }
 import ./market { Market }
 import ./outcome { Effect, Outcome, is_outcome_of }
+import ./shortlist { LongList, most_listed }
 import ./survey { Standing, Survey }
 import ./value { Value }
 
 pub type Action =
-  | choose(Slot, List<Value>)  // Set the slot to any one of these.
-  | enter(Slot, OpenValue)     // Set it to any value that fits the description.
+  // Set the slot to any one of these. If there are long lists, these are just a few from them.
+  | choose(Slot, List<Value>, List<LongList>)
+  | enter(Slot, OpenValue)  // Set it to any value that fits the description.
   | split(List<Sku>)
   | remove(List<Sku>)
 
 pub fn Action.slot(self) -> Slot? {
   match self {
-    :choose(slot, _) | :enter(slot, _) => slot
+    :choose(slot, _, _) | :enter(slot, _) => slot
     :split(_) | :remove(_) => none
   }
 }
@@ -39,7 +41,7 @@ fn Proposal.of(take action: Action, take outcome: Outcome) -> Proposal? {
 // to choose, this only says that some value has it.
 pub spec fn Proposal.is_exact(self, family: Family, markets: [Market]) -> Bool {
   match @action {
-    :choose(slot, values) => values.size > 0
+    :choose(slot, values, _) => values.size > 0
       and every value in values { is_outcome_of(:set(slot, value), @outcome, family, markets) }
     :enter(slot, _) => any value: Value {
       is_outcome_of(:set(slot, value), @outcome, family, markets)
@@ -64,18 +66,20 @@ fn Proposal.rank(self) -> List<Int> {
 }
 
 // Offers the values that have one outcome together.
-fn ways_to_choose(survey: Survey, slot: Slot, values: [Value]) -> List<Proposal> {
+fn ways_to_choose(survey: Survey, slot: Slot, candidates: Candidates) -> List<Proposal> {
   claim are_exact(result, survey)
 
   var by_outcome = Map<Outcome, List<Value>>(), proposals = List<Proposal>()
-  for value in values {
+  for value in candidates.named {
     invariant are_grouped(by_outcome, slot, survey)
 
     by_outcome.get_or_insert(survey.outcome(:set(copy slot, value)), []).push(value)
   }
 
+  long_lists = candidates.long_lists
   for outcome, group in by_outcome {
-    proposals.push(Proposal.of(:choose(copy slot, group), outcome) else continue)
+    listed = if long_lists.is_empty() { group[..] } else { group.first_items(most_listed) }
+    proposals.push(Proposal.of(:choose(copy slot, listed, copy long_lists), outcome) else continue)
   }
 
   proposals
@@ -94,7 +98,7 @@ fn ways_to_fill(survey: Survey, slot: Slot, markets: [MarketCode]) -> List<Propo
   claim are_exact(result, survey)
 
   candidates = find_candidates(survey, slot)
-  var proposals = ways_to_choose(survey, slot, candidates.named)
+  var proposals = ways_to_choose(survey, slot, candidates)
   if candidates.open is some((open, sample)) {
     outcome = survey.outcome(:set(slot, sample))
     if Proposal.of(:enter(slot, open), outcome) is some(proposal) { proposals.push(proposal) }

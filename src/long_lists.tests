@@ -35,7 +35,7 @@ data Listed { values: List<Text>, message: Text }
 fn listed_for(attribute: Str, family: Family, markets: [Market]) -> List<Listed> {
   check_promises(family, markets)
   assess(family, markets).fixes.flat_map(fix => fix.alternatives).filter_map(proposal => {
-    :choose(slot, values) = proposal.action else return none
+    :choose(slot, values, _) = proposal.action else return none
     if slot.attribute() != attribute { return none }
     Listed { values: values.map(value => value.text), message: instruction(proposal.action) }
   })
@@ -125,4 +125,17 @@ test "a missing choice gets a fix, though the first values would all make twins"
   family = jackets("", variants.map(details => details[..]))
   expect listed_for("size", family, [offering("size", names)]).map(listed => listed.values)
     == [names[25..45]]
+}
+
+test "a fix says how long each long list is, and lists only what every market accepts" {
+  names = numbered(1200)
+  markets = [("US", 1200), ("DE", 101), ("AT", 1200), ("CH", 100)].map(((code, count)) => {
+    options = quoted(names[1200 - count..])
+    shop("\"brand\": \{\"format\": \{\"options\": [{options}]\}\}", code)
+  })
+
+  [listed] = listed_for("brand", jackets(`"brand": "name 1199x"`, [`"size": 1`]), markets)
+    else panic("there's one fix")
+  expect listed.values.size == 20 and listed.values[0] == "name 1199"
+  expect listed.message.ends_with(`" (from a list of 1,200 in US, AT, and a list of 101 in DE)`)
 }

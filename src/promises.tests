@@ -83,7 +83,7 @@ fn ways_to_follow(action: Action, family: Family, markets: [Market]) -> List<Cha
   match action {
     :split(skus) => [:split(skus)]
     :remove(skus) => [:remove(skus)]
-    :choose(slot, values) =>
+    :choose(slot, values, _) =>
       values.map(chosen => Change.set(slot, samples.value(chosen.text, family.language.notation())))
     :enter(slot, open) => {
       subject = Subject { family, markets, attribute: slot.attribute() }

@@ -11,7 +11,7 @@ test "following the first fix each time makes the jacket ready everywhere in sev
   var family = read_family(jacket_json)
   for step in 0..7 {
     change: Change = match assess(family, markets).fixes[0].alternatives[0].action {
-      :choose(slot, values) => :set(slot, values[0])
+      :choose(slot, values, _) => :set(slot, values[0])
       :enter(slot, open) =>
         :set(slot, value(if open.range is none { "text {step}" } else { "44 in" }))
       :split(skus) => :split(skus)

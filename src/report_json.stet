@@ -8,6 +8,7 @@ import ./judge { Judgment }
 import ./measure { Dimension }
 import ./outcome { Outcome }
 import ./readiness { Report }
+import ./shortlist { LongList }
 import ./wording { Remark, instruction, remarks }
 
 data VariantJson is Json { sku: Text, status: Status, findings: List<Remark> }
@@ -30,6 +31,7 @@ data EditJson is Json {
   language: Text? = none,
   original: Text? = none,
   one_of: List<Text>? = none,
+  offered: List<LongList>? = none,
   any_value: OpenJson? = none,
 }
 
@@ -73,7 +75,11 @@ fn slot_json(slot: Slot) -> EditJson {
 
 fn action_json(action: Action) -> EditJson {
   match action {
-    :choose(slot, values) => EditJson { ..slot_json(slot), one_of: values.map(value => value.text) }
+    :choose(slot, values, long_lists) => EditJson {
+      ..slot_json(slot),
+      one_of: values.map(value => value.text),
+      offered: if long_lists.is_empty() { none } else { long_lists },
+    }
     :enter(slot, open) => EditJson { ..slot_json(slot), any_value: open_json(open) }
     :split(skus) => EditJson { kind: "split", skus }
     :remove(skus) => EditJson { kind: "remove", skus }

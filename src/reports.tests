@@ -38,9 +38,10 @@ fn check_change(change: json.Node, action: Action) {
     :split(skus) => expect change.at("kind").text() == "split" and texts(change.at("skus")) == skus
     :remove(skus) =>
       expect change.at("kind").text() == "remove" and texts(change.at("skus")) == skus
-    :choose(slot, values) => {
+    :choose(slot, values, long_lists) => {
       check_slot(change, slot)
       expect texts(change.at("one_of")) == values.map(value => value.text)
+      expect change.at("offered").has_value() == not long_lists.is_empty()
     }
     :enter(slot, open) => {
       check_slot(change, slot)

@@ -34,6 +34,12 @@ pub fn Format.normalize(self, value: Value) -> Text? {
   }
 }
 
+// Aliases aren't counted.
+pub fn Format.option_count(self) -> Int? {
+  :options(spellings) = self else return none
+  spellings.count((key, spelling) => key == spelling.option.key)
+}
+
 // Returns the key that any value is compared by. One that's invalid counts as it's written.
 pub fn Format.meaning(self, value: Value) -> Text { @normalize(value) else value.key }
 

@@ -6,6 +6,7 @@ import ./finding { Conflict, Gap }
 import ./fixes { Action }
 import ./judge { Verdict }
 import ./measure { Notation, Range }
+import ./shortlist { LongList }
 import ./value { Value }
 
 pub data Remark { kind: Text, attribute: Text?, blocks: Bool, message: Text }
@@ -54,6 +55,15 @@ pub fn remarks(verdict: Verdict) -> List<Remark> {
 
 fn quote_all(values: [Value]) -> Text { values.map(value => quote(value.text)).join(" or ") }
 
+// Markets whose lists are equally long share a phrase.
+fn describe_lists(long_lists: [LongList]) -> Text {
+  phrases = long_lists.group_by(list => list.count).map((count, lists) => {
+    "a list of {count.with_commas()} in {lists.map(list => list.market).join(", ")}"
+  })
+
+  phrases.join(", and ")
+}
+
 fn describe_range(range: Range, notation: Notation) -> Text {
   match (range.min?.text_in(notation), range.max?.text_in(notation)) {
     (some(low), some(high)) => "a {range.dimension} from {low} to {high}"
@@ -98,7 +108,9 @@ fn describe_filling(slot: Slot, value: Str) -> Text {
 
 pub fn instruction(action: Action) -> Text {
   match action {
-    :choose(slot, values) => describe_filling(slot, quote_all(values))
+    :choose(slot, values, []) => describe_filling(slot, quote_all(values))
+    :choose(slot, values, long_lists) =>
+      describe_filling(slot, "{quote_all(values)} (from {describe_lists(long_lists)})")
     :enter(slot, open) => describe_filling(slot, describe_open(open))
     :split(skus) => "Move {skus.join(", ")} to a separate listing"
     :remove(skus) => "Remove {skus.join(", ")}"
