@@ -4,27 +4,10 @@
 - **What does an unclear amount match, where it isn't invalid?** It's taken to match only what's
   spelled with the same digits, separator and unit. So a German family's "1.500 g" is the option
   "1.500 g", and meets a condition that names that, but it's neither "1.5 g" nor "1500 g".
-- **Is a translation shown where the category doesn't ask for one?** It's taken not to be. If it is,
-  Navy and Royal can both be ready there and both read "Blau".
-- **Do incomplete variants vote on which stay in the listing?** They do, so two that can't be listed
-  can push out one that could.
-- **Is "no two ready variants" a rule within each market?** It's taken to be. A variant may have
-  another size in another country, so one variant can be M in the US while a second is M in Japan.
-- **Which of two indistinguishable variants is blocked?** Both are, since nothing says which one is
-  mislabeled.
-- **Are S in Navy and Small in Royal twins,** if S and Small are one option with different
-  translations, and both colors translate alike? They're taken to be, since a buyer sees one size
-  under two names, in one color.
-- **What separates limited from blocked?** A variant that fails something required is blocked. One
-  that only fails something recommended is limited: it can be listed, but its listing is poorer.
-- **What does it mean to clear a variant?** To make it ready in a market by that one edit alone. A
-  fix lists separately the variants that it only unblocks, or that still have other findings.
-- **How can a fix be exact when only the seller knows the value?** The fix says which values its
-  promise holds for. Values that lead to another outcome are separate alternatives.
 
 ## Rules that must always hold
-1. A buyer never sees two variants with the same choices, however I spelled them or whichever units
-   I used.
+1. A buyer never sees two variants with the same choices in one market, whichever units I used and
+   however I spelled them, within the limit that README.md gives.
 2. What one country requires never changes my variants' standing in another.
 3. If I make a proposed edit, exactly the variants that it names are cleared.
 4. A proposed edit never lowers a variant's standing, in any market.
@@ -35,15 +18,23 @@
 7. The most specific value that I gave is the one that's judged.
 
 ## Other rules
+- A variant that fails something required is blocked. One that only fails something recommended is
+  limited.
 - An attribute that isn't required only limits a variant when it's invalid, too long or untranslated.
 - A choice is always required. One that's outside the category's `varies_by` has to be the same
   throughout the listing, and still can't be shared if it's `distinct`.
+- Twins are found within each market, so one variant can be M in the US while another is M in Japan.
+  Both twins are blocked, since nothing says which is mislabeled.
+- A translation is shown only where the category asks for one. Elsewhere Navy and Royal can both be
+  ready, though both translate as "Blau".
 - Variants are also indistinguishable if, in one of the market's languages, each of their choices
-  either is the same or translates alike. A translation that's an option's name counts as that
+  either is the same or translates alike. So S in Navy and Small in Royal are twins if S and Small
+  are one option and the colors translate alike. A translation that's an option's name counts as that
   option. A variant that's blocked for a gap of its own still counts as another's twin.
 - The commonest category stays in the listing, and then the commonest value of each `same` attribute,
   in order of name. The earliest variant wins a tie. The others are blocked as belonging elsewhere,
-  and clash with nothing that stays.
+  and clash with nothing that stays. Incomplete variants vote too, so two that can't be listed can
+  push out one that could.
 - An invalid value that only limits its variant counts under `same` as it's written, and votes like
   any other. An invalid required value doesn't count, and no invalid value counts under `distinct`.
 - Accents count when values are compared. So do the digits of a number that has no unit, unless its
@@ -61,10 +52,13 @@
 - A fix is one edit for all markets, unless that would lower a variant, replace a value that another
   market accepts, or need a value that can't suit them all. Then it's an override for each market.
   A translation's override is in the market's own language, such as fr-CA, which others may read too.
+- Where only the seller knows the value, a fix says which values its promise holds for. Values that
+  lead to another outcome are separate alternatives.
 - In a fix, "not already in use" rules out the attribute's values and their translations, and the
   same number in other digits if its format is a number. Aliases to avoid are listed in the fix.
 - A finding has no fix if no single edit can mend it without lowering a variant. Nor does it if the
-  only way is to outvote the listing, or to write the same amount more briefly, as 12 in for 30.48cm.
+  only way is to outvote the listing, to match a listing's invalid or unclear value, or to write the
+  same amount more briefly, as 12 in for 30.48cm.
 - Variants that lack an attribute share one fix if the rest of the family has one value for it, or one
   for each value of a choice. A missing choice or identifier is asked for one variant at a time,
   and so is a value if none suits the whole group.
@@ -75,4 +69,5 @@
   those are the market's first. Where conditions name options, it also tries one for each
   combination of them that an option meets, and one that meets none.
 - A value is nearer if it takes fewer characters added, dropped, replaced or swapped with a neighbor.
-- Two variants with one SKU, two leaf categories with one id, and unknown JSON fields are refused.
+- Two variants with one SKU, two leaf categories with one id, and unknown JSON fields are refused. Ids
+  and options are compared like any other value, so "Men's" and "Men’s" can't be two categories.
