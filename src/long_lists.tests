@@ -139,3 +139,10 @@ test "a fix says how long each long list is, and lists only what every market ac
   expect listed.values.size == 20 and listed.values[0] == "name 1199"
   expect listed.message.ends_with(`" (from a list of 1,200 in US, AT, and a list of 101 in DE)`)
 }
+
+test "amounts are near in how they're written, and not in their keys" {
+  names = List.filled_by(120, index => "{1400 + index} g") + ["1.5 lb", "1,50 gram"]
+  (written, nearest) = each(("1.5 lbz", "1.5 lb"), ("1,500 g", "1500 g"))
+  family = jackets("", ["\"size\": \"{written}\""])
+  expect listed_for("size", family, [offering("size", names)])[0].values[0] == nearest
+}

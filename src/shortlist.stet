@@ -36,9 +36,10 @@ fn edit_distance(one: [Char], other: [Char]) -> Int {
   row[other.size]
 }
 
-// An amount's key is in other units than it was spelled in.
+// An amount's key is spelled with another unit than the seller wrote.
 fn letters_of(value: Value) -> List<Char> {
-  if value.measure is none { value.key.char_list() } else { value.text.lower_ascii().char_list() }
+  is_amount = value.measure is not none or value.is_unclear
+  if is_amount { value.text.lower_ascii().char_list() } else { value.key.char_list() }
 }
 
 // What the family's own values say about which ones the seller is likely to want.
