@@ -20,7 +20,8 @@
 ## Other rules
 - A variant that fails something required is blocked. One that only fails something recommended is
   limited.
-- An attribute that isn't required only limits a variant when it's invalid, too long or untranslated.
+- An attribute that isn't required only limits a variant when it's invalid, too long or
+  untranslated.
 - A choice is always required. One that's outside the category's `varies_by` has to be the same
   throughout the listing, and still can't be shared if it's `distinct`.
 - Twins are found within each market, so one variant can be M in the US while another is M in Japan.
@@ -29,29 +30,30 @@
   ready, though both translate as "Blau".
 - Variants are also indistinguishable if, in one of the market's languages, each of their choices
   either is the same or translates alike. So S in Navy and Small in Royal are twins if S and Small
-  are one option and the colors translate alike. A translation that's an option's name counts as that
-  option. A variant that's blocked for a gap of its own still counts as another's twin.
-- The commonest category stays in the listing, and then the commonest value of each `same` attribute,
-  in order of name. The earliest variant wins a tie. The others are blocked as belonging elsewhere,
-  and clash with nothing that stays. Incomplete variants vote too, so two that can't be listed can
-  push out one that could.
+  are one option and the colors translate alike. A translation that's an option's name counts as
+  that option. A variant that's blocked for a gap of its own still counts as another's twin.
+- The commonest category stays in the listing, and then the commonest value of each `same`
+  attribute, in order of name. The earliest variant wins a tie. The others are blocked as belonging
+  elsewhere, and clash with nothing that stays. Incomplete variants vote too, so two that can't be
+  listed can push out one that could.
 - An invalid value that only limits its variant counts under `same` as it's written, and votes like
   any other. An invalid required value doesn't count, and no invalid value counts under `distinct`.
 - Accents count when values are compared. So do the digits of a number that has no unit, unless its
   format is a number: dress sizes 0 and 00 differ. So do gauges 0G and 00G, unless it's a mass.
 - A number with no unit is never unclear. "1.500" is one and a half, and "1,500" is just text.
-- A fix rewrites a market's amount that would be unclear in the family, as "1.5 kg" for "1.500 kg" or
-  "1.1250 in" for "1.125 in". One that's unclear in the markets' file is never proposed.
+- A fix rewrites a market's amount that would be unclear in the family, as "1.5 kg" for "1.500 kg"
+  or "1.1250 in" for "1.125 in". One that's unclear in the markets' file is never proposed.
 - Fractions, spaced thousands and a unit's point are also read inside longer text, so "US 10½ W" is
-  "US 10.5 W". A fraction is never unclear. With a hyphen, as in "10-1/2", it isn't added to the number.
+  "US 10.5 W". A fraction is never unclear. With a hyphen, as in "10-1/2", it isn't added to the
+  number.
 - Fluid ounces, pints and gallons aren't units, since they're ambiguous.
 - SKUs, attribute names and market codes are compared exactly. Overrides for an unknown market are
   reported as not judged.
-- A translation into fr serves fr-CA, and text in en serves en-GB, but en-US doesn't serve en-GB. The
-  closest text is judged, so a family that's written in fr-CA keeps its own words there.
+- A translation into fr serves fr-CA, and text in en serves en-GB, but en-US doesn't serve en-GB.
+  The closest text is judged, so a family that's written in fr-CA keeps its own words there.
 - A fix is one edit for all markets, unless that would lower a variant, replace a value that another
-  market accepts, or need a value that can't suit them all. Then it's an override for each market.
-  A translation's override is in the market's own language, such as fr-CA, which others may read too.
+  market accepts, or need a value that can't suit them all. Then it's an override for each market. A
+  translation's override is in the market's own language, such as fr-CA, which others may read too.
 - Where only the seller knows the value, a fix says which values its promise holds for. Values that
   lead to another outcome are separate alternatives.
 - In a fix, "not already in use" rules out the attribute's values and their translations, and the
@@ -59,8 +61,8 @@
 - A finding has no fix if no single edit can mend it without lowering a variant. Nor does it if the
   only way is to outvote the listing, to match a listing's invalid or unclear value, or to write the
   same amount more briefly, as 12 in for 30.48cm.
-- Variants that lack an attribute share one fix if the rest of the family has one value for it, or one
-  for each value of a choice. A missing choice or identifier is asked for one variant at a time,
+- Variants that lack an attribute share one fix if the rest of the family has one value for it, or
+  one for each value of a choice. A missing choice or identifier is asked for one variant at a time,
   and so is a value if none suits the whole group.
 - Aliases don't count toward a list's 100 options. If a fix reaches several markets, one long list
   is enough to cut it to 20.
@@ -68,6 +70,7 @@
   wanted. It tries enough of the nearest others to make 20, and at least five. For a missing value
   those are the market's first. Where conditions name options, it also tries one for each
   combination of them that an option meets, and one that meets none.
-- A value is nearer if it takes fewer characters added, dropped, replaced or swapped with a neighbor.
-- Two variants with one SKU, two leaf categories with one id, and unknown JSON fields are refused. Ids
-  and options are compared like any other value, so "Men's" and "Men’s" can't be two categories.
+- A value is nearer if it takes fewer characters added, dropped, replaced or swapped with a
+  neighbor.
+- Two variants with one SKU, two leaf categories with one id, and unknown JSON fields are refused.
+  Ids and options are compared like any other value, so "Men's" and "Men’s" can't be two categories.

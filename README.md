@@ -151,7 +151,9 @@ in [src/readiness.stet](src/readiness.stet), and most of their terms in
 - That a finding gets a fix at all, and how fixes are grouped and ordered. On random families, tests
   search for an edit that the fixes missed, and check that no fix gives several variants one
   identifier, or needlessly replaces another market's translation.
-- Which values of a long list are tried, their order, that at most 20 are listed, and the count that's
-  given. That a fix writes no unclear amount, so that what it prints is the value that was tried.
+- Which values of a long list are tried, their order, that at most 20 are listed, and the count
+  that's given. That a fix writes no unclear amount, so that what it prints is the value that was
+  tried.
 - That `change.apply` enters the value, what counts as helping a variant, and `outcome.preview`.
-- Reading JSON, printing the reports, and the command. Both reports are read back for random families.
+- Reading JSON, printing the reports, and the command. Both reports are read back for random
+  families.

@@ -24,7 +24,8 @@ def first_alternatives(details, categories):
 
 def check(alternative, markets, count):
     assert 1 <= len(alternative["change"]["one_of"]) <= 20
-    assert alternative["change"]["offered"] == [{"market": code, "count": count} for code in markets]
+    offered = [{"market": code, "count": count} for code in markets]
+    assert alternative["change"]["offered"] == offered
     assert f"{count:,}" in alternative["message"]
     assert alternative["outcome"] == [
         {"market": code, "sku": sku, "effect": "cleared"} for code in markets for sku in skus
