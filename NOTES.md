@@ -1,21 +1,28 @@
 # Notes
 
 ## Open questions
-- **What does an unclear amount match, where it isn't invalid?** It's taken to match only what's
-  spelled with the same digits, separator and unit. So a German family's "1.500 g" is the option
-  "1.500 g", and meets a condition that names that, but it's neither "1.5 g" nor "1500 g".
+- **Where does a fix go if no edit of the row can work?** The ticket puts it in the row, but no fix
+  may lower a variant. So it goes on the variants if no one value suits the whole row, or if several
+  rows have an invalid `same` value that has to change all at once.
+- **May a fix for one market move a variant whose conversion another market accepts?** It's taken not
+  to, since that would relabel the variant there. So an XL that's invalid in US, and a valid 52 in
+  DE, gets an override for US. A variant that's a twin in that other market may still be moved.
 
 ## Rules that must always hold
 1. A buyer never sees two variants with the same choices in one market, whichever units I used and
    however I spelled them, within the limit that README.md gives.
 2. What one country requires never changes my variants' standing in another.
-3. If I make a proposed edit, exactly the variants that it names are cleared.
+3. If I make a proposed edit, exactly the variants that it names are cleared, also when it edits a
+   row or moves a variant between rows.
 4. A proposed edit never lowers a variant's standing, in any market.
 5. A variant is never listed while something that its category requires, or inherits, is missing or
    invalid. It's let off what it inherits only if a lower category says so for that very variant.
 6. Items that belong in separate listings are never listed together. No two listed variants disagree
    on something that has to be the same, even if the market doesn't accept the value.
 7. The most specific value that I gave is the one that's judged.
+8. Where a chart converts for a market, no variant is listed there under a value that I didn't give
+   for that market.
+9. Every verdict is what I'd get by writing the charts' values out on each variant.
 
 ## Other rules
 - A variant that fails something required is blocked. One that only fails something recommended is
@@ -40,6 +47,9 @@
   any other. An invalid required value doesn't count, and no invalid value counts under `distinct`.
 - Accents count when values are compared. So do the digits of a number that has no unit, unless its
   format is a number: dress sizes 0 and 00 differ. So do gauges 0G and 00G, unless it's a mass.
+- Where an unclear amount isn't invalid, it matches only what's spelled with the same digits,
+  separator and unit. So a German family's "1.500 g" is the option "1.500 g", and meets a condition
+  that names that, but it's neither "1.5 g" nor "1500 g".
 - A number with no unit is never unclear. "1.500" is one and a half, and "1,500" is just text.
 - A fix rewrites a market's amount that would be unclear in the family, as "1.5 kg" for "1.500 kg"
   or "1.1250 in" for "1.125 in". One that's unclear in the markets' file is never proposed.
@@ -56,14 +66,23 @@
   translation's override is in the market's own language, such as fr-CA, which others may read too.
 - Where only the seller knows the value, a fix says which values its promise holds for. Values that
   lead to another outcome are separate alternatives.
-- In a fix, "not already in use" rules out the attribute's values and their translations, and the
-  same number in other digits if its format is a number. Aliases to avoid are listed in the fix.
+- In a fix, "not already in use" rules out the attribute's values and their translations, the names
+  of its chart's rows, and the same number in other digits if its format is a number. Aliases to
+  avoid are listed in the fix.
 - A finding has no fix if no single edit can mend it without lowering a variant. Nor does it if the
   only way is to outvote the listing, to match a listing's invalid or unclear value, or to write the
   same amount more briefly, as 12 in for 30.48cm.
-- Variants that lack an attribute share one fix if the rest of the family has one value for it, or
-  one for each value of a choice. A missing choice or identifier is asked for one variant at a time,
-  and so is a value if none suits the whole group.
+- Outside charts, variants that lack an attribute share one fix if the rest of the family has one
+  value for it, or one for each value of a choice. A missing choice or identifier is asked for one
+  variant at a time, and so is a value if none suits the whole group.
+- A variant that withdraws a choice in its own `details` takes no row, not even the family's.
+- A null counts as a mention in a chart, both for what's refused and for where a fix goes.
+- A row that a fix adds is named as the earliest variant spells it. A caller's edit adds the chart
+  too, if need be.
+- A faulty shared value is fixed as it would be without charts, even if some rows override it.
+- Where an attribute is `distinct` in only some markets, a row's fix for it is an override for each
+  of the others.
+- All the twins that the same rows make, by converting to one value, share one fix.
 - Aliases don't count toward a list's 100 options. If a fix reaches several markets, one long list
   is enough to cut it to 20.
 - From a long list, a fix tries the values that the family gives anywhere, or translates if that's
