@@ -71,7 +71,7 @@
   avoid are listed in the fix.
 - A finding has no fix if no single edit can mend it without lowering a variant. Nor does it if the
   only way is to outvote the listing, to match a listing's invalid or unclear value, or to write the
-  same amount more briefly, as 12 in for 30.48cm.
+  same amount more briefly than any variant does, as 12 in for 30.48cm.
 - Outside charts, variants that lack an attribute share one fix if the rest of the family has one
   value for it, or one for each value of a choice. A missing choice or identifier is asked for one
   variant at a time, and so is a value if none suits the whole group.

@@ -6,8 +6,10 @@ import ./fixes { Proposal }
 import ./inspect { Offer }
 import ./judge { judge_in }
 import ./market { Market }
+import ./outcome { Impact }
 import ./readiness { Report, assess }
-import ./samples { value }
+import ./samples { jackets, shop, value }
+import ./wording { instruction }
 import ./worlds { Word, World }
 
 // The cases that matter are rare, so the same many worlds are tried every time.
@@ -87,14 +89,20 @@ fn can_be_raised(family: Family, market: Market, sku: Str, attribute: Str) -> Bo
   words = Word.all.filter(word => word.field.name == attribute).map(word => word.text)
   before = judge_in(family, market).verdicts
   position = family.variants.keys().find(sku) else panic("the variant is in the family")
-  (words + ["n", "3", "5g", "1kg"]).any(text => {
+  given = family.values_of(attribute).map(own => own.text)
+  Set.of(words + given + ["n", "3", "5g", "1kg"]).any(text => {
     entered = value(text, family.language.notation())
 
-    // A fix never proposes an unclear amount, or writes one that's too long more briefly.
-    is_abridged = entered.measure is not none and before.any(verdict => {
-      family.value(verdict.sku, market.code, attribute)?.key == entered.key
-        and verdict.gaps.any(gap => gap.attribute == attribute and gap.flaw is :too_long(_, none))
-    })
+    // A fix never proposes an unclear amount. Nor does it think up a briefer way to write one
+    // that's too long, though it has to find one that another variant has.
+    holders = before.filter(
+      verdict => family.value(verdict.sku, market.code, attribute)?.key == entered.key
+    )
+    is_abridged = entered.measure is not none
+      and not holders.is_empty()
+      and holders.all(verdict => {
+        verdict.gaps.any(gap => gap.attribute == attribute and gap.flaw is :too_long(_, none))
+      })
 
     if entered.is_unclear or is_abridged { return false }
 
@@ -123,4 +131,25 @@ test "a gap gets a fix if one new value would raise the variant and harm no othe
       }
     }
   })
+}
+
+test "that search covers an amount that the rest of the listing writes briefly, which has a fix" {
+  family = jackets("", [
+    `"size": "S", "chest": "30.48cm"`,
+    `"size": "M", "chest": "12 in"`,
+    `"size": "L", "chest": "12 in"`,
+  ])
+
+  market = shop(`
+    "chest": {
+      "need": "required", "format": {"measure": "length"}, "consistency": "same", "max_length": 6
+    }
+    `)
+
+  report = assess(family, [market])
+  expect report.judgments[0].verdicts.map(verdict => verdict.status()) == [:blocked, :ready, :ready]
+  expect can_be_raised(family, market, "A", "chest")
+  expect report.proposals().map(proposal => instruction(proposal.action))
+    == [`Set chest on A to "12 in"`]
+  expect report.proposals()[0].outcome == [Impact { market: "DE", sku: "A", effect: :cleared }]
 }
