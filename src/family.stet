@@ -1,4 +1,5 @@
 // A seller's family of variants, and how its overrides are resolved.
+import ./chart { Charts }
 import ./language { Language }
 import ./value { Value }
 
@@ -45,6 +46,7 @@ pub data Family {
   language: Language,
   choices: List<Attribute>,  // A buyer picks a variant by these.
   shared: Layer = Layer {},
+  charts: Frozen<Charts> = Frozen.of(Map()),
   variants: Map<Sku, Layer>,
   phrasebooks: Phrasebooks = Frozen.of(Map()),
 }
@@ -126,13 +128,14 @@ pub spec fn Family.is_part_of(self, whole: Family, skus: [Sku]) -> Bool {
   @language == whole.language
     and @choices == whole.choices
     and identical(@shared, whole.shared)
+    and identical(@charts, whole.charts)
     and identical(@phrasebooks, whole.phrasebooks)
     and every sku: Sku {
       identical(@variants.get(sku), if skus.has(sku) { whole.variants.get(sku) } else { none })
     }
 }
 
-// Returns a family with the same shared details, and just these of the variants.
+// Returns a family with the same shared details and charts, and just these of the variants.
 pub fn Family.only(self, skus: [Sku]) -> Family {
   claim result.is_part_of(self, skus)
   claim every sku in skus { @variants.has(sku) }
@@ -143,6 +146,7 @@ pub fn Family.only(self, skus: [Sku]) -> Family {
     language: @language,
     choices: @choices,
     shared: @shared,
+    charts: @charts,
     variants: Map.of(skus, sku => (sku, @variants[sku])),
     phrasebooks: @phrasebooks,
   }

@@ -1,6 +1,7 @@
 // Reads a family from JSON. Poor values are accepted, since finding them is the judge's job.
 import json
-import ./family { Details, Family, Glossary, Layer, Phrasebook, Sku, Translation }
+import ./chart { Chart, ChartFault, Charts, Column, Row, column_fault }
+import ./family { Attribute, Details, Family, Glossary, Layer, Phrasebook, Sku, Translation }
 import ./json_input { members, read_language, read_name, read_names, read_optional_value }
 import ./language { Language }
 import ./measure { Notation }
@@ -40,6 +41,43 @@ fn read_variants(node: json.Node, notation: Notation) -> Map<Sku, Layer> {
   variants
 }
 
+fn node_of(column: Column, row: json.Node) -> json.Node {
+  details = if column.market is some(code) { row.at("markets").at(code) } else { row.at("details") }
+  details.at(column.attribute)
+}
+
+fn read_row(member: json.Member, notation: Notation) -> Row {
+  name = Value.read(member.name, notation) else fail member.value.error("has a blank name")
+  member.value.deny_unknown_names(["details", "markets"])
+  Row { name, layer: read_layer(member.value, notation) }
+}
+
+fn read_charts(node: json.Node, choices: [Attribute], notation: Notation) -> Charts {
+  var charts: Charts = Map()
+  for chart in members(node) {
+    if not choices.has(chart.name) { fail chart.value.error(ChartFault.not_a_choice.message) }
+
+    var rows = Map<Text, Row>()
+    for member in members(chart.value) {
+      row = read_row(member, notation)
+      if rows.has(row.name.key) {
+        fail member.value.error("is the same value as an earlier row")
+      }
+
+      for column in row.columns() {
+        fault = column_fault(charts, choices, chart.name, column) else continue
+        fail node_of(column, member.value).error(fault.message)
+      }
+
+      rows[row.name.key] = row
+    }
+
+    charts[chart.name] = Chart.new(rows)
+  }
+
+  charts
+}
+
 fn read_glossary(node: json.Node, notation: Notation) -> Glossary {
   var glossary: Glossary = Map()
   for entry in members(node) {
@@ -77,15 +115,16 @@ pub fn read_family(source: [u8]) -> Family {
   document = json.parse(source)
   root = document.root()
   root.deny_unknown_names([
-    "name", "language", "choices", "details", "markets", "translations", "variants",
+    "name", "language", "choices", "details", "markets", "charts", "translations", "variants",
   ])
   (name, language) = (read_name(root.at("name")), read_language(root.at("language")))
-  notation = language.notation()
+  (notation, choices) = (language.notation(), read_names(root.at("choices")))
   Family {
     name,
     language,
-    choices: read_names(root.at("choices")),
+    choices,
     shared: read_layer(root, notation),
+    charts: Frozen.of(read_charts(root.at("charts"), choices, notation)),
     variants: read_variants(root.at("variants"), notation),
     phrasebooks: Frozen.of(read_phrasebooks(root.at("translations"), notation)),
   }

@@ -85,6 +85,40 @@ test "input that can't be read exits with 2, and says which file is at fault" wi
   })
 }
 
+fn charted_caps(charts: Str) -> Text {
+  caps.replace(`["size"],`, `["size", "color"], "charts": {` + charts + `},`)
+}
+
+test "a chart that's refused exits with 2, and says where" with scenarios {
+  (charts, place) = each(
+    (`"brand": {}`, "charts.brand: isn't"),
+    (`"size": {" ": {}}`, "charts.size. : has a blank name"),
+    (`"size": {"10½": {}, "10.5": {}}`, "charts.size.10.5: is the same"),
+    (`"size": {"M": {"sku": "A"}}`, "charts.size.M.sku: "),
+    (
+      `"size": {"M": {"markets": {"DE": {"color": "Rot"}}}}`,
+      "charts.size.M.markets.DE.color: is an",
+    ),
+    (`"size": {"M": {"details": {"color": null}}}`, "charts.size.M.details.color: is another"),
+    (`"size": {"M": {"details": {"size": "48"}}}`, "charts.size.M.details.size: is the chart's"),
+    (
+      `"size": {"M": {"details": {"image": "m"}}}, "color": {"Red": {"details": {"image": "r"}}}`,
+      "charts.color.Red.details.image: is also",
+    ),
+    (
+      `"size": {"M": {"markets": {"US": {"a": null}}}}, "color": {"Red": {"markets": {"DE": {"a": 1}}}}`,
+      "charts.color.Red.markets.DE.a: is also",
+    ),
+  )
+
+  with_tool(() => {
+    write_file("charted", charted_caps(charts))
+    refusal = run_command("charted strict")
+    expect refusal.exit_code == 2 and refusal.stdout == ""
+    expect refusal.stderr.contains(place)
+  })
+}
+
 test "text from the input can't control the terminal" with scenarios {
   with_tool(() => {
     write_file("odd", caps.replace("Cap", `\u001b[2J`).replace("CAP-S", `\u001b[2J`))

@@ -1,0 +1,67 @@
+// A chart gives details, and conversions for other markets, by the value of one choice.
+import error
+import ./family { Attribute, Layer, MarketCode }
+import ./value { Value }
+
+pub data Row { name: Value, layer: Layer = Layer {} }
+
+// Something that a row mentions, even if it only withdraws it.
+pub data Column {
+  attribute: Attribute,
+  market: MarketCode? = none,  // With none, it's for every market.
+}
+
+pub fn Row.columns(self) -> List<Column> {
+  var columns = @layer.everywhere.keys().map(attribute => Column { attribute })
+  for market, details in @layer.by_market {
+    columns.append(details.keys().map(attribute => Column { attribute, market }))
+  }
+
+  columns
+}
+
+pub type Chart {
+  pub readonly rows: Map<Text, Row>,  // These are by the key of their name.
+  columns: Set<Column>,
+}
+
+pub fn Chart.new(take rows: Map<Text, Row>) -> Chart {
+  var columns = Set<Column>()
+  for _, row in rows { columns.extend(row.columns()) }
+  Chart { rows, columns }
+}
+
+pub fn Chart.mentions(self, attribute: Str) -> Bool {
+  @columns.any(column => column.attribute == attribute)
+}
+
+// A family's charts, by choice.
+pub type Charts = Map<Attribute, Chart>
+
+pub table ChartFault | message: error.Sentence {
+  not_a_choice       | "isn't one of the family's choices"
+  other_choice       | "is another choice, which a row can't mention"
+  own_choice         | "is the chart's own choice, which a row can give only for a market"
+  in_two_charts      | "is also mentioned in another chart"
+}
+
+// Returns why the chart for this choice can't have the column, if it can't.
+pub fn column_fault(
+  charts: Charts,
+  choices: [Attribute],
+  choice: Str,
+  column: Column,
+) -> ChartFault? {
+  attribute = column.attribute
+  if not choices.has(choice) { return :not_a_choice }
+  if attribute == choice {
+    return if column.market is none { :own_choice } else { none }
+  }
+
+  if choices.has(attribute) { return :other_choice }
+  if charts.any((other, chart) => other != choice and chart.mentions(attribute)) {
+    return :in_two_charts
+  }
+
+  none
+}
