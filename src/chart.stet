@@ -1,6 +1,6 @@
 // A chart gives details, and conversions for other markets, by the value of one choice.
 import error
-import ./family { Attribute, Layer, MarketCode }
+import ./family { Attribute, Details, Layer, MarketCode }
 import ./value { Value }
 
 pub data Row { name: Value, layer: Layer = Layer {} }
@@ -33,6 +33,34 @@ pub fn Chart.new(take rows: Map<Text, Row>) -> Chart {
 
 pub fn Chart.mentions(self, attribute: Str) -> Bool {
   @columns.any(column => column.attribute == attribute)
+}
+
+// Whether any row mentions the chart's own choice for the market.
+pub fn Chart.converts(self, choice: Str, market: Str) -> Bool {
+  @columns.has(Column { attribute: choice, market })
+}
+
+// What one chart says about one variant in one market.
+pub data RowSources {
+  choice: Str,
+  is_converted: Bool,  // The chart converts for the market, even if the variant has no row.
+  row: read Details? = none,
+  row_in_market: read Details? = none,
+}
+
+// `picked` is the value by which the variant picks its row. Returns none if the chart has nothing
+// to say, so that an empty row or chart is just like a missing one.
+pub fn Chart.sources(self, choice: Str, picked: Value?, market: Str) -> RowSources? {
+  from self, choice
+
+  var sources = RowSources { choice, is_converted: @converts(choice, market) }
+  if picked is some(name) and @rows.get(name.key) is some(row) {
+    if not row.layer.everywhere.is_empty() { sources.row = row.layer.everywhere }
+    sources.row_in_market = row.layer.by_market.get(market)
+  }
+
+  is_silent = sources.row is none and sources.row_in_market is none and not sources.is_converted
+  if is_silent { none } else { sources }
 }
 
 // A family's charts, by choice.

@@ -1,5 +1,5 @@
 // A seller's family of variants, and how its overrides are resolved.
-import ./chart { Charts }
+import ./chart { Charts, RowSources }
 import ./language { Language }
 import ./value { Value }
 
@@ -26,7 +26,10 @@ fn Layer.values_of(self, attribute: Str) -> List<Value> {
 pub table Origin    | is_shared: Bool | is_local: Bool {
   family            | true            | false
   family_in_market  | true            | true
+  row               | false           | false
+  row_in_market     | false           | true
   variant           | false           | false
+  conversion        | false           | true
   variant_in_market | false           | true
 }
 
@@ -55,26 +58,54 @@ pub data Family {
 pub data Sources {
   family: read Details,
   family_in_market: read Details?,
+  charts: List<RowSources>,
   variant: read Details,
   variant_in_market: read Details?,
+}
+
+// Returns the value by which a variant picks its row of a choice's chart, in every market.
+pub fn Family.picked(self, sku: Str, choice: Str) -> Value? {
+  require @variants.has(sku)
+
+  if @variants[sku].everywhere.get(choice) is some(entry) { return entry }
+  try @shared.everywhere.get(choice)
+}
+
+fn Family.row_sources(self, sku: Str, choice: Str, market: Str) -> RowSources? {
+  require @variants.has(sku)
+
+  (try @charts.get(choice)).sources(choice, @picked(sku, choice), market)
 }
 
 pub fn Family.sources(self, sku: Str, market: Str) -> Sources {
   require @variants.has(sku)
 
   own = @variants[sku]
+  var charts = List<RowSources>()
+  for choice in @choices { charts.push(@row_sources(sku, choice, market) else continue) }
   Sources {
     family: @shared.everywhere,
     family_in_market: @shared.by_market.get(market),
+    charts,
     variant: own.everywhere,
     variant_in_market: own.by_market.get(market),
   }
 }
 
-// Returns the most specific place that mentions the attribute, and what it says.
+// Returns the most specific place that mentions the attribute, and what it says. A chart that
+// converts the attribute always has a say, so that nothing unconverted shows through.
 fn Sources.entry(self, attribute: Str) -> (Origin, Value?)? {
   if @variant_in_market?.get(attribute) is some(entry) { return (:variant_in_market, entry) }
+  if @charts.first_where(chart => chart.is_converted and chart.choice == attribute) is some(chart) {
+    return (:conversion, chart.row_in_market?.get(attribute) else none)
+  }
+
   if @variant.get(attribute) is some(entry) { return (:variant, entry) }
+  for chart in @charts {
+    if chart.row_in_market?.get(attribute) is some(entry) { return (:row_in_market, entry) }
+    if chart.row?.get(attribute) is some(entry) { return (:row, entry) }
+  }
+
   if @family_in_market?.get(attribute) is some(entry) { return (:family_in_market, entry) }
   (:family, try @family.get(attribute))
 }

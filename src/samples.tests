@@ -71,3 +71,36 @@ pub fn gap_name(gap: Gap) -> Text {
 
   "{gap.attribute} {flaw}{if gap.blocks { "!" } else { "" }}"
 }
+
+// Returns US, DE or JP, with its own sizes. `more` is a comma and then further JSON requirements.
+pub fn sized_shop(code: Str, more: Str = "") -> Market {
+  options = match code {
+    "US" => `"S", ["M", "medium"], "L"`
+    "DE" => "46, 48, 50"
+    else => `"S", "M", "L", "LL"`
+  }
+
+  shop(`"size": {"format": {"options": [` + options + `]}}` + more, code)
+}
+
+pub fn three_shops() -> List<Market> { ["US", "DE", "JP"].map(code => sized_shop(code)) }
+
+pub const full_chart = `
+  "size": {
+    "S": {"markets": {"DE": {"size": "46"}, "JP": {"size": "M"}}},
+    "M": {"markets": {"DE": {"size": "48"}, "JP": {"size": "L"}}},
+    "L": {"markets": {"DE": {"size": "50"}, "JP": {"size": "LL"}}}
+  }
+  `
+
+pub fn chart_without_japans_l() -> Text { full_chart.replace(`, "JP": {"size": "LL"}`, "") }
+
+// Each variant is a size, and then a slash and a color unless it's Red.
+pub fn charted(charts: Str, variants: [Str], shared: Str = "") -> Family {
+  details = variants.map(variant => {
+    (size, color) = variant.cut('/')
+    "\"size\": \"{size}\", \"color\": \"{color else "Red"}\""
+  })
+
+  jackets(shared, details.map(text => text[..]), "\"charts\": \{{charts}\}", `"size", "color"`)
+}

@@ -1,0 +1,66 @@
+import ./family { Family }
+import ./family_json { read_family }
+import ./judge { judge }
+import ./market { Market }
+import ./samples { chart_without_japans_l, charted, full_chart, sized_shop, three_shops }
+import ./wording { remarks }
+
+// Returns each finding, so whatever isn't named is ready.
+fn findings(family: Family, markets: [Market]) -> List<Text> {
+  judge(family, markets).flat_map(judgment => judgment.verdicts.flat_map(verdict => {
+    remarks(verdict).map(remark => "{judgment.market}/{verdict.sku} {remark.message}")
+  }))
+}
+
+test "a row is picked by the normalized value, and not by an alias" {
+  expect findings(charted(full_chart, ["S", " m ", "L"]), three_shops()) == []
+  expect findings(charted(full_chart, ["S", "medium", "L"]), three_shops())
+    == ["DE/B size is missing", "JP/B size is missing"]
+}
+
+test "a variant with no conversion is missing its size, and isn't listed under the unconverted one" {
+  var family = charted(chart_without_japans_l(), ["S", "M", "L", "S/Navy", "M/Navy", "L/Navy"])
+  expect findings(family, three_shops()) == ["JP/C size is missing", "JP/F size is missing"]
+
+  family.variants["F"].by_market["JP"] = Map()
+  family.variants["F"].by_market["JP"]["size"] = samples.value("LL")
+  expect findings(family, three_shops()) == ["JP/C size is missing"]
+}
+
+test "even a null in an unused row makes a chart convert" {
+  family = charted(`"size": {"XL": {"markets": {"JP": {"size": null}}}}`, ["M"])
+  expect findings(family, [sized_shop("US"), sized_shop("JP")]) == ["JP/A size is missing"]
+}
+
+test "two rows that convert to one size make twins in just that market" {
+  expect findings(charted(full_chart.replace("50", "48"), ["S", "M", "L"]), three_shops())
+    == ["DE/B has the same choices as C", "DE/C has the same choices as B"]
+}
+
+// Each of `notes` is JSON for one place, from most specific to least, or is empty to leave it out.
+fn noted(notes: [Str]) -> List<Text> {
+  var source: Text = `
+    {
+      "name": "Jacket", "language": "en", "choices": ["size", "color"],
+      "variants": [{"sku": "A", "markets": {"DE": {<0> "x": 1}}, "details": {<1> "size": "48"}}],
+      "charts": {"size": {"48": {"markets": {"DE": {<2> "x": 1}}, "details": {<3> "x": 1}}}},
+      "markets": {"DE": {<4> "x": 1}}, "details": {<5> "category": "jackets", "color": "Red"}
+    }
+    `
+  for place, note in notes {
+    source = source.replace("<{place}>", if note == "" { "" } else { "\"note\": {note}," })
+  }
+
+  market = sized_shop("DE", `, "note": {"need": "required", "format": {"options": ["ok"]}}`)
+  findings(read_family(source), [market])
+}
+
+test "a row's values come between the variant's and the family's" {
+  var notes = [`"a"`, `"b"`, `"c"`, `"d"`, `"e"`, `"f"`]
+  for place in 0..notes.size {
+    expect noted(notes) == ["DE/A note {notes[place]} isn't accepted"]
+    notes[place] = ""
+  }
+
+  expect noted(["", "", "", "null", `"e"`, `"f"`]) == ["DE/A note is missing"]
+}
