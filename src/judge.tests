@@ -1,7 +1,8 @@
-import ./model { plain_findings, plain_status }
+import ./family { Origin }
+import ./model { plain_findings, plain_status, written_out }
 import ./samples { gap_name, jackets, shop }
 import ./wording { remarks }
-import ./worlds { World }
+import ./worlds { Field, World }
 
 fn statuses(family: Family, market: Market) -> Text {
   judge_in(family, market).verdicts.map(verdict => "{verdict.status()}").join(" ")
@@ -288,7 +289,7 @@ fn finding_names(verdict: Verdict) -> List<Text> {
 }
 
 test "every finding agrees with a plain model that sees one country at a time" (seed: u64) {
-  world = World.draw(seed)
+  world = World.draw_each(seed)
   for index, judgment in judge(world.family(), world.markets()) {
     expected = plain_findings(world, world.countries[index])
     expect judgment.verdicts.map(verdict => verdict.sku) == world.skus
@@ -296,6 +297,27 @@ test "every finding agrees with a plain model that sees one country at a time" (
     expect judgment.verdicts.map(verdict => "{verdict.status()}")
       == expected.map(findings => plain_status(findings))
   }
+}
+
+test "every verdict is the same if the charts are written out on each variant" {
+  world = World.draw_charted(u64(each(0..1000)))
+  markets = world.markets()
+  expect judge(world.family(), markets) == judge(written_out(world).family(), markets)
+}
+
+test "the charted worlds often take a value from each place, or withdraw it there" {
+  var seen = Map<(Origin, Bool), Int>()
+  for seed in 0..200 {
+    family = World.draw_charted(u64(seed)).family()
+    for sku, _ in family.variants {
+      for field in Field.all {
+        origin = family.origin(sku, "DE", field.name) else continue
+        seen.increment((origin, family.value(sku, "DE", field.name) is none))
+      }
+    }
+  }
+
+  expect seen.size == 2 * Origin.all.size and seen.all((_, count) => count >= 10)
 }
 
 test "the random worlds often have each status and each kind of finding" {

@@ -1,16 +1,40 @@
 // A slow, plain judge, which shares no code with the library.
-import ./worlds { Country, Field, Level, Node, Rule, Shape, When, Word, World, has_two_readings }
+import ./worlds {
+  Country, Entry, Field, Level, Node, Rule, Shape, When, Word, World, has_two_readings,
+}
 
 // One variant in one country.
 data Item { world: read World, country: read Country, sku: Str }
 
+// Returns the last entry for one place.
+fn Item.given(self, field: Field, is_place: fn(Entry) -> Bool) -> Entry? {
+  @world.entries.last_where(entry => entry.field == field and is_place(entry))
+}
+
+fn Item.takes(self, row: Word?) -> Bool {
+  name = row else return false
+  entry = @given(name.field, own => own.sku == @sku and own.country is none) else @given(
+    name.field,
+    shared => shared.sku is none and shared.row is none and shared.country is none,
+  )
+  entry?.word is some(word) and @plain_meaning(word) == @plain_meaning(name)
+}
+
 fn Item.word(self, field: Field) -> Word? {
+  code = @country.code
+  if @given(field, entry => entry.row?.field == field and entry.country == code) is not none {
+    own = @given(field, entry => entry.sku == @sku and entry.country == code)
+    return (own else @given(field, entry => @takes(entry.row) and entry.country == code))?.word
+  }
+
   var best_rank = -1, word: Word? = none
   for entry in @world.entries {
     applies = entry.field == field
       and (entry.sku is none or entry.sku == @sku)
-      and (entry.country is none or entry.country == @country.code)
-    rank = (if entry.sku is none { 0 } else { 2 }) + (if entry.country is none { 0 } else { 1 })
+      and (entry.row is none or @takes(entry.row))
+      and (entry.country is none or entry.country == code)
+    level = if entry.sku is not none { 4 } else if entry.row is not none { 2 } else { 0 }
+    rank = level + if entry.country is none { 0 } else { 1 }
     if applies and rank >= best_rank {
       best_rank = rank
       word = entry.word
@@ -18,6 +42,22 @@ fn Item.word(self, field: Field) -> Word? {
   }
 
   word
+}
+
+// Returns the world with no charts, and their values written out on each variant for each country.
+pub fn written_out(world: World) -> World {
+  var entries = world.entries.filter(entry => entry.row is none)
+  for field in Field.all {
+    if not world.entries.any(entry => entry.field == field and entry.row is not none) { continue }
+    for country in world.countries {
+      for sku in world.skus {
+        word = Item { world, country, sku }.word(field)
+        entries.push(Entry { sku, country: country.code, field, word })
+      }
+    }
+  }
+
+  World { ..world, rows: [], entries }
 }
 
 // Returns what the variant's category says, or else the nearest one above it that says anything.

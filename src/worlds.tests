@@ -1,6 +1,7 @@
 // Random families and markets, drawn from so few words that they often clash. A world is plain
 // data, which a model can judge without calling the library.
 import random
+import ./chart { Chart, Charts, Row }
 import ./family { Family, Layer, Phrasebook, Translation }
 import ./language { Language }
 import ./market { Market }
@@ -102,7 +103,8 @@ pub data Country {
   vests: Node,
 }
 
-pub data Entry { sku: Text?, country: Text?, field: Field, word: Word? }
+// An entry is a variant's, a row's or else the family's.
+pub data Entry { sku: Text?, row: Word? = none, country: Text?, field: Field, word: Word? }
 
 // A translation. Its text is another of the field's words, or else means nothing in any format.
 pub data Gloss { language: Text, original: Word, text: Text }
@@ -111,7 +113,8 @@ pub data World {
   language: Text,
   choices: List<Field>,
   skus: List<Text>,
-  entries: List<Entry>,  // Of two for one place, the later counts. So it does with glosses.
+  rows: List<Word> = [],  // Each is in the chart for its field.
+  entries: List<Entry>,   // Of two for one place, the later counts. So it does with glosses.
   glosses: List<Gloss>,
   countries: List<Country>,
 }
@@ -272,13 +275,71 @@ pub fn World.draw(seed: u64) -> World {
   }
 }
 
+// The rows are mostly for words that the family uses.
+fn Dice.rows(edit self, world: World, choice: Field) -> List<Word> {
+  var rows = List<Word>()
+  for word in @several(choice.words(), choice.words().size) {
+    is_wanted = @one_in(4) != world.entries.any(entry => entry.word == word)
+    if is_wanted and rows.all(row => row.meaning != word.meaning) { rows.push(word) }
+  }
+
+  rows
+}
+
+fn Dice.column(edit self, rows: [Word], field: Field, country: Text?) -> List<Entry> {
+  words = @several(field.words(), field.words().size)
+  var entries = List<Entry>()
+  for index, row in rows {
+    word = @maybe(4, words) else words[index % words.size]
+    if @one_in(5) { continue }
+    entries.push(Entry {
+      sku: none,
+      row,
+      country,
+      field,
+      word: if @one_in(8) { none } else { word },
+    })
+  }
+
+  entries
+}
+
+// Returns the seed's world with charts for most of its choices.
+pub fn World.draw_charted(seed: u64) -> World {
+  var world = World.draw(seed), dice = Dice { rng: random.new(~seed) }
+  var unclaimed = Field.all.filter(field => not world.choices.has(field))
+  for choice in copy world.choices {
+    if dice.one_in(5) { continue }
+    (rows, count) = (dice.rows(world, choice), dice.rng.below(4))
+    fields = dice.several(unclaimed, count)
+    unclaimed.retain(field => not fields.has(field))
+    world.rows += rows
+    for field in fields {
+      if not dice.one_in(4) { world.entries += dice.column(rows, field, none) }
+    }
+
+    for code in world.countries.map(country => country.code) {
+      for field in [choice] + fields {
+        if dice.one_in(3) { world.entries += dice.column(rows, field, code) }
+      }
+    }
+  }
+
+  world
+}
+
+// A test that calls this runs twice, without charts and with them.
+pub fn World.draw_each(seed: u64) -> World {
+  if each(false, true) { World.draw_charted(seed) } else { World.draw(seed) }
+}
+
 pub fn tag(text: Str) -> Language { Language.read(text) else panic("the test gives a tag") }
 
 fn World.value(self, text: Str) -> Value { samples.value(text, tag(@language).notation()) }
 
-fn World.layer(self, sku: Text?) -> Layer {
+fn World.layer(self, sku: Text?, row: Word? = none) -> Layer {
   var layer = Layer {}
-  for entry in @entries.filter(each_entry => each_entry.sku == sku) {
+  for entry in @entries.filter(each_entry => each_entry.sku == sku and each_entry.row == row) {
     written = entry.word.map(word => @value(word.text))
     if entry.country is some(code) {
       layer.by_market.get_or_insert(code, Map())[entry.field.name] = written
@@ -299,11 +360,18 @@ pub fn World.family(self) -> Family {
     glossary[original.key] = Translation { original, translated: @value(gloss.text) }
   }
 
+  var charts: Charts = Map()
+  for choice, words in @rows.group_by(word => word.field) {
+    rows = words.map(word => Row { name: @value(word.text), layer: @layer(none, word) })
+    charts[choice.name] = Chart.new(Map.of(rows, row => (row.name.key, row)))
+  }
+
   Family {
     name: "Jacket",
     language: tag(@language),
     choices: @choices.map(field => "{field}"),
     shared: @layer(none),
+    charts: Frozen.of(charts),
     variants: Map.of(@skus, sku => (sku, @layer(sku))),
     phrasebooks: Frozen.of(phrasebooks),
   }
