@@ -5,6 +5,9 @@ import ./value { Value }
 
 pub data Row { name: Value, layer: Layer = Layer {} }
 
+// Names a row, which may not exist yet.
+pub data RowName { choice: Attribute, value: Value }
+
 // Something that a row mentions, even if it only withdraws it.
 pub data Column {
   attribute: Attribute,

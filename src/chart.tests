@@ -2,6 +2,7 @@ import ./family { Family }
 import ./family_json { read_family }
 import ./judge { judge }
 import ./market { Market }
+import ./readiness { assess }
 import ./samples { chart_without_japans_l, charted, full_chart, sized_shop, three_shops }
 import ./wording { remarks }
 
@@ -16,6 +17,9 @@ test "a row is picked by the normalized value, and not by an alias" {
   expect findings(charted(full_chart, ["S", " m ", "L"]), three_shops()) == []
   expect findings(charted(full_chart, ["S", "medium", "L"]), three_shops())
     == ["DE/B size is missing", "JP/B size is missing"]
+  expect assess(charted(full_chart, ["S", " m ", "L"]), three_shops()).unused_rows == []
+  expect assess(charted(full_chart, ["S", "medium", "L"]), three_shops()).unused_rows
+    == [RowName { choice: "size", value: samples.value("M") }]
 }
 
 test "a variant with no conversion is missing its size, and isn't listed under the unconverted one" {

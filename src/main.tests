@@ -119,6 +119,28 @@ test "a chart that's refused exits with 2, and says where" with scenarios {
   })
 }
 
+test "both reports name the rows that no variant takes, and a row's unknown market" with scenarios {
+  rows = `"s": {}, "Medium": {"markets": {"FR": {"note": "x"}}}`
+  with_tool(() => {
+    write_file("charted", charted_caps(`"size": {` + rows + `}, "color": {"Red": {}}`))
+    expect run_command("charted strict").stdout.lines()[2..7] == [
+      "UK: not judged, since no market has this code",
+      "FR: not judged, since no market has this code",
+      `Unused: the size row "Medium", which no variant takes`,
+      `Unused: the color row "Red", which no variant takes`,
+      "",
+    ]
+
+    report = json.parse(run_command("charted strict --json").stdout)
+    expect report.at("unknown_markets").json() == `["UK","FR"]`
+    expect report.at("unused_rows").json()
+      == `[{"choice":"size","value":"Medium"},{"choice":"color","value":"Red"}]`
+
+    write_file("charted", charted_caps(`"size": {"s": {}}`))
+    expect not run_command("charted strict --json").stdout.contains("unused_rows")
+  })
+}
+
 test "text from the input can't control the terminal" with scenarios {
   with_tool(() => {
     write_file("odd", caps.replace("Cap", `\u001b[2J`).replace("CAP-S", `\u001b[2J`))

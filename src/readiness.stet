@@ -1,4 +1,5 @@
 // The library's main entry point, which judges a family and proposes fixes.
+import ./chart { RowName }
 import ./family { Family, MarketCode, Sku }
 import ./fixes { Fix, propose_fixes }
 import ./judge { Judgment, judge_in }
@@ -15,12 +16,29 @@ pub data Report {
   fixes: List<Fix>,
   // The family has details for these markets, but they weren't judged. They may be misspelled.
   unknown_markets: List<MarketCode>,
+  unused_rows: List<RowName>,  // No variant takes these.
 }
 
 fn unknown_markets(family: Family, markets: [Market]) -> List<MarketCode> {
   var named = Set.of(family.shared.by_market.keys())
   for _, variant in family.variants { named.extend(variant.by_market.keys()) }
+  for _, chart in family.charts {
+    for _, row in chart.rows { named.extend(row.layer.by_market.keys()) }
+  }
+
   named.keys().filter(code => not markets.any(market => market.code == code))
+}
+
+fn unused_rows(family: Family) -> List<RowName> {
+  var unused = List<RowName>()
+  for choice, chart in family.charts {
+    taken = Set.of(family.variants.filter_map((sku, _) => family.picked(sku, choice)?.key))
+    for key, row in chart.rows {
+      if not taken.has(key) { unused.push(RowName { choice, value: row.name }) }
+    }
+  }
+
+  unused
 }
 
 fn have_distinct_codes(markets: [Market]) -> Bool {
@@ -55,6 +73,7 @@ pub fn assess(family: Family, markets: [Market]) -> Report {
     judgments: judge.judge(family, markets),
     fixes: propose_fixes(Survey.new(family, markets)),
     unknown_markets: unknown_markets(family, markets),
+    unused_rows: unused_rows(family),
   }
 }
 

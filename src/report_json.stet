@@ -2,6 +2,7 @@
 import json { Json }
 import ./candidates { OpenValue }
 import ./change { Slot }
+import ./chart { RowName }
 import ./finding { Status }
 import ./fixes { Action, Fix }
 import ./judge { Judgment }
@@ -13,6 +14,7 @@ import ./wording { Remark, instruction, remarks }
 
 data VariantJson is Json { sku: Text, status: Status, findings: List<Remark> }
 data MarketJson is Json { market: Text, variants: List<VariantJson> }
+data RowJson is Json { choice: Text, value: Text }
 
 data OpenJson is Json {
   measure: Dimension?,
@@ -42,8 +44,11 @@ data ReportJson is Json {
   family: Text,
   markets: List<MarketJson>,
   unknown_markets: List<Text>,
+  unused_rows: List<RowJson>?,
   fixes: List<FixJson>,
 }
+
+fn row_json(row: RowName) -> RowJson { RowJson { choice: row.choice, value: row.value.text } }
 
 fn open_json(open: OpenValue) -> OpenJson {
   OpenJson {
@@ -109,6 +114,11 @@ pub fn render(report: Report) -> Text {
     family: report.family,
     markets: report.judgments.map(market_json),
     unknown_markets: report.unknown_markets,
+    unused_rows: if report.unused_rows.is_empty() {
+      none
+    } else {
+      report.unused_rows.map(row_json)
+    },
     fixes: report.fixes.map(fix_json),
   }
 

@@ -5,7 +5,7 @@ import ./family { MarketCode, Sku }
 import ./finding { Status }
 import ./outcome { Effect }
 import ./readiness { Report }
-import ./wording { Remark, instruction, remarks }
+import ./wording { Remark, describe_row, instruction, remarks }
 
 fn status_table(report: Report) -> Text {
   var rows = List<List<Text>>()
@@ -27,7 +27,9 @@ fn total_lines(report: Report) -> List<Text> {
     lines.push("{judgment.market}: {totals.join(", ")}")
   }
 
-  lines + report.unknown_markets.map(code => "{code}: not judged, since no market has this code")
+  lines
+    + report.unknown_markets.map(code => "{code}: not judged, since no market has this code")
+    + report.unused_rows.map(row => "Unused: {describe_row(row)}, which no variant takes")
 }
 
 // Names variants in markets. Markets that have the same variants share a phrase.

@@ -2,6 +2,7 @@
 import json { quote }
 import ./candidates { OpenValue }
 import ./change { Slot }
+import ./chart { RowName }
 import ./finding { Conflict, Gap }
 import ./fixes { Action }
 import ./judge { Verdict }
@@ -88,6 +89,8 @@ fn describe_open(open: OpenValue) -> Text {
   if not open.except.is_empty() { text.add(", other than {quote_all(open.except)}") }
   text
 }
+
+pub fn describe_row(row: RowName) -> Text { "the {row.choice} row {quote(row.value.text)}" }
 
 fn describe_filling(slot: Slot, value: Str) -> Text {
   match slot {
