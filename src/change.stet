@@ -1,4 +1,5 @@
 // The edits that a seller can make to a family.
+import ./chart { Chart, ChartFault, Charts, Column, Row, RowName, column_fault }
 import ./family { Attribute, Family, Layer, MarketCode, Origin, Phrasebooks, Sku, Translation }
 import ./language { Language }
 import ./market { Market }
@@ -19,14 +20,31 @@ pub fn Detail.origin(self) -> Origin {
   }
 }
 
+// A detail in a row of a chart. Filling it adds the row, and the chart, if need be.
+pub data Cell {
+  row: RowName,
+  attribute: Attribute,
+  market: MarketCode? = none,  // With none, it's for every market.
+}
+
+pub fn Cell.origin(self) -> Origin {
+  if @market is none { return :row }
+  if @attribute == @row.choice { :conversion } else { :row_in_market }
+}
+
+pub fn Cell.starts_converting(self, family: Family) -> Bool {
+  @attribute == @row.choice and @market is some(code) and not family.converts(@attribute, code)
+}
+
 pub data Phrase { attribute: Attribute, original: Value, language: Language }
 
 // A place where a value can be entered.
-pub type Slot = detail(Detail) | translation(Phrase)
+pub type Slot = detail(Detail) | cell(Cell) | translation(Phrase)
 
 pub fn Slot.attribute(self) -> Str {
   match self {
     :detail(detail) => detail.attribute
+    :cell(cell) => cell.attribute
     :translation(phrase) => phrase.attribute
   }
 }
@@ -34,6 +52,7 @@ pub fn Slot.attribute(self) -> Str {
 pub fn Slot.applies_in(self, market: Market) -> Bool {
   match self {
     :detail(detail) => detail.market is none or detail.market == market.code
+    :cell(cell) => cell.market is none or cell.market == market.code
     :translation(phrase) => market.readable.has(phrase.language)
   }
 }
@@ -43,7 +62,8 @@ pub fn Slot.applies_in(self, market: Market) -> Bool {
 pub fn Slot.narrowed_to(self, market: Market) -> List<Slot> {
   match self {
     :detail(detail) if detail.market is none => [:detail(Detail { ..detail, market: market.code })]
-    :detail(_) => []
+    :cell(cell) if cell.market is none => [:cell(Cell { ..cell, market: market.code })]
+    :detail(_) | :cell(_) => []
     :translation(phrase) => market.languages
       .filter(language => language.fallbacks().has(phrase.language))
       .map(language => Slot.translation(Phrase { ..phrase, language }))
@@ -56,11 +76,12 @@ pub type Change =
   | remove(List<Sku>)
 
 pub data UnknownSku { sku: Sku }
+pub data RefusedCell { cell: Cell, fault: ChartFault }
 
 fn Change.skus(self) -> List<Sku> {
   match self {
     :set(:detail(detail), _) => detail.skus else []
-    :set(:translation(_), _) => []
+    :set(:cell(_) | :translation(_), _) => []
     :split(skus) | :remove(skus) => skus
   }
 }
@@ -75,6 +96,16 @@ fn with_detail(take layer: Layer, detail: Detail, value: Value) -> Layer {
   }
 
   layer
+}
+
+fn with_cell(take charts: Frozen<Charts>, cell: Cell, value: Value) -> Frozen<Charts> {
+  RowName { choice, value: name } = cell.row
+  var rows = charts.get(choice)?.rows else Map()
+  edit row = rows.get_or_insert(name.key, Row { name })
+  row.layer =
+    with_detail(row.layer, Detail { attribute: cell.attribute, market: cell.market }, value)
+  charts.edit_value(by_choice => { by_choice[choice] = Chart.new(rows) })
+  charts
 }
 
 fn with_translation(
@@ -135,7 +166,7 @@ pub spec fn is_filled(after: Family, before: Family, slot: Slot, value: Value) -
         and is_filled_layer(changed, layer, skus is some(named) and named.has(sku), slot, value)
     })
     and match slot {
-      :detail(_) => identical(after.phrasebooks, before.phrasebooks)
+      :detail(_) | :cell(_) => identical(after.phrasebooks, before.phrasebooks)
       :translation(phrase) => identical(
         after.phrasebooks,
         with_translation(before.phrasebooks, phrase, value),
@@ -156,6 +187,7 @@ pub fn filled(take family: Family, slot: Slot, value: Value) -> Family {
     } else {
       family.shared = with_detail(family.shared, detail, value)
     }
+    :cell(cell) => family.charts = with_cell(family.charts, cell, value)
     :translation(phrase) => family.phrasebooks = with_translation(family.phrasebooks, phrase, value)
   }
 
@@ -185,6 +217,13 @@ pub fn apply(take family: Family, change: Change) -> List<Family> {
 
   for sku in change.skus() {
     if not family.variants.has(sku) { fail UnknownSku { sku } }
+  }
+
+  if change is :set(:cell(cell), _) {
+    column = Column { attribute: cell.attribute, market: cell.market }
+    if column_fault(family.charts, family.choices, cell.row.choice, column) is some(fault) {
+      fail RefusedCell { cell, fault }
+    }
   }
 
   (others, chosen) = family.divide(change.skus())

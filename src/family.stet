@@ -1,5 +1,5 @@
 // A seller's family of variants, and how its overrides are resolved.
-import ./chart { Charts, RowSources }
+import ./chart { Charts, RowName, RowSources }
 import ./language { Language }
 import ./value { Value }
 
@@ -69,6 +69,16 @@ pub fn Family.picked(self, sku: Str, choice: Str) -> Value? {
 
   if @variants[sku].everywhere.get(choice) is some(entry) { return entry }
   try @shared.everywhere.get(choice)
+}
+
+pub fn Family.takes(self, sku: Str, row: RowName) -> Bool {
+  require @variants.has(sku)
+
+  @picked(sku, row.choice)?.key == row.value.key
+}
+
+pub fn Family.converts(self, choice: Str, market: Str) -> Bool {
+  @charts.get(choice) is some(chart) and chart.converts(choice, market)
 }
 
 fn Family.row_sources(self, sku: Str, choice: Str, market: Str) -> RowSources? {

@@ -112,7 +112,7 @@ fn relies_on(offer: Offer, slot: Slot) -> Bool {
   attribute = slot.attribute()
   is_accepted = offer.attributes().has(attribute) and offer.key(attribute) is not none
   match slot {
-    :detail(_) => is_accepted or attribute == category_attribute
+    :detail(_) | :cell(_) => is_accepted or attribute == category_attribute
     :translation(phrase) => is_accepted
       and offer.requirement(attribute).translation != :optional
       and offer.excerpt.shows(attribute, phrase.original, phrase.language)

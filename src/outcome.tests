@@ -1,5 +1,6 @@
-import ./change { Detail, Phrase, UnknownSku }
-import ./samples { jackets, shop, value }
+import ./change { Cell, Detail, Phrase, RefusedCell, UnknownSku }
+import ./chart { RowName }
+import ./samples { charted, full_chart, jackets, shop, three_shops, value }
 
 fn effects(family: Family, markets: [Market], change: Change) -> Text {
   preview(family, markets, change)
@@ -49,4 +50,48 @@ test "twins can be split or removed, but only if they're in the family" {
   expect effects(family, [shop("")], :split(["B"])) == "DE A cleared, DE B cleared"
   expect effects(family, [shop("")], :remove(["B", "C"])) == "DE A cleared, DE C lowered"
   expect apply(family, :remove(["Z"])) fails UnknownSku { sku: "Z" }
+}
+
+fn row_edit(choice: Str, name: Str, attribute: Str, market: Text?, text: Str) -> Change {
+  row = RowName { choice, value: value(name) }
+  :set(:cell(Cell { row, attribute, market }), value(text))
+}
+
+test "an edit finds its row by value, and adds the row or the chart if need be" {
+  family = charted(full_chart, ["S", "medium"])
+  expect effects(family, three_shops(), row_edit("size", " s", "size", "DE", "9")) == "DE A lowered"
+  expect effects(family, three_shops(), row_edit("size", "Medium", "size", "DE", "48"))
+    == "DE B cleared"
+  expect effects(charted("", ["S", "M"]), three_shops(), row_edit("size", "M", "size", "JP", "L"))
+    == "JP A lowered"
+}
+
+test "an edit that would make a refused chart fails" {
+  family = charted(`"color": {"Red": {"markets": {"US": {"image": null}}}}`, ["S"])
+  expect apply(family, row_edit("brand", "Acme", "note", none, "x")) fails RefusedCell {
+    fault: :not_a_choice,
+    ..,
+  }
+
+  expect apply(family, row_edit("size", "S", "color", "DE", "x")) fails RefusedCell {
+    fault: :other_choice,
+    ..,
+  }
+
+  expect apply(family, row_edit("size", "S", "size", none, "x")) fails RefusedCell {
+    fault: :own_choice,
+    ..,
+  }
+
+  expect preview(family, [], row_edit("size", "S", "image", "DE", "x")) fails RefusedCell {
+    fault: :in_two_charts,
+    ..,
+  }
+
+  expect apply(family, row_edit("color", "Tan", "image", none, "x")) succeeds
+}
+
+test "a split leaves both families with all the charts" {
+  family = charted(full_chart, ["S", "M"])
+  expect apply(family, :split(["B"])).map(part => part.charts) == [family.charts, family.charts]
 }

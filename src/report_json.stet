@@ -29,6 +29,7 @@ data EditJson is Json {
   kind: Text,
   attribute: Text? = none,
   skus: List<Text>? = none,
+  row: RowJson? = none,
   market: Text? = none,
   language: Text? = none,
   original: Text? = none,
@@ -68,6 +69,12 @@ fn slot_json(slot: Slot) -> EditJson {
       attribute: detail.attribute,
       skus: detail.skus,
       market: detail.market,
+    }
+    :cell(cell) => EditJson {
+      kind: "set",
+      attribute: cell.attribute,
+      row: row_json(cell.row),
+      market: cell.market,
     }
     :translation(phrase) => EditJson {
       kind: "translate",

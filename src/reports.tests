@@ -24,6 +24,13 @@ fn check_slot(change: json.Node, slot: Slot) {
     :detail(detail) => {
       expect change.at("kind").text() == "set" and texts(change.at("skus")) == detail.skus
       expect change.at("market").as_text() == detail.market
+      expect not change.at("row").has_value()
+    }
+    :cell(cell) => {
+      expect change.at("kind").text() == "set" and not change.at("skus").has_value()
+      expect change.at("row").at("choice").text() == cell.row.choice
+      expect change.at("row").at("value").text() == cell.row.value.text
+      expect change.at("market").as_text() == cell.market
     }
     :translation(phrase) => {
       expect change.at("kind").text() == "translate"

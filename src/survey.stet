@@ -199,9 +199,14 @@ fn Survey.revised(self, standing: Standing, changed: Family) -> Outcome {
   outcome
 }
 
-// Returns the variants that a slot is meant for.
+// Returns the variants that a slot is meant for. A market's first conversion affects them all.
 fn Survey.skus_of(self, slot: Slot) -> List<Sku> {
-  if slot is :detail(detail) and detail.skus is some(skus) { skus } else { @family.variants.keys() }
+  match slot {
+    :detail(detail) => detail.skus else @family.variants.keys()
+    :cell(cell) if not cell.starts_converting(@family) =>
+      @family.variants.keys().filter(sku => @family.takes(sku, cell.row))
+    :cell(_) | :translation(_) => @family.variants.keys()
+  }
 }
 
 fn Survey.positions_of(self, skus: [Sku]) -> List<Size> {
@@ -218,6 +223,10 @@ pub fn Survey.positions_reached(self, standing: Standing, slot: Slot) -> List<Si
       :detail(detail) => {
         origin = @family.origin(sku, standing.market.code, detail.attribute) else return true
         Int(origin) <= Int(detail.origin())
+      }
+      :cell(cell) => {
+        origin = @family.origin(sku, standing.market.code, cell.attribute) else :family
+        @family.takes(sku, cell.row) and Int(origin) <= Int(cell.origin())
       }
       :translation(phrase) =>
         @family.value(sku, standing.market.code, phrase.attribute)?.key == phrase.original.key

@@ -1,4 +1,5 @@
-import ./change { Detail, Phrase }
+import ./change { Cell, Detail, Phrase, RefusedCell }
+import ./chart { RowName }
 import ./outcome { preview }
 import ./samples { value }
 import ./worlds { Word, World, language_tags, tag }
@@ -9,7 +10,7 @@ test "a survey's shortcuts give the outcome that judging afresh does" (
   word: Word,
   other: Word,
 ) {
-  world = World.draw(seed)
+  world = World.draw_each(seed)
   (family, markets) = (world.family(), world.markets())
   survey = Survey.new(family, markets)
   skus = picks.map(pick => world.skus[Int(pick) % world.skus.size])
@@ -31,5 +32,24 @@ test "a survey's shortcuts give the outcome that judging afresh does" (
 
   for change in changes {
     expect survey.outcome(change) == preview(family, markets, change)
+  }
+}
+
+test "so they do for an edit of any row, even one that starts a chart converting" (
+  seed: u64,
+  word: Word,
+) {
+  world = World.draw_each(seed)
+  (family, markets) = (world.family(), world.markets())
+  survey = Survey.new(family, markets)
+  market: Text? = each(none, "DE")
+  for name in world.choices.flat_map(choice => choice.words()) {
+    for entered in [word, name.field.words()[0]] {
+      row = RowName { choice: name.field.name, value: value(name.text) }
+      cell = Cell { row, attribute: entered.field.name, market }
+      change: Change = :set(:cell(cell), value(entered.text))
+      expected = preview(family, markets, change) catch RefusedCell(_) { continue }
+      expect survey.outcome(change) == expected
+    }
   }
 }

@@ -96,6 +96,11 @@ fn describe_filling(slot: Slot, value: Str) -> Text {
   match slot {
     :translation(phrase) =>
       "Translate {phrase.attribute} {quote(phrase.original.text)} into {phrase.language} as {value}"
+    :cell(cell) => {
+      var place = "{cell.attribute} in {describe_row(cell.row)}"
+      if cell.market is some(market) { place.add(" for {market}") }
+      "Set {place} to {value}"
+    }
     :detail(detail) => {
       var place = if detail.skus is some(skus) {
         "{detail.attribute} on {skus.join(", ")}"
