@@ -349,8 +349,10 @@ pub fn find_candidates(survey: Survey, slot: Slot) -> Candidates {
     return Candidates { open: sample_text(not_new + except).map(sample => (open, sample)) }
   }
 
-  // No value suits several variants that each need their own.
-  if demands.any(demand => demand.requirement.consistency == :distinct and demand.variants > 1) {
+  // No value suits several variants that each need their own, and such a value isn't kept in a row.
+  if demands.any(demand => {
+    demand.requirement.consistency == :distinct and (demand.variants > 1 or slot is :cell(_))
+  }) {
     return Candidates {}
   }
 

@@ -1,5 +1,6 @@
 // Groups one market's findings by their cause, so that one edit can mend many variants.
-import ./change { Detail, Phrase, Slot }
+import ./change { Cell, Detail, Phrase, Slot }
+import ./chart { RowName }
 import ./excerpt { Excerpt }
 import ./family { Attribute, Family, MarketCode, Origin, Sku, category_attribute }
 import ./inspect { Offer }
@@ -43,16 +44,82 @@ fn Finder.can_share(self, attribute: Str, origin: Origin?, skus: [Sku]) -> Bool 
     and skus.size == @family.variants.count((sku, _) => @origin(sku, attribute) == place)
 }
 
-// Gives these variants a new value, in the places where they got their old one.
-fn Finder.fills(self, attribute: Str, skus: [Sku]) -> List<Remedy> {
-  skus.group_by(sku => @origin(sku, attribute)).map((origin, group) => {
-    is_local = origin?.is_local else (attribute == category_attribute)
+// Whether a value from this place is mended for just one market, as a missing category is.
+fn is_local(attribute: Str, origin: Origin?) -> Bool {
+  origin?.is_local else (attribute == category_attribute)
+}
+
+// A row that doesn't exist gets the family's first spelling, so that all spellings share one fix.
+fn Finder.row_name(self, sku: Str, choice: Str) -> RowName? {
+  key = (try @family.picked(sku, choice)).key
+  if @family.charts[choice].rows.get(key) is some(row) {
+    return RowName { choice, value: row.name }
+  }
+
+  for other, _ in @family.variants {
+    value = @family.picked(other, choice) else continue
+    if value.key == key { return RowName { choice, value } }
+  }
+
+  panic("the variant has a value")
+}
+
+// Returns the cell in which a variant's value is mended, or none if that isn't done in a row.
+fn Finder.cell(self, sku: Str, attribute: Str) -> Cell? {
+  choice = try @family.charted_by(attribute)
+  origin = @origin(sku, attribute)
+  belongs_in_row = match origin {
+    some(:row | :row_in_market | :conversion) => true
+    some(:variant | :variant_in_market) => false
+    some(:family | :family_in_market) | none => attribute != choice and @key(sku, attribute) is none
+  }
+
+  if not belongs_in_row or @must_be_distinct(sku, attribute) { return none }
+  Cell {
+    row: try @row_name(sku, choice),
+    attribute,
+    market: if is_local(attribute, origin) { @standing.market.code } else { none },
+  }
+}
+
+// Returns where a variant's value is mended, when that isn't done in a row. What goes by a choice
+// isn't shared, unless the seller already shares it.
+fn Finder.place(self, sku: Str, attribute: Str) -> Origin? {
+  origin = @origin(sku, attribute)
+  choice = @family.charted_by(attribute) else return origin
+  if attribute == choice
+      and @family.picked(sku, choice) is none
+      and origin is none | some(:conversion) {
+    return :variant  // Only a value for every market picks a row.
+  }
+
+  is_shared = origin?.is_shared == true and @key(sku, attribute) is not none
+  if is_shared and not @must_be_distinct(sku, attribute) { return origin }
+  if is_local(attribute, origin) { :variant_in_market } else { :variant }
+}
+
+fn Finder.fills_outside_rows(self, attribute: Str, skus: [Sku]) -> List<Remedy> {
+  skus.group_by(sku => @place(sku, attribute)).map((origin, group) => {
     Remedy.fill(:detail(Detail {
       attribute,
       skus: if @can_share(attribute, origin, group) { none } else { group },
-      market: if is_local { @standing.market.code } else { none },
+      market: if is_local(attribute, origin) { @standing.market.code } else { none },
     }))
   })
+}
+
+// Gives these variants a new value, in the places where they got their old one.
+fn Finder.fills(self, attribute: Str, skus: [Sku]) -> List<Remedy> {
+  var remedies = List<Remedy>()
+  for found, group in skus.group_by(sku => @cell(sku, attribute)) {
+    if found is some(cell) {
+      remedies.push(:fill(:cell(cell)))
+    } else {
+      remedies.append(@fills_outside_rows(attribute, group))
+    }
+  }
+
+  remedies
 }
 
 // Replaces a faulty value that these variants have. If it's an invalid one that has a vote, they
@@ -63,8 +130,8 @@ fn Finder.replacements(self, attribute: Str, skus: [Sku]) -> List<Remedy> {
     return remedies
   }
 
-  is_local = skus.any(sku => @origin(sku, attribute)?.is_local == true)
-  market: MarketCode? = if is_local { @standing.market.code } else { none }
+  has_override = skus.any(sku => @origin(sku, attribute)?.is_local == true)
+  market: MarketCode? = if has_override { @standing.market.code } else { none }
   [:fill(:detail(Detail { attribute, skus, market }))]
 }
 
@@ -152,6 +219,21 @@ fn Finder.twin_cause(self, skus: [Sku]) -> Cause {
   cause
 }
 
+// Twins that the same rows make have one cause, since one edit tells all of them apart.
+fn Finder.twin_causes(self, groups: [List<Sku>]) -> List<Cause> {
+  var causes = Map<Cause, Set<Remedy>>()
+  for skus in groups {
+    cause = @twin_cause(skus)
+    rows = cause
+      .filter_map(remedy => if remedy is :fill(:cell(cell)) { cell } else { none })
+      .sorted_by(cell => (cell.attribute[..], cell.row.value.key[..]))
+      .map(cell => Remedy.fill(:cell(cell)))
+    causes.get_or_insert(if rows.is_empty() { cause } else { rows }, Set()).extend(cause)
+  }
+
+  causes.map((_, remedies) => remedies.keys())
+}
+
 // These are twins only in translation. The texts are sorted, so that every pair of variants that
 // they confuse has the same cause.
 fn Finder.translation_cause(self, first: Str, second: Str, language: Language) -> Cause {
@@ -186,7 +268,7 @@ fn Finder.conflict_causes(self) -> List<Cause> {
     }
   }
 
-  for _, skus in twins { causes.push(@twin_cause(skus)) }
+  causes.append(@twin_causes(twins.values()))
   for (attribute, _), skus in outsiders {
     causes.push([Remedy.split(skus)] + @fills(attribute, skus))
   }
@@ -211,9 +293,14 @@ pub fn find_lone_causes(
   finder = Finder { family, standing }
   var causes = Set<Cause>()
   for verdict in standing.verdicts {
-    for gap in verdict.gaps {
-      if not mended.has((standing.market.code, verdict.sku, gap.attribute)) {
-        causes.add(finder.fills(gap.attribute, [verdict.sku]))
+    var faulty = verdict.gaps.map(gap => gap.attribute)
+    if verdict.is_twin() {
+      faulty += family.choices.filter(choice => finder.cell(verdict.sku, choice) is not none)
+    }
+
+    for attribute in faulty {
+      if not mended.has((standing.market.code, verdict.sku, attribute)) {
+        causes.add(finder.fills_outside_rows(attribute, [verdict.sku]))
       }
     }
   }

@@ -81,6 +81,15 @@ pub fn Family.converts(self, choice: Str, market: Str) -> Bool {
   @charts.get(choice) is some(chart) and chart.converts(choice, market)
 }
 
+// Returns the choice whose chart is for this attribute, or mentions it.
+pub fn Family.charted_by(self, attribute: Str) -> Attribute? {
+  for choice, chart in @charts {
+    if choice == attribute or chart.mentions(attribute) { return choice }
+  }
+
+  none
+}
+
 fn Family.row_sources(self, sku: Str, choice: Str, market: Str) -> RowSources? {
   require @variants.has(sku)
 
@@ -152,6 +161,10 @@ pub fn Family.value(self, sku: Str, market: Str, attribute: Str) -> Value? {
 pub fn Family.values_of(self, attribute: Str) -> List<Value> {
   var values = @shared.values_of(attribute)
   for _, layer in @variants { values.append(layer.values_of(attribute)) }
+  for _, chart in @charts {
+    for _, row in chart.rows { values.append(row.layer.values_of(attribute)) }
+  }
+
   values
 }
 

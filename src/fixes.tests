@@ -1,6 +1,8 @@
 import ./family { Family }
 import ./market { Market }
-import ./samples { jackets, shop }
+import ./samples {
+  chart_without_japans_l, charted, full_chart, jackets, shop, sized_shop, three_shops, value,
+}
 import ./wording { instruction }
 
 // Returns each alternative of each fix, with the variants that it clears.
@@ -212,4 +214,85 @@ test "a brand that isn't accepted can be replaced or moved out, in one fix" {
 test "a listing's invalid brand is replaced all at once, wherever it was given" {
   family = jackets(`"brand": "Bolt"`, [`"size": 1`, `"size": 2`, `"size": 3, "brand": "BOLT"`])
   expect advice(family, [shop(only_acme)]) == [`Set brand on A, B, C to "Acme": DE/A DE/B DE/C`]
+}
+
+test "a missing conversion is fixed once, in its row" {
+  var family = charted(chart_without_japans_l(), ["S", "M", "L", "S/Navy", "M/Navy", "L/Navy"])
+  expect advice(family, three_shops())
+    == [`Set size in the size row "L" for JP to "S" or "LL": JP/C JP/F`]
+
+  family.variants["F"].by_market["JP"] = Map()
+  family.variants["F"].by_market["JP"]["size"] = value("LL")
+  expect advice(family, three_shops())
+    == [`Set size in the size row "L" for JP to "LL" or "S": JP/C`]
+}
+
+test "a row is added under the family's first spelling" {
+  expect advice(charted(full_chart, ["S", "medium", "L", "MEDIUM/Navy"]), three_shops()) == [
+    `Set size in the size row "medium" for DE to "48": DE/B DE/D`,
+    `Set size in the size row "medium" for JP to "S" or "L": JP/B JP/D`,
+  ]
+}
+
+test "the twins that two rows make share one fix, in either row" {
+  chart = full_chart.replace("50", "48")
+  expect advice(charted(chart, ["S", "M", "L"]), three_shops())[0]
+    == `Set size in the size row "L" for DE to "50": DE/B DE/C`
+
+  lines = advice(charted(chart, ["S", "M", "L", "L/Navy", "M/Navy"]), three_shops())
+  expect lines[..2] == [
+    `Set size in the size row "L" for DE to "50": DE/B DE/C DE/D DE/E`,
+    `or Set size in the size row "M" for DE to "50": DE/B DE/C DE/D DE/E`,
+  ]
+  expect lines[2..].all(line => line.starts_with("or Set color on"))
+}
+
+const needs_image = `, "image": {"need": "required"}`
+
+test "what a chart mentions is asked for once for each row, and never shared" {
+  variants = ["S", "M", "S/Navy", "M/Navy", "S/Olive", "M/Olive"]
+  markets = [sized_shop("US", needs_image)]
+  expected: List<Text> = [
+    `Set image in the color row "Red" to any text: US/A US/B`,
+    `Set image in the color row "Navy" to any text: US/C US/D`,
+    `Set image in the color row "Olive" to any text: US/E US/F`,
+  ]
+
+  chart = `"color": {"Red": {"details": {"image": null}}}`
+  expect advice(charted(chart.replace("null", `"red.jpg"`), variants), markets) == expected[1..]
+  expect advice(charted(chart, variants), markets) == expected
+}
+
+test "a faulty value is fixed where it's kept, for one market if another accepts it" {
+  chart = `"color": {"Red": {"details": {"image": "crimson.jpg"}}}`
+  family = charted(chart, ["S", "M", "S/Navy"], `"image": "general.jpg"`)
+  strict = shop(`"image": {"format": {"options": ["a"]}}`)
+  expect advice(family, [strict])
+    == [`Set image in the color row "Red" to "a": DE/A DE/B`, `Set the shared image to "a": DE/C`]
+  expect advice(family, [strict, sized_shop("US", needs_image)])[0]
+    == `Set image in the color row "Red" for DE to "a": DE/A DE/B`
+}
+
+test "an identifier, a withdrawn value and one with no choice to go by are fixed on the variant" {
+  chart = `"color": {"Tan": {"details": {"image": "tan.jpg"}}}`
+  var family = charted(chart, ["S"])
+  markets = [sized_shop("US", needs_image)]
+  distinct = shop(`"image": {"need": "required", "consistency": "distinct"}`)
+  expect advice(family, [distinct, markets[0]]) == [
+    "Set image on A to any text: DE/A US/A",
+    `Set image in the color row "Red" for US to any text: US/A`,
+  ]
+
+  family.variants["A"].everywhere["image"] = none
+  expect advice(family, markets) == ["Set image on A to any text: US/A"]
+  expect advice(charted(chart, ["S/"]), markets).has("Set image on A to any text:")
+}
+
+test "a variant gets a fix of its own if no one value suits its whole row" {
+  market = shop(`"size": {"format": {"options": [46, 48]}}`)
+  variants = ["S", "M", "L", "M/Navy", "L/Navy"]
+  expect advice(charted(full_chart, variants), [market, sized_shop("US")])
+    == [`Set size on E for DE to "46": DE/E`]
+  expect advice(charted(full_chart.replace("50", "48"), variants), [market, sized_shop("US")])
+    .has(`Set size on E for DE to "46": DE/D DE/E`)
 }

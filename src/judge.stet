@@ -23,6 +23,9 @@ pub fn Verdict.status(self) -> Status {
   if @gaps.is_empty() { :ready } else { :limited }
 }
 
+// Whether it has another variant's choices, even before they're translated.
+pub fn Verdict.is_twin(self) -> Bool { @conflicts.any(conflict => conflict is :twin(_, none)) }
+
 // The verdicts are in the order of the family's variants.
 pub data Judgment { market: MarketCode, verdicts: List<Verdict> }
 

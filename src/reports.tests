@@ -10,7 +10,7 @@ import ./wording { instruction }
 import ./worlds { World }
 
 fn report_on(seed: u64) -> Report {
-  world = World.draw(seed)
+  world = World.draw_each(seed)
   assess(world.family(), world.markets())
 }
 
