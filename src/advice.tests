@@ -14,7 +14,7 @@ import ./worlds { Word, World }
 
 // The cases that matter are rare, so the same many worlds are tried every time.
 fn for_many_worlds(check: fn(Family, [Market], Report)) {
-  world = World.draw(u64(each(0..2500)))
+  world = World.draw_each(u64(each(0..2500)))
   (family, markets) = (world.family(), world.markets())
   check(family, markets, assess(family, markets))
 }

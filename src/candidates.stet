@@ -3,9 +3,10 @@
 // A value affects a judgment only by its format, its length, and whether it equals one that the
 // family or a market names. So the named values are tried one by one, and a single sample can stand
 // for all the rest. A new kind of requirement has to keep that true.
-import ./change { Slot }
-import ./family { Attribute, MarketCode, category_attribute }
+import ./change { Slot, filled }
+import ./family { Attribute, Family, MarketCode, category_attribute }
 import ./inspect { Offer }
+import ./market { Market }
 import ./measure { Measure, Notation, Range }
 import ./profile { reading_of }
 import ./requirement { Condition, Format, Requirement }
@@ -17,7 +18,8 @@ import ./value { Value }
 pub data OpenValue {
   range: Range? = none,  // With none, it's any text.
   max_length: Int? = none,
-  must_be_new: Bool = false,  // No variant has it for this attribute, and no translation gives it.
+  // No variant has it for this attribute, no translation gives it, and it doesn't name a row.
+  must_be_new: Bool = false,
   except: List<Value> = [],
   notation: Notation,  // This is the family's. No amount that's unclear in it is covered.
 }
@@ -67,8 +69,8 @@ fn taken_keys(
   taken
 }
 
-fn demands_in(survey: Survey, standing: Standing, slot: Slot) -> List<Demand> {
-  (attribute, offers) = (slot.attribute(), survey.offers_reached(standing, slot))
+fn demands_in(survey: Survey, standing: Standing, slot: Slot, family: Family) -> List<Demand> {
+  (attribute, offers) = (slot.attribute(), survey.offers_reached(standing, slot, family))
   var demands = Map<Text, Demand>()
   for offer in offers {
     if edit demands.get(offer.category.id.key) is some(demand) {
@@ -99,6 +101,11 @@ fn demands_in(survey: Survey, standing: Standing, slot: Slot) -> List<Demand> {
   demands.values()
 }
 
+// The variants are taken to have the categories that they have in `family`.
+fn demands_on(survey: Survey, slot: Slot, family: Family) -> List<Demand> {
+  survey.standings.flat_map(standing => demands_in(survey, standing, slot, family))
+}
+
 // Returns the value that the rest of the listing has, if the attribute has to be the same in it.
 fn listed_value(survey: Survey, standing: Standing, slot: Slot) -> Value? {
   reached = Set.of(survey.positions_reached(standing, slot))
@@ -114,10 +121,19 @@ fn listed_value(survey: Survey, standing: Standing, slot: Slot) -> Value? {
   none
 }
 
+// Whether the market would see the slot's value. Where a chart converts it, it only picks a row.
+fn is_seen_in(market: Market, slot: Slot, family: Family) -> Bool {
+  if slot is :detail(detail) and detail.market is none {
+    return not family.converts(detail.attribute, market.code)
+  }
+
+  slot.applies_in(market)
+}
+
 fn values_in_use(survey: Survey, slot: Slot) -> List<Value> {
   var values = Map<Text, Value>()
   for standing in survey.standings {
-    if not slot.applies_in(standing.market) { continue }
+    if not is_seen_in(standing.market, slot, survey.family) { continue }
     for verdict in standing.verdicts {
       value = survey.family.value(verdict.sku, standing.market.code, slot.attribute()) else continue
       if not values.has(value.key) { values[value.key] = value }
@@ -170,15 +186,22 @@ fn meaning_to(demands: [Demand], value: Value) -> List<Text>? {
   demands.filter_map(demand => demand.requirement.format.normalize(value))
 }
 
-// Keeps the first spelling of each value that every demand accepts.
-fn accepted(values: [Value], demands: [Demand], notation: Notation) -> List<Value> {
-  var by_meaning = Map<List<Text>, Value>()
-  for value in written_in(notation, values) {
-    meaning = meaning_to(demands, value) else continue
-    if not by_meaning.has(meaning) { by_meaning[meaning] = value }
+// Keeps the first spelling of each value that every demand accepts. Those that name one of `rows`
+// come first and are all kept, since each brings its own details.
+fn accepted(values: [Value], demands: [Demand], notation: Notation, rows: [Value]) -> List<Value> {
+  var meanings = Set<List<Text>>(), kept = List<Value>()
+  for name in written_in(notation, rows) {
+    meaning = meaning_to(demands, name) else continue
+    if not values.any(value => value.key == name.key) { continue }
+    meanings.add(meaning)
+    kept.push(name)
   }
 
-  by_meaning.values()
+  for value in written_in(notation, values) {
+    if meanings.add(meaning_to(demands, value) else continue) { kept.push(value) }
+  }
+
+  kept
 }
 
 fn as_value(text: Str) -> Value {
@@ -313,6 +336,7 @@ fn shortlisted(survey: Survey, slot: Slot, demands: [Demand], offered: [Value]) 
   }
 
   notation = survey.family.language.notation()
+  rows = Set.of(slot.rows_to_pick(survey.family).map(name => name.key))
   picked = hints_for(survey, slot, demands).shortlist(
     offered,
     meaning_of: value => {
@@ -320,7 +344,8 @@ fn shortlisted(survey: Survey, slot: Slot, demands: [Demand], offered: [Value]) 
       if slot.attribute() == category_attribute {
         [written.key]
       } else {
-        meaning_to(demands, written)
+        meaning = try meaning_to(demands, written)
+        if rows.has(written.key) { meaning + [written.key] } else { meaning }
       }
     },
     kind_of: value => triggers.map(((format, named)) => named.has(format.meaning(value))),
@@ -329,14 +354,21 @@ fn shortlisted(survey: Survey, slot: Slot, demands: [Demand], offered: [Value]) 
   written_in(notation, picked)
 }
 
-pub fn find_candidates(survey: Survey, slot: Slot) -> Candidates {
+// No value suits several variants that each need their own, and such a value isn't kept in a row.
+fn misplaces_an_identifier(slot: Slot, demands: [Demand]) -> Bool {
+  demands.any(demand => {
+    demand.requirement.consistency == :distinct and (demand.variants > 1 or slot is :cell(_))
+  })
+}
+
+fn candidates_under(survey: Survey, slot: Slot, demands: [Demand]) -> Candidates {
   (attribute, notation) = (slot.attribute(), survey.family.language.notation())
-  demands = survey.standings.flat_map(standing => demands_in(survey, standing, slot))
+  rows = slot.rows_to_pick(survey.family)
   max_length = demands.filter_map(demand => demand.requirement.max_length).min()
   translations = survey.family.translations_of(attribute)
   is_choice = survey.family.choices.has(attribute)
   is_compared = is_choice or demands.any(demand => demand.requirement.consistency != :free)
-  in_use: List<Value> = if is_compared { values_in_use(survey, slot) } else { [] }
+  in_use: List<Value> = if is_compared { values_in_use(survey, slot) + rows } else { [] }
   not_new = in_use + translations.map(translation => translation.translated)
   if slot is :translation(_) {
     except: List<Value> = if is_choice {
@@ -349,12 +381,7 @@ pub fn find_candidates(survey: Survey, slot: Slot) -> Candidates {
     return Candidates { open: sample_text(not_new + except).map(sample => (open, sample)) }
   }
 
-  // No value suits several variants that each need their own, and such a value isn't kept in a row.
-  if demands.any(demand => {
-    demand.requirement.consistency == :distinct and (demand.variants > 1 or slot is :cell(_))
-  }) {
-    return Candidates {}
-  }
+  if misplaces_an_identifier(slot, demands) { return Candidates {} }
 
   listed = survey.standings.filter_map(standing => listed_value(survey, standing, slot))
   long_lists = long_lists_for(survey, slot, demands)
@@ -371,7 +398,9 @@ pub fn find_candidates(survey: Survey, slot: Slot) -> Candidates {
   }
 
   if not listed.is_empty() {
-    return Candidates { named: accepted(listed + aliases_of(listed, demands), demands, notation) }
+    return Candidates {
+      named: accepted(listed + aliases_of(listed, demands), demands, notation, rows),
+    }
   }
 
   if attribute == category_attribute {
@@ -392,5 +421,41 @@ pub fn find_candidates(survey: Survey, slot: Slot) -> Candidates {
   open = OpenValue { max_length, must_be_new: not in_use.is_empty(), except, notation }
   others = open_candidates(open, demands, not_new + special)
   named = in_use + special + demands.flat_map(options_of) + others.named
-  Candidates { named: accepted(named, demands, notation), open: others.open }
+  Candidates { named: accepted(named, demands, notation, rows), open: others.open }
+}
+
+// A row can give its variants a category, so what's asked of the value depends on the value. A
+// row's name has to suit the categories that it brings, and any other value those that are left.
+fn candidates_across_categories(survey: Survey, slot: Slot, rows: [Value]) -> Candidates {
+  names = written_in(survey.family.language.notation(), rows).filter(name => {
+    asked = demands_on(survey, slot, filled(survey.family, slot, name))
+    not asked.is_empty()
+      and asked.all(demand => demand.accepts(name))
+      and not misplaces_an_identifier(slot, asked)
+  })
+
+  rowless = filled(survey.family, slot, sample_text(rows) else return Candidates { named: names })
+  demands = demands_on(survey, slot, rowless)
+  if demands.is_empty() { return Candidates { named: names } }
+
+  others = candidates_under(survey, slot, demands)
+  unlisted = names.filter(name => not others.named.any(value => value.key == name.key))
+  Candidates { ..others, named: others.named + unlisted }
+}
+
+pub fn find_candidates(survey: Survey, slot: Slot) -> Candidates {
+  (family, attribute) = (survey.family, slot.attribute())
+  rows = slot.rows_to_pick(family)
+  if not rows.is_empty() {
+    // A value that no market would see is good only for picking a row.
+    if survey.standings.all(standing => survey.positions_reached(standing, slot).is_empty()) {
+      return Candidates { named: written_in(family.language.notation(), rows) }
+    }
+
+    if attribute != category_attribute and family.charted_by(category_attribute) == attribute {
+      return candidates_across_categories(survey, slot, rows)
+    }
+  }
+
+  candidates_under(survey, slot, demands_on(survey, slot, family))
 }

@@ -208,11 +208,27 @@ fn Finder.gap_remedies(self) -> List<Remedy> {
   remedies
 }
 
+// Whether another of the twins takes this variant's conversion, so that no edit of it can tell them
+// apart.
+fn Finder.shares_conversion(self, sku: Str, choice: Str, twins: [Sku]) -> Bool {
+  @origin(sku, choice) == :conversion and twins.any(other => {
+    other != sku
+      and @origin(other, choice) == :conversion
+      and @family.picked(other, choice)?.key == @family.picked(sku, choice)?.key
+  })
+}
+
 // Any of the twins may be mislabeled, or the later ones may be copies of the first.
 fn Finder.twin_cause(self, skus: [Sku]) -> Cause {
   var cause: Cause = []
   for sku in reverse skus {
-    for choice in @family.choices { cause.append(@fills(choice, [sku])) }
+    for choice in @family.choices {
+      if @shares_conversion(sku, choice, skus) {
+        cause.push(:fill(:detail(Detail { attribute: choice, skus: [sku] })))
+      } else {
+        cause.append(@fills(choice, [sku]))
+      }
+    }
   }
 
   cause.push(:remove(skus[1..]))

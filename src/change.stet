@@ -57,6 +57,17 @@ pub fn Slot.applies_in(self, market: Market) -> Bool {
   }
 }
 
+// Returns the names of the rows that a value in this slot can move variants to.
+pub fn Slot.rows_to_pick(self, family: Family) -> List<Value> {
+  if self is :detail(detail)
+      and detail.market is none
+      and family.charts.get(detail.attribute) is some(chart) {
+    return chart.rows.map((_, row) => row.name)
+  }
+
+  []
+}
+
 // Returns the slots that come closest to doing this one's job in the market alone. Translations go
 // by language, so that's the slot itself where the market reads its very language.
 pub fn Slot.narrowed_to(self, market: Market) -> List<Slot> {

@@ -161,8 +161,11 @@ pub fn Family.value(self, sku: Str, market: Str, attribute: Str) -> Value? {
 pub fn Family.values_of(self, attribute: Str) -> List<Value> {
   var values = @shared.values_of(attribute)
   for _, layer in @variants { values.append(layer.values_of(attribute)) }
-  for _, chart in @charts {
-    for _, row in chart.rows { values.append(row.layer.values_of(attribute)) }
+  for choice, chart in @charts {
+    for _, row in chart.rows {
+      values.append(row.layer.values_of(attribute))
+      if choice == attribute { values.push(row.name) }
+    }
   }
 
   values

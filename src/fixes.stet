@@ -1,7 +1,8 @@
 // Proposes edits, each with the outcome that it was found to have when it was tried.
 import ./candidates { Candidates, OpenValue, find_candidates }
 import ./causes { Cause, Remedy, find_causes, find_lone_causes }
-import ./change { Slot }
+import ./change { Detail, Slot }
+import ./excerpt { Excerpt }
 import ./family { Attribute, Family, MarketCode, Sku, category_attribute }
 import ./inspect { Offer }
 import ./market { Market }
@@ -119,11 +120,27 @@ fn relies_on(offer: Offer, slot: Slot) -> Bool {
   }
 }
 
+// Whether the slot can move a variant out of a row whose conversion the market accepts. A twin's
+// isn't worth keeping.
+fn loses_a_conversion(family: Family, standing: Standing, slot: Slot) -> Bool {
+  :detail(Detail { attribute, skus, market: none }) = slot else return false
+  market = standing.market
+  family.converts(attribute, market.code) and standing.verdicts.any(verdict => {
+    sku = verdict.sku
+    is_moved = skus?.has(sku) else (not family.variants[sku].everywhere.has(attribute))
+    is_moved
+      and not verdict.is_twin()
+      and family.origin(sku, market.code, attribute) == :conversion
+      and Offer.find(Excerpt.of(family, sku, market))?.key(attribute) is not none
+  })
+}
+
 // Whether the slot holds a value that's asked for and accepted in a market apart from these.
 fn is_accepted_elsewhere(survey: Survey, slot: Slot, markets: [MarketCode]) -> Bool {
   survey.standings.any(standing => {
     not markets.has(standing.market.code)
-      and survey.offers_reached(standing, slot).any(offer => relies_on(offer, slot))
+      and (survey.offers_reached(standing, slot, survey.family).any(offer => relies_on(offer, slot))
+        or loses_a_conversion(survey.family, standing, slot))
   })
 }
 

@@ -1,5 +1,6 @@
 import ./family { Family }
 import ./market { Market }
+import ./readiness { assess }
 import ./samples {
   chart_without_japans_l, charted, full_chart, jackets, shop, sized_shop, three_shops, value,
 }
@@ -295,4 +296,77 @@ test "a variant gets a fix of its own if no one value suits its whole row" {
     == [`Set size on E for DE to "46": DE/E`]
   expect advice(charted(full_chart.replace("50", "48"), variants), [market, sized_shop("US")])
     .has(`Set size on E for DE to "46": DE/D DE/E`)
+}
+
+const chart_with_chests = `
+  "size": {
+    "S": {"markets": {"DE": {"size": "46"}, "JP": {"size": "M"}}, "details": {"chest": "36 in"}},
+    "M": {"markets": {"DE": {"size": "48"}, "JP": {"size": "L"}}, "details": {"chest": "38 in"}},
+    "L": {"markets": {"DE": {"size": "50"}, "JP": {"size": "LL"}}, "details": {"chest": "40 in"}}
+  }
+  `
+
+fn effects_of(wanted: Str, family: Family, markets: [Market]) -> List<Text> {
+  assess(family, markets).fixes
+    .flat_map(fix => fix.alternatives)
+    .filter(proposal => instruction(proposal.action) == wanted)
+    .flat_map(proposal => proposal.outcome)
+    .map(impact => "{impact.market}/{impact.sku} {impact.effect}")
+}
+
+test "a twin is moved to another row, with all that follows" {
+  markets = [sized_shop("US"), sized_shop("DE", `, "chest": {"need": "required"}`)]
+  family = charted(chart_with_chests, ["S", "M", "M"])
+  report = assess(family, markets)
+  expect report.unused_rows.map(row => row.value.text) == ["L"]
+  for judgment in report.judgments {
+    expect judgment.verdicts.map(verdict => verdict.is_twin()) == [false, true, true]
+  }
+
+  expect effects_of(`Set size on C to "L"`, family, markets)
+    == ["US/B cleared", "US/C cleared", "DE/B cleared", "DE/C cleared"]
+
+  chestless = charted(chart_with_chests.replace(`"chest": "40 in"`, ""), ["S", "M", "M"])
+  expect effects_of(`Set size on C to "L"`, chestless, markets)
+    == ["US/B cleared", "US/C cleared", "DE/B cleared", "DE/C helped"]
+}
+
+test "where every market converts, only the rows' values are offered" {
+  expect advice(charted(full_chart, ["S", "M", "M"]), [sized_shop("DE")])
+      .filter(line => line.contains("size on C"))
+    == [`Set size on C to "L": DE/B DE/C`]
+  expect advice(charted(full_chart, ["S", ""]), [sized_shop("DE"), sized_shop("JP")])
+    == [`Set size on B to "M" or "L": DE/B JP/B`]
+}
+
+test "a value that's not already in use doesn't name a row" {
+  expect advice(charted(full_chart, [""]), [shop("", "US"), sized_shop("DE")]) == [
+    `Set size on A to "S" or "M" or "L": US/A DE/A`,
+    "or Set size on A to any text, not already in use: US/A",
+  ]
+}
+
+test "a row is offered even if it's named by an alias, however long the market's list is" {
+  numbers = List.filled_by(each(1, 200), number => "{number}").join(", ")
+  us = shop(`"size": {"format": {"options": [` + numbers + `, ["M", "medium"]]}}`, "US")
+  family = charted(`"size": {"medium": {"markets": {"DE": {"size": 48}}}}`, ["Mm"])
+  expect advice(family, [us, sized_shop("DE")])[0].starts_with(`Set size on A to "medium"`)
+}
+
+test "a variant isn't moved for one market if another accepts its conversion" {
+  family = charted(full_chart.replace(`"L": {`, `"XL": {`), ["S", "XL"])
+  expect advice(family, three_shops()) == [`Set size on B for US to "M" or "L": US/B`]
+}
+
+test "a row is offered only if its name suits the category that it brings" {
+  chart = `
+    "size": {
+      "S": {"details": {"category": "vests"}},
+      "M": {"details": {"category": "hats"}},
+      "L": {}
+    }
+    `
+
+  market = shop("", for_jackets: `"size": {"format": {"options": ["XL"]}}`)
+  expect advice(charted(chart, ["?"]), [market]) == [`Set size on A to "XL" or "S": DE/A`]
 }

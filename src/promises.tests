@@ -9,7 +9,7 @@ import ./market { Market }
 import ./outcome { preview }
 import ./readiness { assess }
 import ./requirement { Format }
-import ./samples { jackets, shop }
+import ./samples { charted, jackets, shop }
 import ./value { Value }
 import ./wording { instruction }
 import ./worlds { Word, World, has_two_readings }
@@ -29,6 +29,7 @@ fn Subject.values_in_use(self) -> List<Value> {
     used += @family.variants.filter_map((sku, _) => @family.value(sku, market.code, @attribute))
   }
 
+  if @family.charts.get(@attribute) is some(chart) { used += chart.rows.map((_, row) => row.name) }
   used
 }
 
@@ -121,8 +122,21 @@ pub fn check_promises(family: Family, markets: [Market]) {
 
 test "any way of following a fix clears just what it says, and harms nothing" (seed: u64) {
   set_time_limit(120s)
-  world = World.draw(seed)
+  world = World.draw_each(seed)
   check_promises(world.family(), world.markets())
+}
+
+test "so it does on many charted worlds, since moves between rows are rare" {
+  set_time_limit(120s)
+  world = World.draw_charted(u64(each(0..300)))
+  check_promises(world.family(), world.markets())
+}
+
+test "so it does if leaving a row brings another category, which asks other things of the choice" {
+  chart =
+    `"size": {"M": {"details": {"category": "vests"}}, "L": {"details": {"category": "vests"}}}`
+  size = each(`{"max_length": 2}`, `{"format": {"options": ["S"]}}`)
+  check_promises(charted(chart, ["M", "M"]), [shop("", for_jackets: `"size": ` + size)])
 }
 
 test "so it does for a mass that has to be written briefly" {

@@ -234,12 +234,12 @@ pub fn Survey.positions_reached(self, standing: Standing, slot: Slot) -> List<Si
   })
 }
 
-pub fn Survey.offers_reached(self, standing: Standing, slot: Slot) -> List<Offer> {
+// Returns those variants' offers in `family`, which is the survey's own or an edited copy of it.
+pub fn Survey.offers_reached(self, standing: Standing, slot: Slot, family: Family) -> List<Offer> {
   var offers = List<Offer>()
   for position in @positions_reached(standing, slot) {
     offers.push(
-      Offer.find(Excerpt.of(@family, standing.verdicts[position].sku, standing.market))
-        else continue
+      Offer.find(Excerpt.of(family, standing.verdicts[position].sku, standing.market)) else continue
     )
   }
 
