@@ -190,10 +190,10 @@ fn meaning_to(demands: [Demand], value: Value) -> List<Text>? {
 // come first and are all kept, since each brings its own details.
 fn accepted(values: [Value], demands: [Demand], notation: Notation, rows: [Value]) -> List<Value> {
   var meanings = Set<List<Text>>(), kept = List<Value>()
+  keys = Set.of(values.map(value => value.key))
   for name in written_in(notation, rows) {
-    meaning = meaning_to(demands, name) else continue
-    if not values.any(value => value.key == name.key) { continue }
-    meanings.add(meaning)
+    if not keys.has(name.key) { continue }
+    meanings.add(meaning_to(demands, name) else continue)
     kept.push(name)
   }
 
@@ -428,7 +428,7 @@ fn candidates_under(survey: Survey, slot: Slot, demands: [Demand]) -> Candidates
 // row's name has to suit the categories that it brings, and any other value those that are left.
 fn candidates_across_categories(survey: Survey, slot: Slot, rows: [Value]) -> Candidates {
   names = written_in(survey.family.language.notation(), rows).filter(name => {
-    asked = demands_on(survey, slot, filled(survey.family, slot, name))
+    asked = demands_on(survey, slot, filled(copy survey.family, slot, name))
     not asked.is_empty()
       and asked.all(demand => demand.accepts(name))
       and not misplaces_an_identifier(slot, asked)
