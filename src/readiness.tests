@@ -6,10 +6,8 @@ import ./samples { value }
 const jacket_json: [u8] = embed "../examples/jacket.json"
 const markets_json: [u8] = embed "../examples/markets.json"
 
-test "following the first fix each time makes the jacket ready everywhere in seven edits" {
-  markets = read_markets(markets_json)
-  var family = read_family(jacket_json)
-  for step in 0..7 {
+fn follow_fixes(take family: Family, markets: [Market], steps: Int) -> Family {
+  for step in 0..steps {
     change: Change = match assess(family, markets).fixes[0].alternatives[0].action {
       :choose(slot, values, _) => :set(slot, values[0])
       :enter(slot, open) =>
@@ -21,9 +19,27 @@ test "following the first fix each time makes the jacket ready everywhere in sev
     family = apply(family, change)[0]
   }
 
-  report = assess(family, markets)
-  expect report.skus.size == 29 and report.fixes.is_empty()
+  family
+}
+
+fn expect_all_ready(report: Report, variants: Int) {
+  expect report.skus.size == variants and report.fixes.is_empty()
   expect report.judgments.all(
     judgment => judgment.verdicts.all(verdict => verdict.status() == :ready)
   )
+}
+
+test "following the first fix each time makes the jacket ready everywhere in seven edits" {
+  markets = read_markets(markets_json)
+  family = follow_fixes(read_family(jacket_json), markets, 7)
+  expect_all_ready(assess(family, markets), 29)
+}
+
+const charted_jacket_json: [u8] = embed "../examples/charted_jacket.json"
+const sized_markets_json: [u8] = embed "../examples/sized_markets.json"
+
+test "two edits of its rows make the charted jacket ready everywhere" {
+  markets = read_markets(sized_markets_json)
+  family = follow_fixes(read_family(charted_jacket_json), markets, 2)
+  expect_all_ready(assess(family, markets), 30)
 }

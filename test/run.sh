@@ -25,6 +25,10 @@ expect_text out 'US: 21 ready, 6 limited, 3 blocked'
 expect_text out 'DE: 0 ready, 0 limited, 30 blocked'
 expect_text out 'CA: 15 ready, 10 limited, 5 blocked'
 
+expect_exit 1 "$PROGRAM" "$examples/charted_jacket.json" "$examples/sized_markets.json"
+expect_text out 'JP: 20 ready, 5 limited, 5 blocked'
+expect_text out 'Set size in the size row "XXL" for JP to "4L"'
+
 expect_exit 2 "$PROGRAM" missing "$examples/markets.json"
 expect_text err 'no such file or folder'
 
