@@ -101,7 +101,10 @@ pub fn Family.sources(self, sku: Str, market: Str) -> Sources {
 
   own = @variants[sku]
   var charts = List<RowSources>()
-  for choice in @choices { charts.push(@row_sources(sku, choice, market) else continue) }
+  if not @charts.is_empty() {
+    for choice in @choices { charts.push(@row_sources(sku, choice, market) else continue) }
+  }
+
   Sources {
     family: @shared.everywhere,
     family_in_market: @shared.by_market.get(market),
