@@ -27,6 +27,10 @@ pub data Cell {
   market: MarketCode? = none,  // With none, it's for every market.
 }
 
+fn Cell.detail(self) -> Detail { Detail { attribute: @attribute, market: @market } }
+
+fn Cell.column(self) -> Column { Column { attribute: @attribute, market: @market } }
+
 pub fn Cell.origin(self) -> Origin {
   if @market is none { return :row }
   if @attribute == @row.choice { :conversion } else { :row_in_market }
@@ -109,12 +113,22 @@ fn with_detail(take layer: Layer, detail: Detail, value: Value) -> Layer {
   layer
 }
 
+fn fill_row(edit row: Row, cell: Cell, value: Value) {
+  claim leaves_other_markets(row.layer, (old row).layer, cell.detail())
+  claim every column: Column {
+    row.mentions(column) == ((old row).mentions(column) or column == cell.column())
+  }
+
+  row.layer = with_detail(row.layer, cell.detail(), value)
+}
+
 fn with_cell(take charts: Frozen<Charts>, cell: Cell, value: Value) -> Frozen<Charts> {
+  claim leaves_other_rows(result, old charts, cell)
+  claim leaves_other_conversions(result, old charts, cell)
+
   RowName { choice, value: name } = cell.row
   var rows = charts.get(choice)?.rows else Map()
-  edit row = rows.get_or_insert(name.key, Row { name })
-  row.layer =
-    with_detail(row.layer, Detail { attribute: cell.attribute, market: cell.market }, value)
+  fill_row(edit rows.get_or_insert(name.key, Row { name }), cell, value)
   charts.edit_value(by_choice => { by_choice[choice] = Chart.new(rows) })
   charts
 }
@@ -139,6 +153,30 @@ spec fn leaves_other_markets(after: Layer, before: Layer, detail: Detail) -> Boo
   market = detail.market else return true
   identical(after.everywhere, before.everywhere) and every other: MarketCode {
     other == market or identical(after.by_market.get(other), before.by_market.get(other))
+  }
+}
+
+spec fn leaves_other_rows(after: Charts, before: Charts, cell: Cell) -> Bool {
+  every choice: Attribute {
+    every key: Text {
+      (changed, row) = (after.get(choice)?.rows.get(key), before.get(choice)?.rows.get(key))
+      if choice == cell.row.choice and key == cell.row.value.key {
+        changed is some(edited)
+          and leaves_other_markets(edited.layer, row?.layer else Layer {}, cell.detail())
+      } else {
+        identical(changed, row)
+      }
+    }
+  }
+}
+
+spec fn leaves_other_conversions(after: Charts, before: Charts, cell: Cell) -> Bool {
+  every choice: Attribute {
+    every market: MarketCode {
+      (after.get(choice)?.converts(choice, market) == true)
+        == (before.get(choice)?.converts(choice, market) == true
+          or (cell.row.choice == choice and cell.attribute == choice and cell.market == market))
+    }
   }
 }
 
@@ -175,6 +213,13 @@ pub spec fn is_filled(after: Family, before: Family, slot: Slot, value: Value) -
     and (every sku, layer in before.variants {
       after.variants.get(sku) is some(changed)
         and is_filled_layer(changed, layer, skus is some(named) and named.has(sku), slot, value)
+    })
+    and (if slot is :cell(cell) {
+      identical(after.charts, with_cell(before.charts, cell, value))
+        and leaves_other_rows(after.charts, before.charts, cell)
+        and leaves_other_conversions(after.charts, before.charts, cell)
+    } else {
+      identical(after.charts, before.charts)
     })
     and match slot {
       :detail(_) | :cell(_) => identical(after.phrasebooks, before.phrasebooks)
@@ -231,8 +276,7 @@ pub fn apply(take family: Family, change: Change) -> List<Family> {
   }
 
   if change is :set(:cell(cell), _) {
-    column = Column { attribute: cell.attribute, market: cell.market }
-    if column_fault(family.charts, family.choices, cell.row.choice, column) is some(fault) {
+    if column_fault(family.charts, family.choices, cell.row.choice, cell.column()) is some(fault) {
       fail RefusedCell { cell, fault }
     }
   }

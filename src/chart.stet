@@ -14,9 +14,21 @@ pub data Column {
   market: MarketCode? = none,  // With none, it's for every market.
 }
 
+pub spec fn Row.mentions(self, column: Column) -> Bool {
+  market = column.market else return @layer.everywhere.has(column.attribute)
+  @layer.by_market.get(market) is some(details) and details.has(column.attribute)
+}
+
 pub fn Row.columns(self) -> List<Column> {
+  claim every column: Column { result.has(column) == @mentions(column) }
+
   var columns = @layer.everywhere.keys().map(attribute => Column { attribute })
   for market, details in @layer.by_market {
+    invariant every column: Column {
+      columns.has(column)
+        == (@mentions(column) and not (column.market is some(code) and _rest.has(code)))
+    }
+
     columns.append(details.keys().map(attribute => Column { attribute, market }))
   }
 
@@ -27,10 +39,22 @@ pub type Chart {
   pub readonly rows: Map<Text, Row>,  // These are by the key of their name.
   columns: Set<Column>,
 }
+  claim every column: Column {
+    @columns.has(column) == any _, row in @rows { row.mentions(column) }
+  }
 
 pub fn Chart.new(take rows: Map<Text, Row>) -> Chart {
+  claim identical(result.rows, old rows)
+
   var columns = Set<Column>()
-  for _, row in rows { columns.extend(row.columns()) }
+  for _, row in rows {
+    invariant every column: Column {
+      columns.has(column) == any key, done in rows { not _rest.has(key) and done.mentions(column) }
+    }
+
+    columns.extend(row.columns())
+  }
+
   Chart { rows, columns }
 }
 
@@ -49,6 +73,12 @@ pub data RowSources {
   is_converted: Bool,  // The chart converts for the market, even if the variant has no row.
   row: read Details? = none,
   row_in_market: read Details? = none,
+}
+
+// Returns what the row says, or none if it doesn't mention the attribute.
+pub spec fn RowSources.entry(self, attribute: Str) -> Value?? {
+  local = @row_in_market?.get(attribute)
+  if local is none { @row?.get(attribute) } else { local }
 }
 
 // `picked` is the value by which the variant picks its row. Returns none if the chart has nothing

@@ -1,5 +1,5 @@
 // A seller's family of variants, and how its overrides are resolved.
-import ./chart { Charts, RowName, RowSources }
+import ./chart { Charts, Column, Row, RowName, RowSources }
 import ./language { Language }
 import ./value { Value }
 
@@ -90,14 +90,31 @@ pub fn Family.charted_by(self, attribute: Str) -> Attribute? {
   none
 }
 
-fn Family.row_sources(self, sku: Str, choice: Str, market: Str) -> RowSources? {
+pub fn Family.row_sources(self, sku: Str, choice: Str, market: Str) -> RowSources? {
   require @variants.has(sku)
+
+  claim if result is some(found) { found.choice == choice }
+  claim if @choices.has(choice) {
+    (result?.is_converted == true) == @is_converted(choice, market)
+  }
+
+  claim (result?.row_in_market?.get(choice) else none) == @conversion(sku, choice, market)
+  claim every attribute: Attribute {
+    @row_entry(sku, choice, market, attribute)
+      == if result is some(found) { found.entry(attribute) } else { none }
+  }
 
   (try @charts.get(choice)).sources(choice, @picked(sku, choice), market)
 }
 
 pub fn Family.sources(self, sku: Str, market: Str) -> Sources {
   require @variants.has(sku)
+
+  claim identical(result.family, @shared.everywhere)
+    and identical(result.family_in_market, @shared.by_market.get(market))
+    and identical(result.variant, @variants[sku].everywhere)
+    and identical(result.variant_in_market, @variants[sku].by_market.get(market))
+  claim identical(result.charts, @choices.filter_map(choice => @row_sources(sku, choice, market)))
 
   own = @variants[sku]
   var charts = List<RowSources>()
@@ -132,7 +149,25 @@ fn Sources.entry(self, attribute: Str) -> (Origin, Value?)? {
   (:family, try @family.get(attribute))
 }
 
-pub fn Sources.value(self, attribute: Str) -> Value? { (try @entry(attribute)).1 }
+pub fn Sources.value(self, attribute: Str) -> Value? {
+  claim if @variant_in_market?.get(attribute) is some(entry) {
+    result == entry
+  } else if any chart in @charts { chart.is_converted and chart.choice == attribute } {
+    any chart in @charts {
+      chart.choice == attribute and result == (chart.row_in_market?.get(attribute) else none)
+    }
+  } else if @variant.get(attribute) is some(entry) {
+    result == entry
+  } else if any chart in @charts { chart.entry(attribute) is not none } {
+    any chart in @charts { chart.entry(attribute) is some(entry) and result == entry }
+  } else if @family_in_market?.get(attribute) is some(entry) {
+    result == entry
+  } else {
+    result == (@family.get(attribute) else none)
+  }
+
+  (try @entry(attribute)).1
+}
 
 pub fn Family.origin(self, sku: Str, market: Str, attribute: Str) -> Origin? {
   require @variants.has(sku)
@@ -140,22 +175,53 @@ pub fn Family.origin(self, sku: Str, market: Str, attribute: Str) -> Origin? {
   (try @sources(sku, market).entry(attribute)).0
 }
 
+// Whether any row of the choice's chart, used or not, mentions the choice for the market.
+pub spec fn Family.is_converted(self, choice: Str, market: Str) -> Bool {
+  @choices.has(choice)
+    and @charts.get(choice) is some(chart)
+    and any _, row in chart.rows { row.mentions(Column { attribute: choice, market }) }
+}
+
+// Returns the row for the value in the variant's own details, or else in the family's.
+spec fn Family.row_of(self, sku: Str, choice: Str) -> Row? {
+  own = (try @variants.get(sku)).everywhere
+  entry = try if own.has(choice) { own.get(choice) } else { @shared.everywhere.get(choice) }
+  (try @charts.get(choice)).rows.get((try entry).key)
+}
+
+pub spec fn Family.conversion(self, sku: Str, choice: Str, market: Str) -> Value? {
+  try @row_of(sku, choice)?.layer.by_market.get(market)?.get(choice)
+}
+
+// Returns what the variant's row of a choice's chart says, or none if it doesn't mention the
+// attribute.
+spec fn Family.row_entry(self, sku: Str, choice: Str, market: Str, attribute: Str) -> Value?? {
+  layer = (try @row_of(sku, choice)).layer
+  local = layer.by_market.get(market)?.get(attribute)
+  if local is none { layer.everywhere.get(attribute) } else { local }
+}
+
 pub fn Family.value(self, sku: Str, market: Str, attribute: Str) -> Value? {
   require @variants.has(sku)
 
   // The most specific entry decides, even if it withdraws the value.
-  claim result
-    == if @variants[sku].by_market.get(market)?.get(attribute) is some(entry) {
-      entry
-    } else if @variants[sku].everywhere.get(attribute) is some(entry) {
-      entry
-    } else if @shared.by_market.get(market)?.get(attribute) is some(entry) {
-      entry
-    } else if @shared.everywhere.get(attribute) is some(entry) {
-      entry
-    } else {
-      none
+  claim if @variants[sku].by_market.get(market)?.get(attribute) is some(entry) {
+    result == entry
+  } else if @is_converted(attribute, market) {
+    result == @conversion(sku, attribute, market)
+  } else if @variants[sku].everywhere.get(attribute) is some(entry) {
+    result == entry
+  } else if any choice in @choices { @row_entry(sku, choice, market, attribute) is not none } {
+    any choice in @choices {
+      @row_entry(sku, choice, market, attribute) is some(entry) and result == entry
     }
+  } else if @shared.by_market.get(market)?.get(attribute) is some(entry) {
+    result == entry
+  } else if @shared.everywhere.get(attribute) is some(entry) {
+    result == entry
+  } else {
+    result is none
+  }
 
   @sources(sku, market).value(attribute)
 }

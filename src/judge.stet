@@ -13,7 +13,8 @@ import ./market { Market }
 import ./profile { Profile, describes }
 import ./rules {
   are_twins, are_twins_in, belong_together, blocks_only_for_cause, can_be_listed_together, disagree,
-  lists_no_disagreement, lists_only_compatible, lists_only_complete, offer_at, share_an_identifier,
+  is_given_for, lists_no_disagreement, lists_nothing_unconverted, lists_only_compatible,
+  lists_only_complete, offer_at, share_an_identifier,
 }
 
 pub data Verdict { sku: Sku, gaps: List<Gap>, conflicts: List<Conflict> }
@@ -75,6 +76,7 @@ pub fn judge_in(family: Family, market: Market) -> Judgment {
   claim lists_only_complete(result.verdicts, family, market)
   claim lists_only_compatible(result.verdicts, family, market)
   claim lists_no_disagreement(result.verdicts, family, market)
+  claim lists_nothing_unconverted(result.verdicts, family, market)
   claim blocks_only_for_cause(result.verdicts, family, market)
 
   skus = family.variants.keys()
@@ -88,6 +90,7 @@ pub fn judge_in(family: Family, market: Market) -> Judgment {
   })
 
   proof listed_variants_agree(verdicts, family, market)
+  proof listed_variants_are_converted(verdicts, family, market)
   Judgment { market: market.code, verdicts }
 }
 

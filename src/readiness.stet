@@ -5,7 +5,8 @@ import ./fixes { Fix, propose_fixes }
 import ./judge { Judgment, judge_in }
 import ./market { Market }
 import ./rules {
-  blocks_only_for_cause, lists_no_disagreement, lists_only_compatible, lists_only_complete,
+  blocks_only_for_cause, lists_no_disagreement, lists_nothing_unconverted, lists_only_compatible,
+  lists_only_complete,
 }
 import ./survey { Survey }
 
@@ -54,6 +55,7 @@ pub fn assess(family: Family, markets: [Market]) -> Report {
       and lists_only_complete(judgment.verdicts, family, markets[i])
       and lists_only_compatible(judgment.verdicts, family, markets[i])
       and lists_no_disagreement(judgment.verdicts, family, markets[i])
+      and lists_nothing_unconverted(judgment.verdicts, family, markets[i])
       and blocks_only_for_cause(judgment.verdicts, family, markets[i])
   }
 

@@ -5,6 +5,7 @@ import ./inspect { Offer }
 import ./judge { Verdict }
 import ./language { Language }
 import ./market { Market }
+import ./value { Value }
 
 // Returns the value of an attribute that has to be the same throughout a listing, unless it's both
 // required and invalid.
@@ -122,6 +123,25 @@ pub spec fn lists_no_disagreement(verdicts: [Verdict], family: Family, market: M
           and offer_at(family, market, i) is some(first)
           and offer_at(family, market, j) is some(second) {
         i == j or not disagree(first, second)
+      }
+    }
+  }
+}
+
+// Whether the seller gave this value of a choice for this very market, on the variant or its row.
+pub spec fn is_given_for(market: Str, value: Value, family: Family, sku: Str, choice: Str) -> Bool {
+  (family.variants.get(sku)?.by_market.get(market)?.get(choice) else none) == value
+    or family.conversion(sku, choice, market) == value
+}
+
+// Where a chart converts, no variant can be listed under a value that wasn't given for the market.
+pub spec fn lists_nothing_unconverted(verdicts: [Verdict], family: Family, market: Market) -> Bool {
+  opaque
+  every i, verdict in verdicts {
+    every choice: Attribute {
+      if verdict.status() != :blocked and family.is_converted(choice, market.code) {
+        offer_at(family, market, i)?.value(choice) is some(listed)
+          and is_given_for(market.code, listed, family, verdict.sku, choice)
       }
     }
   }

@@ -5,7 +5,7 @@ part proofs/survey
 import ./change { Change, Slot, filled, has_just, is_applied, is_filled }
 import ./compare { find_conflicts }
 import ./excerpt { Excerpt, excerpts_are_identical, say_the_same }
-import ./family { Family, Sku }
+import ./family { Attribute, Family, MarketCode, Sku }
 import ./finding { Conflict, Gap }
 import ./inspect { Offer, find_gaps }
 import ./judge {
@@ -201,6 +201,8 @@ fn Survey.revised(self, standing: Standing, changed: Family) -> Outcome {
 
 // Returns the variants that a slot is meant for. A market's first conversion affects them all.
 fn Survey.skus_of(self, slot: Slot) -> List<Sku> {
+  claim has_all_affected(result, @family, slot)
+
   match slot {
     :detail(detail) => detail.skus else @family.variants.keys()
     :cell(cell) if not cell.starts_converting(@family) =>

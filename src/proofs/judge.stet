@@ -94,3 +94,9 @@ proof fn listed_variants_agree(verdicts: [Verdict], family: Family, market: Mark
     }
   }
 }
+
+// A choice is always required, and a chart that converts it lets no other value through.
+proof fn listed_variants_are_converted(verdicts: [Verdict], family: Family, market: Market) {
+  require lists_only_complete(verdicts, family, market)
+  claim lists_nothing_unconverted(verdicts, family, market)
+}

@@ -87,6 +87,22 @@ spec fn is_divided(families: [Family], family: Family, kept: [Sku], moved: [Sku]
     }
 }
 
+proof fn charts_say_the_same(one: Family, other: Family, sku: Sku, market: MarketCode) {
+  require one.variants.has(sku), other.variants.has(sku), one.choices == other.choices
+  require every choice: Attribute {
+    identical(one.row_sources(sku, choice, market), other.row_sources(sku, choice, market))
+  }
+
+  claim identical(one.sources(sku, market).charts, other.sources(sku, market).charts)
+}
+
+proof fn part_says_the_same(part: Family, family: Family, skus: [Sku], sku: Sku, market: Market) {
+  require part.is_part_of(family, skus), part.variants.has(sku)
+  claim say_the_same(part, family, sku, market)
+
+  charts_say_the_same(part, family, sku, market.code)
+}
+
 proof fn part_has_same_findings(
   part: Family,
   family: Family,
@@ -109,6 +125,7 @@ proof fn part_has_same_findings(
       )
   } by {
     standing_has_findings(standing, family)
+    part_says_the_same(part, family, skus, skus[i], standing.market)
     findings_carry_over(
       family,
       part,
@@ -271,6 +288,53 @@ spec fn is_revised(whole: Family, family: Family, slot: Slot, changed: Family) -
   }
 }
 
+spec fn can_affect(slot: Slot, family: Family, sku: Sku) -> Bool {
+  family.variants.has(sku) and match slot {
+    :detail(detail) => detail.skus?.has(sku) else true
+    :cell(cell) => cell.starts_converting(family) or family.takes(sku, cell.row)
+    :translation(_) => true
+  }
+}
+
+spec fn has_all_affected(skus: [Sku], family: Family, slot: Slot) -> Bool {
+  every sku: Sku { skus.has(sku) or not can_affect(slot, family, sku) }
+}
+
+proof fn filling_leaves_the_rest(
+  whole: Family,
+  family: Family,
+  slot: Slot,
+  value: Value,
+  sku: Sku,
+  market: Market,
+) {
+  require is_filled(whole, family, slot, value), family.variants.has(sku)
+  require not (slot.applies_in(market) and can_affect(slot, family, sku))
+
+  claim say_the_same(whole, family, sku, market)
+
+  charts_say_the_same(whole, family, sku, market.code)
+}
+
+proof fn part_is_filled_alike(
+  whole: Family,
+  family: Family,
+  changed: Family,
+  part: Family,
+  slot: Slot,
+  value: Value,
+  skus: [Sku],
+  sku: Sku,
+  market: Market,
+) {
+  require is_filled(whole, family, slot, value), is_filled(changed, part, slot, value)
+  require part.is_part_of(family, skus), skus.has(sku), family.variants.has(sku)
+
+  claim say_the_same(whole, changed, sku, market)
+
+  charts_say_the_same(whole, changed, sku, market.code)
+}
+
 proof fn filling_a_part_is_enough(
   whole: Family,
   family: Family,
@@ -282,14 +346,25 @@ proof fn filling_a_part_is_enough(
 ) {
   require is_filled(whole, family, slot, value), is_filled(changed, part, slot, value)
   require part.is_part_of(family, skus)
-  require skus
-    == if slot is :detail(detail) and detail.skus is some(named) {
-      named
-    } else {
-      family.variants.keys()
-    }
+  require has_all_affected(skus, family, slot)
 
   claim is_revised(whole, family, slot, changed)
+
+  prove every market: Market {
+    every sku in family.variants.keys() {
+      if slot.applies_in(market) and skus.has(sku) {
+        say_the_same(whole, changed, sku, market)
+      } else {
+        say_the_same(whole, family, sku, market)
+      }
+    }
+  } by {
+    if slot.applies_in(market) and skus.has(sku) {
+      part_is_filled_alike(whole, family, changed, part, slot, value, skus, sku, market)
+    } else {
+      filling_leaves_the_rest(whole, family, slot, value, sku, market)
+    }
+  }
 }
 
 spec fn Trial.leads_to(self, families: [Family], family: Family) -> Bool {
