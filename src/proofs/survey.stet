@@ -126,6 +126,8 @@ proof fn part_has_same_findings(
   } by {
     standing_has_findings(standing, family)
     part_says_the_same(part, family, skus, skus[i], standing.market)
+
+    // A variant's gaps and profile depend on nothing else.
     findings_carry_over(
       family,
       part,
