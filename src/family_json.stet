@@ -111,8 +111,24 @@ fn read_phrasebooks(node: json.Node, notation: Notation) -> Map<Language, Phrase
   phrasebooks
 }
 
+// The parser refuses any repeated name, but doesn't say where it is.
+fn refuse_repeated_rows(source: [u8]) {
+  options = json.Options { allow_duplicates: true }
+  document = json.parse_with(source, options) catch _ { return }  // The first error stands.
+  for chart in members(document.root().at("charts")) {
+    var names = Set<Text>()
+    for row in members(chart.value) {
+      if not names.add(row.name) { fail row.value.error("is the same value as an earlier row") }
+    }
+  }
+}
+
 pub fn read_family(source: [u8]) -> Family {
-  document = json.parse(source)
+  document = json.parse(source) catch e {
+    if e.cause == :duplicate_name { refuse_repeated_rows(source) }
+    fail e
+  }
+
   root = document.root()
   root.deny_unknown_names([
     "name", "language", "choices", "details", "markets", "charts", "translations", "variants",

@@ -46,6 +46,14 @@ test "a translation is found by attribute, normalized text and the closest langu
   expect translated(family, "title", "Red", "fr") is none
 }
 
+test "a repeated name is refused even if it isn't a row's" {
+  fields = each(`"details": {"a": 1, "a": 2}`, `"charts": {"size": {"M": {}}, "size": {"L": {}}}`)
+  expect family_with(`"variants": [{"sku": "A"}], ` + fields) fails json.Error {
+    cause: :duplicate_name,
+    ..,
+  }
+}
+
 test "a malformed family is refused, with the place of the mistake" {
   for (fields, expected) in [
     (`"variants": []`, "variants"),

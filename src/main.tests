@@ -94,6 +94,7 @@ test "a chart that's refused exits with 2, and says where" with scenarios {
     (`"brand": {}`, "charts.brand: isn't"),
     (`"size": {" ": {}}`, "charts.size. : has a blank name"),
     (`"size": {"10½": {}, "10.5": {}}`, "charts.size.10.5: is the same"),
+    (`"size": {"M": {}, "L": {}, "M": {}}`, "charts.size.M: is the same"),
     (`"size": {"M": {"sku": "A"}}`, "charts.size.M.sku: "),
     (
       `"size": {"M": {"markets": {"DE": {"color": "Rot"}}}}`,
