@@ -40,11 +40,13 @@ See [examples/jacket.json](examples/jacket.json).
 | `choices` | The attributes by which a buyer picks a variant |
 | `details` | Shared values, by attribute. `category` is one, and names a leaf of a market's tree |
 | `markets` | Shared values for just one market, by its code |
+| `charts` | Details and conversions that go by a choice. See [Charts](#charts) |
 | `translations` | Language, then attribute, then each text and its translation |
 | `variants` | Each has a `sku`, and may have its own `details` and `markets` |
 
 A variant's value for a market overrides its own value, which overrides the family's value for that
-market, which overrides the family's. A null or a blank withdraws an inherited value.
+market, which overrides the family's. A chart's rows come between the variant and the family. A null
+or a blank withdraws an inherited value.
 
 Values are compared without regard to case, extra spaces, invisible characters, Unicode form or
 unit. A measure is one decimal number, with a point or a comma, and one unit. The units are mm, cm,
@@ -65,6 +67,54 @@ point or a comma, and then exactly three digits, since "1,500 g" may be 1.5 g or
 is always decimal in the markets' file, and in a family that's written in English (en, en-US and so
 on). An unclear amount is invalid under a measure's format and as a free-text choice, so write
 "1,5 g" or "1500 g". A fix never proposes one, and its "any text" doesn't cover one.
+
+## Charts
+A chart says once what goes by a choice: that an M is 48 in Germany, or that all red jackets have
+one picture. It has a row for each value, which may have `details` and `markets`, like a variant.
+
+    "charts": {
+      "size": {"M": {"details": {"chest": "38 in"}, "markets": {"DE": {"size": "48"}}}},
+      "color": {"Red": {"details": {"image": "red.jpg"}}}
+    }
+
+[examples/charted_jacket.json](examples/charted_jacket.json) has thirty variants that give only
+their size and color. Its charts lack a picture and a Japanese size, so each is fixed in its row:
+
+    tmp/main examples/charted_jacket.json examples/sized_markets.json
+
+    1. Set image in the color row "Olive" to any text
+        clears in US, DE: OLIVE-XS, OLIVE-S, OLIVE-M, OLIVE-L, OLIVE-XL, OLIVE-XXL
+        clears in JP: OLIVE-XS, OLIVE-S, OLIVE-M, OLIVE-L, OLIVE-XL
+        helps in JP: OLIVE-XXL
+    2. Set size in the size row "XXL" for JP to "4L"
+        clears in JP: BLACK-XXL, NAVY-XXL, ROYAL-XXL, RED-XXL
+        unblocks in JP: OLIVE-XXL
+
+**Which row.** A variant takes the row for the value in its own `details`, or else the family's, so
+it takes the same rows in every market. Aliases and translations don't pick a row. It may have none.
+
+**Which value.** From most specific to least: the variant's for the market, the variant's, the row's
+for the market, the row's, the family's for the market, the family's.
+
+**Converting.** A row that gives its own choice for a market *converts* it. That overrides all but
+the variant's value for that market. The converted value is the one that's judged, and it never
+picks another row. Once any row mentions its choice for a market, even as null, the chart converts
+for that market. A variant with neither a conversion nor its own value for that market is then
+missing that choice there.
+
+**Fixes.** A faulty value that came from a row is fixed in that row. So is a missing one, if the
+chart already mentions the attribute or, for its own choice, converts for that market. The edit adds
+the row if need be. In JSON it's a `set` with a `row`, holding `choice` and `value`, in place of
+`skus`. A `distinct` attribute is fixed on the variant, as is a value that the variant gave or
+withdrew, or one for which it lacks the choice. Changing a variant's choice moves it to another row,
+so such a fix offers the rows' values, and its outcome includes all that follows. A split leaves
+both families with all the charts.
+
+Both reports name the rows that no variant takes. In JSON that's `unused_rows`, which is left out if
+there are none. These are refused as bad input:
+- a chart for something that isn't a choice, a blank row name, or two rows for one value;
+- a row that mentions another choice, or its own outside `markets`;
+- one attribute that's mentioned in two charts.
 
 ## Markets
 See [examples/markets.json](examples/markets.json). Under each code are the market's `languages` and
@@ -103,7 +153,8 @@ fn main() {
 
 `judge.judge` gives the verdicts without the fixes, `change.apply` makes an edit, and
 `outcome.preview` says what an edit of your own would do. Read its value with
-`Value.read(text, family.language.notation())`.
+`Value.read(text, family.language.notation())`. To edit a row, set a `change.Cell`. That fails with
+`RefusedCell` if it would make a chart that's refused.
 
 Thirty variants take about a hundredth of a second. The time to find fixes grows with the square of
 the family: 1,000 variants in three markets took 2 seconds, and 17 when they were all identical. It
@@ -114,6 +165,9 @@ Each value that a fix could list is tried, so 1,000 variants in 166 colors took 
 half of them lacked their color. Of a market's long lists, only a few values are tried. With 20,000
 categories or 50,000 brands in three markets, a typo on 300 variants takes under half a second, and
 300 different typos take 6 to 11 seconds. So did a condition that named 10,000 of the brands.
+
+With charts, 1,000 variants that lacked 166 rows took a quarter of a second. A fix that can move a
+variant tries each row, so one pair of twins took a second with a chart of 5,000 rows.
 
 ## What's proved
 These hold of every report that `assess` returns. That it does return is only tested. The claims are
@@ -129,15 +183,19 @@ in [src/readiness.stet](src/readiness.stet), and most of their terms in
 - **A listing is one product.** Its variants have one category. They don't disagree on an attribute
   that's marked `same`, even if the market doesn't accept the value, or on a choice that's outside
   `varies_by`. They don't share a valid value of a `distinct` one.
+- **Nothing unconverted is listed.** Where a chart converts a choice for a market, a variant that
+  can be listed there has a value that was given for that market, on the variant or in its row.
 - **Nothing is blocked without cause.** A complete variant is blocked only if there's another that
   it couldn't be listed with, by those two rules. Which of them stays is only tested.
 - **Markets are independent.** A market's verdicts are the same whichever other markets there are,
   and whatever they require.
 - **A fix is exact.** It names just the variants that are cleared, unblocked or helped if the edit
   is made by `change.apply` and the result is judged afresh, and it lowers none in any market. That
-  covers each value that a fix lists, and each split and removal. If the value is the seller's to
-  choose, as in "any text", it's proved only that some value has the stated outcome.
-- **The most specific value** of an attribute is the one that's judged.
+  covers each value that a fix lists, also in a row or where it moves a variant between rows, and
+  each split and removal. If the value is the seller's to choose, as in "any text", it's proved only
+  that some value has the stated outcome.
+- **The most specific value** of an attribute is the one that's judged, with rows and conversions in
+  the order above. That no two charts compete for an attribute is only tested.
 
 ## What's only tested
 - What those proofs build on: normalizing text and units, which values are valid, counting
@@ -145,6 +203,9 @@ in [src/readiness.stet](src/readiness.stet), and most of their terms in
   vote on which variants stay in a listing, and the kind of each finding. Every finding is compared
   with an independent model's on random families. Those have up to 16 variants and four choices,
   markets with up to three languages, regional glossaries, and conditions on any attribute.
+- That every verdict is what you'd get by writing the charts' values out on each variant. That's
+  compared on 1,000 random families. Which charts are refused and which rows are reported as unused
+  are tested on examples, as is whether a fix goes in a row or on the variant.
 - That *every* value which fits a fix's description has its outcome. Tests follow each fix for the
   random families with each name that the family or a market knows, and with values at the edges of
   the description, and judge the results afresh.
@@ -154,6 +215,7 @@ in [src/readiness.stet](src/readiness.stet), and most of their terms in
 - Which values of a long list are tried, their order, that at most 20 are listed, and the count
   that's given. That a fix writes no unclear amount, so that what it prints is the value that was
   tried.
-- That `change.apply` enters the value, what counts as helping a variant, and `outcome.preview`.
+- That `change.apply` accepts each fix and enters the value, what counts as helping a variant, and
+  `outcome.preview`.
 - Reading JSON, printing the reports, and the command. Both reports are read back for random
   families.
