@@ -1,20 +1,17 @@
 # Notes
 
 ## Open questions
-- **Where does a fix go if no edit of the row can work?** The ticket puts it in the row, but no fix
-  may lower a variant. So it goes on the variants if no one value suits the whole row, or if several
-  rows have an invalid `same` value that has to change all at once.
-- **May a fix for one market move a variant whose conversion another market accepts?** It's taken not
-  to, since that would relabel the variant there. So an XL that's invalid in US, and a valid 52 in
-  DE, gets an override for US. A variant that's a twin in that other market may still be moved.
+- **With `--market`, should a fix say what it does in the other markets?** It's taken that it should,
+  since rule 3 has it name every variant that it clears. So a fix that Japan needs can also say
+  "clears in US, DE", though those don't count toward its place in the list.
 
 ## Rules that must always hold
 1. A buyer never sees two variants with the same choices in one market, whichever units I used and
    however I spelled them, within the limit that README.md gives.
 2. What one country requires never changes my variants' standing in another.
 3. If I make a proposed edit, exactly the variants that it names are cleared, also when it edits a
-   row or moves a variant between rows.
-4. A proposed edit never lowers a variant's standing, in any market.
+   row or moves a variant between rows, and also in markets that I didn't name.
+4. A proposed edit never lowers a variant's standing, in any market, named or not.
 5. A variant is never listed while something that its category requires, or inherits, is missing or
    invalid. It's let off what it inherits only if a lower category says so for that very variant.
 6. Items that belong in separate listings are never listed together. No two listed variants disagree
@@ -23,6 +20,8 @@
 8. Where a chart converts for a market, no variant is listed there under a value that I didn't give
    for that market.
 9. Every verdict is what I'd get by writing the charts' values out on each variant.
+10. In a market that I name, each variant has the status and findings that it has in the full report.
+11. Naming every market gives the full report.
 
 ## Other rules
 - A variant that fails something required is blocked. One that only fails something recommended is
@@ -80,6 +79,12 @@
 - A row that a fix adds is named as the earliest variant spells it. A caller's edit adds the chart
   too, if need be.
 - A faulty shared value is fixed as it would be without charts, even if some rows override it.
+- If no edit of a row can work without lowering a variant, the fix goes on the variants. That's so if
+  no one value suits the whole row, or if several rows have an invalid `same` value that has to
+  change all at once.
+- A fix for one market doesn't move a variant whose conversion another market accepts, since that
+  would relabel it there. So an XL that's invalid in US, and a valid 52 in DE, gets an override for
+  US. A variant that's a twin in that other market may still be moved.
 - Where an attribute is `distinct` in only some markets, a row's fix for it is an override for each
   of the others.
 - All the twins that the same rows make, by converting to one value, share one fix.
@@ -93,3 +98,7 @@
   neighbor.
 - Two variants with one SKU, two leaf categories with one id, and unknown JSON fields are refused.
   Ids and options are compared like any other value, so "Men's" and "Men’s" can't be two categories.
+- The fixes for named markets are the full report's, less the alternatives that do no good in any of
+  them. So one edit still has to suit the other markets too. Those that do equally well in the named
+  markets keep the full report's order.
+- If several codes aren't in the markets' file, the refusal names each of them.
