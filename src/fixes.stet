@@ -59,11 +59,15 @@ spec fn are_exact(proposals: [Proposal], survey: Survey) -> Bool {
 // The ways to mend one cause, with the one that clears most first.
 pub data Fix { alternatives: List<Proposal> } where alternatives.size > 0
 
-// Lower is better.
-fn Proposal.rank(self) -> List<Int> {
-  [Effect.cleared, Effect.unblocked, Effect.helped].map(
-    effect => -@outcome.count(impact => impact.effect == effect)
-  )
+// Lower is better. If markets are given, only what it does in those counts.
+fn Proposal.rank(self, markets: [MarketCode]? = none) -> List<Int> {
+  [Effect.cleared, Effect.unblocked, Effect.helped].map(effect => {
+    -@outcome.count(impact => impact.effect == effect and markets?.has(impact.market) != false)
+  })
+}
+
+pub fn Proposal.helps_in(self, markets: [MarketCode]) -> Bool {
+  @outcome.any(impact => markets.has(impact.market))
 }
 
 // Offers the values that have one outcome together.
@@ -105,7 +109,7 @@ fn ways_to_fill(survey: Survey, slot: Slot, markets: [MarketCode]) -> List<Propo
     if Proposal.of(:enter(slot, open), outcome) is some(proposal) { proposals.push(proposal) }
   }
 
-  proposals.filter(proposal => proposal.outcome.any(impact => markets.has(impact.market)))
+  proposals.filter(proposal => proposal.helps_in(markets))
 }
 
 // Whether the offer has a use for what's now in the slot, and accepts it.
@@ -234,4 +238,18 @@ pub fn propose_fixes(survey: Survey) -> List<Fix> {
 
   fixes.sort_by(fix => fix.alternatives[0].rank())
   fixes
+}
+
+// Keeps the alternatives that do some good in these markets, with what clears most there first.
+// Their outcomes stay whole, since an edit has its effects in the other markets all the same.
+pub fn needed_in(fixes: [Fix], markets: [MarketCode]) -> List<Fix> {
+  var needed = List<Fix>()
+  for fix in fixes {
+    useful = fix.alternatives.filter(proposal => proposal.helps_in(markets))
+    if useful.is_empty() { continue }
+    needed.push(Fix { alternatives: useful.sorted_by(proposal => proposal.rank(markets)) })
+  }
+
+  needed.sort_by(fix => fix.alternatives[0].rank(markets))
+  needed
 }

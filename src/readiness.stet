@@ -1,7 +1,7 @@
 // The library's main entry point, which judges a family and proposes fixes.
 import ./chart { RowName }
 import ./family { Family, MarketCode, Sku }
-import ./fixes { Fix, propose_fixes }
+import ./fixes { Fix, needed_in, propose_fixes }
 import ./judge { Judgment, judge_in }
 import ./market { Market }
 import ./rules {
@@ -77,6 +77,24 @@ pub fn assess(family: Family, markets: [Market]) -> Report {
     unknown_markets: unknown_markets(family, markets),
     unused_rows: unused_rows(family),
   }
+}
+
+// A report was asked for these codes, which no market has.
+pub data UnknownCodes { codes: List<MarketCode> }
+
+// Reports on just the markets that have these codes, or on all of them if none is given. The others
+// are still judged, so that no fix harms a variant there.
+pub fn assess_in(family: Family, markets: [Market], codes: [MarketCode]) -> Report {
+  require have_distinct_codes(markets)
+
+  unknown = codes.filter(code => not markets.any(market => market.code == code))
+  if not unknown.is_empty() { fail UnknownCodes { codes: Set.of(unknown).keys() } }
+
+  var report = assess(family, markets)
+  if codes.is_empty() or markets.all(market => codes.has(market.code)) { return report }
+  report.judgments.retain(judgment => codes.has(judgment.market))
+  report.fixes = needed_in(report.fixes, codes)
+  report
 }
 
 // A market's part of a report is the same whichever other markets there are, and whatever they
