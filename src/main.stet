@@ -1,4 +1,4 @@
-// readiness FAMILY MARKETS [--json]
+// readiness FAMILY MARKETS [--market CODE]... [--json]
 import cli
 import io
 import json
@@ -14,10 +14,13 @@ import ./report_text
 data Options {
   family: cli.File,   // the variants and their shared details, as JSON
   markets: cli.File,  // each market's category tree, as JSON
+  codes: List<Text>,  // report on just this market, which decides the exit code
   json: Bool,         // print the report as JSON
 }
 
-Options is cli.Cli { family as "FAMILY", markets as "MARKETS" }
+Options is cli.Cli {
+  family as "FAMILY", markets as "MARKETS", codes as "--market CODE"
+}
 
 // Prints the message on standard error, with any control characters escaped, and returns the code.
 fn report_error(exit_code: u8, message: Str) -> u8 {
@@ -50,7 +53,11 @@ fn main() -> u8 {
     return report_error(2, "can't read the markets: {reason}")
   }
 
-  report = readiness.assess(family, markets)
+  report = readiness.assess_in(family, markets, options.codes) catch e {
+    codes = e.codes.map(code => json.quote(code)).join(" or ")
+    return report_error(2, "no market has the code {codes}")
+  }
+
   output = if options.json { report_json.render(report) } else { report_text.render(report) }
   io.with_stdout(printer => printer(output)) catch e {
     return report_error(3, "the output is incomplete: {e}")

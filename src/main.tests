@@ -165,3 +165,138 @@ test "a reader that goes away ends the tool with 141" with scenarios {
     expect process.wait_for_exit(1m) == 141
   })
 }
+
+const charted_jacket: Str = embed "../examples/charted_jacket.json"
+const sized_markets: Str = embed "../examples/sized_markets.json"
+
+fn with_color_row(family: Str, color: Str) -> Text {
+  family.replace(`"color": {`, `"color": {"` + color + `": {"details": {"image": "new.jpg"}},`)
+}
+
+// Its only fault is that row XXL has no size for JP.
+fn jacket() -> Text { with_color_row(charted_jacket, "Olive") }
+
+fn jacket_with_bad_l() -> Text { jacket().replace(`"size": "50"`, `"size": "49"`) }
+
+fn jacket_with_strays() -> Text {
+  with_color_row(jacket(), "Sand")
+    .replace(`"charts":`, `"markets": {"FR": {"category": "jackets"}}, "charts":`)
+}
+
+fn with_sized_markets(scene: fn()) {
+  scenarios.run(main, autostart: false, files: [("markets", sized_markets)], scene)
+}
+
+fn run_on(family: Str, options: Str) -> CommandResult {
+  write_file("family", family)
+  run_command("family markets {options}".trim())
+}
+
+// The first has the totals, and the second the table.
+fn paragraphs(result: CommandResult) -> List<Text> {
+  result.stdout.trim().split_text("\n\n").map(paragraph => "{paragraph}")
+}
+
+test "a market that isn't named is in neither the report nor the exit code" with scenarios {
+  with_sized_markets(() => {
+    result = run_on(jacket(), "--market US --market DE")
+    [totals, statuses] = paragraphs(result) else panic("there are no findings or fixes")
+    expect totals.lines()[1..]
+      == ["US: 30 ready, 0 limited, 0 blocked", "DE: 30 ready, 0 limited, 0 blocked"]
+    expect statuses.lines()[0].words().list() == ["SKU", "US", "DE"]
+    expect result.exit_code == 0 and not result.stdout.contains("JP")
+  })
+}
+
+test "a named market has its own totals, findings and fixes, in both reports" with scenarios {
+  with_sized_markets(() => {
+    result = run_on(jacket(), "--market JP")
+    skus = "BLACK-XXL, NAVY-XXL, ROYAL-XXL, RED-XXL, OLIVE-XXL"
+    expect result.exit_code == 1
+    expect paragraphs(result)[0] == "Alpine jacket\nJP: 25 ready, 0 limited, 5 blocked"
+    expect paragraphs(result)[2..] == [
+      "Findings\n- size is missing\n    blocks in JP: {skus}",
+      "Fixes\n1. Set size in the size row \"XXL\" for JP to \"4L\"\n    clears in JP: {skus}",
+    ]
+
+    as_json = run_on(jacket(), "--market JP --json")
+    report = json.parse(as_json.stdout)
+    expect report.at("markets").items().map(market => "{market.at("market").text()}") == ["JP"]
+    expect report.at("unknown_markets").json() == "[]" and as_json.exit_code == 1
+  })
+}
+
+test "markets come in their file's order, once each, and all of them make the full report"
+    with scenarios {
+  format = each("", " --json")
+  with_sized_markets(() => {
+    two = run_on(jacket(), "--market JP --market US --market JP{format}")
+    expect two == run_on(jacket(), "--market US --market JP{format}")
+    expect two.stdout.cut_text("JP").0.contains("US") and not two.stdout.contains(`"DE"`)
+    expect run_on(jacket(), "--market JP --market DE --market US{format}")
+      == run_on(jacket(), format.trim())
+  })
+}
+
+test "a fault in one market is reported only if that market is named" with scenarios {
+  with_sized_markets(() => {
+    result = run_on(jacket_with_bad_l(), "--market DE")
+    skus = "BLACK-L, NAVY-L, ROYAL-L, RED-L, OLIVE-L"
+    expect result.exit_code == 1
+    expect paragraphs(result)[0] == "Alpine jacket\nDE: 25 ready, 0 limited, 5 blocked"
+    expect paragraphs(result)[2..] == [
+      "Findings\n- size \"49\" isn't accepted\n    blocks in DE: {skus}",
+      "Fixes\n1. Set size in the size row \"L\" for DE to \"50\"\n    clears in DE: {skus}",
+    ]
+
+    expect run_on(jacket_with_bad_l(), "--market JP") == run_on(jacket(), "--market JP")
+    expect run_on(jacket_with_bad_l(), "--market US").exit_code == 0
+  })
+}
+
+test "the fix that clears most in the named markets comes first" with scenarios {
+  lines = jacket_with_bad_l().lines().map(line => "{line}")
+  family =
+    lines.filter(line => not line.contains(`"RED-L"`) and not line.contains(`"OLIVE-L"`)).join("\n")
+  with_sized_markets(() => {
+    result = run_on(family, "--market DE --market JP")
+    expect paragraphs(result)[0].lines()[1..]
+      == ["DE: 25 ready, 0 limited, 3 blocked", "JP: 23 ready, 0 limited, 5 blocked"]
+    expect paragraphs(result)[3] == """
+      Fixes
+      1. Set size in the size row "XXL" for JP to "4L"
+          clears in JP: BLACK-XXL, NAVY-XXL, ROYAL-XXL, RED-XXL, OLIVE-XXL
+      2. Set size in the size row "L" for DE to "50"
+          clears in DE: BLACK-L, NAVY-L, ROYAL-L
+      """
+  })
+}
+
+test "unknown markets and unused rows are still reported, but not unnamed markets" with scenarios {
+  with_sized_markets(() => {
+    result = run_on(jacket_with_strays(), "--market US")
+    expect paragraphs(result)[0].lines()[1..] == [
+      "US: 30 ready, 0 limited, 0 blocked",
+      "FR: not judged, since no market has this code",
+      `Unused: the color row "Sand", which no variant takes`,
+    ]
+
+    expect not result.stdout.contains("DE") and not result.stdout.contains("JP")
+    expect result.exit_code == 0
+  })
+}
+
+test "a code that isn't in the markets' file exits with 2, and is named" with scenarios {
+  (options, named) = each(
+    ("--market FR", `"FR"`),
+    ("--market jp", `"jp"`),
+    ("--market US --market FR", `"FR"`),
+    ("--market US,DE", `"US,DE"`),
+    ("--market FR --market jp --market FR --json", `"FR" or "jp"`),
+  )
+
+  with_sized_markets(() => {
+    expect run_on(jacket_with_strays(), options)
+      == CommandResult { exit_code: 2, stderr: "readiness: no market has the code {named}\n" }
+  })
+}

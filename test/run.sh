@@ -29,8 +29,15 @@ expect_exit 1 "$PROGRAM" "$examples/charted_jacket.json" "$examples/sized_market
 expect_text out 'JP: 20 ready, 5 limited, 5 blocked'
 expect_text out 'Set size in the size row "XXL" for JP to "4L"'
 
+expect_exit 0 "$PROGRAM" "$examples/charted_jacket.json" "$examples/sized_markets.json" --market US
+expect_text out 'US: 24 ready, 6 limited, 0 blocked'
+
+expect_exit 2 "$PROGRAM" "$examples/charted_jacket.json" "$examples/sized_markets.json" --market ''
+expect_text err 'no market has the code ""'
+
 expect_exit 2 "$PROGRAM" missing "$examples/markets.json"
 expect_text err 'no such file or folder'
 
 expect_exit 0 "$PROGRAM" --help
 expect_text out usage
+expect_text out '--market CODE'
