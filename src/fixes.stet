@@ -240,12 +240,24 @@ pub fn propose_fixes(survey: Survey) -> List<Fix> {
   fixes
 }
 
-// Keeps the alternatives that do some good in these markets, with what clears most there first.
-// Their outcomes stay whole, since an edit has its effects in the other markets all the same.
+// Returns each fix's alternatives that do some good in these markets. What's left of another
+// market's fix, such as a split, may be just what some other fix offers, and then it has none.
+fn useful_alternatives(fixes: [Fix], markets: [MarketCode]) -> List<List<Proposal>> {
+  var useful = fixes.map(fix => fix.alternatives.filter(proposal => proposal.helps_in(markets)))
+  for at in reverse 0..fixes.size {
+    if useful[at].size == fixes[at].alternatives.size { continue }
+    left = replace(edit useful[at], [])
+    if not useful.any(other => left.all(proposal => other.has(proposal))) { useful[at] = left }
+  }
+
+  useful
+}
+
+// Returns the fixes for these markets, with what clears most there first. Their outcomes stay
+// whole, since an edit has its effects in the other markets all the same.
 pub fn needed_in(fixes: [Fix], markets: [MarketCode]) -> List<Fix> {
   var needed = List<Fix>()
-  for fix in fixes {
-    useful = fix.alternatives.filter(proposal => proposal.helps_in(markets))
+  for useful in useful_alternatives(fixes, markets) {
     if useful.is_empty() { continue }
     needed.push(Fix { alternatives: useful.sorted_by(proposal => proposal.rank(markets)) })
   }

@@ -1,6 +1,7 @@
 // Reports on just some of the markets.
 import ./family { MarketCode }
-import ./fixes { Proposal }
+import ./family_json { read_family }
+import ./fixes { Fix, Proposal }
 import ./outcome { Effect, Impact }
 import ./readiness { Report, UnknownCodes, assess, assess_in }
 import ./samples { charted, full_chart, jackets, shop, three_shops }
@@ -59,6 +60,25 @@ test "what clears most in the named market comes first, whatever it clears elsew
   expect instructions(assess_in(family, markets, ["JP"])) == [[for_brand]]
 }
 
+test "a split that each market needs isn't listed again for those that weren't named" {
+  family = read_family(`
+    {
+      "name": "Jacket", "language": "en", "choices": ["size"], "details": {"category": "jackets"},
+      "variants": [
+        {"sku": "A", "details": {"size": 1}},
+        {"sku": "B", "details": {"size": 2},
+         "markets": {"US": {"category": "vests"}, "DE": {"category": "vests"}}}
+      ]
+    }
+    `)
+
+  markets = ["US", "DE"].map(code => shop("", code))
+  code = each("US", "DE")
+  expect assess(family, markets).fixes.size == 2
+  expect instructions(assess_in(family, markets, [code]))
+    == [["Move B to a separate listing", "Set category on B for {code} to \"jackets\""]]
+}
+
 // Counts what the proposal clears, unblocks and helps in these markets.
 fn good_done(proposal: Proposal, codes: [MarketCode]) -> (Int, Int, Int) {
   effects: List<Effect> =
@@ -80,6 +100,24 @@ fn best_first<T: Copy>(items: [T], good: fn(T) -> (Int, Int, Int)) -> List<T> {
   taken
 }
 
+// A fix that lost alternatives gives way to one that has more than it, or has the same and either
+// lost none or comes earlier.
+fn expected_fixes(full: [Fix], codes: [MarketCode]) -> List<List<Proposal>> {
+  useful = full.map(fix => best_first(fix.alternatives, proposal => good_done(proposal, codes)))
+  is_whole = List.filled_by(full.size, i => useful[i].size == full[i].alternatives.size)
+  var kept = List<List<Proposal>>()
+  for i, own in useful {
+    gives_way = any j in 0..full.size {
+      own.all(proposal => useful[j].has(proposal))
+        and (useful[j].any(proposal => not own.has(proposal)) or is_whole[j] or j < i)
+    }
+
+    if is_whole[i] or not (own.is_empty() or gives_way) { kept.push(own) }
+  }
+
+  best_first(kept, alternatives => good_done(alternatives[0], codes))
+}
+
 test "any markets get their own verdicts, and the full report's fixes for them with the best first" {
   set_time_limit(120s)
   world = World.draw_each(u64(each(0..150)))
@@ -90,11 +128,6 @@ test "any markets get their own verdicts, and the full report's fixes for them w
     report = assess_in(family, markets, codes)
     expect report.judgments == full.judgments.filter(judgment => named.contains(judgment.market))
     expect Report { ..report, judgments: full.judgments, fixes: full.fixes } == full
-
-    useful = full.fixes
-      .map(fix => best_first(fix.alternatives, proposal => good_done(proposal, codes)))
-      .filter(alternatives => not alternatives.is_empty())
-    expect report.fixes.map(fix => fix.alternatives)
-      == best_first(useful, alternatives => good_done(alternatives[0], codes))
+    expect report.fixes.map(fix => fix.alternatives) == expected_fixes(full.fixes, codes)
   }
 }
