@@ -24,3 +24,10 @@ outcomes = [each["outcome"] for each in proposals if each["change"]["attribute"]
 assert outcomes == [
     [{"market": "US", "sku": variant["sku"], "effect": "cleared"}] for variant in family["variants"]
 ]
+
+# Only US asks for barcodes, so its report keeps all of those fixes, and DE's keeps none.
+for code, expected in [("US", outcomes), ("DE", [])]:
+    report = json.loads(subprocess.run(command + ["--market", code], capture_output=True).stdout)
+    assert [market["market"] for market in report["markets"]] == [code]
+    firsts = [fix["alternatives"][0] for fix in report["fixes"]]
+    assert [each["outcome"] for each in firsts if each["change"]["attribute"] == "barcode"] == expected
