@@ -61,12 +61,14 @@ pub data Fix { alternatives: List<Proposal> } where alternatives.size > 0
 
 // Lower is better. If markets are given, only what it does in those counts.
 fn Proposal.rank(self, markets: [MarketCode]? = none) -> List<Int> {
+  claim result.size == 3 and if markets is some(named) { result[0] == -@cleared_in(named) }
+
   [Effect.cleared, Effect.unblocked, Effect.helped].map(effect => {
     -@outcome.count(impact => impact.effect == effect and markets?.has(impact.market) != false)
   })
 }
 
-pub fn Proposal.helps_in(self, markets: [MarketCode]) -> Bool {
+fn Proposal.helps_in(self, markets: [MarketCode]) -> Bool {
   @outcome.any(impact => markets.has(impact.market))
 }
 
@@ -240,11 +242,37 @@ pub fn propose_fixes(survey: Survey) -> List<Fix> {
   fixes
 }
 
+pub spec fn Proposal.does_good_in(self, markets: [MarketCode]) -> Bool {
+  any impact in @outcome { markets.has(impact.market) and impact.effect != :lowered }
+}
+
+pub spec fn Proposal.is_among(self, fixes: [Fix]) -> Bool {
+  any fix in fixes { fix.alternatives.has(self) }
+}
+
+// Whether `needed` offers just those of the fixes' alternatives that do some good in the markets.
+pub spec fn are_needed_in(markets: [MarketCode], needed: [Fix], fixes: [Fix]) -> Bool {
+  (every fix in needed {
+    every proposal in fix.alternatives {
+      proposal.does_good_in(markets) and proposal.is_among(fixes)
+    }
+  })
+    and every fix in fixes {
+      every proposal in fix.alternatives {
+        if proposal.does_good_in(markets) { proposal.is_among(needed) }
+      }
+    }
+}
+
 // Returns each fix's alternatives that do some good in these markets. What's left of another
 // market's fix, such as a split, may be just what some other fix offers, and then it has none.
 fn useful_alternatives(fixes: [Fix], markets: [MarketCode]) -> List<List<Proposal>> {
+  claim are_useful_in(markets, result, fixes)
+
   var useful = fixes.map(fix => fix.alternatives.filter(proposal => proposal.helps_in(markets)))
   for at in reverse 0..fixes.size {
+    invariant useful.size == fixes.size and are_useful_in(markets, useful, fixes)
+
     if useful[at].size == fixes[at].alternatives.size { continue }
     left = replace(edit useful[at], [])
     if not useful.any(other => left.all(proposal => other.has(proposal))) { useful[at] = left }
@@ -253,15 +281,62 @@ fn useful_alternatives(fixes: [Fix], markets: [MarketCode]) -> List<List<Proposa
   useful
 }
 
+spec fn are_useful_in(markets: [MarketCode], groups: [List<Proposal>], fixes: [Fix]) -> Bool {
+  (every group in groups {
+    every proposal in group { proposal.does_good_in(markets) and proposal.is_among(fixes) }
+  })
+    and every fix in fixes {
+      every proposal in fix.alternatives {
+        if proposal.does_good_in(markets) {
+          any group in groups { group.has(proposal) }
+        }
+      }
+    }
+}
+
+spec fn Proposal.cleared_in(self, markets: [MarketCode]) -> Int {
+  @outcome.count(impact => impact.effect == :cleared and markets.has(impact.market))
+}
+
+spec fn Fix.leads_with_best_in(self, markets: [MarketCode]) -> Bool {
+  every other in @alternatives {
+    other.cleared_in(markets) <= @alternatives[0].cleared_in(markets)
+  }
+}
+
+pub spec fn clear_most_first(fixes: [Fix], markets: [MarketCode]) -> Bool {
+  (every fix in fixes { fix.leads_with_best_in(markets) }) and every i in 1..fixes.size {
+    fixes[i].alternatives[0].cleared_in(markets) <= fixes[i - 1].alternatives[0].cleared_in(markets)
+  }
+}
+
 // Returns the fixes for these markets, with what clears most there first. Their outcomes stay
 // whole, since an edit has its effects in the other markets all the same.
 pub fn needed_in(fixes: [Fix], markets: [MarketCode]) -> List<Fix> {
+  claim are_needed_in(markets, result, fixes)
+  claim clear_most_first(result, markets)
+
+  groups = useful_alternatives(fixes, markets)
   var needed = List<Fix>()
-  for useful in useful_alternatives(fixes, markets) {
+  for done, useful in groups {
+    invariant every fix in needed {
+      every proposal in fix.alternatives {
+        proposal.does_good_in(markets) and proposal.is_among(fixes)
+      }
+    }
+
+    invariant every fix in needed { fix.leads_with_best_in(markets) }
+    invariant every i in 0..done {
+      every proposal in groups[i] { proposal.is_among(needed) }
+    }
+
     if useful.is_empty() { continue }
     needed.push(Fix { alternatives: useful.sorted_by(proposal => proposal.rank(markets)) })
+    prove every proposal in useful { needed[needed.size - 1].alternatives.has(proposal) }
   }
 
+  spec unsorted = needed
   needed.sort_by(fix => fix.alternatives[0].rank(markets))
+  prove every fix in unsorted { needed.has(fix) }
   needed
 }

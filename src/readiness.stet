@@ -1,7 +1,7 @@
 // The library's main entry point, which judges a family and proposes fixes.
 import ./chart { RowName }
 import ./family { Family, MarketCode, Sku }
-import ./fixes { Fix, needed_in, propose_fixes }
+import ./fixes { Fix, are_needed_in, clear_most_first, needed_in, propose_fixes }
 import ./judge { Judgment, judge_in }
 import ./market { Market }
 import ./rules {
@@ -86,6 +86,36 @@ pub data UnknownCodes { codes: List<MarketCode> }
 // are still judged, so that no fix harms a variant there.
 pub fn assess_in(family: Family, markets: [Market], codes: [MarketCode]) -> Report {
   require have_distinct_codes(markets)
+
+  claim fails == any code in codes {
+    every market in markets { market.code != code }
+  }
+
+  // It's the full report, less the other markets and the alternatives that are only good there.
+  claim if succeeds {
+    if assess(family, markets) returns full {
+      if codes.is_empty() or every market in markets { codes.has(market.code) } {
+        result == full
+      } else {
+        result.judgments == full.judgments.filter(judgment => codes.has(judgment.market))
+          and are_needed_in(codes, result.fixes, full.fixes)
+          and clear_most_first(result.fixes, codes)
+          and result.skus == full.skus
+          and result.unknown_markets == full.unknown_markets
+          and result.unused_rows == full.unused_rows
+      }
+    }
+  }
+
+  // Each fix says all that it would do, and lowers no variant, also in markets that weren't named.
+  claim if succeeds {
+    every fix in result.fixes {
+      every proposal in fix.alternatives {
+        proposal.is_exact(family, markets)
+          and proposal.outcome.all(impact => impact.effect != :lowered)
+      }
+    }
+  }
 
   unknown = codes.filter(code => not markets.any(market => market.code == code))
   if not unknown.is_empty() { fail UnknownCodes { codes: Set.of(unknown).keys() } }
