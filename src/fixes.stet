@@ -271,6 +271,7 @@ fn useful_alternatives(fixes: [Fix], markets: [MarketCode]) -> List<List<Proposa
 
   var useful = fixes.map(fix => fix.alternatives.filter(proposal => proposal.helps_in(markets)))
   for at in reverse 0..fixes.size {
+    // No useful alternative is lost, since a fix is emptied only while another has all of its own.
     invariant useful.size == fixes.size and are_useful_in(markets, useful, fixes)
 
     if useful[at].size == fixes[at].alternatives.size { continue }
