@@ -7,6 +7,7 @@ lacks something recommended) or **blocked**. Fixes are grouped so that one edit 
     stet build
     tmp/main examples/jacket.json examples/markets.json
     tmp/main examples/jacket.json examples/markets.json --json
+    tmp/main examples/jacket.json examples/markets.json --market US --market CA
 
 The example is one jacket, in thirty variants and three countries. The report has a table of
 statuses, the findings, and fixes such as these:
@@ -30,6 +31,16 @@ at most 20, and says how many the market has. In the JSON report, that's the cha
 
 It tries the values that the family already uses, and those nearest in spelling to a rejected value,
 and lists the nearest first. It promises nothing for those that it doesn't list.
+
+## Just some markets
+With `--market CODE`, which may be repeated, the totals, the table and the findings cover just the
+named markets, in the order of the markets' file. The exit code is then 1 only if a variant is
+blocked in one of them. Codes are compared exactly, and one that isn't in the markets' file is bad
+input. The family's unknown markets and unused rows are still reported.
+
+Each alternative of a fix then does some good in a named market, and what clears most there comes
+first. It still lowers no variant in the other markets, and says what it does there too. So every
+market is still judged, and the report takes as long as the full one.
 
 ## A family
 See [examples/jacket.json](examples/jacket.json).
@@ -151,6 +162,9 @@ fn main() {
 }
 ```
 
+`readiness.assess_in(family, markets, ["US", "CA"])` reports on just those markets, or on all if the
+list is empty. It fails with `UnknownCodes`, which holds any `codes` that no market has.
+
 `judge.judge` gives the verdicts without the fixes, `change.apply` makes an edit, and
 `outcome.preview` says what an edit of your own would do. Read its value with
 `Value.read(text, family.language.notation())`. To edit a row, set a `change.Cell`. That fails with
@@ -197,6 +211,15 @@ in [src/readiness.stet](src/readiness.stet), and most of their terms in
 - **The most specific value** of an attribute is the one that's judged, with rows and conversions in
   the order above. That no two charts compete for an attribute is only tested.
 
+And of a report on named markets, from `assess_in`:
+- **It's refused just when a code is unknown.** Naming every market, or none, gives the full report.
+- **It agrees with the full report.** It has that report's verdicts for just the named markets, in
+  the same order, and its unknown markets and unused rows.
+- **Its fixes are for those markets.** If a market is left out, it offers just those of the full
+  report's alternatives that do some good in a named one. Each fix begins with the alternative that
+  clears most there, and the fixes are in order of that count. They're still exact, and lower no
+  variant, in every market.
+
 ## What's only tested
 - What those proofs build on: normalizing text and units, which values are valid, counting
   characters, inheritance, whether a condition holds, and finding a text's translation. So is the
@@ -212,6 +235,7 @@ in [src/readiness.stet](src/readiness.stet), and most of their terms in
 - That a finding gets a fix at all, and how fixes are grouped and ordered. On random families, tests
   search for an edit that the fixes missed, and check that no fix gives several variants one
   identifier, or needlessly replaces another market's translation.
+- For named markets, the rest of the fixes' order and grouping, and which codes a refusal names.
 - Which values of a long list are tried, their order, that at most 20 are listed, and the count
   that's given. That a fix writes no unclear amount, so that what it prints is the value that was
   tried.
