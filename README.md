@@ -188,37 +188,44 @@ These hold of every report that `assess` returns. That it does return is only te
 in [src/readiness.stet](src/readiness.stet), and most of their terms in
 [src/rules.stet](src/rules.stet).
 
+The proofs take some answers as given, which are only tested: whether two spellings are one value,
+whether a value is valid, what a category inherits, whether a condition holds, and which translation
+is shown. So if the program takes two spellings of one size for two sizes, it can list both.
+
 - **Nothing incomplete is listed.** A variant that can be listed has a category. Each choice, and
   all else that's required, is valid, short enough, and translated where that's required. It's ready
-  exactly when it has no lesser fault either.
-- **No twins are listed.** Any two variants that can be listed in a market differ in a normalized
-  choice. In each of the market's languages, they also have a choice that differs both in its value
-  and as it's shown. A translation counts as shown only if the category asks for one.
-- **A listing is one product.** Its variants have one category. They don't disagree on an attribute
-  that's marked `same`, even if the market doesn't accept the value, or on a choice that's outside
-  `varies_by`. They don't share a valid value of a `distinct` one.
+  if it has no lesser fault either, and otherwise limited.
+- **No twins are listed.** Any two variants that can be listed in a market differ in a choice, after
+  normalizing. They still differ once translated into each of the market's languages, if the
+  category asks for that translation.
+- **A listing is one product.** Its variants have one category. Those that give an attribute that's
+  marked `same` agree on it, even if the market doesn't accept the value. They agree on each choice
+  that's outside `varies_by`, and don't share a valid value of a `distinct` attribute.
+- **Nothing is blocked without cause.** A complete variant is blocked only if listing it with some
+  other variant would break one of the two rules just above. That other variant may be blocked too.
+  Which of them stays, if either does, is only tested.
 - **Nothing unconverted is listed.** Where a chart converts a choice for a market, a variant that
   can be listed there has a value that was given for that market, on the variant or in its row.
-- **Nothing is blocked without cause.** A complete variant is blocked only if there's another that
-  it couldn't be listed with, by those two rules. Which of them stays is only tested.
 - **Markets are independent.** A market's verdicts are the same whichever other markets there are,
   and whatever they require.
-- **A fix is exact.** It names just the variants that are cleared, unblocked or helped if the edit
-  is made by `change.apply` and the result is judged afresh, and it lowers none in any market. That
-  covers each value that a fix lists, also in a row or where it moves a variant between rows, and
-  each split and removal. If the value is the seller's to choose, as in "any text", it's proved only
-  that some value has the stated outcome.
-- **The most specific value** of an attribute is the one that's judged, with rows and conversions in
-  the order above. That no two charts compete for an attribute is only tested.
+- **A fix is exact.** If you make its edit with `change.apply` and judge the family again, just the
+  variants that it names are cleared, unblocked or helped, and none is lowered in any market. That's
+  proved for each split, each removal and each value that a fix lists, with or without charts.
+  Where a fix only describes the value, as in "any text" or "a length of at most 2000 mm", it's only
+  tested that the value you choose has that outcome and lowers no variant. So is whether a finding
+  gets a fix at all.
+- **The most specific value** of an attribute is the one that's judged, in the order that
+  [Charts](#charts) gives. That no two charts compete for an attribute is only tested.
 
 And of a report on named markets, from `assess_in`:
-- **It's refused just when a code is unknown.** Naming every market, or none, gives the full report.
+- **It's refused just when a code is unknown.**
+- **Naming every market, or none, gives the full report.**
 - **It agrees with the full report.** It has that report's verdicts for just the named markets, in
   the same order, and its unknown markets and unused rows.
-- **Its fixes are for those markets.** If a market is left out, it offers just those of the full
-  report's alternatives that do some good in a named one. Each fix begins with the alternative that
-  clears most there, and the fixes are in order of that count. They're still exact, and lower no
-  variant, in every market.
+- **Its fixes are for the named markets.** It offers just those of the full report's alternatives
+  that do some good in one of them, and they're still exact in every market.
+- **What clears most in the named markets comes first,** both within a fix and among the fixes.
+  That's proved when some market is left out. The full report's order is only tested.
 
 ## What's only tested
 - What those proofs build on: normalizing text and units, which values are valid, counting
@@ -241,5 +248,5 @@ And of a report on named markets, from `assess_in`:
   tried.
 - That `change.apply` accepts each fix and enters the value, what counts as helping a variant, and
   `outcome.preview`.
-- Reading JSON, printing the reports, and the command. Both reports are read back for random
-  families.
+- Reading JSON, printing the reports, and the command with its exit code. Both reports are read back
+  for random families.
