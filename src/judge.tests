@@ -54,6 +54,22 @@ test "nor does a fraction, a space in a number or a typographer's mark" {
   expect statuses(sized(pair), shop("")) == "blocked blocked"
 }
 
+test "nor does a unit's point before a bracket or punctuation" {
+  pair = each(
+    ["Small (8 oz.)", "Small (8 oz)"],
+    ["8 oz., Mint", "8 oz, Mint"],
+    ["8 oz./227 g", "8 oz/227 g"],
+    ["8 oz.-Mint", "8 oz-Mint"],
+  )
+
+  expect statuses(sized(pair), shop("")) == "blocked blocked"
+}
+
+test "another amount is another size, and another word's point counts" {
+  pair = each(["Small (8 oz.)", "Small (9 oz)"], ["Vol. (2)", "Vol (2)"])
+  expect statuses(sized(pair), shop("")) == "ready ready"
+}
+
 test "other slashes are labels, and a market may still list two spellings of one size" {
   pair = each(["3/4", "6/8"], ["32/34", "16/17"], ["10½", "101/2"], ["0", "00"])
   expect statuses(sized(pair), shop("")) == "ready ready"
