@@ -90,6 +90,30 @@ test "any space may separate thousands, and any unit may end in a point" (amount
   }
 }
 
+test "a unit's point counts for nothing before any mark, and another word's always counts" {
+  (before, after) = each(("", ""), ("Small (", "Mint"), ("2x", "227 g"), ("", " 2 in.)"))
+  for code in 0..0x10000 {
+    mark = Char.of(u32(code)) else continue
+    if not unicode.is_punctuation_or_symbol(mark) { continue }
+
+    // Some symbols, such as ™, are another form of letters.
+    if not unicode.nfkc("{mark}").chars.all(part => unicode.is_punctuation_or_symbol(part)) {
+      continue
+    }
+
+    for amount in ["8 oz", "1 000g", "½ Inch"] {
+      expect key("{before}{amount}.{mark}{after}") == key("{before}{amount}{mark}{after}")
+    }
+
+    expect key("{before}8 pcs.{mark}{after}") != key("{before}8 pcs{mark}{after}")
+  }
+}
+
+test "a unit's point that joins it to a letter or a digit is kept" {
+  written = each("8 oz.jar", "5 ft.3 in", "2 m.é")
+  expect key(written) != key(written.replace(".", ""))
+}
+
 test "no other space joins digits, and no other point is dropped" {
   written = each("10 20", "1 0000", "1234 567", "0 500", "1.5 000")
   expect key(written) != key(written.replace(" ", ""))
