@@ -66,7 +66,10 @@ m, in (or an inch mark), ft, yd, mg, g, kg, oz, lb, ml, cl and l, which convert 
 Wherever values are compared or measured:
 - A half, quarter, eighth or sixteenth, below one and in lowest terms, is its decimal, so "10½",
   "10 1/2" and "10.5" are one size. Other slashes, as in 6/8 and 32/34, are labels.
-- A space may separate thousands, as in "1 000 g", and a unit may end in a point.
+- A space may separate thousands, as in "1 000 g".
+- A unit may end in a point, also before a bracket, a symbol or any punctuation, as in
+  "Small (8 oz.)". The point counts if a letter or a digit comes right after it, as any other word's
+  point always does.
 - Curly apostrophes and quotes are straight ones, and en and em dashes are hyphens.
 - Between digits, x and × are alike, with or without spaces.
 

@@ -83,9 +83,17 @@ fn Run.could_be_thousands(self) -> Bool {
 // Drops the point of a unit that begins the text. `is_last` says that no digit follows the text.
 fn without_unit_point(text: Str, is_last: Bool) -> Text {
   (name, rest) = text.cut('.')
-  after = rest else return text
-  ends_word = after.starts_with(" ") or (after.is_empty() and is_last)
-  if ends_word and is_unit(name.trim_start()) { "{name}{after}" } else { text }
+  if rest is none or not is_unit(name.trim_start()) { return text }
+
+  // A point is punctuation too, so only the last of several can join the unit to what follows.
+  after = text[name.size..].trim_start_chars(".")
+  ends_word = if after.chars.first() is some(next) {
+    next == ' ' or unicode.is_punctuation_or_symbol(next)
+  } else {
+    is_last
+  }
+
+  if ends_word { "{name}{after}" } else { "{name}.{after}" }
 }
 
 // Rewrites "1 000 × 20 mm." as "1000x20 mm".
