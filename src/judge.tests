@@ -1,5 +1,6 @@
 import ./family { Origin }
 import ./model { plain_findings, plain_status, written_out }
+import ./readiness { assess }
 import ./samples { gap_name, jackets, shop }
 import ./wording { remarks }
 import ./worlds { Field, World }
@@ -68,6 +69,51 @@ test "nor does a unit's point before a bracket or punctuation" {
 test "another amount is another size, and another word's point counts" {
   pair = each(["Small (8 oz.)", "Small (9 oz)"], ["Vol. (2)", "Vol (2)"])
   expect statuses(sized(pair), shop("")) == "ready ready"
+}
+
+test "nor does a half size next to another number" {
+  pair = each(
+    ["15½/34", "15.5/34"],
+    ["9½/10½", "9.5/10.5"],
+    ["9/9½", "9/9.5"],
+    ["10½ 110 mm", "10.5 110 mm"],
+    ["10 1/2 110 mm", "10.5 110 mm"],
+    ["1 000½ g", "1000.5 g"],
+  )
+
+  expect statuses(sized(pair), shop("")) == "blocked blocked"
+}
+
+test "the other number still counts, and a typed run of slashes is a label" {
+  pair = each(
+    ["15½/34", "15½/35"],
+    ["9/9½", "9½/9"],
+    ["1/2/3", "0.5/3"],
+    ["15 1/2/34", "15.5/34"],
+    ["10½ 110 mm", "10.511 mm"],
+  )
+
+  expect statuses(sized(pair), shop("")) == "ready ready"
+}
+
+test "options, conditions and rows read a fraction and a unit's point as twins do" {
+  chart = `
+    "charts": {"size": {
+      "15.5/34": {"details": {"chest": "40 in"}}, "Large (16 oz)": {"details": {"chest": "44 in"}}
+    }}
+    `
+
+  market = shop(`
+    "size": {"format": {"options": ["15.5/34", "Large (16 oz)"]}},
+    "chest": {"need": "required"},
+    "warning": {"need": "required", "when": [{"attribute": "size", "is": ["Large (16 oz)"]}]}
+    `)
+
+  report = assess(jackets("", [`"size": "15½/34"`, `"size": "Large (16 oz.)"`], chart), [market])
+  verdicts = report.judgments[0].verdicts
+  expect verdicts.map(verdict => verdict.status()) == [:ready, :blocked]
+  expect remarks(verdicts[1]).map(remark => remark.message) == ["warning is missing"]
+  expect report.unused_rows.is_empty()
 }
 
 test "other slashes are labels, and a market may still list two spellings of one size" {
