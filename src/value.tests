@@ -59,6 +59,31 @@ test "a fraction is its decimal just if it's proper, in lowest terms, and of 2, 
   }
 }
 
+test "a fraction is read as it is alone, whatever numbers stand beside it" {
+  before = each("", "(", "S/", "9/", "7/", "1/2/", "9½/", "9\u{2044}", "9,", "9-", "8 oz./")
+  after = each("", " oz.)", "/34", "/8", "/1/2", "/10½", "\u{2044}8", ",10", " 110 mm", " 100 000")
+  for whole in ["", "8", "15", "1 000"] {
+    for (above, below, decimals) in [(1, 2, "5"), (3, 4, "75"), (5, 8, "625"), (1, 16, "0625")] {
+      expected = key("{before}{if whole == "" { "0" } else { whole }}.{decimals}{after}")
+      for written in fraction_spellings(whole, above, below).map(text => text.trim()) {
+        // Typed digits and slashes that run on are a label.
+        runs_on = ["/", "\u{2044}", ","].any(
+          mark => after.starts_with(mark) or (whole == "" and before.ends_with(mark))
+        )
+        if runs_on and written.contains("/") { continue }
+        expect key("{before}{written}{after}") == expected
+      }
+    }
+  }
+}
+
+test "a space after a fraction never separates thousands, though one after a label may" {
+  fraction = each("½", "10⅛", "10 1/2", "3/16", "42⅔", "⅒")
+  expect key("{fraction} 110 mm") == "{key(fraction) else ""} 110 mm"
+  expect key("{fraction} 100 000 g") == key("{fraction} 100000 g")
+  expect key("500/2 000 g") == key("500/2000 g")
+}
+
 test "a slash among other digits is no fraction" {
   (written, decimal) = each(
     ("101/2", "100.5"),
