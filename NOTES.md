@@ -22,6 +22,8 @@
 9. Every verdict is what I'd get by writing the charts' values out on each variant.
 10. In a market that I name, each variant has the status and findings that it has in the full report.
 11. Naming every market gives the full report.
+12. A fraction or a unit's point is read inside longer text as it is alone, within the limit that
+    README.md gives. That goes for twins, options, conditions and rows alike.
 
 ## Other rules
 - A variant that fails something required is blocked. One that only fails something recommended is
@@ -52,9 +54,12 @@
 - A number with no unit is never unclear. "1.500" is one and a half, and "1,500" is just text.
 - A fix rewrites a market's amount that would be unclear in the family, as "1.5 kg" for "1.500 kg"
   or "1.1250 in" for "1.125 in". One that's unclear in the markets' file is never proposed.
-- Fractions, spaced thousands and a unit's point are also read inside longer text, so "US 10½ W" is
-  "US 10.5 W". A fraction is never unclear. With a hyphen, as in "10-1/2", it isn't added to the
-  number.
+- Spaced thousands are also read inside longer text.
+- A fraction is never unclear. With a hyphen, as in "10-1/2", it isn't added to the number, nor is
+  it to one that has a decimal point.
+- A fraction that's written with Unicode's fraction slash, as in "1⁄2" or "¹⁄₁₆", is read like one
+  that's a single character. A fraction after a label belongs to its last number, so "7/8½" is
+  "7/8.5", and "9/9 1/2" is "9/9.5".
 - Fluid ounces, pints and gallons aren't units, since they're ambiguous.
 - SKUs, attribute names and market codes are compared exactly. Overrides for an unknown market are
   reported as not judged.

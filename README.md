@@ -66,7 +66,10 @@ m, in (or an inch mark), ft, yd, mg, g, kg, oz, lb, ml, cl and l, which convert 
 Wherever values are compared or measured:
 - A half, quarter, eighth or sixteenth, below one and in lowest terms, is its decimal, so "10½",
   "10 1/2" and "10.5" are one size. Other slashes, as in 6/8 and 32/34, are labels.
-- A space may separate thousands, as in "1 000 g".
+- That holds beside other numbers too, so "15½/34" is "15.5/34". But a fraction that's typed with a
+  plain slash is a label if another slash, a point or a comma joins it to more digits, as in "1/2/3"
+  or "15 1/2/34". So that last one and "15.5/34" can both be listed.
+- A space may separate thousands, as in "1 000 g", but never after a fraction.
 - A unit may end in a point, also before a bracket, a symbol or any punctuation, as in
   "Small (8 oz.)". The point counts if a letter or a digit comes right after it, as any other word's
   point always does.

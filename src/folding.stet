@@ -2,6 +2,7 @@
 import unicode
 import ./measure { is_unit }
 
+// In Unicode's normal form, a fraction that was one character is plain digits around this.
 const fraction_slash = "\u{2044}"
 
 fn without_unseen(text: Str) -> Text {
@@ -76,8 +77,10 @@ fn runs_in(text: Str) -> List<Run> {
 // Whether this text between two runs of digits makes them parts of one number or label.
 fn is_joint(text: Str) -> Bool { text == "." or text == "," or is_slash(text) }
 
-fn Run.could_be_thousands(self) -> Bool {
-  @digits.size <= 3 and not @digits.starts_with("0") and @before != "." and @before != ","
+fn could_be_thousands(runs: [Run], index: Int) -> Bool {
+  Run { before, digits, .. } = runs[index]
+  ends_fraction = before == fraction_slash or decimals_at(runs, index - 1) is not none
+  digits.size <= 3 and not digits.starts_with("0") and before is not "." | "," and not ends_fraction
 }
 
 // Drops the point of a unit that begins the text. `is_last` says that no digit follows the text.
@@ -102,8 +105,9 @@ fn with_plain_numbers(text: Str) -> Text {
   var plain: Text = runs.first()?.before else return text, is_grouped = false
   for index, run in runs {
     next = runs.get(index + 1)
-    is_grouped =
-      run.after == " " and next?.digits.size == 3 and (is_grouped or run.could_be_thousands())
+    is_grouped = run.after == " "
+      and next?.digits.size == 3
+      and (is_grouped or could_be_thousands(runs, index))
     plain.add(run.digits)
     if next is not none and run.after.trim() is "x" | "×" {
       plain.add("x")
@@ -121,12 +125,20 @@ pub fn fold(text: Str) -> Text {
   with_plain_numbers(with_plain_marks(unicode.words(normal).join(" ")))
 }
 
+// Whether the run at this position and the next, which a slash divides, are part of a longer number
+// or label. A typed slash can be, as in 1/2/3, or in 7/8½ where the half belongs to the 8.
+fn runs_on(runs: [Run], index: Int) -> Bool {
+  (top, next) = (runs[index], runs.get(index + 2))
+  after = if next is none { "" } else { runs[index + 1].after }
+  if top.after == fraction_slash { return top.before == "." or after == "." }
+  is_joint(top.before) or is_joint(after) or (after == " " and next?.after == fraction_slash)
+}
+
 // Returns the digits after the point, if the run at this position and the next are a half, a
 // quarter, an eighth or a sixteenth that's below one and in lowest terms.
 fn decimals_at(runs: [Run], index: Int) -> Text? {
   (top, bottom) = (try runs.get(index), try runs.get(index + 1))
-  if not is_slash(top.after) or top.digits.starts_with("0") { return none }
-  if is_joint(top.before) or (is_joint(bottom.after) and index + 2 < runs.size) { return none }
+  if not is_slash(top.after) or top.digits.starts_with("0") or runs_on(runs, index) { return none }
   if bottom.digits is not "2" | "4" | "8" | "16" { return none }
 
   (above, below) = (try top.digits.to_int(), try bottom.digits.to_int())
@@ -139,7 +151,7 @@ pub fn with_decimals(text: Str) -> Text {
   runs = runs_in(text)
   var plain: Text = runs.first()?.before else return text, index = 0
   while runs.get(index) is some(run) {
-    may_be_whole = run.after == " " and not is_joint(run.before)
+    may_be_whole = run.after == " " and run.before != "."
     if decimals_at(runs, index) is some(decimals) {
       plain.add("0.{decimals}{runs[index + 1].after}")
       index += 2
