@@ -112,6 +112,32 @@ test "a twin that another market lists isn't removed" {
   expect advice(jackets("", [`"size": "S"`, `"size": "small"`]), markets) == []
 }
 
+const needs_title = `"title": {"need": "required"}`
+
+test "the stray twin is the one that's removed, even if it comes first" {
+  family = jackets("", [
+    `"size": "M"`,
+    `"size": "Medium", "title": "Coat"`,
+    `"size": "S", "title": "Coat"`,
+  ])
+
+  us = shop(needs_title + `, "size": {"format": {"options": ["S", ["M", "Medium"]]}}`, "US")
+  expect advice(family, [us]) == ["Remove A: US/B", "Set title on A to any text:"]
+  expect advice(family, [us, shop(needs_title)])
+    == ["Set title on A to any text: DE/A", "Remove A: US/B"]
+}
+
+test "of three twins, the earliest of those that would be ready stays" {
+  (first, removal) = each(
+    (`"size": "M"`, "Remove A, C: DE/B"),
+    (`"size": "M", "title": "Coat"`, "Remove B, C: DE/A"),
+  )
+
+  family = jackets("", [first, `"size": "M", "title": "Coat"`, `"size": "M", "title": "Coat"`])
+  lines = advice(family, [shop(needs_title)]).map(line => "{line.trim_prefix("or ")}")
+  expect lines.filter(line => line.starts_with("Remove")) == [removal]
+}
+
 test "one new translation tells every pair of twins apart" {
   german = `"translations": {"de": {"color": {"Navy": "Blau", "Royal": "Blau"}}}`
   variants = [
