@@ -1,12 +1,12 @@
 // A fix can be exact and still be poor advice. These tests ask for more, on random worlds.
 import ./change { Detail, Phrase, Slot, filled }
 import ./excerpt { Excerpt }
-import ./family { Family }
+import ./family { Family, Sku }
 import ./fixes { Proposal }
 import ./inspect { Offer }
 import ./judge { judge_in }
 import ./market { Market }
-import ./outcome { Impact }
+import ./outcome { Effect, Impact, preview }
 import ./readiness { Report, assess }
 import ./samples { jackets, shop, value }
 import ./wording { instruction }
@@ -152,4 +152,55 @@ test "that search covers an amount that the rest of the listing writes briefly, 
   expect report.proposals().map(proposal => instruction(proposal.action))
     == [`Set chest on A to "12 in"`]
   expect report.proposals()[0].outcome == [Impact { market: "DE", sku: "A", effect: :cleared }]
+}
+
+// Returns the groups of variants that are twins as they're written, in any market.
+fn twin_groups(report: Report) -> List<List<Sku>> {
+  var groups = List<List<Sku>>()
+  for judgment in report.judgments {
+    // Each twin's finding names the earliest of the others.
+    var by_earliest = Map<Sku, List<Sku>>()
+    for verdict in judgment.verdicts {
+      for conflict in verdict.conflicts {
+        :twin(other, none) = conflict else continue
+        earliest = if by_earliest.has(other) { other } else { verdict.sku }
+        by_earliest.get_or_insert(earliest, []).push(verdict.sku)
+      }
+    }
+
+    groups += by_earliest.values()
+  }
+
+  groups
+}
+
+// Tries keeping each twin, and judges the result afresh.
+fn most_useful_removal(family: Family, markets: [Market], twins: [Sku]) -> List<Sku>? {
+  var best: List<Sku>? = none, most_good: List<Int> = [0, 0, 0]
+  for kept in twins {
+    others = twins.filter(sku => sku != kept)
+    effects = preview(family, markets, :remove(others)).map(impact => impact.effect)
+    good = [Effect.cleared, Effect.unblocked, Effect.helped].map(
+      wanted => Int(effects.count(effect => effect == wanted))
+    )
+
+    if not effects.has(:lowered) and good > most_good {
+      best = others
+      most_good = good
+    }
+  }
+
+  best
+}
+
+test "each group of twins is offered just the removal that does most good, whichever comes first" {
+  set_time_limit(120s)
+  for_many_worlds((family, markets, report) => {
+    offered: List<List<Sku>> = report.proposals().filter_map(proposal => {
+      if proposal.action is :remove(skus) { skus } else { none }
+    })
+
+    best = twin_groups(report).filter_map(twins => most_useful_removal(family, markets, twins))
+    expect Set.of(offered) == Set.of(best)
+  })
 }
