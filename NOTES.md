@@ -24,6 +24,7 @@
 11. Naming every market gives the full report.
 12. A fraction or a unit's point is read inside longer text as it is alone, within the limit that
     README.md gives. That goes for twins, options, conditions and rows alike.
+13. Whichever twin comes first in my file, I'm offered the removal that does most good.
 
 ## Other rules
 - A variant that fails something required is blocked. One that only fails something recommended is
@@ -34,6 +35,9 @@
   throughout the listing, and still can't be shared if it's `distinct`.
 - Twins are found within each market, so one variant can be M in the US while another is M in Japan.
   Both twins are blocked, since nothing says which is mislabeled.
+- A group of twins gets at most one removal, which keeps one of them. Of those that lower no variant,
+  it's the one that clears most, then unblocks most, then helps most, counting every market. On a tie
+  the earliest twin stays. Variants that are twins only in translation get none.
 - A translation is shown only where the category asks for one. Elsewhere Navy and Royal can both be
   ready, though both translate as "Blau".
 - Variants are also indistinguishable if, in one of the market's languages, each of their choices

@@ -247,7 +247,8 @@ And of a report on named markets, from `assess_in`:
   the description, and judge the results afresh.
 - That a finding gets a fix at all, and how fixes are grouped and ordered. On random families, tests
   search for an edit that the fixes missed, and check that no fix gives several variants one
-  identifier, or needlessly replaces another market's translation.
+  identifier, or needlessly replaces another market's translation. They also check that each group
+  of twins is offered the removal that does most good.
 - For named markets, the rest of the fixes' order and grouping, and which codes a refusal names.
 - Which values of a long list are tried, their order, that at most 20 are listed, and the count
   that's given. That a fix writes no unclear amount, so that what it prints is the value that was

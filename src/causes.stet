@@ -9,8 +9,8 @@ import ./profile { Combination, reading_of }
 import ./survey { Standing }
 import ./value { Value }
 
-// A change whose value hasn't been chosen yet.
-pub type Remedy = fill(Slot) | split(List<Sku>) | remove(List<Sku>)
+// A change whose value hasn't been chosen yet, or which of the twins it keeps.
+pub type Remedy = fill(Slot) | split(List<Sku>) | keep_one(List<Sku>)
 
 // A cause is known by its alternative remedies, so markets that have the same one share a fix.
 pub type Cause = List<Remedy>
@@ -218,7 +218,7 @@ fn Finder.shares_conversion(self, sku: Str, choice: Str, twins: [Sku]) -> Bool {
   })
 }
 
-// Any of the twins may be mislabeled, or the later ones may be copies of the first.
+// Any of the twins may be mislabeled, or all but one may be stray copies.
 fn Finder.twin_cause(self, skus: [Sku]) -> Cause {
   var cause: Cause = []
   for sku in reverse skus {
@@ -231,7 +231,7 @@ fn Finder.twin_cause(self, skus: [Sku]) -> Cause {
     }
   }
 
-  cause.push(:remove(skus[1..]))
+  cause.push(:keep_one(skus))
   cause
 }
 

@@ -150,6 +150,21 @@ fn is_accepted_elsewhere(survey: Survey, slot: Slot, markets: [MarketCode]) -> B
   })
 }
 
+// Tries keeping each of the twins. The earliest stays if several do as much good.
+fn best_removal(survey: Survey, twins: [Sku]) -> Proposal? {
+  claim if result is some(best) { best.is_exact(survey.family, survey.markets) }
+
+  var removals = List<Proposal>()
+  for kept in twins {
+    invariant are_exact(removals, survey)
+
+    others = twins.filter(sku => sku != kept)
+    removals.push(Proposal.of(:remove(others), survey.outcome(:remove(others))) else continue)
+  }
+
+  removals.min_by(removal => removal.rank())
+}
+
 // `markets` are those in which the remedy is needed.
 fn try_remedy(survey: Survey, remedy: Remedy, markets: [MarketCode]) -> List<Proposal> {
   claim are_exact(result, survey)
@@ -158,7 +173,7 @@ fn try_remedy(survey: Survey, remedy: Remedy, markets: [MarketCode]) -> List<Pro
     :fill(slot) if is_accepted_elsewhere(survey, slot, markets) => return []
     :fill(slot) => return ways_to_fill(survey, slot, markets)
     :split(skus) => Proposal.of(:split(skus), survey.outcome(:split(skus)))
-    :remove(skus) => Proposal.of(:remove(skus), survey.outcome(:remove(skus)))
+    :keep_one(twins) => best_removal(survey, twins)
   }
 
   [proposal else return []]
