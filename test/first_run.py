@@ -3,6 +3,7 @@
 import json
 import os
 import pathlib
+import resource
 import subprocess
 
 codes = [f"M{number}" for number in range(10)]
@@ -27,6 +28,10 @@ def recommending(values):
     }
 
 
+def statuses_in(report):
+    return [variant["status"] for market in report["markets"] for variant in market["variants"]]
+
+
 def report_on(family, requirements, seconds):
     markets = {
         code: {"languages": ["en"], "categories": [{"id": "jackets", "requirements": asked}]}
@@ -37,14 +42,15 @@ def report_on(family, requirements, seconds):
 
     command = [os.environ["PROGRAM"], "family.json", "markets.json", "--json"]
     run = subprocess.run(command, capture_output=True, timeout=seconds)
-    assert run.returncode == 0, run.stderr
-    return json.loads(run.stdout)
+    assert not run.stderr, run.stderr
+    report = json.loads(run.stdout)
+    assert run.returncode == ("blocked" in statuses_in(report))
+    return report
 
 
 def check(family, requirements, seconds, first_options):
     report = report_on(family, requirements, seconds)
-    statuses = [variant["status"] for market in report["markets"] for variant in market["variants"]]
-    assert statuses == ["limited"] * len(codes) * len(family["variants"])
+    assert statuses_in(report) == ["limited"] * len(codes) * len(family["variants"])
 
     helps_all = [
         {"market": code, "sku": variant["sku"], "effect": "helped"}
@@ -64,3 +70,59 @@ check(family_in(50), recommending(options), 30, options)
 with_warning = recommending(options)
 with_warning["M3"]["warning"] = {"need": "required", "when": [{"attribute": "a0", "is": ["o7"]}]}
 check(family_in(5), with_warning, 3, [option for option in options if option != "o7"])
+
+
+# Options that the markets treat alike have to cost little more than two do, whatever else is asked.
+def required(family, requirements):
+    for code in codes:
+        for requirement in requirements[code].values():
+            requirement.update(need="required", max_length=9)
+    family["details"].update({name: "wrong" for name in attributes[::2]})
+
+
+def with_aliases(family, requirements):
+    for code in codes:
+        for requirement in requirements[code].values():
+            values = requirement["format"]["options"]
+            requirement["format"] = {"options": [[value, f"{value} {code}"] for value in values]}
+
+
+def with_conditions(family, requirements):
+    for code in codes:
+        for name in attributes[:20]:
+            condition = {"attribute": name, "is": options[::2]}
+            requirements[code][f"note on {name}"] = {"need": "recommended", "when": [condition]}
+
+
+def with_other_options_in_one_market(family, requirements):
+    for requirement in requirements["M0"].values():
+        requirement["format"] = {"options": ["local"]}
+    family["markets"] = {"M0": {name: "local" for name in attributes}}
+
+
+def given_on_one_variant(family, requirements):
+    family["variants"][0]["details"].update({name: "o0" for name in attributes})
+
+
+def given_in_one_row(family, requirements):
+    family["charts"] = {"color": {"shade 0": {"details": {name: "o0" for name in attributes}}}}
+
+
+def processor_seconds(shape, values):
+    family, requirements = family_in(3), recommending(values)
+    shape(family, requirements)
+    before = resource.getrusage(resource.RUSAGE_CHILDREN).ru_utime
+    assert len(report_on(family, requirements, 60)["fixes"]) >= len(attributes)
+    return resource.getrusage(resource.RUSAGE_CHILDREN).ru_utime - before
+
+
+for shape in [
+    required,
+    with_aliases,
+    with_conditions,
+    with_other_options_in_one_market,
+    given_on_one_variant,
+    given_in_one_row,
+]:
+    few, many = processor_seconds(shape, options[:2]), processor_seconds(shape, options)
+    assert many < 5 * few, f"{shape.__name__}: {many:.1f} s for 50 options, and {few:.1f} s for two"
