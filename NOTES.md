@@ -9,8 +9,9 @@
 1. A buyer never sees two variants with the same choices in one market, whichever units I used and
    however I spelled them, within the limit that README.md gives.
 2. What one country requires never changes my variants' standing in another.
-3. If I make a proposed edit, exactly the variants that it names are cleared, also when it edits a
-   row or moves a variant between rows, and also in markets that I didn't name.
+3. If I make a proposed edit, with any value that it lists, exactly the variants that it names are
+   cleared, also when it edits a row or moves a variant between rows, and also in markets that I
+   didn't name.
 4. A proposed edit never lowers a variant's standing, in any market, named or not.
 5. A variant is never listed while something that its category requires, or inherits, is missing or
    invalid. It's let off what it inherits only if a lower category says so for that very variant.
@@ -97,6 +98,8 @@
 - Where an attribute is `distinct` in only some markets, a row's fix for it is an override for each
   of the others.
 - All the twins that the same rows make, by converting to one value, share one fix.
+- A first run is quick. If ten markets each recommend 80 attributes that I haven't given, with 50
+  options each, thirty variants take under 3 seconds, and 300 under 30.
 - Aliases don't count toward a list's 100 options. If a fix reaches several markets, one long list
   is enough to cut it to 20.
 - From a long list, a fix tries the values that the family gives anywhere, or translates if that's

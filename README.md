@@ -181,8 +181,13 @@ the family: 1,000 variants in three markets took 2 seconds, and 17 when they wer
 grows faster if most values of every choice have aliases that are translated differently, where
 1,000 variants in one market took 6 seconds.
 
-Each value that a fix could list is tried, so 1,000 variants in 166 colors took over a minute when
-half of them lacked their color. Of a market's long lists, only a few values are tried. With 20,000
+Values that the markets treat alike are tried just once. So thirty variants that lacked 80
+attributes, of 50 options each, took 0.3 seconds in ten markets, and 300 took 3 seconds. But each
+value is tried if it's for a choice or the category, or if it has to be `same`, `distinct` or
+translated. With all 80 attributes like that, the thirty took 15 seconds, and 1,000 variants in 166
+colors took over a minute when half of them lacked their color.
+
+Of a market's long lists, only a few values are tried. With 20,000
 categories or 50,000 brands in three markets, a typo on 300 variants takes under half a second, and
 300 different typos take 6 to 11 seconds. So did a condition that named 10,000 of the brands.
 
@@ -216,7 +221,8 @@ is shown. So if the program takes two spellings of one size for two sizes, it ca
   and whatever they require.
 - **A fix is exact.** If you make its edit with `change.apply` and judge the family again, just the
   variants that it names are cleared, unblocked or helped, and none is lowered in any market. That's
-  proved for each split, each removal and each value that a fix lists, with or without charts.
+  proved for each split, each removal and each value that a fix lists, with or without charts, even
+  a value that wasn't tried itself. It takes as given that judging the edited family returns.
   Where a fix only describes the value, as in "any text" or "a length of at most 2000 mm", it's only
   tested that the value you choose has that outcome and lowers no variant. So is whether a finding
   gets a fix at all.

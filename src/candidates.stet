@@ -1,8 +1,8 @@
 // Works out which values could go in a slot.
 //
 // A value affects a judgment only by its format, its length, and whether it equals one that the
-// family or a market names. So the named values are tried one by one, and a single sample can stand
-// for all the rest. A new kind of requirement has to keep that true.
+// family or a market names. So each named value is a candidate, and a single sample can stand for
+// all the rest. A new kind of requirement has to keep that true.
 import ./change { Slot, filled }
 import ./family { Attribute, Family, MarketCode, category_attribute }
 import ./inspect { Offer }
@@ -79,10 +79,6 @@ fn demands_in(survey: Survey, standing: Standing, slot: Slot, family: Family) ->
     }
 
     requirement = offer.requirement(attribute)
-    clauses = offer.category.requirements.values().flat_map(other => other.clauses)
-    conditions = clauses
-      .flat_map(clause => clause.conditions)
-      .filter(condition => condition.attribute == attribute)
     can_clash = requirement.consistency == :distinct or survey.family.choices.has(attribute)
     taken = if can_clash {
       taken_keys(standing, offers, survey.family.choices, attribute)
@@ -93,7 +89,7 @@ fn demands_in(survey: Survey, standing: Standing, slot: Slot, family: Family) ->
     demands[offer.category.id.key] = Demand {
       market: standing.market.code,
       requirement,
-      conditions,
+      conditions: offer.category.conditions_on(attribute),
       taken,
     }
   }

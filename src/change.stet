@@ -1,6 +1,10 @@
 // The edits that a seller can make to a family.
-import ./chart { Chart, ChartFault, Charts, Column, Row, RowName, column_fault }
-import ./family { Attribute, Family, Layer, MarketCode, Origin, Phrasebooks, Sku, Translation }
+part proofs/change
+
+import ./chart { Chart, ChartFault, Charts, Column, Row, RowName, RowSources, column_fault }
+import ./family {
+  Attribute, Details, Family, Layer, MarketCode, Origin, Phrasebooks, Sku, Sources, Translation,
+}
 import ./language { Language }
 import ./market { Market }
 import ./value { Value }
@@ -103,6 +107,7 @@ fn Change.skus(self) -> List<Sku> {
 
 fn with_detail(take layer: Layer, detail: Detail, value: Value) -> Layer {
   claim leaves_other_markets(result, old layer, detail)
+  claim is_entered(result, old layer, detail, value)
 
   if detail.market is some(market) {
     layer.by_market.get_or_insert(market, Map())[detail.attribute] = value
@@ -115,6 +120,7 @@ fn with_detail(take layer: Layer, detail: Detail, value: Value) -> Layer {
 
 fn fill_row(edit row: Row, cell: Cell, value: Value) {
   claim leaves_other_markets(row.layer, (old row).layer, cell.detail())
+  claim is_entered(row.layer, (old row).layer, cell.detail(), value)
   claim every column: Column {
     row.mentions(column) == ((old row).mentions(column) or column == cell.column())
   }
@@ -123,6 +129,7 @@ fn fill_row(edit row: Row, cell: Cell, value: Value) {
 }
 
 fn with_cell(take charts: Frozen<Charts>, cell: Cell, value: Value) -> Frozen<Charts> {
+  claim is_entered_in_row(result, old charts, cell, value)
   claim leaves_other_rows(result, old charts, cell)
   claim leaves_other_conversions(result, old charts, cell)
 
@@ -147,6 +154,37 @@ fn with_translation(
   })
 
   phrasebooks
+}
+
+// Whether the layer has the value for the detail, and each of its other entries is as it was.
+spec fn is_entered(after: Layer, before: Layer, detail: Detail, value: Value) -> Bool {
+  (changed, former) = if detail.market is some(market) {
+    (after.by_market.get(market), before.by_market.get(market))
+  } else {
+    (some(after.everywhere), some(before.everywhere))
+  }
+
+  (if detail.market is none {
+    identical(after.by_market, before.by_market)
+  } else {
+    leaves_other_markets(after, before, detail)
+  })
+    and changed?.get(detail.attribute) is some(some(entered))
+    and entered == value
+    and every name: Attribute {
+      name == detail.attribute or changed?.get(name) == former?.get(name)
+    }
+}
+
+spec fn is_entered_in_row(after: Charts, before: Charts, cell: Cell, value: Value) -> Bool {
+  (choice, key) = (cell.row.choice, cell.row.value.key)
+  after.get(choice)?.rows.get(key) is some(row)
+    and is_entered(
+      row.layer,
+      before.get(choice)?.rows.get(key)?.layer else Layer {},
+      cell.detail(),
+      value,
+    )
 }
 
 spec fn leaves_other_markets(after: Layer, before: Layer, detail: Detail) -> Bool {
@@ -196,6 +234,7 @@ spec fn is_filled_layer(
 ) -> Bool {
   if is_slots and slot is :detail(detail) {
     identical(after, with_detail(before, detail, value))
+      and is_entered(after, before, detail, value)
       and leaves_other_markets(after, before, detail)
   } else {
     identical(after, before)
@@ -216,6 +255,7 @@ pub spec fn is_filled(after: Family, before: Family, slot: Slot, value: Value) -
     })
     and (if slot is :cell(cell) {
       identical(after.charts, with_cell(before.charts, cell, value))
+        and is_entered_in_row(after.charts, before.charts, cell, value)
         and leaves_other_rows(after.charts, before.charts, cell)
         and leaves_other_conversions(after.charts, before.charts, cell)
     } else {

@@ -68,6 +68,14 @@ pub fn Excerpt.shows(self, attribute: Str, value: Value, language: Language) -> 
   )
 }
 
+pub spec fn Excerpt.is_same_but_for_values(self, other: Excerpt) -> Bool {
+  @sku == other.sku
+    and identical(@market, other.market)
+    and @choices == other.choices
+    and @language == other.language
+    and identical(@phrasebooks, other.phrasebooks)
+}
+
 // Whether two families say the same about a variant in a market.
 pub spec fn say_the_same(one: Family, other: Family, sku: Sku, market: Market) -> Bool {
   one.variants.has(sku)

@@ -76,28 +76,14 @@ fn Proposal.helps_in(self, markets: [MarketCode]) -> Bool {
 fn ways_to_choose(survey: Survey, slot: Slot, candidates: Candidates) -> List<Proposal> {
   claim are_exact(result, survey)
 
-  var by_outcome = Map<Outcome, List<Value>>(), proposals = List<Proposal>()
-  for value in candidates.named {
-    invariant are_grouped(by_outcome, slot, survey)
-
-    by_outcome.get_or_insert(survey.outcome(:set(copy slot, value)), []).push(value)
-  }
-
+  var proposals = List<Proposal>()
   long_lists = candidates.long_lists
-  for outcome, group in by_outcome {
+  for outcome, group in survey.group_by_outcome(slot, candidates.named) {
     listed = if long_lists.is_empty() { group[..] } else { group.first_items(most_listed) }
     proposals.push(Proposal.of(:choose(copy slot, listed, copy long_lists), outcome) else continue)
   }
 
   proposals
-}
-
-spec fn are_grouped(by_outcome: Map<Outcome, List<Value>>, slot: Slot, survey: Survey) -> Bool {
-  every outcome, group in by_outcome {
-    group.size > 0 and every value in group {
-      is_outcome_of(:set(slot, value), outcome, survey.family, survey.markets)
-    }
-  }
 }
 
 // A slot can reach other markets too, but is only worth filling if that helps one of these.

@@ -1,4 +1,6 @@
 // Checks one variant, by itself, against its category in one market.
+part proofs/inspect
+
 import ./excerpt { Excerpt }
 import ./family { Attribute, category_attribute }
 import ./finding { Flaw, Gap }
@@ -41,11 +43,7 @@ pub fn Offer.attributes(self) -> List<Attribute> {
 
 fn Offer.meets(self, condition: Condition) -> Bool {
   value = @value(condition.attribute) else return false
-  format = @requirement(condition.attribute).format
-
-  // An invalid value counts too, so it can't be used to escape a condition.
-  meaning = format.meaning(value)
-  condition.values.is_empty() or condition.values.any(named => format.meaning(named) == meaning)
+  condition.holds_for(value, @requirement(condition.attribute).format)
 }
 
 fn Offer.is_under(self, clause: Clause) -> Bool {
@@ -231,12 +229,14 @@ pub spec fn Offer.is_perfect(self) -> Bool {
 fn Offer.all_gaps(self) -> List<Gap> {
   claim result.any(gap => gap.blocks) == not @is_complete()
   claim result.is_empty() == @is_perfect()
+  claim @are_all_gaps(result)
 
   attributes = @attributes()
   var gaps = List<Gap>()
   for done, attribute in attributes {
     invariant gaps.any(gap => gap.blocks) == any i in 0..done { @lacks(attributes[i]) }
     invariant gaps.is_empty() == every i in 0..done { @is_faultless(attributes[i]) }
+    invariant every i in 0..done { @gaps(attributes[i]) returns _ }
 
     gaps.append(@gaps(attribute))
   }

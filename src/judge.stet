@@ -64,15 +64,37 @@ pub spec fn are_verdicts_on(verdicts: [Verdict], family: Family, market: Market)
     and every i in 0..skus.size { verdict_on(family, market, skus[i]) == verdicts[i] }
 }
 
+// Whether the variant's gaps and profile are found without a panic, or memory running out.
+pub spec fn can_be_inspected(family: Family, sku: Sku, market: Market) -> Bool {
+  family.variants.has(sku)
+    and find_gaps(Excerpt.of(family, sku, market)) returns _
+    and Profile.find(Excerpt.of(family, sku, market)) returns _
+}
+
+// This holds whenever `judge_in` returns. Otherwise there are no verdicts to speak of.
+pub spec fn can_be_judged(family: Family, market: Market) -> Bool {
+  opaque
+  every sku in family.variants.keys() { can_be_inspected(family, sku, market) }
+}
+
+pub spec fn have_same_findings(one: Family, other: Family, sku: Sku, market: Market) -> Bool {
+  one.variants.has(sku)
+    and other.variants.has(sku)
+    and find_gaps(Excerpt.of(one, sku, market)) == find_gaps(Excerpt.of(other, sku, market))
+    and profile_of(one, market, sku) == profile_of(other, market, sku)
+}
+
 pub fn find_profiles(family: Family, market: Market) -> List<Profile> {
   claim result == profiles_of(family, market)
   claim every i, profile in result { is_profile_at(profile, family, market, i) }
+  claim every sku, _ in family.variants { Profile.find(Excerpt.of(family, sku, market)) returns _ }
 
   family.variants.keys().map(sku => Profile.find(Excerpt.of(family, sku, market)))
 }
 
 pub fn judge_in(family: Family, market: Market) -> Judgment {
   claim result.market == market.code and are_verdicts_on(result.verdicts, family, market)
+  claim can_be_judged(family, market)
   claim lists_only_complete(result.verdicts, family, market)
   claim lists_only_compatible(result.verdicts, family, market)
   claim lists_no_disagreement(result.verdicts, family, market)

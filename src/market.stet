@@ -1,7 +1,7 @@
 // A country's marketplace, with what each of its categories inherits worked out.
 import ./family { Attribute, MarketCode }
 import ./language { Language }
-import ./requirement { Clause, Consistency, Refinement, Requirement }
+import ./requirement { Clause, Condition, Consistency, Refinement, Requirement }
 import ./value { Value }
 
 // A category as its market publishes it.
@@ -91,4 +91,51 @@ pub fn Category.demands(
     and choices.has(attribute)
     and @varies_by is some(allowed)
     and not allowed.has(attribute)
+}
+
+// Returns the conditions that look at this attribute, whichever requirements they belong to.
+pub fn Category.conditions_on(self, attribute: Str) -> List<Condition> {
+  claim every _, requirement in @requirements {
+    every clause in requirement.clauses {
+      every condition in clause.conditions {
+        condition.attribute != attribute or result.has(condition)
+      }
+    }
+  }
+
+  var found = List<Condition>()
+  for _, requirement in @requirements {
+    for clause in requirement.clauses {
+      found.append(clause.conditions.filter(condition => condition.attribute == attribute))
+    }
+  }
+
+  found
+}
+
+// Says which of the conditions on an attribute a value meets, if that's all that tells it from
+// another. Returns none if the value is faulty, or if it would be translated or compared.
+pub fn Category.response_to(
+  self,
+  attribute: Str,
+  value: Value,
+  choices: [Attribute],
+) -> List<Bool>? {
+  requirement = @requirement(attribute, choices)
+  if requirement.translation != :optional or requirement.consistency != :free { return none }
+  if requirement.format.normalize(value) is none { return none }
+  if requirement.max_length is some(limit) and value.length() > limit { return none }
+  @conditions_on(attribute).map(condition => condition.holds_for(value, requirement.format))
+}
+
+pub spec fn Category.responds_alike(
+  self,
+  attribute: Str,
+  one: Value,
+  other: Value,
+  choices: [Attribute],
+) -> Bool {
+  not choices.has(attribute)
+    and @response_to(attribute, one, choices) is some(response)
+    and @response_to(attribute, other, choices) == response
 }

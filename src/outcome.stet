@@ -3,7 +3,7 @@ import json { Json }
 import ./change { Change, apply }
 import ./family { Family, MarketCode, Sku }
 import ./finding { Conflict, Gap }
-import ./judge { Verdict, judge_in, verdict_on }
+import ./judge { Verdict, can_be_judged, judge_in, verdict_on }
 import ./market { Market }
 
 pub table Effect | verb: Str {
@@ -96,7 +96,15 @@ pub spec fn is_outcome_of(
 ) -> Bool {
   opaque
   if apply(family, change) returns families {
-    is_outcome_across(markets, outcome, family, families)
+    if can_all_be_judged(families, markets) {
+      is_outcome_across(markets, outcome, family, families)
+    }
+  }
+}
+
+pub spec fn can_all_be_judged(families: [Family], markets: [Market]) -> Bool {
+  every family in families {
+    every market in markets { can_be_judged(family, market) }
   }
 }
 
@@ -118,10 +126,12 @@ pub proof fn outcomes_follow_statuses(
   spec market = markets[at]
   claim if apply(family, change) returns families {
     status = verdict_among(families, market, before.sku)?.status() else :blocked
-    outcome.has(Impact { market: market.code, sku: before.sku, effect: :cleared })
-        == (before.status() != :ready and status == :ready)
-      and outcome.has(Impact { market: market.code, sku: before.sku, effect: :lowered })
-        == (Int(status) < Int(before.status()))
+    if can_all_be_judged(families, markets) {
+      outcome.has(Impact { market: market.code, sku: before.sku, effect: :cleared })
+          == (before.status() != :ready and status == :ready)
+        and outcome.has(Impact { market: market.code, sku: before.sku, effect: :lowered })
+          == (Int(status) < Int(before.status()))
+    }
   }
 }
 

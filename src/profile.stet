@@ -1,7 +1,9 @@
 // The normalized facts by which a variant is compared with the rest of its family in one market.
+part proofs/profile
+
 import ./excerpt { Excerpt }
 import ./family { Attribute, Sku, category_attribute }
-import ./inspect { Offer }
+import ./inspect { Offer, are_alike, like_offers_have_the_same_keys }
 import ./language { Language }
 import ./matches { Look }
 import ./requirement { Consistency }
@@ -57,6 +59,12 @@ fn looks_in(offer: Offer, language: Language) -> List<Look>? {
   looks
 }
 
+fn reading_in(offer: Offer, consistency: Consistency, attribute: Str) -> Reading? {
+  if not offer.category.demands(consistency, attribute, offer.excerpt.choices) { return none }
+  text = (try offer.value(attribute)).text
+  Reading { attribute, text, key: try offer.held_key(consistency, attribute) }
+}
+
 // Returns the values of the attributes that are held to this kind of consistency.
 fn readings(offer: Offer, consistency: Consistency) -> List<Reading> {
   claim every attribute: Attribute {
@@ -68,33 +76,20 @@ fn readings(offer: Offer, consistency: Consistency) -> List<Reading> {
       }
   }
 
-  attributes = offer.attributes()
-  var found = List<Reading>()
-  for done, attribute in attributes {
-    invariant every reading in found {
-      offer.category.demands(consistency, reading.attribute, offer.excerpt.choices)
-        and offer.counted_key(consistency, reading.attribute) == reading.key
-    }
+  claim are_readings_of(result, offer, consistency)
 
-    invariant every i in 0..done {
-      if offer.category.demands(consistency, attributes[i], offer.excerpt.choices)
-          and offer.counted_key(consistency, attributes[i]) is not none {
-        any reading in found { reading.attribute == attributes[i] }
-      }
-    }
-
-    if not offer.category.demands(consistency, attribute, offer.excerpt.choices) { continue }
-    if offer.value(attribute) is some(value)
-        and offer.held_key(consistency, attribute) is some(key) {
-      found.push(Reading { attribute, text: value.text, key })
-    }
-  }
-
-  found
+  offer.attributes().filter_map(attribute => reading_in(offer, consistency, attribute))
 }
 
 fn Profile.of(offer: Offer) -> Profile {
   claim describes(result, offer)
+  claim result.sku == offer.excerpt.sku
+  claim result.identity.first() is some(first)
+    and first.text == offer.category.id.text
+    and first.key == offer.category.id.key
+    and first.attribute == category_attribute
+    and are_readings_of(result.identity[1..], offer, :same)
+  claim are_readings_of(result.identifiers, offer, :distinct)
 
   id = offer.category.id
   category = Reading { attribute: category_attribute, text: id.text, key: id.key }

@@ -46,6 +46,12 @@ pub fn Format.meaning(self, value: Value) -> Text { @normalize(value) else value
 // This holds if the attribute has one of the values, or has any value if none are listed.
 pub data Condition { attribute: Attribute, values: List<Value> }
 
+// An invalid value counts too, so it can't be used to escape a condition.
+pub fn Condition.holds_for(self, value: Value, format: Format) -> Bool {
+  meaning = format.meaning(value)
+  @values.is_empty() or @values.any(named => format.meaning(named) == meaning)
+}
+
 // A need that one category states, for the variants that meet all of its conditions.
 pub data Clause { need: Need, conditions: List<Condition> = [] }
 

@@ -2,17 +2,19 @@
 // inspects again only the variants that a change can reach, since finding fixes tries many.
 part proofs/survey
 
-import ./change { Change, Slot, filled, has_just, is_applied, is_filled }
+import ./change { Change, Slot, agree_about, filled, has_just, is_applied, is_filled }
 import ./compare { find_conflicts }
 import ./excerpt { Excerpt, excerpts_are_identical, say_the_same }
 import ./family { Attribute, Family, MarketCode, Sku }
 import ./finding { Conflict, Gap }
 import ./inspect { Offer, find_gaps }
 import ./judge {
-  Verdict, are_verdicts_on, find_profiles, judge_in, profile_of, profiles_of, verdict_on,
+  Verdict, are_verdicts_on, can_be_inspected, can_be_judged, find_profiles, have_same_findings,
+  judge_in, profile_of, profiles_of, verdict_on,
 }
 import ./market { Market }
 import ./outcome { Effect, Impact, Outcome, effect_in, effect_on, is_outcome_across, is_outcome_of }
+import ./panel { Panel, Responses, is_only_judged, like_values_give_the_same_findings }
 import ./profile { Profile }
 import ./value { Value }
 
@@ -142,11 +144,13 @@ data Revision {
 fn Survey.revision(self, standing: Standing, changed: Family) -> Revision {
   proved require standing.is_of(@family)
   claim result.covers(changed.variants.keys(), changed, standing)
+  claim can_be_judged(changed, standing.market)
 
   skus = changed.variants.keys()
   var revision = Revision {}
   for done, sku in skus {
     invariant revision.covers(skus[..done], changed, standing)
+    invariant every i in 0..done { can_be_inspected(changed, skus[i], standing.market) }
 
     (position, excerpt) = (@positions[sku], Excerpt.of(changed, sku, standing.market))
     revision.gaps[position] = find_gaps(excerpt)
@@ -170,6 +174,7 @@ fn Standing.recompared(self, revision: Revision) -> List<List<Conflict>>? {
 // Tries new details. `changed` has just the variants that they were entered for.
 fn Survey.revised(self, standing: Standing, changed: Family) -> Outcome {
   proved require standing.is_of(@family)
+  claim can_be_judged(changed, standing.market)
   claim every whole: Family {
     if is_patched(whole, @family, changed, standing.market) {
       is_outcome_in(standing.market, result, @family, [whole])
@@ -253,7 +258,9 @@ type Trial = revise(Slot, changed: Family) | divide(kept: List<Sku>, moved: List
 
 fn Survey.prepare(self, change: Change) -> Trial {
   claim every families: List<Family> {
-    if is_applied(families, @family, change) { result.leads_to(families, @family) }
+    if is_applied(families, @family, change) {
+      every market: Market { result.leads_to(families, @family, market) }
+    }
   }
 
   match change {
@@ -262,7 +269,9 @@ fn Survey.prepare(self, change: Change) -> Trial {
       spec unfilled = part
       changed = filled(part, slot, value)
       prove every whole: Family {
-        if is_filled(whole, @family, slot, value) { is_revised(whole, @family, slot, changed) }
+        if is_filled(whole, @family, slot, value) {
+          every market: Market { is_revised(whole, @family, slot, changed, market) }
+        }
       } by {
         filling_a_part_is_enough(whole, @family, changed, unfilled, slot, value, @skus_of(slot))
       }
@@ -279,8 +288,9 @@ fn Survey.prepare(self, change: Change) -> Trial {
 
 fn Survey.outcome_in(self, standing: Standing, trial: Trial) -> Outcome {
   proved require standing.is_of(@family)
+  claim trial.can_be_judged_in(standing.market)
   claim every families: List<Family> {
-    if trial.leads_to(families, @family) {
+    if trial.leads_to(families, @family, standing.market) {
       is_outcome_in(standing.market, result, @family, families)
     }
   }
@@ -302,15 +312,19 @@ fn Survey.outcome_in(self, standing: Standing, trial: Trial) -> Outcome {
   }
 }
 
-// The change's variants have to be in the family.
-pub fn Survey.outcome(self, change: Change) -> Outcome {
-  claim is_outcome_of(change, result, @family, @markets)
+fn Survey.run(self, trial: Trial) -> Outcome {
+  claim every market in @markets { trial.can_be_judged_in(market) }
+  claim every families: List<Family> {
+    if every market in @markets { trial.leads_to(families, @family, market) } {
+      is_outcome_across(@markets, result, @family, families)
+    }
+  }
 
-  trial = @prepare(change)
   var outcome: Outcome = []
   for done, standing in @standings {
+    invariant every i in 0..done { trial.can_be_judged_in(@markets[i]) }
     invariant every families: List<Family> {
-      if trial.leads_to(families, @family) {
+      if every market in @markets { trial.leads_to(families, @family, market) } {
         is_outcome_across(@markets[..done], outcome, @family, families)
       }
     }
@@ -319,4 +333,64 @@ pub fn Survey.outcome(self, change: Change) -> Outcome {
   }
 
   outcome
+}
+
+// The change's variants have to be in the family.
+pub fn Survey.outcome(self, change: Change) -> Outcome {
+  claim is_outcome_of(change, result, @family, @markets)
+
+  @run(@prepare(change))
+}
+
+fn Survey.add_by_outcome(self, edit groups: Map<Outcome, List<Value>>, slot: Slot, value: Value) {
+  claim if @are_grouped(old groups, slot) { @are_grouped(groups, slot) }
+
+  groups.get_or_insert(@outcome(:set(slot, value)), []).push(value)
+}
+
+// Groups the values by the outcome of setting the slot to each. Of those that get the same
+// responses from the categories, just one is tried.
+pub fn Survey.group_by_outcome(self, slot: Slot, values: [Value]) -> Map<Outcome, List<Value>> {
+  claim @are_grouped(result, slot)
+
+  var groups = Map<Outcome, List<Value>>(), known = Map<Responses, Outcome>()
+  if values.size < 2 or not is_only_judged(slot, @family.choices) {
+    for value in values { @add_by_outcome(edit groups, slot, value) }
+    return groups
+  }
+
+  (sample, skus) = (values[0], @skus_of(slot))
+  part = @family.only(skus)
+  probe = filled(copy part, slot, sample)
+  panel = Panel.find(probe, @markets, slot, sample)
+  for value in values {
+    invariant @are_grouped(groups, slot)
+    invariant every responses, outcome in known {
+      @is_outcome_of_all(panel, responses, slot, outcome)
+    }
+
+    if panel.responses_to(value) is some(responses) {
+      if not known.has(responses) {
+        tried = filled(copy part, slot, value)
+        outcome = @run(:revise(copy slot, copy tried))
+        proof one_trial_is_enough(
+          self, panel, responses, slot, outcome, sample, value, probe, tried, part, skus,
+        )
+        known[responses] = outcome
+      }
+
+      groups.get_or_insert(known[responses], []).push(value)
+    } else {
+      @add_by_outcome(edit groups, slot, value)
+    }
+  }
+
+  groups
+}
+
+spec fn Survey.are_grouped(self, groups: Map<Outcome, List<Value>>, slot: Slot) -> Bool {
+  every outcome, group in groups {
+    group.size > 0
+      and every value in group { is_outcome_of(:set(slot, value), outcome, @family, @markets) }
+  }
 }

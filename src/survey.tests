@@ -2,7 +2,7 @@ import ./change { Cell, Detail, Phrase, RefusedCell }
 import ./chart { RowName }
 import ./outcome { preview }
 import ./samples { value }
-import ./worlds { Word, World, language_tags, tag }
+import ./worlds { Field, Word, World, language_tags, tag }
 
 test "a survey's shortcuts give the outcome that judging afresh does" (
   seed: u64,
@@ -50,6 +50,35 @@ test "so they do for an edit of any row, even one that starts a chart converting
       change: Change = :set(:cell(cell), value(entered.text))
       expected = preview(family, markets, change) catch RefusedCell(_) { continue }
       expect survey.outcome(change) == expected
+    }
+  }
+}
+
+test "so they do for each of several values, though some of them aren't tried" {
+  set_time_limit(120s)
+  world = World.draw_each(u64(each(0..100)))
+  (family, markets) = (world.family(), world.markets())
+  survey = Survey.new(family, markets)
+  for field in Field.all {
+    (attribute, values) = (field.name, field.words().map(word => value(word.text)))
+    var slots: List<Slot> = []
+    for market in [none, some("DE")] {
+      slots.push(:detail(Detail { attribute, market }))
+      slots.push(:detail(Detail { attribute, skus: world.skus[..1], market }))
+      for name in world.rows.first_items(1) {
+        row = RowName { choice: name.field.name, value: value(name.text) }
+        slots.push(:cell(Cell { row, attribute, market }))
+      }
+    }
+
+    for slot in slots {
+      expected = values.group_by(
+        entered => preview(family, markets, :set(slot, entered))
+      ) catch RefusedCell(_) {
+        continue
+      }
+
+      expect survey.group_by_outcome(slot, values) == expected
     }
   }
 }

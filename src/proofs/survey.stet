@@ -161,12 +161,12 @@ spec fn Revision.all_profiles(self, standing: Standing) -> [Profile] {
   range_list(0, standing.profiles.size).map(at => @profiles.get(at) else standing.profiles[at])
 }
 
-// Whether `whole` says what `changed` does about its variants, and what `family` does about the
-// rest.
+// Whether `whole` has the findings of `changed` for its variants, and says what `family` does about
+// the rest.
 spec fn is_patched(whole: Family, family: Family, changed: Family, market: Market) -> Bool {
   whole.variants.keys() == family.variants.keys() and every sku in family.variants.keys() {
     if changed.variants.has(sku) {
-      say_the_same(whole, changed, sku, market)
+      have_same_findings(whole, changed, sku, market)
     } else {
       say_the_same(whole, family, sku, market)
     }
@@ -209,9 +209,7 @@ proof fn revision_has_new_findings(
   } by {
     (gaps, profile) =
       (revision.gaps.get(at) else before.gaps, revision.profiles.get(at) else standing.profiles[at])
-    if changed.variants.has(before.sku) {
-      findings_carry_over(changed, whole, market, before.sku, gaps, profile)
-    } else {
+    if not changed.variants.has(before.sku) {
       findings_carry_over(family, whole, market, before.sku, gaps, profile)
     }
   }
@@ -280,13 +278,17 @@ proof fn untouched_market_has_no_outcome(whole: Family, family: Family, standing
   prove are_verdicts_on(standing.verdicts, whole, market)
 }
 
-spec fn is_revised(whole: Family, family: Family, slot: Slot, changed: Family) -> Bool {
-  every market: Market {
-    if slot.applies_in(market) {
-      is_patched(whole, family, changed, market)
-    } else {
-      is_untouched(whole, family, market)
-    }
+spec fn is_revised(
+  whole: Family,
+  family: Family,
+  slot: Slot,
+  changed: Family,
+  market: Market,
+) -> Bool {
+  if slot.applies_in(market) {
+    is_patched(whole, family, changed, market)
+  } else {
+    is_untouched(whole, family, market)
   }
 }
 
@@ -332,9 +334,10 @@ proof fn part_is_filled_alike(
   require is_filled(whole, family, slot, value), is_filled(changed, part, slot, value)
   require part.is_part_of(family, skus), skus.has(sku), family.variants.has(sku)
 
-  claim say_the_same(whole, changed, sku, market)
+  claim have_same_findings(whole, changed, sku, market)
 
   charts_say_the_same(whole, changed, sku, market.code)
+  excerpts_are_identical(whole, changed, sku, market)
 }
 
 proof fn filling_a_part_is_enough(
@@ -350,12 +353,12 @@ proof fn filling_a_part_is_enough(
   require part.is_part_of(family, skus)
   require has_all_affected(skus, family, slot)
 
-  claim is_revised(whole, family, slot, changed)
+  claim every market: Market { is_revised(whole, family, slot, changed, market) }
 
   prove every market: Market {
     every sku in family.variants.keys() {
       if slot.applies_in(market) and skus.has(sku) {
-        say_the_same(whole, changed, sku, market)
+        have_same_findings(whole, changed, sku, market)
       } else {
         say_the_same(whole, family, sku, market)
       }
@@ -369,9 +372,136 @@ proof fn filling_a_part_is_enough(
   }
 }
 
-spec fn Trial.leads_to(self, families: [Family], family: Family) -> Bool {
+spec fn Trial.leads_to(self, families: [Family], family: Family, market: Market) -> Bool {
   match self {
-    :revise(slot, changed) => families.size == 1 and is_revised(families[0], family, slot, changed)
+    :revise(slot, changed) =>
+      families.size == 1 and is_revised(families[0], family, slot, changed, market)
     :divide(kept, moved) => is_divided(families, family, kept, moved)
+  }
+}
+
+spec fn Trial.can_be_judged_in(self, market: Market) -> Bool {
+  if self is :revise(slot, changed) and slot.applies_in(market) { can_be_judged(changed, market) }
+}
+
+// Whether each value that gets these responses has this outcome in the slot.
+spec fn Survey.is_outcome_of_all(
+  self,
+  panel: Panel,
+  responses: Responses,
+  slot: Slot,
+  outcome: Outcome,
+) -> Bool {
+  every value: Value {
+    if panel.responds(value, responses) {
+      is_outcome_of(:set(slot, value), outcome, @family, @markets)
+    }
+  }
+}
+
+proof fn like_value_is_a_revision(
+  panel: Panel,
+  responses: Responses,
+  slot: Slot,
+  sample: Value,
+  first: Value,
+  second: Value,
+  probe: Family,
+  tried: Family,
+  whole: Family,
+  part: Family,
+  family: Family,
+  skus: [Sku],
+  market: Market,
+) {
+  require is_only_judged(slot, family.choices),
+    part.is_part_of(family, skus),
+    has_all_affected(skus, family, slot)
+  require is_filled(probe, part, slot, sample),
+    is_filled(tried, part, slot, first),
+    is_filled(whole, family, slot, second)
+  require panel.attribute == slot.attribute(), panel.choices == family.choices
+  require panel.responds(first, responses),
+    panel.responds(second, responses),
+    can_be_judged(whole, market)
+  require if slot.applies_in(market) {
+    panel.is_whole(probe, market, sample) and can_be_judged(tried, market)
+  }
+
+  claim is_revised(whole, family, slot, tried, market)
+
+  prove every sku in family.variants.keys() {
+    if slot.applies_in(market) and skus.has(sku) {
+      have_same_findings(whole, tried, sku, market)
+    } else {
+      say_the_same(whole, family, sku, market)
+    }
+  } by {
+    if slot.applies_in(market) and skus.has(sku) {
+      prove tried.variants.keys().has(sku) and whole.variants.keys().has(sku)
+      prove can_be_inspected(tried, sku, market) and can_be_inspected(whole, sku, market)
+      like_values_give_the_same_findings(
+        panel, responses, slot, sample, first, second, probe, tried, whole, part, family, sku,
+        market,
+      )
+    } else {
+      filling_leaves_the_rest(whole, family, slot, second, sku, market)
+    }
+  }
+}
+
+proof fn one_trial_is_enough(
+  survey: Survey,
+  panel: Panel,
+  responses: Responses,
+  slot: Slot,
+  outcome: Outcome,
+  sample: Value,
+  first: Value,
+  probe: Family,
+  tried: Family,
+  part: Family,
+  skus: [Sku],
+) {
+  spec family = survey.family
+  spec markets = survey.markets
+
+  require is_only_judged(slot, family.choices),
+    part.is_part_of(family, skus),
+    has_all_affected(skus, family, slot)
+  require is_filled(probe, part, slot, sample), is_filled(tried, part, slot, first)
+  require panel.attribute == slot.attribute(),
+    panel.choices == family.choices,
+    panel.responds(first, responses)
+  require every market in markets {
+    if slot.applies_in(market) {
+      panel.is_whole(probe, market, sample) and can_be_judged(tried, market)
+    }
+  }
+
+  require every families: List<Family> {
+    if families.size == 1
+        and every market in markets { is_revised(families[0], family, slot, tried, market) } {
+      is_outcome_across(markets, outcome, family, families)
+    }
+  }
+
+  claim survey.is_outcome_of_all(panel, responses, slot, outcome)
+
+  prove every second: Value {
+    every whole: Family {
+      every market in markets {
+        if panel.responds(second, responses)
+            and is_filled(whole, family, slot, second)
+            and can_be_judged(whole, market) {
+          is_revised(whole, family, slot, tried, market)
+        }
+      }
+    }
+  } by {
+    like_value_is_a_revision(
+      panel, responses, slot, sample, first, second, probe, tried, whole, part, family, skus,
+      market,
+    )
   }
 }
