@@ -141,7 +141,7 @@ fn best_removal(survey: Survey, twins: [Sku]) -> Proposal? {
   claim if result is some(best) { best.is_exact(survey.family, survey.markets) }
 
   var removals = List<Proposal>()
-  for kept in twins {
+  for kept in survey.without_copies(twins) {
     invariant are_exact(removals, survey)
 
     others = twins.filter(sku => sku != kept)

@@ -40,6 +40,7 @@ fn is_same_conflict(before: Conflict, after: Conflict) -> Bool {
 }
 
 fn loses_a_finding(before: Verdict, after: Verdict) -> Bool {
+  if after == before { return false }  // This is the usual case, and the search below is slow.
   before.gaps.any(gap => not after.gaps.any(kept => is_same_gap(gap, kept)))
     or before.conflicts.any(
       conflict => not after.conflicts.any(kept => is_same_conflict(conflict, kept))

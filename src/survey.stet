@@ -220,6 +220,29 @@ fn Survey.positions_of(self, skus: [Sku]) -> List<Size> {
   Set.of(skus.map(sku => @positions[sku])).keys().sorted()
 }
 
+// Returns what decides a variant's findings and those that it gives others, if there's no vote.
+fn Standing.role_of(self, position: Size) -> (List<Gap>, Profile) {
+  verdict = @verdicts[position]
+  var profile = Profile { ..@profiles[position], sku: "", identity: [] }
+  if not verdict.conflicts.any(conflict => conflict is :repeated(_, _)) { profile.identifiers = [] }
+  (verdict.gaps, profile)
+}
+
+// Leaves out each variant that could stand in for an earlier one, in every market. None can if the
+// variants vote on who stays in a listing, since their order breaks a tie.
+pub fn Survey.without_copies(self, skus: [Sku]) -> List<Sku> {
+  if @standings.any(standing => standing.members().size < standing.verdicts.size) { return skus }
+
+  var roles = Set<List<(List<Gap>, Profile)>>(), originals = List<Sku>()
+  for sku in skus {
+    if roles.add(@standings.map(standing => standing.role_of(@positions[sku]))) {
+      originals.push(sku)
+    }
+  }
+
+  originals
+}
+
 // Returns the positions of the variants that would take their value from the slot in one market.
 pub fn Survey.positions_reached(self, standing: Standing, slot: Slot) -> List<Size> {
   if not slot.applies_in(standing.market) { return [] }
