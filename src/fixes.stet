@@ -5,6 +5,7 @@ import ./change { Detail, Slot }
 import ./excerpt { Excerpt }
 import ./family { Attribute, Family, MarketCode, Sku, category_attribute }
 import ./inspect { Offer }
+import ./language { Language }
 import ./market { Market }
 import ./outcome { Effect, Outcome, is_outcome_of }
 import ./shortlist { LongList, most_listed }
@@ -56,8 +57,34 @@ spec fn are_exact(proposals: [Proposal], survey: Survey) -> Bool {
   every proposal in proposals { proposal.is_exact(survey.family, survey.markets) }
 }
 
+// What a proposal has the seller do. A translation is one job however its original is spelled.
+type Job = translate(Attribute, original: Text, Language) | other(Action)
+
+fn Proposal.job(self) -> Job {
+  if @action is :enter(:translation(phrase), _) {
+    :translate(phrase.attribute, phrase.original.key, phrase.language)
+  } else {
+    :other(@action)
+  }
+}
+
 // The ways to mend one cause, with the one that clears most first.
 pub data Fix { alternatives: List<Proposal> } where alternatives.size > 0
+
+spec fn Fix.offers(self, proposal: Proposal) -> Bool {
+  any own in @alternatives { own.job() == proposal.job() }
+}
+
+spec fn Fix.covers(self, other: Fix) -> Bool {
+  every proposal in other.alternatives { @offers(proposal) }
+}
+
+// Whether no fix offers every edit that another does.
+pub spec fn repeat_nothing(fixes: [Fix]) -> Bool {
+  every i in 0..fixes.size {
+    every j in 0..fixes.size { i == j or not fixes[i].covers(fixes[j]) }
+  }
+}
 
 // Lower is better. If markets are given, only what it does in those counts.
 fn Proposal.rank(self, markets: [MarketCode]? = none) -> List<Int> {

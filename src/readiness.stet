@@ -1,7 +1,7 @@
 // The library's main entry point, which judges a family and proposes fixes.
 import ./chart { RowName }
 import ./family { Family, MarketCode, Sku }
-import ./fixes { Fix, are_needed_in, clear_most_first, needed_in, propose_fixes }
+import ./fixes { Fix, are_needed_in, clear_most_first, needed_in, propose_fixes, repeat_nothing }
 import ./judge { Judgment, judge_in }
 import ./market { Market }
 import ./rules {
@@ -69,6 +69,8 @@ pub fn assess(family: Family, markets: [Market]) -> Report {
     }
   }
 
+  claim repeat_nothing(result.fixes)
+
   Report {
     family: family.name,
     skus: family.variants.keys(),
@@ -116,6 +118,8 @@ pub fn assess_in(family: Family, markets: [Market], codes: [MarketCode]) -> Repo
       }
     }
   }
+
+  claim if succeeds { repeat_nothing(result.fixes) }
 
   unknown = codes.filter(code => not markets.any(market => market.code == code))
   if not unknown.is_empty() { fail UnknownCodes { codes: Set.of(unknown).keys() } }

@@ -1,8 +1,10 @@
 // No job is listed twice, in the full report or in one on named markets.
 import ./family_json { read_family }
+import ./fixes { Proposal }
 import ./readiness { Report, assess, assess_in }
 import ./samples { jackets, shop }
 import ./wording { instruction }
+import ./worlds { World }
 
 // Returns each fix's alternatives, with all that they do.
 fn advice(report: Report) -> List<List<Text>> {
@@ -47,4 +49,31 @@ test "a text is translated just once, however each market's copy of it is spelle
   markets = ["DE", "AT"].map(code => shop(`"title": {"translation": "required"}`, code))
   expect advice(assess(family, markets))
     == [[`Translate title "Coat" into de as any text: DE/A cleared, AT/A cleared`]]
+}
+
+// Spells out each edit that a seller could make on reading these, with one for each listed value.
+pub fn edits_in(proposals: [Proposal]) -> Set<Text> {
+  var edits = Set<Text>()
+  for proposal in proposals {
+    match proposal.action {
+      :choose(slot, values, _) =>
+        edits.extend(values.map(value => instruction(:choose(copy slot, [copy value], []))))
+      :enter(:translation(phrase), _) =>
+        _ = edits.add("{phrase.attribute} {phrase.original.key} into {phrase.language}")
+      else => _ = edits.add(instruction(proposal.action))
+    }
+  }
+
+  edits
+}
+
+test "in no report does a fix offer every edit that another does" {
+  set_time_limit(120s)
+  world = World.draw_each(u64(each(0..500)))
+  (family, markets) = (world.family(), world.markets())
+  for named in ["", "US", "DE AT"] {
+    report = assess_in(family, markets, named.words().map(code => "{code}"))
+    edits = report.fixes.map(fix => edits_in(fix.alternatives))
+    for own in edits { expect edits.count(other => other.has_all(own)) == 1 }
+  }
 }
