@@ -113,5 +113,7 @@
 - The fixes for named markets are the full report's, less the alternatives that do no good in any of
   them. So one edit still has to suit the other markets too. Those that do equally well in the named
   markets keep the full report's order.
-- A fix that loses alternatives that way is left out if another fix offers all that it has left.
+- In every report, a fix is left out if another offers every edit that it does. Of two that offer
+  just the same edits, the earlier stays. Fixes that only overlap both stay, whole. A translation is
+  one edit however its original is spelled.
 - If several codes aren't in the markets' file, the refusal names each of them.

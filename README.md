@@ -21,8 +21,8 @@ statuses, the findings, and fixes such as these:
 
 An edit *clears* a variant that becomes ready, *unblocks* one that becomes limited, and *helps* one
 that loses a finding but keeps its status. That's the outcome of the one edit alone, so run it again
-after making one. The exit code is 0 if nothing is blocked, 1 if something is, 2 for bad input and 3
-if output was lost.
+after making one. A fix is left out if another offers every edit that it does. The exit code is 0 if
+nothing is blocked, 1 if something is, 2 for bad input and 3 if output was lost.
 
 Where a market offers more than 100 categories, or options for an attribute, each alternative lists
 at most 20, and says how many the market has. In the JSON report, that's the change's `offered`.
@@ -226,6 +226,8 @@ is shown. So if the program takes two spellings of one size for two sizes, it ca
   Where a fix only describes the value, as in "any text" or "a length of at most 2000 mm", it's only
   tested that the value you choose has that outcome and lowers no variant. So is whether a finding
   gets a fix at all.
+- **No fix is listed twice.** No fix has all of another's alternatives, also in a report on named
+  markets, and leaving out such a fix loses no edit. Which of two equal fixes stays is only tested.
 - **The most specific value** of an attribute is the one that's judged, in the order that
   [Charts](#charts) gives. That no two charts compete for an attribute is only tested.
 
@@ -234,8 +236,8 @@ And of a report on named markets, from `assess_in`:
 - **Naming every market, or none, gives the full report.**
 - **It agrees with the full report.** It has that report's verdicts for just the named markets, in
   the same order, and its unknown markets and unused rows.
-- **Its fixes are for the named markets.** It offers just those of the full report's alternatives
-  that do some good in one of them, and they're still exact in every market.
+- **Its fixes are for the named markets.** It offers just those of the full report's edits that do
+  some good in one of them, and they're still exact in every market.
 - **What clears most in the named markets comes first,** both within a fix and among the fixes.
   That's proved when some market is left out. The full report's order is only tested.
 

@@ -253,9 +253,89 @@ fn mended_by(fixes: [Fix]) -> Set<(MarketCode, Sku, Attribute)> {
   mended
 }
 
+spec fn Proposal.is_offered_by(self, fixes: [Fix]) -> Bool {
+  any fix in fixes { fix.offers(self) }
+}
+
+// Says of each fix whether another offers all its jobs. Of two that have the same, it's the later.
+fn find_repeats(jobs: [Set<Job>]) -> List<Bool> {
+  require every own in jobs { own.size > 0 }
+  claim result.size == jobs.size
+  claim every i in 0..jobs.size {
+    any j in 0..jobs.size { not result[j] and jobs[j].has_all(jobs[i]) }
+  }
+
+  claim every i in 0..jobs.size {
+    every j in 0..jobs.size {
+      i == j or result[i] or result[j] or not jobs[j].has_all(jobs[i])
+    }
+  }
+
+  var offering = Map<Job, List<Size>>()
+  for at, own in jobs {
+    invariant every i in 0..at {
+      every job in jobs[i] { offering.get(job)?.has(i) == true }
+    }
+
+    for job in own { offering.get_or_insert(job, []).push(at) }
+  }
+
+  var is_repeat = List.filled(jobs.size, false)
+  for at in reverse 0..jobs.size {
+    invariant every i in 0..jobs.size {
+      any j in 0..jobs.size { not is_repeat[j] and jobs[j].has_all(jobs[i]) }
+    }
+
+    invariant every i in 0..at { not is_repeat[i] }
+    invariant every i in at..jobs.size {
+      every j in 0..jobs.size {
+        i == j or is_repeat[i] or is_repeat[j] or not jobs[j].has_all(jobs[i])
+      }
+    }
+
+    rivals = offering[jobs[at].keys()[0]]
+    if rivals.any(other => other != at and not is_repeat[other] and jobs[other].has_all(jobs[at])) {
+      is_repeat[at] = true
+    }
+  }
+
+  is_repeat
+}
+
+// Leaves a fix out if another offers every edit that it does. The rest keep their order.
+fn without_repeats(fixes: [Fix]) -> List<Fix> {
+  claim repeat_nothing(result) and every fix in result { fixes.has(fix) }
+  claim every fix in fixes {
+    any kept in result { kept.covers(fix) }
+  }
+
+  jobs = fixes.map(fix => Set.of(fix.alternatives.map(proposal => proposal.job())))
+  prove every i in 0..fixes.size {
+    every j in 0..fixes.size { jobs[j].has_all(jobs[i]) == fixes[j].covers(fixes[i]) }
+  }
+
+  is_repeat = find_repeats(jobs)
+  var kept = List<Fix>()
+  for at, fix in fixes {
+    invariant repeat_nothing(kept)
+    invariant every own in kept {
+      any i in 0..at { not is_repeat[i] and identical(own, fixes[i]) }
+    }
+
+    invariant every i in 0..at {
+      is_repeat[i] or any own in kept { identical(own, fixes[i]) }
+    }
+
+    if not is_repeat[at] { kept.push(fix) }
+  }
+
+  kept
+}
+
 // Returns the fixes that clear most first. Each outcome is that of making just that one edit.
 pub fn propose_fixes(survey: Survey) -> List<Fix> {
   claim every fix in result { are_exact(fix.alternatives, survey) }
+  claim repeat_nothing(result)
 
   var fixes = List<Fix>()
   causes = gather_causes(survey, standing => find_causes(survey.family, standing))
@@ -267,7 +347,7 @@ pub fn propose_fixes(survey: Survey) -> List<Fix> {
   for cause, markets in lone { fixes.append(fixes_for(survey, cause, markets)) }
 
   fixes.sort_by(fix => fix.alternatives[0].rank())
-  fixes
+  without_repeats(fixes)
 }
 
 pub spec fn Proposal.does_good_in(self, markets: [MarketCode]) -> Bool {
@@ -287,38 +367,7 @@ pub spec fn are_needed_in(markets: [MarketCode], needed: [Fix], fixes: [Fix]) ->
   })
     and every fix in fixes {
       every proposal in fix.alternatives {
-        if proposal.does_good_in(markets) { proposal.is_among(needed) }
-      }
-    }
-}
-
-// Returns each fix's alternatives that do some good in these markets. What's left of another
-// market's fix, such as a split, may be just what some other fix offers, and then it has none.
-fn useful_alternatives(fixes: [Fix], markets: [MarketCode]) -> List<List<Proposal>> {
-  claim are_useful_in(markets, result, fixes)
-
-  var useful = fixes.map(fix => fix.alternatives.filter(proposal => proposal.helps_in(markets)))
-  for at in reverse 0..fixes.size {
-    // No useful alternative is lost, since a fix is emptied only while another has all of its own.
-    invariant useful.size == fixes.size and are_useful_in(markets, useful, fixes)
-
-    if useful[at].size == fixes[at].alternatives.size { continue }
-    left = replace(edit useful[at], [])
-    if not useful.any(other => left.all(proposal => other.has(proposal))) { useful[at] = left }
-  }
-
-  useful
-}
-
-spec fn are_useful_in(markets: [MarketCode], groups: [List<Proposal>], fixes: [Fix]) -> Bool {
-  (every group in groups {
-    every proposal in group { proposal.does_good_in(markets) and proposal.is_among(fixes) }
-  })
-    and every fix in fixes {
-      every proposal in fix.alternatives {
-        if proposal.does_good_in(markets) {
-          any group in groups { group.has(proposal) }
-        }
+        if proposal.does_good_in(markets) { proposal.is_offered_by(needed) }
       }
     }
 }
@@ -344,26 +393,33 @@ pub spec fn clear_most_first(fixes: [Fix], markets: [MarketCode]) -> Bool {
 pub fn needed_in(fixes: [Fix], markets: [MarketCode]) -> List<Fix> {
   claim are_needed_in(markets, result, fixes)
   claim clear_most_first(result, markets)
+  claim repeat_nothing(result)
 
-  groups = useful_alternatives(fixes, markets)
-  var needed = List<Fix>()
-  for done, useful in groups {
-    invariant every fix in needed {
-      every proposal in fix.alternatives {
+  var useful = List<Fix>()
+  for done, fix in fixes {
+    invariant every own in useful {
+      own.leads_with_best_in(markets) and every proposal in own.alternatives {
         proposal.does_good_in(markets) and proposal.is_among(fixes)
       }
     }
 
-    invariant every fix in needed { fix.leads_with_best_in(markets) }
     invariant every i in 0..done {
-      every proposal in groups[i] { proposal.is_among(needed) }
+      every proposal in fixes[i].alternatives {
+        if proposal.does_good_in(markets) { proposal.is_among(useful) }
+      }
     }
 
-    if useful.is_empty() { continue }
-    needed.push(Fix { alternatives: useful.sorted_by(proposal => proposal.rank(markets)) })
-    prove every proposal in useful { needed[needed.size - 1].alternatives.has(proposal) }
+    left = fix.alternatives.filter(proposal => proposal.helps_in(markets))
+    if left.is_empty() { continue }
+    narrowed = Fix { alternatives: left.sorted_by(proposal => proposal.rank(markets)) }
+    prove narrowed.leads_with_best_in(markets)  // Without this step, the search is slow.
+    useful.push(narrowed)
+    prove every proposal in fix.alternatives {
+      if proposal.does_good_in(markets) { useful[useful.size - 1].alternatives.has(proposal) }
+    }
   }
 
+  var needed = without_repeats(useful)
   spec unsorted = needed
   needed.sort_by(fix => fix.alternatives[0].rank(markets))
   prove every fix in unsorted { needed.has(fix) }

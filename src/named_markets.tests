@@ -4,6 +4,7 @@ import ./family_json { read_family }
 import ./fixes { Fix, Proposal }
 import ./outcome { Effect, Impact }
 import ./readiness { Report, UnknownCodes, assess, assess_in }
+import ./repeats { edits_in }
 import ./samples { charted, full_chart, jackets, shop, three_shops }
 import ./wording { instruction }
 import ./worlds { World }
@@ -100,19 +101,17 @@ fn best_first<T: Copy>(items: [T], good: fn(T) -> (Int, Int, Int)) -> List<T> {
   taken
 }
 
-// A fix that lost alternatives gives way to one that has more than it, or has the same and either
-// lost none or comes earlier.
+// A fix gives way to one that offers more than it does, or the same and comes earlier.
 fn expected_fixes(full: [Fix], codes: [MarketCode]) -> List<List<Proposal>> {
   useful = full.map(fix => best_first(fix.alternatives, proposal => good_done(proposal, codes)))
-  is_whole = List.filled_by(full.size, i => useful[i].size == full[i].alternatives.size)
+  edits = useful.map(alternatives => edits_in(alternatives))
   var kept = List<List<Proposal>>()
   for i, own in useful {
     gives_way = any j in 0..full.size {
-      own.all(proposal => useful[j].has(proposal))
-        and (useful[j].any(proposal => not own.has(proposal)) or is_whole[j] or j < i)
+      edits[j].has_all(edits[i]) and (edits[j].size > edits[i].size or j < i)
     }
 
-    if is_whole[i] or not (own.is_empty() or gives_way) { kept.push(own) }
+    if not own.is_empty() and not gives_way { kept.push(own) }
   }
 
   best_first(kept, alternatives => good_done(alternatives[0], codes))
