@@ -1,9 +1,7 @@
 # Notes
 
 ## Open questions
-- **With `--market`, should a fix say what it does in the other markets?** It's taken that it should,
-  since rule 3 has it name every variant that it clears. So a fix that Japan needs can also say
-  "clears in US, DE", though those don't count toward its place in the list.
+None.
 
 ## Rules that must always hold
 1. A buyer never sees two variants with the same choices in one market, whichever units I used and
@@ -73,6 +71,7 @@
 - A fix is one edit for all markets, unless that would lower a variant, replace a value that another
   market accepts, or need a value that can't suit them all. Then it's an override for each market. A
   translation's override is in the market's own language, such as fr-CA, which others may read too.
+- A missing category is the exception. It gets a fix for each market.
 - Where only the seller knows the value, a fix says which values its promise holds for. Values that
   lead to another outcome are separate alternatives.
 - In a fix, "not already in use" rules out the attribute's values and their translations, the names
@@ -113,6 +112,8 @@
 - The fixes for named markets are the full report's, less the alternatives that do no good in any of
   them. So one edit still has to suit the other markets too. Those that do equally well in the named
   markets keep the full report's order.
+- With `--market`, a fix also says what it does in the other markets. So one that Japan needs can say
+  "clears in US, DE", though those don't count toward its place in the list.
 - In every report, a fix is left out if another offers every edit that it does. Of two that offer
   just the same edits, the earlier stays. Fixes that only overlap both stay, whole. A translation is
   one edit however its original is spelled.

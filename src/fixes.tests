@@ -98,6 +98,15 @@ test "a category is chosen from the market's leaves" {
     == [`Set the shared category for DE to "jackets" or "vests": DE/A`]
 }
 
+test "a missing category gets a fix for each market, though one edit would do" {
+  var family = jackets("", [`"size": 1`])
+  family.shared.everywhere.clear()
+  expect advice(family, [shop("", "US"), shop("")]) == [
+    `Set the shared category for US to "jackets" or "vests": US/A`,
+    `Set the shared category for DE to "jackets" or "vests": DE/A`,
+  ]
+}
+
 test "either twin can be relabeled, or the later one removed" {
   market = shop(`"size": {"format": {"options": [["S", "small"], "M", "L"]}}`)
   expect advice(jackets("", [`"size": "S"`, `"size": "small"`, `"size": "L"`]), [market]) == [
