@@ -286,7 +286,6 @@ fn find_repeats(jobs: [Set<Job>]) -> List<Bool> {
       any j in 0..jobs.size { not is_repeat[j] and jobs[j].has_all(jobs[i]) }
     }
 
-    invariant every i in 0..at { not is_repeat[i] }
     invariant every i in at..jobs.size {
       every j in 0..jobs.size {
         i == j or is_repeat[i] or is_repeat[j] or not jobs[j].has_all(jobs[i])
@@ -396,32 +395,15 @@ pub fn needed_in(fixes: [Fix], markets: [MarketCode]) -> List<Fix> {
   claim repeat_nothing(result)
 
   var useful = List<Fix>()
-  for done, fix in fixes {
-    invariant every own in useful {
-      own.leads_with_best_in(markets) and every proposal in own.alternatives {
-        proposal.does_good_in(markets) and proposal.is_among(fixes)
-      }
-    }
-
-    invariant every i in 0..done {
-      every proposal in fixes[i].alternatives {
-        if proposal.does_good_in(markets) { proposal.is_among(useful) }
-      }
-    }
-
+  for fix in fixes {
     left = fix.alternatives.filter(proposal => proposal.helps_in(markets))
     if left.is_empty() { continue }
     narrowed = Fix { alternatives: left.sorted_by(proposal => proposal.rank(markets)) }
     prove narrowed.leads_with_best_in(markets)  // Without this step, the search is slow.
     useful.push(narrowed)
-    prove every proposal in fix.alternatives {
-      if proposal.does_good_in(markets) { useful[useful.size - 1].alternatives.has(proposal) }
-    }
   }
 
   var needed = without_repeats(useful)
-  spec unsorted = needed
   needed.sort_by(fix => fix.alternatives[0].rank(markets))
-  prove every fix in unsorted { needed.has(fix) }
   needed
 }

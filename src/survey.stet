@@ -345,7 +345,6 @@ fn Survey.run(self, trial: Trial) -> Outcome {
 
   var outcome: Outcome = []
   for done, standing in @standings {
-    invariant every i in 0..done { trial.can_be_judged_in(@markets[i]) }
     invariant every families: List<Family> {
       if every market in @markets { trial.leads_to(families, @family, market) } {
         is_outcome_across(@markets[..done], outcome, @family, families)

@@ -141,8 +141,6 @@ proof fn filled_layers_are_swapped(
   claim swap.relates_layers(one.shared, other.shared, market)
   claim swap.relates_layers(one.variants[sku], other.variants[sku], market)
 
-  prove one.variants.has(sku) and other.variants.has(sku)
-
   if slot is :detail(detail) {
     if detail.skus is some(skus) {
       if skus.has(sku) {
@@ -155,8 +153,6 @@ proof fn filled_layers_are_swapped(
           other.variants[sku],
         )
       }
-    } else {
-      layers_are_swapped(swap, before_one.shared, detail, market, one.shared, other.shared)
     }
   }
 }

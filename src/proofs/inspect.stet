@@ -53,7 +53,6 @@ proof fn like_offers_have_all_the_same_gaps(one: Offer, other: Offer, first: [Ga
   require one.is_like(other), one.are_all_gaps(first), other.are_all_gaps(second)
   claim first == second
 
-  prove one.attributes() == other.attributes()
   prove every attribute in one.attributes() { one.gaps(attribute) returns _ }
   prove every attribute in one.attributes() { other.gaps(attribute) returns _ }
   prove every attribute in one.attributes() { one.gaps(attribute) == other.gaps(attribute) } by {

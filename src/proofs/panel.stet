@@ -44,7 +44,6 @@ pub proof fn like_values_give_the_same_findings(
 
   attribute = slot.attribute()
   swap = Swap { attribute, first, second }
-  prove probe.variants.has(sku)
   fillings_are_swapped(swap, slot, tried, part, whole, family, sku, market.code)
   fillings_are_swapped(
     Swap { attribute, first: sample, second: first },

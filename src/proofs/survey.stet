@@ -439,7 +439,6 @@ proof fn like_value_is_a_revision(
   } by {
     if slot.applies_in(market) and skus.has(sku) {
       prove tried.variants.keys().has(sku) and whole.variants.keys().has(sku)
-      prove can_be_inspected(tried, sku, market) and can_be_inspected(whole, sku, market)
       like_values_give_the_same_findings(
         panel, responses, slot, sample, first, second, probe, tried, whole, part, family, sku,
         market,
