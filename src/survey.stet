@@ -107,7 +107,16 @@ fn Survey.regrouped(self, standing: Standing, skus: [Sku]) -> Map<Sku, Verdict> 
     prove profiles == profiles_of(part, standing.market)
   }
 
-  Map.of(verdicts, verdict => (verdict.sku, verdict))
+  spec listed = verdicts
+  var by_sku = Map<Sku, Verdict>()
+  for done, verdict in take verdicts {
+    invariant every i in 0..done { by_sku.has(listed[i].sku) }
+    invariant every sku, found in by_sku { found.sku == sku and listed.has(found) }
+
+    by_sku[copy verdict.sku] = verdict
+  }
+
+  by_sku
 }
 
 // Tries keeping some variants and moving some to a new family. Any others are removed.
