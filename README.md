@@ -182,14 +182,14 @@ grows faster if most values of every choice have aliases that are translated dif
 1,000 variants in one market took 6 seconds.
 
 Values that the markets treat alike are tried just once. So thirty variants that lacked 80
-attributes, of 50 options each, took 0.3 seconds in ten markets, and 300 took 3 seconds. But each
-value is tried if it's for a choice or the category, or if it has to be `same`, `distinct` or
-translated. With all 80 attributes like that, the thirty took 15 seconds, and 1,000 variants in 166
-colors took over a minute when half of them lacked their color.
+attributes, of 50 options each, took under half a second in ten markets, and 300 took 4 seconds. But
+each value is tried if it's for a choice or the category, or if it has to be `same`, `distinct` or
+translated. With all 80 attributes `same`, the thirty took 15 seconds, and 1,000 variants in 166
+colors took about a minute when half of them lacked their color.
 
-Of a market's long lists, only a few values are tried. With 20,000
-categories or 50,000 brands in three markets, a typo on 300 variants takes under half a second, and
-300 different typos take 6 to 11 seconds. So did a condition that named 10,000 of the brands.
+Of a market's long lists, only a few values are tried. With 20,000 categories or 50,000 brands in
+three markets, a typo on 300 variants takes under half a second, or about a second if a condition
+names 10,000 of the brands. 300 different typos take 6 to 11 seconds.
 
 With charts, 1,000 variants that lacked 166 rows took a quarter of a second. A fix that can move a
 variant tries each row, so one pair of twins took a second with a chart of 5,000 rows.

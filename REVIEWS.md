@@ -1,4 +1,6 @@
 # Reviews
+Each review says what was seen at its commit. Since then, bugs 1, 2, 5, 6 and 8 have been mended, and
+bug 12 has become a rule. The owner has left the points that were theirs to decide as they are.
 
 ## 2027-01-08, at 92d4616
 I ran the built command on:
