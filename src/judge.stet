@@ -111,6 +111,8 @@ pub fn judge_in(family: Family, market: Market) -> Judgment {
     conflicts: conflicts[index],
   })
 
+  // No SKU is repeated, so each verdict is found at its own position.
+  prove every i in 0..skus.size { family.variants.keys().find(skus[i]) == i }
   proof listed_variants_agree(verdicts, family, market)
   proof listed_variants_are_converted(verdicts, family, market)
   Judgment { market: market.code, verdicts }

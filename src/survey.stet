@@ -13,7 +13,9 @@ import ./judge {
   judge_in, profile_of, profiles_of, verdict_on,
 }
 import ./market { Market }
-import ./outcome { Effect, Impact, Outcome, effect_in, effect_on, is_outcome_across, is_outcome_of }
+import ./outcome {
+  Effect, Impact, Outcome, effect_in, effect_on, is_outcome_across, is_outcome_of, verdict_among,
+}
 import ./panel { Panel, Responses, is_only_judged, like_values_give_the_same_findings }
 import ./profile { Profile }
 import ./value { Value }
@@ -138,6 +140,16 @@ fn Survey.divided(self, standing: Standing, kept: [Sku], moved: [Sku]) -> Outcom
       is_outcome_in(standing.market, outcome, @family, families)
     }
   } by {
+    // Each variant is judged in the family that it ends up in.
+    prove every sku: Sku {
+      (first.get(sku) else second.get(sku)) == verdict_among(families, standing.market, sku)
+    }
+
+    // It had the verdict that the standing holds.
+    prove every before in standing.verdicts {
+      verdict_on(@family, standing.market, before.sku) == before
+    }
+
     effects_make_outcome(standing, effects, outcome, @family, families)
   }
 

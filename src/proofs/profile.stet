@@ -46,6 +46,22 @@ proof fn like_offers_have_the_same_readings(
   }
 }
 
+proof fn same_looks_make_one_list(
+  one: Offer,
+  other: Offer,
+  language: Language,
+  first: List<Look>?,
+  second: List<Look>?,
+) {
+  require lists_looks(first, one, language), lists_looks(second, other, language)
+  require one.excerpt.choices == other.excerpt.choices
+  require every choice in one.excerpt.choices {
+    one.look(choice, language) == other.look(choice, language)
+  }
+
+  claim first == second
+}
+
 proof fn like_offers_have_the_same_profile(one: Offer, other: Offer) {
   require one.is_like(other), Profile.of(one) returns _, Profile.of(other) returns _
   claim Profile.of(one) == Profile.of(other)
@@ -59,7 +75,16 @@ proof fn like_offers_have_the_same_profile(one: Offer, other: Offer) {
     }
   }
 
-  prove every i in 0..first.looks.size { first.looks[i] == second.looks[i] }
+  prove every i in 0..first.looks.size { first.looks[i] == second.looks[i] } by {
+    same_looks_make_one_list(
+      one,
+      other,
+      one.excerpt.market.languages[i],
+      first.looks[i],
+      second.looks[i],
+    )
+  }
+
   prove first.looks == second.looks
 
   prove one.attributes() == other.attributes()

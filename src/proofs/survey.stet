@@ -355,6 +355,10 @@ proof fn filling_a_part_is_enough(
 
   claim every market: Market { is_revised(whole, family, slot, changed, market) }
 
+  // Filling adds no variant, and drops none.
+  prove whole.variants.keys() == family.variants.keys()
+    and every sku in family.variants.keys() { changed.variants.has(sku) == skus.has(sku) }
+
   prove every market: Market {
     every sku in family.variants.keys() {
       if slot.applies_in(market) and skus.has(sku) {
