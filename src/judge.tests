@@ -39,7 +39,7 @@ fn sized(sizes: [Str]) -> Family {
   jackets("", variants.map(details => details[..]))
 }
 
-test "nor does a fraction, a space in a number or a typographer's mark" {
+test "a fraction, a space in a number or a typographer's mark doesn't hide a twin" {
   pair = each(
     ["10½", "10.5"],
     ["10 1/2", "10,5"],
@@ -55,7 +55,7 @@ test "nor does a fraction, a space in a number or a typographer's mark" {
   expect statuses(sized(pair), shop("")) == "blocked blocked"
 }
 
-test "nor does a unit's point before a bracket or punctuation" {
+test "a unit's point before a bracket or punctuation doesn't hide a twin" {
   pair = each(
     ["Small (8 oz.)", "Small (8 oz)"],
     ["8 oz., Mint", "8 oz, Mint"],
@@ -66,12 +66,12 @@ test "nor does a unit's point before a bracket or punctuation" {
   expect statuses(sized(pair), shop("")) == "blocked blocked"
 }
 
-test "another amount is another size, and another word's point counts" {
+test "sizes differ if their amounts do, or by a point after a word that isn't a unit" {
   pair = each(["Small (8 oz.)", "Small (9 oz)"], ["Vol. (2)", "Vol (2)"])
   expect statuses(sized(pair), shop("")) == "ready ready"
 }
 
-test "nor does a half size next to another number" {
+test "a half size next to another number doesn't hide a twin" {
   pair = each(
     ["15½/34", "15.5/34"],
     ["9½/10½", "9.5/10.5"],
@@ -84,7 +84,7 @@ test "nor does a half size next to another number" {
   expect statuses(sized(pair), shop("")) == "blocked blocked"
 }
 
-test "the other number still counts, and a typed run of slashes is a label" {
+test "the number beside a half size tells sizes apart, and a typed run of slashes is a label" {
   pair = each(
     ["15½/34", "15½/35"],
     ["9/9½", "9½/9"],
@@ -116,7 +116,7 @@ test "options, conditions and rows read a fraction and a unit's point as twins d
   expect report.unused_rows.is_empty()
 }
 
-test "other slashes are labels, and a market may still list two spellings of one size" {
+test "6/8 and 32/34 are labels, and a market may list two spellings of one size" {
   pair = each(["3/4", "6/8"], ["32/34", "16/17"], ["10½", "101/2"], ["0", "00"])
   expect statuses(sized(pair), shop("")) == "ready ready"
   market = shop(`"size": {"format": {"options": [["10.5", "10½"], "11"]}}`)
@@ -327,7 +327,7 @@ test "an amount is read just as it's meant, or else it's said to have two readin
   expect messages(family, market)[0].ends_with("can be read in two ways") == is_unclear
 }
 
-test "elsewhere an unclear amount is accepted, but matches only what's spelled the same" {
+test "an unclear amount that isn't a choice or a measure is accepted, and matches just its spelling" {
   (named, is_match) =
     each(("1.125 G", true), ("1125 mg", false), ("1125 g", false), ("1,125 g", false))
   family = jackets(`"net": "1.125g"`, [`"size": 1`], language: "de")

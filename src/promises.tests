@@ -126,20 +126,20 @@ test "any way of following a fix clears just what it says, and harms nothing" (s
   check_promises(world.family(), world.markets())
 }
 
-test "so it does on many charted worlds, since moves between rows are rare" {
+test "fixes keep their promises on many charted worlds, since moves between rows are rare" {
   set_time_limit(120s)
   world = World.draw_charted(u64(each(0..300)))
   check_promises(world.family(), world.markets())
 }
 
-test "so it does if leaving a row brings another category, which asks other things of the choice" {
+test "fixes keep their promises if leaving a row brings a category that asks more of the choice" {
   chart =
     `"size": {"M": {"details": {"category": "vests"}}, "L": {"details": {"category": "vests"}}}`
   size = each(`{"max_length": 2}`, `{"format": {"options": ["S"]}}`)
   check_promises(charted(chart, ["M", "M"]), [shop("", for_jackets: `"size": ` + size)])
 }
 
-test "so it does for a mass that has to be written briefly" {
+test "fixes keep their promises for a mass that has to be written briefly" {
   market = shop(`
     "weight": {"need": "required", "max_length": 5, "format": {"measure": "mass", "min": "1 lb"}}
     `)
@@ -148,7 +148,7 @@ test "so it does for a mass that has to be written briefly" {
 }
 
 // Random worlds seldom line these up, so every combination is tried.
-test "so it does for choices that are written as aliases, whether or not they're translated" {
+test "fixes keep their promises for choices that are written as aliases, translated or not" {
   set_time_limit(120s)
   (first, second) = (each("S", "Small"), each("petite", "M", "Medium"))
   translation = each("", `"S": "M"`, `"Small": "Klein"`, `"Small": "medium"`, `"M": "petite"`)
@@ -160,7 +160,7 @@ test "so it does for choices that are written as aliases, whether or not they're
   check_promises(family, [shop(size), shop(size, "AT", `"de-AT", "en"`)])
 }
 
-test "so it does where a market's amounts have three decimals, and no fix writes one unclearly" {
+test "fixes keep their promises for amounts with three decimals, and write none unclearly" {
   (language, attribute) = (each("en", "de"), each("size", "weight"))
   format = each(
     `"text"`,

@@ -35,7 +35,7 @@ test "a survey's shortcuts give the outcome that judging afresh does" (
   }
 }
 
-test "so they do for an edit of any row, even one that starts a chart converting" (
+test "a survey agrees with judging afresh on any row's edit, even one that starts converting" (
   seed: u64,
   word: Word,
 ) {
@@ -54,7 +54,7 @@ test "so they do for an edit of any row, even one that starts a chart converting
   }
 }
 
-test "so they do for each of several values, though some of them aren't tried" {
+test "a survey groups values as judging each afresh does, though some of them aren't tried" {
   set_time_limit(120s)
   world = World.draw_each(u64(each(0..100)))
   (family, markets) = (world.family(), world.markets())

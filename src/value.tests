@@ -145,7 +145,7 @@ test "a unit's point that joins it to a letter or a digit is kept" {
   expect key(written) != key(written.replace(".", ""))
 }
 
-test "no other space joins digits, and no other point is dropped" {
+test "only a space between thousands joins digits, and only a unit's point is dropped" {
   written = each("10 20", "1 0000", "1234 567", "0 500", "1.5 000")
   expect key(written) != key(written.replace(" ", ""))
   expect key("No. 5") != key("No 5") and key("5 pcs.") != key("5 pcs") and key("m.") != key("m")
@@ -189,7 +189,7 @@ test "no character that can't be seen makes a value, or tells two apart" {
   }
 }
 
-test "accents and the digits of a label do" {
+test "accents and the digits of a label tell values apart" {
   expect key("rose") != key("rosé") and key("0") != key("00")
 }
 

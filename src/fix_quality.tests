@@ -133,7 +133,7 @@ test "a gap gets a fix if one new value would raise the variant and harm no othe
   })
 }
 
-test "that search covers an amount that the rest of the listing writes briefly, which has a fix" {
+test "an amount that the rest of the listing writes briefly has a fix, which `can_be_raised` finds" {
   family = jackets("", [
     `"size": "S", "chest": "30.48cm"`,
     `"size": "M", "chest": "12 in"`,
