@@ -1,9 +1,8 @@
 import ./family { Family }
-import ./family_json { read_family }
 import ./judge { judge }
 import ./market { Market }
 import ./readiness { assess }
-import ./samples { chart_without_japans_l, charted, full_chart, sized_shop, three_shops }
+import ./samples { chart_without_japans_l, charted, full_chart, jackets, sized_shop, three_shops }
 import ./wording { remarks }
 
 // Returns each finding, so whatever isn't named is ready.
@@ -23,12 +22,13 @@ test "a row is picked by the normalized value, and not by an alias" {
 }
 
 test "a variant with no conversion is missing its size, and isn't listed under the unconverted one" {
-  var family = charted(chart_without_japans_l(), ["S", "M", "L", "S/Navy", "M/Navy", "L/Navy"])
-  expect findings(family, three_shops()) == ["JP/C size is missing", "JP/F size is missing"]
+  (last, expected): (Str, List<Text>) = each(
+    ("L/Navy", ["JP/C size is missing", "JP/F size is missing"]),
+    (`L/Navy; JP: "size": "LL"`, ["JP/C size is missing"]),
+  )
 
-  family.variants["F"].by_market["JP"] = Map()
-  family.variants["F"].by_market["JP"]["size"] = samples.value("LL")
-  expect findings(family, three_shops()) == ["JP/C size is missing"]
+  family = charted(chart_without_japans_l(), ["S", "M", "L", "S/Navy", "M/Navy", last])
+  expect findings(family, three_shops()) == expected
 }
 
 test "even a null in an unused row makes a chart convert" {
@@ -43,20 +43,24 @@ test "two rows that convert to one size make twins in just that market" {
 
 // Each of `notes` is JSON for one place, from most specific to least, or is empty to leave it out.
 fn noted(notes: [Str]) -> List<Text> {
-  var source: Text = `
-    {
-      "name": "Jacket", "language": "en", "choices": ["size", "color"],
-      "variants": [{"sku": "A", "markets": {"DE": {<0> "x": 1}}, "details": {<1> "size": "48"}}],
-      "charts": {"size": {"48": {"markets": {"DE": {<2> "x": 1}}, "details": {<3> "x": 1}}}},
-      "markets": {"DE": {<4> "x": 1}}, "details": {<5> "category": "jackets", "color": "Red"}
-    }
-    `
-  for place, note in notes {
-    source = source.replace("<{place}>", if note == "" { "" } else { "\"note\": {note}," })
-  }
+  [variant_in_de, variant, row_in_de, row, shared_in_de, shared] = notes.map(note => if note == "" {
+    "\"x\": 1"
+  } else {
+    "\"x\": 1, \"note\": {note}"
+  }) else panic("there are six places")
+
+  family = jackets(
+    "\"color\": \"Red\", {shared}",
+    ["\"size\": 48, {variant}; DE: {variant_in_de}"],
+    """
+      "charts": \{"size": \{"48": \{"markets": \{"DE": \{{row_in_de}\}\}, "details": \{{row}\}\}\}\},
+      "markets": \{"DE": \{{shared_in_de}\}\}
+      """,
+    `"size", "color"`,
+  )
 
   market = sized_shop("DE", `, "note": {"need": "required", "format": {"options": ["ok"]}}`)
-  findings(read_family(source), [market])
+  findings(family, [market])
 }
 
 test "a row's values come between the variant's and the family's" {

@@ -1,6 +1,5 @@
 import ./change { Phrase, filled }
-import ./samples { jackets, shop, value }
-import ./worlds { tag }
+import ./samples { jackets, shop, tag, value }
 
 const tags: List<Text> = ["zh", "zh-hans", "zh-hant", "zh-hant-hk", "zh-hant-tw", "en"]
 
@@ -16,7 +15,7 @@ test "a reader is shown the closest text that serves them, and a translation win
   (written_in, read_in) = (each(tags), each(tags))
   market = shop("", languages: "\"{read_in}\"")
   for subset in 0..1 << tags.size {
-    var family = Family { ..jackets("", [""]), language: tag(written_in) }
+    var family = jackets("", [""], language: written_in)
     var texts = List<(Int, Text)>()
     for index, language in tags {
       if (subset >> index) % 2 == 0 { continue }

@@ -2,7 +2,7 @@ import ./family { Family }
 import ./market { Market }
 import ./readiness { assess }
 import ./samples {
-  chart_without_japans_l, charted, full_chart, jackets, shop, sized_shop, three_shops, value,
+  chart_without_japans_l, charted, full_chart, jackets, shop, sized_shop, three_shops,
 }
 import ./wording { instruction }
 
@@ -253,14 +253,13 @@ test "a listing's invalid brand is replaced all at once, wherever it was given" 
 }
 
 test "a missing conversion is fixed once, in its row" {
-  var family = charted(chart_without_japans_l(), ["S", "M", "L", "S/Navy", "M/Navy", "L/Navy"])
-  expect advice(family, three_shops())
-    == [`Set size in the size row "L" for JP to "S" or "LL": JP/C JP/F`]
+  (last, expected) = each(
+    ("L/Navy", `Set size in the size row "L" for JP to "S" or "LL": JP/C JP/F`),
+    (`L/Navy; JP: "size": "LL"`, `Set size in the size row "L" for JP to "LL" or "S": JP/C`),
+  )
 
-  family.variants["F"].by_market["JP"] = Map()
-  family.variants["F"].by_market["JP"]["size"] = value("LL")
-  expect advice(family, three_shops())
-    == [`Set size in the size row "L" for JP to "LL" or "S": JP/C`]
+  family = charted(chart_without_japans_l(), ["S", "M", "L", "S/Navy", "M/Navy", last])
+  expect advice(family, three_shops()) == [expected]
 }
 
 test "a row is added under the family's first spelling" {

@@ -1,8 +1,6 @@
-import ./family { Family }
 import ./market { Market }
 import ./market_json { read_markets }
 import ./samples { gap_name, jackets, shop }
-import ./worlds { tag }
 
 // Returns the gaps of a size M jacket with these details, with a "!" after each one that blocks.
 fn gaps_of(details: Str, market: Market, more: Str = "") -> Text {
@@ -60,7 +58,7 @@ test "each of a market's languages needs the variant's own text translated" {
 
 test "a family's own text isn't replaced by a translation into a broader language" {
   french = `"translations": {"fr": {"title": {"Tuque": "Bonnet en laine"}}}`
-  family = Family { ..jackets(`"title": "Tuque"`, [`"size": "M"`], french), language: tag("fr-CA") }
+  family = jackets(`"title": "Tuque"`, [`"size": "M"`], french, language: "fr-CA")
   title = `"title": {"need": "required", "translation": "required", "max_length": 10}`
   expect find_gaps(Excerpt.of(family, "A", shop(title, "CA", `"fr-CA"`))) == []
   expect find_gaps(Excerpt.of(family, "A", shop(title, "FR", `"fr-FR"`))).map(gap_name)

@@ -1,4 +1,4 @@
-fn tag(text: Str) -> Language { Language.read(text) else panic("the test gives a tag") }
+import ./samples { tag }
 
 test "a language serves its broader and narrower forms, but not its neighbors" {
   expect tag("zh-Hant-TW").fallbacks() == [tag("zh-hant-tw"), tag("zh-hant"), tag("zh")]

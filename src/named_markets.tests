@@ -1,6 +1,5 @@
 // Reports on just some of the markets.
 import ./family { MarketCode }
-import ./family_json { read_family }
 import ./fixes { Fix, Proposal }
 import ./outcome { Effect, Impact }
 import ./readiness { Report, UnknownCodes, assess, assess_in }
@@ -62,17 +61,7 @@ test "what clears most in the named market comes first, whatever it clears elsew
 }
 
 test "a split that each market needs isn't listed again for those that weren't named" {
-  family = read_family(`
-    {
-      "name": "Jacket", "language": "en", "choices": ["size"], "details": {"category": "jackets"},
-      "variants": [
-        {"sku": "A", "details": {"size": 1}},
-        {"sku": "B", "details": {"size": 2},
-         "markets": {"US": {"category": "vests"}, "DE": {"category": "vests"}}}
-      ]
-    }
-    `)
-
+  family = jackets("", [`"size": 1`, `"size": 2; US: "category": "vests"; DE: "category": "vests"`])
   markets = ["US", "DE"].map(code => shop("", code))
   code = each("US", "DE")
   expect assess(family, markets).fixes.size == 2

@@ -1,5 +1,4 @@
 // No job is listed twice, in the full report or in one on named markets.
-import ./family_json { read_family }
 import ./fixes { Proposal }
 import ./readiness { Report, assess, assess_in }
 import ./samples { jackets, shop }
@@ -15,18 +14,12 @@ fn advice(report: Report) -> List<List<Text>> {
 }
 
 test "a variant that's an outsider for another reason in each market is moved just once" {
-  family = read_family(`
-    {
-      "name": "Jacket", "language": "en", "choices": ["size"],
-      "details": {"category": "jackets", "brand": "Nordvik"},
-      "variants": [
-        {"sku": "A", "details": {"size": "S"}},
-        {"sku": "B", "details": {"size": "M"}},
-        {"sku": "C", "details": {"size": "L"}},
-        {"sku": "D", "details": {"size": "S", "brand": "Fjell"}, "markets": {"DE": {"category": "vests"}}}
-      ]
-    }
-    `)
+  family = jackets(`"brand": "Nordvik"`, [
+    `"size": "S"`,
+    `"size": "M"`,
+    `"size": "L"`,
+    `"size": "S", "brand": "Fjell"; DE: "category": "vests"`,
+  ])
 
   markets = [shop(`"brand": {"consistency": "same"}`, "US"), shop("")]
   codes: List<Text> = each([], ["US"])

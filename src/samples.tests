@@ -2,6 +2,7 @@
 import ./family { Family }
 import ./family_json { read_family }
 import ./finding { Gap }
+import ./language { Language }
 import ./market { Market }
 import ./market_json { read_markets }
 import ./measure { Notation }
@@ -11,8 +12,11 @@ pub fn value(text: Str, notation: Notation = :decimal_point) -> Value {
   Value.read(text, notation) else panic("the test's value isn't blank")
 }
 
-// Returns a family of jackets that vary by size. Each of `variants` is the inside of a
-// variant's JSON details, and their SKUs are A, B, C and so on. `more` is further JSON fields.
+pub fn tag(text: Str) -> Language { Language.read(text) else panic("the test gives a tag") }
+
+// Returns a family of jackets that vary by size. Each of `variants` is the inside of a variant's
+// JSON details, which may be followed by those for single markets, as in
+// `"size": "M"; DE: "size": 48`. Their SKUs are A, B, C and so on. `more` is further JSON fields.
 pub fn jackets(
   shared: Str,
   variants: [Str],
@@ -20,11 +24,7 @@ pub fn jackets(
   choices: Str = `"size"`,
   language: Str = "en",
 ) -> Family {
-  var listed = List<Text>()
-  for index, details in variants {
-    listed.push("\{\"sku\": \"{Char(u8(65 + index))}\", \"details\": \{{details}\}\}")
-  }
-
+  listed = List.filled_by(variants.size, at => variant_json("{Char(u8(65 + at))}", variants[at]))
   read_family("""
     \{
       "name": "Jacket", "language": "{language}", "choices": [{choices}], {with_comma(more)}
@@ -32,6 +32,16 @@ pub fn jackets(
       "variants": [{listed.join(", ")}]
     \}
     """)
+}
+
+fn variant_json(sku: Str, variant: Str) -> Text {
+  parts = variant.split(';').list()
+  markets = parts[1..].map(part => {
+    (code, some(details)) = part.cut(':') else panic("a colon follows the market's code")
+    "\"{code.trim()}\": \{{details}\}"
+  })
+
+  "\{\"sku\": \"{sku}\", \"details\": \{{parts[0]}\}, \"markets\": \{{markets.join(", ")}\}\}"
 }
 
 fn with_comma(fields: Str) -> Text {
@@ -95,11 +105,13 @@ pub const full_chart = `
 
 pub fn chart_without_japans_l() -> Text { full_chart.replace(`, "JP": {"size": "LL"}`, "") }
 
-// Each variant is a size, and then a slash and a color unless it's Red.
+// Each variant is a size, and then a slash and a color unless it's Red. Details for single markets
+// may follow, as they do for `jackets`.
 pub fn charted(charts: Str, variants: [Str], shared: Str = "") -> Family {
   details = variants.map(variant => {
-    (size, color) = variant.cut('/')
-    "\"size\": \"{size}\", \"color\": \"{color else "Red"}\""
+    end = variant.find_or_end(';')
+    (size, color) = variant[..end].cut('/')
+    "\"size\": \"{size}\", \"color\": \"{color else "Red"}\"{variant[end..]}"
   })
 
   jackets(shared, details.map(text => text[..]), "\"charts\": \{{charts}\}", `"size", "color"`)

@@ -1,8 +1,8 @@
 import ./change { Cell, Detail, Phrase, RefusedCell }
 import ./chart { RowName }
 import ./outcome { preview }
-import ./samples { value }
-import ./worlds { Field, Word, World, language_tags, tag }
+import ./samples { tag, value }
+import ./worlds { Field, Word, World, language_tags }
 
 test "a survey's shortcuts give the outcome that judging afresh does" (
   seed: u64,

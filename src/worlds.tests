@@ -6,7 +6,7 @@ import ./family { Family, Layer, Phrasebook, Translation }
 import ./language { Language }
 import ./market { Market }
 import ./market_json { read_markets }
-import ./samples
+import ./samples { tag }
 import ./value { Value }
 
 // Each field has two formats, so that markets and categories can disagree about its values.
@@ -332,8 +332,6 @@ pub fn World.draw_charted(seed: u64) -> World {
 pub fn World.draw_each(seed: u64) -> World {
   if each(false, true) { World.draw_charted(seed) } else { World.draw(seed) }
 }
-
-pub fn tag(text: Str) -> Language { Language.read(text) else panic("the test gives a tag") }
 
 fn World.value(self, text: Str) -> Value { samples.value(text, tag(@language).notation()) }
 
