@@ -1,21 +1,11 @@
-import ./family { Family }
-import ./judge { judge }
-import ./market { Market }
 import ./readiness { assess }
 import ./samples { chart_without_japans_l, charted, full_chart, jackets, sized_shop, three_shops }
-import ./wording { remarks }
-
-// Returns each finding, so whatever isn't named is ready.
-fn findings(family: Family, markets: [Market]) -> List<Text> {
-  judge(family, markets).flat_map(judgment => judgment.verdicts.flat_map(verdict => {
-    remarks(verdict).map(remark => "{judgment.market}/{verdict.sku} {remark.message}")
-  }))
-}
+import ./summaries { findings }
 
 test "a row is picked by the normalized value, and not by an alias" {
   expect findings(charted(full_chart, ["S", " m ", "L"]), three_shops()) == []
   expect findings(charted(full_chart, ["S", "medium", "L"]), three_shops())
-    == ["DE/B size is missing", "JP/B size is missing"]
+    == ["DE/B missing: size is missing", "JP/B missing: size is missing"]
   expect assess(charted(full_chart, ["S", " m ", "L"]), three_shops()).unused_rows == []
   expect assess(charted(full_chart, ["S", "medium", "L"]), three_shops()).unused_rows
     == [RowName { choice: "size", value: samples.value("M") }]
@@ -23,8 +13,8 @@ test "a row is picked by the normalized value, and not by an alias" {
 
 test "a variant with no conversion is missing its size, and isn't listed under the unconverted one" {
   (last, expected): (Str, List<Text>) = each(
-    ("L/Navy", ["JP/C size is missing", "JP/F size is missing"]),
-    (`L/Navy; JP: "size": "LL"`, ["JP/C size is missing"]),
+    ("L/Navy", ["JP/C missing: size is missing", "JP/F missing: size is missing"]),
+    (`L/Navy; JP: "size": "LL"`, ["JP/C missing: size is missing"]),
   )
 
   family = charted(chart_without_japans_l(), ["S", "M", "L", "S/Navy", "M/Navy", last])
@@ -33,12 +23,14 @@ test "a variant with no conversion is missing its size, and isn't listed under t
 
 test "even a null in an unused row makes a chart convert" {
   family = charted(`"size": {"XL": {"markets": {"JP": {"size": null}}}}`, ["M"])
-  expect findings(family, [sized_shop("US"), sized_shop("JP")]) == ["JP/A size is missing"]
+  expect findings(family, [sized_shop("US"), sized_shop("JP")]) == ["JP/A missing: size is missing"]
 }
 
 test "two rows that convert to one size make twins in just that market" {
-  expect findings(charted(full_chart.replace("50", "48"), ["S", "M", "L"]), three_shops())
-    == ["DE/B has the same choices as C", "DE/C has the same choices as B"]
+  expect findings(charted(full_chart.replace("50", "48"), ["S", "M", "L"]), three_shops()) == [
+    "DE/B indistinguishable: has the same choices as C",
+    "DE/C indistinguishable: has the same choices as B",
+  ]
 }
 
 // Each of `notes` is JSON for one place, from most specific to least, or is empty to leave it out.
@@ -66,9 +58,9 @@ fn noted(notes: [Str]) -> List<Text> {
 test "a row's values come between the variant's and the family's" {
   var notes = [`"a"`, `"b"`, `"c"`, `"d"`, `"e"`, `"f"`]
   for place in 0..notes.size {
-    expect noted(notes) == ["DE/A note {notes[place]} isn't accepted"]
+    expect noted(notes) == ["DE/A invalid: note {notes[place]} isn't accepted"]
     notes[place] = ""
   }
 
-  expect noted(["", "", "", "null", `"e"`, `"f"`]) == ["DE/A note is missing"]
+  expect noted(["", "", "", "null", `"e"`, `"f"`]) == ["DE/A missing: note is missing"]
 }

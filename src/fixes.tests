@@ -1,27 +1,8 @@
-import ./family { Family }
-import ./market { Market }
 import ./readiness { assess }
 import ./samples {
   chart_without_japans_l, charted, full_chart, jackets, shop, sized_shop, three_shops,
 }
-import ./wording { instruction }
-
-// Returns each alternative of each fix, with the variants that it clears.
-fn advice(family: Family, markets: [Market]) -> List<Text> {
-  var lines = List<Text>()
-  for fix in propose_fixes(Survey.new(family, markets)) {
-    for index, proposal in fix.alternatives {
-      var line = "{if index == 0 { "" } else { "or " }}{instruction(proposal.action)}:"
-      for impact in proposal.outcome {
-        if impact.effect == :cleared { line += " {impact.market}/{impact.sku}" }
-      }
-
-      lines.push(line)
-    }
-  }
-
-  lines
-}
+import ./summaries { advice }
 
 test "one shared edit clears every variant in every market" {
   markets = [
@@ -30,7 +11,7 @@ test "one shared edit clears every variant in every market" {
   ]
 
   expect advice(jackets(each("", `"weight": 800`), [`"size": 1`, `"size": 2`]), markets)
-    == ["Set the shared weight to a mass from 28.349523125 g to 2000 g: DE/A DE/B US/A US/B"]
+    == ["Set the shared weight to a mass from 28.349523125 g to 2000 g: clears DE/A DE/B US/A US/B"]
   expect advice(jackets(`"weight": "800 g"`, [`"size": 1`]), markets) == []
 }
 
@@ -47,8 +28,10 @@ test "an attribute that goes by color is asked for once for each color, with the
     choices: `"size", "color"`,
   )
 
-  expect advice(family, [shop(`"image": {"need": "recommended"}`)])
-    == ["Set image on D, E to any text: DE/D DE/E", "Set image on C to any text: DE/C"]
+  expect advice(family, [shop(`"image": {"need": "recommended"}`)]) == [
+    "Set image on D, E to any text: clears DE/D DE/E",
+    "Set image on C to any text: clears DE/C",
+  ]
 }
 
 test "an option that brings another requirement isn't said to clear anything" {
@@ -57,17 +40,19 @@ test "an option that brings another requirement isn't said to clear anything" {
     "source": {"need": "required", "when": [{"attribute": "fill", "is": ["down"]}]}
     `)
 
-  expect advice(jackets("", [`"size": 1`]), [market])
-    == [`Set the shared fill to "wool" or "kapok": DE/A`, `or Set the shared fill to "down":`]
+  expect advice(jackets("", [`"size": 1`]), [market]) == [
+    `Set the shared fill to "wool" or "kapok": clears DE/A`,
+    `or Set the shared fill to "down": helps DE/A`,
+  ]
 }
 
 test "a fix stays in its own market if it would block another, or replace a value that's accepted" {
   family = jackets("", [`"size": "M"`])
   us = shop(`"warning": {"need": "required", "when": [{"attribute": "hood"}]}`, "US")
   expect advice(family, [shop(`"hood": {"need": "required"}`), us])
-    == ["Set the shared hood for DE to any text: DE/A"]
+    == ["Set the shared hood for DE to any text: clears DE/A"]
   expect advice(family, [shop(`"size": {"format": {"options": [38]}}`), us])
-    == [`Set size on A for DE to "38": DE/A`]
+    == [`Set size on A for DE to "38": clears DE/A`]
 }
 
 test "one translation serves every market that can use it" {
@@ -78,7 +63,7 @@ test "one translation serves every market that can use it" {
   ]
 
   expect advice(jackets(`"title": "Coat"`, [`"size": 1`], french), markets)
-    == [`Translate title "Coat" into fr as any text, up to 10 characters: FR/A CA/A`]
+    == [`Translate title "Coat" into fr as any text, up to 10 characters: clears FR/A CA/A`]
 }
 
 test "a translation that France accepts isn't replaced to suit Canada" {
@@ -89,30 +74,30 @@ test "a translation that France accepts isn't replaced to suit Canada" {
   ]
 
   expect advice(jackets(`"title": "Hat"`, [`"size": 1`], french), markets)
-    == [`Translate title "Hat" into fr-ca as any text, up to 10 characters: CA/A`]
+    == [`Translate title "Hat" into fr-ca as any text, up to 10 characters: clears CA/A`]
 }
 
 test "a category is chosen from the market's leaves" {
   family = jackets("", [`"size": 1`], `"markets": {"DE": {"category": "hats"}}`)
   expect advice(family, [shop("")])
-    == [`Set the shared category for DE to "jackets" or "vests": DE/A`]
+    == [`Set the shared category for DE to "jackets" or "vests": clears DE/A`]
 }
 
 test "a missing category gets a fix for each market, though one edit would do" {
   var family = jackets("", [`"size": 1`])
   family.shared.everywhere.clear()
   expect advice(family, [shop("", "US"), shop("")]) == [
-    `Set the shared category for US to "jackets" or "vests": US/A`,
-    `Set the shared category for DE to "jackets" or "vests": DE/A`,
+    `Set the shared category for US to "jackets" or "vests": clears US/A`,
+    `Set the shared category for DE to "jackets" or "vests": clears DE/A`,
   ]
 }
 
 test "either twin can be relabeled, or the later one removed" {
   market = shop(`"size": {"format": {"options": [["S", "small"], "M", "L"]}}`)
   expect advice(jackets("", [`"size": "S"`, `"size": "small"`, `"size": "L"`]), [market]) == [
-    `Set size on B to "M": DE/A DE/B`,
-    `or Set size on A to "M": DE/A DE/B`,
-    "or Remove B: DE/A",
+    `Set size on B to "M": clears DE/A DE/B`,
+    `or Set size on A to "M": clears DE/A DE/B`,
+    "or Remove B: clears DE/A",
   ]
 }
 
@@ -131,15 +116,15 @@ test "the stray twin is the one that's removed, even if it comes first" {
   ])
 
   us = shop(needs_title + `, "size": {"format": {"options": ["S", ["M", "Medium"]]}}`, "US")
-  expect advice(family, [us]) == ["Remove A: US/B", "Set title on A to any text:"]
+  expect advice(family, [us]) == ["Remove A: clears US/B", "Set title on A to any text: helps US/A"]
   expect advice(family, [us, shop(needs_title)])
-    == ["Set title on A to any text: DE/A", "Remove A: US/B"]
+    == ["Set title on A to any text: helps US/A, clears DE/A", "Remove A: clears US/B"]
 }
 
 test "of three twins, the earliest of those that would be ready stays" {
   (first, removal) = each(
-    (`"size": "M"`, "Remove A, C: DE/B"),
-    (`"size": "M", "title": "Coat"`, "Remove B, C: DE/A"),
+    (`"size": "M"`, "Remove A, C: clears DE/B"),
+    (`"size": "M", "title": "Coat"`, "Remove B, C: clears DE/A"),
   )
 
   family = jackets("", [first, `"size": "M", "title": "Coat"`, `"size": "M", "title": "Coat"`])
@@ -158,8 +143,8 @@ test "one new translation tells every pair of twins apart" {
 
   family = jackets("", variants, german, `"size", "color"`)
   expect advice(family, [shop(`"color": {"translation": "required"}`)]) == [
-    `Translate color "Navy" into de as any text, not already in use: DE/A DE/B DE/C DE/D`,
-    `or Translate color "Royal" into de as any text, not already in use: DE/A DE/B DE/C DE/D`,
+    `Translate color "Navy" into de as any text, not already in use: clears DE/A DE/B DE/C DE/D`,
+    `or Translate color "Royal" into de as any text, not already in use: clears DE/A DE/B DE/C DE/D`,
   ]
 }
 
@@ -169,23 +154,25 @@ test "a new translation can't be another name for an option that's in use" {
     `)
 
   expect advice(jackets("", [`"size": "Small"`, `"size": "M"`]), [market])[1]
-    == `Translate size "M" into de as any text, not already in use, other than "S": DE/B`
+    == `Translate size "M" into de as any text, not already in use, other than "S": clears DE/B`
 }
 
 test "outsiders move together, and one that would still be blocked isn't said to be cleared" {
   family =
     jackets("", [`"size": 1`, `"size": 2`, `"size": 3, "category": "vests"`, `"category": "vests"`])
 
-  expect advice(family, [shop("")])[..2]
-    == ["Move C, D to a separate listing: DE/C", `or Set category on C, D to "jackets": DE/C`]
+  expect advice(family, [shop("")])[..2] == [
+    "Move C, D to a separate listing: clears DE/C, helps DE/D",
+    `or Set category on C, D to "jackets": clears DE/C, helps DE/D`,
+  ]
 }
 
 test "an identifier is asked for one variant at a time" {
   market = shop(`"ean": {"need": "required", "consistency": "distinct"}`)
   expect advice(jackets("", [`"size": 1`, `"size": 2`]), [market])
-    == ["Set ean on A to any text: DE/A", "Set ean on B to any text: DE/B"]
+    == ["Set ean on A to any text: clears DE/A", "Set ean on B to any text: clears DE/B"]
   expect advice(jackets(`"ean": 7`, [`"size": 1`, `"size": 2`]), [market])[0]
-    == "Set ean on A to any text, not already in use: DE/A DE/B"
+    == "Set ean on A to any text, not already in use: clears DE/A DE/B"
 }
 
 test "one barcode isn't proposed for every variant where another market needs them to differ" {
@@ -195,9 +182,9 @@ test "one barcode isn't proposed for every variant where another market needs th
   ]
 
   expect advice(jackets("", [`"size": 1`, `"size": 2`]), markets) == [
-    "Set the shared ean for US to any text: US/A US/B",
-    "Set ean on A to any text: US/A DE/A",
-    "Set ean on B to any text: US/B DE/B",
+    "Set the shared ean for US to any text: clears US/A US/B",
+    "Set ean on A to any text: clears US/A DE/A",
+    "Set ean on B to any text: clears US/B DE/B",
   ]
 }
 
@@ -212,7 +199,7 @@ test "a variant gets a fix of its own if no one value suits its whole group" {
 
   market = shop(`"size": {"format": {"options": ["S", "M"]}}`)
   expect advice(jackets("", variants, choices: `"size", "color"`), [market])
-    == [`Set size on E to "S": DE/E`]
+    == [`Set size on E to "S": clears DE/E`]
 }
 
 test "a measure that has to be short still gets a fix" {
@@ -221,22 +208,22 @@ test "a measure that has to be short still gets a fix" {
     `)
 
   expect advice(jackets("", [`"size": 1`]), [market])
-    == ["Set the shared weight to a mass of at most 30000 g, up to 6 characters: DE/A"]
+    == ["Set the shared weight to a mass of at most 30000 g, up to 6 characters: clears DE/A"]
 }
 
 test "a size that's too long can keep its meaning under a shorter name" {
   market = shop(`"size": {"format": {"options": [["M", "medium"], "L"]}, "max_length": 3}`)
   expect advice(jackets("", [`"size": "medium"`, `"size": "L"`]), [market])
-    == [`Set size on A to "M": DE/A`]
+    == [`Set size on A to "M": clears DE/A`]
 }
 
 test "a fix writes an amount so that the family can read it in just one way" {
   market =
     shop(`"net": {"need": "required", "format": {"options": ["1.500 g", "2,500 g", "3.125 g"]}}`)
   expect advice(jackets("", [`"size": 1`]), [market])
-    == [`Set the shared net to "1.500 g" or "3.125 g": DE/A`]
+    == [`Set the shared net to "1.500 g" or "3.125 g": clears DE/A`]
   expect advice(jackets("", [`"size": 1`], language: "de"), [market])
-    == [`Set the shared net to "1.5 g" or "3.1250 g": DE/A`]
+    == [`Set the shared net to "1.5 g" or "3.1250 g": clears DE/A`]
 }
 
 const only_acme = `"brand": {"consistency": "same", "format": {"options": ["Acme"]}}`
@@ -244,18 +231,19 @@ const only_acme = `"brand": {"consistency": "same", "format": {"options": ["Acme
 test "a brand that isn't accepted can be replaced or moved out, in one fix" {
   family = jackets(`"brand": "Acme"`, [`"size": 1`, `"size": 2, "brand": "Bolt"`])
   expect advice(family, [shop(only_acme)])
-    == [`Set brand on B to "Acme": DE/B`, "or Move B to a separate listing:"]
+    == [`Set brand on B to "Acme": clears DE/B`, "or Move B to a separate listing: unblocks DE/B"]
 }
 
 test "a listing's invalid brand is replaced all at once, wherever it was given" {
   family = jackets(`"brand": "Bolt"`, [`"size": 1`, `"size": 2`, `"size": 3, "brand": "BOLT"`])
-  expect advice(family, [shop(only_acme)]) == [`Set brand on A, B, C to "Acme": DE/A DE/B DE/C`]
+  expect advice(family, [shop(only_acme)])
+    == [`Set brand on A, B, C to "Acme": clears DE/A DE/B DE/C`]
 }
 
 test "a missing conversion is fixed once, in its row" {
   (last, expected) = each(
-    ("L/Navy", `Set size in the size row "L" for JP to "S" or "LL": JP/C JP/F`),
-    (`L/Navy; JP: "size": "LL"`, `Set size in the size row "L" for JP to "LL" or "S": JP/C`),
+    ("L/Navy", `Set size in the size row "L" for JP to "S" or "LL": clears JP/C JP/F`),
+    (`L/Navy; JP: "size": "LL"`, `Set size in the size row "L" for JP to "LL" or "S": clears JP/C`),
   )
 
   family = charted(chart_without_japans_l(), ["S", "M", "L", "S/Navy", "M/Navy", last])
@@ -264,20 +252,20 @@ test "a missing conversion is fixed once, in its row" {
 
 test "a row is added under the family's first spelling" {
   expect advice(charted(full_chart, ["S", "medium", "L", "MEDIUM/Navy"]), three_shops()) == [
-    `Set size in the size row "medium" for DE to "48": DE/B DE/D`,
-    `Set size in the size row "medium" for JP to "S" or "L": JP/B JP/D`,
+    `Set size in the size row "medium" for DE to "48": clears DE/B DE/D`,
+    `Set size in the size row "medium" for JP to "S" or "L": clears JP/B JP/D`,
   ]
 }
 
 test "the twins that two rows make share one fix, in either row" {
   chart = full_chart.replace("50", "48")
   expect advice(charted(chart, ["S", "M", "L"]), three_shops())[0]
-    == `Set size in the size row "L" for DE to "50": DE/B DE/C`
+    == `Set size in the size row "L" for DE to "50": clears DE/B DE/C`
 
   lines = advice(charted(chart, ["S", "M", "L", "L/Navy", "M/Navy"]), three_shops())
   expect lines[..2] == [
-    `Set size in the size row "L" for DE to "50": DE/B DE/C DE/D DE/E`,
-    `or Set size in the size row "M" for DE to "50": DE/B DE/C DE/D DE/E`,
+    `Set size in the size row "L" for DE to "50": clears DE/B DE/C DE/D DE/E`,
+    `or Set size in the size row "M" for DE to "50": clears DE/B DE/C DE/D DE/E`,
   ]
   expect lines[2..].all(line => line.starts_with("or Set color on"))
 }
@@ -288,9 +276,9 @@ test "what a chart mentions is asked for once for each row, and never shared" {
   variants = ["S", "M", "S/Navy", "M/Navy", "S/Olive", "M/Olive"]
   markets = [sized_shop("US", needs_image)]
   expected: List<Text> = [
-    `Set image in the color row "Red" to any text: US/A US/B`,
-    `Set image in the color row "Navy" to any text: US/C US/D`,
-    `Set image in the color row "Olive" to any text: US/E US/F`,
+    `Set image in the color row "Red" to any text: clears US/A US/B`,
+    `Set image in the color row "Navy" to any text: clears US/C US/D`,
+    `Set image in the color row "Olive" to any text: clears US/E US/F`,
   ]
 
   chart = `"color": {"Red": {"details": {"image": null}}}`
@@ -302,10 +290,12 @@ test "a faulty value is fixed where it's kept, for one market if another accepts
   chart = `"color": {"Red": {"details": {"image": "crimson.jpg"}}}`
   family = charted(chart, ["S", "M", "S/Navy"], `"image": "general.jpg"`)
   strict = shop(`"image": {"format": {"options": ["a"]}}`)
-  expect advice(family, [strict])
-    == [`Set image in the color row "Red" to "a": DE/A DE/B`, `Set the shared image to "a": DE/C`]
+  expect advice(family, [strict]) == [
+    `Set image in the color row "Red" to "a": clears DE/A DE/B`,
+    `Set the shared image to "a": clears DE/C`,
+  ]
   expect advice(family, [strict, sized_shop("US", needs_image)])[0]
-    == `Set image in the color row "Red" for DE to "a": DE/A DE/B`
+    == `Set image in the color row "Red" for DE to "a": clears DE/A DE/B`
 }
 
 test "an identifier, a withdrawn value and one with no choice to go by are fixed on the variant" {
@@ -314,22 +304,22 @@ test "an identifier, a withdrawn value and one with no choice to go by are fixed
   markets = [sized_shop("US", needs_image)]
   distinct = shop(`"image": {"need": "required", "consistency": "distinct"}`)
   expect advice(family, [distinct, markets[0]]) == [
-    "Set image on A to any text: DE/A US/A",
-    `Set image in the color row "Red" for US to any text: US/A`,
+    "Set image on A to any text: clears DE/A US/A",
+    `Set image in the color row "Red" for US to any text: clears US/A`,
   ]
 
   family.variants["A"].everywhere["image"] = none
-  expect advice(family, markets) == ["Set image on A to any text: US/A"]
-  expect advice(charted(chart, ["S/"]), markets).has("Set image on A to any text:")
+  expect advice(family, markets) == ["Set image on A to any text: clears US/A"]
+  expect advice(charted(chart, ["S/"]), markets).has("Set image on A to any text: helps US/A")
 }
 
 test "a variant gets a fix of its own if no one value suits its whole row" {
   market = shop(`"size": {"format": {"options": [46, 48]}}`)
   variants = ["S", "M", "L", "M/Navy", "L/Navy"]
   expect advice(charted(full_chart, variants), [market, sized_shop("US")])
-    == [`Set size on E for DE to "46": DE/E`]
+    == [`Set size on E for DE to "46": clears DE/E`]
   expect advice(charted(full_chart.replace("50", "48"), variants), [market, sized_shop("US")])
-    .has(`Set size on E for DE to "46": DE/D DE/E`)
+    .has(`Set size on E for DE to "46": clears DE/D DE/E`)
 }
 
 const chart_with_chests = `
@@ -340,14 +330,6 @@ const chart_with_chests = `
   }
   `
 
-fn effects_of(wanted: Str, family: Family, markets: [Market]) -> List<Text> {
-  assess(family, markets).fixes
-    .flat_map(fix => fix.alternatives)
-    .filter(proposal => instruction(proposal.action) == wanted)
-    .flat_map(proposal => proposal.outcome)
-    .map(impact => "{impact.market}/{impact.sku} {impact.effect}")
-}
-
 test "a twin is moved to another row, with all that follows" {
   markets = [sized_shop("US"), sized_shop("DE", `, "chest": {"need": "required"}`)]
   family = charted(chart_with_chests, ["S", "M", "M"])
@@ -357,26 +339,27 @@ test "a twin is moved to another row, with all that follows" {
     expect judgment.verdicts.map(verdict => verdict.is_twin()) == [false, true, true]
   }
 
-  expect effects_of(`Set size on C to "L"`, family, markets)
-    == ["US/B cleared", "US/C cleared", "DE/B cleared", "DE/C cleared"]
+  move = `Set size on C to "L"`
+  expect advice(family, markets).filter(line => line.contains(move))
+    == ["{move}: clears US/B US/C DE/B DE/C"]
 
   chestless = charted(chart_with_chests.replace(`"chest": "40 in"`, ""), ["S", "M", "M"])
-  expect effects_of(`Set size on C to "L"`, chestless, markets)
-    == ["US/B cleared", "US/C cleared", "DE/B cleared", "DE/C helped"]
+  expect advice(chestless, markets).filter(line => line.contains(move))
+    == ["or {move}: clears US/B US/C DE/B, helps DE/C"]
 }
 
 test "where every market converts, only the rows' values are offered" {
   expect advice(charted(full_chart, ["S", "M", "M"]), [sized_shop("DE")])
       .filter(line => line.contains("size on C"))
-    == [`Set size on C to "L": DE/B DE/C`]
+    == [`Set size on C to "L": clears DE/B DE/C`]
   expect advice(charted(full_chart, ["S", ""]), [sized_shop("DE"), sized_shop("JP")])
-    == [`Set size on B to "M" or "L": DE/B JP/B`]
+    == [`Set size on B to "M" or "L": clears DE/B JP/B`]
 }
 
 test "a value that's not already in use doesn't name a row" {
   expect advice(charted(full_chart, [""]), [shop("", "US"), sized_shop("DE")]) == [
-    `Set size on A to "S" or "M" or "L": US/A DE/A`,
-    "or Set size on A to any text, not already in use: US/A",
+    `Set size on A to "S" or "M" or "L": clears US/A DE/A`,
+    "or Set size on A to any text, not already in use: clears US/A",
   ]
 }
 
@@ -389,7 +372,7 @@ test "a row is offered even if it's named by an alias, however long the market's
 
 test "a variant isn't moved for one market if another accepts its conversion" {
   family = charted(full_chart.replace(`"L": {`, `"XL": {`), ["S", "XL"])
-  expect advice(family, three_shops()) == [`Set size on B for US to "M" or "L": US/B`]
+  expect advice(family, three_shops()) == [`Set size on B for US to "M" or "L": clears US/B`]
 }
 
 test "a row is offered only if its name suits the category that it brings" {
@@ -402,5 +385,5 @@ test "a row is offered only if its name suits the category that it brings" {
     `
 
   market = shop("", for_jackets: `"size": {"format": {"options": ["XL"]}}`)
-  expect advice(charted(chart, ["?"]), [market]) == [`Set size on A to "XL" or "S": DE/A`]
+  expect advice(charted(chart, ["?"]), [market]) == [`Set size on A to "XL" or "S": clears DE/A`]
 }

@@ -2,6 +2,7 @@ import ./family { Origin }
 import ./model { plain_findings, plain_status, written_out }
 import ./readiness { assess }
 import ./samples { gap_name, jackets, shop }
+import ./summaries { findings }
 import ./wording { remarks }
 import ./worlds { Field, World }
 
@@ -280,10 +281,6 @@ test "a child can ask less, but only of the variants that it speaks of" {
     == "ready ready ready ready"
 }
 
-fn messages(family: Family, market: Market) -> List<Text> {
-  judge_in(family, market).verdicts.flat_map(remarks).map(each => "{each.kind}: {each.message}")
-}
-
 test "a weight that could be a thousand times more isn't guessed at" {
   variants = [
     `"size": 1, "weight": "1.500 g"`,
@@ -296,9 +293,9 @@ test "a weight that could be a thousand times more isn't guessed at" {
   market = shop(`"weight": {"need": "required", "format": {"measure": "mass", "max": "1 kg"}}`)
   german = jackets("", variants, language: "de")
   expect statuses(german, market) == "blocked ready ready ready blocked"
-  expect messages(german, market) == [
-    `invalid: weight "1.500 g" can be read in two ways`,
-    `invalid: weight "1 001 g" isn't accepted`,
+  expect findings(german, [market]) == [
+    `DE/A invalid: weight "1.500 g" can be read in two ways`,
+    `DE/E invalid: weight "1 001 g" isn't accepted`,
   ]
 
   expect statuses(jackets("", variants, language: "en-US"), market)
@@ -308,7 +305,7 @@ test "a weight that could be a thousand times more isn't guessed at" {
 test "a size that could be a thousand times more is invalid" {
   family = jackets("", [`"size": "1,500 g"`, `"size": "1500 g"`])
   expect statuses(family, shop("")) == "blocked ready"
-  expect messages(family, shop("")) == [`invalid: size "1,500 g" can be read in two ways`]
+  expect findings(family, [shop("")]) == [`DE/A invalid: size "1,500 g" can be read in two ways`]
 }
 
 test "an amount is read just as it's meant, or else it's said to have two readings" {
@@ -324,7 +321,7 @@ test "an amount is read just as it's meant, or else it's said to have two readin
   family = jackets("", ["\"size\": \"{written}\"", "\"size\": \"{meant}\""], language: language)
   market = shop(each("", `"size": {"format": {"measure": "mass"}}`))
   expect statuses(family, market) == if is_unclear { "blocked ready" } else { "blocked blocked" }
-  expect messages(family, market)[0].ends_with("can be read in two ways") == is_unclear
+  expect findings(family, [market])[0].ends_with("can be read in two ways") == is_unclear
 }
 
 test "an unclear amount that isn't a choice or a measure is accepted, and matches just its spelling" {
@@ -357,7 +354,7 @@ test "every finding agrees with a plain model that sees one country at a time" (
     expect judgment.verdicts.map(verdict => verdict.sku) == world.skus
     expect judgment.verdicts.map(finding_names) == expected
     expect judgment.verdicts.map(verdict => "{verdict.status()}")
-      == expected.map(findings => plain_status(findings))
+      == expected.map(names => plain_status(names))
   }
 }
 

@@ -1,16 +1,11 @@
 // Reports on just some of the markets.
 import ./family { MarketCode }
 import ./fixes { Fix, Proposal }
-import ./outcome { Effect, Impact }
+import ./outcome { Effect }
 import ./readiness { Report, UnknownCodes, assess, assess_in }
-import ./repeats { edits_in }
 import ./samples { charted, full_chart, jackets, shop, three_shops }
-import ./wording { instruction }
+import ./summaries { advice, edits_in }
 import ./worlds { World }
-
-fn instructions(report: Report) -> List<List<Text>> {
-  report.fixes.map(fix => fix.alternatives.map(proposal => instruction(proposal.action)))
-}
 
 test "a caller is told of each unknown code, once" {
   family = charted(full_chart, ["S"])
@@ -30,19 +25,16 @@ test "naming every market, or none, gives the full report" (seed: u64) {
 test "a fix doesn't block a market that wasn't named, or replace a value that it accepts" {
   family = jackets("", [`"size": "M"`])
   us = shop(`"warning": {"need": "required", "when": [{"attribute": "hood"}]}`, "US")
-  expect instructions(assess_in(family, [shop(`"hood": {"need": "required"}`), us], ["DE"]))
-    == [["Set the shared hood for DE to any text"]]
-  expect instructions(
-    assess_in(family, [shop(`"size": {"format": {"options": [38]}}`), us], ["DE"])
-  ) == [[`Set size on A for DE to "38"`]]
+  expect advice(family, [shop(`"hood": {"need": "required"}`), us], ["DE"])
+    == ["Set the shared hood for DE to any text: clears DE/A"]
+  expect advice(family, [shop(`"size": {"format": {"options": [38]}}`), us], ["DE"])
+    == [`Set size on A for DE to "38": clears DE/A`]
 }
 
 test "a fix still names what it clears in a market that wasn't named" {
   markets = ["US", "DE"].map(code => shop(`"brand": {"need": "required"}`, code))
-  report = assess_in(jackets("", [`"size": 1`]), markets, ["DE"])
-  expect instructions(report) == [["Set the shared brand to any text"]]
-  expect report.fixes[0].alternatives[0].outcome
-    == ["US", "DE"].map(market => Impact { market, sku: "A", effect: :cleared })
+  expect advice(jackets("", [`"size": 1`]), markets, ["DE"])
+    == ["Set the shared brand to any text: clears US/A DE/A"]
 }
 
 test "what clears most in the named market comes first, whatever it clears elsewhere" {
@@ -54,10 +46,11 @@ test "what clears most in the named market comes first, whatever it clears elsew
 
   brand = `"brand": {"need": "required"}`
   markets = [shop(brand + `, "care": {"need": "required"}`), shop(brand, "US"), shop(brand, "JP")]
-  (for_brand, for_care) = ("Set brand on A to any text", "Set care on B, C to any text")
-  expect instructions(assess(family, markets)) == [[for_brand], [for_care]]
-  expect instructions(assess_in(family, markets, ["DE"])) == [[for_care], [for_brand]]
-  expect instructions(assess_in(family, markets, ["JP"])) == [[for_brand]]
+  for_brand = "Set brand on A to any text: clears DE/A US/A JP/A"
+  for_care = "Set care on B, C to any text: clears DE/B DE/C"
+  expect advice(family, markets) == [for_brand, for_care]
+  expect advice(family, markets, ["DE"]) == [for_care, for_brand]
+  expect advice(family, markets, ["JP"]) == [for_brand]
 }
 
 test "a split that each market needs isn't listed again for those that weren't named" {
@@ -65,8 +58,10 @@ test "a split that each market needs isn't listed again for those that weren't n
   markets = ["US", "DE"].map(code => shop("", code))
   code = each("US", "DE")
   expect assess(family, markets).fixes.size == 2
-  expect instructions(assess_in(family, markets, [code]))
-    == [["Move B to a separate listing", "Set category on B for {code} to \"jackets\""]]
+  expect advice(family, markets, [code]) == [
+    "Move B to a separate listing: clears US/B DE/B",
+    "or Set category on B for {code} to \"jackets\": clears {code}/B",
+  ]
 }
 
 // Counts what the proposal clears, unblocks and helps in these markets.
