@@ -1,10 +1,8 @@
 #!/usr/bin/env python3
 # Runs the built program on a new product, for which ten markets each ask 80 things that it lacks.
-import json
-import os
-import pathlib
 import resource
-import subprocess
+
+from program import report_on, statuses_in
 
 codes = [f"M{number}" for number in range(10)]
 attributes = [f"a{number}" for number in range(80)]
@@ -28,28 +26,15 @@ def recommending(values):
     }
 
 
-def statuses_in(report):
-    return [variant["status"] for market in report["markets"] for variant in market["variants"]]
-
-
-def report_on(family, requirements, seconds):
-    markets = {
+def markets_asking(requirements):
+    return {
         code: {"languages": ["en"], "categories": [{"id": "jackets", "requirements": asked}]}
         for code, asked in requirements.items()
     }
-    pathlib.Path("family.json").write_text(json.dumps(family))
-    pathlib.Path("markets.json").write_text(json.dumps(markets))
-
-    command = [os.environ["PROGRAM"], "family.json", "markets.json", "--json"]
-    run = subprocess.run(command, capture_output=True, timeout=seconds)
-    assert not run.stderr, run.stderr
-    report = json.loads(run.stdout)
-    assert run.returncode == ("blocked" in statuses_in(report))
-    return report
 
 
 def check(family, requirements, seconds, first_options):
-    report = report_on(family, requirements, seconds)
+    report = report_on(family, markets_asking(requirements), seconds=seconds)
     assert statuses_in(report) == ["limited"] * len(codes) * len(family["variants"])
 
     helps_all = [
@@ -112,7 +97,8 @@ def processor_seconds(shape, values):
     family, requirements = family_in(3), recommending(values)
     shape(family, requirements)
     before = resource.getrusage(resource.RUSAGE_CHILDREN).ru_utime
-    assert len(report_on(family, requirements, 60)["fixes"]) >= len(attributes)
+    report = report_on(family, markets_asking(requirements), seconds=60)
+    assert len(report["fixes"]) >= len(attributes)
     return resource.getrusage(resource.RUSAGE_CHILDREN).ru_utime - before
 
 
