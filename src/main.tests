@@ -85,6 +85,53 @@ test "input that can't be read exits with 2, and says which file is at fault" wi
   })
 }
 
+test "a family that's refused exits with 2, and says where and why" with scenarios {
+  (fields, message) = each(
+    (`"language": "en", "choices": ["size", "size"]`, "choices[1]: is listed twice"),
+    (`"language": "en_US", "choices": ["size"]`, "language: isn't a language tag"),
+    (
+      `
+        "language": "en", "choices": ["size"],
+        "translations": {"de": {"size": {"S": "Klein"}}, "DE": {"size": {"M": "Mittel"}}}
+        `,
+      "translations.DE.size: is given twice for this language",
+    ),
+    (
+      `"language": "en", "choices": ["size"], "charts": {"size": {"15½/34": {}, "15.5/34": {}}}`,
+      "charts.size.15.5/34: is the same value as an earlier row",
+    ),
+  )
+
+  with_tool(() => {
+    write_file("wrong", caps.replace(`"language": "en", "choices": ["size"]`, fields))
+    expect run_command("wrong strict")
+      == CommandResult { exit_code: 2, stderr: "readiness: can't read the family: {message}\n" }
+  })
+}
+
+test "a markets' file that's refused exits with 2, and says where and why" with scenarios {
+  (fields, message) = each(
+    (
+      `"languages": ["en"], "categories": [{"id": "jackets"}, {"id": "JACKETS"}]`,
+      "market US has two categories named JACKETS",
+    ),
+    (
+      `"languages": ["en"], "categories": [{"id": "jackets", "requirements": {"category": {}}}]`,
+      "US.categories[0].requirements.category: is a reserved name",
+    ),
+    (
+      `"languages": [], "categories": [{"id": "jackets"}]`,
+      "US.languages: needs at least one language",
+    ),
+  )
+
+  with_tool(() => {
+    write_file("wrong", `{"US": {` + fields + `}}`)
+    expect run_command("caps wrong")
+      == CommandResult { exit_code: 2, stderr: "readiness: can't read the markets: {message}\n" }
+  })
+}
+
 fn charted_caps(charts: Str) -> Text {
   caps.replace(`["size"],`, `["size", "color"], "charts": {` + charts + `},`)
 }

@@ -18,6 +18,13 @@ expect_text() {
   grep -qF -- "$2" "$1" || { echo "expected '$2' in $1, but got: $(cat "$1")"; exit 1; }
 }
 
+expect_start() {
+  case $(cat "$1") in
+    "$2"*) ;;
+    *) echo "expected $1 to begin with '$2', but got: $(cat "$1")"; exit 1 ;;
+  esac
+}
+
 examples=$(dirname "$0")/../examples
 
 expect_exit 1 "$PROGRAM" "$examples/jacket.json" "$examples/markets.json"
@@ -41,3 +48,18 @@ expect_text err 'no such file or folder'
 expect_exit 0 "$PROGRAM" --help
 expect_text out usage
 expect_text out '--market CODE'
+
+# A report that's lost to a full disk mustn't pass for one in which nothing is blocked.
+cat > family.json <<'END'
+{"name": "Jacket", "language": "en", "choices": ["size"], "details": {"category": "jackets"},
+ "variants": [{"sku": "A", "details": {"size": "M"}}]}
+END
+echo '{"US": {"languages": ["en"], "categories": [{"id": "jackets"}]}}' > markets.json
+expect_exit 0 "$PROGRAM" family.json markets.json
+
+onto_full_disk() { "$@" > /dev/full; }
+
+for format in '' --json; do
+  expect_exit 3 onto_full_disk "$PROGRAM" family.json markets.json $format
+  expect_start err 'readiness: the output is incomplete: '
+done
