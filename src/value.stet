@@ -1,6 +1,7 @@
 // An attribute's value as someone wrote it, with the normalized forms that it's compared by.
 import unicode
-import ./folding { fold, with_decimals }
+import ./folding { fold }
+import ./fractions { with_decimals }
 import ./measure { Measure, Notation, clarified, unclear_key }
 
 pub type Value {
