@@ -5,9 +5,9 @@ import ./change { Detail, Slot }
 import ./excerpt { Excerpt }
 import ./family { Attribute, Family, MarketCode, Sku, category_attribute }
 import ./inspect { Offer }
-import ./language { Language }
 import ./market { Market }
 import ./outcome { Effect, Outcome, is_outcome_of }
+import ./repeats { repeat_nothing, without_repeats }
 import ./shortlist { LongList, most_listed }
 import ./survey { Standing, Survey }
 import ./value { Value }
@@ -57,45 +57,33 @@ spec fn are_exact(proposals: [Proposal], survey: Survey) -> Bool {
   every proposal in proposals { proposal.is_exact(survey.family, survey.markets) }
 }
 
-// What a proposal has the seller do. A translation is one job however its original is spelled.
-type Job = translate(Attribute, original: Text, Language) | other(Action)
-
-fn Proposal.job(self) -> Job {
-  if @action is :enter(:translation(phrase), _) {
-    :translate(phrase.attribute, phrase.original.key, phrase.language)
-  } else {
-    :other(@action)
-  }
-}
-
 // The ways to mend one cause, with the one that clears most first.
 pub data Fix { alternatives: List<Proposal> } where alternatives.size > 0
 
-spec fn Fix.offers(self, proposal: Proposal) -> Bool {
-  any own in @alternatives { own.job() == proposal.job() }
+// The best proposal has the lowest rank. It clears most, then unblocks most, then helps most.
+pub type Rank = List<Int>
+
+const good_effects: List<Effect> = [:cleared, :unblocked, :helped]
+
+// Counts what it does in every market.
+pub fn Proposal.rank(self) -> Rank {
+  good_effects.map(effect => -@outcome.count(impact => impact.effect == effect))
 }
 
-spec fn Fix.covers(self, other: Fix) -> Bool {
-  every proposal in other.alternatives { @offers(proposal) }
-}
+// Counts just what it does in these markets.
+pub fn Proposal.rank_in(self, markets: [MarketCode]) -> Rank {
+  claim result.size == 3 and result[0] == -@cleared_in(markets)
 
-// Whether no fix offers every edit that another does.
-pub spec fn repeat_nothing(fixes: [Fix]) -> Bool {
-  every i in 0..fixes.size {
-    every j in 0..fixes.size { i == j or not fixes[i].covers(fixes[j]) }
-  }
-}
-
-// Lower is better. If markets are given, only what it does in those counts.
-fn Proposal.rank(self, markets: [MarketCode]? = none) -> List<Int> {
-  claim result.size == 3 and if markets is some(named) { result[0] == -@cleared_in(named) }
-
-  [Effect.cleared, Effect.unblocked, Effect.helped].map(effect => {
-    -@outcome.count(impact => impact.effect == effect and markets?.has(impact.market) != false)
+  good_effects.map(effect => {
+    -@outcome.count(impact => impact.effect == effect and markets.has(impact.market))
   })
 }
 
-fn Proposal.helps_in(self, markets: [MarketCode]) -> Bool {
+pub spec fn Proposal.cleared_in(self, markets: [MarketCode]) -> Int {
+  @outcome.count(impact => impact.effect == :cleared and markets.has(impact.market))
+}
+
+pub fn Proposal.has_effect_in(self, markets: [MarketCode]) -> Bool {
   @outcome.any(impact => markets.has(impact.market))
 }
 
@@ -113,7 +101,7 @@ fn ways_to_choose(survey: Survey, slot: Slot, candidates: Candidates) -> List<Pr
   proposals
 }
 
-// A slot can reach other markets too, but is only worth filling if that helps one of these.
+// A slot can reach other markets too, but is only worth filling if it has an effect in these.
 fn ways_to_fill(survey: Survey, slot: Slot, markets: [MarketCode]) -> List<Proposal> {
   claim are_exact(result, survey)
 
@@ -124,7 +112,7 @@ fn ways_to_fill(survey: Survey, slot: Slot, markets: [MarketCode]) -> List<Propo
     if Proposal.of(:enter(slot, open), outcome) is some(proposal) { proposals.push(proposal) }
   }
 
-  proposals.filter(proposal => proposal.helps_in(markets))
+  proposals.filter(proposal => proposal.has_effect_in(markets))
 }
 
 // Whether the offer has a use for what's now in the slot, and accepts it.
@@ -253,84 +241,6 @@ fn mended_by(fixes: [Fix]) -> Set<(MarketCode, Sku, Attribute)> {
   mended
 }
 
-spec fn Proposal.is_offered_by(self, fixes: [Fix]) -> Bool {
-  any fix in fixes { fix.offers(self) }
-}
-
-// Says of each fix whether another offers all its jobs. Of two that have the same, it's the later.
-fn find_repeats(jobs: [Set<Job>]) -> List<Bool> {
-  require every own in jobs { own.size > 0 }
-  claim result.size == jobs.size
-  claim every i in 0..jobs.size {
-    any j in 0..jobs.size { not result[j] and jobs[j].has_all(jobs[i]) }
-  }
-
-  claim every i in 0..jobs.size {
-    every j in 0..jobs.size {
-      i == j or result[i] or result[j] or not jobs[j].has_all(jobs[i])
-    }
-  }
-
-  var offering = Map<Job, List<Size>>()
-  for at, own in jobs {
-    invariant every i in 0..at {
-      every job in jobs[i] { offering.get(job)?.has(i) == true }
-    }
-
-    for job in own { offering.get_or_insert(job, []).push(at) }
-  }
-
-  var is_repeat = List.filled(jobs.size, false)
-  for at in reverse 0..jobs.size {
-    invariant every i in 0..jobs.size {
-      any j in 0..jobs.size { not is_repeat[j] and jobs[j].has_all(jobs[i]) }
-    }
-
-    invariant every i in at..jobs.size {
-      every j in 0..jobs.size {
-        i == j or is_repeat[i] or is_repeat[j] or not jobs[j].has_all(jobs[i])
-      }
-    }
-
-    rivals = offering[jobs[at].keys()[0]]
-    if rivals.any(other => other != at and not is_repeat[other] and jobs[other].has_all(jobs[at])) {
-      is_repeat[at] = true
-    }
-  }
-
-  is_repeat
-}
-
-// Leaves a fix out if another offers every edit that it does. The rest keep their order.
-fn without_repeats(fixes: [Fix]) -> List<Fix> {
-  claim repeat_nothing(result) and every fix in result { fixes.has(fix) }
-  claim every fix in fixes {
-    any kept in result { kept.covers(fix) }
-  }
-
-  jobs = fixes.map(fix => Set.of(fix.alternatives.map(proposal => proposal.job())))
-  prove every i in 0..fixes.size {
-    every j in 0..fixes.size { jobs[j].has_all(jobs[i]) == fixes[j].covers(fixes[i]) }
-  }
-
-  is_repeat = find_repeats(jobs)
-  var kept = List<Fix>()
-  for at, fix in fixes {
-    invariant repeat_nothing(kept)
-    invariant every own in kept {
-      any i in 0..at { not is_repeat[i] and identical(own, fixes[i]) }
-    }
-
-    invariant every i in 0..at {
-      is_repeat[i] or any own in kept { identical(own, fixes[i]) }
-    }
-
-    if not is_repeat[at] { kept.push(fix) }
-  }
-
-  kept
-}
-
 // Returns the fixes that clear most first. Each outcome is that of making just that one edit.
 pub fn propose_fixes(survey: Survey) -> List<Fix> {
   claim every fix in result { are_exact(fix.alternatives, survey) }
@@ -347,63 +257,4 @@ pub fn propose_fixes(survey: Survey) -> List<Fix> {
 
   fixes.sort_by(fix => fix.alternatives[0].rank())
   without_repeats(fixes)
-}
-
-pub spec fn Proposal.does_good_in(self, markets: [MarketCode]) -> Bool {
-  any impact in @outcome { markets.has(impact.market) and impact.effect != :lowered }
-}
-
-pub spec fn Proposal.is_among(self, fixes: [Fix]) -> Bool {
-  any fix in fixes { fix.alternatives.has(self) }
-}
-
-// Whether `needed` offers just those of the fixes' alternatives that do some good in the markets.
-pub spec fn are_needed_in(markets: [MarketCode], needed: [Fix], fixes: [Fix]) -> Bool {
-  (every fix in needed {
-    every proposal in fix.alternatives {
-      proposal.does_good_in(markets) and proposal.is_among(fixes)
-    }
-  })
-    and every fix in fixes {
-      every proposal in fix.alternatives {
-        if proposal.does_good_in(markets) { proposal.is_offered_by(needed) }
-      }
-    }
-}
-
-spec fn Proposal.cleared_in(self, markets: [MarketCode]) -> Int {
-  @outcome.count(impact => impact.effect == :cleared and markets.has(impact.market))
-}
-
-spec fn Fix.leads_with_best_in(self, markets: [MarketCode]) -> Bool {
-  every other in @alternatives {
-    other.cleared_in(markets) <= @alternatives[0].cleared_in(markets)
-  }
-}
-
-pub spec fn clear_most_first(fixes: [Fix], markets: [MarketCode]) -> Bool {
-  (every fix in fixes { fix.leads_with_best_in(markets) }) and every i in 1..fixes.size {
-    fixes[i].alternatives[0].cleared_in(markets) <= fixes[i - 1].alternatives[0].cleared_in(markets)
-  }
-}
-
-// Returns the fixes for these markets, with what clears most there first. Their outcomes stay
-// whole, since an edit has its effects in the other markets all the same.
-pub fn needed_in(fixes: [Fix], markets: [MarketCode]) -> List<Fix> {
-  claim are_needed_in(markets, result, fixes)
-  claim clear_most_first(result, markets)
-  claim repeat_nothing(result)
-
-  var useful = List<Fix>()
-  for fix in fixes {
-    left = fix.alternatives.filter(proposal => proposal.helps_in(markets))
-    if left.is_empty() { continue }
-    narrowed = Fix { alternatives: left.sorted_by(proposal => proposal.rank(markets)) }
-    prove narrowed.leads_with_best_in(markets)  // Without this step, the search is slow.
-    useful.push(narrowed)
-  }
-
-  var needed = without_repeats(useful)
-  needed.sort_by(fix => fix.alternatives[0].rank(markets))
-  needed
 }

@@ -1,6 +1,4 @@
 // Reports on just some of the markets.
-import ./family { MarketCode }
-import ./fixes { Fix, Proposal }
 import ./outcome { Effect }
 import ./readiness { Report, UnknownCodes, assess, assess_in }
 import ./samples { charted, full_chart, jackets, shop, three_shops }
