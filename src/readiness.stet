@@ -1,10 +1,11 @@
 // The library's main entry point, which judges a family and proposes fixes.
 import ./chart { RowName }
 import ./family { Family, MarketCode, Sku }
-import ./fixes { Fix, propose_fixes }
+import ./fixes { Fix }
 import ./judge { Judgment, judge_in }
 import ./market { Market }
 import ./named_markets { are_needed_in, clear_most_first, needed_in }
+import ./remedies { propose_fixes }
 import ./repeats { repeat_nothing }
 import ./rules {
   blocks_only_for_cause, lists_no_disagreement, lists_nothing_unconverted, lists_only_compatible,
