@@ -4,12 +4,13 @@
 // family or a market names. So each named value is a candidate, and a single sample can stand for
 // all the rest. A new kind of requirement has to keep that true.
 import ./change { Slot, filled }
-import ./family { Attribute, Family, MarketCode, category_attribute }
-import ./inspect { Offer }
+import ./demands { Demand, demands_on, misplaces_an_identifier, wants_translation }
+import ./family { Family, category_attribute }
 import ./market { Market }
-import ./measure { Measure, Notation, Range }
+import ./measure { Notation, Range }
 import ./profile { reading_of }
-import ./requirement { Condition, Format, Requirement }
+import ./requirement { Format }
+import ./sampling { as_value, sample_measure, sample_text, short_measure }
 import ./shortlist { Hints, LongList, longest_full_list }
 import ./survey { Standing, Survey }
 import ./value { Value }
@@ -28,78 +29,6 @@ pub data Candidates {
   named: List<Value> = [],
   long_lists: List<LongList> = [],  // If there are any, `named` is just a shortlist.
   open: (OpenValue, Value)? = none,
-}
-
-// What one category of one market asks of the slot's value.
-data Demand {
-  market: MarketCode,
-  requirement: Requirement,
-  conditions: List<Condition>,  // These are the category's conditions on the value.
-  taken: Set<Text>,             // These keys would make twins, or repeat an identifier.
-  variants: Int = 1,            // This many would get the value.
-}
-
-fn Demand.accepts(self, value: Value) -> Bool {
-  key = @requirement.format.normalize(value) else return false
-  is_shown = @requirement.translation == :optional
-  not @taken.has(key)
-    and not (is_shown and @requirement.max_length is some(limit) and value.length() > limit)
-}
-
-fn taken_keys(
-  standing: Standing,
-  offers: [Offer],
-  choices: [Attribute],
-  attribute: Str,
-) -> Set<Text> {
-  // A variant can keep its own value, under a name that's shorter or translated.
-  reached = Set.of(offers.map(offer => offer.excerpt.sku))
-  members = standing.members().filter(at => not reached.has(standing.profiles[at].sku))
-  var taken =
-    Set.of(members.filter_map(at => reading_of(standing.profiles[at].identifiers, attribute)?.key))
-  index = choices.find(attribute) else return taken
-
-  other_choices = choices.filter(choice => choice != attribute)
-  rows = Set.of(offers.map(offer => other_choices.filter_map(choice => offer.key(choice))))
-  for position in members {
-    keys = standing.profiles[position].choices else continue
-    if rows.has(keys[..index] + keys[index + 1..]) { taken.add(keys[index]) }
-  }
-
-  taken
-}
-
-fn demands_in(survey: Survey, standing: Standing, slot: Slot, family: Family) -> List<Demand> {
-  (attribute, offers) = (slot.attribute(), survey.offers_reached(standing, slot, family))
-  var demands = Map<Text, Demand>()
-  for offer in offers {
-    if edit demands.get(offer.category.id.key) is some(demand) {
-      demand.variants += 1
-      continue
-    }
-
-    requirement = offer.requirement(attribute)
-    can_clash = requirement.consistency == :distinct or survey.family.choices.has(attribute)
-    taken = if can_clash {
-      taken_keys(standing, offers, survey.family.choices, attribute)
-    } else {
-      Set<Text>()
-    }
-
-    demands[offer.category.id.key] = Demand {
-      market: standing.market.code,
-      requirement,
-      conditions: offer.category.conditions_on(attribute),
-      taken,
-    }
-  }
-
-  demands.values()
-}
-
-// The variants are taken to have the categories that they have in `family`.
-fn demands_on(survey: Survey, slot: Slot, family: Family) -> List<Demand> {
-  survey.standings.flat_map(standing => demands_in(survey, standing, slot, family))
 }
 
 // Returns the value that the rest of the listing has, if the attribute has to be the same in it.
@@ -170,10 +99,6 @@ fn written_in(notation: Notation, values: [Value]) -> List<Value> {
   values.filter_map(value => value.written_in(notation))
 }
 
-fn wants_translation(demands: [Demand]) -> Bool {
-  demands.any(demand => demand.requirement.translation != :optional)
-}
-
 // Returns what a value means to the demands, or none unless they all accept it. Translations go by
 // spelling, so where they're wanted, each spelling has to be tried.
 fn meaning_to(demands: [Demand], value: Value) -> List<Text>? {
@@ -198,54 +123,6 @@ fn accepted(values: [Value], demands: [Demand], notation: Notation, rows: [Value
   }
 
   kept
-}
-
-fn as_value(text: Str) -> Value {
-  Value.read(text, :decimal_point) else panic("a sample isn't blank")
-}
-
-// Returns a single private-use character, which is short enough for any length limit.
-fn sample_text(avoided: [Value]) -> Value? {
-  keys = Set.of(avoided.map(value => value.key))
-  for code in 0xF0000..0xFFFFE {
-    sample = as_value("{Char.of(u32(code)) else panic("these are all characters")}")
-    if not keys.has(sample.key) { return sample }
-  }
-
-  none
-}
-
-fn is_unused_amount(sample: Value, range: Range, avoided: [Value]) -> Bool {
-  sample.measure is some(amount)
-    and range.has(amount)
-    and not avoided.any(value => value.measure == amount)
-}
-
-// Takes ever smaller steps from an end of the range, which has to hold more than one amount.
-fn sample_measure(range: Range, avoided: [Value], notation: Notation) -> Value {
-  start = range.min else range.max else Measure.zero(range.dimension)
-  direction = if range.min is none and range.max is not none { -1 } else { 1 }
-  var places: Size = 0
-  loop {
-    sample = as_value(start.nudged(direction, places).text_in(notation))
-    if is_unused_amount(sample, range, avoided) { return sample }
-    places += 1
-  }
-}
-
-// A sample that's too long may fit without its space, or as a small number of some other unit.
-fn short_measure(range: Range, avoided: [Value], limit: Int, notation: Notation) -> Value? {
-  nearest = as_value(sample_measure(range, avoided, notation).text.replace(" ", ""))
-  if nearest.length() <= limit { return nearest }
-
-  for count in 1..100 {
-    for symbol in range.dimension.symbols() {
-      sample = as_value("{count}{symbol}")
-      if sample.length() <= limit and is_unused_amount(sample, range, avoided) { return sample }
-    }
-  }
-
-  none
 }
 
 // Adds what every demand's format asks to `open`, and finds a sample that isn't among `avoided`.
@@ -348,13 +225,6 @@ fn shortlisted(survey: Survey, slot: Slot, demands: [Demand], offered: [Value]) 
   )
 
   written_in(notation, picked)
-}
-
-// No value suits several variants that each need their own, and such a value isn't kept in a row.
-fn misplaces_an_identifier(slot: Slot, demands: [Demand]) -> Bool {
-  demands.any(demand => {
-    demand.requirement.consistency == :distinct and (demand.variants > 1 or slot is :cell(_))
-  })
 }
 
 fn candidates_under(survey: Survey, slot: Slot, demands: [Demand]) -> Candidates {
