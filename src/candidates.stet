@@ -9,11 +9,11 @@ import ./family { Family, category_attribute }
 import ./market { Market }
 import ./measure { Notation, Range }
 import ./profile { reading_of }
-import ./requirement { Format }
 import ./sampling { as_value, sample_measure, sample_text, short_measure }
-import ./shortlist { Hints, LongList, longest_full_list }
+import ./shortlist { LongList }
+import ./sifting { accepted, long_lists_for, shortlisted }
 import ./survey { Standing, Survey }
-import ./value { Value }
+import ./value { Value, all_written_in }
 
 // Describes values that all have the same outcome, for when only the seller knows the right one.
 pub data OpenValue {
@@ -94,61 +94,6 @@ fn aliases_of(values: [Value], demands: [Demand]) -> List<Value> {
   aliases.values()
 }
 
-// Returns the values as the seller would have to write them, without any that are unclear.
-fn written_in(notation: Notation, values: [Value]) -> List<Value> {
-  values.filter_map(value => value.written_in(notation))
-}
-
-// Returns what a value means to the demands, or none unless they all accept it. Translations go by
-// spelling, so where they're wanted, each spelling has to be tried.
-fn meaning_to(demands: [Demand], value: Value) -> List<Text>? {
-  if not demands.all(demand => demand.accepts(value)) { return none }
-  if wants_translation(demands) { return [value.key] }
-  demands.filter_map(demand => demand.requirement.format.normalize(value))
-}
-
-// Keeps the first spelling of each value that every demand accepts. Those that name one of `rows`
-// come first and are all kept, since each brings its own details.
-fn accepted(values: [Value], demands: [Demand], notation: Notation, rows: [Value]) -> List<Value> {
-  var meanings = Set<List<Text>>(), kept = List<Value>()
-  keys = Set.of(values.map(value => value.key))
-  for name in written_in(notation, rows) {
-    if not keys.has(name.key) { continue }
-    meanings.add(meaning_to(demands, name) else continue)
-    kept.push(name)
-  }
-
-  for value in written_in(notation, values) {
-    if meanings.add(meaning_to(demands, value) else continue) { kept.push(value) }
-  }
-
-  kept
-}
-
-// Adds what every demand's format asks to `open`, and finds a sample that isn't among `avoided`.
-fn open_candidates(take open: OpenValue, demands: [Demand], avoided: [Value]) -> Candidates {
-  for demand in demands {
-    match demand.requirement.format {
-      :text | :choice_text => {}
-      :options(_) => return Candidates {}
-      :measure(range) => open.range = (open.range else range).overlap(range)
-        else return Candidates {}
-    }
-  }
-
-  range = open.range
-    else return Candidates { open: sample_text(avoided).map(sample => (open, sample)) }
-  if range.only_amount() is some(amount) { return Candidates { named: [as_value(amount.text())] } }
-
-  sample = if open.max_length is some(limit) {
-    short_measure(range, avoided, limit, open.notation) else return Candidates {}
-  } else {
-    sample_measure(range, avoided, open.notation)
-  }
-
-  Candidates { open: (open, sample) }
-}
-
 fn categories_for(survey: Survey, slot: Slot) -> List<Value> {
   var common: List<Value>? = none
   for standing in survey.standings {
@@ -160,119 +105,72 @@ fn categories_for(survey: Survey, slot: Slot) -> List<Value> {
   common else []
 }
 
-// Returns the markets that the slot reaches in which there are too many values to try them all.
-fn long_lists_for(survey: Survey, slot: Slot, demands: [Demand]) -> List<LongList> {
-  survey.standings.filter_map(standing => {
-    market = standing.market
-    count = if slot.attribute() == category_attribute {
-      if survey.positions_reached(standing, slot).is_empty() { return none }
-      market.categories.size
-    } else {
-      own = demands.filter(demand => demand.market == market.code)
-      try own.filter_map(demand => demand.requirement.format.option_count()).max()
-    }
-
-    if count > longest_full_list { LongList { market: market.code, count } } else { none }
-  })
+fn least_max_length(demands: [Demand]) -> Int? {
+  demands.filter_map(demand => demand.requirement.max_length).min()
 }
 
-fn hints_for(survey: Survey, slot: Slot, demands: [Demand]) -> Hints {
-  attribute = slot.attribute()
-  var rejected = Map<Text, Value>()
-  for standing in survey.standings {
-    for position in survey.positions_reached(standing, slot) {
-      verdict = standing.verdicts[position]
-      value = survey.family.value(verdict.sku, standing.market.code, attribute) else continue
-      if verdict.gaps.any(gap => gap.attribute == attribute and gap.flaw is :invalid(_, _)) {
-        rejected[value.key] = value
-      }
-    }
+// Returns the values that the variants or the rows have, if a new one would be compared with them.
+fn values_compared_with(survey: Survey, slot: Slot, demands: [Demand]) -> List<Value> {
+  is_compared = survey.family.choices.has(slot.attribute())
+    or demands.any(demand => demand.requirement.consistency != :free)
+  if is_compared {
+    values_in_use(survey, slot) + slot.rows_to_pick(survey.family)
+  } else {
+    []
   }
-
-  var used = survey.family.values_of(attribute)
-  if wants_translation(demands) {
-    used += survey.family.translations_of(attribute).map(translation => translation.original)
-  }
-
-  Hints { rejected: rejected.values(), used: Set.of(used.map(value => value.key)) }
 }
 
-// Values are of one kind if the same conditions name them. Trying one of each kind finds a fix even
-// if all the nearest values would bring a requirement that the variant can't meet.
-fn shortlisted(survey: Survey, slot: Slot, demands: [Demand], offered: [Value]) -> List<Value> {
-  var triggers = List<(Format, Set<Text>)>()
+// A translation can be any text, though a choice's mustn't read like another of its values.
+fn translation_candidates(survey: Survey, slot: Slot, demands: [Demand]) -> Candidates {
+  (family, attribute) = (survey.family, slot.attribute())
+  (is_choice, notation) = (family.choices.has(attribute), family.language.notation())
+  not_new = values_compared_with(survey, slot, demands)
+    + family.translations_of(attribute).map(translation => translation.translated)
+  except: List<Value> = if is_choice {
+    all_written_in(notation, aliases_of(not_new, demands))
+  } else {
+    []
+  }
+
+  max_length = least_max_length(demands)
+  open = OpenValue { max_length, must_be_new: is_choice, except, notation }
+  Candidates { open: sample_text(not_new + except).map(sample => (open, sample)) }
+}
+
+// The values that a slot's candidates are drawn from.
+data Pool {
+  values: List<Value> = [],
+  open: (OpenValue, Value)? = none,
+  skips_demands: Bool = false,
+}
+
+// Adds what every demand's format asks to `open`, and finds a sample that isn't among `avoided`.
+fn pool_of_unnamed(take open: OpenValue, demands: [Demand], avoided: [Value]) -> Pool {
   for demand in demands {
-    format = demand.requirement.format
-    for condition in demand.conditions {
-      triggers.push((format, Set.of(condition.values.map(value => format.meaning(value)))))
+    match demand.requirement.format {
+      :text | :choice_text => {}
+      :options(_) => return Pool {}
+      :measure(range) => open.range = (open.range else range).overlap(range) else return Pool {}
     }
   }
 
-  notation = survey.family.language.notation()
-  rows = Set.of(slot.rows_to_pick(survey.family).map(name => name.key))
-  picked = hints_for(survey, slot, demands).shortlist(
-    offered,
-    meaning_of: value => {
-      written = try value.written_in(notation)
-      if slot.attribute() == category_attribute {
-        [written.key]
-      } else {
-        meaning = try meaning_to(demands, written)
-        if rows.has(written.key) { meaning + [written.key] } else { meaning }
-      }
-    },
-    kind_of: value => triggers.map(((format, named)) => named.has(format.meaning(value))),
-  )
+  range = open.range else return Pool { open: sample_text(avoided).map(sample => (open, sample)) }
+  if range.only_amount() is some(amount) { return Pool { values: [as_value(amount.text())] } }
 
-  written_in(notation, picked)
+  sample = if open.max_length is some(limit) {
+    short_measure(range, avoided, limit, open.notation) else return Pool {}
+  } else {
+    sample_measure(range, avoided, open.notation)
+  }
+
+  Pool { open: (open, sample) }
 }
 
-fn candidates_under(survey: Survey, slot: Slot, demands: [Demand]) -> Candidates {
-  (attribute, notation) = (slot.attribute(), survey.family.language.notation())
-  rows = slot.rows_to_pick(survey.family)
-  max_length = demands.filter_map(demand => demand.requirement.max_length).min()
-  translations = survey.family.translations_of(attribute)
-  is_choice = survey.family.choices.has(attribute)
-  is_compared = is_choice or demands.any(demand => demand.requirement.consistency != :free)
-  in_use: List<Value> = if is_compared { values_in_use(survey, slot) + rows } else { [] }
-  not_new = in_use + translations.map(translation => translation.translated)
-  if slot is :translation(_) {
-    except: List<Value> = if is_choice {
-      written_in(notation, aliases_of(not_new, demands))
-    } else {
-      []
-    }
-
-    open = OpenValue { max_length, must_be_new: is_choice, except, notation }
-    return Candidates { open: sample_text(not_new + except).map(sample => (open, sample)) }
-  }
-
-  if misplaces_an_identifier(slot, demands) { return Candidates {} }
-
-  listed = survey.standings.filter_map(standing => listed_value(survey, standing, slot))
-  long_lists = long_lists_for(survey, slot, demands)
-  if not long_lists.is_empty() {
-    offered = if not listed.is_empty() {
-      listed + aliases_of(listed, demands)
-    } else if attribute == category_attribute {
-      categories_for(survey, slot)
-    } else {
-      any_options(demands)
-    }
-
-    return Candidates { named: shortlisted(survey, slot, demands, offered), long_lists }
-  }
-
-  if not listed.is_empty() {
-    return Candidates {
-      named: accepted(listed + aliases_of(listed, demands), demands, notation, rows),
-    }
-  }
-
-  if attribute == category_attribute {
-    return Candidates { named: written_in(notation, categories_for(survey, slot)) }
-  }
-
+// Names each value that could have an outcome of its own, and describes the rest.
+fn pool_of_any_value(survey: Survey, slot: Slot, demands: [Demand]) -> Pool {
+  notation = survey.family.language.notation()
+  translations = survey.family.translations_of(slot.attribute())
+  in_use = values_compared_with(survey, slot, demands)
   var special =
     demands.flat_map(demand => demand.conditions).flat_map(condition => condition.values)
   if wants_translation(demands) {
@@ -281,19 +179,52 @@ fn candidates_under(survey: Survey, slot: Slot, demands: [Demand]) -> Candidates
 
   used_keys = Set.of(in_use.map(value => value.key))
   except = Map
-    .of(written_in(notation, special), value => (value.key, value))
+    .of(all_written_in(notation, special), value => (value.key, value))
     .values()
     .filter(value => not used_keys.has(value.key))
+  max_length = least_max_length(demands)
   open = OpenValue { max_length, must_be_new: not in_use.is_empty(), except, notation }
-  others = open_candidates(open, demands, not_new + special)
-  named = in_use + special + demands.flat_map(options_of) + others.named
-  Candidates { named: accepted(named, demands, notation, rows), open: others.open }
+  not_new = in_use + translations.map(translation => translation.translated)
+  others = pool_of_unnamed(open, demands, not_new + special)
+  Pool { ..others, values: in_use + special + demands.flat_map(options_of) + others.values }
+}
+
+// Draws on the listing's value if it has to be the same, or else on the categories, or else on all
+// that the formats allow.
+fn pool_for(survey: Survey, slot: Slot, demands: [Demand], has_long_list: Bool) -> Pool {
+  listed = survey.standings.filter_map(standing => listed_value(survey, standing, slot))
+  if not listed.is_empty() { return Pool { values: listed + aliases_of(listed, demands) } }
+
+  // The demands are the present categories', so they have no say in a new one.
+  if slot.attribute() == category_attribute {
+    return Pool { values: categories_for(survey, slot), skips_demands: true }
+  }
+
+  if has_long_list { return Pool { values: any_options(demands) } }
+  pool_of_any_value(survey, slot, demands)
+}
+
+fn candidates_meeting(survey: Survey, slot: Slot, demands: [Demand]) -> Candidates {
+  if slot is :translation(_) { return translation_candidates(survey, slot, demands) }
+  if misplaces_an_identifier(slot, demands) { return Candidates {} }
+
+  long_lists = long_lists_for(survey, slot, demands)
+  pool = pool_for(survey, slot, demands, has_long_list: not long_lists.is_empty())
+  named = if not long_lists.is_empty() {
+    shortlisted(survey, slot, demands, pool.values)
+  } else if pool.skips_demands {
+    all_written_in(survey.family.language.notation(), pool.values)
+  } else {
+    accepted(survey.family, slot, demands, pool.values)
+  }
+
+  Candidates { named, long_lists, open: pool.open }
 }
 
 // A row can give its variants a category, so what's asked of the value depends on the value. A
 // row's name has to suit the categories that it brings, and any other value those that are left.
 fn candidates_across_categories(survey: Survey, slot: Slot, rows: [Value]) -> Candidates {
-  names = written_in(survey.family.language.notation(), rows).filter(name => {
+  names = all_written_in(survey.family.language.notation(), rows).filter(name => {
     asked = demands_on(survey, slot, filled(copy survey.family, slot, name))
     not asked.is_empty()
       and asked.all(demand => demand.accepts(name))
@@ -304,7 +235,7 @@ fn candidates_across_categories(survey: Survey, slot: Slot, rows: [Value]) -> Ca
   demands = demands_on(survey, slot, rowless)
   if demands.is_empty() { return Candidates { named: names } }
 
-  others = candidates_under(survey, slot, demands)
+  others = candidates_meeting(survey, slot, demands)
   unlisted = names.filter(name => not others.named.any(value => value.key == name.key))
   Candidates { ..others, named: others.named + unlisted }
 }
@@ -315,7 +246,7 @@ pub fn find_candidates(survey: Survey, slot: Slot) -> Candidates {
   if not rows.is_empty() {
     // A value that no market would see is good only for picking a row.
     if survey.standings.all(standing => survey.positions_reached(standing, slot).is_empty()) {
-      return Candidates { named: written_in(family.language.notation(), rows) }
+      return Candidates { named: all_written_in(family.language.notation(), rows) }
     }
 
     if attribute != category_attribute and family.charted_by(category_attribute) == attribute {
@@ -323,5 +254,5 @@ pub fn find_candidates(survey: Survey, slot: Slot) -> Candidates {
     }
   }
 
-  candidates_under(survey, slot, demands_on(survey, slot, family))
+  candidates_meeting(survey, slot, demands_on(survey, slot, family))
 }

@@ -57,3 +57,8 @@ pub fn Value.written_in(self, notation: Notation) -> Value? {
 
 // Counts the characters that a reader sees.
 pub fn Value.length(self) -> Int { unicode.grapheme_count(@text) }
+
+// Returns the values as the seller would have to write them, without any that are unclear.
+pub fn all_written_in(notation: Notation, values: [Value]) -> List<Value> {
+  values.filter_map(value => value.written_in(notation))
+}
