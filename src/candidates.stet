@@ -9,6 +9,7 @@ import ./family { Family, category_attribute }
 import ./market { Market }
 import ./measure { Notation, Range }
 import ./profile { reading_of }
+import ./reach { positions_reached }
 import ./sampling { as_value, sample_measure, sample_text, short_measure }
 import ./shortlist { LongList }
 import ./sifting { accepted, long_lists_for, shortlisted }
@@ -33,7 +34,7 @@ pub data Candidates {
 
 // Returns the value that the rest of the listing has, if the attribute has to be the same in it.
 fn listed_value(survey: Survey, standing: Standing, slot: Slot) -> Value? {
-  reached = Set.of(survey.positions_reached(standing, slot))
+  reached = Set.of(positions_reached(survey, standing, slot))
   if reached.is_empty() { return none }
 
   for position in standing.members() {
@@ -97,7 +98,7 @@ fn aliases_of(values: [Value], demands: [Demand]) -> List<Value> {
 fn categories_for(survey: Survey, slot: Slot) -> List<Value> {
   var common: List<Value>? = none
   for standing in survey.standings {
-    if survey.positions_reached(standing, slot).is_empty() { continue }
+    if positions_reached(survey, standing, slot).is_empty() { continue }
     ids = common else standing.market.categories.map((_, category) => category.id)
     common = ids.filter(id => standing.market.categories.has(id.key))
   }
@@ -245,7 +246,7 @@ pub fn find_candidates(survey: Survey, slot: Slot) -> Candidates {
   rows = slot.rows_to_pick(family)
   if not rows.is_empty() {
     // A value that no market would see is good only for picking a row.
-    if survey.standings.all(standing => survey.positions_reached(standing, slot).is_empty()) {
+    if survey.standings.all(standing => positions_reached(survey, standing, slot).is_empty()) {
       return Candidates { named: all_written_in(family.language.notation(), rows) }
     }
 

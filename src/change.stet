@@ -65,6 +65,30 @@ pub fn Slot.applies_in(self, market: Market) -> Bool {
   }
 }
 
+pub spec fn can_affect(slot: Slot, family: Family, sku: Sku) -> Bool {
+  family.variants.has(sku) and match slot {
+    :detail(detail) => detail.skus?.has(sku) else true
+    :cell(cell) => cell.starts_converting(family) or family.takes(sku, cell.row)
+    :translation(_) => true
+  }
+}
+
+pub spec fn has_all_affected(skus: [Sku], family: Family, slot: Slot) -> Bool {
+  every sku: Sku { skus.has(sku) or not can_affect(slot, family, sku) }
+}
+
+// Returns the variants that a value here can affect. A market's first conversion affects them all.
+pub fn Slot.affected_skus(self, family: Family) -> List<Sku> {
+  claim has_all_affected(result, family, self)
+
+  match self {
+    :detail(detail) => detail.skus else family.variants.keys()
+    :cell(cell) if not cell.starts_converting(family) =>
+      family.variants.keys().filter(sku => family.takes(sku, cell.row))
+    :cell(_) | :translation(_) => family.variants.keys()
+  }
+}
+
 // Returns the names of the rows that a value in this slot can move variants to.
 pub fn Slot.rows_to_pick(self, family: Family) -> List<Value> {
   if self is :detail(detail)

@@ -3,6 +3,7 @@ import ./change { Slot }
 import ./family { Attribute, Family, MarketCode }
 import ./inspect { Offer }
 import ./profile { reading_of }
+import ./reach { offers_reached }
 import ./requirement { Condition, Requirement }
 import ./survey { Standing, Survey }
 import ./value { Value }
@@ -47,7 +48,7 @@ fn taken_keys(
 }
 
 fn demands_in(survey: Survey, standing: Standing, slot: Slot, family: Family) -> List<Demand> {
-  (attribute, offers) = (slot.attribute(), survey.offers_reached(standing, slot, family))
+  (attribute, offers) = (slot.attribute(), offers_reached(survey, standing, slot, family))
   var demands = Map<Text, Demand>()
   for offer in offers {
     if edit demands.get(offer.category.id.key) is some(demand) {

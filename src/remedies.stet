@@ -2,10 +2,12 @@
 import ./candidates { Candidates, find_candidates }
 import ./causes { Cause, Remedy, find_causes, find_lone_causes }
 import ./change { Detail, Slot }
+import ./copies { without_copies }
 import ./excerpt { Excerpt }
 import ./family { Attribute, Family, MarketCode, Sku, category_attribute }
 import ./fixes { Fix, Proposal }
 import ./inspect { Offer }
+import ./reach { offers_reached }
 import ./repeats { repeat_nothing, without_repeats }
 import ./shortlist { most_listed }
 import ./survey { Standing, Survey }
@@ -73,7 +75,8 @@ fn loses_a_conversion(family: Family, standing: Standing, slot: Slot) -> Bool {
 fn is_accepted_elsewhere(survey: Survey, slot: Slot, markets: [MarketCode]) -> Bool {
   survey.standings.any(standing => {
     not markets.has(standing.market.code)
-      and (survey.offers_reached(standing, slot, survey.family).any(offer => relies_on(offer, slot))
+      and (offers_reached(survey, standing, slot, survey.family)
+          .any(offer => relies_on(offer, slot))
         or loses_a_conversion(survey.family, standing, slot))
   })
 }
@@ -83,7 +86,7 @@ fn best_removal(survey: Survey, twins: [Sku]) -> Proposal? {
   claim if result is some(best) { best.is_exact(survey.family, survey.markets) }
 
   var removals = List<Proposal>()
-  for kept in survey.without_copies(twins) {
+  for kept in without_copies(survey, twins) {
     invariant are_exact(removals, survey)
 
     others = twins.filter(sku => sku != kept)

@@ -3,6 +3,7 @@
 import ./change { Slot }
 import ./demands { Demand, wants_translation }
 import ./family { Family, category_attribute }
+import ./reach { positions_reached }
 import ./requirement { Format }
 import ./shortlist { Hints, LongList, longest_full_list }
 import ./survey { Survey }
@@ -54,7 +55,7 @@ pub fn long_lists_for(survey: Survey, slot: Slot, demands: [Demand]) -> List<Lon
   survey.standings.filter_map(standing => {
     market = standing.market
     count = if slot.attribute() == category_attribute {
-      if survey.positions_reached(standing, slot).is_empty() { return none }
+      if positions_reached(survey, standing, slot).is_empty() { return none }
       market.categories.size
     } else {
       own = demands.filter(demand => demand.market == market.code)
@@ -69,7 +70,7 @@ fn hints_for(survey: Survey, slot: Slot, demands: [Demand]) -> Hints {
   attribute = slot.attribute()
   var rejected = Map<Text, Value>()
   for standing in survey.standings {
-    for position in survey.positions_reached(standing, slot) {
+    for position in positions_reached(survey, standing, slot) {
       verdict = standing.verdicts[position]
       value = survey.family.value(verdict.sku, standing.market.code, attribute) else continue
       if verdict.gaps.any(gap => gap.attribute == attribute and gap.flaw is :invalid(_, _)) {

@@ -2,12 +2,14 @@
 // inspects again only the variants that a change can reach, since finding fixes tries many.
 part proofs/survey
 
-import ./change { Change, Slot, agree_about, filled, has_just, is_applied, is_filled }
+import ./change {
+  Change, Slot, agree_about, can_affect, filled, has_all_affected, has_just, is_applied, is_filled,
+}
 import ./compare { find_conflicts }
 import ./excerpt { Excerpt, excerpts_are_identical, say_the_same }
 import ./family { Attribute, Family, MarketCode, Sku }
 import ./finding { Conflict, Gap }
-import ./inspect { Offer, find_gaps }
+import ./inspect { find_gaps }
 import ./judge {
   Verdict, are_verdicts_on, can_be_inspected, can_be_judged, find_profiles, have_same_findings,
   judge_in, profile_of, profiles_of, verdict_on,
@@ -55,6 +57,9 @@ pub fn Survey.new(family: Family, markets: [Market]) -> Survey {
 
   Survey { family, markets, standings, positions }
 }
+
+// Returns where the variant comes in the family, and so in each standing.
+pub fn Survey.position_of(self, sku: Str) -> Size { @positions[sku] }
 
 // Returns the positions of the variants that don't belong in a separate listing.
 pub fn Standing.members(self) -> List<Size> {
@@ -225,78 +230,6 @@ fn Survey.revised(self, standing: Standing, changed: Family) -> Outcome {
   outcome
 }
 
-// Returns the variants that a slot is meant for. A market's first conversion affects them all.
-fn Survey.skus_of(self, slot: Slot) -> List<Sku> {
-  claim has_all_affected(result, @family, slot)
-
-  match slot {
-    :detail(detail) => detail.skus else @family.variants.keys()
-    :cell(cell) if not cell.starts_converting(@family) =>
-      @family.variants.keys().filter(sku => @family.takes(sku, cell.row))
-    :cell(_) | :translation(_) => @family.variants.keys()
-  }
-}
-
-fn Survey.positions_of(self, skus: [Sku]) -> List<Size> {
-  Set.of(skus.map(sku => @positions[sku])).keys().sorted()
-}
-
-// Returns what decides a variant's findings and those that it gives others, if there's no vote.
-fn Standing.role_of(self, position: Size) -> (List<Gap>, Profile) {
-  verdict = @verdicts[position]
-  var profile = Profile { ..@profiles[position], sku: "", identity: [] }
-  if not verdict.conflicts.any(conflict => conflict is :repeated(_, _)) { profile.identifiers = [] }
-  (verdict.gaps, profile)
-}
-
-// Leaves out each variant that could stand in for an earlier one, in every market. None can if the
-// variants vote on who stays in a listing, since their order breaks a tie.
-pub fn Survey.without_copies(self, skus: [Sku]) -> List<Sku> {
-  if @standings.any(standing => standing.members().size < standing.verdicts.size) { return skus }
-
-  var roles = Set<List<(List<Gap>, Profile)>>(), originals = List<Sku>()
-  for sku in skus {
-    if roles.add(@standings.map(standing => standing.role_of(@positions[sku]))) {
-      originals.push(sku)
-    }
-  }
-
-  originals
-}
-
-// Returns the positions of the variants that would take their value from the slot in one market.
-pub fn Survey.positions_reached(self, standing: Standing, slot: Slot) -> List<Size> {
-  if not slot.applies_in(standing.market) { return [] }
-
-  @positions_of(@skus_of(slot)).filter(position => {
-    sku = standing.verdicts[position].sku
-    match slot {
-      :detail(detail) => {
-        origin = @family.origin(sku, standing.market.code, detail.attribute) else return true
-        Int(origin) <= Int(detail.origin())
-      }
-      :cell(cell) => {
-        origin = @family.origin(sku, standing.market.code, cell.attribute) else :family
-        @family.takes(sku, cell.row) and Int(origin) <= Int(cell.origin())
-      }
-      :translation(phrase) =>
-        @family.value(sku, standing.market.code, phrase.attribute)?.key == phrase.original.key
-    }
-  })
-}
-
-// Returns those variants' offers in `family`, which is the survey's own or an edited copy of it.
-pub fn Survey.offers_reached(self, standing: Standing, slot: Slot, family: Family) -> List<Offer> {
-  var offers = List<Offer>()
-  for position in @positions_reached(standing, slot) {
-    offers.push(
-      Offer.find(Excerpt.of(family, standing.verdicts[position].sku, standing.market)) else continue
-    )
-  }
-
-  offers
-}
-
 // A change in the form in which it's tried on each market.
 type Trial = revise(Slot, changed: Family) | divide(kept: List<Sku>, moved: List<Sku>)
 
@@ -309,7 +242,7 @@ fn Survey.prepare(self, change: Change) -> Trial {
 
   match change {
     :set(slot, value) => {
-      part = @family.only(@skus_of(slot))
+      part = @family.only(slot.affected_skus(@family))
       spec unfilled = part
       changed = filled(part, slot, value)
       prove every whole: Family {
@@ -317,7 +250,15 @@ fn Survey.prepare(self, change: Change) -> Trial {
           every market: Market { is_revised(whole, @family, slot, changed, market) }
         }
       } by {
-        filling_a_part_is_enough(whole, @family, changed, unfilled, slot, value, @skus_of(slot))
+        filling_a_part_is_enough(
+          whole,
+          @family,
+          changed,
+          unfilled,
+          slot,
+          value,
+          slot.affected_skus(@family),
+        )
       }
 
       :revise(slot, changed)
@@ -402,7 +343,7 @@ pub fn Survey.group_by_outcome(self, slot: Slot, values: [Value]) -> Map<Outcome
     return groups
   }
 
-  (sample, skus) = (values[0], @skus_of(slot))
+  (sample, skus) = (values[0], slot.affected_skus(@family))
   part = @family.only(skus)
   probe = filled(copy part, slot, sample)
   panel = Panel.find(probe, @markets, slot, sample)

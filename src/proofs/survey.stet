@@ -292,18 +292,6 @@ spec fn is_revised(
   }
 }
 
-spec fn can_affect(slot: Slot, family: Family, sku: Sku) -> Bool {
-  family.variants.has(sku) and match slot {
-    :detail(detail) => detail.skus?.has(sku) else true
-    :cell(cell) => cell.starts_converting(family) or family.takes(sku, cell.row)
-    :translation(_) => true
-  }
-}
-
-spec fn has_all_affected(skus: [Sku], family: Family, slot: Slot) -> Bool {
-  every sku: Sku { skus.has(sku) or not can_affect(slot, family, sku) }
-}
-
 proof fn filling_leaves_the_rest(
   whole: Family,
   family: Family,
