@@ -1,7 +1,9 @@
 // Tells which values are bound to have the same outcome in a slot, so that just one need be tried.
 part proofs/panel
 
-import ./change { Slot, Swap, agree_about, fillings_are_swapped, is_filled }
+import ./change {
+  Slot, Swap, agree_about, filled, fillings_are_swapped, has_all_affected, is_filled,
+}
 import ./excerpt { Excerpt }
 import ./family { Attribute, Family, Sku, category_attribute }
 import ./inspect { Offer, are_alike, like_excerpts_have_the_same_gaps }
@@ -10,8 +12,28 @@ import ./market { Category, Market }
 import ./profile { like_excerpts_have_the_same_profile }
 import ./value { Value }
 
-// The categories that would judge a value of one attribute.
-pub data Panel { attribute: Str, choices: [Attribute], categories: List<read Category> }
+// The categories that would judge a value in one slot of a family.
+pub type Panel {
+  pub readonly family: read Family,
+  pub readonly markets: [Market],
+  pub readonly slot: read Slot,
+  // These are the variants that the slot can affect, and the family with just them.
+  pub readonly skus: List<Sku>,
+  pub readonly affected: Family,
+  // Some of them may override the slot. So a marker is entered in it, and those that are then seen
+  // to have the marker are the ones whose categories judge.
+  marker: read Value,
+  marked: Family,
+  categories: List<read Category>,
+}
+  claim is_only_judged(@slot, @family.choices)
+  claim @affected.is_part_of(@family, @skus) and has_all_affected(@skus, @family, @slot)
+  claim is_filled(@marked, @affected, @slot, @marker)
+  claim every market in @markets {
+    if @slot.applies_in(market) {
+      has_all_judging(@categories, @marked, market, @slot.attribute(), @marker)
+    }
+  }
 
 // Each category's response to a value.
 pub type Responses = List<List<Bool>>
@@ -23,43 +45,46 @@ pub fn is_only_judged(slot: Slot, choices: [Attribute]) -> Bool {
   slot is not :translation(_) and attribute != category_attribute and not choices.has(attribute)
 }
 
-// `probe` has had `sample` entered in the slot. That shows which variants take the slot's value.
-pub fn Panel.find(probe: Family, markets: [Market], slot: Slot, sample: Value) -> Panel {
-  claim result.attribute == slot.attribute() and result.choices == probe.choices
-  claim every market in markets {
-    not slot.applies_in(market) or result.is_whole(probe, market, sample)
-  }
+// Any value will do as the marker.
+pub fn Panel.find(family: Family, markets: [Market], slot: Slot, marker: Value) -> Panel {
+  proved require is_only_judged(slot, family.choices)
+  claim identical(result.family, family)
+    and identical(result.markets, markets)
+    and identical(result.slot, slot)
 
-  var panel = Panel { attribute: slot.attribute(), choices: probe.choices, categories: [] }
+  skus = slot.affected_skus(family)
+  affected = family.only(skus)
+  marked = filled(copy affected, slot, marker)
+  var categories = List<read Category>()
   for market in markets {
     if slot.applies_in(market) {
-      panel.categories.append(categories_judging(probe, market, panel.attribute, sample))
+      categories.append(categories_judging(marked, market, slot.attribute(), marker))
     }
   }
 
-  panel
+  Panel { family, markets, slot, skus, affected, marker, marked, categories }
 }
 
 fn categories_judging(
-  probe: Family,
+  marked: Family,
   market: Market,
   attribute: Str,
-  sample: Value,
+  marker: Value,
 ) -> List<read Category> {
   from market
-  claim has_all_judging(result, probe, market, attribute, sample)
+  claim has_all_judging(result, marked, market, attribute, marker)
 
   var ids = Set<Text>(), categories = List<read Category>()
-  for sku, _ in probe.variants {
+  for sku, _ in marked.variants {
     invariant every id in ids {
       if market.categories.get(id) is some(category) {
         any known in categories { identical(known, category) }
       }
     }
 
-    sources = probe.sources(sku, market.code)
+    sources = marked.sources(sku, market.code)
     id = sources.value(category_attribute) else continue
-    if sources.value(attribute) == sample and ids.add(id.key) {
+    if sources.value(attribute) == marker and ids.add(id.key) {
       categories.push(market.categories.get(id.key) else continue)
     }
   }
@@ -73,7 +98,7 @@ pub fn Panel.responses_to(self, value: Value) -> Responses? {
 
   var responses: Responses = []
   for category in @categories {
-    responses.push(try category.response_to(@attribute, value, @choices))
+    responses.push(try category.response_to(@slot.attribute(), value, @family.choices))
   }
 
   responses
@@ -81,28 +106,46 @@ pub fn Panel.responses_to(self, value: Value) -> Responses? {
 
 pub spec fn Panel.responds(self, value: Value, responses: Responses) -> Bool {
   responses.size == @categories.size and every i in 0..responses.size {
-    @categories[i].response_to(@attribute, value, @choices) == responses[i]
+    @categories[i].response_to(@slot.attribute(), value, @family.choices) == responses[i]
   }
 }
 
-pub spec fn Panel.is_whole(self, probe: Family, market: Market, sample: Value) -> Bool {
-  has_all_judging(@categories, probe, market, @attribute, sample)
-}
-
-// Whether the category of each variant that has the sample in this market is among these.
+// Whether the category of each variant that has the marker in this market is among these.
 spec fn has_all_judging(
   categories: [read Category],
-  probe: Family,
+  marked: Family,
   market: Market,
   attribute: Str,
-  sample: Value,
+  marker: Value,
 ) -> Bool {
-  every sku, _ in probe.variants {
-    sources = probe.sources(sku, market.code)
-    if sources.value(attribute) == sample
+  every sku, _ in marked.variants {
+    sources = marked.sources(sku, market.code)
+    if sources.value(attribute) == marker
         and sources.value(category_attribute) is some(id)
         and market.categories.get(id.key) is some(category) {
       any known in categories { identical(known, category) }
     }
   }
+}
+
+// A value that's tried on behalf of all those that get the same responses from a panel.
+pub type StandIn {
+  pub readonly panel: read Panel,
+  value: read Value,
+  pub readonly responses: read Responses,
+  pub readonly changed: Family,  // These are the affected variants, with the value in the slot.
+}
+  claim @panel.responds(@value, @responses)
+  claim is_filled(@changed, @panel.affected, @panel.slot, @value)
+
+pub fn StandIn.new(panel: Panel, value: Value, responses: Responses) -> StandIn {
+  proved require panel.responds(value, responses)
+  claim identical(result.panel, panel) and result.responses == responses
+
+  StandIn { panel, value, responses, changed: filled(copy panel.affected, panel.slot, value) }
+}
+
+// Whether `other` gets the same responses, and `whole` is all of the family with that in the slot.
+pub spec fn StandIn.stands_for(self, other: Value, whole: Family) -> Bool {
+  @panel.responds(other, @responses) and is_filled(whole, @panel.family, @panel.slot, other)
 }

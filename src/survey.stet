@@ -1,9 +1,10 @@
 // A judged family that changes can be tried on. It gives the answers that `preview` does, but
 // inspects again only the variants that a change can reach, since finding fixes tries many.
+// For that reason too, it tries just one of the values that are bound to have the same outcome.
 part proofs/survey
 
 import ./change {
-  Change, Slot, agree_about, can_affect, filled, has_all_affected, has_just, is_applied, is_filled,
+  Change, Slot, can_affect, filled, has_all_affected, has_just, is_applied, is_filled,
 }
 import ./compare { find_conflicts }
 import ./excerpt { Excerpt, excerpts_are_identical, say_the_same }
@@ -18,7 +19,7 @@ import ./market { Market }
 import ./outcome {
   Effect, Impact, Outcome, effect_in, effect_on, is_outcome_across, is_outcome_of, verdict_among,
 }
-import ./panel { Panel, Responses, is_only_judged, like_values_give_the_same_findings }
+import ./panel { Panel, Responses, StandIn, is_only_judged, like_values_give_the_same_findings }
 import ./profile { Profile }
 import ./value { Value }
 
@@ -298,12 +299,7 @@ fn Survey.outcome_in(self, standing: Standing, trial: Trial) -> Outcome {
 }
 
 fn Survey.run(self, trial: Trial) -> Outcome {
-  claim every market in @markets { trial.can_be_judged_in(market) }
-  claim every families: List<Family> {
-    if every market in @markets { trial.leads_to(families, @family, market) } {
-      is_outcome_across(@markets, result, @family, families)
-    }
-  }
+  claim trial.has_outcome(result, @family, @markets)
 
   var outcome: Outcome = []
   for done, standing in @standings {
@@ -332,6 +328,18 @@ fn Survey.add_by_outcome(self, edit groups: Map<Outcome, List<Value>>, slot: Slo
   groups.get_or_insert(@outcome(:set(slot, value)), []).push(value)
 }
 
+// Tries a value, and so learns the outcome of all that get the same responses.
+fn Survey.outcome_of_all(self, stand_in: StandIn) -> Outcome {
+  spec panel = stand_in.panel
+
+  proved require identical(panel.family, @family) and identical(panel.markets, @markets)
+  claim is_outcome_of_all(panel, stand_in.responses, result)
+
+  outcome = @run(:revise(copy stand_in.panel.slot, copy stand_in.changed))
+  proof one_trial_is_enough(stand_in, outcome)
+  outcome
+}
+
 // Groups the values by the outcome of setting the slot to each. Of those that get the same
 // responses from the categories, just one is tried.
 pub fn Survey.group_by_outcome(self, slot: Slot, values: [Value]) -> Map<Outcome, List<Value>> {
@@ -343,24 +351,14 @@ pub fn Survey.group_by_outcome(self, slot: Slot, values: [Value]) -> Map<Outcome
     return groups
   }
 
-  (sample, skus) = (values[0], slot.affected_skus(@family))
-  part = @family.only(skus)
-  probe = filled(copy part, slot, sample)
-  panel = Panel.find(probe, @markets, slot, sample)
+  panel = Panel.find(@family, @markets, slot, marker: values[0])
   for value in values {
     invariant @are_grouped(groups, slot)
-    invariant every responses, outcome in known {
-      @is_outcome_of_all(panel, responses, slot, outcome)
-    }
+    invariant every responses, outcome in known { is_outcome_of_all(panel, responses, outcome) }
 
     if panel.responses_to(value) is some(responses) {
       if not known.has(responses) {
-        tried = filled(copy part, slot, value)
-        outcome = @run(:revise(copy slot, copy tried))
-        proof one_trial_is_enough(
-          self, panel, responses, slot, outcome, sample, value, probe, tried, part, skus,
-        )
-        known[responses] = outcome
+        known[responses] = @outcome_of_all(StandIn.new(panel, value, responses))
       }
 
       groups.get_or_insert(known[responses], []).push(value)

@@ -13,64 +13,40 @@ proof fn swapped_excerpts_are_alike(swap: Swap, one: Excerpt, other: Excerpt) {
   claim are_alike(one, other)
 }
 
-// `probe` and `tried` are a part of the family with the sample and the first value entered, and
-// `whole` is all of it with the second.
 pub proof fn like_values_give_the_same_findings(
-  panel: Panel,
-  responses: Responses,
-  slot: Slot,
-  sample: Value,
-  first: Value,
-  second: Value,
-  probe: Family,
-  tried: Family,
+  stand_in: StandIn,
+  value: Value,
   whole: Family,
-  part: Family,
-  family: Family,
   sku: Sku,
   market: Market,
 ) {
-  require is_only_judged(slot, family.choices), agree_about(part, family, sku)
-  require is_filled(probe, part, slot, sample),
-    is_filled(tried, part, slot, first),
-    is_filled(whole, family, slot, second)
-  require panel.attribute == slot.attribute(),
-    panel.choices == family.choices,
-    panel.is_whole(probe, market, sample)
-  require panel.responds(first, responses), panel.responds(second, responses)
-  require can_be_inspected(tried, sku, market), can_be_inspected(whole, sku, market)
+  spec panel = stand_in.panel
+  spec changed = stand_in.changed
 
-  claim have_same_findings(whole, tried, sku, market)
+  require stand_in.stands_for(value, whole), panel.skus.has(sku)
+  require (any own in panel.markets { identical(own, market) }), panel.slot.applies_in(market)
+  require can_be_inspected(changed, sku, market), can_be_inspected(whole, sku, market)
 
-  attribute = slot.attribute()
-  swap = Swap { attribute, first, second }
-  fillings_are_swapped(swap, slot, tried, part, whole, family, sku, market.code)
-  fillings_are_swapped(
-    Swap { attribute, first: sample, second: first },
-    slot,
-    probe,
-    part,
-    tried,
-    part,
-    sku,
-    market.code,
-  )
-  fillings_are_swapped(
-    Swap { attribute, first: sample, second },
-    slot,
-    probe,
-    part,
-    whole,
-    family,
-    sku,
-    market.code,
-  )
+  claim have_same_findings(whole, changed, sku, market)
 
-  (one, other) = (Excerpt.of(tried, sku, market), Excerpt.of(whole, sku, market))
+  // The marker, the stand-in and the value each appear in the same places.
+  (slot, family, affected, marked) = (panel.slot, panel.family, panel.affected, panel.marked)
+  (attribute, code) = (slot.attribute(), market.code)
+  prove agree_about(affected, family, sku)
+  swap = Swap { attribute, first: stand_in.value, second: value }
+  to_stand_in = Swap { attribute, first: panel.marker, second: stand_in.value }
+  to_value = Swap { attribute, first: panel.marker, second: value }
+  fillings_are_swapped(swap, slot, changed, affected, whole, family, sku, code)
+  fillings_are_swapped(to_stand_in, slot, marked, affected, changed, affected, sku, code)
+  fillings_are_swapped(to_value, slot, marked, affected, whole, family, sku, code)
+
+  // So if the variant sees any difference, it had the marker, and its category is on the panel.
+  (one, other) = (Excerpt.of(changed, sku, market), Excerpt.of(whole, sku, market))
   prove one.is_same_but_for_values(other)
-  probed = probe.sources(sku, market.code)
-  prove probed.value(category_attribute) == one.sources.value(category_attribute)
-  prove probed.value(attribute) == sample
+  prove has_all_judging(panel.categories, marked, market, attribute, panel.marker)
+  sources = marked.sources(sku, code)
+  prove sources.value(category_attribute) == one.sources.value(category_attribute)
+  prove sources.value(attribute) == panel.marker
     or one.sources.value(attribute) == other.sources.value(attribute)
   swapped_excerpts_are_alike(swap, one, other)
   like_excerpts_have_the_same_gaps(one, other)

@@ -376,123 +376,73 @@ spec fn Trial.can_be_judged_in(self, market: Market) -> Bool {
   if self is :revise(slot, changed) and slot.applies_in(market) { can_be_judged(changed, market) }
 }
 
-// Whether each value that gets these responses has this outcome in the slot.
-spec fn Survey.is_outcome_of_all(
-  self,
-  panel: Panel,
-  responses: Responses,
-  slot: Slot,
-  outcome: Outcome,
-) -> Bool {
+// Whether each value that gets these responses has this outcome in the panel's slot.
+spec fn is_outcome_of_all(panel: Panel, responses: Responses, outcome: Outcome) -> Bool {
   every value: Value {
     if panel.responds(value, responses) {
-      is_outcome_of(:set(slot, value), outcome, @family, @markets)
+      is_outcome_of(:set(panel.slot, value), outcome, panel.family, panel.markets)
     }
   }
 }
 
-proof fn like_value_is_a_revision(
-  panel: Panel,
-  responses: Responses,
-  slot: Slot,
-  sample: Value,
-  first: Value,
-  second: Value,
-  probe: Family,
-  tried: Family,
-  whole: Family,
-  part: Family,
-  family: Family,
-  skus: [Sku],
-  market: Market,
-) {
-  require is_only_judged(slot, family.choices),
-    part.is_part_of(family, skus),
-    has_all_affected(skus, family, slot)
-  require is_filled(probe, part, slot, sample),
-    is_filled(tried, part, slot, first),
-    is_filled(whole, family, slot, second)
-  require panel.attribute == slot.attribute(), panel.choices == family.choices
-  require panel.responds(first, responses),
-    panel.responds(second, responses),
-    can_be_judged(whole, market)
-  require if slot.applies_in(market) {
-    panel.is_whole(probe, market, sample) and can_be_judged(tried, market)
-  }
+proof fn like_value_is_a_revision(stand_in: StandIn, value: Value, whole: Family, market: Market) {
+  spec panel = stand_in.panel
+  spec changed = stand_in.changed
 
-  claim is_revised(whole, family, slot, tried, market)
+  require stand_in.stands_for(value, whole), any own in panel.markets { identical(own, market) }
+  require can_be_judged(whole, market),
+    if panel.slot.applies_in(market) { can_be_judged(changed, market) }
+
+  claim is_revised(whole, panel.family, panel.slot, changed, market)
+
+  (family, slot, skus) = (panel.family, panel.slot, panel.skus)
+
+  // Filling adds no variant, and drops none.
+  prove whole.variants.keys() == family.variants.keys()
+    and every sku in family.variants.keys() { changed.variants.has(sku) == skus.has(sku) }
 
   prove every sku in family.variants.keys() {
     if slot.applies_in(market) and skus.has(sku) {
-      have_same_findings(whole, tried, sku, market)
+      have_same_findings(whole, changed, sku, market)
     } else {
       say_the_same(whole, family, sku, market)
     }
   } by {
     if slot.applies_in(market) and skus.has(sku) {
-      prove tried.variants.keys().has(sku) and whole.variants.keys().has(sku)
-      like_values_give_the_same_findings(
-        panel, responses, slot, sample, first, second, probe, tried, whole, part, family, sku,
-        market,
-      )
+      prove changed.variants.keys().has(sku) and whole.variants.keys().has(sku)
+      like_values_give_the_same_findings(stand_in, value, whole, sku, market)
     } else {
-      filling_leaves_the_rest(whole, family, slot, second, sku, market)
+      filling_leaves_the_rest(whole, family, slot, value, sku, market)
     }
   }
 }
 
-proof fn one_trial_is_enough(
-  survey: Survey,
-  panel: Panel,
-  responses: Responses,
-  slot: Slot,
-  outcome: Outcome,
-  sample: Value,
-  first: Value,
-  probe: Family,
-  tried: Family,
-  part: Family,
-  skus: [Sku],
-) {
-  spec family = survey.family
-  spec markets = survey.markets
-
-  require is_only_judged(slot, family.choices),
-    part.is_part_of(family, skus),
-    has_all_affected(skus, family, slot)
-  require is_filled(probe, part, slot, sample), is_filled(tried, part, slot, first)
-  require panel.attribute == slot.attribute(),
-    panel.choices == family.choices,
-    panel.responds(first, responses)
-  require every market in markets {
-    if slot.applies_in(market) {
-      panel.is_whole(probe, market, sample) and can_be_judged(tried, market)
-    }
-  }
-
-  require every families: List<Family> {
-    if families.size == 1
-        and every market in markets { is_revised(families[0], family, slot, tried, market) } {
+// Whether running the trial could have given this outcome.
+spec fn Trial.has_outcome(self, outcome: Outcome, family: Family, markets: [Market]) -> Bool {
+  (every market in markets { @can_be_judged_in(market) }) and every families: List<Family> {
+    if every market in markets { @leads_to(families, family, market) } {
       is_outcome_across(markets, outcome, family, families)
     }
   }
+}
 
-  claim survey.is_outcome_of_all(panel, responses, slot, outcome)
+proof fn one_trial_is_enough(stand_in: StandIn, outcome: Outcome) {
+  spec panel = stand_in.panel
 
-  prove every second: Value {
+  require Trial.revise(panel.slot, stand_in.changed)
+    .has_outcome(outcome, panel.family, panel.markets)
+
+  claim is_outcome_of_all(panel, stand_in.responses, outcome)
+
+  prove every value: Value {
     every whole: Family {
-      every market in markets {
-        if panel.responds(second, responses)
-            and is_filled(whole, family, slot, second)
-            and can_be_judged(whole, market) {
-          is_revised(whole, family, slot, tried, market)
+      every market in panel.markets {
+        if stand_in.stands_for(value, whole) and can_be_judged(whole, market) {
+          is_revised(whole, panel.family, panel.slot, stand_in.changed, market)
         }
       }
     }
   } by {
-    like_value_is_a_revision(
-      panel, responses, slot, sample, first, second, probe, tried, whole, part, family, skus,
-      market,
-    )
+    like_value_is_a_revision(stand_in, value, whole, market)
   }
 }
