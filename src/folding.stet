@@ -14,7 +14,9 @@ fn without_unseen(text: Str) -> Text {
   visible
 }
 
-fn with_plain_marks(text: Str) -> Text {
+fn with_plain_marks(take text: Text) -> Text {
+  if text.is_ascii() { return text }
+
   var plain = ""
   for letter in text.chars {
     plain.push_char(match letter {

@@ -17,6 +17,8 @@ fn starts_with_small_fraction(text: Str) -> Bool {
 
 // Unicode's normal form would otherwise run the digits of 10½ together, as in 101/2.
 pub fn with_fractions_apart(text: Str) -> Text {
+  if text.is_ascii() { return text }
+
   var spaced = "", follows_digit = false
   for (at, letter) in unicode.char_indices(text) {
     if follows_digit and starts_with_small_fraction(text[at..]) { spaced.push(' ') }

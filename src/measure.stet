@@ -33,6 +33,7 @@ table Unit   | dimension: Dimension | factor: Int    | places: Size | spellings:
 }
 
 fn unit_named(spelling: Str) -> Unit? {
+  if spelling.bytes.any(byte => byte.is_digit()) { return none }  // This spares a slow search.
   Unit.all.first_where(known => known.spellings.split(' ').has(spelling))
 }
 

@@ -10,32 +10,31 @@ pub type Run {
   start: Size,
 }
 
-fn Run.at(text: Str, start: Size) -> Run {
+fn Run.at(text: Str, start: Size, before: Str) -> Run {
   end = text.skip(start, digit_bytes)
-  (head, tail) = (text[..start], text[end..])
-  last_digit = head.bytes.find_last_where(byte => byte.is_digit())
-  Run {
-    before: if last_digit is some(at) { head[at + 1..] } else { head },
-    digits: text[start..end],
-    after: tail[..tail.find_in(digit_bytes) else tail.size],
-    text,
-    start,
-  }
+  tail = text[end..]
+  after = tail[..tail.find_in(digit_bytes) else tail.size]
+  Run { before, digits: text[start..end], after, text, start }
 }
 
-pub fn Run.first(text: Str) -> Run? { Run.at(text, try text.find_in(digit_bytes)) }
+pub fn Run.first(text: Str) -> Run? {
+  start = try text.find_in(digit_bytes)
+  Run.at(text, start, before: text[..start])
+}
 
 fn Run.end(self) -> Size { @start + @digits.size + @after.size }
 
 pub fn Run.is_last(self) -> Bool { @end() == @text.size }
 
 pub fn Run.next(self) -> Run? {
-  if @is_last() { none } else { Run.at(@text, @end()) }
+  if @is_last() { none } else { Run.at(@text, @end(), before: @after) }
 }
 
 pub fn Run.previous(self) -> Run? {
-  head = @text[..@start - @before.size]
-  if head.is_empty() { none } else { Run.at(@text, head.trim_end_chars(digit_bytes).size) }
+  if @start == @before.size { return none }
+  head = @text[..@start - @before.size].trim_end_chars(digit_bytes)
+  last_digit = head.bytes.find_last_where(byte => byte.is_digit())
+  Run.at(@text, head.size, before: if last_digit is some(at) { head[at + 1..] } else { head })
 }
 
 // Replaces what's after each run, from first to last, or keeps it if `replacement` gives none.

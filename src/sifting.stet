@@ -32,12 +32,19 @@ fn meaning_to(demands: [Demand], rows: Set<Text>, value: Value) -> Meaning? {
 
 fn keys_of(values: [Value]) -> Set<Text> { Set.of(values.map(value => value.key)) }
 
-// Keeps the first spelling of each meaning. The rows' names come first, as the chart spells them.
+// Returns the rows' names that are among these values, as the chart spells them.
+fn row_names_among(values: [Value], family: Family, slot: Slot) -> List<Value> {
+  names = all_written_in(family.language.notation(), slot.rows_to_pick(family))
+  if names.is_empty() { return [] }
+  keys = keys_of(values)
+  names.filter(name => keys.has(name.key))
+}
+
+// Keeps the first spelling of each meaning, with the rows' names first.
 pub fn accepted(family: Family, slot: Slot, demands: [Demand], offered: [Value]) -> List<Value> {
-  (notation, offered_keys) = (family.language.notation(), keys_of(offered))
-  names = all_written_in(notation, slot.rows_to_pick(family))
-    .filter(name => offered_keys.has(name.key) and demands.all(demand => demand.accepts(name)))
-  rows = keys_of(names)
+  names = row_names_among(offered, family, slot)
+    .filter(name => demands.all(demand => demand.accepts(name)))
+  (rows, notation) = (keys_of(names), family.language.notation())
   var meanings = Set<Meaning>(), kept = List<Value>()
   for value in names + all_written_in(notation, offered) {
     meaning = meaning_to(demands, rows, value) else continue
