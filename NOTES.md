@@ -79,10 +79,11 @@ None.
   avoid are listed in the fix.
 - A finding has no fix if no single edit can mend it without lowering a variant. Nor does it if the
   only way is to outvote the listing, to match a listing's invalid or unclear value, or to write the
-  same amount more briefly than any variant does, as 12 in for 30.48cm.
+  same amount more briefly than any variant does, as 12 in for 30.48cm. README.md's known limits
+  give three more cases.
 - Outside charts, variants that lack an attribute share one fix if the rest of the family has one
-  value for it, or one for each value of a choice. A missing choice or identifier is asked for one
-  variant at a time, and so is a value if none suits the whole group.
+  value for it, or one for each value of a choice, within README.md's known limits. A missing choice
+  or identifier is asked for one variant at a time, and so is a value if none suits the whole group.
 - A variant that withdraws a choice in its own `details` takes no row, not even the family's.
 - A null counts as a mention in a chart, both for what's refused and for where a fix goes.
 - A row that a fix adds is named as the earliest variant spells it. A caller's edit adds the chart

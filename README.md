@@ -176,7 +176,8 @@ list is empty. It fails with `UnknownCodes`, which holds any `codes` that no mar
 `Value.read(text, family.language.notation())`. To edit a row, set a `change.Cell`. That fails with
 `RefusedCell` if it would make a chart that's refused.
 
-Thirty variants take about a hundredth of a second. The time to find fixes grows with the square of
+The thirty-variant example takes about a hundredth of a second, but see the
+[known limits](#known-limits). The time to find fixes grows with the square of
 the family: 1,000 variants in three markets took 2 seconds, and 17 when they were all identical. It
 grows faster if most values of every choice have aliases that are translated differently, where
 1,000 variants in one market took 6 seconds.
@@ -193,6 +194,26 @@ names 10,000 of the brands. 300 different typos take 6 to 11 seconds.
 
 With charts, 1,000 variants that lacked 166 rows took a quarter of a second. A fix that can move a
 variant tries each row, so one pair of twins took a second with a chart of 5,000 rows.
+
+## Known limits
+Some findings get no fix, or more fixes than they need. The statuses are right in each case.
+- If a translation is too long and is spelled just like its original, as "Champagne" is in German,
+  no fix asks for a shorter one. You may be told to change the original instead, or get no fix.
+- If several variants belong in a separate listing, as another brand's do, and moving them together
+  would block one of them in some market, one that could be moved alone may get no fix.
+- If a value that has to be `same`, such as a brand, is too long, and you gave it in more than one
+  place, such as the shared details and one variant or several rows, there's no fix to shorten it.
+- If some variants lack an attribute, and the others spell its one value in two ways, such as the
+  aliases "USA" and "United States" or the numbers 2 and 2.0, each variant gets a fix of its own,
+  though one would do.
+
+Two kinds of family are slow.
+- If you leave out a free-text attribute, such as the brand, and a condition names thousands of
+  values for it, the report takes seconds: about 10 for thirty variants, three markets and 10,000
+  brands.
+- If you have many twins and your translations cover far more values than the family uses, the
+  report takes minutes: about five for 150 pairs of twins, with 500 colors translated for ten
+  markets. Leaving the unused translations out avoids that.
 
 ## What's proved
 These hold of every report that `assess` returns. That it does return is only tested. The claims are
