@@ -1,54 +1,114 @@
 # Marketplace listing readiness
 
-A library, with a small command, that judges a family of product variants against each country's
-category requirements. In each market a variant is **ready**, **limited** (it can be listed, but
-lacks something recommended) or **blocked**. Fixes are grouped so that one edit clears many variants.
+This program tells a marketplace seller whether a product can be listed in each country, and what to
+change if it can't. You give it a *family*, which is one product with all of its variants, and each
+market's categories with their requirements. It finds details that are missing or invalid, *twins*
+that a buyer couldn't tell apart, and items that belong in a separate listing.
+
+In each market a variant is **ready**, **limited** or **blocked**. A limited variant can be listed,
+but has a lesser fault, such as lacking something that's recommended. The report proposes fixes,
+which are grouped so that one edit clears many variants.
+
+It's a library, with a small command that drives it. Its main promises are [proved](#whats-proved),
+and the rest are [tested](#whats-only-tested). It has a few [known limits](#known-limits).
+
+## A first report
+[examples/cap.json](examples/cap.json) is a cap in three sizes:
+
+    {
+      "name": "Wool cap",
+      "language": "en",
+      "choices": ["size"],
+      "details": {"category": "hats"},
+      "variants": [
+        {"sku": "CAP-S", "details": {"size": "S", "image": "cap.jpg"}},
+        {"sku": "CAP-M", "details": {"size": "M", "image": "cap.jpg"}},
+        {"sku": "CAP-L", "details": {"size": "L"}}
+      ]
+    }
+
+In [examples/cap_markets.json](examples/cap_markets.json), US recommends a picture, and DE requires
+the material:
+
+    {
+      "US": {
+        "languages": ["en"],
+        "categories": [{"id": "hats", "requirements": {"image": {"need": "recommended"}}}]
+      },
+      "DE": {
+        "languages": ["de"],
+        "categories": [{"id": "hats", "requirements": {"material": {"need": "required"}}}]
+      }
+    }
+
+Build the command, and give it the family and the markets:
 
     stet build
-    tmp/main examples/jacket.json examples/markets.json
-    tmp/main examples/jacket.json examples/markets.json --json
-    tmp/main examples/jacket.json examples/markets.json --market US --market CA
+    tmp/main examples/cap.json examples/cap_markets.json
 
-The example is one jacket, in thirty variants and three countries. The report has a table of
-statuses, the findings, and fixes such as these:
+It prints this report:
 
-    3. Translate color "Olive" into fr as any text, not already in use
-        clears in CA: OLIVE-XS, OLIVE-S, OLIVE-M, OLIVE-L, OLIVE-XL
-        helps in CA: OLIVE-XXL
-    4. Set chest on BLACK-XXL, NAVY-XXL, ROYAL-XXL, RED-XXL, OLIVE-XXL to a length of at most 2000 mm
-        clears in CA: BLACK-XXL, NAVY-XXL, ROYAL-XXL
-        unblocks in CA: RED-XXL, OLIVE-XXL
+    Wool cap
+    US: 2 ready, 1 limited, 0 blocked
+    DE: 0 ready, 0 limited, 3 blocked
 
+    SKU    US       DE
+    CAP-S  ready    blocked
+    CAP-M  ready    blocked
+    CAP-L  limited  blocked
+
+    Findings
+    - image is missing
+        limits in US: CAP-L
+    - material is missing
+        blocks in DE: every variant
+
+    Fixes
+    1. Set the shared material to any text
+        clears in DE: every variant
+    2. Set image on CAP-L to any text
+        clears in US: CAP-L
+
+Add `--json` for the same report as JSON. The exit code is 0 if nothing is blocked, 1 if something
+is, 2 for bad input and 3 if output was lost.
+
+For a larger example, run it on [examples/jacket.json](examples/jacket.json) and
+[examples/markets.json](examples/markets.json), which have thirty variants and three countries.
+
+## Reading the fixes
 An edit *clears* a variant that becomes ready, *unblocks* one that becomes limited, and *helps* one
-that loses a finding but keeps its status. That's the outcome of the one edit alone, so run it again
-after making one. A fix is left out if another offers every edit that it does. The exit code is 0 if
-nothing is blocked, 1 if something is, 2 for bad input and 3 if output was lost.
+that loses a finding but keeps its status. That's the outcome of the one edit alone, so run the
+command again after making one. A line that begins with "or" is another way to mend the same fault.
+A fix is left out if another offers every edit that it does.
 
 Where a market offers more than 100 categories, or options for an attribute, each alternative lists
 at most 20, and says how many the market has. In the JSON report, that's the change's `offered`.
 
     1. Set the shared category to "jackets" or "baskets" or … (from a list of 20,000 in US, DE)
 
-It tries the values that the family already uses, and those nearest in spelling to a rejected value,
-and lists the nearest first. It promises nothing for those that it doesn't list.
+The program tries the values that the family already uses, and those nearest in spelling to a
+rejected value, and lists the nearest first. It promises nothing for those that it doesn't list.
 
 ## Just some markets
+
+    tmp/main examples/jacket.json examples/markets.json --market US --market CA
+
 With `--market CODE`, which may be repeated, the totals, the table and the findings cover just the
 named markets, in the order of the markets' file. The exit code is then 1 only if a variant is
-blocked in one of them. Codes are compared exactly, and one that isn't in the markets' file is bad
-input. The family's unknown markets and unused rows are still reported.
+blocked in one of them. Codes are compared exactly. Any that aren't in the markets' file are bad
+input, and the refusal names each. The family's unknown markets and unused rows are still reported.
 
 Each alternative of a fix then does some good in a named market, and what clears most there comes
 first. It still lowers no variant in the other markets, and says what it does there too. So every
 market is still judged, and the report takes as long as the full one.
 
 ## A family
-See [examples/jacket.json](examples/jacket.json).
+A family's file has these fields, as [examples/jacket.json](examples/jacket.json) shows.
 
 | Field | Meaning |
 |-|-|
 | `name`, `language` | The product, and the language that its details are written in |
-| `choices` | The attributes by which a buyer picks a variant |
+| `choices` | The attributes by which a buyer picks a variant. Each is always required |
 | `details` | Shared values, by attribute. `category` is one, and names a leaf of a market's tree |
 | `markets` | Shared values for just one market, by its code |
 | `charts` | Details and conversions that go by a choice. See [Charts](#charts) |
@@ -59,6 +119,7 @@ A variant's value for a market overrides its own value, which overrides the fami
 market, which overrides the family's. A chart's rows come between the variant and the family. A null
 or a blank withdraws an inherited value.
 
+## Spelling and units
 Values are compared without regard to case, extra spaces, invisible characters, Unicode form or
 unit. A measure is one decimal number, with a point or a comma, and one unit. The units are mm, cm,
 m, in (or an inch mark), ft, yd, mg, g, kg, oz, lb, ml, cl and l, which convert exactly.
@@ -69,7 +130,8 @@ Wherever values are compared or measured:
 - That holds beside other numbers too, so "15½/34" is "15.5/34". But a fraction that's typed with a
   plain slash is a label if another slash, a point or a comma joins it to more digits, as in "1/2/3"
   or "15 1/2/34". So that last one and "15.5/34" can both be listed.
-- A space may separate thousands, as in "1 000 g", but never after a fraction.
+- A space may separate thousands, as in "1 000 g", also inside longer text, but never after a
+  fraction.
 - A unit may end in a point, also before a bracket, a symbol or any punctuation, as in
   "Small (8 oz.)". The point counts if a letter or a digit comes right after it, as any other word's
   point always does.
@@ -110,8 +172,8 @@ their size and color. Its charts lack a picture and a Japanese size, so each is 
 **Which row.** A variant takes the row for the value in its own `details`, or else the family's, so
 it takes the same rows in every market. Aliases and translations don't pick a row. It may have none.
 
-**Which value.** From most specific to least: the variant's for the market, the variant's, the row's
-for the market, the row's, the family's for the market, the family's.
+**Which value.** From most specific to least, the order is the variant's value for the market, the
+variant's, the row's for the market, the row's, the family's for the market, and the family's.
 
 **Converting.** A row that gives its own choice for a market *converts* it. That overrides all but
 the variant's value for that market. The converted value is the one that's judged, and it never
@@ -134,9 +196,10 @@ there are none. These are refused as bad input:
 - one attribute that's mentioned in two charts.
 
 ## Markets
-See [examples/markets.json](examples/markets.json). Under each code are the market's `languages` and
-`categories`. A category has an `id`, and may have `children`, `varies_by` (the choices that a
-listing may offer) and `requirements`, by attribute. It inherits each part that it doesn't state.
+The markets' file gives the `languages` and `categories` under each market's code, as
+[examples/markets.json](examples/markets.json) shows. A category has an `id`, and may have
+`children`, `varies_by` (the choices that a listing may offer) and `requirements`, by attribute. A
+requirement has the parts below, and a category inherits each part that it doesn't state.
 
 | Part | Meaning |
 |-|-|
@@ -148,7 +211,9 @@ listing may offer) and `requirements`, by attribute. It inherits each part that 
 | `consistency` | `same` throughout a listing, like a brand, `distinct`, like a barcode, or `free` |
 
 ## The library
-It's all of src/ but main.stet, and does no input or output.
+The library is all of src/ but main.stet, and does no input or output. Another project can't import
+it, so a caller has to be written inside this project. Save this one as caller.stet in the project's
+top folder, and run it with `stet run caller.stet`.
 
 ```stet
 import io
@@ -176,11 +241,12 @@ list is empty. It fails with `UnknownCodes`, which holds any `codes` that no mar
 `Value.read(text, family.language.notation())`. To edit a row, set a `change.Cell`. That fails with
 `RefusedCell` if it would make a chart that's refused.
 
-The thirty-variant example takes about a hundredth of a second, but see the
-[known limits](#known-limits). The time to find fixes grows with the square of
-the family: 1,000 variants in three markets took 2 seconds, and 17 when they were all identical. It
-grows faster if most values of every choice have aliases that are translated differently, where
-1,000 variants in one market took 6 seconds.
+## How long it takes
+The thirty-variant jacket takes about a hundredth of a second. The time to find fixes grows with the
+square of the family: 1,000 variants in three markets took 2 seconds, and 17 when they were all
+identical. It grows faster if most values of every choice have aliases that are translated
+differently, where 1,000 variants in one market took 6 seconds. The [known limits](#known-limits)
+give two cases that are much slower.
 
 Values that the markets treat alike are tried just once. So thirty variants that lacked 80
 attributes, of 50 options each, took under half a second in ten markets, and 300 took 4 seconds. But
@@ -252,7 +318,7 @@ is shown. So if the program takes two spellings of one size for two sizes, it ca
 - **The most specific value** of an attribute is the one that's judged, in the order that
   [Charts](#charts) gives. That no two charts compete for an attribute is only tested.
 
-And of a report on named markets, from `assess_in`:
+These hold of a report on named markets, from `assess_in`.
 - **It's refused just when a code is unknown.**
 - **Naming every market, or none, gives the full report.**
 - **It agrees with the full report.** It has that report's verdicts for just the named markets, in
@@ -263,26 +329,31 @@ And of a report on named markets, from `assess_in`:
   That's proved when some market is left out. The full report's order is only tested.
 
 ## What's only tested
-- What those proofs build on: normalizing text and units, which values are valid, counting
-  characters, inheritance, whether a condition holds, and finding a text's translation. So is the
-  vote on which variants stay in a listing, and the kind of each finding. Every finding is compared
-  with an independent model's on random families. Those have up to 16 variants and four choices,
-  markets with up to three languages, regional glossaries, and conditions on any attribute.
-- That every verdict is what you'd get by writing the charts' values out on each variant. That's
-  compared on 1,000 random families. Which charts are refused and which rows are reported as unused
-  are tested on examples, as is whether a fix goes in a row or on the variant.
-- That *every* value which fits a fix's description has its outcome. Tests follow each fix for the
-  random families with each name that the family or a market knows, and with values at the edges of
-  the description, and judge the results afresh.
-- That a finding gets a fix at all, and how fixes are grouped and ordered. On random families, tests
-  search for an edit that the fixes missed, and check that no fix gives several variants one
-  identifier, or needlessly replaces another market's translation. They also check that each group
-  of twins is offered the removal that does most good.
-- For named markets, the rest of the fixes' order and grouping, and which codes a refusal names.
-- Which values of a long list are tried, their order, that at most 20 are listed, and the count
-  that's given. That a fix writes no unclear amount, so that what it prints is the value that was
+- The proofs build on normalizing text and units, which values are valid, counting characters,
+  inheritance, whether a condition holds, and finding a text's translation. Those are only tested,
+  as are the vote on which variants stay in a listing, and the kind of each finding. Every finding
+  is compared with an independent model's on random families. Those have up to 16 variants and four
+  choices, markets with up to three languages, regional glossaries, and conditions on any attribute.
+- On 1,000 random families, every verdict is compared with what you'd get by writing the charts'
+  values out on each variant. Which charts are refused and which rows are reported as unused are
+  tested on examples, as is whether a fix goes in a row or on the variant.
+- It's only tested that *every* value which fits a fix's description has its outcome. Tests follow
+  each fix for the random families with each name that the family or a market knows, and with values
+  at the edges of the description, and judge the results afresh.
+- Whether a finding gets a fix at all is only tested, and so is how fixes are grouped and ordered.
+  The [known limits](#known-limits) give cases that fall short. On random families, tests search for
+  an edit that the fixes missed, and check that no fix gives several variants one identifier, or
+  needlessly replaces another market's translation. They also check that each group of twins is
+  offered the removal that does most good.
+- For named markets, tests cover the rest of the fixes' order and grouping, and which codes a
+  refusal names.
+- For a long list, tests check which values are tried, their order, that at most 20 are listed, and
+  the count that's given.
+- Tests check that a fix writes no unclear amount, so that what it prints is the value that was
   tried.
-- That `change.apply` accepts each fix and enters the value, what counts as helping a variant, and
-  `outcome.preview`.
-- Reading JSON, printing the reports, and the command with its exit code. Both reports are read back
-  for random families.
+- Tests check that `change.apply` accepts each fix and enters the value. They also cover what counts
+  as helping a variant, and `outcome.preview`.
+- Reading JSON, printing the reports, and the command with its exit code are only tested. Both
+  reports are read back for random families.
+
+`stet prove --thorough` checks the proofs, and `stet test --thorough --scripts` runs the tests.

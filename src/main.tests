@@ -55,6 +55,21 @@ test "the report, and exit code 1 only if a variant is blocked" with scenarios {
   })
 }
 
+const readme: Str = embed "../README.md"
+const cap: Str = embed "../examples/cap.json"
+const cap_markets: Str = embed "../examples/cap_markets.json"
+
+test "the README's first example runs as it's shown" with scenarios {
+  scenarios.run(main, autostart: false, files: [("cap", cap), ("markets", cap_markets)], () => {
+    result = run_command("cap markets")
+    expect result.exit_code == 1
+    for shown in [cap, cap_markets, result.stdout] {
+      block = shown.trim().lines().map(line => if line == "" { "" } else { "    {line}" })
+      expect readme.contains(":\n\n{block.join("\n")}\n\n")
+    }
+  })
+}
+
 test "the report as JSON" with scenarios {
   with_tool(() => {
     report = json.parse(run_command("caps lenient --json").stdout)
