@@ -19,64 +19,63 @@ None.
 8. Where a chart converts for a market, no variant is listed there under a value that I didn't give
    for that market.
 9. Every verdict is what I'd get by writing the charts' values out on each variant.
-10. In a market that I name, each variant has the status and findings that it has in the full report.
-11. Naming every market gives the full report.
-12. A fraction or a unit's point is read inside longer text as it is alone, within the limit that
+10. In a market that I name, each variant has the status and findings that it has in the full
+    report, and naming every market gives the full report.
+11. A fraction or a unit's point is read inside longer text as it is alone, within the limit that
     README.md gives. That goes for twins, options, conditions and rows alike.
-13. Whichever twin comes first in my file, I'm offered the removal that does most good.
+12. Whichever twin comes first in my file, a group of twins is offered just the removal that does
+    most good, which keeps one of them. Of those that lower no variant, it's the one that clears
+    most, then unblocks most, then helps most, counting every market. On a tie the earliest twin
+    stays. Variants that are twins only in translation get none.
 
 ## Other rules
-- A variant that fails something required is blocked. One that only fails something recommended is
-  limited.
+
+### Spelling
+- Accents count when values are compared. So do the digits of a number that has no unit, unless its
+  format is a number: dress sizes 0 and 00 differ. So do gauges 0G and 00G, unless it's a mass.
+- A fraction with Unicode's fraction slash, as in "1⁄2" or "¹⁄₁₆", is read like one that's a single
+  character. After a label, a fraction belongs to the last number, so "7/8½" is "7/8.5", and
+  "9/9 1/2" is "9/9.5". It isn't added to a number across a hyphen, as in "10-1/2", nor to one that
+  has a decimal point.
+- An unclear amount that isn't invalid matches only what has the same digits, separator and unit. So
+  a German family's "1.500 g" is the option "1.500 g", and meets a condition that names that, but
+  it's neither "1.5 g" nor "1500 g". A fraction is never unclear, nor is a number with no unit:
+  "1.500" is one and a half, and "1,500" is just text. A fix rewrites a market's amount that would
+  be unclear in the family, as "1.5 kg" for "1.500 kg" or "1.1250 in" for "1.125 in", and leaves out
+  one that's unclear in the markets' file.
+- SKUs and attribute names are compared exactly, as market codes are. Category ids and options are
+  compared like any other value, so "Men's" and "Men’s" can't be two categories.
+- Two variants with one SKU, two leaf categories with one id, and unknown JSON fields are refused.
+  Overrides for an unknown market are reported as not judged.
+
+### Judging
 - An attribute that isn't required only limits a variant when it's invalid, too long or
   untranslated.
-- A choice is always required. One that's outside the category's `varies_by` has to be the same
-  throughout the listing, and still can't be shared if it's `distinct`.
-- Twins are found within each market, so one variant can be M in the US while another is M in Japan.
-  Both twins are blocked, since nothing says which is mislabeled.
-- A group of twins gets at most one removal, which keeps one of them. Of those that lower no variant,
-  it's the one that clears most, then unblocks most, then helps most, counting every market. On a tie
-  the earliest twin stays. Variants that are twins only in translation get none.
-- A translation is shown only where the category asks for one. Elsewhere Navy and Royal can both be
-  ready, though both translate as "Blau".
-- Variants are also indistinguishable if, in one of the market's languages, each of their choices
-  either is the same or translates alike. So S in Navy and Small in Royal are twins if S and Small
-  are one option and the colors translate alike. A translation that's an option's name counts as
-  that option. A variant that's blocked for a gap of its own still counts as another's twin.
+- A translation into fr serves fr-CA, and text in en serves en-GB, but en-US doesn't serve en-GB.
+  The closest text is judged, so a family that's written in fr-CA keeps its own words there.
+- Twins are found within each market, and all of them are blocked, even one that's already blocked
+  for a gap of its own. Variants are also twins if, in one of the market's languages, each of their
+  choices either is the same or translates alike. So S in Navy and Small in Royal are twins if S and
+  Small are one option and both colors are "Blau", but only where the category asks for that
+  translation. A translation that's an option's name counts as that option.
 - The commonest category stays in the listing, and then the commonest value of each `same`
   attribute, in order of name. The earliest variant wins a tie. The others are blocked as belonging
   elsewhere, and clash with nothing that stays. Incomplete variants vote too, so two that can't be
   listed can push out one that could.
 - An invalid value that only limits its variant counts under `same` as it's written, and votes like
   any other. An invalid required value doesn't count, and no invalid value counts under `distinct`.
-- Accents count when values are compared. So do the digits of a number that has no unit, unless its
-  format is a number: dress sizes 0 and 00 differ. So do gauges 0G and 00G, unless it's a mass.
-- Where an unclear amount isn't invalid, it matches only what's spelled with the same digits,
-  separator and unit. So a German family's "1.500 g" is the option "1.500 g", and meets a condition
-  that names that, but it's neither "1.5 g" nor "1500 g".
-- A number with no unit is never unclear. "1.500" is one and a half, and "1,500" is just text.
-- A fix rewrites a market's amount that would be unclear in the family, as "1.5 kg" for "1.500 kg"
-  or "1.1250 in" for "1.125 in". One that's unclear in the markets' file is never proposed.
-- Spaced thousands are also read inside longer text.
-- A fraction is never unclear. With a hyphen, as in "10-1/2", it isn't added to the number, nor is
-  it to one that has a decimal point.
-- A fraction that's written with Unicode's fraction slash, as in "1⁄2" or "¹⁄₁₆", is read like one
-  that's a single character. A fraction after a label belongs to its last number, so "7/8½" is
-  "7/8.5", and "9/9 1/2" is "9/9.5".
-- Fluid ounces, pints and gallons aren't units, since they're ambiguous.
-- SKUs, attribute names and market codes are compared exactly. Overrides for an unknown market are
-  reported as not judged.
-- A translation into fr serves fr-CA, and text in en serves en-GB, but en-US doesn't serve en-GB.
-  The closest text is judged, so a family that's written in fr-CA keeps its own words there.
+- A variant that withdraws a choice in its own `details` takes no row, not even the family's.
+- A null counts as a mention in a chart, both for what's refused and for where a fix goes.
+
+### Fixes
 - A fix is one edit for all markets, unless that would lower a variant, replace a value that another
-  market accepts, or need a value that can't suit them all. Then it's an override for each market. A
-  translation's override is in the market's own language, such as fr-CA, which others may read too.
-- A missing category is the exception. It gets a fix for each market.
-- Where only the seller knows the value, a fix says which values its promise holds for. Values that
-  lead to another outcome are separate alternatives.
-- In a fix, "not already in use" rules out the attribute's values and their translations, the names
-  of its chart's rows, and the same number in other digits if its format is a number. Aliases to
-  avoid are listed in the fix.
+  market accepts, or need a value that can't suit them all. Then it's an override for each market,
+  as the fix for a missing category always is. A translation's override is in the market's own
+  language, such as fr-CA, which others may read too.
+- Where only the seller knows the value, a fix says which values its promise holds for, and those
+  with another outcome are separate alternatives. "Not already in use" rules out the attribute's
+  values and their translations, the names of its chart's rows, and the same number in other digits
+  if its format is a number. Aliases to avoid are listed in the fix.
 - A finding has no fix if no single edit can mend it without lowering a variant. Nor does it if the
   only way is to outvote the listing, to match a listing's invalid or unclear value, or to write the
   same amount more briefly than any variant does, as 12 in for 30.48cm. README.md's known limits
@@ -84,38 +83,24 @@ None.
 - Outside charts, variants that lack an attribute share one fix if the rest of the family has one
   value for it, or one for each value of a choice, within README.md's known limits. A missing choice
   or identifier is asked for one variant at a time, and so is a value if none suits the whole group.
-- A variant that withdraws a choice in its own `details` takes no row, not even the family's.
-- A null counts as a mention in a chart, both for what's refused and for where a fix goes.
 - A row that a fix adds is named as the earliest variant spells it. A caller's edit adds the chart
   too, if need be.
-- A faulty shared value is fixed as it would be without charts, even if some rows override it.
-- If no edit of a row can work without lowering a variant, the fix goes on the variants. That's so if
-  no one value suits the whole row, or if several rows have an invalid `same` value that has to
-  change all at once.
+- If no edit of a row can work without lowering a variant, the fix goes on the variants. That's so
+  if no one value suits the whole row, or if several rows have an invalid `same` value that has to
+  change all at once. Where an attribute is `distinct` in only some markets, a row's fix for it is
+  an override for each of the others.
 - A fix for one market doesn't move a variant whose conversion another market accepts, since that
   would relabel it there. So an XL that's invalid in US, and a valid 52 in DE, gets an override for
   US. A variant that's a twin in that other market may still be moved.
-- Where an attribute is `distinct` in only some markets, a row's fix for it is an override for each
-  of the others.
 - All the twins that the same rows make, by converting to one value, share one fix.
+- A list is long if it has over 100 options, not counting aliases, in any market that a fix reaches.
+  The fix then tries the values that the family gives anywhere, or translates if that's wanted, and
+  enough of the nearest others to make 20, and at least five. A value is nearer if it takes fewer
+  characters added, dropped, replaced or swapped with a neighbor. For a missing value, the market's
+  first are the nearest. Where conditions name options, it also tries one for each combination of
+  them that an option meets, and one that meets none.
+- Of two fixes that offer just the same edits, the earlier stays. Fixes that only overlap both stay,
+  whole. A translation is one edit however its original is spelled.
+- Fixes that do equally well in the named markets keep the full report's order.
 - A first run is quick. If ten markets each recommend 80 attributes that I haven't given, with 50
   options each, thirty variants take under 3 seconds, and 300 under 30.
-- Aliases don't count toward a list's 100 options. If a fix reaches several markets, one long list
-  is enough to cut it to 20.
-- From a long list, a fix tries the values that the family gives anywhere, or translates if that's
-  wanted. It tries enough of the nearest others to make 20, and at least five. For a missing value
-  those are the market's first. Where conditions name options, it also tries one for each
-  combination of them that an option meets, and one that meets none.
-- A value is nearer if it takes fewer characters added, dropped, replaced or swapped with a
-  neighbor.
-- Two variants with one SKU, two leaf categories with one id, and unknown JSON fields are refused.
-  Ids and options are compared like any other value, so "Men's" and "Men’s" can't be two categories.
-- The fixes for named markets are the full report's, less the alternatives that do no good in any of
-  them. So one edit still has to suit the other markets too. Those that do equally well in the named
-  markets keep the full report's order.
-- With `--market`, a fix also says what it does in the other markets. So one that Japan needs can say
-  "clears in US, DE", though those don't count toward its place in the list.
-- In every report, a fix is left out if another offers every edit that it does. Of two that offer
-  just the same edits, the earlier stays. Fixes that only overlap both stay, whole. A translation is
-  one edit however its original is spelled.
-- If several codes aren't in the markets' file, the refusal names each of them.
