@@ -55,6 +55,8 @@ const good_effects: List<Effect> = [:cleared, :unblocked, :helped]
 
 // Counts what it does in every market.
 pub fn Proposal.rank(self) -> Rank {
+  claim result.size == 3
+
   good_effects.map(effect => -@outcome.count(impact => impact.effect == effect))
 }
 
